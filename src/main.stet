@@ -2,13 +2,14 @@
 import cli
 import io
 import system
+import ./basis { Basis }
 import ./lamps { Lamp }
 
 // Folds photographs lit from many directions into a small file, and relights the object from it.
 data Options { command: Command }
 
 type Command =
-  | lamps(file: cli.File)  // check a file of lamp positions
+  | lamps(file: cli.File)  // check that lamp positions can determine the polynomial
 
 Options is cli.Cli { command as "COMMAND" }
 
@@ -20,9 +21,21 @@ fn read_lamps(file: cli.File) -> List<Lamp> {
   lamps.parse(text) catch problem { fail Refused { message: "{file.text()}: {problem}" } }
 }
 
+fn basis_for(rig: [Lamp]) -> Basis {
+  basis.determine(rig.map(lamp => lamp.direction)) catch reason {
+    fail Refused { message: "{reason}" }
+  }
+}
+
+fn check_lamps(file: cli.File) {
+  rig = read_lamps(file)
+  _ = basis_for(rig)
+  Console.print("These {rig.size} lamps determine the polynomial.")
+}
+
 fn run(command: Command) {
   match command {
-    :lamps(file) => Console.print(read_lamps(file).size.with_noun("lamp", "lamps"))
+    :lamps(file) => check_lamps(file)
   }
 }
 
