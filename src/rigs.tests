@@ -1,4 +1,5 @@
 // Arrangements of lamps that several modules' tests share.
+import ./basis { Weights }
 import ./light { Direction }
 
 pub fn toward(azimuth: F64, elevation: F64) -> Direction {
@@ -27,4 +28,9 @@ pub fn lamp_file(lamps: [Direction]) -> Text {
 pub fn vector(lamp: Direction) -> List<Text> {
   z = F64(max(light.unit * light.unit - lamp.u * lamp.u - lamp.v * lamp.v, 0)).sqrt()
   ["{lamp.u}", "{lamp.v}", z.to_fixed(3)]
+}
+
+pub fn weights(lamps: [Direction]) -> List<Weights> {
+  polynomials = basis.determine(lamps)
+  lamps.map(lamp => polynomials.weights(lamp) else panic("a weight is too large"))
 }

@@ -1,0 +1,33 @@
+// What's known about a pixel once it has been fitted.
+//
+// A pixel has eight channels. The first six are coefficients, which give its brightness (the mean
+// of red, green and blue, from 0 to 255) when they're multiplied by a light's weights. The last two
+// are its red and its blue divided by that brightness. Its green is what's left.
+import ./basis { term_count }
+
+pub const red_channel = term_count
+pub const blue_channel = term_count + 1
+pub const channel_count = term_count + 2
+
+// A coefficient counts in steps of 2^-4 of a level, and a color's ratio in steps of 2^-11. With 14
+// bits for either, relighting fits in 32-bit lanes.
+pub const coefficient_bits = 4
+pub const ratio_bits = 11
+pub const max_value = 8191
+pub type Value = i16 where -max_value <= it <= max_value
+
+// A plain pixel had too few usable samples. Only its first coefficient and its color count.
+pub type Quality = good | poor | plain
+
+// Pixels are handled in strips, one in each lane of a vector, and a tile is a square of strips.
+pub const lanes = 16
+
+pub data Strip {
+  channels: [[Value; lanes]; channel_count] = [[0; lanes]; channel_count],
+  quality: [Quality; lanes] = [:good; lanes],
+}
+
+pub type Tile = [Strip; lanes]
+
+// A strip of a photograph or a picture: red, green and blue for each pixel in turn.
+pub type Colors = [u8; 3 * lanes]
