@@ -1,0 +1,122 @@
+import arrays
+import random
+import ./light { Direction }
+import ./pixels { Quality }
+import ./rigs
+
+type Rgb = [u8; 3]
+
+// A quadratic that stays between 50 and 170.
+fn true_brightness(lamp: Direction) -> F64 {
+  (u, v) = (F64(lamp.u) / 16384.0, F64(lamp.v) / 16384.0)
+  140.0 + 40.0 * u - 20.0 * v - 40.0 * u * u + 10.0 * u * v - 30.0 * v * v
+}
+
+fn bronze(brightness: F64) -> Rgb {
+  arrays.map([1.25, 1.0, 0.75], ratio => u8((brightness * ratio).round().to_int_clamped(0, 255)))
+}
+
+fn clean(lamps: [Direction]) -> List<Rgb> { lamps.map(lamp => bronze(true_brightness(lamp))) }
+
+// `samples` has a list for each pixel, and they repeat across the strip.
+fn fit_pixels(lamps: [Direction], samples: [List<Rgb>]) -> Strip {
+  var photographs = List<Colors>.filled(lamps.size, [0; 3 * lanes])
+  for i in 0..lamps.size {
+    for x in 0..lanes {
+      photographs[i][3 * x..3 * x + 3].copy_from(samples[x % samples.size][i])
+    }
+  }
+
+  var fitter = Fitter.new(rigs.weights(lamps))
+  fitter.fit(photographs)
+}
+
+// Compares the first pixel with the truth under every lamp, whatever its sample there was.
+fn is_true_to_life(strip: Strip, lamps: [Direction]) -> Bool {
+  for i, weights in rigs.weights(lamps) {
+    var sum = 0
+    for k in 0..term_count { sum += Int(weights[k]) * strip.channels[k][0] }
+    if (F64(sum) / 16384.0 - true_brightness(lamps[i])).abs() > 1.0 { return false }
+  }
+
+  (strip.channels[red_channel][0] - 2560).abs() < 8
+    and (strip.channels[blue_channel][0] - 1536).abs() < 8
+}
+
+test "a quadratic and its color are recovered" {
+  lamps = each(rigs.dome(), rigs.six())
+  strip = fit_pixels(lamps, [clean(lamps)])
+  expect strip.quality[0] == :good and is_true_to_life(strip, lamps)
+}
+
+type Flaw = black_shadow | dim_shadow | half_shadow | white_glint | soft_glint
+
+fn flawed(lamp: Direction, flaw: Flaw) -> Rgb {
+  match flaw {
+    :black_shadow => [2, 1, 3]
+    :dim_shadow => [12, 14, 20]
+    :half_shadow => bronze(0.5 * true_brightness(lamp))
+    :white_glint => [255, 255, 255]
+    :soft_glint => [250, 240, 230]
+  }
+}
+
+test "any three shadows or glints leave no trace" (flaws: [(u8, Flaw); 3]) {
+  lamps = rigs.dome()
+  var samples = clean(lamps)
+  for (place, flaw) in flaws { samples[place % 36] = flawed(lamps[place % 36], flaw) }
+  strip = fit_pixels(lamps, [samples])
+  expect strip.quality[0] == :good and is_true_to_life(strip, lamps)
+}
+
+test "a wall's shadow over the low lamps on one side leaves no trace" {
+  (lamps, first, flaw) = (rigs.dome(), each(0..12), each(Flaw.black_shadow, Flaw.dim_shadow))
+  var samples = clean(lamps)
+  for step in 0..4 {
+    for i in [(first + step) % 12, 12 + (first + step) % 12] { samples[i] = flawed(lamps[i], flaw) }
+  }
+
+  strip = fit_pixels(lamps, [samples])
+  expect strip.quality[0] == :good and is_true_to_life(strip, lamps)
+}
+
+test "a fit is poor once more than a third of the samples are set aside" {
+  (lamps, (lost, quality)) = (rigs.dome(), each((12, Quality.good), (13, Quality.poor)))
+  var samples = clean(lamps)
+  for i in 0..lost { samples[2 * i] = flawed(lamps[2 * i], :dim_shadow) }
+  strip = fit_pixels(lamps, [samples])
+  expect strip.quality[0] == quality and is_true_to_life(strip, lamps)
+}
+
+test "five usable samples or fewer give the mean color" (places: [u8; 5], is_clipped: Bool) {
+  lamps = rigs.dome()
+  var samples = List<Rgb>.filled(36, if is_clipped { [255, 255, 255] } else { [0, 0, 0] })
+  for place in places {
+    samples[place % 36] = bronze(true_brightness(lamps[place % 36]))
+  }
+
+  strip = fit_pixels(lamps, [samples])
+  expect strip.quality[0] == :plain
+
+  total = samples.sum(rgb => Int(rgb[0]) + rgb[1] + rgb[2])
+  expect (strip.channels[0][0] - total * 16 / (3 * 36)).abs() <= 1
+  expect (strip.channels[red_channel][0] - samples.sum(rgb => Int(rgb[0])) * 6144 / total).abs()
+    <= 1
+}
+
+test "usable samples from one ring alone are too few" {
+  lamps = rigs.dome()
+  var samples = clean(lamps)
+  samples[12..].fill([0, 0, 0])
+  expect fit_pixels(lamps, [samples]).quality[0] == :plain
+}
+
+test "a pixel of noise is flagged, and doesn't affect the others in its strip" (seed: u8) {
+  lamps = rigs.dome()
+  var rng = random.new(u64(seed))
+  noise = List.filled_by(lanes, _ => List.filled_by(36, _ => bronze(F64(rng.below(200)))))
+  (together, alone) = (fit_pixels(lamps, noise), fit_pixels(lamps, noise[..1]))
+  expect not together.quality.has(:good)
+  expect together.quality[0] == alone.quality[0]
+  for k in 0..pixels.channel_count { expect together.channels[k][0] == alone.channels[k][0] }
+}
