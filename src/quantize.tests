@@ -1,0 +1,46 @@
+import arrays
+
+fn between(a: Value, b: Value) -> Range { Range { low: min(a, b), high: max(a, b) } }
+
+fn widths(ranges: Ranges) -> List<Int> { ranges.map(range => range.width) }
+
+test "a range, worked by hand" {
+  range = Range { low: -10, high: 29, width: 2 }
+  expect [range.encode(-10), range.encode(-1), range.encode(0), range.encode(29)] == [0, 0, 1, 3]
+  expect [range.decode(0), range.decode(1), range.decode(3)] == [-5, 5, 25]
+  expect Range { low: -10, high: 29 }.decode(0) == 10
+}
+
+test "twice the range, or four times the effect, earns one more bit" {
+  var ranges = arrays.map([1023, 511, 255, 255, 255, 0, 0, 1], high => between(0, Value(high)))
+  share_bits(edit ranges, [1, 1, 1, 4, 16, 9, 9, 1], 21)
+  expect widths(ranges) == [5, 4, 3, 4, 5, 0, 0, 0]
+}
+
+// The squared error from rounding to the middle of a step, which is (step² - 1) / 12, times 12.
+fn model_error(range: Range, width: Int, effect: u32) -> Int {
+  step = (Int(range.high) - range.low + 1).ceil_div(1 << width)
+  Int(effect) * (step * step - 1)
+}
+
+test "no other sharing leaves less error" (ends: [(Value, Value); 8], effects: [u16; 8], bits: u8) {
+  budget = Int(bits) % 60
+  var ranges = arrays.map(ends, ((a, b)) => between(a, b))
+  share_bits(edit ranges, arrays.map(effects, effect => u32(effect)), budget)
+
+  // least[n] is the least error that any sharing of n bits gives the channels so far.
+  var least = List.filled(budget + 1, 0), actual = 0
+  for k, range in ranges {
+    actual += model_error(range, range.width, effects[k])
+    for n in reverse 0..budget + 1 {
+      var best = Int.max_value()
+      for width in 0..=min(n, max_width) {
+        best = min(best, least[n - width] + model_error(range, width, effects[k]))
+      }
+
+      least[n] = best
+    }
+  }
+
+  expect actual == least[budget]
+}
