@@ -1,0 +1,97 @@
+// The packed file. Its numbers are little-endian.
+//
+//   4 bytes    "RLT" and the version, 1
+//   8 bytes    the width and the height, as u32s
+//   1 byte     the bits in a pixel's word
+//   120 bytes  the basis, as five rows of six i32s (basis.stet)
+//   the tiles  by rows, from the top left (tiles.stet). Those at the right and bottom edges are whole
+//   4 bytes    the CRC-32 of everything before it
+import crc
+import ./basis { Basis, term_count }
+import ./netpbm { Dimensions, Side }
+import ./pixels { lanes }
+import ./tiles { PixelBits }
+
+const magic = "RLT\u{1}"
+const basis_offset = 13
+const header_size = basis_offset + 4 * term_count * (term_count - 1)
+const checksum_size = 4
+
+pub data Header { dimensions: Dimensions, bits: PixelBits, basis: Basis }
+
+// The number of tiles that cover a side. A row of tiles is called a band.
+pub fn tiles_along(side: Side) -> Side { side.ceil_div(lanes) }
+
+fn Header.band_size(self) -> Size { tiles_along(@dimensions.width) * tiles.packed_size(@bits) }
+
+fn Header.file_size(self) -> Size {
+  header_size + tiles_along(@dimensions.height) * @band_size() + checksum_size
+}
+
+// Each band has the packed tiles of one row.
+pub fn encode(header: Header, take bands: List<List<u8>>) -> List<u8> {
+  require bands.size == tiles_along(header.dimensions.height)
+  require bands.all(band => band.size == header.band_size())
+
+  var file = copy magic.bytes
+  file.reserve(header.file_size())
+  file.put_le32(u32(header.dimensions.width))
+  file.put_le32(u32(header.dimensions.height))
+  file.push(u8(header.bits))
+  for row in header.basis.rows {
+    for factor in row { file.put_le32(u32.wrap(factor)) }
+  }
+
+  for band in take bands { file.extend(band) }
+  file.put_le32(crc.crc32(0, file))
+  file
+}
+
+pub type Unreadable = wrong_format | damaged
+
+Unreadable is Shown {
+  fn text(self) -> Text {
+    match self {
+      :wrong_format => "it isn't a file that `relight fit` wrote"
+      :damaged => "the file is damaged or cut short"
+    }
+  }
+}
+
+// A file whose size and checksum have been checked.
+pub type File { pub readonly header: Header, bytes: [u8] } where bytes.size == header.file_size()
+
+pub fn decode(bytes: [u8]) -> File fails Unreadable {
+  if not bytes.starts_with(magic) { fail :wrong_format }
+  header = decode_header(bytes) else fail :damaged
+  if bytes.size != header.file_size() { fail :damaged }
+
+  end = bytes.size - checksum_size
+  if bytes.load_le32(end) != crc.crc32(0, bytes[..end]) { fail :damaged }
+  File { header, bytes }
+}
+
+fn decode_header(bytes: [u8]) -> Header? {
+  if bytes.size < header_size { return none }
+  width = try Side.of(bytes.load_le32(4))
+  height = try Side.of(bytes.load_le32(8))
+  bits = try PixelBits.of(bytes[12])
+
+  var rows = [[i32(0); term_count]; term_count - 1]
+  for k in 0..term_count - 1 {
+    for j in 0..term_count {
+      rows[k][j] = i32.wrap(bytes.load_le32(basis_offset + 4 * (k * term_count + j)))
+    }
+  }
+
+  Header { dimensions: Dimensions { width, height }, bits, basis: Basis { rows } }
+}
+
+pub fn File.tile(self, band: Int, column: Int) -> tiles.Reader fails Unreadable {
+  require 0 <= band < tiles_along(@header.dimensions.height)
+  require 0 <= column < tiles_along(@header.dimensions.width)
+
+  size = tiles.packed_size(@header.bits)
+  start = header_size + band * @header.band_size() + column * size
+  tiles.open(@bytes[start..start + size], @header.bits) else fail :damaged
+}
