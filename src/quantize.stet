@@ -1,6 +1,4 @@
 // Stores a channel's values in a few bits each, and shares a pixel's bits among its channels.
-must not panic
-
 import ./pixels { Value, channel_count }
 
 // This many bits tell any two values apart.
@@ -18,6 +16,8 @@ pub fn Range.step(self) -> Step { ((Int(@high) - @low) >> @width) + 1 }
 pub inline fn Range.encode(self, value: Value) -> Code {
   require @low <= value <= @high
 
+  claim never panics
+
   // A code can't spill into the next channel's bits, and it comes back to within half a step.
   claim result < 1 << @width by { cases @width }
   claim 2 * (Int(@decode(result)) - value).abs() <= @step()
@@ -27,6 +27,7 @@ pub inline fn Range.encode(self, value: Value) -> Code {
 
 // Returns the middle of the step. The last step may be cut short by the end of the range.
 pub inline fn Range.decode(self, code: Code) -> Value {
+  claim never panics
   claim @low <= result <= @high
 
   step = i32(@step())
@@ -43,6 +44,7 @@ pub type Ranges = [Range; channel_count]
 // channel gains less from each bit than from the last, so no other sharing does better.
 pub fn share_bits(edit ranges: Ranges, effects: Effects, budget: Size) {
   require ranges.all(range => range.width == 0)
+  claim never panics
   claim ranges.sum(range => range.width) <= budget
 
   // Bits are only left over if nothing is lost.
