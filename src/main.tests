@@ -1,5 +1,8 @@
 // These tests run the real main on a simulated machine.
-import server/scenarios { CommandResult, run_command, write_file }
+import server/scenarios {
+  CommandResult, check_all_or_nothing, read_file_bytes, run_command, write_file,
+}
+import ./light { Direction }
 import ./rigs
 
 fn with_tool(scene: fn()) { scenarios.run(main, autostart: false, scene) }
@@ -21,5 +24,93 @@ test "lamps says whether the positions will do" with scenarios {
       == refusal("bad.lp: line 2: expected a photograph's name, and then X Y Z")
     expect run_command("lamps none.lp") == refusal("none.lp: no such file or folder")
     expect run_command("lamps").exit_code == 2
+  })
+}
+
+const fit_coin = "fit coin --lamps coin/lamps.lp --out coin.rlt"
+
+// A bronze dome of 19 x 18 pixels, so that it has four tiles and three of them are partial. The
+// pixel at the bottom right is a pit that only the first lamp reaches.
+fn photograph(lamp: Direction, number: Int) -> List<u8> {
+  var file = copy "P6\n19 18\n255\n".bytes
+  for y in 0..18 {
+    for x in 0..19 {
+      facing = 120 + 6 * ((x - 9) * lamp.u - (y - 9) * lamp.v) / light.unit
+      level = if (x, y) == (18, 17) and number > 0 { 0 } else { facing }
+      file.extend([u8(level * 5 / 4), u8(level), u8(level * 3 / 4)])
+    }
+  }
+
+  file
+}
+
+fn eight_lamps() -> List<Direction> { rigs.ring(5, 30.0) + rigs.ring(3, 65.0) }
+
+fn with_coin(rig: [Direction], scene: fn()) {
+  with_tool(() => {
+    write_file("coin/lamps.lp", rigs.lamp_file(rig))
+    for i, lamp in rig { write_file("coin/{i}.ppm", photograph(lamp, i)) }
+    scene()
+  })
+}
+
+fn bytes_of(path: Str) -> List<u8> { read_file_bytes(path) else panic("{path} wasn't written") }
+
+test "the file's size follows from the budget" with scenarios {
+  with_coin(eight_lamps(), () => {
+    for (option, bits) in [("", 32), (" --bits 8", 8), (" --bits 56", 56)] {
+      expect run_command("{fit_coin}{option}").exit_code == 0
+      expect bytes_of("coin.rlt").size == 137 + 4 * (256 * bits / 8 + 40)
+    }
+
+    for bits in [7, 57] {
+      expect run_command("{fit_coin} --bits {bits}").exit_code == 2
+    }
+  })
+}
+
+test "a ring of lamps is refused, and nothing is written" with scenarios {
+  with_coin(rigs.ring(12, 40.0), () => {
+    expect run_command(fit_coin) == refusal("{basis.Undetermined.badly_placed}")
+    expect read_file_bytes("coin.rlt") is none
+  })
+}
+
+test "a photograph that can't be used is named, and nothing is written" with scenarios {
+  (contents, problem) = each(
+    ("GIF89a", "it isn't a binary PPM or PGM picture"),
+    ("P6 19 18 255\nabc", "the picture is cut short"),
+    ("P6 19 # {"long ".repeat(200)}", "the picture is cut short"),
+    ("P5 # {"long ".repeat(200)}\n1 1 255\na", "it's 1 x 1, but 0.ppm is 19 x 18"),
+    ("P5 19 18 9\n{"a".repeat(19 * 18)}", "it has a sample above its maximum value"),
+  )
+
+  with_coin(eight_lamps(), () => {
+    write_file("coin/3.ppm", contents)
+    expect run_command(fit_coin) == refusal("3.ppm: {problem}")
+    expect read_file_bytes("coin.rlt") is none
+  })
+}
+
+test "a lamp file can't name a photograph outside the folder" with scenarios {
+  name = each("../coin/3.ppm", "/3.ppm")
+  with_coin(eight_lamps(), () => {
+    write_file("coin/lamps.lp", rigs.lamp_file(eight_lamps()).replace("3.ppm", name))
+    expect run_command(fit_coin) == refusal("{name}: it isn't a name inside the folder")
+  })
+}
+
+test "fit won't write over an input" with scenarios {
+  input = each("coin/lamps.lp", "coin/7.ppm", "./coin/0.ppm")
+  with_coin(eight_lamps(), () => {
+    expect run_command("fit coin --lamps coin/lamps.lp --out {input}")
+      == refusal("{input}: it's an input")
+  })
+}
+
+test "whatever fails, the packed file is the old one or the new one" with scenarios {
+  with_coin(rigs.six(), () => {
+    write_file("coin.rlt", "old")
+    check_all_or_nothing(fit_coin)
   })
 }

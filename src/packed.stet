@@ -22,6 +22,17 @@ pub data Header { dimensions: Dimensions, bits: PixelBits, basis: Basis }
 // The number of tiles that cover a side. A row of tiles is called a band.
 pub fn tiles_along(side: Side) -> Side { side.ceil_div(lanes) }
 
+pub fn band_numbers(dimensions: Dimensions) -> List<Int> {
+  List.filled_by(tiles_along(dimensions.height), band => band)
+}
+
+// The number of the picture's rows that a band covers.
+pub fn rows_in(band: Int, dimensions: Dimensions) -> Size {
+  require 0 <= band < tiles_along(dimensions.height)
+
+  min(lanes, dimensions.height - band * lanes)
+}
+
 fn Header.band_size(self) -> Size { tiles_along(@dimensions.width) * tiles.packed_size(@bits) }
 
 fn Header.file_size(self) -> Size {

@@ -1,25 +1,18 @@
 // Draws pictures from a packed file, a band at a time, in integer arithmetic.
 import ./basis { Weights, term_count }
-import ./netpbm { Dimensions, Side }
+import ./netpbm { Side }
 import ./packed
 import ./pixels { Colors, Quality, Strip, blue_channel, lanes, red_channel }
 
 // A row of tiles, unpacked. Its strips are in the picture's order, and stop at its bottom edge.
 pub type Band { width: Side, strips: List<Strip> }
 
-// The number of the picture's rows that a band covers.
-pub fn rows_in(band: Int, dimensions: Dimensions) -> Size {
-  require 0 <= band < packed.tiles_along(dimensions.height)
-
-  min(lanes, dimensions.height - band * lanes)
-}
-
 pub simd fn unpack(file: packed.File, band: Int) -> Band {
   dimensions = file.header.dimensions
   readers = List.filled_by(packed.tiles_along(dimensions.width), column => file.tile(band, column))
   var strips = List<Strip>()
   strips.reserve(lanes * readers.size)
-  for y in 0..rows_in(band, dimensions) {
+  for y in 0..packed.rows_in(band, dimensions) {
     for reader in readers { strips.push(reader.strip(y)) }
   }
 

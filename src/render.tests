@@ -1,4 +1,5 @@
 import arrays
+import ./netpbm { Dimensions }
 import ./pixels { Value }
 import ./rigs
 import ./tiles

@@ -1,0 +1,61 @@
+// Turns a capture's photographs into a packed file.
+import cores
+import ./basis { Basis, Weights }
+import ./capture { Capture }
+import ./fit { Fitter }
+import ./lamps { Lamp }
+import ./netpbm { Side }
+import ./packed
+import ./pixels { Colors, Strip, lanes }
+import ./tiles { PixelBits }
+
+pub fn pack(photos: Capture, rig: [Lamp], polynomials: Basis, bits: PixelBits) -> List<u8> {
+  weights = rig.map(lamp => {
+    polynomials.weights(lamp.direction) else panic("the basis was made for these lamps")
+  })
+
+  dimensions = photos.dimensions
+  bands = cores.map(packed.band_numbers(dimensions), band => {
+    rows = photos.photographs.map(photograph => photograph.read_band(band))
+    pack_band(rows, dimensions.width, weights, bits)
+  })
+
+  packed.encode(packed.Header { dimensions, bits, basis: polynomials }, bands)
+}
+
+// `photographs` has the same rows of each. A tile that hangs over the picture's edge is filled with
+// copies of the nearest pixels, which leaves its ranges as they are.
+fn pack_band(
+  photographs: [List<u8>],
+  width: Side,
+  weights: [Weights],
+  bits: PixelBits,
+) -> List<u8> {
+  row_count = photographs[0].size / (3 * width)
+  var fitter = Fitter.new(weights), band = List<u8>(), tile = [Strip {}; lanes]
+  var samples = List<Colors>.filled(photographs.size, [0; 3 * lanes])
+  for left in 0..width by lanes {
+    for y in 0..row_count {
+      for i, rows in photographs {
+        copy_strip(rows[3 * (y * width + left)..3 * (y + 1) * width], edit samples[i])
+      }
+
+      tile[y] = fitter.fit(samples)
+    }
+
+    for y in row_count..lanes { tile[y] = tile[y - 1] }
+    band.extend(tiles.pack(tile, bits))
+  }
+
+  band
+}
+
+inline fn copy_strip(rest_of_row: [u8], edit colors: Colors) {
+  if rest_of_row.size >= colors.size {
+    colors.copy_from(rest_of_row[..colors.size])
+  } else {
+    for i in 0..colors.size {
+      colors[i] = if i < rest_of_row.size { rest_of_row[i] } else { colors[i - 3] }
+    }
+  }
+}
