@@ -29,6 +29,27 @@ pub fn from_angles(azimuth: F64, elevation: F64) -> Direction? {
   from_vector(around.cos() * above.cos(), around.sin() * above.cos(), above.sin())
 }
 
+// A direction as it's typed on the command line: AZIMUTH,ELEVATION or X,Y,Z.
+pub type Typed { spelling: Text, pub readonly direction: Direction }
+
+pub Typed is Shown {
+  fn text(self) -> Text { @spelling }
+}
+
+pub Typed is FromText {
+  misfit = "must be AZIMUTH,ELEVATION in degrees or X,Y,Z, and not below the table"
+
+  fn read(text: Str) -> Typed? {
+    direction = match text.split(',').map(part => part.trim().to_float()) {
+      [some(azimuth), some(elevation)] => from_angles(azimuth, elevation)
+      [some(x), some(y), some(z)] => from_vector(x, y, z)
+      else => none
+    }
+
+    Typed { spelling: text, direction: try direction }
+  }
+}
+
 fn to_component(part: F64) -> Component {
   (part * F64(unit)).round().to_int(-unit, unit) else panic("a unit vector's parts are at most 1")
 }

@@ -6,6 +6,9 @@ import ./basis { Basis }
 import ./capture
 import ./encode
 import ./lamps { Lamp }
+import ./light
+import ./packed
+import ./render
 import ./tiles
 
 // Folds photographs lit from many directions into a small file, and relights the object from it.
@@ -14,6 +17,8 @@ data Options { command: Command }
 type Command =
   | lamps(file: cli.File)       // check that lamp positions can determine the polynomial
   | fit(folder: cli.File, Fit)  // pack the photographs in a folder
+  | show(file: cli.File, Show)  // relight the object
+  | map(file: cli.File, Flaws)  // draw the poor fits in yellow, and the plain pixels in blue
 
 data Fit {
   lamps: cli.File,             // the .lp file, which names each photograph and its lamp's position
@@ -21,8 +26,19 @@ data Fit {
   bits: tiles.PixelBits = 32,  // bits for each pixel, from 8 to 56
 }
 
+data Show {
+  light: light.Typed,  // AZIMUTH,ELEVATION in degrees, or X,Y,Z as in the lamp file
+  out: cli.File,       // the PPM picture to write
+}
+
+data Flaws {
+  out: cli.File,  // the PPM picture to write
+}
+
 Options is cli.Cli { command as "COMMAND" }
 Fit is cli.Cli
+Show is cli.Cli { light as "--light DIRECTION" }
+Flaws is cli.Cli
 
 // An input that can't be used, with the message for the user.
 type Refused { message: Text }
@@ -44,26 +60,48 @@ fn check_lamps(file: cli.File) {
   Console.print("These {rig.size} lamps determine the polynomial.")
 }
 
-fn refuse_to_overwrite(input: Path, out: cli.File) {
-  if io.is_same_file(input, out.path()) { fail Refused { message: "{out.text()}: it's an input" } }
+fn refuse_to_overwrite(input: Path, out: Path) {
+  if io.is_same_file(input, out) { fail Refused { message: "--out is one of the inputs" } }
 }
 
 fn fit(folder: Path, options: Fit) {
   rig = read_lamps(options.lamps)
   polynomials = basis_for(rig)
   photos = capture.open(folder, rig)
-  refuse_to_overwrite(options.lamps.path(), options.out)
+  refuse_to_overwrite(options.lamps.path(), options.out.path())
   for lamp in rig {
-    refuse_to_overwrite(capture.path_of(lamp, folder), options.out)
+    refuse_to_overwrite(capture.path_of(lamp, folder), options.out.path())
   }
 
   io.save(options.out.path(), encode.pack(photos, rig, polynomials, options.bits))
+}
+
+// The whole picture is drawn before any of it is written, since any tile may turn out to be
+// damaged.
+fn save_picture(
+  source: cli.File,
+  out: Path,
+  draw: fn(packed.File) -> List<List<u8>> fails packed.Unreadable,
+) {
+  refuse_to_overwrite(source.path(), out)
+  bytes = io.read(source.path())
+  pieces = draw(packed.decode(bytes)) catch reason {
+    fail Refused { message: "{source.text()}: {reason}" }
+  }
+
+  io.save_or_print(out, add => for piece in pieces { add(piece) })
 }
 
 fn run(command: Command) {
   match command {
     :lamps(file) => check_lamps(file)
     :fit(folder, options) => fit(folder.path(), options)
+    :show(source, options) => save_picture(
+      source,
+      options.out.path(),
+      file => render.relit_picture(file, options.light.direction),
+    )
+    :map(source, options) => save_picture(source, options.out.path(), render.map_picture)
   }
 }
 

@@ -104,7 +104,7 @@ test "fit won't write over an input" with scenarios {
   input = each("coin/lamps.lp", "coin/7.ppm", "./coin/0.ppm")
   with_coin(eight_lamps(), () => {
     expect run_command("fit coin --lamps coin/lamps.lp --out {input}")
-      == refusal("{input}: it's an input")
+      == refusal("--out is one of the inputs")
   })
 }
 
@@ -112,5 +112,56 @@ test "whatever fails, the packed file is the old one or the new one" with scenar
   with_coin(rigs.six(), () => {
     write_file("coin.rlt", "old")
     check_all_or_nothing(fit_coin)
+  })
+}
+
+fn show(direction: Str) -> List<u8> {
+  expect run_command("show coin.rlt --light {direction} --out lit.ppm") == CommandResult {}
+  bytes_of("lit.ppm")
+}
+
+test "a light that no lamp had gives the picture that it would have" with scenarios {
+  with_coin(eight_lamps(), () => {
+    expect run_command(fit_coin).exit_code == 0
+    (lit, expected) = (show("180,45"), photograph(rigs.toward(180.0, 45.0), 0))
+    expect lit.size == expected.size and lit.starts_with("P6\n19 18\n255\n")
+    for i in 0..lit.size - 3 { expect (Int(lit[i]) - expected[i]).abs() <= 3 }
+    expect show("-1,0,1") == lit
+  })
+}
+
+test "the pit is flagged, and has its mean color under every light" with scenarios {
+  with_coin(eight_lamps(), () => {
+    expect run_command(fit_coin).exit_code == 0
+    expect run_command("map coin.rlt --out map.ppm") == CommandResult {}
+    flagged = bytes_of("map.ppm")[13..].chunks(3).map(rgb => rgb[0] != rgb[2])
+    expect flagged == List.filled(19 * 18 - 1, false) + [true]
+    expect bytes_of("map.ppm").ends_with([0, 90, 255])
+
+    // The one lamp that reaches it gives 173, 139, 104.
+    for direction in ["0,90", "0,0", "225,10"] {
+      expect show(direction).last_items(3) == [22, 17, 13]
+    }
+  })
+}
+
+test "show and map refuse a damaged file, and won't write over a good one" with scenarios {
+  command = each("show coin.rlt --light 0,90", "map coin.rlt")
+  with_coin(rigs.six(), () => {
+    expect run_command(fit_coin).exit_code == 0
+    expect run_command("{command} --out coin.rlt") == refusal("--out is one of the inputs")
+    write_file("coin.rlt", bytes_of("coin.rlt")[..1000])
+    expect run_command("{command} --out lit.ppm")
+      == refusal("coin.rlt: the file is damaged or cut short")
+    expect read_file_bytes("lit.ppm") is none
+  })
+}
+
+test "a light has to be above the table" with scenarios {
+  with_tool(() => {
+    for direction in ["45", "0,-1", "0,91", "0,0,0", "1,1,-1", "1,2,3,4", "left,30", "1e999,30"] {
+      result = run_command("show coin.rlt --light {direction} --out lit.ppm")
+      expect result.exit_code == 2 and result.stderr.contains("not below the table")
+    }
   })
 }

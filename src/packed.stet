@@ -7,7 +7,8 @@
 //   the tiles  by rows, from the top left (tiles.stet). Those at the right and bottom edges are whole
 //   4 bytes    the CRC-32 of everything before it
 import crc
-import ./basis { Basis, term_count }
+import ./basis { Basis, Weights, term_count }
+import ./light { Direction }
 import ./netpbm { Dimensions, Side }
 import ./pixels { lanes }
 import ./tiles { PixelBits }
@@ -96,6 +97,10 @@ fn decode_header(bytes: [u8]) -> Header? {
   }
 
   Header { dimensions: Dimensions { width, height }, bits, basis: Basis { rows } }
+}
+
+pub fn File.weights(self, direction: Direction) -> Weights fails Unreadable {
+  @header.basis.weights(direction) else fail :damaged
 }
 
 pub fn File.tile(self, band: Int, column: Int) -> tiles.Reader fails Unreadable {

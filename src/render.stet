@@ -1,8 +1,25 @@
 // Draws pictures from a packed file, a band at a time, in integer arithmetic.
+import parallel
 import ./basis { Weights, term_count }
+import ./light { Direction }
 import ./netpbm { Side }
 import ./packed
 import ./pixels { Colors, Quality, Strip, blue_channel, lanes, red_channel }
+
+// Returns a PPM file, in pieces.
+pub fn relit_picture(file: packed.File, direction: Direction) -> List<List<u8>> {
+  weights = file.weights(direction)
+  picture(file, band => band.relight(weights))
+}
+
+pub fn map_picture(file: packed.File) -> List<List<u8>> { picture(file, band => band.map()) }
+
+fn picture(file: packed.File, draw: pure fn(Band) -> List<u8>) -> List<List<u8>> {
+  dimensions = file.header.dimensions
+  var pieces = parallel.map(packed.band_numbers(dimensions), band => draw(unpack(file, band)))
+  pieces.insert(0, netpbm.rgb_header(dimensions).into_bytes())
+  pieces
+}
 
 // A row of tiles, unpacked. Its strips are in the picture's order, and stop at its bottom edge.
 pub type Band { width: Side, strips: List<Strip> }
