@@ -7,6 +7,7 @@ import ./capture
 import ./encode
 import ./lamps { Lamp }
 import ./light
+import ./measure
 import ./packed
 import ./render
 import ./tiles
@@ -16,7 +17,7 @@ data Options { command: Command }
 
 type Command =
   | lamps(file: cli.File)       // check that lamp positions can determine the polynomial
-  | fit(folder: cli.File, Fit)  // pack the photographs in a folder
+  | fit(folder: cli.File, Fit)  // pack the photographs in a folder, and report their errors
   | show(file: cli.File, Show)  // relight the object
   | map(file: cli.File, Flaws)  // draw the poor fits in yellow, and the plain pixels in blue
 
@@ -65,6 +66,16 @@ fn refuse_to_overwrite(input: Path, out: Path) {
 }
 
 fn fit(folder: Path, options: Fit) {
+  // Nothing is written until the lamps have been accepted, and what's written is what was measured.
+  claim before io.save(_, saved) {
+    basis.determine returned _ and measure.report(bytes: saved) returned _
+  }
+
+  claim never uses files except [files.read, io.save]
+
+  // No errors are reported for a file that wasn't saved.
+  claim before io.write_stdout(_) { io.save returned _ }
+
   rig = read_lamps(options.lamps)
   polynomials = basis_for(rig)
   photos = capture.open(folder, rig)
@@ -73,7 +84,10 @@ fn fit(folder: Path, options: Fit) {
     refuse_to_overwrite(capture.path_of(lamp, folder), options.out.path())
   }
 
-  io.save(options.out.path(), encode.pack(photos, rig, polynomials, options.bits))
+  bytes = encode.pack(photos, rig, polynomials, options.bits)
+  report = measure.report(bytes, photos, rig)
+  io.save(options.out.path(), bytes)
+  io.write_stdout(report.text())
 }
 
 // The whole picture is drawn before any of it is written, since any tile may turn out to be

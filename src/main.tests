@@ -165,3 +165,27 @@ test "a light has to be above the table" with scenarios {
     }
   })
 }
+
+// The report's line for a photograph, worked out from the picture that `show` draws.
+fn error_line(lamp: Direction, number: Int) -> Text {
+  (lit, original) = (show(rigs.vector(lamp).join(",")), photograph(lamp, number))
+  gaps = List.filled_by(lit.size, i => (Int(lit[i]) - original[i]).abs())
+  rms = (F64(gaps.sum(gap => gap * gap)) / F64(19 * 18 * 3)).sqrt()
+  "{rms.to_fixed(2).pad_start(6)} {"{gaps.max() else 0}".pad_start(6)}  {number}.ppm"
+}
+
+test "each reported error is the one that show gives" with scenarios {
+  (bits, size) = each((8, "1,321 bytes, 3.86"), (32, "4,393 bytes, 12.85"))
+  with_coin(eight_lamps(), () => {
+    report = run_command("{fit_coin} --bits {bits}")
+    var lines: List<Text> = ["   rms  worst  photograph"]
+    for i, lamp in eight_lamps() { lines.push(error_line(lamp, i)) }
+    lines += [
+      "",
+      "19 x 18 pixels in {size} for each",
+      "poor fits: 0 (0.0%)",
+      "plain pixels: 1 (0.3%)",
+    ]
+    expect report == CommandResult { stdout: "{lines.join("\n")}\n" }
+  })
+}
