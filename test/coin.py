@@ -1,0 +1,79 @@
+#!/usr/bin/env python3
+"""Packs the demo's coin with the built program, and checks it with a second reader of the format."""
+import math
+import os
+import struct
+import subprocess
+import sys
+import zlib
+
+sys.dont_write_bytecode = True
+sys.path.insert(0, os.path.join(os.path.dirname(os.path.abspath(__file__)), "..", "demo"))
+import make_coin
+
+
+def run(command):
+    return subprocess.check_output([os.environ["PROGRAM"], *command.split()], text=True)
+
+
+def pixels_of(path):
+    with open(path, "rb") as file:
+        return file.read().split(b"\n", 3)[3]
+
+
+def show(toward):
+    run("show coin.rlt --light {},{},{} --out lit.ppm".format(*toward))
+    return pixels_of("lit.ppm")
+
+
+def rms(one, other):
+    return math.sqrt(sum((a - b) ** 2 for a, b in zip(one, other, strict=True)) / len(one))
+
+
+def relight_in_floats(packed, u, v):
+    """Follows the descriptions at the top of src/packed.stet, tiles.stet and pixels.stet."""
+    magic, width, height, bits, *factors = struct.unpack_from("<4sIIB30i", packed)
+    assert magic == b"RLT\1" and packed[-4:] == struct.pack("<I", zlib.crc32(packed[:-4]))
+    monomials = [1, u, v, u * u, u * v, v * v]
+    weights = [sum(f * m for f, m in zip(factors[6 * k :], monomials)) / 65536 for k in range(5)]
+    for y in range(height):
+        for x in range(width):
+            tile = 133 + (y // 16 * math.ceil(width / 16) + x // 16) * (32 * bits + 40)
+            at, shift = divmod((y % 16 * 16 + x % 16) * bits, 8)
+            word = struct.unpack_from("<Q", packed, tile + at)[0] >> shift
+            is_plain, word, values = word & 2, word >> 2, []
+            for low, high, size in struct.iter_unpack("<hhB", packed[tile + 32 * bits :][:40]):
+                word, code = divmod(word, 1 << size)
+                step = ((high - low) >> size) + 1
+                values.append(min(low + code * step + step // 2, high))
+            varying = 0 if is_plain else sum(w * c for w, c in zip(weights, values[1:]))
+            brightness = min(255, max(0, (values[0] + varying) / 16))
+            red, blue = values[6] / 2048, values[7] / 2048
+            yield from (min(255, max(0, brightness * part)) for part in (red, 3 - red - blue, blue))
+
+
+heights, points = make_coin.make_surface()
+make_coin.write_capture("coin", heights, points)
+report = run("fit coin --lamps coin/lamps.lp --out coin.rlt").splitlines()
+
+# Each reported error is the one that `show` gives from that photograph's lamp.
+with open("coin/lamps.lp") as positions:
+    lamps = [line.split() for line in positions][1:]
+for (name, *toward), line in zip(lamps, report[1:37], strict=True):
+    lit, original = show(toward), pixels_of(f"coin/{name}")
+    worst = max(abs(a - b) for a, b in zip(lit, original))
+    assert line.split() == [f"{rms(lit, original):.2f}", str(worst), name], line
+
+with open("coin.rlt", "rb") as file:
+    packed = memoryview(file.read())
+
+# These are lights that no lamp had.
+for toward in [make_coin.lamp(125, 25), make_coin.lamp(310, 42), make_coin.lamp(25, 62)]:
+    lit = show(toward)
+    model = relight_in_floats(packed, *toward[:2])
+    assert max(abs(a - b) for a, b in zip(lit, model, strict=True)) < 0.75
+
+    # The picture is nearer than a photograph to a coin with no cast shadows or glints.
+    ideal = make_coin.photograph(heights, points, toward, is_ideal=True)
+    real = make_coin.photograph(heights, points, toward)
+    assert rms(lit, ideal) < 0.8 * rms(real, ideal)
