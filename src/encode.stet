@@ -9,7 +9,10 @@ import ./packed
 import ./pixels { Colors, Strip, lanes }
 import ./tiles { PixelBits }
 
-pub fn pack(photos: Capture, rig: [Lamp], polynomials: Basis, bits: PixelBits) -> List<u8> {
+// A sample whose channels are all at or below `black` is a shadow.
+pub data Settings { bits: PixelBits, black: u8 }
+
+pub fn pack(photos: Capture, rig: [Lamp], polynomials: Basis, settings: Settings) -> List<u8> {
   weights = rig.map(lamp => {
     polynomials.weights(lamp.direction) else panic("the basis was made for these lamps")
   })
@@ -17,10 +20,10 @@ pub fn pack(photos: Capture, rig: [Lamp], polynomials: Basis, bits: PixelBits) -
   dimensions = photos.dimensions
   bands = cores.map(packed.band_numbers(dimensions), band => {
     rows = photos.photographs.map(photograph => photograph.read_band(band))
-    pack_band(rows, dimensions.width, weights, bits)
+    pack_band(rows, dimensions.width, weights, settings)
   })
 
-  packed.encode(packed.Header { dimensions, bits, basis: polynomials }, bands)
+  packed.encode(packed.Header { dimensions, bits: settings.bits, basis: polynomials }, bands)
 }
 
 // `photographs` has the same rows of each. A tile that hangs over the picture's edge is filled with
@@ -29,10 +32,10 @@ fn pack_band(
   photographs: [List<u8>],
   width: Side,
   weights: [Weights],
-  bits: PixelBits,
+  settings: Settings,
 ) -> List<u8> {
   row_count = photographs[0].size / (3 * width)
-  var fitter = Fitter.new(weights), band = List<u8>(), tile = [Strip {}; lanes]
+  var fitter = Fitter.new(weights, settings.black), band = List<u8>(), tile = [Strip {}; lanes]
   var samples = List<Colors>.filled(photographs.size, [0; 3 * lanes])
   for left in 0..width by lanes {
     for y in 0..row_count {
@@ -44,7 +47,7 @@ fn pack_band(
     }
 
     for y in row_count..lanes { tile[y] = tile[y - 1] }
-    band.extend(tiles.pack(tile, bits))
+    band.extend(tiles.pack(tile, settings.bits))
   }
 
   band

@@ -8,8 +8,7 @@ import ./basis { Weights, term_count }
 import ./least_squares { Row, Solution, Terms }
 import ./pixels { Colors, Strip, Value, blue_channel, lanes, max_value, red_channel }
 
-// A sample is usable if its brightest channel is strictly between these.
-const black = 4
+// A sample is usable if its brightest channel is above the capture's black level, and below this.
 const clipped = 255
 
 // A sample that's within this many levels of the polynomial, plus this share of the pixel's median,
@@ -31,6 +30,7 @@ const zeros: Row = [0.0; lanes]
 // The rows are scratch space, with one for each lamp. Those that hold a yes or a no have 1 or 0.
 pub type Fitter {
   lamps: List<Terms>,
+  black: u8,
   red: List<Row>,
   blue: List<Row>,
   brightness: List<Row>,
@@ -39,10 +39,11 @@ pub type Fitter {
   misses: List<Row>,
 }
 
-pub fn Fitter.new(lamps: [Weights]) -> Fitter {
+pub fn Fitter.new(lamps: [Weights], black: u8) -> Fitter {
   rows = List.filled(lamps.size, zeros)
   Fitter {
     lamps: lamps.map(weights => Terms.new(weights)),
+    black,
     red: rows,
     blue: rows,
     brightness: rows,
@@ -69,7 +70,7 @@ pub simd fn Fitter.fit(edit self, photographs: [Colors]) -> Strip {
     solution = @solve()
   }
 
-  @finish(solution, is_settled)
+  @finish(solution, @find_poor(median, is_settled))
 }
 
 inline fn Fitter.load(edit self, photographs: [Colors]) {
@@ -80,7 +81,7 @@ inline fn Fitter.load(edit self, photographs: [Colors]) {
       @red[i][x] = F32(red)
       @blue[i][x] = F32(blue)
       @brightness[i][x] = F32(red + green + blue) * (1.0 / 3.0)
-      @usable[i][x] = if (brightest > black) & (brightest < clipped) { 1.0 } else { 0.0 }
+      @usable[i][x] = if (brightest > i32(@black)) & (brightest < clipped) { 1.0 } else { 0.0 }
     }
   }
 }
@@ -158,7 +159,29 @@ inline fn Fitter.choose_again(edit self, solution: Solution, tolerance: Row) -> 
   is_settled
 }
 
-inline fn Fitter.finish(self, solution: Solution, is_settled: [Bool; lanes]) -> Strip {
+// A fit is poor if its choice of samples never settled, or left out more than a third of them. It's
+// also poor if it misses the usable samples by more than the pixel is bright. That's a pit where
+// dim shadows have outvoted the few lamps that reach it, or a dark mirror, which looks the same.
+inline fn Fitter.find_poor(self, median: Row, is_settled: [Bool; lanes]) -> [Bool; lanes] {
+  var kept = zeros, squares = zeros
+  for i in 0..@lamps.size {
+    for x in 0..lanes {
+      kept[x] += @chosen[i][x]
+      squares[x] += @usable[i][x] * @misses[i][x] * @misses[i][x]
+    }
+  }
+
+  count = F32(@lamps.size)
+  var is_poor = [false; lanes]
+  for x in 0..lanes {
+    is_outvoted = squares[x] > count * median[x] * median[x]
+    is_poor[x] = (not is_settled[x]) | (3.0 * kept[x] < 2.0 * count) | is_outvoted
+  }
+
+  is_poor
+}
+
+inline fn Fitter.finish(self, solution: Solution, is_poor: [Bool; lanes]) -> Strip {
   var is_fitted = zeros
   for x in 0..lanes {
     is_fitted[x] = if solution.gain[x] <= max_gain { 1.0 } else { 0.0 }
@@ -196,8 +219,7 @@ inline fn Fitter.finish(self, solution: Solution, is_settled: [Bool; lanes]) -> 
   for x in 0..lanes {
     strip.channels[red_channel][x] = ratio(red[x], brightness[x])
     strip.channels[blue_channel][x] = ratio(blue[x], brightness[x])
-    is_poor = not is_settled[x] or 3.0 * count[x] < 2.0 * F32(@lamps.size)
-    strip.quality[x] = if is_fitted[x] == 0.0 { :plain } else if is_poor { :poor } else { :good }
+    strip.quality[x] = if is_fitted[x] == 0.0 { :plain } else if is_poor[x] { :poor } else { :good }
   }
 
   strip

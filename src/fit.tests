@@ -19,7 +19,7 @@ fn bronze(brightness: F64) -> Rgb {
 fn clean(lamps: [Direction]) -> List<Rgb> { lamps.map(lamp => bronze(true_brightness(lamp))) }
 
 // `samples` has a list for each pixel, and they repeat across the strip.
-fn fit_pixels(lamps: [Direction], samples: [List<Rgb>]) -> Strip {
+fn fit_pixels(lamps: [Direction], samples: [List<Rgb>], black: u8 = 8) -> Strip {
   var photographs = List<Colors>.filled(lamps.size, [0; 3 * lanes])
   for i in 0..lamps.size {
     for x in 0..lanes {
@@ -27,7 +27,7 @@ fn fit_pixels(lamps: [Direction], samples: [List<Rgb>]) -> Strip {
     }
   }
 
-  var fitter = Fitter.new(rigs.weights(lamps))
+  var fitter = Fitter.new(rigs.weights(lamps), black)
   fitter.fit(photographs)
 }
 
@@ -109,6 +109,14 @@ test "usable samples from one ring alone are too few" {
   var samples = clean(lamps)
   samples[12..].fill([0, 0, 0])
   expect fit_pixels(lamps, [samples]).quality[0] == :plain
+}
+
+test "a pit is flagged even if its shadows aren't black, and is plain if they are" {
+  lamps = rigs.dome()
+  var samples = clean(lamps)
+  samples[..32].fill([12, 12, 12])
+  expect fit_pixels(lamps, [samples], black: 11).quality[0] == :poor
+  expect fit_pixels(lamps, [samples], black: 12).quality[0] == :plain
 }
 
 test "a pixel of noise is flagged, and doesn't affect the others in its strip" (seed: u8) {

@@ -25,6 +25,7 @@ data Fit {
   lamps: cli.File,             // the .lp file, which names each photograph and its lamp's position
   out: cli.File,               // the packed file to write
   bits: tiles.PixelBits = 32,  // bits for each pixel, from 8 to 56
+  black: u8 = 8,               // the level at or below which a sample is a shadow
 }
 
 data Show {
@@ -84,7 +85,8 @@ fn fit(folder: Path, options: Fit) {
     refuse_to_overwrite(capture.path_of(lamp, folder), options.out.path())
   }
 
-  bytes = encode.pack(photos, rig, polynomials, options.bits)
+  settings = encode.Settings { bits: options.bits, black: options.black }
+  bytes = encode.pack(photos, rig, polynomials, settings)
   report = measure.report(bytes, photos, rig)
   io.save(options.out.path(), bytes)
   io.write_stdout(report.text())

@@ -189,3 +189,10 @@ test "each reported error is the one that show gives" with scenarios {
     expect report == CommandResult { stdout: "{lines.join("\n")}\n" }
   })
 }
+
+test "with the black level above every sample, every pixel is plain" with scenarios {
+  with_coin(eight_lamps(), () => {
+    expect run_command("{fit_coin} --black 255").stdout.ends_with("plain pixels: 342 (100.0%)\n")
+    expect show("0,10") == show("180,10")
+  })
+}
