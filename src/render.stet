@@ -48,12 +48,12 @@ pub simd fn Band.relight(self, weights: Weights) -> List<u8> {
   })
 }
 
-// The map of poor fits. A good pixel is a dim gray, so that the object can be made out.
+// The map of poor fits. A good pixel is gray, so that the object can be made out.
 pub fn Band.map(self) -> List<u8> {
   @paint(strip => {
     var colors: Colors = [0; 3 * lanes]
     for x, quality in strip.quality {
-      gray = u8((strip.channels[0][x] >> (pixels.coefficient_bits + 1)).clamp(0, 127))
+      gray = u8((strip.channels[0][x] >> pixels.coefficient_bits).clamp(0, 255))
       (colors[3 * x], colors[3 * x + 1], colors[3 * x + 2]) = match quality {
         :good => (gray, gray, gray)
         :poor => (255, 200, 0)

@@ -34,7 +34,7 @@ test "a pixel, worked by hand" {
 
   // The brightness is 100 + 2 * 10 - 0.5 * -20, and the ratios are 1.5, 1 and 0.5.
   expect band.relight([1024, 2048, 9, 9, 9, -512]) == [195, 130, 65, 195, 130, 65, 150, 100, 50]
-  expect band.map() == [50, 50, 50, 255, 200, 0, 0, 90, 255]
+  expect band.map() == [100, 100, 100, 255, 200, 0, 0, 90, 255]
 }
 
 test "a band stops at the picture's edges" {
