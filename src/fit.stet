@@ -199,7 +199,7 @@ inline fn Fitter.finish(self, solution: Solution, is_poor: [Bool; lanes]) -> Str
   var count = zeros, red = zeros, blue = zeros, brightness = zeros
   for i in 0..@lamps.size {
     for x in 0..lanes {
-      share = if is_fitted[x] > 0.0 { @chosen[i][x] } else { 1.0 }
+      share = max(@chosen[i][x], 1.0 - is_fitted[x])
       count[x] += share
       red[x] += share * @red[i][x]
       blue[x] += share * @blue[i][x]

@@ -14,6 +14,7 @@ import ./quantize { Code, Effects, Range, Ranges }
 pub type PixelBits = Int where 8 <= it <= 56
 
 const quality_bits = 2
+const qualities: [Quality; 1 << quality_bits] = [:good, :poor, :plain, :plain]
 const range_size = 5
 
 pub fn packed_size(bits: PixelBits) -> Size { words_size(bits) + channel_count * range_size }
@@ -129,24 +130,15 @@ pub inline fn Reader.strip(self, y: Int) -> Strip {
     words[x] = @packed.load_le64(first_bit >> 3) >> (first_bit & 7)
   }
 
-  var strip = Strip {}
-  for x in 0..lanes {
-    strip.quality[x] = if words[x] & 2 != 0 {
-      :plain
-    } else if words[x] & 1 != 0 {
-      :poor
-    } else {
-      :good
-    }
-
-    words[x] >>= quality_bits
-  }
-
+  var strip = Strip {}, shift = quality_bits
+  for x in 0..lanes { strip.quality[x] = qualities[words[x] & 3] }
   for k, range in @ranges {
-    for x in 0..lanes {
-      strip.channels[k][x] = range.decode(Code(words[x] & ((u64(1) << range.width) - 1)))
-      words[x] >>= range.width
-    }
+    // The codes are narrowed in a loop of their own, so that both loops become vector code.
+    var codes = [u32(0); lanes]
+    for x in 0..lanes { codes[x] = u32.wrap(words[x] >> shift) }
+    mask = (u32(1) << range.width) - 1
+    for x in 0..lanes { strip.channels[k][x] = range.decode(Code(codes[x] & mask)) }
+    shift += range.width
   }
 
   strip
