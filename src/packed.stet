@@ -74,6 +74,8 @@ Unreadable is Shown {
 pub type File { pub readonly header: Header, bytes: [u8] } where bytes.size == header.file_size()
 
 pub fn decode(bytes: [u8]) -> File fails Unreadable {
+  claim never panics
+
   if not bytes.starts_with(magic) { fail :wrong_format }
   header = decode_header(bytes) else fail :damaged
   if bytes.size != header.file_size() { fail :damaged }

@@ -25,6 +25,9 @@ fn picture(file: packed.File, draw: pure fn(Band) -> List<u8>) -> List<List<u8>>
 pub type Band { width: Side, strips: List<Strip> }
 
 pub simd fn unpack(file: packed.File, band: Int) -> Band {
+  require 0 <= band < packed.tiles_along(file.header.dimensions.height)
+  claim never panics
+
   dimensions = file.header.dimensions
   readers = List.filled_by(packed.tiles_along(dimensions.width), column => file.tile(band, column))
   var strips = List<Strip>()
@@ -38,6 +41,8 @@ pub simd fn unpack(file: packed.File, band: Int) -> Band {
 
 // Returns red, green and blue for each pixel.
 pub simd fn Band.relight(self, weights: Weights) -> List<u8> {
+  claim never panics
+
   @paint(strip => {
     var colors: Colors = [0; 3 * lanes]
     for x in 0..lanes {
@@ -50,6 +55,8 @@ pub simd fn Band.relight(self, weights: Weights) -> List<u8> {
 
 // The map of poor fits. A good pixel is gray, so that the object can be made out.
 pub fn Band.map(self) -> List<u8> {
+  claim never panics
+
   @paint(strip => {
     var colors: Colors = [0; 3 * lanes]
     for x, quality in strip.quality {

@@ -1,4 +1,5 @@
 import arrays
+import crc
 import ./netpbm { Dimensions }
 import ./pixels { Value }
 import ./rigs
@@ -48,4 +49,18 @@ test "a band stops at the picture's edges" {
   row = List.filled(48, u8(10)) + List.filled(3, u8(20))
   expect band.relight([1024; 6]) == row + row
   expect band.count(:good) == 32 and band.count(:poor) == 2
+}
+
+// A checksum only catches accidents, so this mends it after the change.
+test "a forged file gives a whole picture or is refused" (at: u16, byte: u8, direction: Direction) {
+  dimensions = Dimensions { width: 3, height: 2 }
+  header = packed.Header { dimensions, bits: 8, basis: basis.determine(rigs.six()) }
+  var bytes = packed.encode(header, [tiles.pack([Strip {}; lanes], 8)])
+  end = bytes.size - 4
+  bytes[Int(at) % end] = byte
+  bytes.store_le32(end, crc.crc32(0, bytes[..end]))
+
+  file = packed.decode(bytes) catch _ { return }
+  pieces = relit_picture(file, direction) catch :damaged { return }
+  expect pieces[1].size == 3 * file.header.dimensions.width * file.header.dimensions.height
 }

@@ -103,6 +103,7 @@ fn to_words(strip: Strip, ranges: Ranges) -> [u64; lanes] {
 // A packed tile whose ranges have been checked.
 pub type Reader { packed: [u8], bits: PixelBits, ranges: Ranges }
   where packed.size == packed_size(bits)
+  claim quality_bits + @ranges.sum(range => range.width) <= @bits
 
 // Returns none if a range is impossible, or the codes wouldn't fit in a word.
 pub fn open(packed: [u8], bits: PixelBits) -> Reader? {
@@ -133,6 +134,8 @@ pub inline fn Reader.strip(self, y: Int) -> Strip {
   var strip = Strip {}, shift = quality_bits
   for x in 0..lanes { strip.quality[x] = qualities[words[x] & 3] }
   for k, range in @ranges {
+    invariant shift == quality_bits + @ranges[..k].sum(earlier => earlier.width)
+
     // The codes are narrowed in a loop of their own, so that both loops become vector code.
     var codes = [u32(0); lanes]
     for x in 0..lanes { codes[x] = u32.wrap(words[x] >> shift) }
