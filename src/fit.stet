@@ -147,7 +147,10 @@ inline fn Fitter.choose_again(edit self, solution: Solution, tolerance: Row) -> 
   var changes = zeros
   for i in 0..@lamps.size {
     for x in 0..lanes {
-      agrees = if @misses[i][x] <= cutoff[x] { @usable[i][x] } else { 0.0 }
+      // A sample gets no benefit from a worse one's cutoff when it comes back. Two shadows that
+      // came back together could bend the polynomial enough to hide each other.
+      allowed = if @chosen[i][x] > 0.0 { cutoff[x] } else { tolerance[x] }
+      agrees = if @misses[i][x] <= allowed { @usable[i][x] } else { 0.0 }
       chosen = if solution.gain[x] <= max_gain { agrees } else { @chosen[i][x] }
       changes[x] += (chosen - @chosen[i][x]).abs()
       @chosen[i][x] = chosen

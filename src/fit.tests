@@ -69,6 +69,14 @@ test "any three shadows or glints leave no trace" (flaws: [(u8, Flaw); 3]) {
   expect strip.quality[0] == :good and is_true_to_life(strip, lamps)
 }
 
+test "a glint doesn't let two neighboring shadows back in" {
+  lamps = rigs.dome()
+  var samples = clean(lamps)
+  samples[1] = flawed(lamps[1], :soft_glint)
+  for i in [4, 5] { samples[i] = flawed(lamps[i], :half_shadow) }
+  expect is_true_to_life(fit_pixels(lamps, [samples]), lamps)
+}
+
 test "a wall's shadow over the low lamps on one side leaves no trace" {
   (lamps, first, flaw) = (rigs.dome(), each(0..12), each(Flaw.black_shadow, Flaw.dim_shadow))
   var samples = clean(lamps)
