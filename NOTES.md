@@ -15,3 +15,23 @@
 5. A pixel never takes more bits than I allowed, and the bits go where they change the pictures most.
 6. A damaged file is refused. It doesn't crash the program or give me a wrong picture.
 7. My photographs are never overwritten, and a run that fails never leaves half a file.
+
+## Other rules
+- Lamps are refused if an error of one level under them could grow to over 32 under another light.
+- A sample is unusable if any channel is 255, or if all are at or below `--black`.
+- A usable sample is set aside if the polynomial misses it by more than 3 levels plus an eighth of
+  the pixel's median brightness.
+- A pixel is plain if the samples that are left can't determine its polynomial: they're fewer than
+  six, or too bunched, or give a coefficient beyond 511 levels. Its color is its mean over all the
+  photographs, stored as coarsely as the rest of its tile.
+- A fit is poor if over a third of the samples are left out, if the choice hasn't settled in eight
+  rounds, or if it misses the usable samples by more than the pixel's median, as a root mean square.
+  The map is about the fit, so `--bits` doesn't change which pixels it flags.
+- Two of a pixel's bits hold its flags. Beyond `--bits`, each tile takes 40 bytes and the file 137,
+  and a partial tile at an edge takes as much as a whole one.
+- Samples of any depth are rounded to 8 bits as they're read, and errors are measured against those.
+  They're fitted as they're stored, with no change of gamma.
+- A side can have up to 2^24 pixels. All the photographs are open at once, so the system's limit on
+  open files is the limit on their number.
+- A photograph's name can't be absolute or lead out of the folder.
+- An existing `--out` is replaced, unless it's one of the inputs.

@@ -24,7 +24,7 @@ type Command =
 data Fit {
   lamps: cli.File,             // the .lp file, which names each photograph and its lamp's position
   out: cli.File,               // the packed file to write
-  bits: tiles.PixelBits = 32,  // bits for each pixel, from 8 to 56
+  bits: tiles.PixelBits = 32,  // bits for each pixel
   black: u8 = 8,               // the level at or below which a sample is a shadow
 }
 
