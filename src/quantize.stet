@@ -19,7 +19,7 @@ pub inline fn Range.encode(self, value: Value) -> Code {
   claim never panics
 
   // A code can't spill into the next channel's bits, and it comes back to within half a step.
-  claim result < 1 << @width by { cases @width }
+  claim result < 1 << @width
   claim 2 * (Int(@decode(result)) - value).abs() <= @step()
 
   (i32(value) - @low) / i32(@step())
