@@ -1,4 +1,3 @@
-import arrays
 import random
 import ./light { Direction }
 import ./pixels { Quality }
@@ -13,8 +12,10 @@ fn true_brightness(lamp: Direction) -> F64 {
 }
 
 fn bronze(brightness: F64) -> Rgb {
-  arrays.map([1.25, 1.0, 0.75], ratio => u8((brightness * ratio).round().to_int_clamped(0, 255)))
+  [level(1.25 * brightness), level(brightness), level(0.75 * brightness)]
 }
+
+fn level(exact: F64) -> u8 { u8(exact.round().to_int_clamped(0, 255)) }
 
 fn clean(lamps: [Direction]) -> List<Rgb> { lamps.map(lamp => bronze(true_brightness(lamp))) }
 

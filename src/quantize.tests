@@ -1,6 +1,8 @@
-import arrays
-
-fn between(a: Value, b: Value) -> Range { Range { low: min(a, b), high: max(a, b) } }
+fn between(ends: [(Value, Value); 8]) -> Ranges {
+  var ranges = [Range { low: 0, high: 0 }; 8]
+  for k, (a, b) in ends { ranges[k] = Range { low: min(a, b), high: max(a, b) } }
+  ranges
+}
 
 fn widths(ranges: Ranges) -> List<Int> { ranges.map(range => range.width) }
 
@@ -12,7 +14,7 @@ test "a range, worked by hand" {
 }
 
 test "twice the range, or four times the effect, earns one more bit" {
-  var ranges = arrays.map([1023, 511, 255, 255, 255, 0, 0, 1], high => between(0, Value(high)))
+  var ranges = between([(0, 1023), (0, 511), (0, 255), (0, 255), (0, 255), (0, 0), (0, 0), (0, 1)])
   share_bits(edit ranges, [1, 1, 1, 4, 16, 9, 9, 1], 21)
   expect widths(ranges) == [5, 4, 3, 4, 5, 0, 0, 0]
 }
@@ -23,10 +25,10 @@ fn model_error(range: Range, width: Int, effect: u32) -> Int {
   Int(effect) * (step * step - 1)
 }
 
-test "no other sharing leaves less error" (ends: [(Value, Value); 8], effects: [u16; 8], bits: u8) {
+test "no other sharing leaves less error" (ends: [(Value, Value); 8], effects: Effects, bits: u8) {
   budget = Int(bits) % 60
-  var ranges = arrays.map(ends, ((a, b)) => between(a, b))
-  share_bits(edit ranges, arrays.map(effects, effect => u32(effect)), budget)
+  var ranges = between(ends)
+  share_bits(edit ranges, effects, budget)
 
   // least[n] is the least error that any sharing of n bits gives the channels so far.
   var least = List.filled(budget + 1, 0), actual = 0

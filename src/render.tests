@@ -1,4 +1,3 @@
-import arrays
 import crc
 import ./netpbm { Dimensions }
 import ./pixels { Value }
@@ -6,17 +5,19 @@ import ./rigs
 import ./tiles
 
 fn uniform(values: [Value; 8], quality: Quality) -> Strip {
-  Strip { channels: arrays.map(values, value => [value; lanes]), quality: [quality; lanes] }
+  var strip = Strip { quality: [quality; lanes] }
+  for k, value in values { strip.channels[k].fill(value) }
+  strip
 }
 
-fn plain_shade(values: [Value; 8], weights: Weights) -> [F64; 3] {
+fn plain_shade(values: [Value; 8], weights: Weights) -> List<F64> {
   var brightness = F64(values[0]) / 16.0
   for k in 1..6 {
     brightness += F64(values[k]) / 16.0 * F64(weights[k]) / 1024.0
   }
 
   (red, blue) = (F64(values[6]) / 2048.0, F64(values[7]) / 2048.0)
-  arrays.map([red, 3.0 - red - blue, blue], ratio => {
+  [red, 3.0 - red - blue, blue].map(ratio => {
     (brightness.clamp(0.0, 255.0) * ratio).clamp(0.0, 255.0)
   })
 }
