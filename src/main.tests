@@ -2,7 +2,10 @@
 import server/scenarios {
   CommandResult, check_all_or_nothing, read_file_bytes, run_command, write_file,
 }
+import random
 import ./light { Direction }
+import ./pixels { Quality }
+import ./plain { Rgb }
 import ./rigs
 
 fn with_tool(scene: fn()) { scenarios.run(main, autostart: false, scene) }
@@ -166,11 +169,10 @@ test "a light has to be above the table" with scenarios {
   })
 }
 
-// The report's line for a photograph, worked out from the picture that `show` draws.
-fn error_line(lamp: Direction, number: Int) -> Text {
-  (lit, original) = (show(rigs.vector(lamp).join(",")), photograph(lamp, number))
+// The report's line for a photograph, worked out from its pixels and a picture's.
+fn error_line(lit: [u8], original: [u8], number: Int) -> Text {
   gaps = List.filled_by(lit.size, i => (Int(lit[i]) - original[i]).abs())
-  rms = (F64(gaps.sum(gap => gap * gap)) / F64(19 * 18 * 3)).sqrt()
+  rms = (F64(gaps.sum(gap => gap * gap)) / F64(lit.size)).sqrt()
   "{rms.to_fixed(2).pad_start(6)} {"{gaps.max() else 0}".pad_start(6)}  {number}.ppm"
 }
 
@@ -179,7 +181,11 @@ test "each reported error is the one that show gives" with scenarios {
   with_coin(eight_lamps(), () => {
     report = run_command("{fit_coin} --bits {bits}")
     var lines: List<Text> = ["   rms  worst  photograph"]
-    for i, lamp in eight_lamps() { lines.push(error_line(lamp, i)) }
+    for i, lamp in eight_lamps() {
+      lit = show(rigs.vector(lamp).join(","))
+      lines.push(error_line(lit[13..], photograph(lamp, i)[13..], i))
+    }
+
     lines += [
       "",
       "19 x 18 pixels in {size} for each",
@@ -195,4 +201,89 @@ test "with the black level above every sample, every pixel is plain" with scenar
     expect run_command("{fit_coin} --black 255").stdout.ends_with("plain pixels: 342 (100.0%)\n")
     expect show("0,10") == show("180,10")
   })
+}
+
+// Writes a photograph at any depth, and returns its pixels as the program should read them.
+fn write_photograph(path: Str, width: Int, shown: [Rgb], is_gray: Bool, white: Int) -> List<Rgb> {
+  var file = "P{if is_gray { 5 } else { 6 }} {width} {shown.size / width} {white}\n".into_bytes()
+  var seen = copy shown
+  for at, rgb in shown {
+    for c in 0..(if is_gray { 1 } else { 3 }) {
+      sample = min((Int(rgb[c]) * 256 + at * 37 % 256) * white / (255 * 256), white)
+      if white > 255 { file.put_be16(u16(sample)) } else { file.push(u8(sample)) }
+      seen[at][c..].fill(u8((sample * 255 + white / 2) / white))
+    }
+  }
+
+  write_file(path, file)
+  seen
+}
+
+data Shoot {
+  width: Int,
+  height: Int,
+  lamp_count: Size,
+  formats: List<(Bool, Int)>,  // whether it's gray, and its white, for each photograph in turn
+  bits: Int = 32,
+  black: u8 = 8,
+}
+
+fn compare_with_plain(shoot: Shoot, seed: u8) {
+  (rig, width, size) = (rigs.rings(shoot.lamp_count), shoot.width, shoot.width * shoot.height)
+  var rng = random.new(u64(seed))
+  scene = List.filled_by(size, _ => rigs.any_samples(rig, edit rng))
+  photographs = List.filled_by(rig.size, i => {
+    (is_gray, white) = shoot.formats[i % shoot.formats.size]
+    write_photograph("coin/{i}.ppm", width, scene.map(samples => samples[i]), is_gray, white)
+  })
+
+  write_file("coin/lamps.lp", rigs.lamp_file(rig))
+  report = run_command("{fit_coin} --bits {shoot.bits} --black {shoot.black}").stdout
+    .lines()
+    .map(line => "{line}")
+
+  (polynomials, weights) = (basis.determine(rig), rigs.weights(rig))
+  fitted = List.filled_by(size, at => plain.fit(weights, photographs.map(p => p[at]), shoot.black))
+  (file, unpacked) = plain.pack_file(fitted, width, shoot.bits, polynomials)
+  expect bytes_of("coin.rlt") == file
+
+  for i, seen in photographs {
+    lit = unpacked.flat_map(pixel => plain.relight(pixel, weights[i]))
+    expect report[1 + i] == error_line(lit, seen.flat_map(rgb => rgb), i)
+  }
+
+  for (line, quality) in [(rig.size + 3, Quality.poor), (rig.size + 4, Quality.plain)] {
+    expect report[line].contains(
+      ": {fitted.count(pixel => pixel.quality == quality).with_commas()} ("
+    )
+  }
+
+  header = "P6\n{width} {shoot.height}\n255\n".into_bytes()
+  raking = polynomials.weights(rigs.toward(100.0, 5.0)) else panic("a weight is too large")
+  expect show("100,5") == header + unpacked.flat_map(pixel => plain.relight(pixel, raking))
+  expect run_command("map coin.rlt --out map.ppm") == CommandResult {}
+  expect bytes_of("map.ppm") == header + unpacked.flat_map(pixel => plain.map(pixel))
+}
+
+test "the usual captures give the plain version's bytes" with scenarios {
+  format = each((false, 255), (false, 65535), (true, 255))
+  with_tool(
+    () => compare_with_plain(Shoot { width: 21, height: 17, lamp_count: 48, formats: [format] }, 1)
+  )
+}
+
+test "any capture gives the plain version's bytes" (seed: u8, bits: tiles.PixelBits)
+    with scenarios {
+  var rng = random.new(u64(seed))
+  whites = [1, 100, 255, 255, 256, 4095, 65534, 65535]
+  shoot = Shoot {
+    width: 1 + rng.below(36),
+    height: 1 + rng.below(18),
+    lamp_count: 9 + rng.below(28),
+    formats: List.filled_by(1 + rng.below(3), _ => (rng.below(2) == 0, whites[rng.below(8)])),
+    bits,
+    black: u8(rng.below(20)),
+  }
+
+  with_tool(() => compare_with_plain(shoot, seed))
 }

@@ -1,4 +1,5 @@
 // Arrangements of lamps that several modules' tests share.
+import random
 import ./basis { Weights }
 import ./light { Direction }
 
@@ -33,4 +34,38 @@ pub fn vector(lamp: Direction) -> List<Text> {
 pub fn weights(lamps: [Direction]) -> List<Weights> {
   polynomials = basis.determine(lamps)
   lamps.map(lamp => polynomials.weights(lamp) else panic("a weight is too large"))
+}
+
+// At least eight lamps, in three rings.
+pub fn rings(count: Size) -> List<Direction> {
+  ring(count - 2 * (count / 3), 20.0)
+    + ring(count / 3, 45.0)
+    + ring(count / 3 - 1, 70.0)
+    + ring(1, 90.0)
+}
+
+// One pixel under each lamp. It may be bright or nearly black, and has anything from a little noise
+// to mostly shadows and glints.
+pub fn any_samples(lamps: [Direction], edit rng: random.Rng) -> List<[u8; 3]> {
+  (level, noise) = ([4, 10, 30, 120, 230][rng.below(5)], [1, 4, 4, 30][rng.below(4)])
+  (right, up) = (rng.below(200) - 100, rng.below(200) - 100)
+  (flaws, tint) = ([0, 3, 15, 40, 90][rng.below(5)], rng.below(60))
+  var samples = List<[u8; 3]>()
+  for lamp in lamps {
+    lit = level + level * (right * lamp.u + up * lamp.v) / (150 * light.unit)
+    seen = if rng.below(100) >= flaws {
+      lit
+    } else {
+      [0, lit / 3, 2 * lit, rng.below(300)][rng.below(4)]
+    }
+
+    var rgb = [u8(0); 3]
+    for c in 0..3 {
+      rgb[c] = u8((seen + (1 - c) * seen * tint / 100 + rng.below(noise)).clamp(0, 255))
+    }
+
+    samples.push(rgb)
+  }
+
+  samples
 }

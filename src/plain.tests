@@ -1,0 +1,229 @@
+// A plain version of packing and drawing, which takes one pixel at a time. The real one has to give
+// the same bytes, so floats are added in the same order here, and fused in the same places.
+import crc
+import ./basis { Basis, Weights }
+import ./pixels { Quality }
+
+pub type Rgb = [u8; 3]
+
+// Six coefficients, and the ratios of red and blue, as in pixels.stet.
+pub data Pixel { values: [Int; 8], quality: Quality }
+
+type Terms = [F32; 6]
+
+data Solution { coefficients: Terms, is_determined: Bool }
+
+fn solve(lamps: [Terms], brightness: [F32], chosen: [Bool]) -> Solution {
+  // Only the entries with j <= k are used.
+  var normal = [[F32(0); 6]; 6], moments = [F32(0); 6]
+  for i, lamp in lamps {
+    if not chosen[i] { continue }
+    for k in 0..6 {
+      for j in 0..=k { normal[j][k] += lamp[j] * lamp[k] }
+      moments[k] = brightness[i].mul_add(lamp[k], moments[k])
+    }
+  }
+
+  for pivot in 0..6 {
+    (before, reciprocal) = (copy normal, 1.0 / max(normal[pivot][pivot], 1e-9))
+    for k in 0..6 {
+      for j in 0..=k {
+        (left, right) = (before[min(k, pivot)][max(k, pivot)], before[min(j, pivot)][max(j, pivot)])
+        normal[j][k] = match (j == pivot, k == pivot) {
+          (true, true) => -reciprocal
+          (false, false) => before[j][k] - left * reciprocal * right
+          else => reciprocal * before[j][k]
+        }
+      }
+    }
+  }
+
+  var coefficients = [F32(0); 6], diagonal = F32(0)
+  for k in 0..6 {
+    diagonal -= normal[k][k]
+    for j in 0..6 { coefficients[k] -= normal[min(j, k)][max(j, k)] * moments[j] }
+  }
+
+  Solution { coefficients, is_determined: (diagonal * F32(lamps.size)).sqrt() <= 32.0 }
+}
+
+fn median_of(brightness: [F32], usable: [Bool]) -> F32 {
+  var median = F32(128), step = F32(64)
+  for _ in 0..8 {
+    var balance = 0
+    for i, level in brightness {
+      if usable[i] {
+        balance += if level > median { 1 } else { -1 }
+      }
+    }
+
+    median += if balance >= 0 { step } else { -step }
+    step *= 0.5
+  }
+
+  median
+}
+
+fn miss_at(lamp: Terms, brightness: F32, solution: Solution) -> F32 {
+  var sum = solution.coefficients[0]
+  for k in 1..6 { sum = solution.coefficients[k].mul_add(lamp[k], sum) }
+  (brightness - sum).abs()
+}
+
+fn fixed(number: F32, scale: F32) -> Int { (number * scale).round().to_int_clamped() }
+
+pub fn fit(weights: [Weights], samples: [Rgb], black: u8) -> Pixel {
+  n = samples.size
+  lamps = weights.map(lamp => {
+    var terms = [F32(0); 6]
+    for k in 0..6 { terms[k] = F32(lamp[k]) / 1024.0 }
+    terms
+  })
+
+  brightness = samples.map(rgb => F32(Int(rgb[0]) + rgb[1] + rgb[2]) * (1.0 / 3.0))
+  usable = samples.map(rgb => rgb.any(level => level > black) and not rgb.has(255))
+  median = median_of(brightness, usable)
+  tolerance = 3.0 + 0.125 * median
+
+  var chosen = List.filled_by(n, i => usable[i] and 0.5 * median <= brightness[i] <= 2.0 * median)
+  if not solve(lamps, brightness, chosen).is_determined { chosen = copy usable }
+  var solution = solve(lamps, brightness, chosen), is_poor = true
+  for _ in 0..8 {
+    if not solution.is_determined { break }
+    misses = List.filled_by(n, i => miss_at(lamps[i], brightness[i], solution))
+    var cutoff = tolerance, squares = F32(0)
+    for i, miss in misses {
+      if chosen[i] { cutoff = max(cutoff, 0.6 * miss) }
+      if usable[i] { squares += miss * miss }
+    }
+
+    next = List.filled_by(n, i => {
+      usable[i] and misses[i] <= (if chosen[i] { cutoff } else { tolerance })
+    })
+
+    if next == chosen {
+      is_poor =
+        3 * chosen.count(is_chosen => is_chosen) < 2 * n or squares > F32(n) * median * median
+      break
+    }
+
+    chosen = next
+    solution = solve(lamps, brightness, chosen)
+  }
+
+  is_plain = not (solution.is_determined and solution.coefficients.all(c => c.abs() <= 511.0))
+  var red = F32(0), blue = F32(0), total = F32(0), values = [0; 8]
+  for i, rgb in samples {
+    if not (is_plain or chosen[i]) { continue }
+    (red, blue, total) = (red + F32(rgb[0]), blue + F32(rgb[2]), total + brightness[i])
+  }
+
+  (values[6], values[7]) = if total > 0.0 {
+    (fixed(red / total, 2048.0), fixed(blue / total, 2048.0))
+  } else {
+    (2048, 2048)
+  }
+
+  if is_plain {
+    values[0] = fixed(total / F32(n), 16.0)
+    return Pixel { values, quality: :plain }
+  }
+
+  for k in 0..6 { values[k] = fixed(solution.coefficients[k], 16.0) }
+  Pixel { values, quality: if is_poor { :poor } else { :good } }
+}
+
+fn is_stored(pixel: Pixel, k: Int) -> Bool { pixel.quality != :plain or k == 0 or k >= 6 }
+
+// Takes the 256 pixels of a tile. Returns its bytes, and the pixels that a reader gets from those.
+pub fn pack(tile: [Pixel], bits: Int) -> (List<u8>, List<Pixel>) {
+  stored = List.filled_by(8, k => tile.filter(p => is_stored(p, k)).map(p => p.values[k]))
+  (lows, highs) =
+    (stored.map(values => values.min() else 0), stored.map(values => values.max() else 0))
+  mean_square = tile.sum(pixel => pixel.values[..6].sum(value => value * value)) / (256 * 256)
+  var widths = [0; 8]
+  for _ in 0..bits - 2 {
+    savings = List.filled_by(8, k => {
+      step = ((highs[k] - lows[k]) >> widths[k]) + 1
+      effect = if k < 6 { 3 * 128 * 128 } else { 2 * mean_square }
+      if step == 1 { -1 } else { effect * (step * step - step.ceil_div(2).pow(2)) }
+    })
+
+    if savings.max() is some(most) and most >= 0 and savings.find(most) is some(k) {
+      widths[k] += 1
+    }
+  }
+
+  var bytes = List.filled(32 * bits, u8(0)), unpacked = copy tile
+  for i, pixel in tile {
+    var word = Int(pixel.quality), shift = 2
+    for k in 0..8 {
+      step = ((highs[k] - lows[k]) >> widths[k]) + 1
+      code = if is_stored(pixel, k) { (pixel.values[k] - lows[k]) / step } else { 0 }
+      unpacked[i].values[k] = min(lows[k] + code * step + step / 2, highs[k])
+      word += code << shift
+      shift += widths[k]
+    }
+
+    for bit in 0..bits {
+      bytes[(i * bits + bit) / 8] |= u8(((word >> bit) & 1) << ((i * bits + bit) % 8))
+    }
+  }
+
+  for k in 0..8 {
+    bytes.put_le16(u16.wrap(lows[k]))
+    bytes.put_le16(u16.wrap(highs[k]))
+    bytes.push(u8(widths[k]))
+  }
+
+  (bytes, unpacked)
+}
+
+// Takes a picture's pixels by rows. Returns the packed file, and the pixels that a reader gets.
+pub fn pack_file(picture: [Pixel], width: Int, bits: Int, basis: Basis) -> (List<u8>, List<Pixel>) {
+  height = picture.size / width
+  var file = copy "RLT\u{1}".bytes, unpacked = copy picture
+  for side in [width, height] { file.put_le32(u32(side)) }
+  file.push(u8(bits))
+  for row in basis.rows {
+    for factor in row { file.put_le32(u32.wrap(factor)) }
+  }
+
+  for top in 0..height by 16 {
+    for left in 0..width by 16 {
+      places = List.filled_by(256, i => {
+        min(top + i / 16, height - 1) * width + min(left + i % 16, width - 1)
+      })
+
+      (bytes, tile) = pack(places.map(at => picture[at]), bits)
+      file.extend(bytes)
+      for i, at in places { unpacked[at] = tile[i] }
+    }
+  }
+
+  file.put_le32(crc.crc32(0, file))
+  (file, unpacked)
+}
+
+pub fn relight(pixel: Pixel, weights: Weights) -> Rgb {
+  var sum = pixel.values[0] * 1024
+  for k in 1..6 {
+    if pixel.quality != :plain { sum += pixel.values[k] * weights[k] }
+  }
+
+  brightness = (sum >> 6).clamp(0, 255 * 256)
+  var rgb = [u8(0); 3]
+  for c, ratio in [pixel.values[6], 3 * 2048 - pixel.values[6] - pixel.values[7], pixel.values[7]] {
+    rgb[c] = u8(((brightness * ratio + (1 << 18)) >> 19).clamp(0, 255))
+  }
+
+  rgb
+}
+
+pub fn map(pixel: Pixel) -> Rgb {
+  match pixel.quality {
+    :good => [u8((pixel.values[0] >> 4).clamp(0, 255)); 3]
+    :poor => [255, 200, 0]
+    :plain => [0, 90, 255]
+  }
+}
