@@ -6,7 +6,7 @@ import ./fit { Fitter }
 import ./lamps { Lamp }
 import ./netpbm { Side }
 import ./packed
-import ./pixels { Colors, Strip, lanes }
+import ./pixels { Colors, Tile, channel_count, lanes }
 import ./tiles { PixelBits }
 
 // A sample whose channels are all at or below `black` is a shadow.
@@ -35,19 +35,25 @@ fn pack_band(
   settings: Settings,
 ) -> List<u8> {
   row_count = photographs[0].size / (3 * width)
-  var fitter = Fitter.new(weights, settings.black), band = List<u8>(), tile = [Strip {}; lanes]
+  var fitter = Fitter.new(weights, settings.black), tile = Tile {}
+  size = tiles.packed_size(settings.bits)
+  var band = List.filled(packed.tiles_along(width) * size, u8(0))
   var samples = List<Colors>.filled(photographs.size, [0; 3 * lanes])
   for left in 0..width by lanes {
-    for y in 0..row_count {
+    for y in 0..lanes {
+      row = min(y, row_count - 1)
       for i, rows in photographs {
-        copy_strip(rows[3 * (y * width + left)..3 * (y + 1) * width], edit samples[i])
+        copy_strip(rows[3 * (row * width + left)..3 * (row + 1) * width], edit samples[i])
       }
 
-      tile[y] = fitter.fit(samples)
+      strip = fitter.fit(samples)
+      for x, quality in strip.quality { tile.flags[y * lanes + x] = pixels.Flags(Int(quality)) }
+      for k in 0..channel_count {
+        tile.channels[k][y * lanes..(y + 1) * lanes].copy_from(strip.channels[k])
+      }
     }
 
-    for y in row_count..lanes { tile[y] = tile[y - 1] }
-    band.extend(tiles.pack(tile, settings.bits))
+    tiles.pack(tile, settings.bits, edit band.chunk(left / lanes, size))
   }
 
   band

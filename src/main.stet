@@ -10,6 +10,7 @@ import ./light
 import ./measure
 import ./packed
 import ./render
+import ./shading
 import ./tiles
 
 // Folds photographs lit from many directions into a small file, and relights the object from it.
@@ -115,9 +116,10 @@ fn run(command: Command) {
     :show(source, options) => save_picture(
       source,
       options.out.path(),
-      file => render.relit_picture(file, options.light.direction),
+      file => render.picture(file, :lit(shading.Light.new(file.weights(options.light.direction)))),
     )
-    :map(source, options) => save_picture(source, options.out.path(), render.map_picture)
+    :map(source, options) =>
+      save_picture(source, options.out.path(), file => render.picture(file, :flaws))
   }
 }
 

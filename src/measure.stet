@@ -6,7 +6,9 @@ import ./capture { Capture }
 import ./lamps { Lamp }
 import ./netpbm { Dimensions }
 import ./packed
+import ./pixels { Tile, lanes }
 import ./render
+import ./shading { Light }
 
 // How far a picture is from a photograph, over the red, green and blue of every pixel.
 data Difference { squares: Int = 0, worst: u8 = 0 }
@@ -30,13 +32,25 @@ pub fn report(bytes: [u8], photos: Capture, rig: [Lamp]) -> Report {
 }
 
 fn tally_band(file: packed.File, number: Int, photos: Capture, rig: [Lamp]) -> Tally {
-  band = render.unpack(file, number)
-  differences = List.filled_by(rig.size, i => {
-    picture = band.relight(file.weights(rig[i].direction))
-    compare(picture, photos.photographs[i].read_band(number))
-  })
+  band = file.band(number)
+  var picture = List.filled(3 * band.width * band.height, u8(0)), differences = List<Difference>()
+  for i, lamp in rig {
+    render.draw(band, :lit(Light.new(file.weights(lamp.direction))), edit picture)
+    differences.push(compare(picture, photos.photographs[i].read_band(number)))
+  }
 
-  Tally { differences, poor: band.count(:poor), plain: band.count(:plain) }
+  var tally = Tally { differences, poor: 0, plain: 0 }, tile = Tile {}
+  for left in 0..band.width by lanes {
+    band.tile(left / lanes).unpack(edit tile)
+    for y in 0..band.height {
+      for flags in tile.flags[y * lanes..y * lanes + min(lanes, band.width - left)] {
+        tally.poor += Int(flags == pixels.poor_flag)
+        tally.plain += Int(flags == pixels.plain_flag)
+      }
+    }
+  }
+
+  tally
 }
 
 fn Tally.add(edit self, other: Tally) {

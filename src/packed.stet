@@ -105,11 +105,25 @@ pub fn File.weights(self, direction: Direction) -> Weights fails Unreadable {
   @header.basis.weights(direction) else fail :damaged
 }
 
-pub fn File.tile(self, band: Int, column: Int) -> tiles.Reader fails Unreadable {
-  require 0 <= band < tiles_along(@header.dimensions.height)
-  require 0 <= column < tiles_along(@header.dimensions.width)
+pub fn File.band(self, number: Int) -> Band {
+  require 0 <= number < tiles_along(@header.dimensions.height)
 
-  size = tiles.packed_size(@header.bits)
-  start = header_size + band * @header.band_size() + column * size
-  tiles.open(@bytes[start..start + size], @header.bits) else fail :damaged
+  start = header_size + number * @header.band_size()
+  Band {
+    width: @header.dimensions.width,
+    height: rows_in(number, @header.dimensions),
+    bits: @header.bits,
+    bytes: @bytes[start..start + @header.band_size()],
+  }
+}
+
+// The tiles of one band, and the size of the part of the picture that they cover.
+pub type Band { pub readonly width: Side, pub readonly height: Size, bits: PixelBits, bytes: [u8] }
+  where height <= lanes, bytes.size == tiles_along(width) * tiles.packed_size(bits)
+
+pub fn Band.tile(self, column: Int) -> tiles.Reader fails Unreadable {
+  require 0 <= column < tiles_along(@width)
+
+  size = tiles.packed_size(@bits)
+  tiles.open(@bytes[column * size..(column + 1) * size], @bits) else fail :damaged
 }

@@ -1,4 +1,4 @@
-import ./pixels { Strip, Value }
+import ./pixels { Tile, Value }
 import ./rigs
 
 // Two bands of three tiles, in each of which every value is the tile's number.
@@ -6,7 +6,7 @@ fn sample(bits: PixelBits) -> (Header, List<u8>) {
   dimensions = Dimensions { width: 33, height: 32 }
   header = Header { dimensions, bits, basis: basis.determine(rigs.dome()) }
   bands = List.filled_by(2, band => [0, 1, 2].flat_map(column => {
-    tiles.pack([Strip { channels: [[Value(3 * band + column); lanes]; 8] }; lanes], bits)
+    rigs.packed_tile(rigs.uniform_tile([Value(3 * band + column); 8]), bits)
   }))
 
   (header, encode(header, bands))
@@ -19,7 +19,9 @@ test "a file reads back, with each tile in its place" {
   file = decode(bytes)
   expect file.header == header
   for i in 0..6 {
-    expect file.tile(i / 3, i % 3).strip(15).channels[7][15] == i
+    var tile = Tile {}
+    file.band(i / 3).tile(i % 3).unpack(edit tile)
+    expect tile.channels[7][255] == i
   }
 }
 

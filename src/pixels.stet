@@ -19,6 +19,11 @@ pub type Value = i16 where -max_value <= it <= max_value
 // A plain pixel had too few usable samples. Only its first coefficient and its color count.
 pub type Quality = good | poor | plain
 
+// A quality as a number, which vector code can work on. A good pixel has neither flag.
+pub const poor_flag = 1
+pub const plain_flag = 2
+pub type Flags = u16 where it <= plain_flag
+
 // Pixels are handled in strips, one in each lane of a vector, and a tile is a square of strips.
 pub const lanes = 16
 
@@ -27,7 +32,13 @@ pub data Strip {
   quality: [Quality; lanes] = [:good; lanes],
 }
 
-pub type Tile = [Strip; lanes]
+pub const tile_pixels = lanes * lanes
+
+// Each channel has the tile's pixels by rows.
+pub data Tile {
+  channels: [[Value; tile_pixels]; channel_count] = [[0; tile_pixels]; channel_count],
+  flags: [Flags; tile_pixels] = [0; tile_pixels],
+}
 
 // A strip of a photograph or a picture: red, green and blue for each pixel in turn.
 pub type Colors = [u8; 3 * lanes]

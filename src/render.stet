@@ -1,127 +1,90 @@
-// Draws pictures from a packed file, a band at a time, in integer arithmetic.
+// Draws pictures from a packed file, a band at a time.
 import parallel
-import ./basis { Weights, term_count }
-import ./light { Direction }
-import ./netpbm { Side }
-import ./packed
-import ./pixels { Colors, Quality, Strip, blue_channel, lanes, red_channel }
+import ./netpbm
+import ./packed { Band }
+import ./pixels { Tile, lanes, poor_flag }
+import ./shading { Light, Patch, patch_count, patch_pixels }
+
+// The object under a light, or the map of its poor fits.
+pub type View = lit(Light) | flaws
 
 // Returns a PPM file, in pieces.
-pub fn relit_picture(file: packed.File, direction: Direction) -> List<List<u8>> {
-  weights = file.weights(direction)
-  picture(file, band => band.relight(weights))
-}
-
-pub fn map_picture(file: packed.File) -> List<List<u8>> { picture(file, band => band.map()) }
-
-fn picture(file: packed.File, draw: pure fn(Band) -> List<u8>) -> List<List<u8>> {
+pub fn picture(file: packed.File, view: View) -> List<List<u8>> {
   dimensions = file.header.dimensions
-  var pieces = parallel.map(packed.band_numbers(dimensions), band => draw(unpack(file, band)))
+  var pieces = parallel.map(packed.band_numbers(dimensions), number => {
+    var rgb = List.filled(3 * dimensions.width * packed.rows_in(number, dimensions), u8(0))
+    draw(file.band(number), view, edit rgb)
+    rgb
+  })
+
   pieces.insert(0, netpbm.rgb_header(dimensions).into_bytes())
   pieces
 }
 
-// A row of tiles, unpacked. Its strips are in the picture's order, and stop at its bottom edge.
-pub type Band { width: Side, strips: List<Strip> }
-
-pub simd fn unpack(file: packed.File, band: Int) -> Band {
-  require 0 <= band < packed.tiles_along(file.header.dimensions.height)
+// Fills `rgb` with red, green and blue for each of the band's pixels.
+pub simd fn draw(band: Band, view: View, edit rgb: [u8]) {
+  require rgb.size == 3 * band.width * band.height
   claim never panics
 
-  dimensions = file.header.dimensions
-  readers = List.filled_by(packed.tiles_along(dimensions.width), column => file.tile(band, column))
-  var strips = List<Strip>()
-  strips.reserve(lanes * readers.size)
-  for y in 0..packed.rows_in(band, dimensions) {
-    for reader in readers { strips.push(reader.strip(y)) }
-  }
+  var tile = Tile {}
+  for column in 0..packed.tiles_along(band.width) {
+    band.tile(column).unpack(edit tile)
+    for number in 0..patch_count {
+      [red, green, blue] = match view {
+        :lit(light) => relight(Patch.new(tile, number), light)
+        :flaws => map(tile, number)
+      }
 
-  Band { width: dimensions.width, strips }
-}
+      var colors = [u8(0); 3 * patch_pixels]
+      for x in 0..patch_pixels {
+        (colors[3 * x], colors[3 * x + 1], colors[3 * x + 2]) = (red[x], green[x], blue[x])
+      }
 
-// Returns red, green and blue for each pixel.
-pub simd fn Band.relight(self, weights: Weights) -> List<u8> {
-  claim never panics
-
-  @paint(strip => {
-    var colors: Colors = [0; 3 * lanes]
-    for x in 0..lanes {
-      (colors[3 * x], colors[3 * x + 1], colors[3 * x + 2]) = shade(strip, x, weights)
-    }
-
-    colors
-  })
-}
-
-// The map of poor fits. A good pixel is gray, so that the object can be made out.
-pub fn Band.map(self) -> List<u8> {
-  claim never panics
-
-  @paint(strip => {
-    var colors: Colors = [0; 3 * lanes]
-    for x, quality in strip.quality {
-      gray = u8((strip.channels[0][x] >> pixels.coefficient_bits).clamp(0, 255))
-      (colors[3 * x], colors[3 * x + 1], colors[3 * x + 2]) = match quality {
-        :good => (gray, gray, gray)
-        :poor => (255, 200, 0)
-        :plain => (0, 90, 255)
+      for row in 0..2 {
+        y = 2 * number + row
+        if y >= band.height { break }
+        edit line = rgb[3 * (y * band.width + column * lanes)..3 * (y + 1) * band.width]
+        strip = colors[3 * lanes * row..3 * lanes * (row + 1)]
+        if line.size >= strip.size {
+          line[..strip.size].copy_from(strip)
+        } else {
+          line.copy_from(strip[..line.size])
+        }
       }
     }
-
-    colors
-  })
+  }
 }
 
-pub fn Band.count(self, quality: Quality) -> Int {
-  var count = 0
-  for row in @strips.chunks(packed.tiles_along(@width)) {
-    for x in 0..@width { count += Int(row[x / lanes].quality[x % lanes] == quality) }
+type Planes = [[u8; patch_pixels]; 3]
+
+inline fn relight(patch: Patch, light: Light) -> Planes {
+  brightness = patch.brightness(light)
+  var planes: Planes = [[0; patch_pixels]; 3]
+  for color in 0..3 {
+    levels = patch.levels(brightness, color)
+    for x in 0..patch_pixels { planes[color][x] = u8(levels[x]) }
   }
 
-  count
+  planes
 }
 
-inline fn Band.paint(self, colors_of: fn(Strip) -> Colors) -> List<u8> {
-  var rgb = List<u8>()
-  rgb.reserve(3 * lanes * @strips.size)
-  for row in @strips.chunks(packed.tiles_along(@width)) {
-    end = rgb.size + 3 * @width
-    for strip in row { rgb.extend(colors_of(strip)) }
-    rgb.truncate(end)
+const poor_color: [u8; 3] = [255, 200, 0]
+const plain_color: [u8; 3] = [0, 90, 255]
+
+// A good pixel is gray, so that the object can be made out.
+inline fn map(tile: Tile, number: Int) -> Planes {
+  require 0 <= number < patch_count
+
+  var planes: Planes = [[0; patch_pixels]; 3]
+  for color in 0..3 {
+    (poor, plain) = (poor_color[color], plain_color[color])
+    for x in 0..patch_pixels {
+      i = number * patch_pixels + x
+      gray = u8((tile.channels[0][i] >> pixels.coefficient_bits).clamp(0, 255))
+      flagged = if tile.flags[i] == poor_flag { poor } else { plain }
+      planes[color][x] = if tile.flags[i] == 0 { gray } else { flagged }
+    }
   }
 
-  rgb
-}
-
-// A brightness counts in steps of 2^-8 of a level.
-const brightness_bits = 8
-type Brightness = i32 where 0 <= it <= 255 << brightness_bits
-
-inline fn shade(strip: Strip, x: Int, weights: Weights) -> (u8, u8, u8) {
-  require 0 <= x < lanes
-
-  // No values and no light can overflow a 32-bit lane.
-  claim never panics
-
-  var varying = i32(0)
-  for k in 1..term_count { varying += i32(strip.channels[k][x]) * weights[k] }
-  constant = i32(strip.channels[0][x]) * (1 << basis.weight_bits)
-  sum = constant + (if strip.quality[x] is :plain { 0 } else { varying })
-
-  // The polynomial goes below zero in a shadow, and may go above white.
-  shift = pixels.coefficient_bits + basis.weight_bits - brightness_bits
-  brightness = Brightness((sum >> shift).clamp(0, 255 << brightness_bits))
-  (red, blue) = (i32(strip.channels[red_channel][x]), i32(strip.channels[blue_channel][x]))
-  green = (3 << pixels.ratio_bits) - red - blue
-  (level(brightness, red), level(brightness, green), level(brightness, blue))
-}
-
-inline fn level(brightness: Brightness, ratio: i32) -> u8 {
-  shift = brightness_bits + pixels.ratio_bits
-  u8(((brightness * ratio + (1 << (shift - 1))) >> shift).clamp(0, 255))
-}
-
-pub proof fn a_plain_pixel_ignores_the_light(strip: Strip, x: Int, one: Weights, other: Weights) {
-  require 0 <= x < lanes and strip.quality[x] is :plain
-  claim shade(strip, x, one) == shade(strip, x, other)
+  planes
 }

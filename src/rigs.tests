@@ -2,6 +2,8 @@
 import random
 import ./basis { Weights }
 import ./light { Direction }
+import ./pixels { Flags, Quality, Tile, Value }
+import ./tiles
 
 pub fn toward(azimuth: F64, elevation: F64) -> Direction {
   light.from_angles(azimuth, elevation) else panic("the lamp is below the table")
@@ -68,4 +70,17 @@ pub fn any_samples(lamps: [Direction], edit rng: random.Rng) -> List<[u8; 3]> {
   }
 
   samples
+}
+
+pub fn uniform_tile(values: [Value; 8], quality: Quality = :good) -> Tile {
+  var tile = Tile { flags: [Flags(Int(quality)); 256] }
+  for k, value in values { tile.channels[k].fill(value) }
+  tile
+}
+
+pub fn packed_tile(tile: Tile, bits: tiles.PixelBits) -> List<u8> {
+  // What was there before mustn't matter.
+  var bytes = List.filled(tiles.packed_size(bits), u8(0xa5))
+  tiles.pack(tile, bits, edit bytes)
+  bytes
 }

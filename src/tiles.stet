@@ -6,7 +6,7 @@
 //   8 ranges   one for each channel: its low and high ends as little-endian i16s, and a byte for the
 //              width of its codes
 import ./basis { term_count }
-import ./pixels { Quality, Strip, Tile, Value, channel_count, lanes }
+import ./pixels { Flags, Tile, Value, channel_count, max_value, plain_flag, tile_pixels }
 import ./quantize { Code, Effects, Range, Ranges }
 
 // One 64-bit load or store reaches a word of up to 56 bits, wherever in a byte it starts. The
@@ -14,25 +14,28 @@ import ./quantize { Code, Effects, Range, Ranges }
 pub type PixelBits = Int where 8 <= it <= 56
 
 const quality_bits = 2
-const qualities: [Quality; 1 << quality_bits] = [:good, :poor, :plain, :plain]
 const range_size = 5
 
 pub fn packed_size(bits: PixelBits) -> Size { words_size(bits) + channel_count * range_size }
 
-fn words_size(bits: PixelBits) -> Size { lanes * lanes / 8 * bits }
+fn words_size(bits: PixelBits) -> Size { tile_pixels / 8 * bits }
 
-pub fn pack(tile: Tile, bits: PixelBits) -> List<u8> {
-  claim result.size == packed_size(bits)
+pub simd fn pack(tile: Tile, bits: PixelBits, edit packed: [u8]) {
+  require packed.size == packed_size(bits)
 
   var ranges = find_ranges(tile)
   quantize.share_bits(edit ranges, effects(tile), bits - quality_bits)
 
-  var packed = List.filled(packed_size(bits), u8(0))
-  for y, strip in tile {
-    for x, word in to_words(strip, ranges) {
-      first_bit = (y * lanes + x) * bits
-      earlier_bits = u64(packed[first_bit >> 3])
-      packed.store_le64(first_bit >> 3, earlier_bits | (word << (first_bit & 7)))
+  words = to_words(tile, ranges)
+  if bits == 32 {
+    for i, word in words { packed.store_le32(4 * i, u32.wrap(word)) }
+  } else {
+    var pending = u64(0)
+    for i, word in words {
+      first_bit = i * bits
+      pending |= word << (first_bit & 7)
+      packed.store_le64(first_bit >> 3, pending)
+      pending >>= ((first_bit & 7) + bits) & ~7
     }
   }
 
@@ -42,27 +45,28 @@ pub fn pack(tile: Tile, bits: PixelBits) -> List<u8> {
     packed.store_le16(at + 2, u16.wrap(range.high))
     packed[at + 4] = u8(range.width)
   }
-
-  packed
 }
 
 // A plain pixel stores nothing for the terms that vary with the light, so it can't widen their
 // ranges.
-inline fn is_stored(channel: Int, quality: Quality) -> Bool {
-  (quality is not :plain) | (channel == 0) | (channel >= term_count)
+inline fn is_stored(channel: Int, flags: Flags) -> Bool {
+  (flags != plain_flag) | (channel == 0) | (channel >= term_count)
 }
 
-simd fn find_ranges(tile: Tile) -> Ranges {
+inline fn find_ranges(tile: Tile) -> Ranges {
   var ranges = [Range { low: 0, high: 0 }; channel_count]
   for k in 0..channel_count {
-    var low: Value = pixels.max_value, high: Value = -pixels.max_value
-    for strip in tile {
-      for x in 0..lanes {
-        low = min(low, if is_stored(k, strip.quality[x]) { strip.channels[k][x] } else { low })
-        high = max(high, if is_stored(k, strip.quality[x]) { strip.channels[k][x] } else { high })
+    var lows: [Value; 32] = [max_value; 32], highs: [Value; 32] = [-max_value; 32]
+    for first in 0..tile_pixels by 32 {
+      for x in 0..32 {
+        (value, counts) = (tile.channels[k][first + x], is_stored(k, tile.flags[first + x]))
+        lows[x] = min(lows[x], if counts { value } else { max_value })
+        highs[x] = max(highs[x], if counts { value } else { -max_value })
       }
     }
 
+    var low: Value = max_value, high: Value = -max_value
+    for x in 0..32 { (low, high) = (min(low, lows[x]), max(high, highs[x])) }
     if low <= high { ranges[k] = Range { low, high } }
   }
 
@@ -72,26 +76,27 @@ simd fn find_ranges(tile: Tile) -> Ranges {
 // The basis is orthonormal, so every coefficient has the same effect, on all three of red, green
 // and blue. A color's ratio moves that color and green, by as much as the pixel is bright, and the
 // mean square of that brightness over the lamps is the sum of the coefficients' squares.
-fn effects(tile: Tile) -> Effects {
+inline fn effects(tile: Tile) -> Effects {
   var squares = 0
-  for strip in tile {
-    for coefficients in strip.channels[..term_count] {
-      for value in coefficients { squares += Int(value) * value }
-    }
+  for k in 0..term_count {
+    for value in tile.channels[k] { squares += Int(i32(value) * i32(value)) }
   }
 
-  mean_square = (squares / (lanes * lanes)) >> (2 * pixels.coefficient_bits)
+  mean_square = (squares / tile_pixels) >> (2 * pixels.coefficient_bits)
   var result = [u32(3 << (2 * (pixels.ratio_bits - pixels.coefficient_bits))); channel_count]
   result[term_count..].fill(u32(2 * mean_square))
   result
 }
 
-fn to_words(strip: Strip, ranges: Ranges) -> [u64; lanes] {
-  var words = [u64(0); lanes], shift = quality_bits
-  for x, quality in strip.quality { words[x] = u64(Int(quality)) }
+inline fn to_words(tile: Tile, ranges: Ranges) -> [u64; tile_pixels] {
+  var words = [u64(0); tile_pixels], shift = quality_bits
+  for i, flags in tile.flags { words[i] = u64(flags) }
   for k, range in ranges {
-    for x, value in strip.channels[k] {
-      if is_stored(k, strip.quality[x]) { words[x] |= u64(range.encode(value)) << shift }
+    if range.width == 0 { continue }
+    for i in 0..tile_pixels {
+      value = tile.channels[k][i]
+      code = range.encode(if is_stored(k, tile.flags[i]) { value } else { range.low })
+      words[i] |= u64(code) << shift
     }
 
     shift += range.width
@@ -122,27 +127,42 @@ pub fn open(packed: [u8], bits: PixelBits) -> Reader? {
   Reader { packed, bits, ranges }
 }
 
-pub inline fn Reader.strip(self, y: Int) -> Strip {
-  require 0 <= y < lanes
+pub simd fn Reader.unpack(self, edit tile: Tile) {
+  claim never panics
 
-  var words = [u64(0); lanes]
-  for x in 0..lanes {
-    first_bit = (y * lanes + x) * @bits
-    words[x] = @packed.load_le64(first_bit >> 3) >> (first_bit & 7)
+  if @bits == 32 {
+    words = @packed[..4 * tile_pixels]
+    @decode(edit tile, (i, shift) => words.load_le32(4 * i) >> (shift & 31))
+  } else {
+    var words = [u64(0); tile_pixels]
+    for i in 0..tile_pixels {
+      first_bit = i * @bits
+      words[i] = @packed.load_le64(first_bit >> 3) >> (first_bit & 7)
+    }
+
+    @decode(edit tile, (i, shift) => u32.wrap(words[i] >> shift))
   }
+}
 
-  var strip = Strip {}, shift = quality_bits
-  for x in 0..lanes { strip.quality[x] = qualities[words[x] & 3] }
+type Place = Int where 0 <= it < tile_pixels
+type Shift = Int where 0 <= it <= 56
+
+// `bits_from` gives a pixel's word without its lowest bits.
+inline fn Reader.decode(self, edit tile: Tile, bits_from: fn(Place, Shift) -> u32) {
+  // A pixel with both flags is plain.
+  for i in 0..tile_pixels { tile.flags[i] = Flags(min(bits_from(i, 0) & 3, plain_flag)) }
+
+  var shift = quality_bits
   for k, range in @ranges {
     invariant shift == quality_bits + @ranges[..k].sum(earlier => earlier.width)
 
-    // The codes are narrowed in a loop of their own, so that both loops become vector code.
-    var codes = [u32(0); lanes]
-    for x in 0..lanes { codes[x] = u32.wrap(words[x] >> shift) }
-    mask = (u32(1) << range.width) - 1
-    for x in 0..lanes { strip.channels[k][x] = range.decode(Code(codes[x] & mask)) }
+    (mask, start) = ((u32(1) << range.width) - 1, Shift(shift))
+    for first in 0..tile_pixels by 16 {
+      var codes = [u32(0); 16]
+      for x in 0..16 { codes[x] = bits_from(first + x, start) & mask }
+      for x in 0..16 { tile.channels[k][first + x] = range.decode(Code(codes[x])) }
+    }
+
     shift += range.width
   }
-
-  strip
 }

@@ -1,0 +1,145 @@
+// Relights pixels in integer arithmetic, a patch of 32 at a time. The pictures that `show` draws
+// and the errors that `fit` reports both come from here.
+import ./basis { Weights, term_count }
+import ./pixels { Tile, Value, blue_channel, max_value, plain_flag, red_channel, tile_pixels }
+
+// A patch is two of a tile's rows, which fill a vector of 16-bit lanes.
+pub const patch_pixels = 32
+pub const patch_count = tile_pixels / patch_pixels
+const half = patch_pixels / 2
+
+// A processor can multiply two neighboring 16-bit lanes by two others and add the products in one
+// step, so coefficients and weights are laid out in pairs.
+const pair_count = term_count / 2
+
+const ratios_total = 3 << pixels.ratio_bits
+type Ratio = u16 where it <= ratios_total + 2 * max_value
+
+// Each half of the patch has a row for each pair of coefficients. The ratios are those of red,
+// green and blue.
+pub type Patch {
+  pairs: [[[Value; patch_pixels]; pair_count]; 2] = [[[0; patch_pixels]; pair_count]; 2],
+  ratios: [[Ratio; patch_pixels]; 3] = [[0; patch_pixels]; 3],
+}
+
+pub inline fn Patch.new(tile: Tile, number: Int) -> Patch {
+  require 0 <= number < patch_count
+
+  first = number * patch_pixels
+  var patch = Patch {}, terms: [[Value; patch_pixels]; term_count] = [[0; patch_pixels]; term_count]
+  for k in 0..term_count {
+    for x in 0..patch_pixels {
+      (value, is_plain) = (tile.channels[k][first + x], tile.flags[first + x] == plain_flag)
+      terms[k][x] = if is_plain & (k > 0) { 0 } else { value }
+    }
+  }
+
+  for h in 0..2 {
+    for p in 0..pair_count {
+      for x in 0..half {
+        patch.pairs[h][p][2 * x] = terms[2 * p][h * half + x]
+        patch.pairs[h][p][2 * x + 1] = terms[2 * p + 1][h * half + x]
+      }
+    }
+  }
+
+  // A ratio below zero gives black, as zero does.
+  for x in 0..patch_pixels {
+    (red, blue) = (tile.channels[red_channel][first + x], tile.channels[blue_channel][first + x])
+    patch.ratios[0][x] = Ratio(max(red, 0))
+    patch.ratios[1][x] = Ratio(max(ratios_total - red - blue, 0))
+    patch.ratios[2][x] = Ratio(max(blue, 0))
+  }
+
+  patch
+}
+
+// A light's weights, and the same in pairs for each pixel. They only need more than 16 bits far
+// from the lamps of a capture that barely passed, and then there are no pairs.
+pub type Light { weights: Weights, pairs: [[i16; patch_pixels]; pair_count]? }
+
+pub fn Light.new(weights: Weights) -> Light {
+  var pairs = [[i16(1 << basis.weight_bits); patch_pixels]; pair_count]
+  for k in 1..term_count {
+    weight = i16.of(weights[k]) else return Light { weights, pairs: none }
+    for x in 0..half { pairs[k / 2][2 * x + k % 2] = weight }
+  }
+
+  Light { weights, pairs }
+}
+
+// A brightness counts in steps of 2^-8 of a level.
+const brightness_bits = 8
+pub type Brightness = [u16; patch_pixels]
+
+pub inline fn Patch.brightness(self, light: Light) -> Brightness {
+  // No values and no light can overflow a 32-bit lane.
+  claim never panics
+
+  var brightness: Brightness = [0; patch_pixels]
+  for h in 0..2 {
+    var sums = [i32(0); half]
+    [first, second, third] = @pairs[h]
+    if light.pairs is some(weights) {
+      for x in 0..half {
+        sums[x] = pair_sum(first, weights[0], x)
+          + pair_sum(second, weights[1], x)
+          + pair_sum(third, weights[2], x)
+      }
+    } else {
+      for x in 0..half {
+        var sum = i32(first[2 * x]) * (1 << basis.weight_bits)
+        for k in 1..term_count {
+          sum += i32(@pairs[h][k / 2][2 * x + k % 2]) * light.weights[k]
+        }
+
+        sums[x] = sum
+      }
+    }
+
+    // The polynomial goes below zero in a shadow, and may go above white.
+    shift = pixels.coefficient_bits + basis.weight_bits - brightness_bits
+    for x in 0..half {
+      brightness[h * half + x] = u16((sums[x] >> shift).clamp(0, 65535))
+    }
+  }
+
+  for x in 0..patch_pixels { brightness[x] = min(brightness[x], 255 << brightness_bits) }
+  brightness
+}
+
+inline fn pair_sum(values: [Value; patch_pixels], weights: [i16; patch_pixels], x: Int) -> i32 {
+  require 0 <= x < half
+
+  i32(values[2 * x]) * i32(weights[2 * x]) + i32(values[2 * x + 1]) * i32(weights[2 * x + 1])
+}
+
+pub type Level = i16 where 0 <= it <= 255
+
+// The level of red, green or blue. Rounding needs only the upper half of the product.
+pub inline fn Patch.levels(self, brightness: Brightness, color: Int) -> [Level; patch_pixels] {
+  require 0 <= color < 3
+  claim never panics
+
+  shift = brightness_bits + pixels.ratio_bits - 16
+  var levels: [Level; patch_pixels] = [0; patch_pixels]
+  for x in 0..patch_pixels {
+    upper = u16((u32(brightness[x]) * u32(@ratios[color][x])) >> 16)
+    levels[x] = Level(min((upper + (1 << (shift - 1))) >> shift, 255))
+  }
+
+  levels
+}
+
+// A pixel's levels come from its brightness and its ratios, and the light has no part in those.
+pub proof fn a_plain_pixel_ignores_the_light(
+  tile: Tile,
+  number: Int,
+  x: Int,
+  one: Light,
+  other: Light,
+) {
+  require 0 <= number < patch_count, 0 <= x < patch_pixels
+  require tile.flags[number * patch_pixels + x] == plain_flag
+  claim Patch.new(tile, number).brightness(one)[x] == Patch.new(tile, number).brightness(other)[x]
+}
