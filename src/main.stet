@@ -8,8 +8,10 @@ import ./encode
 import ./lamps { Lamp }
 import ./light
 import ./measure
+import ./output
 import ./packed
-import ./render
+import ./pictures
+import ./render { View }
 import ./shading
 import ./tiles
 
@@ -93,33 +95,33 @@ fn fit(folder: Path, options: Fit) {
   io.write_stdout(report.text())
 }
 
-// The whole picture is drawn before any of it is written, since any tile may turn out to be
-// damaged.
-fn save_picture(
-  source: cli.File,
-  out: Path,
-  draw: fn(packed.File) -> List<List<u8>> fails packed.Unreadable,
-) {
-  refuse_to_overwrite(source.path(), out)
-  bytes = io.read(source.path())
-  pieces = draw(packed.decode(bytes)) catch reason {
-    fail Refused { message: "{source.text()}: {reason}" }
-  }
+// The map is drawn if there's no light.
+fn save_picture(file: cli.File, out: Path, direction: light.Direction?) {
+  refuse_to_overwrite(file.path(), out)
+  {
+    source = pictures.open(file.path())
+    view = match direction {
+      some(toward) => View.lit(shading.Light.new(source.header.weights(toward)))
+      none => View.flaws
+    }
 
-  io.save_or_print(out, add => for piece in pieces { add(piece) })
+    output.save(
+      out,
+      source.picture_size(),
+      (edit sink) => source.draw(view, edit sink),
+      picture => io.save_or_print(out, add => add(picture)),
+    )
+  } catch packed.Unreadable(reason) {
+    fail Refused { message: "{file.text()}: {reason}" }
+  }
 }
 
 fn run(command: Command) {
   match command {
     :lamps(file) => check_lamps(file)
     :fit(folder, options) => fit(folder.path(), options)
-    :show(source, options) => save_picture(
-      source,
-      options.out.path(),
-      file => render.picture(file, :lit(shading.Light.new(file.weights(options.light.direction)))),
-    )
-    :map(source, options) =>
-      save_picture(source, options.out.path(), file => render.picture(file, :flaws))
+    :show(file, options) => save_picture(file, options.out.path(), options.light.direction)
+    :map(file, options) => save_picture(file, options.out.path(), none)
   }
 }
 

@@ -160,6 +160,30 @@ test "show and map refuse a damaged file, and won't write over a good one" with 
   })
 }
 
+test "damage that's found after drawing leaves the old picture, and prints none" with scenarios {
+  with_coin(rigs.six(), () => {
+    expect run_command(fit_coin).exit_code == 0
+    var damaged = bytes_of("coin.rlt")
+    damaged[200] ^= 1
+    write_file("coin.rlt", damaged)
+    write_file("map.ppm", "old")
+    for out in ["map.ppm", "/dev/stdout", "missing/map.ppm"] {
+      expect run_command("map coin.rlt --out {out}")
+        == refusal("coin.rlt: the file is damaged or cut short")
+    }
+
+    expect bytes_of("map.ppm") == "old".bytes
+  })
+}
+
+test "whatever fails, the picture is the old one or the new one" with scenarios {
+  with_coin(rigs.six(), () => {
+    expect run_command(fit_coin).exit_code == 0
+    write_file("map.ppm", "old")
+    check_all_or_nothing("map coin.rlt --out map.ppm")
+  })
+}
+
 test "a light has to be above the table" with scenarios {
   with_tool(() => {
     for direction in ["45", "0,-1", "0,91", "0,0,0", "1,1,-1", "1,2,3,4", "left,30", "1e999,30"] {

@@ -18,9 +18,10 @@ data Tally { differences: List<Difference>, poor: Int, plain: Int }
 pub type Report { dimensions: Dimensions, file_size: Size, names: List<Text>, tally: Tally }
 
 pub fn report(bytes: [u8], photos: Capture, rig: [Lamp]) -> Report {
-  file = packed.decode(bytes) catch _ { panic("the file was just packed") }
+  header = packed.decode_header(bytes, bytes.size) catch _ { panic("the file was just packed") }
   tallies = cores.map(packed.band_numbers(photos.dimensions), number => {
-    tally_band(file, number, photos, rig) catch packed.Unreadable(_) {
+    tiles = bytes[header.band_offset(number)..header.band_offset(number + 1)]
+    tally_band(header, tiles, number, photos, rig) catch packed.Unreadable(_) {
       panic("the file was just packed")
     }
   })
@@ -31,11 +32,17 @@ pub fn report(bytes: [u8], photos: Capture, rig: [Lamp]) -> Report {
   Report { dimensions: photos.dimensions, file_size: bytes.size, names, tally }
 }
 
-fn tally_band(file: packed.File, number: Int, photos: Capture, rig: [Lamp]) -> Tally {
-  band = file.band(number)
+fn tally_band(
+  header: packed.Header,
+  tiles: [u8],
+  number: Int,
+  photos: Capture,
+  rig: [Lamp],
+) -> Tally {
+  band = header.band(number, tiles)
   var picture = List.filled(3 * band.width * band.height, u8(0)), differences = List<Difference>()
   for i, lamp in rig {
-    render.draw(band, :lit(Light.new(file.weights(lamp.direction))), edit picture)
+    render.draw(band, :lit(Light.new(header.weights(lamp.direction))), edit picture)
     differences.push(compare(picture, photos.photographs[i].read_band(number)))
   }
 

@@ -8,6 +8,7 @@
 //   4 bytes    the CRC-32 of everything before it
 import crc
 import ./basis { Basis, Weights, term_count }
+import ./checksum
 import ./light { Direction }
 import ./netpbm { Dimensions, Side }
 import ./pixels { lanes }
@@ -15,8 +16,8 @@ import ./tiles { PixelBits }
 
 const magic = "RLT\u{1}"
 const basis_offset = 13
-const header_size = basis_offset + 4 * term_count * (term_count - 1)
-const checksum_size = 4
+pub const header_size = basis_offset + 4 * term_count * (term_count - 1)
+pub const checksum_size = 4
 
 pub data Header { dimensions: Dimensions, bits: PixelBits, basis: Basis }
 
@@ -34,10 +35,24 @@ pub fn rows_in(band: Int, dimensions: Dimensions) -> Size {
   min(lanes, dimensions.height - band * lanes)
 }
 
-fn Header.band_size(self) -> Size { tiles_along(@dimensions.width) * tiles.packed_size(@bits) }
+pub fn Header.band_size(self) -> Size { tiles_along(@dimensions.width) * tiles.packed_size(@bits) }
+
+// The checksum is where a band after the last would be.
+pub fn Header.band_offset(self, band: Int) -> Size {
+  require 0 <= band <= tiles_along(@dimensions.height)
+
+  header_size + band * @band_size()
+}
 
 fn Header.file_size(self) -> Size {
-  header_size + tiles_along(@dimensions.height) * @band_size() + checksum_size
+  @band_offset(tiles_along(@dimensions.height)) + checksum_size
+}
+
+// The checksum is the exclusive or of the shares of all that comes before it.
+pub fn Header.checksum_share(self, at: Size, part: [u8]) -> u32 {
+  require at + part.size + checksum_size <= @file_size()
+
+  checksum.share(part, @file_size() - checksum_size - at - part.size)
 }
 
 // Each band has the packed tiles of one row.
@@ -70,22 +85,17 @@ Unreadable is Shown {
   }
 }
 
-// A file whose size and checksum have been checked.
-pub type File { pub readonly header: Header, bytes: [u8] } where bytes.size == header.file_size()
-
-pub fn decode(bytes: [u8]) -> File fails Unreadable {
+// Takes the start of a file, and checks the file's size against it.
+pub fn decode_header(start: [u8], file_size: Int) -> Header fails Unreadable {
   claim never panics
 
-  if not bytes.starts_with(magic) { fail :wrong_format }
-  header = decode_header(bytes) else fail :damaged
-  if bytes.size != header.file_size() { fail :damaged }
-
-  end = bytes.size - checksum_size
-  if bytes.load_le32(end) != crc.crc32(0, bytes[..end]) { fail :damaged }
-  File { header, bytes }
+  if not start.starts_with(magic) { fail :wrong_format }
+  header = decode_fields(start) else fail :damaged
+  if file_size != header.file_size() { fail :damaged }
+  header
 }
 
-fn decode_header(bytes: [u8]) -> Header? {
+fn decode_fields(bytes: [u8]) -> Header? {
   if bytes.size < header_size { return none }
   width = try Side.of(bytes.load_le32(4))
   height = try Side.of(bytes.load_le32(8))
@@ -101,20 +111,15 @@ fn decode_header(bytes: [u8]) -> Header? {
   Header { dimensions: Dimensions { width, height }, bits, basis: Basis { rows } }
 }
 
-pub fn File.weights(self, direction: Direction) -> Weights fails Unreadable {
-  @header.basis.weights(direction) else fail :damaged
+pub fn Header.weights(self, direction: Direction) -> Weights fails Unreadable {
+  @basis.weights(direction) else fail :damaged
 }
 
-pub fn File.band(self, number: Int) -> Band {
-  require 0 <= number < tiles_along(@header.dimensions.height)
+pub fn Header.band(self, number: Int, bytes: [u8]) -> Band {
+  require 0 <= number < tiles_along(@dimensions.height), bytes.size == @band_size()
+  claim never panics
 
-  start = header_size + number * @header.band_size()
-  Band {
-    width: @header.dimensions.width,
-    height: rows_in(number, @header.dimensions),
-    bits: @header.bits,
-    bytes: @bytes[start..start + @header.band_size()],
-  }
+  Band { width: @dimensions.width, height: rows_in(number, @dimensions), bits: @bits, bytes }
 }
 
 // The tiles of one band, and the size of the part of the picture that they cover.

@@ -16,24 +16,11 @@ test "a file reads back, with each tile in its place" {
   bits = PixelBits(each(8, 27, 56))
   (header, bytes) = sample(bits)
   expect bytes.size == 133 + 6 * (32 * bits + 40) + 4
-  file = decode(bytes)
-  expect file.header == header
+  expect decode_header(bytes[..header_size], bytes.size) == header
   for i in 0..6 {
     var tile = Tile {}
-    file.band(i / 3).tile(i % 3).unpack(edit tile)
+    band = header.band(i / 3, bytes[header.band_offset(i / 3)..header.band_offset(i / 3 + 1)])
+    band.tile(i % 3).unpack(edit tile)
     expect tile.channels[7][255] == i
   }
-}
-
-test "a file with any byte changed, or of any other size, is refused" {
-  (_, bytes) = sample(8)
-  for at in magic.size..bytes.size {
-    var changed = copy bytes
-    changed[at] ^= u8(1) << (at % 8)
-    expect decode(changed) fails :damaged
-    expect decode(bytes[..at]) fails :damaged
-  }
-
-  expect decode(bytes + [0]) fails :damaged
-  expect decode(each("", "P6 1 1 255\nabc", "RLT\u{2}")) fails :wrong_format
 }

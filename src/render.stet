@@ -1,25 +1,10 @@
 // Draws pictures from a packed file, a band at a time.
-import parallel
-import ./netpbm
 import ./packed { Band }
 import ./pixels { Tile, lanes, poor_flag }
 import ./shading { Light, Patch, patch_count, patch_pixels }
 
 // The object under a light, or the map of its poor fits.
 pub type View = lit(Light) | flaws
-
-// Returns a PPM file, in pieces.
-pub fn picture(file: packed.File, view: View) -> List<List<u8>> {
-  dimensions = file.header.dimensions
-  var pieces = parallel.map(packed.band_numbers(dimensions), number => {
-    var rgb = List.filled(3 * dimensions.width * packed.rows_in(number, dimensions), u8(0))
-    draw(file.band(number), view, edit rgb)
-    rgb
-  })
-
-  pieces.insert(0, netpbm.rgb_header(dimensions).into_bytes())
-  pieces
-}
 
 // Fills `rgb` with red, green and blue for each of the band's pixels.
 pub simd fn draw(band: Band, view: View, edit rgb: [u8]) {
@@ -29,26 +14,27 @@ pub simd fn draw(band: Band, view: View, edit rgb: [u8]) {
   var tile = Tile {}
   for column in 0..packed.tiles_along(band.width) {
     band.tile(column).unpack(edit tile)
-    for number in 0..patch_count {
+    for number in 0..band.height.ceil_div(2) {
       [red, green, blue] = match view {
         :lit(light) => relight(Patch.new(tile, number), light)
         :flaws => map(tile, number)
       }
 
-      var colors = [u8(0); 3 * patch_pixels]
-      for x in 0..patch_pixels {
-        (colors[3 * x], colors[3 * x + 1], colors[3 * x + 2]) = (red[x], green[x], blue[x])
-      }
-
       for row in 0..2 {
+        // A whole vector is stored if there's room, and the next tile overwrites the rest of it.
+        var colors = [u8(0); 64]
+        for x in 0..lanes {
+          i = row * lanes + x
+          (colors[3 * x], colors[3 * x + 1], colors[3 * x + 2]) = (red[i], green[i], blue[i])
+        }
+
         y = 2 * number + row
         if y >= band.height { break }
-        edit line = rgb[3 * (y * band.width + column * lanes)..3 * (y + 1) * band.width]
-        strip = colors[3 * lanes * row..3 * lanes * (row + 1)]
-        if line.size >= strip.size {
-          line[..strip.size].copy_from(strip)
+        edit rest = rgb[3 * (y * band.width + column * lanes)..3 * (y + 1) * band.width]
+        if rest.size >= colors.size {
+          rest[..colors.size].copy_from(colors)
         } else {
-          line.copy_from(strip[..line.size])
+          rest.copy_from(colors[..rest.size])
         }
       }
     }

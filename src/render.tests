@@ -1,19 +1,19 @@
-import crc
 import ./basis { Weights }
-import ./light { Direction }
-import ./netpbm { Dimensions }
+import ./netpbm { Dimensions, Side }
 import ./pixels { Quality, Value }
 import ./plain
 import ./rigs { packed_tile, uniform_tile }
 
-fn file_of(dimensions: Dimensions, bands: [List<Tile>]) -> List<u8> {
+fn picture(width: Side, height: Side, band: [Tile], view: View) -> List<u8> {
+  dimensions = Dimensions { width, height }
   header = packed.Header { dimensions, bits: 8, basis: basis.determine(rigs.six()) }
-  packed.encode(header, bands.map(band => band.flat_map(tile => packed_tile(tile, 8))))
+  var rgb = List.filled(3 * width * height, u8(1))
+  draw(header.band(0, band.flat_map(tile => packed_tile(tile, 8))), view, edit rgb)
+  rgb
 }
 
 fn pixel(values: [Value; 8], quality: Quality, view: View) -> List<u8> {
-  bytes = file_of(Dimensions { width: 1, height: 1 }, [[uniform_tile(values, quality)]])
-  picture(packed.decode(bytes), view)[1]
+  picture(1, 1, [uniform_tile(values, quality)], view)
 }
 
 fn lit(weights: Weights) -> View { :lit(Light.new(weights)) }
@@ -61,22 +61,9 @@ test "a pixel, worked by hand" {
 test "a band stops at the picture's edges" {
   left = uniform_tile([160, 0, 0, 0, 0, 0, 2048, 2048], :good)
   right = uniform_tile([320, 0, 0, 0, 0, 0, 2048, 2048], :poor)
-  bytes = file_of(Dimensions { width: 17, height: 18 }, [[right, left], [left, right]])
 
   row = List.filled(48, u8(10)) + List.filled(3, u8(20))
-  expect picture(packed.decode(bytes), lit([1024; 6]))[2] == row + row
+  expect picture(17, 3, [left, right], lit([1024; 6])) == row + row + row
   map_row = row[..48] + [255, 200, 0]
-  expect picture(packed.decode(bytes), :flaws)[2] == map_row + map_row
-}
-
-// A checksum only catches accidents, so this mends it after the change.
-test "a forged file gives a whole picture or is refused" (at: u16, byte: u8, direction: Direction) {
-  var bytes = file_of(Dimensions { width: 3, height: 2 }, [[Tile {}]])
-  end = bytes.size - 4
-  bytes[Int(at) % end] = byte
-  bytes.store_le32(end, crc.crc32(0, bytes[..end]))
-
-  file = packed.decode(bytes) catch _ { return }
-  pieces = picture(file, lit(file.weights(direction))) catch :damaged { return }
-  expect pieces[1].size == 3 * file.header.dimensions.width * file.header.dimensions.height
+  expect picture(17, 2, [left, right], :flaws) == map_row + map_row
 }

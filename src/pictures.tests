@@ -1,0 +1,69 @@
+import crc
+import ./basis
+import ./light { Direction }
+import ./netpbm { Dimensions }
+import ./pixels { Value }
+import ./rigs
+import ./shading { Light }
+
+// Each tile is as bright as its number.
+fn sample(width: netpbm.Side, height: netpbm.Side) -> List<u8> {
+  dimensions = Dimensions { width, height }
+  header = Header { dimensions, bits: 8, basis: basis.determine(rigs.six()) }
+  columns = packed.tiles_along(width)
+  bands = packed.band_numbers(dimensions).map(band => {
+    List
+      .filled_by(columns, column => {
+        values: [Value; 8] = [Value(16 * (band * columns + column)), 0, 0, 0, 0, 0, 2048, 2048]
+        rigs.packed_tile(rigs.uniform_tile(values), 8)
+      })
+      .flatten()
+  })
+
+  packed.encode(header, bands)
+}
+
+fn show(
+  file: [u8],
+  direction: Direction = Direction { u: 0, v: 0 },
+  piece_size: Size = 1,
+) -> List<u8> {
+  source = Source.new(:piped(copy file), file.size)
+  var sink = Sink.memory([])
+  source.draw(:lit(Light.new(source.header.weights(direction))), edit sink, piece_size)
+  :memory(pieces) = sink else panic("it's in memory")
+  picture = output.join(pieces)
+  expect picture.size == source.picture_size()
+  picture
+}
+
+test "each tile is drawn in its place, however the cores share the bands" {
+  (file, piece_size) = (sample(21, 70), each(1, 1009, 3000, 1 << 20))
+  expected = (copy "P6\n21 70\n255\n".bytes)
+    + List.filled_by(3 * 21 * 70, i => u8(i / (3 * 21 * 16) * 2 + i / 3 % 21 / 16))
+  simulate(() => { expect show(file, piece_size: piece_size) == expected })
+}
+
+test "a file with any byte changed, or of any other size, is refused" {
+  bytes = sample(33, 32)
+  for at in 4..bytes.size {
+    var changed = copy bytes
+    changed[at] ^= u8(1) << (at % 8)
+    expect show(changed) fails Unreadable.damaged
+    expect show(bytes[..at]) fails Unreadable.damaged
+  }
+
+  expect show(bytes + [0]) fails Unreadable.damaged
+  for other in ["", "P6 1 1 255\nabc", "RLT\u{2}"] {
+    expect show(other) fails Unreadable.wrong_format
+  }
+}
+
+// A checksum only catches accidents, so this mends it after the change.
+test "a forged file gives a whole picture or is refused" (at: u16, byte: u8, direction: Direction) {
+  var bytes = sample(3, 2)
+  end = bytes.size - 4
+  bytes[Int(at) % end] = byte
+  bytes.store_le32(end, crc.crc32(0, bytes[..end]))
+  _ = show(bytes, direction) catch Unreadable(_) { return }
+}

@@ -1,0 +1,52 @@
+#!/usr/bin/env python3
+"""Reads and writes what a simulated disk can't show well: pipes, links and permissions."""
+import os
+import subprocess
+import sys
+
+sys.dont_write_bytecode = True
+sys.path.insert(0, os.path.join(os.path.dirname(os.path.abspath(__file__)), "..", "demo"))
+import make_coin
+
+
+def run(command, **options):
+    return subprocess.run([os.environ["PROGRAM"], *command.split()], capture_output=True, **options)
+
+
+def read(path):
+    with open(path, "rb") as file:
+        return file.read()
+
+
+os.umask(0o022)
+make_coin.write_capture("coin", *make_coin.make_surface())
+for command, out in [("fit coin --lamps coin/lamps.lp", "coin.rlt"), ("map coin.rlt", "map.ppm")]:
+    run(f"{command} --out {out}", check=True)
+    expected = read(out)
+    assert os.stat(out).st_mode & 0o777 == 0o644
+
+    # A file that's replaced keeps its permissions, and a link stays a link.
+    os.symlink(out, "link")
+    for name in (out, "link"):
+        os.truncate(out, 1)
+        os.chmod(out, 0o640)
+        run(f"{command} --out {name}", check=True)
+        assert read(out) == expected and os.stat(out).st_mode & 0o777 == 0o640
+    assert os.path.islink("link")
+    os.remove("link")
+
+    assert run(f"{command} --out /dev/null", check=True).stderr == b""
+    result = run(f"{command} --out missing/{out}")
+    assert result.returncode == 1 and result.stdout == b""
+    assert result.stderr == f"relight: missing/{out}: no such file or folder\n".encode()
+
+assert run("map coin.rlt --out /dev/stdout", check=True).stdout == read("map.ppm")
+os.mkfifo("pipe")
+with subprocess.Popen(["cp", "coin.rlt", "pipe"]):
+    assert run("map pipe --out /dev/stdout", check=True).stdout == read("map.ppm")
+
+# A run that fails leaves no draft behind.
+with open("coin.rlt", "r+b") as file:
+    file.write(read("coin.rlt")[:200] + b"damage")
+before = sorted(os.listdir())
+assert run("map coin.rlt --out new.ppm").returncode == 1 and sorted(os.listdir()) == before
