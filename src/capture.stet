@@ -1,10 +1,11 @@
 // The photographs of one object. Together they may be larger than memory, so they're kept open and
 // read a band at a time.
+import cores
 import io
 import ./lamps { Lamp }
 import ./netpbm { Dimensions }
 import ./packed
-import ./pixels { lanes }
+import ./pixels { Extent, Planes, Samples, lanes }
 
 pub type Unusable { name: Text, problem: Text }
 
@@ -64,11 +65,143 @@ fn read_header(file: io.File) -> netpbm.Header {
   }
 }
 
-// Returns red, green and blue for each pixel of the band.
-pub fn Photograph.read_band(self, band: Int) -> List<u8> {
-  row_size = @header.row_size()
-  size = packed.rows_in(band, @header.dimensions) * row_size
-  rows = @file.read_exact(@header.size + band * lanes * row_size, size)
-    else fail Unusable { name: @name, problem: netpbm.Invalid.truncated.message }
-  @header.to_rgb(rows) catch invalid { fail Unusable { name: @name, problem: invalid.message } }
+// Reads levels from a place that's counted in pixels. `raw` is scratch space.
+fn Photograph.read(self, first_pixel: Int, edit levels: [u8], edit raw: List<u8>) {
+  at = @header.size + first_pixel * @header.channels() * @header.sample_size()
+  {
+    if @header.white == 255 { return @read_bytes(at, edit levels) }
+
+    // A piece at a time stays in the cache.
+    for first in 0..levels.size by raw_samples {
+      edit part = levels[first..min(first + raw_samples, levels.size)]
+      size = part.size * @header.sample_size()
+      raw.grow_to(size, 0)
+      @read_bytes(at + first * @header.sample_size(), edit raw[..size])
+      @header.to_levels(raw[..size], edit part)
+    }
+  } catch netpbm.Invalid(invalid) {
+    fail Unusable { name: @name, problem: invalid.message }
+  }
+}
+
+const raw_samples = 1 << 16
+
+fn Photograph.read_bytes(self, at: Int, edit into: [u8]) {
+  if @file.read_at(at, edit into) < into.size { fail netpbm.Invalid.truncated }
+}
+
+// Fails for the first photograph with a bad sample, in the first band that has one.
+pub fn Capture.check_samples(self) {
+  // A band that failed would cancel the others, which may come before it.
+  problems = cores.map(packed.band_numbers(@dimensions), band => {
+    @check_band(band) catch Unusable(unusable) { return some(unusable) }
+    none
+  })
+
+  for problem in problems {
+    if problem is some(unusable) { fail unusable }
+  }
+}
+
+fn Capture.check_band(self, band: Int) {
+  var levels = List<u8>(), raw = List<u8>()
+  for photograph in @photographs {
+    size = packed.rows_in(band, @dimensions) * @dimensions.width * photograph.header.channels()
+    levels.grow_to(size, 0)
+    photograph.read(band * lanes * @dimensions.width, edit levels[..size], edit raw)
+  }
+}
+
+// Some neighboring tiles of every photograph, as rows of levels.
+pub type Stretch {
+  pub readonly max_width: Size,
+  width: Size = 0,
+  height: Size = 0,
+  channels: List<Size>,
+  levels: List<u8>,
+  raw: List<u8> = [],
+}
+
+// The stretches of a band are of nearly equal widths, and take about `size` bytes at most.
+pub fn Stretch.new(photos: Capture, size: Size) -> Stretch {
+  channels = photos.photographs.map(photograph => photograph.header.channels())
+  (columns, column_size) =
+    (packed.tiles_along(photos.dimensions.width), lanes * lanes * channels.sum())
+  max_width = lanes * columns.ceil_div((columns * column_size).ceil_div(size))
+  Stretch { max_width, channels, levels: List.filled(max_width / lanes * column_size, 0) }
+}
+
+pub fn Stretch.read(edit self, photos: Capture, band: Int, left: Int) {
+  full_width = photos.dimensions.width
+  (@width, @height) = (min(@max_width, full_width - left), packed.rows_in(band, photos.dimensions))
+  first_pixel = band * lanes * full_width + left
+  var start = 0
+  for photograph in photos.photographs {
+    row_size = @width * photograph.header.channels()
+    edit rows = @levels[start..start + @height * row_size]
+    if @width == full_width {
+      photograph.read(first_pixel, edit rows, edit @raw)
+    } else {
+      for y in 0..@height {
+        photograph.read(first_pixel + y * full_width, edit rows.chunk(y, row_size), edit @raw)
+      }
+    }
+
+    start += rows.size
+  }
+}
+
+pub fn Stretch.tile_count(self) -> Int { @width.ceil_div(lanes) }
+
+// A tile that hangs over the picture's edge is filled with copies of the nearest pixels, which
+// leaves its ranges as they are.
+pub simd fn Stretch.gather(self, column: Int, edit samples: Samples) -> Extent {
+  require samples.photographs.size == @channels.size
+
+  left = column * lanes
+  extent = Extent { width: min(lanes, @width - left), height: @height }
+  samples.is_gray = not @channels.has(3)
+  var start = 0
+  for i, channels in @channels {
+    row_size = @width * channels
+    rows = @levels[start + left * channels..start + @height * row_size]
+    start += @height * row_size
+    edit planes = samples.photographs[i]
+    if extent != (Extent { width: lanes, height: lanes }) {
+      gather_edge(rows, row_size, channels, extent, edit planes)
+    } else if channels == 3 {
+      for y in 0..lanes by 4 {
+        var colors = [u8(0); 4 * 3 * lanes]
+        for row in 0..4 {
+          at = (y + row) * row_size
+          rows.prefetch(at + 128)
+          colors[3 * lanes * row..3 * lanes * (row + 1)].copy_from(rows[at..at + 3 * lanes])
+        }
+
+        for x in 0..4 * lanes {
+          for color in 0..3 { planes[color][y * lanes + x] = colors[3 * x + color] }
+        }
+      }
+    } else {
+      for y in 0..lanes {
+        rows.prefetch(y * row_size + 80)
+        planes[0][y * lanes..(y + 1) * lanes].copy_from(rows[y * row_size..y * row_size + lanes])
+      }
+
+      if not samples.is_gray { (planes[1], planes[2]) = (planes[0], planes[0]) }
+    }
+  }
+
+  extent
+}
+
+fn gather_edge(rows: [u8], row_size: Size, channels: Size, extent: Extent, edit planes: Planes) {
+  for y in 0..lanes {
+    for x in 0..lanes {
+      at = min(y, extent.height - 1) * row_size + min(x, extent.width - 1) * channels
+      for color in 0..3 {
+        planes[color][y * lanes + x] = rows[at + min(color, channels - 1)]
+      }
+    }
+  }
 }

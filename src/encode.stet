@@ -1,70 +1,92 @@
-// Turns a capture's photographs into a packed file.
-import cores
-import ./basis { Basis, Weights }
-import ./capture { Capture }
+// Turns a capture's photographs into a packed file, and measures it. Each core takes a band at a
+// time, and finishes with each tile while its samples are still in the cache.
+import ./basis { Weights }
+import ./capture { Capture, Stretch }
 import ./fit { Fitter }
 import ./lamps { Lamp }
-import ./netpbm { Side }
-import ./packed
-import ./pixels { Colors, Tile, channel_count, lanes }
-import ./tiles { PixelBits }
+import ./measure { Gauge, Report, Tally }
+import ./output { Sink }
+import ./packed { Header }
+import ./pixels { Samples, Tile, lanes }
+import ./tiles
 
-// A sample whose channels are all at or below `black` is a shadow.
-pub data Settings { bits: PixelBits, black: u8 }
+// A sample whose channels are all at or below `black` is a shadow. A band is read in stretches of
+// about `stretch_size` bytes.
+pub data Settings { black: u8, stretch_size: Size = 16 << 20 }
 
-pub fn pack(photos: Capture, rig: [Lamp], polynomials: Basis, settings: Settings) -> List<u8> {
-  weights = rig.map(lamp => {
-    polynomials.weights(lamp.direction) else panic("the basis was made for these lamps")
-  })
-
-  dimensions = photos.dimensions
-  bands = cores.map(packed.band_numbers(dimensions), band => {
-    rows = photos.photographs.map(photograph => photograph.read_band(band))
-    pack_band(rows, dimensions.width, weights, settings)
-  })
-
-  packed.encode(packed.Header { dimensions, bits: settings.bits, basis: polynomials }, bands)
-}
-
-// `photographs` has the same rows of each. A tile that hangs over the picture's edge is filled with
-// copies of the nearest pixels, which leaves its ranges as they are.
-fn pack_band(
-  photographs: [List<u8>],
-  width: Side,
-  weights: [Weights],
+pub fn pack(
+  photos: Capture,
+  rig: [Lamp],
+  header: Header,
   settings: Settings,
-) -> List<u8> {
-  row_count = photographs[0].size / (3 * width)
-  var fitter = Fitter.new(weights, settings.black), tile = Tile {}
-  size = tiles.packed_size(settings.bits)
-  var band = List.filled(packed.tiles_along(width) * size, u8(0))
-  var samples = List<Colors>.filled(photographs.size, [0; 3 * lanes])
-  for left in 0..width by lanes {
-    for y in 0..lanes {
-      row = min(y, row_count - 1)
-      for i, rows in photographs {
-        copy_strip(rows[3 * (row * width + left)..3 * (row + 1) * width], edit samples[i])
-      }
+  edit sink: Sink,
+) -> Report {
+  weights = rig.map(lamp => {
+    header.basis.weights(lamp.direction) else panic("the basis was made for these lamps")
+  })
 
-      strip = fitter.fit(samples)
-      for x, quality in strip.quality { tile.flags[y * lanes + x] = pixels.Flags(Int(quality)) }
-      for k in 0..channel_count {
-        tile.channels[k][y * lanes..(y + 1) * lanes].copy_from(strip.channels[k])
-      }
-    }
-
-    tiles.pack(tile, settings.bits, edit band.chunk(left / lanes, size))
+  band_count = packed.tiles_along(header.dimensions.height)
+  bands = sink.put_pieces(
+    band_count,
+    () => Worker.new(photos, weights, settings),
+    (edit worker, band, edit piece) => {
+      piece.at = header.band_offset(band)
+      piece.resize(header.band_size())
+      tally = worker.pack_band(photos, header, band, edit piece.bytes)
+      (tally, header.checksum_share(piece.at, piece.bytes))
+    },
+  ) catch capture.Unusable(unusable) {
+    // Which one the cores came to first is a matter of chance.
+    photos.check_samples()
+    fail unusable
   }
 
-  band
+  start = header.encode()
+  var tally = Tally.new(rig.size), checksum = header.checksum_share(0, start)
+  for (part, share) in bands {
+    tally.add(part)
+    checksum ^= share
+  }
+
+  sink.put(0, start)
+  sink.put(header.band_offset(band_count), checksum.le_bytes())
+  names = rig.map(lamp => lamp.photograph)
+  Report { dimensions: header.dimensions, file_size: header.file_size(), names, tally }
 }
 
-inline fn copy_strip(rest_of_row: [u8], edit colors: Colors) {
-  if rest_of_row.size >= colors.size {
-    colors.copy_from(rest_of_row[..colors.size])
-  } else {
-    for i in 0..colors.size {
-      colors[i] = if i < rest_of_row.size { rest_of_row[i] } else { colors[i - 3] }
+// What a core keeps from one band to the next.
+type Worker { stretch: Stretch, samples: Samples, fitter: Fitter, tile: Tile, gauge: Gauge }
+
+fn Worker.new(photos: Capture, weights: [Weights], settings: Settings) -> Worker {
+  Worker {
+    stretch: Stretch.new(photos, settings.stretch_size),
+    samples: Samples.new(weights.size),
+    fitter: Fitter.new(weights, settings.black),
+    tile: Tile {},
+    gauge: Gauge.new(weights),
+  }
+}
+
+fn Worker.pack_band(
+  edit self,
+  photos: Capture,
+  header: Header,
+  band: Int,
+  edit bytes: [u8],
+) -> Tally {
+  var tally = Tally.new(photos.photographs.size)
+  for left in 0..header.dimensions.width by @stretch.max_width {
+    @stretch.read(photos, band, left)
+    for column in 0..@stretch.tile_count() {
+      extent = @stretch.gather(column, edit @samples)
+      @fitter.fit(@samples, edit @tile)
+
+      edit tile_bytes = bytes.chunk(left / lanes + column, tiles.packed_size(header.bits))
+      tiles.pack(@tile, header.bits, edit tile_bytes)
+      reader = tiles.open(tile_bytes, header.bits) else panic("the tile was just packed")
+      @gauge.measure(reader, @samples, extent, edit tally)
     }
   }
+
+  tally
 }

@@ -6,7 +6,7 @@
 // again. No pixel's result depends on the others in its strip.
 import ./basis { Weights, term_count }
 import ./least_squares { Row, Solution, Terms }
-import ./pixels { Colors, Strip, Value, blue_channel, lanes, max_value, red_channel }
+import ./pixels { Samples, Strip, Tile, Value, blue_channel, lanes, max_value, red_channel }
 
 // A sample is usable if its brightest channel is above the capture's black level, and below this.
 const clipped = 255
@@ -53,11 +53,18 @@ pub fn Fitter.new(lamps: [Weights], black: u8) -> Fitter {
   }
 }
 
-// Takes the same strip of each photograph, in the order of the lamps.
-pub simd fn Fitter.fit(edit self, photographs: [Colors]) -> Strip {
-  require photographs.size == @lamps.size
+pub fn Fitter.fit(edit self, samples: Samples, edit tile: Tile) {
+  for y in 0..lanes {
+    strip = @fit_strip(samples, y)
+    for x, quality in strip.quality { tile.flags[y * lanes + x] = pixels.Flags(Int(quality)) }
+    for k, values in strip.channels { tile.channels[k].chunk(y, lanes).copy_from(values) }
+  }
+}
 
-  @load(photographs)
+simd fn Fitter.fit_strip(edit self, samples: Samples, y: Int) -> Strip {
+  require samples.photographs.size == @lamps.size, 0 <= y < lanes
+
+  @load(samples, y)
   median = @median()
   var tolerance = zeros
   for x in 0..lanes { tolerance[x] = noise_levels + misfit_share * median[x] }
@@ -73,10 +80,12 @@ pub simd fn Fitter.fit(edit self, photographs: [Colors]) -> Strip {
   @finish(solution, @find_poor(median, is_settled))
 }
 
-inline fn Fitter.load(edit self, photographs: [Colors]) {
-  for i, colors in photographs {
+inline fn Fitter.load(edit self, samples: Samples, y: Int) {
+  step = Int(not samples.is_gray)
+  for i, planes in samples.photographs {
     for x in 0..lanes {
-      (red, green, blue) = (i32(colors[3 * x]), i32(colors[3 * x + 1]), i32(colors[3 * x + 2]))
+      at = y * lanes + x
+      (red, green, blue) = (i32(planes[0][at]), i32(planes[step][at]), i32(planes[2 * step][at]))
       brightest = max(max(red, green), blue)
       @red[i][x] = F32(red)
       @blue[i][x] = F32(blue)

@@ -19,35 +19,38 @@ fn level(exact: F64) -> u8 { u8(exact.round().to_int_clamped(0, 255)) }
 
 fn clean(lamps: [Direction]) -> List<Rgb> { lamps.map(lamp => bronze(true_brightness(lamp))) }
 
-// `samples` has a list for each pixel, and they repeat across the strip.
-fn fit_pixels(lamps: [Direction], samples: [List<Rgb>], black: u8 = 8) -> Strip {
-  var photographs = List<Colors>.filled(lamps.size, [0; 3 * lanes])
-  for i in 0..lamps.size {
-    for x in 0..lanes {
-      photographs[i][3 * x..3 * x + 3].copy_from(samples[x % samples.size][i])
+// `scene` has a list of samples for each pixel, and they repeat across the tile.
+fn fit_pixels(lamps: [Direction], scene: [List<Rgb>], black: u8 = 8) -> Tile {
+  var samples = Samples.new(lamps.size)
+  for i, edit planes in samples.photographs {
+    for at in 0..pixels.tile_pixels {
+      for color, level in scene[at % scene.size][i] { planes[color][at] = level }
     }
   }
 
-  var fitter = Fitter.new(rigs.weights(lamps), black)
-  fitter.fit(photographs)
+  var fitter = Fitter.new(rigs.weights(lamps), black), tile = Tile {}
+  fitter.fit(samples, edit tile)
+  tile
 }
 
+fn Tile.quality(self, at: Int) -> Quality { Quality.all[@flags[at]] }
+
 // Compares the first pixel with the truth under every lamp, whatever its sample there was.
-fn is_true_to_life(strip: Strip, lamps: [Direction]) -> Bool {
+fn is_true_to_life(tile: Tile, lamps: [Direction]) -> Bool {
   for i, weights in rigs.weights(lamps) {
     var sum = 0
-    for k in 0..term_count { sum += Int(weights[k]) * strip.channels[k][0] }
+    for k in 0..term_count { sum += Int(weights[k]) * tile.channels[k][0] }
     if (F64(sum) / 16384.0 - true_brightness(lamps[i])).abs() > 1.0 { return false }
   }
 
-  (strip.channels[red_channel][0] - 2560).abs() < 8
-    and (strip.channels[blue_channel][0] - 1536).abs() < 8
+  (tile.channels[red_channel][0] - 2560).abs() < 8
+    and (tile.channels[blue_channel][0] - 1536).abs() < 8
 }
 
 test "a quadratic and its color are recovered" {
   lamps = each(rigs.dome(), rigs.six())
-  strip = fit_pixels(lamps, [clean(lamps)])
-  expect strip.quality[0] == :good and is_true_to_life(strip, lamps)
+  tile = fit_pixels(lamps, [clean(lamps)])
+  expect tile.quality(0) == :good and is_true_to_life(tile, lamps)
 }
 
 type Flaw = black_shadow | dim_shadow | half_shadow | white_glint | soft_glint
@@ -66,8 +69,8 @@ test "any three shadows or glints leave no trace" (flaws: [(u8, Flaw); 3]) {
   lamps = rigs.dome()
   var samples = clean(lamps)
   for (place, flaw) in flaws { samples[place % 36] = flawed(lamps[place % 36], flaw) }
-  strip = fit_pixels(lamps, [samples])
-  expect strip.quality[0] == :good and is_true_to_life(strip, lamps)
+  tile = fit_pixels(lamps, [samples])
+  expect tile.quality(0) == :good and is_true_to_life(tile, lamps)
 }
 
 test "a glint doesn't let two neighboring shadows back in" {
@@ -85,16 +88,16 @@ test "a wall's shadow over the low lamps on one side leaves no trace" {
     for i in [(first + step) % 12, 12 + (first + step) % 12] { samples[i] = flawed(lamps[i], flaw) }
   }
 
-  strip = fit_pixels(lamps, [samples])
-  expect strip.quality[0] == :good and is_true_to_life(strip, lamps)
+  tile = fit_pixels(lamps, [samples])
+  expect tile.quality(0) == :good and is_true_to_life(tile, lamps)
 }
 
 test "a fit is poor once more than a third of the samples are set aside" {
   (lamps, (lost, quality)) = (rigs.dome(), each((12, Quality.good), (13, Quality.poor)))
   var samples = clean(lamps)
   for i in 0..lost { samples[2 * i] = flawed(lamps[2 * i], :dim_shadow) }
-  strip = fit_pixels(lamps, [samples])
-  expect strip.quality[0] == quality and is_true_to_life(strip, lamps)
+  tile = fit_pixels(lamps, [samples])
+  expect tile.quality(0) == quality and is_true_to_life(tile, lamps)
 }
 
 test "five usable samples or fewer give the mean color" (places: [u8; 5], is_clipped: Bool) {
@@ -104,36 +107,35 @@ test "five usable samples or fewer give the mean color" (places: [u8; 5], is_cli
     samples[place % 36] = bronze(true_brightness(lamps[place % 36]))
   }
 
-  strip = fit_pixels(lamps, [samples])
-  expect strip.quality[0] == :plain
+  tile = fit_pixels(lamps, [samples])
+  expect tile.quality(0) == :plain
 
   total = samples.sum(rgb => Int(rgb[0]) + rgb[1] + rgb[2])
-  expect (strip.channels[0][0] - total * 16 / (3 * 36)).abs() <= 1
-  expect (strip.channels[red_channel][0] - samples.sum(rgb => Int(rgb[0])) * 6144 / total).abs()
-    <= 1
+  expect (tile.channels[0][0] - total * 16 / (3 * 36)).abs() <= 1
+  expect (tile.channels[red_channel][0] - samples.sum(rgb => Int(rgb[0])) * 6144 / total).abs() <= 1
 }
 
 test "usable samples from one ring alone are too few" {
   lamps = rigs.dome()
   var samples = clean(lamps)
   samples[12..].fill([0, 0, 0])
-  expect fit_pixels(lamps, [samples]).quality[0] == :plain
+  expect fit_pixels(lamps, [samples]).quality(0) == :plain
 }
 
 test "a pit is flagged even if its shadows aren't black, and is plain if they are" {
   lamps = rigs.dome()
   var samples = clean(lamps)
   samples[..32].fill([12, 12, 12])
-  expect fit_pixels(lamps, [samples], black: 11).quality[0] == :poor
-  expect fit_pixels(lamps, [samples], black: 12).quality[0] == :plain
+  expect fit_pixels(lamps, [samples], black: 11).quality(0) == :poor
+  expect fit_pixels(lamps, [samples], black: 12).quality(0) == :plain
 }
 
-test "a pixel of noise is flagged, and doesn't affect the others in its strip" (seed: u8) {
+test "a pixel of noise is flagged, and doesn't affect the others in its tile" (seed: u8) {
   lamps = rigs.dome()
   var rng = random.new(u64(seed))
   noise = List.filled_by(lanes, _ => List.filled_by(36, _ => bronze(F64(rng.below(200)))))
   (together, alone) = (fit_pixels(lamps, noise), fit_pixels(lamps, noise[..1]))
-  expect not together.quality.has(:good)
-  expect together.quality[0] == alone.quality[0]
+  expect not together.flags.has(0)
+  expect together.quality(0) == alone.quality(0)
   for k in 0..pixels.channel_count { expect together.channels[k][0] == alone.channels[k][0] }
 }

@@ -3,11 +3,10 @@ import cli
 import io
 import system
 import ./basis { Basis }
-import ./capture
+import ./capture { Capture }
 import ./encode
 import ./lamps { Lamp }
 import ./light
-import ./measure
 import ./output
 import ./packed
 import ./pictures
@@ -70,15 +69,12 @@ fn refuse_to_overwrite(input: Path, out: Path) {
 }
 
 fn fit(folder: Path, options: Fit) {
-  // Nothing is written until the lamps have been accepted, and what's written is what was measured.
-  claim before io.save(_, saved) {
-    basis.determine returned _ and measure.report(bytes: saved) returned _
-  }
-
-  claim never uses files except [files.read, io.save]
+  // Nothing is written until the lamps have been accepted.
+  claim before pack_and_save(_, _, _, _) { basis.determine returned _ }
+  claim never uses files except [files.read, pack_and_save]
 
   // No errors are reported for a file that wasn't saved.
-  claim before io.write_stdout(_) { io.save returned _ }
+  claim before io.write_stdout(_) { pack_and_save returned _ }
 
   rig = read_lamps(options.lamps)
   polynomials = basis_for(rig)
@@ -88,11 +84,26 @@ fn fit(folder: Path, options: Fit) {
     refuse_to_overwrite(capture.path_of(lamp, folder), options.out.path())
   }
 
-  settings = encode.Settings { bits: options.bits, black: options.black }
-  bytes = encode.pack(photos, rig, polynomials, settings)
-  report = measure.report(bytes, photos, rig)
-  io.save(options.out.path(), bytes)
-  io.write_stdout(report.text())
+  header = packed.Header { dimensions: photos.dimensions, bits: options.bits, basis: polynomials }
+  io.write_stdout(pack_and_save(photos, rig, header, options))
+}
+
+// Returns the report.
+fn pack_and_save(photos: Capture, rig: [Lamp], header: packed.Header, options: Fit) -> Text {
+  claim if succeeds { output.save returned _ }
+
+  (out, settings) = (options.out.path(), encode.Settings { black: options.black })
+  var report = ""
+  output.save(
+    out,
+    header.file_size(),
+    (edit sink) => {
+      report = encode.pack(photos, rig, header, settings, edit sink).text()
+    },
+    bytes => io.save(out, bytes),
+  )
+
+  report
 }
 
 // The map is drawn if there's no light.

@@ -1,96 +1,133 @@
-// Compares a packed file with its photographs. It's given only the file's bytes, and draws them by
-// the same code as `show`, so nothing that the fit knew and the file lost can flatter the result.
-import cores
+// Compares packed tiles with their photographs. It's given only the tiles' bytes, and shades them
+// by the same code as `show`, so nothing that the fit knew and the file lost can flatter the
+// result.
 import printf
-import ./capture { Capture }
-import ./lamps { Lamp }
+import ./basis { Weights }
 import ./netpbm { Dimensions }
-import ./packed
-import ./pixels { Tile, lanes }
-import ./render
-import ./shading { Light }
+import ./pixels { Extent, Planes, Samples, Tile, lanes, plain_flag, poor_flag, tile_pixels }
+import ./shading { Light, Patch, patch_count, patch_pixels }
+import ./tiles
 
 // How far a picture is from a photograph, over the red, green and blue of every pixel.
 data Difference { squares: Int = 0, worst: u8 = 0 }
-
-data Tally { differences: List<Difference>, poor: Int, plain: Int }
-
-pub type Report { dimensions: Dimensions, file_size: Size, names: List<Text>, tally: Tally }
-
-pub fn report(bytes: [u8], photos: Capture, rig: [Lamp]) -> Report {
-  header = packed.decode_header(bytes, bytes.size) catch _ { panic("the file was just packed") }
-  tallies = cores.map(packed.band_numbers(photos.dimensions), number => {
-    tiles = bytes[header.band_offset(number)..header.band_offset(number + 1)]
-    tally_band(header, tiles, number, photos, rig) catch packed.Unreadable(_) {
-      panic("the file was just packed")
-    }
-  })
-
-  var tally = Tally { differences: List.filled(rig.size, Difference {}), poor: 0, plain: 0 }
-  for part in tallies { tally.add(part) }
-  names = rig.map(lamp => lamp.photograph)
-  Report { dimensions: photos.dimensions, file_size: bytes.size, names, tally }
-}
-
-fn tally_band(
-  header: packed.Header,
-  tiles: [u8],
-  number: Int,
-  photos: Capture,
-  rig: [Lamp],
-) -> Tally {
-  band = header.band(number, tiles)
-  var picture = List.filled(3 * band.width * band.height, u8(0)), differences = List<Difference>()
-  for i, lamp in rig {
-    render.draw(band, :lit(Light.new(header.weights(lamp.direction))), edit picture)
-    differences.push(compare(picture, photos.photographs[i].read_band(number)))
-  }
-
-  var tally = Tally { differences, poor: 0, plain: 0 }, tile = Tile {}
-  for left in 0..band.width by lanes {
-    band.tile(left / lanes).unpack(edit tile)
-    for y in 0..band.height {
-      for flags in tile.flags[y * lanes..y * lanes + min(lanes, band.width - left)] {
-        tally.poor += Int(flags == pixels.poor_flag)
-        tally.plain += Int(flags == pixels.plain_flag)
-      }
-    }
-  }
-
-  tally
-}
-
-fn Tally.add(edit self, other: Tally) {
-  for i, difference in other.differences { @differences[i].add(difference) }
-  @poor += other.poor
-  @plain += other.plain
-}
 
 fn Difference.add(edit self, other: Difference) {
   @squares += other.squares
   @worst = max(@worst, other.worst)
 }
 
-// The squares of this many bytes add up to less than 2^32.
-const block_size = 1 << 16
+pub type Tally { differences: List<Difference>, poor: Int = 0, plain: Int = 0 }
 
-simd fn compare(picture: [u8], photograph: [u8]) -> Difference {
-  require picture.size == photograph.size
+pub fn Tally.new(lamp_count: Size) -> Tally {
+  Tally { differences: List.filled(lamp_count, Difference {}) }
+}
 
-  var total = Difference {}
-  for start in 0..picture.size by block_size {
-    var squares = u32(0), worst = u8(0)
-    for i in start..min(start + block_size, picture.size) {
-      gap = max(picture[i], photograph[i]) - min(picture[i], photograph[i])
-      squares += u32(gap) * u32(gap)
-      worst = max(worst, gap)
+pub fn Tally.add(edit self, other: Tally) {
+  for i, difference in other.differences { @differences[i].add(difference) }
+  @poor += other.poor
+  @plain += other.plain
+}
+
+// The lamps' lights, and scratch space.
+pub type Gauge { lights: List<Light>, tile: Tile, patches: [Patch; patch_count] }
+
+pub fn Gauge.new(lamps: [Weights]) -> Gauge {
+  Gauge { lights: lamps.map(Light.new), tile: Tile {}, patches: [Patch.blank(); patch_count] }
+}
+
+// All ones for a pixel that's in the picture, and zero for one that only fills out its tile.
+type Mask = i16 where -1 <= it <= 0
+
+pub simd fn Gauge.measure(
+  edit self,
+  packed: tiles.Reader,
+  samples: Samples,
+  extent: Extent,
+  edit tally: Tally,
+) {
+  require samples.photographs.size == @lights.size, tally.differences.size == @lights.size
+
+  packed.unpack(edit @tile)
+  for number in 0..patch_count { @patches[number] = Patch.new(@tile, number) }
+
+  var inside: [Mask; tile_pixels] = [0; tile_pixels], poor = u16(0), plain = u16(0)
+  for y in 0..extent.height {
+    for x in 0..lanes {
+      inside[y * lanes + x] = if x < extent.width { -1 } else { 0 }
     }
-
-    total.add(Difference { squares, worst })
   }
 
-  total
+  for i, flags in @tile.flags {
+    poor += u16((flags == poor_flag) & (inside[i] != 0))
+    plain += u16((flags == plain_flag) & (inside[i] != 0))
+  }
+
+  tally.poor += poor
+  tally.plain += plain
+
+  is_whole = extent.width == lanes and extent.height == lanes
+  is_gray = samples.is_gray and @patches.all(patch => patch.is_gray())
+  for i, light in @lights {
+    photograph = samples.photographs[i]
+    tally.differences[i].add(
+      if is_whole and is_gray {
+        gray = compare(@patches, light, 1, (_, at) => photograph[0][at], (gap, _) => gap)
+        Difference { ..gray, squares: 3 * gray.squares }
+      } else if is_whole and not samples.is_gray {
+        compare(@patches, light, 3, (color, at) => photograph[color][at], (gap, _) => gap)
+      } else {
+        last = if samples.is_gray { 0 } else { 2 }
+        compare(
+          @patches,
+          light,
+          3,
+          (color, at) => photograph[min(color, last)][at],
+          (gap, at) => gap & inside[at],
+        )
+      }
+    )
+  }
 }
+
+type Color = Int where 0 <= it < 3
+type Place = Int where 0 <= it < tile_pixels
+type Gap = i16 where 0 <= it <= 255
+
+inline fn compare(
+  patches: [Patch; patch_count],
+  light: Light,
+  color_count: Int,
+  sample: fn(Color, Place) -> u8,
+  counted: fn(Gap, Place) -> Gap,
+) -> Difference {
+  require color_count <= 3
+
+  var squares = [i32(0); patch_pixels / 2], worst: [Gap; patch_pixels] = [0; patch_pixels]
+  for number in 0..patch_count {
+    brightness = patches[number].brightness(light)
+    for color in 0..color_count {
+      levels = patches[number].levels(brightness, color)
+      var gaps: [Gap; patch_pixels] = [0; patch_pixels]
+      for x in 0..patch_pixels {
+        at = number * patch_pixels + x
+        gaps[x] = counted(Gap((levels[x] - i16(sample(color, at))).abs()), at)
+        worst[x] = max(worst[x], gaps[x])
+      }
+
+      for x in 0..patch_pixels / 2 {
+        (even, odd) = (i32(gaps[2 * x]), i32(gaps[2 * x + 1]))
+        squares[x] += even * even + odd * odd
+      }
+    }
+  }
+
+  var total = i32(0), most: Gap = 0
+  for part in squares { total += part }
+  for gap in worst { most = max(most, gap) }
+  Difference { squares: total, worst: u8(most) }
+}
+
+pub data Report { dimensions: Dimensions, file_size: Size, names: List<Text>, tally: Tally }
 
 pub fn Report.text(self) -> Text {
   pixel_count = @dimensions.width * @dimensions.height
@@ -109,12 +146,4 @@ pub fn Report.text(self) -> Text {
   }
 
   text
-}
-
-expect compare([10, 0, 7], [7, 4, 7]) == Difference { squares: 25, worst: 4 }
-
-test "black against white, over more than one block" {
-  size = 2 * block_size + 1
-  expect compare(List.filled(size, u8(0)), List.filled(size, u8(255)))
-    == Difference { squares: size * 255 * 255, worst: 255 }
 }

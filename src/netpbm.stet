@@ -56,25 +56,54 @@ fn next_number(start: [u8], edit at: Size) -> Int fails Invalid {
   start[first..at].to_int() else fail :bad_header
 }
 
-// The number of bytes that a row takes in the file.
-pub fn Header.row_size(self) -> Size {
-  @dimensions.width * (if @is_gray { 1 } else { 3 }) * (if @white > 255 { 2 } else { 1 })
+pub fn Header.channels(self) -> Size {
+  if @is_gray { 1 } else { 3 }
 }
 
-// Turns rows from the file into red, green and blue bytes, with 255 for white.
-pub fn Header.to_rgb(self, take rows: List<u8>) -> List<u8> fails Invalid {
-  if @white == 255 and not @is_gray { return rows }
+pub fn Header.sample_size(self) -> Size {
+  if @white > 255 { 2 } else { 1 }
+}
 
-  is_wide = @white > 255
-  var rgb = List<u8>()
-  for i in 0..(if is_wide { rows.size / 2 } else { rows.size }) {
-    sample = if is_wide { u32(rows.load_be16(2 * i)) } else { u32(rows[i]) }
-    if sample > @white { fail :too_bright }
-    level = u8((sample * 255 + u32(@white) / 2) / u32(@white))
-    if @is_gray { rgb.extend([level; 3]) } else { rgb.push(level) }
+// The number of bytes that a row takes in the file.
+pub fn Header.row_size(self) -> Size { @dimensions.width * @channels() * @sample_size() }
+
+// Rounds samples from the file to levels, with 255 for white.
+pub simd fn Header.to_levels(self, samples: [u8], edit levels: [u8]) fails Invalid {
+  require samples.size == levels.size * @sample_size()
+
+  if @white == 65535 {
+    for first in 0..levels.size - 63 by 64 {
+      for i in first..first + 64 { levels[i] = level_of_full_range(samples.load_be16(2 * i)) }
+    }
+
+    for i in levels.size.round_down(64)..levels.size {
+      levels[i] = level_of_full_range(samples.load_be16(2 * i))
+    }
+  } else if @white > 255 {
+    rescale(i => samples.load_be16(2 * i), @white, edit levels)
+  } else {
+    rescale(i => u16(samples[i]), @white, edit levels)
   }
+}
 
-  rgb
+inline fn rescale(sample_at: fn(Int) -> u16, white: White, edit levels: [u8]) fails Invalid {
+  var brightest = u16(0)
+  for i in 0..levels.size { brightest = max(brightest, sample_at(i)) }
+  if brightest > white { fail :too_bright }
+  for i in 0..levels.size { levels[i] = level_of(min(sample_at(i), u16(white)), white) }
+}
+
+inline fn level_of(sample: u16, white: White) -> u8 {
+  require sample <= white
+
+  u8((i32(sample) * 255 + i32(white) / 2) / i32(white))
+}
+
+// The usual 16-bit case needs no division, and no lane wider than 16 bits.
+inline fn level_of_full_range(sample: u16) -> u8 {
+  claim result == level_of(sample, 65535)
+
+  u8((u16((u32(sample) * 65281) >> 16) + 128) >> 8)
 }
 
 // What comes before the red, green and blue bytes in a PPM file.

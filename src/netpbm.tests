@@ -22,9 +22,23 @@ test "other formats and impossible headers are refused" {
   expect parse_header("P6 {header}\n") fails :bad_header
 }
 
-test "every depth becomes red, green and blue bytes" {
-  expect parse_header("P6 1 1 255\n").to_rgb([1, 2, 3]) == [1, 2, 3]
-  expect parse_header("P5 2 1 15\n").to_rgb([1, 15]) == [17, 17, 17, 255, 255, 255]
-  expect parse_header("P6 1 1 65535\n").to_rgb([0, 128, 0, 129, 255, 255]) == [0, 1, 255]
-  expect parse_header("P5 1 1 1000\n").to_rgb([3, 233]) fails :too_bright
+fn levels_of(header: Str, samples: [u8]) -> List<u8> {
+  parsed = parse_header(header)
+  var levels = List.filled(samples.size / parsed.sample_size(), u8(0))
+  parsed.to_levels(samples, edit levels)
+  levels
+}
+
+test "every depth becomes bytes" {
+  expect levels_of("P6 1 1 255\n", [1, 2, 3]) == [1, 2, 3]
+  expect levels_of("P5 2 1 15\n", [1, 15]) == [17, 255]
+  expect levels_of("P6 1 1 65535\n", [0, 128, 0, 129, 255, 255]) == [0, 1, 255]
+  expect levels_of("P5 1 1 1000\n", [3, 233]) fails :too_bright
+}
+
+test "every 16-bit sample is rounded to the nearest level" {
+  white = each(256, 4095, 65534, 65535)
+  samples = List.filled_by(white + 1, sample => u16(sample).be_bytes()).flat_map(bytes => bytes)
+  expect levels_of("P5 1 1 {white}\n", samples)
+    == List.filled_by(white + 1, sample => u8((2 * 255 * sample + white) / (2 * white)))
 }

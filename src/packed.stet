@@ -6,7 +6,6 @@
 //   120 bytes  the basis, as five rows of six i32s (basis.stet)
 //   the tiles  by rows, from the top left (tiles.stet). Those at the right and bottom edges are whole
 //   4 bytes    the CRC-32 of everything before it
-import crc
 import ./basis { Basis, Weights, term_count }
 import ./checksum
 import ./light { Direction }
@@ -44,7 +43,7 @@ pub fn Header.band_offset(self, band: Int) -> Size {
   header_size + band * @band_size()
 }
 
-fn Header.file_size(self) -> Size {
+pub fn Header.file_size(self) -> Size {
   @band_offset(tiles_along(@dimensions.height)) + checksum_size
 }
 
@@ -55,23 +54,16 @@ pub fn Header.checksum_share(self, at: Size, part: [u8]) -> u32 {
   checksum.share(part, @file_size() - checksum_size - at - part.size)
 }
 
-// Each band has the packed tiles of one row.
-pub fn encode(header: Header, take bands: List<List<u8>>) -> List<u8> {
-  require bands.size == tiles_along(header.dimensions.height)
-  require bands.all(band => band.size == header.band_size())
-
-  var file = copy magic.bytes
-  file.reserve(header.file_size())
-  file.put_le32(u32(header.dimensions.width))
-  file.put_le32(u32(header.dimensions.height))
-  file.push(u8(header.bits))
-  for row in header.basis.rows {
-    for factor in row { file.put_le32(u32.wrap(factor)) }
+pub fn Header.encode(self) -> List<u8> {
+  var bytes = copy magic.bytes
+  bytes.put_le32(u32(@dimensions.width))
+  bytes.put_le32(u32(@dimensions.height))
+  bytes.push(u8(@bits))
+  for row in @basis.rows {
+    for factor in row { bytes.put_le32(u32.wrap(factor)) }
   }
 
-  for band in take bands { file.extend(band) }
-  file.put_le32(crc.crc32(0, file))
-  file
+  bytes
 }
 
 pub type Unreadable = wrong_format | damaged

@@ -9,7 +9,7 @@ fn sample(bits: PixelBits) -> (Header, List<u8>) {
     rigs.packed_tile(rigs.uniform_tile([Value(3 * band + column); 8]), bits)
   }))
 
-  (header, encode(header, bands))
+  (header, rigs.packed_file(header, bands))
 }
 
 test "a file reads back, with each tile in its place" {

@@ -20,7 +20,7 @@ fn sample(width: netpbm.Side, height: netpbm.Side) -> List<u8> {
       .flatten()
   })
 
-  packed.encode(header, bands)
+  rigs.packed_file(header, bands)
 }
 
 fn show(

@@ -40,5 +40,17 @@ pub data Tile {
   flags: [Flags; tile_pixels] = [0; tile_pixels],
 }
 
-// A strip of a photograph or a picture: red, green and blue for each pixel in turn.
-pub type Colors = [u8; 3 * lanes]
+// A tile of one photograph: the red of each pixel, then the green and then the blue.
+pub type Planes = [[u8; tile_pixels]; 3]
+
+// The same tile of each photograph, in the order of the lamps. If they're all gray, only their
+// first planes count.
+pub data Samples { photographs: List<Planes>, is_gray: Bool = false }
+
+pub fn Samples.new(count: Size) -> Samples {
+  Samples { photographs: List.filled(count, [[0; tile_pixels]; 3]) }
+}
+
+// How much of a tile is inside the picture.
+pub data Extent { width: TileSide, height: TileSide }
+pub type TileSide = Int where 1 <= it <= lanes

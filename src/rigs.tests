@@ -1,7 +1,9 @@
 // Arrangements of lamps that several modules' tests share.
+import crc
 import random
 import ./basis { Weights }
 import ./light { Direction }
+import ./packed
 import ./pixels { Flags, Quality, Tile, Value }
 import ./tiles
 
@@ -83,4 +85,11 @@ pub fn packed_tile(tile: Tile, bits: tiles.PixelBits) -> List<u8> {
   var bytes = List.filled(tiles.packed_size(bits), u8(0xa5))
   tiles.pack(tile, bits, edit bytes)
   bytes
+}
+
+pub fn packed_file(header: packed.Header, bands: [List<u8>]) -> List<u8> {
+  var file = header.encode()
+  for band in bands { file.extend(band) }
+  file.put_le32(crc.crc32(0, file))
+  file
 }

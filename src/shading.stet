@@ -22,6 +22,8 @@ pub type Patch {
   ratios: [[Ratio; patch_pixels]; 3] = [[0; patch_pixels]; 3],
 }
 
+pub fn Patch.blank() -> Patch { Patch {} }
+
 pub inline fn Patch.new(tile: Tile, number: Int) -> Patch {
   require 0 <= number < patch_count
 
@@ -52,6 +54,16 @@ pub inline fn Patch.new(tile: Tile, number: Int) -> Patch {
   }
 
   patch
+}
+
+// Whether red, green and blue are the same under any light.
+pub inline fn Patch.is_gray(self) -> Bool {
+  var differences = u16(0)
+  for x in 0..patch_pixels {
+    differences |= (@ratios[0][x] ^ @ratios[1][x]) | (@ratios[0][x] ^ @ratios[2][x])
+  }
+
+  differences == 0
 }
 
 // A light's weights, and the same in pairs for each pixel. They only need more than 16 bits far
