@@ -1,9 +1,7 @@
 import random
 import ./light { Direction }
-import ./pixels { Quality }
+import ./plain { Quality, Rgb }
 import ./rigs
-
-type Rgb = [u8; 3]
 
 // A quadratic that stays between 50 and 170.
 fn true_brightness(lamp: Direction) -> F64 {
@@ -20,16 +18,20 @@ fn level(exact: F64) -> u8 { u8(exact.round().to_int_clamped(0, 255)) }
 fn clean(lamps: [Direction]) -> List<Rgb> { lamps.map(lamp => bronze(true_brightness(lamp))) }
 
 // `scene` has a list of samples for each pixel, and they repeat across the tile.
-fn fit_pixels(lamps: [Direction], scene: [List<Rgb>], black: u8 = 8) -> Tile {
-  var samples = Samples.new(lamps.size)
+fn samples_of(scene: [List<Rgb>]) -> Samples {
+  var samples = Samples.new(scene[0].size)
   for i, edit planes in samples.photographs {
-    for at in 0..pixels.tile_pixels {
+    for at in 0..tile_pixels {
       for color, level in scene[at % scene.size][i] { planes[color][at] = level }
     }
   }
 
+  samples
+}
+
+fn fit_pixels(lamps: [Direction], scene: [List<Rgb>], black: u8 = 8) -> Tile {
   var fitter = Fitter.new(rigs.weights(lamps), black), tile = Tile {}
-  fitter.fit(samples, edit tile)
+  fitter.fit(samples_of(scene), edit tile)
   tile
 }
 
@@ -138,4 +140,36 @@ test "a pixel of noise is flagged, and doesn't affect the others in its tile" (s
   expect not together.flags.has(0)
   expect together.quality(0) == alone.quality(0)
   for k in 0..pixels.channel_count { expect together.channels[k][0] == alone.channels[k][0] }
+}
+
+// Fits tiles one after another, so that later ones meet the inverses that earlier ones left.
+fn compare_with_plain(lamp_count: Size, tile_count: Size, is_gray: Bool, black: u8, seed: u8) {
+  lamps = rigs.rings(lamp_count)
+  weights = rigs.weights(lamps)
+  var fitter = Fitter.new(weights, black), tile = Tile {}, rng = random.new(u64(seed))
+  for _ in 0..tile_count {
+    var scene = List.filled_by(tile_pixels, _ => rigs.any_samples(lamps, edit rng))
+    if is_gray { scene = scene.map(pixel => pixel.map(rgb => [rgb[0]; 3])) }
+    var samples = samples_of(scene)
+    samples.is_gray = is_gray
+    fitter.fit(samples, edit tile)
+    for at, pixel in scene {
+      var values = [0; 8]
+      for k in 0..8 { values[k] = tile.channels[k][at] }
+      expect plain.Pixel { values, quality: tile.quality(at) } == plain.fit(weights, pixel, black)
+    }
+  }
+}
+
+test "every pixel is fitted as the plain version fits it" (
+  seed: u8,
+  more_lamps: u8,
+  is_gray: Bool,
+) {
+  compare_with_plain(9 + Int(more_lamps) % 64, 2, is_gray, seed % 16, seed)
+}
+
+test "and with more choices than are kept, or more lamps than a byte can count" {
+  (lamp_count, tile_count) = each((48, 12), (300, 1))
+  compare_with_plain(lamp_count, tile_count, false, 8, 1)
 }

@@ -1,61 +1,178 @@
-// Fits the polynomial to chosen samples, for a strip of pixels at once.
+// Fits the polynomial to chosen samples.
+//
+// Most of that work is to invert the normal matrix, which depends only on which lamps were chosen.
+// Neighboring pixels mostly choose alike, so the inverses are kept, and each is worked out once.
 import ./basis { Weights, term_count }
-import ./pixels { lanes }
+import ./pixels { lanes, tile_pixels }
 
 pub type Row = [F32; lanes]
 
-const pair_count = term_count * (term_count + 1) / 2
+// A choice of lamps has a bit for each, in as many words as that takes.
+pub const word_bits = 32
 
-// A lamp's weights, and the product of each pair of them.
-pub type Terms { weights: [F32; term_count], products: [F32; pair_count] }
+// The same word of each pixel's choice. A whole vector can be stored at any pixel's place.
+pub const queue_size = tile_pixels + lanes
+pub type Words = [u32; queue_size]
 
-pub fn Terms.new(fixed: Weights) -> Terms {
-  var weights = [F32(0); term_count], products = [F32(0); pair_count]
-  for k in 0..term_count {
-    weights[k] = F32(fixed[k]) / F32(1 << basis.weight_bits)
-    for j in 0..=k { products[pair(j, k)] = weights[j] * weights[k] }
+pub fn word_count(lamp_count: Size) -> Size { lamp_count.ceil_div(word_bits) }
+
+// Calls `visit` with each lamp of a word, and its bit in every lane.
+pub inline fn for_each_lamp(word: Size, lamp_count: Size, visit: fn(Size, [u32; lanes])) {
+  var bit = [u32(1); lanes]
+  for i in word * word_bits..min((word + 1) * word_bits, lamp_count) {
+    visit(i, bit)
+    for x in 0..lanes { bit[x] <<%= 1 }
   }
-
-  Terms { weights, products }
 }
+
+pub inline fn row_at<T: Plain, n>(items: [T; n], first: Size) -> [T; lanes] {
+  require first + lanes <= n
+
+  var row = [items[first]; lanes]
+  for x in 0..lanes { row[x] = items[first + x] }
+  row
+}
+
+pub type Terms = [F32; term_count]
+
+pub fn terms_of(weights: Weights) -> Terms {
+  var terms: Terms = [0.0; term_count]
+  for k in 0..term_count { terms[k] = F32(weights[k]) / F32(1 << basis.weight_bits) }
+  terms
+}
+
+const pair_count = term_count * (term_count + 1) / 2
 
 inline fn pair(j: Int, k: Int) -> Int { max(j, k) * (max(j, k) + 1) / 2 + min(j, k) }
 
-// The gain is how many times larger an error may be at all the lamps than at the chosen ones. It's
-// huge or NaN if those don't determine the polynomial, and the coefficients then mean nothing.
-pub data Solution { coefficients: [Row; term_count], gain: Row }
+// The coefficients, the sum of the chosen samples, and a lane to spare. They're all NaN if the
+// chosen lamps don't determine the polynomial.
+pub type Solution = [F32; 8]
+pub const sum_lane = term_count
 
-// `chosen` has 1 for each sample that counts, and 0 for the others.
-pub simd fn solve(lamps: [Terms], brightness: [Row], chosen: [Row]) -> Solution {
-  require brightness.size == lamps.size, chosen.size == lamps.size
+// What each moment takes away from a solution.
+type Inverse = [Solution; term_count]
 
-  var normal = [[F32(0); lanes]; pair_count], moments = [[F32(0); lanes]; term_count]
-  for i, lamp in lamps {
-    for entry in 0..pair_count {
-      for x in 0..lanes {
-        normal[entry][x] = chosen[i][x].mul_add(lamp.products[entry], normal[entry][x])
-      }
-    }
+// The gain is how many times larger an error may be at all the lamps than at the chosen ones. Above
+// this, the samples are too few or too bunched to determine the polynomial.
+const max_gain: F32 = 32.0
 
+const capacity = 1024
+pub type Id = u16 where it < capacity
+
+const slot_bits = 13
+
+// When there's no room for another tile's inverses, they're all forgotten.
+pub type Inverses {
+  products: List<[F32; pair_count]>,
+  slots: [Id; 1 << slot_bits],
+  size: Size,
+  choices: List<[u32; capacity + lanes]>,
+  inverses: List<Inverse>,
+} where size <= capacity, inverses.size == capacity
+
+pub fn Inverses.new(lamps: [Terms]) -> Inverses {
+  products = lamps.map(terms => {
+    var row = [F32(0); pair_count]
     for k in 0..term_count {
+      for j in 0..=k { row[pair(j, k)] = terms[j] * terms[k] }
+    }
+
+    row
+  })
+
+  Inverses {
+    products,
+    slots: [0; 1 << slot_bits],
+    size: 0,
+    choices: List.filled(word_count(lamps.size), [0; capacity + lanes]),
+    inverses: List.filled(capacity, [[0.0; 8]; term_count]),
+  }
+}
+
+// Sets the id of each of the first `count` choices. Those last until the next call.
+pub simd fn Inverses.find(edit self, chosen: [Words], count: Size, edit ids: [Id; tile_pixels]) {
+  require count <= tile_pixels, chosen.size == @choices.size
+
+  var hashes = [u32(0); tile_pixels]
+  for words in chosen {
+    for first in 0..count by lanes {
       for x in 0..lanes {
-        moments[k][x] = (chosen[i][x] * brightness[i][x]).mul_add(lamp.weights[k], moments[k][x])
+        hashes[first + x] = (hashes[first + x] +% words[first + x]) *% 0x9e37_79b1
       }
     }
   }
 
-  invert_and_negate(edit normal)
-
-  var coefficients = [[F32(0); lanes]; term_count], gain = [F32(0); lanes]
-  for k in 0..term_count {
-    for x in 0..lanes { gain[x] -= normal[pair(k, k)][x] }
-    for j in 0..term_count {
-      for x in 0..lanes { coefficients[k][x] -= normal[pair(j, k)][x] * moments[j][x] }
+  if @size + count > capacity { @size = 0 }
+  known = @size
+  for at in 0..count {
+    slot = hashes[at] >> (32 - slot_bits)
+    var id = @slots[slot], differences = u32(id >= @size)
+    for w, words in chosen { differences |= words[at] ^ @choices[w][id] }
+    if differences != 0 {
+      id = Id(@size)
+      for w, words in chosen { @choices[w][id] = words[at] }
+      @slots[slot] = Id(id)
+      @size += 1
     }
+
+    ids[at] = Id(id)
   }
 
-  for x in 0..lanes { gain[x] = (gain[x] * F32(lamps.size)).sqrt() }
-  Solution { coefficients, gain }
+  for first in known..@size by lanes { @invert(first) }
+}
+
+// Works on a row of choices, one in each lane, and returns their gains too.
+inline fn Inverses.negated_inverses(self, first: Size) -> ([Row; pair_count], Row) {
+  require first < capacity
+
+  var normal = [[F32(0); lanes]; pair_count]
+  for w, words in @choices {
+    choices = row_at(words, first)
+    for_each_lamp(w, @products.size, (i, bit) => {
+      var share = [F32(0); lanes]
+      for x in 0..lanes {
+        share[x] = if (choices[x] & bit[x]) != 0 { 1.0 } else { 0.0 }
+      }
+
+      for entry in 0..pair_count {
+        for x in 0..lanes {
+          normal[entry][x] = share[x].mul_add(@products[i][entry], normal[entry][x])
+        }
+      }
+    })
+  }
+
+  var matrix = copy normal
+  invert_and_negate(edit matrix)
+
+  var gain = [F32(0); lanes]
+  for k in 0..term_count {
+    for x in 0..lanes { gain[x] -= matrix[pair(k, k)][x] }
+  }
+
+  for x in 0..lanes { gain[x] = (gain[x] * F32(@products.size)).sqrt() }
+  (matrix, gain)
+}
+
+simd fn Inverses.invert(edit self, first: Size) {
+  require first < @size
+
+  (entries, gain) = @negated_inverses(first)
+  for x in 0..min(lanes, @size - first) {
+    edit inverse = @inverses[first + x]
+    if not (gain[x] <= max_gain) {
+      inverse = [[F32.nan(); 8]; term_count]
+      continue
+    }
+
+    for j in 0..term_count {
+      for k in 0..term_count { inverse[j][k] = entries[pair(j, k)][x] }
+
+      // The first term is always 1, so its moment is the sum.
+      inverse[j][sum_lane] = if j == 0 { -1.0 } else { 0.0 }
+    }
+  }
 }
 
 // The sweep operator, which is Gauss-Jordan elimination that keeps a matrix symmetric. A normal
@@ -88,11 +205,39 @@ inline fn invert_and_negate(edit matrix: [Row; pair_count]) {
   }
 }
 
-// The brightness that the polynomial gives one pixel under a lamp.
-pub inline fn Solution.predict(self, lamp: Terms, x: Int) -> F32 {
+pub inline fn Inverses.is_determined(self, id: Id) -> Bool { not @inverses[id][0][0].is_nan() }
+
+// A pixel's moments are the sums of its chosen samples times each of their lamps' terms.
+pub inline fn Inverses.solve(self, id: Id, moments: [Row; term_count], x: Int) -> Solution {
   require 0 <= x < lanes
 
-  var sum = @coefficients[0][x]
-  for k in 1..term_count { sum = @coefficients[k][x].mul_add(lamp.weights[k], sum) }
-  sum
+  var solution: Solution = [0.0; 8]
+  for j in 0..term_count {
+    for k in 0..8 { solution[k] -= @inverses[id][j][k] * moments[j][x] }
+  }
+
+  solution
+}
+
+// Turns a strip's solutions into a row for each of their lanes.
+pub inline fn to_rows(solutions: [Solution; lanes]) -> [Row; 8] {
+  var rows = [[F32(0); lanes]; 8]
+  for x in 0..lanes {
+    for k in 0..8 { rows[x / 2][x % 2 * 8 + k] = solutions[x][k] }
+  }
+
+  // Each step parts the even items from the odd, and three of them leave every eighth together.
+  for _ in 0..3 {
+    var parted = [[F32(0); lanes]; 8]
+    for r in 0..4 {
+      for x in 0..lanes {
+        parted[r][x] = rows[2 * r + x / 8][2 * x % lanes]
+        parted[4 + r][x] = rows[2 * r + x / 8][2 * x % lanes + 1]
+      }
+    }
+
+    rows = parted
+  }
+
+  rows
 }

@@ -2,8 +2,22 @@ import random
 import ./light { Direction }
 import ./rigs
 
-fn terms_for(lamps: [Direction]) -> List<Terms> {
-  rigs.weights(lamps).map(weights => Terms.new(weights))
+// Takes each lamp's sample, or none if it isn't chosen, for each pixel of a strip.
+fn solve_strip(lamps: [Direction], strip: [List<F32?>]) -> List<Solution> {
+  terms = rigs.weights(lamps).map(terms_of)
+  var chosen = List<Words>.filled(word_count(lamps.size), [0; queue_size])
+  var moments = [[F32(0); lanes]; term_count]
+  for x, samples in strip {
+    for i, sample in samples {
+      level = sample else continue
+      chosen[i / word_bits][x] |= u32(1) << (i % word_bits)
+      for k in 0..term_count { moments[k][x] += level * terms[i][k] }
+    }
+  }
+
+  var inverses = Inverses.new(terms), ids: [Id; tile_pixels] = [0; tile_pixels]
+  inverses.find(chosen, strip.size, edit ids)
+  List.filled_by(strip.size, x => inverses.solve(ids[x], moments, x))
 }
 
 fn monomials(lamp: Direction) -> [F64; 6] {
@@ -36,36 +50,44 @@ fn plain_fit(samples: [(Direction, F64)]) -> [F64; 6] {
 
 test "each lane agrees with a plain fit of its chosen samples" (seed: u8) {
   lamps = rigs.dome()
-  terms = terms_for(lamps)
   var rng = random.new(u64(seed))
-  var brightness = List.filled(lamps.size, [F32(0); lanes]), chosen = copy brightness
-  for i in 0..lamps.size {
-    for x in 0..lanes {
-      brightness[i][x] = F32(rng.below(256))
-      chosen[i][x] = if rng.below(48) < x { 0.0 } else { 1.0 }
-    }
-  }
+  strip = List.filled_by(lanes, x => {
+    List.filled_by(lamps.size, _ => if rng.below(48) < x {
+      none
+    } else {
+      some(F32(rng.below(256)))
+    })
+  })
 
-  solution = solve(terms, brightness, chosen)
-  for x in 0..lanes {
+  for x, solution in solve_strip(lamps, strip) {
     var samples = List<(Direction, F64)>()
     for i, lamp in lamps {
-      if chosen[i][x] == 1.0 { samples.push((lamp, F64(brightness[i][x]))) }
+      if strip[x][i] is some(level) { samples.push((lamp, F64(level))) }
     }
 
     factors = plain_fit(samples)
-    for i, lamp in lamps {
-      var expected = 0.0
-      for k, term in monomials(lamp) { expected += factors[k] * term }
-      expect (F64(solution.predict(terms[i], x)) - expected).abs() < 0.5
+    for i, weights in rigs.weights(lamps) {
+      var expected = 0.0, predicted = 0.0
+      for k, term in monomials(lamps[i]) {
+        expected += factors[k] * term
+        predicted += F64(solution[k]) * F64(weights[k]) / 1024.0
+      }
+
+      expect (predicted - expected).abs() < 0.5
     }
   }
 }
 
 test "the gain is small for the whole dome, and huge for one of its rings or five lamps" {
-  terms = terms_for(rigs.dome())
   (first, end) = each((0, 36), (0, 12), (12, 24), (10, 15), (0, 0))
-  chosen = List.filled_by(36, i => [F32(Int(first <= i < end)); lanes])
-  gain = solve(terms, chosen, chosen).gain[0]
+  var inverses = Inverses.new(rigs.weights(rigs.dome()).map(terms_of))
+  for i in first..end {
+    inverses.choices[i / word_bits][0] |= u32(1) << (i % word_bits)
+  }
+
+  gain = inverses.negated_inverses(0).1[0]
   expect if end == 36 { (gain * gain - 6.0).abs() < 0.01 } else { not (gain < 100.0) }
+
+  samples = List.filled_by(36, i => if first <= i < end { some(F32(1)) } else { none })
+  expect solve_strip(rigs.dome(), [samples])[0].all(lane => lane.is_nan()) == (end != 36)
 }

@@ -4,8 +4,7 @@ import server/scenarios {
 }
 import random
 import ./light { Direction }
-import ./pixels { Quality }
-import ./plain { Rgb }
+import ./plain { Quality, Rgb }
 import ./rigs
 
 fn with_tool(scene: fn()) { scenarios.run(main, autostart: false, scene) }

@@ -16,21 +16,14 @@ pub const ratio_bits = 11
 pub const max_value = 8191
 pub type Value = i16 where -max_value <= it <= max_value
 
-// A plain pixel had too few usable samples. Only its first coefficient and its color count.
-pub type Quality = good | poor | plain
-
-// A quality as a number, which vector code can work on. A good pixel has neither flag.
+// A plain pixel had too few usable samples. Only its first coefficient and its color count. A good
+// pixel has neither flag.
 pub const poor_flag = 1
 pub const plain_flag = 2
 pub type Flags = u16 where it <= plain_flag
 
 // Pixels are handled in strips, one in each lane of a vector, and a tile is a square of strips.
 pub const lanes = 16
-
-pub data Strip {
-  channels: [[Value; lanes]; channel_count] = [[0; lanes]; channel_count],
-  quality: [Quality; lanes] = [:good; lanes],
-}
 
 pub const tile_pixels = lanes * lanes
 

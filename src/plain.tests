@@ -2,9 +2,11 @@
 // the same bytes, so floats are added in the same order here, and fused in the same places.
 import crc
 import ./basis { Basis, Weights }
-import ./pixels { Quality }
 
 pub type Rgb = [u8; 3]
+
+// In the order of their flags.
+pub type Quality = good | poor | plain
 
 // Six coefficients, and the ratios of red and blue, as in pixels.stet.
 pub data Pixel { values: [Int; 8], quality: Quality }

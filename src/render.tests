@@ -1,7 +1,7 @@
 import ./basis { Weights }
 import ./netpbm { Dimensions, Side }
-import ./pixels { Quality, Value }
-import ./plain
+import ./pixels { Value }
+import ./plain { Quality }
 import ./rigs { packed_tile, uniform_tile }
 
 fn picture(width: Side, height: Side, band: [Tile], view: View) -> List<u8> {

@@ -4,7 +4,8 @@ import random
 import ./basis { Weights }
 import ./light { Direction }
 import ./packed
-import ./pixels { Flags, Quality, Tile, Value }
+import ./pixels { Flags, Tile, Value }
+import ./plain { Quality }
 import ./tiles
 
 pub fn toward(azimuth: F64, elevation: F64) -> Direction {

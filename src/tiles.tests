@@ -18,7 +18,7 @@ fn pixels_of(tile: Tile) -> List<plain.Pixel> {
   List.filled_by(tile_pixels, i => {
     var values = [0; channel_count]
     for k in 0..channel_count { values[k] = tile.channels[k][i] }
-    plain.Pixel { values, quality: pixels.Quality.all[tile.flags[i]] }
+    plain.Pixel { values, quality: plain.Quality.all[tile.flags[i]] }
   })
 }
 
