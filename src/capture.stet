@@ -3,9 +3,9 @@
 import cores
 import io
 import ./lamps { Lamp }
-import ./netpbm { Dimensions }
+import ./netpbm { Channels, Dimensions }
 import ./packed
-import ./pixels { Extent, Planes, Samples, lanes }
+import ./pixels { Extent, Planes, Samples, lanes, tile_pixels }
 
 pub type Unusable { name: Text, problem: Text }
 
@@ -117,27 +117,45 @@ pub type Stretch {
   pub readonly max_width: Size,
   width: Size = 0,
   height: Size = 0,
-  channels: List<Size>,
+  layouts: List<Layout>,
+  is_gray: Bool,
   levels: List<u8>,
   raw: List<u8> = [],
 }
+
+// Where a photograph's rows start among the levels, and how many of those each pixel has.
+data Layout { start: Size, channels: Channels }
+
+// A vector that's loaded from the last pixels reaches this far past them.
+const overhang = 16
 
 // The stretches of a band are of nearly equal widths, and take about `size` bytes at most.
 pub fn Stretch.new(photos: Capture, size: Size) -> Stretch {
   channels = photos.photographs.map(photograph => photograph.header.channels())
   (columns, column_size) =
-    (packed.tiles_along(photos.dimensions.width), lanes * lanes * channels.sum())
+    (packed.tiles_along(photos.dimensions.width), tile_pixels * channels.sum(count => Int(count)))
   max_width = lanes * columns.ceil_div((columns * column_size).ceil_div(size))
-  Stretch { max_width, channels, levels: List.filled(max_width / lanes * column_size, 0) }
+  var layouts = List<Layout>(), start = 0
+  for count in channels {
+    layouts.push(Layout { start, channels: count })
+    start += lanes * max_width * count
+  }
+
+  Stretch {
+    max_width,
+    layouts,
+    is_gray: not channels.has(3),
+    levels: List.filled(start + overhang, 0),
+  }
 }
 
 pub fn Stretch.read(edit self, photos: Capture, band: Int, left: Int) {
   full_width = photos.dimensions.width
   (@width, @height) = (min(@max_width, full_width - left), packed.rows_in(band, photos.dimensions))
   first_pixel = band * lanes * full_width + left
-  var start = 0
-  for photograph in photos.photographs {
-    row_size = @width * photograph.header.channels()
+  for i, photograph in photos.photographs {
+    Layout { start, channels } = @layouts[i]
+    row_size = @width * channels
     edit rows = @levels[start..start + @height * row_size]
     if @width == full_width {
       photograph.read(first_pixel, edit rows, edit @raw)
@@ -146,53 +164,70 @@ pub fn Stretch.read(edit self, photos: Capture, band: Int, left: Int) {
         photograph.read(first_pixel + y * full_width, edit rows.chunk(y, row_size), edit @raw)
       }
     }
-
-    start += rows.size
   }
 }
 
 pub fn Stretch.tile_count(self) -> Int { @width.ceil_div(lanes) }
 
+// Starts to bring a tile of one photograph into the cache. It shares its first bytes' cache lines
+// with the tile before.
+pub inline fn Stretch.prefetch(self, column: Int, photograph: Size) {
+  Layout { start, channels } = @layouts[photograph]
+  (last_byte, row_size) =
+    (start + (column + 1) * lanes * channels + overhang - 1, @width * channels)
+  for y in 0..lanes { @levels.prefetch(last_byte + y * row_size) }
+}
+
 // A tile that hangs over the picture's edge is filled with copies of the nearest pixels, which
 // leaves its ranges as they are.
-pub simd fn Stretch.gather(self, column: Int, edit samples: Samples) -> Extent {
-  require samples.photographs.size == @channels.size
+pub fn Stretch.gather(self, column: Int, edit samples: Samples) -> Extent {
+  require samples.photographs.size == @layouts.size
 
   left = column * lanes
   extent = Extent { width: min(lanes, @width - left), height: @height }
-  samples.is_gray = not @channels.has(3)
-  var start = 0
-  for i, channels in @channels {
-    row_size = @width * channels
-    rows = @levels[start + left * channels..start + @height * row_size]
-    start += @height * row_size
+  samples.is_gray = @is_gray
+  for i, layout in @layouts {
+    (rows, row_size) = (@levels[layout.start + left * layout.channels..], @width * layout.channels)
     edit planes = samples.photographs[i]
-    if extent != (Extent { width: lanes, height: lanes }) {
-      gather_edge(rows, row_size, channels, extent, edit planes)
-    } else if channels == 3 {
-      for y in 0..lanes by 4 {
-        var colors = [u8(0); 4 * 3 * lanes]
-        for row in 0..4 {
-          at = (y + row) * row_size
-          rows.prefetch(at + 128)
-          colors[3 * lanes * row..3 * lanes * (row + 1)].copy_from(rows[at..at + 3 * lanes])
-        }
-
-        for x in 0..4 * lanes {
-          for color in 0..3 { planes[color][y * lanes + x] = colors[3 * x + color] }
-        }
-      }
+    if extent.width < lanes or extent.height < lanes {
+      gather_edge(rows, row_size, layout.channels, extent, edit planes)
+    } else if layout.channels == 3 {
+      gather_color(rows, row_size, edit planes)
     } else {
-      for y in 0..lanes {
-        rows.prefetch(y * row_size + 80)
-        planes[0][y * lanes..(y + 1) * lanes].copy_from(rows[y * row_size..y * row_size + lanes])
-      }
-
-      if not samples.is_gray { (planes[1], planes[2]) = (planes[0], planes[0]) }
+      gather_gray(rows, row_size, edit planes[0])
+      if not @is_gray { (planes[1], planes[2]) = (planes[0], planes[0]) }
     }
   }
 
   extent
+}
+
+inline fn gather_gray(rows: [u8], row_size: RowSize, edit plane: [u8; tile_pixels]) {
+  require rows.size >= (lanes - 1) * row_size + lanes
+
+  for y in 0..lanes {
+    plane.chunk(y, lanes).copy_from(rows[y * row_size..y * row_size + lanes])
+  }
+}
+
+type RowSize = Int where 0 <= it <= 3 * netpbm.max_side
+
+simd fn gather_color(rows: [u8], row_size: RowSize, edit planes: Planes) {
+  require rows.size >= (lanes - 1) * row_size + 64
+
+  for y in 0..lanes by 4 {
+    var strips = [[u8(0); 64]; 4]
+    for row in 0..4 {
+      at = (y + row) * row_size
+      for x in 0..64 { strips[row][x] = rows[at + x] }
+    }
+
+    for color in 0..3 {
+      var levels = [u8(0); 64]
+      for x in 0..64 { levels[x] = strips[x / lanes][3 * (x % lanes) + color] }
+      planes[color][y * lanes..y * lanes + 64].copy_from(levels)
+    }
+  }
 }
 
 fn gather_edge(rows: [u8], row_size: Size, channels: Size, extent: Extent, edit planes: Planes) {

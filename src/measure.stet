@@ -28,70 +28,74 @@ pub fn Tally.add(edit self, other: Tally) {
   @plain += other.plain
 }
 
-// The lamps' lights, and scratch space.
-pub type Gauge { lights: List<Light>, tile: Tile, patches: [Patch; patch_count] }
-
-pub fn Gauge.new(lamps: [Weights]) -> Gauge {
-  Gauge { lights: lamps.map(Light.new), tile: Tile {}, patches: [Patch.blank(); patch_count] }
+// The lamps' lights, and the tile that's being measured.
+pub type Gauge {
+  lights: List<Light>,
+  tile: Tile = Tile {},
+  patches: Box<[Patch; patch_count]>,
+  inside: [Mask; tile_pixels] = [0; tile_pixels],
+  is_whole: Bool = false,
+  is_gray: Bool = false,
 }
 
 // All ones for a pixel that's in the picture, and zero for one that only fills out its tile.
 type Mask = i16 where -1 <= it <= 0
 
-pub simd fn Gauge.measure(
-  edit self,
-  packed: tiles.Reader,
-  samples: Samples,
-  extent: Extent,
-  edit tally: Tally,
-) {
-  require samples.photographs.size == @lights.size, tally.differences.size == @lights.size
+pub fn Gauge.new(lamps: [Weights]) -> Gauge {
+  Gauge { lights: lamps.map(Light.new), patches: Box.of([Patch.blank(); patch_count]) }
+}
 
+// Gets a tile ready to be compared, and counts its flags.
+pub simd fn Gauge.load(edit self, packed: tiles.Reader, extent: Extent, edit tally: Tally) {
   packed.unpack(edit @tile)
   for number in 0..patch_count { @patches[number] = Patch.new(@tile, number) }
+  @is_gray = @patches.all(patch => patch.is_gray())
+  @is_whole = extent.width == lanes and extent.height == lanes
 
-  var inside: [Mask; tile_pixels] = [0; tile_pixels], poor = u16(0), plain = u16(0)
+  @inside.fill(0)
   for y in 0..extent.height {
     for x in 0..lanes {
-      inside[y * lanes + x] = if x < extent.width { -1 } else { 0 }
+      @inside[y * lanes + x] = if x < extent.width { -1 } else { 0 }
     }
   }
 
+  var poor = u16(0), plain = u16(0)
   for i, flags in @tile.flags {
-    poor += u16((flags == poor_flag) & (inside[i] != 0))
-    plain += u16((flags == plain_flag) & (inside[i] != 0))
+    poor += u16((flags == poor_flag) & (@inside[i] != 0))
+    plain += u16((flags == plain_flag) & (@inside[i] != 0))
   }
 
   tally.poor += poor
   tally.plain += plain
+}
 
-  is_whole = extent.width == lanes and extent.height == lanes
-  is_gray = samples.is_gray and @patches.all(patch => patch.is_gray())
-  for i, light in @lights {
-    photograph = samples.photographs[i]
-    tally.differences[i].add(
-      if is_whole and is_gray {
-        gray = compare(@patches, light, 1, (_, at) => photograph[0][at], (gap, _) => gap)
-        Difference { ..gray, squares: 3 * gray.squares }
-      } else if is_whole and not samples.is_gray {
-        compare(@patches, light, 3, (color, at) => photograph[color][at], (gap, _) => gap)
-      } else {
-        last = if samples.is_gray { 0 } else { 2 }
-        compare(
-          @patches,
-          light,
-          3,
-          (color, at) => photograph[min(color, last)][at],
-          (gap, at) => gap & inside[at],
-        )
-      }
-    )
-  }
+// Compares the tile with one of its photographs.
+pub simd fn Gauge.compare(self, samples: Samples, lamp: Size, edit tally: Tally) {
+  (light, photograph) = (@lights[lamp], samples.photographs[lamp])
+  tally.differences[lamp].add(
+    if @is_whole and samples.is_gray and @is_gray {
+      gray = compare(@patches, light, 1, (_, at) => photograph[0][at], (gap, _) => gap)
+      Difference { ..gray, squares: 3 * gray.squares }
+    } else if @is_whole and not samples.is_gray {
+      compare(@patches, light, 3, (color, at) => photograph[color][at], (gap, _) => gap)
+    } else {
+      last = if samples.is_gray { 0 } else { 2 }
+      compare(
+        @patches,
+        light,
+        3,
+        (color, at) => photograph[min(color, last)][at],
+        (gap, at) => gap & @inside[at],
+      )
+    }
+  )
 }
 
 type Color = Int where 0 <= it < 3
 type Place = Int where 0 <= it < tile_pixels
 type Gap = i16 where 0 <= it <= 255
+
+const most_for_a_pair = 2 * 255 * 255
 
 inline fn compare(
   patches: [Patch; patch_count],
@@ -104,8 +108,14 @@ inline fn compare(
 
   var squares = [i32(0); patch_pixels / 2], worst: [Gap; patch_pixels] = [0; patch_pixels]
   for number in 0..patch_count {
+    invariant every x in 0..patch_pixels / 2 { 0 <= squares[x] <= number * 3 * most_for_a_pair }
+
     brightness = patches[number].brightness(light)
     for color in 0..color_count {
+      invariant every x in 0..patch_pixels / 2 {
+        0 <= squares[x] <= (number * 3 + color) * most_for_a_pair
+      }
+
       levels = patches[number].levels(brightness, color)
       var gaps: [Gap; patch_pixels] = [0; patch_pixels]
       for x in 0..patch_pixels {
@@ -121,8 +131,8 @@ inline fn compare(
     }
   }
 
-  var total = i32(0), most: Gap = 0
-  for part in squares { total += part }
+  var total = 0, most: Gap = 0
+  for part in squares { total += Int(part) }
   for gap in worst { most = max(most, gap) }
   Difference { squares: total, worst: u8(most) }
 }

@@ -4,7 +4,8 @@ fn tally_against_black(photograph: Planes, is_gray: Bool, extent: Extent) -> Tal
   packed = rigs.packed_tile(rigs.uniform_tile([0, 0, 0, 0, 0, 0, 2048, 2048], :poor), 8)
   reader = tiles.open(packed, 8) else panic("it was just packed")
   var gauge = Gauge.new([[1024; 6]]), tally = Tally.new(1)
-  gauge.measure(reader, Samples { photographs: [photograph], is_gray }, extent, edit tally)
+  gauge.load(reader, extent, edit tally)
+  gauge.compare(Samples { photographs: [photograph], is_gray }, 0, edit tally)
   tally
 }
 

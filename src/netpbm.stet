@@ -56,7 +56,9 @@ fn next_number(start: [u8], edit at: Size) -> Int fails Invalid {
   start[first..at].to_int() else fail :bad_header
 }
 
-pub fn Header.channels(self) -> Size {
+pub type Channels = Int where 1 <= it <= 3
+
+pub fn Header.channels(self) -> Channels {
   if @is_gray { 1 } else { 3 }
 }
 

@@ -22,7 +22,9 @@ pub inline fn Range.encode(self, value: Value) -> Code {
   claim result < 1 << @width
   claim 2 * (Int(@decode(result)) - value).abs() <= @step()
 
-  (i32(value) - @low) / i32(@step())
+  // Vectors can't divide, and a reciprocal with twice a code's bits gives the same quotient.
+  reciprocal = u32((1 << (2 * max_width)) / @step() + 1)
+  Code((u64(u32(i32(value) - @low)) * u64(reciprocal)) >> (2 * max_width))
 }
 
 // Returns the middle of the step. The last step may be cut short by the end of the range.
@@ -53,29 +55,36 @@ pub fn share_bits(edit ranges: Ranges, effects: Effects, budget: Size) {
     ranges[k].low == (old ranges)[k].low and ranges[k].high == (old ranges)[k].high
   }
 
+  var bids = [no_bid; channel_count]
+  for k, range in ranges { bids[k] = bid(range, effects[k], k) }
   for spent in 0..budget {
     invariant ranges.sum(range => range.width) == spent
+    invariant every k in 0..channel_count { bids[k] == bid(ranges[k], effects[k], k) }
 
-    neediest = neediest_channel(ranges, effects) else return
+    highest = max(
+      max(max(bids[0], bids[1]), max(bids[2], bids[3])),
+      max(max(bids[4], bids[5]), max(bids[6], bids[7])),
+    )
+    if highest == no_bid { return }
+    neediest = channel_count - 1 - highest % channel_count
     ranges[neediest].width += 1
+    bids[neediest] = bid(ranges[neediest], effects[neediest], neediest)
   }
 }
 
-// Returns none if every channel is stored exactly.
-fn neediest_channel(ranges: Ranges, effects: Effects) -> Size? {
-  claim if result is some(k) { k < channel_count and ranges[k].width < max_width }
-  claim if result is none { ranges.all(range => range.step() == 1) }
+// A channel that's stored exactly has no use for another bit.
+const no_bid = -1
 
-  var neediest: Size? = none, most_saved = -1
-  for k, range in ranges {
-    step = range.step()
-    if step == 1 { continue }
+// The error that another bit would save, and below that the channel, so that the highest bid says
+// whose it is. A tie goes to the first.
+inline fn bid(range: Range, effect: u32, channel: Int) -> Int {
+  require 0 <= channel < channel_count
+  claim (result == no_bid) == (range.step() == 1)
+  claim result == no_bid or (result >= 0 and result % channel_count == channel_count - 1 - channel)
 
-    // Rounding to a step leaves a mean squared error that goes as the step's square.
-    finer_step = (step + 1) / 2
-    saved = Int(effects[k]) * (step * step - finer_step * finer_step)
-    if neediest is none or saved > most_saved { (neediest, most_saved) = (k, saved) }
-  }
-
-  neediest
+  // Rounding to a step leaves a mean squared error that goes as the step's square.
+  step = range.step()
+  finer_step = (step + 1) / 2
+  saved = Int(effect) * (step * step - finer_step * finer_step)
+  if step == 1 { no_bid } else { saved * channel_count + (channel_count - 1 - channel) }
 }

@@ -68,7 +68,7 @@ pub inline fn Patch.is_gray(self) -> Bool {
 
 // A light's weights, and the same in pairs for each pixel. They only need more than 16 bits far
 // from the lamps of a capture that barely passed, and then there are no pairs.
-pub type Light { weights: Weights, pairs: [[i16; patch_pixels]; pair_count]? }
+pub type Light { weights: Weights, pairs: Box<[[i16; patch_pixels]; pair_count]>? }
 
 pub fn Light.new(weights: Weights) -> Light {
   var pairs = [[i16(1 << basis.weight_bits); patch_pixels]; pair_count]
@@ -77,7 +77,7 @@ pub fn Light.new(weights: Weights) -> Light {
     for x in 0..half { pairs[k / 2][2 * x + k % 2] = weight }
   }
 
-  Light { weights, pairs }
+  Light { weights, pairs: Box.of(pairs) }
 }
 
 // A brightness counts in steps of 2^-8 of a level.

@@ -79,7 +79,18 @@ inline fn find_ranges(tile: Tile) -> Ranges {
 inline fn effects(tile: Tile) -> Effects {
   var squares = 0
   for k in 0..term_count {
-    for value in tile.channels[k] { squares += Int(i32(value) * i32(value)) }
+    var sums = [i32(0); 16]
+    for row in 0..tile_pixels / 32 {
+      invariant every x in 0..16 { 0 <= sums[x] <= row * 2 * max_value * max_value }
+
+      for x in 0..16 {
+        (even, odd) =
+          (i32(tile.channels[k][32 * row + 2 * x]), i32(tile.channels[k][32 * row + 2 * x + 1]))
+        sums[x] += even * even + odd * odd
+      }
+    }
+
+    for sum in sums { squares += Int(sum) }
   }
 
   mean_square = (squares / tile_pixels) >> (2 * pixels.coefficient_bits)
@@ -92,17 +103,34 @@ inline fn to_words(tile: Tile, ranges: Ranges) -> [u64; tile_pixels] {
   var words = [u64(0); tile_pixels], shift = quality_bits
   for i, flags in tile.flags { words[i] = u64(flags) }
   for k, range in ranges {
-    if range.width == 0 { continue }
-    for i in 0..tile_pixels {
-      value = tile.channels[k][i]
-      code = range.encode(if is_stored(k, tile.flags[i]) { value } else { range.low })
-      words[i] |= u64(code) << shift
-    }
-
+    if range.width > 0 { add_codes(tile, k, range, Shift(shift), edit words) }
     shift += range.width
   }
 
   words
+}
+
+simd fn add_codes(
+  tile: Tile,
+  channel: Int,
+  range: Range,
+  shift: Shift,
+  edit words: [u64; tile_pixels],
+) {
+  require 0 <= channel < channel_count, shift + range.width <= 56
+
+  for first in 0..tile_pixels by 32 {
+    var values: [Value; 32] = [0; 32], codes = [u64(0); 32]
+    for x in 0..32 {
+      value = tile.channels[channel][first + x]
+      values[x] = if is_stored(channel, tile.flags[first + x]) { value } else { range.low }
+    }
+
+    for x in 0..32 { codes[x] = u64(range.encode(values[x])) }
+
+    // A code is proved to fit its width, so this loses no bits. Vectors can't test that it doesn't.
+    for x in 0..32 { words[first + x] |= codes[x] <<% shift }
+  }
 }
 
 // A packed tile whose ranges have been checked.
