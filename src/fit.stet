@@ -12,7 +12,9 @@ import masks
 import ./basis { Weights, term_count }
 import ./least_squares {
   Id, Inverses, Row, Solution, Terms, Words, for_each_lamp, queue_size, row_at, sum_lane, to_rows,
+  word_bits,
 }
+import ./medians { block }
 import ./pixels {
   Planes, Samples, Tile, Value, blue_channel, lanes, max_value, red_channel, tile_pixels,
 }
@@ -31,28 +33,40 @@ const misfit_share: F32 = 0.125
 const worst_share: F32 = 0.6
 const max_rounds = 8
 
-const zeros: Row = [0.0; lanes]
+// The queue is taken two vectors of floats at a time, so that neither waits for its own last sum.
+const batch = 2 * lanes
+type Floats = [F32; batch]
+type Bits = [u32; batch]
+const zeros: Floats = [0.0; batch]
 
-// Medians are found in bytes, of which a vector holds this many.
-const block = 64
-
-// Where a strip or a block starts, in a tile or in the queue.
-type Start = Int where 0 <= it <= tile_pixels - lanes
+// Where a batch, a strip or a block starts, in a tile or in the queue.
+type Start = Int where 0 <= it < tile_pixels
+type StripStart = Int where 0 <= it <= tile_pixels - lanes
 type BlockStart = Int where 0 <= it <= tile_pixels - block
 
-// The pixels that haven't settled. There's a brightness for each lamp, which is zero if its sample
-// is unusable.
+// Red, green and blue added up, or zero for a sample that's unusable.
+type Sum = u16 where it <= 3 * 255
+
+// A pixel's median is half a level above its `level`.
+type Level = u16 where it <= 255
+type Place = u16 where it < tile_pixels
+
+// The pixels that haven't settled. There's a row of sums for each lamp.
 type Queue {
-  places: [u32; queue_size],
-  medians: [F32; queue_size],
-  brightness: List<[F32; queue_size]>,
+  places: [Place; queue_size] = [0; queue_size],
+  levels: [Level; queue_size] = [0; queue_size],
+  ids: [Id; tile_pixels] = [0; tile_pixels],
+  sums: List<[Sum; queue_size]>,
   usable: List<Words>,
   chosen: List<Words>,
-  ids: [Id; tile_pixels],
 }
 
 // The latest fit of each of the tile's pixels.
-type Fits { solutions: [Solution; tile_pixels], chosen: List<Words>, is_poor: [u32; tile_pixels] }
+type Fits {
+  solutions: Box<[Solution; tile_pixels]>,
+  chosen: List<Words>,
+  is_poor: [u32; tile_pixels],
+}
 
 pub type Fitter {
   lamps: List<Terms>,
@@ -63,8 +77,9 @@ pub type Fitter {
 
   // These are scratch space, with an item for each lamp or each word of them.
   rounded: List<[u8; block]>,
-  misses: List<Row>,
-  next: List<[u32; lanes]>,
+  brightness: List<Floats>,
+  misses: List<Floats>,
+  next: List<Bits>,
 }
 
 pub fn Fitter.new(weights: [Weights], black: u8) -> Fitter {
@@ -74,48 +89,58 @@ pub fn Fitter.new(weights: [Weights], black: u8) -> Fitter {
     lamps,
     black,
     inverses: Inverses.new(lamps),
-    queue: Queue {
-      places: [0; queue_size],
-      medians: [0.0; queue_size],
-      brightness: List.filled(lamps.size, [0.0; queue_size]),
-      usable: words,
+    queue: Queue { sums: List.filled(lamps.size, [0; queue_size]), usable: words, chosen: words },
+    fits: Fits {
+      solutions: Box.of([[0.0; 8]; tile_pixels]),
       chosen: words,
-      ids: [0; tile_pixels],
+      is_poor: [0; tile_pixels],
     },
-    fits: Fits { solutions: [[0.0; 8]; tile_pixels], chosen: words, is_poor: [0; tile_pixels] },
     rounded: List.filled(lamps.size, [0; block]),
+    brightness: List.filled(lamps.size, zeros),
     misses: List.filled(lamps.size, zeros),
-    next: List.filled(words.size, [0; lanes]),
+    next: List.filled(words.size, [0; batch]),
   }
 }
 
 pub fn Fitter.fit(edit self, samples: Samples, edit tile: Tile) {
   require samples.photographs.size == @lamps.size
 
-  for first in 0..tile_pixels by block { @load(samples, first) }
-  @make_first_choices()
+  for first in 0..tile_pixels by block {
+    @load(samples, first)
+    @choose_near(first)
+    @choose_near(first + batch)
+  }
+
+  @widen_choices()
 
   var count = tile_pixels
   for round in 0..=max_rounds {
     if round > 0 { @inverses.find(@queue.chosen, count, edit @queue.ids) }
-    var unsettled = 0
-    for first in 0..count by lanes {
-      size = min(lanes, count - first)
-      coefficients = @solve(first, size)
-      if round == max_rounds {
-        for place in @queue.places[first..first + size] { @fits.is_poor[place] = 1 }
-      } else {
-        changed = @choose_again(first, size, coefficients)
-        if changed != 0 { @requeue(first, changed, unsettled) }
-        unsettled += changed.count_ones()
-      }
-    }
-
-    if unsettled == 0 { break }
-    count = unsettled
+    count = @refit(count, is_last: round == max_rounds)
+    if count == 0 { break }
   }
 
   for first in 0..tile_pixels by lanes { @finish(samples, first, edit tile) }
+}
+
+// Takes the queue through a round, and returns how many of its pixels are left.
+simd fn Fitter.refit(edit self, count: Size, is_last: Bool) -> Size {
+  require count <= tile_pixels
+
+  var unsettled = 0
+  for first in 0..count by batch {
+    size = min(batch, count - first)
+    coefficients = @solve(first, size)
+    if is_last {
+      for place in @queue.places[first..first + size] { @fits.is_poor[place] = 1 }
+    } else {
+      changed = @choose_again(first, size, coefficients)
+      if changed != 0 { @requeue(first, changed, unsettled) }
+      unsettled += changed.count_ones()
+    }
+  }
+
+  unsettled
 }
 
 inline fn brightness_of(sum: i32) -> F32 { F32(sum) * (1.0 / 3.0) }
@@ -126,17 +151,16 @@ simd fn Fitter.load(edit self, samples: Samples, first: BlockStart) {
 
   black = @black
   for i, planes in samples.photographs {
-    edit brightness = @queue.brightness[i][first..first + block]
-    var rounded = [u8(0); block]
+    var rounded = [u8(0); block], sums: [Sum; block] = [0; block]
     if samples.is_gray {
       for x in 0..block {
         level = planes[0][first + x]
         rounded[x] = if (level > black) & (level < clipped) { level } else { 0 }
       }
 
-      for x in 0..block { brightness[x] = F32(i32(rounded[x])) }
+      for x in 0..block { sums[x] = 3 * u16(rounded[x]) }
     } else {
-      var usable = [[u8(0); block]; 3], sums = [u16(0); block]
+      var usable = [[u8(0); block]; 3]
       for x in 0..block {
         (red, green, blue) = (planes[0][first + x], planes[1][first + x], planes[2][first + x])
         brightest = max(max(red, green), blue)
@@ -151,76 +175,61 @@ simd fn Fitter.load(edit self, samples: Samples, first: BlockStart) {
       }
 
       for x in 0..block { rounded[x] = u8((sums[x] + 2) / 3) }
-      for x in 0..block { brightness[x] = brightness_of(i32(sums[x])) }
     }
 
     @rounded[i] = rounded
+    @queue.sums[i][first..first + block].copy_from(sums)
   }
 
-  medians = median_levels(@rounded)
+  levels = medians.levels_of(@rounded)
   for x in 0..block {
-    @queue.medians[first + x] = F32(medians[x]) + 0.5
-    @queue.places[first + x] = u32(first + x)
+    @queue.levels[first + x] = u16(levels[x])
+    @queue.places[first + x] = Place(first + x)
     @fits.is_poor[first + x] = 0
   }
 }
 
-// The highest level that at least half of the usable samples are above. They've been rounded up,
-// which doesn't change that. Bisection suits vectors better than a sort.
-inline fn median_levels(rounded: [[u8; block]]) -> [u8; block] {
-  var levels = [u8(0); block]
-  usable = count_above(rounded, levels)
-  var step = u8(128)
-  while step > 0 {
-    var higher = copy levels
-    for x in 0..block { higher[x] |= step }
-    above = count_above(rounded, higher)
-    for x in 0..block {
-      levels[x] = if above[x] >= usable[x] - usable[x] / 2 { higher[x] } else { levels[x] }
-    }
-
-    step /= 2
+// Starts from the samples between half and twice the median.
+simd fn Fitter.choose_near(edit self, first: Start) {
+  var least = [u16(0); batch], most = [u16(0); batch]
+  for x in 0..batch {
+    most[x] = 6 * @queue.levels[first + x] + 3
+    least[x] = (most[x] + 3) / 4
   }
 
-  levels
-}
+  // Sums are 16 bits wide, so a word is made in halves.
+  for w in 0..@next.size {
+    var usable: Bits = [0; batch], near: Bits = [0; batch]
+    for half in 0..2 {
+      var usable_half = [u16(0); batch], near_half = [u16(0); batch], bit = [u16(1); batch]
+      start = min(w * word_bits + 16 * half, @queue.sums.size)
+      for row in @queue.sums[start..min(start + 16, @queue.sums.size)] {
+        for x in 0..batch {
+          sum = row[first + x]
+          usable_half[x] = if sum > 0 { usable_half[x] | bit[x] } else { usable_half[x] }
+          near_half[x] = if (sum >= least[x]) & (sum <= most[x]) {
+            near_half[x] | bit[x]
+          } else {
+            near_half[x]
+          }
 
-inline fn count_above(rounded: [[u8; block]], levels: [u8; block]) -> [u32; block] {
-  var totals = [u32(0); block]
-  for start in 0..rounded.size by 255 {
-    // These can't wrap, since there are at most 255 samples.
-    var counts = [u8(0); block]
-    for row in rounded[start..min(start + 255, rounded.size)] {
-      for x in 0..block { counts[x] +%= u8(row[x] > levels[x]) }
-    }
-
-    for x in 0..block { totals[x] += u32(counts[x]) }
-  }
-
-  totals
-}
-
-// Starts from the samples between half and twice the median, or if those are too few, from all the
-// usable ones.
-simd fn Fitter.make_first_choices(edit self) {
-  for first in 0..tile_pixels by lanes {
-    medians = row_at(@queue.medians, first)
-    for w in 0..@next.size {
-      var usable = [u32(0); lanes], near = [u32(0); lanes]
-      for_each_lamp(w, @lamps.size, (i, bit) => {
-        brightness = row_at(@queue.brightness[i], first)
-        for x in 0..lanes {
-          is_near = (brightness[x] >= 0.5 * medians[x]) & (brightness[x] <= 2.0 * medians[x])
-          usable[x] = if brightness[x] > 0.0 { usable[x] | bit[x] } else { usable[x] }
-          near[x] = if is_near { near[x] | bit[x] } else { near[x] }
+          bit[x] <<%= 1
         }
-      })
+      }
 
-      @queue.usable[w][first..first + lanes].copy_from(usable)
-      @queue.chosen[w][first..first + lanes].copy_from(near)
+      for x in 0..batch {
+        usable[x] |= u32(usable_half[x]) << (16 * half)
+        near[x] |= u32(near_half[x]) << (16 * half)
+      }
     }
-  }
 
+    @queue.usable[w][first..first + batch].copy_from(usable)
+    @queue.chosen[w][first..first + batch].copy_from(near)
+  }
+}
+
+// Where the samples that are near the median are too few, starts from all the usable ones.
+fn Fitter.widen_choices(edit self) {
   @inverses.find(@queue.chosen, tile_pixels, edit @queue.ids)
   var changes = u32(0)
   for at, id in @queue.ids {
@@ -235,169 +244,191 @@ simd fn Fitter.make_first_choices(edit self) {
   for w, chosen in @queue.chosen { @fits.chosen[w] = chosen }
 }
 
-// Fits a strip of the queue, and returns a row for each coefficient.
-simd fn Fitter.solve(edit self, first: Start, size: Size) -> [Row; 8] {
-  require size <= lanes
+// Fits a batch of the queue, and returns a row for each coefficient. Leaves its samples in
+// `brightness`.
+inline fn Fitter.solve(edit self, first: Start, size: Size) -> [Floats; term_count] {
+  require size <= batch, first + size <= tile_pixels
+  require @queue.sums.size == @lamps.size, @brightness.size == @lamps.size
 
-  var sums = [zeros; term_count]
+  var totals = [zeros; term_count]
   for w, words in @queue.chosen {
-    chosen = row_at(words, first)
+    chosen: Bits = row_at(words, first)
     for_each_lamp(w, @lamps.size, (i, bit) => {
-      var brightness = row_at(@queue.brightness[i], first)
-      for x in 0..lanes {
-        brightness[x] = if (chosen[x] & bit[x]) != 0 { brightness[x] } else { 0.0 }
-        sums[0][x] += brightness[x]
-      }
-
-      for k in 1..term_count {
-        for x in 0..lanes { sums[k][x] = brightness[x].mul_add(@lamps[i][k], sums[k][x]) }
+      [_, a, b, c, d, e] = @lamps[i]
+      for x in 0..batch {
+        brightness = brightness_of(i32(@queue.sums[i][first + x]))
+        @brightness[i][x] = brightness
+        counts = (chosen[x] & bit) != 0
+        totals[0][x] = if counts { totals[0][x] + brightness } else { totals[0][x] }
+        totals[1][x] = if counts { brightness.mul_add(a, totals[1][x]) } else { totals[1][x] }
+        totals[2][x] = if counts { brightness.mul_add(b, totals[2][x]) } else { totals[2][x] }
+        totals[3][x] = if counts { brightness.mul_add(c, totals[3][x]) } else { totals[3][x] }
+        totals[4][x] = if counts { brightness.mul_add(d, totals[4][x]) } else { totals[4][x] }
+        totals[5][x] = if counts { brightness.mul_add(e, totals[5][x]) } else { totals[5][x] }
       }
     })
   }
 
-  moments = sums
-  var solutions: [Solution; lanes] = [[0.0; 8]; lanes]
+  moments = totals
+  var solutions: [Solution; batch] = [[0.0; 8]; batch], coefficients = [zeros; term_count]
   for x in 0..size {
-    solutions[x] = @inverses.solve(@queue.ids[first + x], moments, x)
-    @fits.solutions[@queue.places[first + x]] = solutions[x]
+    solution = @inverses.solve(@queue.ids[first + x], k => moments[k][x])
+    (solutions[x], @fits.solutions[@queue.places[first + x]]) = (solution, solution)
   }
 
-  to_rows(solutions)
+  for half in 0..2 {
+    rows = to_rows(row_at(solutions, half * lanes))
+    for k in 0..term_count {
+      for x in 0..lanes { coefficients[k][half * lanes + x] = rows[k][x] }
+    }
+  }
+
+  coefficients
 }
 
-// Leaves a strip's new choices in `next`, and returns a bit for each pixel whose choice has
+// Leaves a batch's new choices in `next`, and returns a bit for each pixel whose choice has
 // changed.
-simd fn Fitter.choose_again(edit self, first: Start, size: Size, rows: [Row; 8]) -> u16 {
-  require size <= lanes
+inline fn Fitter.choose_again(
+  edit self,
+  first: Start,
+  size: Size,
+  coefficients: [Floats; term_count],
+) -> u32 {
+  require size <= batch
+  require @brightness.size == @lamps.size, @misses.size == @lamps.size
 
-  medians = row_at(@queue.medians, first)
-  var tolerance = zeros, worst = zeros, squares = zeros
-  for x in 0..lanes { tolerance[x] = noise_levels + misfit_share * medians[x] }
-  coefficients = copy rows
+  var median = zeros, tolerance = zeros, worst = zeros, squares = zeros
+  for x in 0..batch {
+    median[x] = F32(i32(@queue.levels[first + x])) + 0.5
+    tolerance[x] = noise_levels + misfit_share * median[x]
+  }
+
   for w, words in @queue.chosen {
-    chosen = row_at(words, first)
-    var agreeing = [u32(0); lanes]
+    var chosen: Bits = [0; batch], agreeing: Bits = [0; batch]
+    for x in 0..batch { chosen[x] = words[first + x] }
     for_each_lamp(w, @lamps.size, (i, bit) => {
-      var misses = coefficients[0]
-      for k in 1..term_count {
-        for x in 0..lanes {
-          misses[x] = coefficients[k][x].mul_add(@lamps[i][k], misses[x])
-        }
+      [_, a, b, c, d, e] = @lamps[i]
+      for x in 0..batch {
+        var predicted = coefficients[1][x].mul_add(a, coefficients[0][x])
+        predicted = coefficients[2][x].mul_add(b, predicted)
+        predicted = coefficients[3][x].mul_add(c, predicted)
+        predicted = coefficients[4][x].mul_add(d, predicted)
+        predicted = coefficients[5][x].mul_add(e, predicted)
+        miss = (@brightness[i][x] - predicted).abs()
+        @misses[i][x] = miss
+        counted = if (chosen[x] & bit) != 0 { miss } else { 0.0 }
+        worst[x] = if counted > worst[x] { counted } else { worst[x] }
+        agreeing[x] = if miss <= tolerance[x] { agreeing[x] | bit } else { agreeing[x] }
+        squares[x] = miss.mul_add(miss, squares[x])
       }
-
-      brightness = row_at(@queue.brightness[i], first)
-      for x in 0..lanes {
-        misses[x] = (brightness[x] - misses[x]).abs()
-        larger = if misses[x] > worst[x] { misses[x] } else { worst[x] }
-        worst[x] = if (chosen[x] & bit[x]) != 0 { larger } else { worst[x] }
-        agreeing[x] = if misses[x] <= tolerance[x] { agreeing[x] | bit[x] } else { agreeing[x] }
-        squares[x] = misses[x].mul_add(misses[x], squares[x])
-      }
-
-      @misses[i] = misses
     })
 
-    for x in 0..lanes { @next[w][x] = agreeing[x] & @queue.usable[w][first + x] }
+    for x in 0..batch { @next[w][x] = agreeing[x] & @queue.usable[w][first + x] }
   }
 
   // A sample gets no benefit from a worse one's cutoff when it comes back. Two shadows that came
   // back together could bend the polynomial enough to hide each other.
-  var cutoff = zeros
-  for x in 0..lanes { cutoff[x] = worst_share * worst[x] }
-  if lanes_where(size, x => cutoff[x] > tolerance[x]) != 0 {
-    for w, words in @queue.chosen {
-      var spared = [u32(0); lanes]
+  var cutoff = zeros, changes: Bits = [0; batch]
+  for x in 0..batch { cutoff[x] = worst_share * worst[x] }
+  spares_any = lanes_where(size, x => cutoff[x] > tolerance[x]) != 0
+  for w, words in @queue.chosen {
+    var spared: Bits = [0; batch]
+    if spares_any {
       for_each_lamp(w, @lamps.size, (i, bit) => {
-        misses = @misses[i]
-        for x in 0..lanes {
-          spared[x] = if misses[x] <= cutoff[x] { spared[x] | bit[x] } else { spared[x] }
+        for x in 0..batch {
+          spared[x] = if @misses[i][x] <= cutoff[x] { spared[x] | bit } else { spared[x] }
         }
       })
+    }
 
-      for x in 0..lanes { @next[w][x] |= spared[x] & words[first + x] }
+    edit next = @next[w]
+    for x in 0..batch {
+      next[x] |= spared[x] & words[first + x]
+      changes[x] |= next[x] ^ words[first + x]
     }
   }
 
-  var changes = [u32(0); lanes]
-  for w, words in @queue.chosen {
-    for x in 0..lanes { changes[x] |= @next[w][x] ^ words[first + x] }
-  }
-
   // A pixel that can't be fitted has settled too.
-  changed = lanes_where(size, x => (changes[x] != 0) & (coefficients[0][x] == coefficients[0][x]))
+  changed = lanes_where(size, x => (changes[x] != 0) & (not coefficients[0][x].is_nan()))
 
   // These squares include the unusable samples, and are rounded differently, so they only tell
   // which pixels are worth a closer look.
-  count = F32(@lamps.size)
-  suspects = lanes_where(size, x => 1.25 * squares[x] > count * medians[x] * medians[x]) & ~changed
-  if suspects != 0 { @flag_outvoted(first, suspects) }
+  var limits = zeros
+  for x in 0..batch { limits[x] = F32(@lamps.size) * median[x] * median[x] }
+  suspects = lanes_where(size, x => 1.25 * squares[x] > limits[x]) & ~changed
+  if suspects != 0 { @flag_outvoted(first, suspects, limits) }
   changed
 }
 
-inline fn lanes_where(size: Size, test: fn(masks.Lane16) -> Bool) -> u16 {
-  require size <= lanes
+inline fn lanes_where(size: Size, test: fn(masks.Lane32) -> Bool) -> u32 {
+  require size <= batch
 
-  masks.bitmask_x16(test) & u16((1 << size) - 1)
+  masks.bitmask_x32(test) & u32((1 << size) - 1)
 }
 
 // A fit is poor if it misses the usable samples by more than the pixel is bright. That's a pit
 // where dim shadows have outvoted the few lamps that reach it, or a dark mirror, which looks the
 // same.
-simd fn Fitter.flag_outvoted(edit self, first: Start, suspects: u16) {
+simd fn Fitter.flag_outvoted(edit self, first: Start, suspects: u32, limits: Floats) {
+  require @brightness.size == @misses.size
+
   var squares = zeros
   for i, misses in @misses {
-    brightness = row_at(@queue.brightness[i], first)
-    for x in 0..lanes {
+    for x in 0..batch {
       square = misses[x] * misses[x]
-      squares[x] += if brightness[x] > 0.0 { square } else { 0.0 }
+      squares[x] += if @brightness[i][x] > 0.0 { square } else { 0.0 }
     }
   }
 
-  (count, medians) = (F32(@lamps.size), row_at(@queue.medians, first))
-  var outvoted = suspects & lanes_where(lanes, x => squares[x] > count * medians[x] * medians[x])
+  var outvoted = suspects & lanes_where(batch, x => squares[x] > limits[x])
   while outvoted != 0 {
     @fits.is_poor[@queue.places[first + outvoted.trailing_zeros()]] = 1
     outvoted &= outvoted - 1
   }
 }
 
-// Moves some of a strip's pixels to `to` in the queue, with their new choices. The rest of the
+// Moves some of a batch's pixels to `to` in the queue, with their new choices. The rest of the
 // vector that's stored there only covers pixels that this round has finished with.
-simd fn Fitter.requeue(edit self, first: Start, changed: u16, to: Start) {
+simd fn Fitter.requeue(edit self, first: Start, changed: u32, to: Start) {
   require to <= first
 
-  var sources = [u32(0); lanes], count = 0
-  for x in 0..lanes {
-    sources[count] = u32(x)
-    count += Int((changed >> x) & 1)
-  }
-
-  order = sources
-  move_lanes(row_at(@queue.places, first), order, edit @queue.places, to)
-  move_lanes(row_at(@queue.medians, first), order, edit @queue.medians, to)
-  for edit brightness in @queue.brightness {
-    move_lanes(row_at(brightness, first), order, edit brightness, to)
+  var sources = [u16(0); batch], rest = changed
+  count = changed.count_ones()
+  for j in 0..count {
+    sources[j] = u16(rest.trailing_zeros())
+    rest &= rest - 1
   }
 
   for w, next in @next {
-    move_lanes(row_at(@queue.usable[w], first), order, edit @queue.usable[w], to)
-    move_lanes(next, order, edit @queue.chosen[w], to)
-    for at in to..to + count { @fits.chosen[w][@queue.places[at]] = @queue.chosen[w][at] }
+    edit usable = @queue.usable[w]
+    edit chosen = @queue.chosen[w]
+    edit latest = @fits.chosen[w]
+    for j in 0..count {
+      x = Int(sources[j] % batch)
+      (usable[to + j], chosen[to + j], latest[@queue.places[first + x]]) =
+        (usable[first + x], next[x], next[x])
+    }
   }
+
+  order = sources
+  move_lanes(edit @queue.places, first, order, to)
+  move_lanes(edit @queue.levels, first, order, to)
+  for edit sums in @queue.sums { move_lanes(edit sums, first, order, to) }
 }
 
 inline fn move_lanes<T: Plain>(
-  row: [T; lanes],
-  order: [u32; lanes],
   edit items: [T; queue_size],
+  first: Start,
+  order: [u16; batch],
   to: Start,
 ) {
-  var moved = row
-  for x in 0..lanes { moved[x] = row[order[x] % lanes] }
-  items[to..to + lanes].copy_from(moved)
+  row: [T; batch] = row_at(items, first)
+  var moved = copy row
+  for x in 0..batch { moved[x] = row[order[x] % batch] }
+  items[to..to + batch].copy_from(moved)
 }
 
-simd fn Fitter.finish(self, samples: Samples, first: Start, edit tile: Tile) {
+simd fn Fitter.finish(self, samples: Samples, first: StripStart, edit tile: Tile) {
   require samples.photographs.size == @lamps.size
 
   rows = to_rows(row_at(@fits.solutions, first))
@@ -413,7 +444,7 @@ simd fn Fitter.finish(self, samples: Samples, first: Start, edit tile: Tile) {
 
   // A fitted pixel takes its color from the chosen samples, and a plain one from all of them.
   var total = copy rows[sum_lane]
-  if lanes_where(lanes, x => plain[x] != 0) != 0 {
+  if masks.bitmask_x16(x => plain[x] != 0) != 0 {
     all = total_brightness(samples, first)
     for x in 0..lanes {
       total[x] = if plain[x] != 0 { all[x] } else { total[x] }
@@ -422,16 +453,16 @@ simd fn Fitter.finish(self, samples: Samples, first: Start, edit tile: Tile) {
 
   var red = copy total, blue = copy total, kept = [u32(0); lanes]
   if not samples.is_gray {
-    (red, blue) = (zeros, zeros)
+    (red, blue) = ([0.0; lanes], [0.0; lanes])
     for w, words in @fits.chosen {
-      var counted = row_at(words, first)
+      var counted: [u32; lanes] = row_at(words, first)
       for x in 0..lanes { counted[x] |= plain[x] }
       for_each_lamp(w, @lamps.size, (i, bit) => {
         planes = samples.photographs[i]
         for x in 0..lanes {
           (more_red, more_blue) =
             (red[x] + F32(planes[0][first + x]), blue[x] + F32(planes[2][first + x]))
-          counts = (counted[x] & bit[x]) != 0
+          counts = (counted[x] & bit) != 0
           (red[x], blue[x]) =
             (if counts { more_red } else { red[x] }, if counts { more_blue } else { blue[x] })
         }
@@ -467,9 +498,9 @@ simd fn Fitter.finish(self, samples: Samples, first: Start, edit tile: Tile) {
   }
 }
 
-inline fn total_brightness(samples: Samples, first: Start) -> Row {
+inline fn total_brightness(samples: Samples, first: StripStart) -> Row {
   step = Int(not samples.is_gray)
-  var total = zeros
+  var total: Row = [0.0; lanes]
   for planes in samples.photographs {
     for x in 0..lanes {
       at = first + x

@@ -10,29 +10,36 @@ pub type Row = [F32; lanes]
 // A choice of lamps has a bit for each, in as many words as that takes.
 pub const word_bits = 32
 
-// The same word of each pixel's choice. A whole vector can be stored at any pixel's place.
-pub const queue_size = tile_pixels + lanes
+// The same word of each pixel's choice. Two whole vectors can be stored at any pixel's place.
+pub const queue_size = tile_pixels + 2 * lanes
 pub type Words = [u32; queue_size]
 
 pub fn word_count(lamp_count: Size) -> Size { lamp_count.ceil_div(word_bits) }
 
-// Calls `visit` with each lamp of a word, and its bit in every lane.
-pub inline fn for_each_lamp(word: Size, lamp_count: Size, visit: fn(Size, [u32; lanes])) {
-  var bit = [u32(1); lanes]
+const bits: [u32; word_bits] = bit_table()
+
+fn bit_table() -> [u32; word_bits] {
+  var table = [u32(0); word_bits]
+  for i in 0..word_bits { table[i] = u32(1) << i }
+  table
+}
+
+// Calls `visit` with each lamp of a word, and its bit. A vector is filled fastest from memory.
+pub inline fn for_each_lamp(word: Size, lamp_count: Size, visit: fn(Size, u32)) {
   for i in word * word_bits..min((word + 1) * word_bits, lamp_count) {
-    visit(i, bit)
-    for x in 0..lanes { bit[x] <<%= 1 }
+    visit(i, bits[i % word_bits])
   }
 }
 
-pub inline fn row_at<T: Plain, n>(items: [T; n], first: Size) -> [T; lanes] {
-  require first + lanes <= n
+pub inline fn row_at<T: Plain, size, width>(items: [T; size], first: Size) -> [T; width] {
+  require width > 0, first + width <= size
 
-  var row = [items[first]; lanes]
-  for x in 0..lanes { row[x] = items[first + x] }
+  var row = [items[first]; width]
+  for x in 0..width { row[x] = items[first + x] }
   row
 }
 
+type Term = Int where 0 <= it < term_count
 pub type Terms = [F32; term_count]
 
 pub fn terms_of(weights: Weights) -> Terms {
@@ -128,11 +135,11 @@ inline fn Inverses.negated_inverses(self, first: Size) -> ([Row; pair_count], Ro
 
   var normal = [[F32(0); lanes]; pair_count]
   for w, words in @choices {
-    choices = row_at(words, first)
+    choices: [u32; lanes] = row_at(words, first)
     for_each_lamp(w, @products.size, (i, bit) => {
       var share = [F32(0); lanes]
       for x in 0..lanes {
-        share[x] = if (choices[x] & bit[x]) != 0 { 1.0 } else { 0.0 }
+        share[x] = if (choices[x] & bit) != 0 { 1.0 } else { 0.0 }
       }
 
       for entry in 0..pair_count {
@@ -208,12 +215,10 @@ inline fn invert_and_negate(edit matrix: [Row; pair_count]) {
 pub inline fn Inverses.is_determined(self, id: Id) -> Bool { not @inverses[id][0][0].is_nan() }
 
 // A pixel's moments are the sums of its chosen samples times each of their lamps' terms.
-pub inline fn Inverses.solve(self, id: Id, moments: [Row; term_count], x: Int) -> Solution {
-  require 0 <= x < lanes
-
+pub inline fn Inverses.solve(self, id: Id, moment: fn(Term) -> F32) -> Solution {
   var solution: Solution = [0.0; 8]
   for j in 0..term_count {
-    for k in 0..8 { solution[k] -= @inverses[id][j][k] * moments[j][x] }
+    for k in 0..8 { solution[k] -= @inverses[id][j][k] * moment(j) }
   }
 
   solution

@@ -17,7 +17,7 @@ fn solve_strip(lamps: [Direction], strip: [List<F32?>]) -> List<Solution> {
 
   var inverses = Inverses.new(terms), ids: [Id; tile_pixels] = [0; tile_pixels]
   inverses.find(chosen, strip.size, edit ids)
-  List.filled_by(strip.size, x => inverses.solve(ids[x], moments, x))
+  List.filled_by(strip.size, x => inverses.solve(ids[x], k => moments[k][x]))
 }
 
 fn monomials(lamp: Direction) -> [F64; 6] {
