@@ -29,11 +29,13 @@ pub inline fn Range.encode(self, value: Value) -> Code {
 
 // Returns the middle of the step. The last step may be cut short by the end of the range.
 pub inline fn Range.decode(self, code: Code) -> Value {
+  require code < 1 << @width
+
   claim never panics
   claim @low <= result <= @high
 
-  step = i32(@step())
-  Value(min(i32(@low) + code * step + step / 2, i32(@high)))
+  (step, span) = (u16(@step()), u16(@high - @low))
+  Value(@low + i16(min(u16(code) * step + step / 2, span)))
 }
 
 // A channel's effect is the squared error that the pictures get from an error of one in its value,

@@ -5,6 +5,7 @@
 //              channel's code, and is padded with zeros
 //   8 ranges   one for each channel: its low and high ends as little-endian i16s, and a byte for the
 //              width of its codes
+import hint
 import ./basis { term_count }
 import ./pixels { Flags, Tile, Value, channel_count, max_value, plain_flag, tile_pixels }
 import ./quantize { Code, Effects, Range, Ranges }
@@ -20,25 +21,22 @@ pub fn packed_size(bits: PixelBits) -> Size { words_size(bits) + channel_count *
 
 fn words_size(bits: PixelBits) -> Size { tile_pixels / 8 * bits }
 
-pub simd fn pack(tile: Tile, bits: PixelBits, edit packed: [u8]) {
+// This isn't a `simd fn`, which would have a copy of each helper for each channel, and overflow the
+// processor's cache of instructions. Nor is `unpack`.
+pub fn pack(tile: Tile, bits: PixelBits, edit packed: [u8]) {
   require packed.size == packed_size(bits)
 
-  var ranges = find_ranges(tile)
+  var ranges = [Range { low: 0, high: 0 }; channel_count]
+  for k in 0..channel_count { ranges[k] = find_range(tile, k) }
   quantize.share_bits(edit ranges, effects(tile), bits - quality_bits)
 
-  words = to_words(tile, ranges)
-  if bits == 32 {
-    for i, word in words { packed.store_le32(4 * i, u32.wrap(word)) }
-  } else {
-    var pending = u64(0)
-    for i, word in words {
-      first_bit = i * bits
-      pending |= word << (first_bit & 7)
-      packed.store_le64(first_bit >> 3, pending)
-      pending >>= ((first_bit & 7) + bits) & ~7
-    }
+  var words = [u64(0); tile_pixels], shift = quality_bits
+  for k, range in ranges {
+    if range.width > 0 { add_codes(tile, k, range, Shift(shift), edit words) }
+    shift += range.width
   }
 
+  store_words(words, tile.flags, bits, edit packed)
   for k, range in ranges {
     at = words_size(bits) + k * range_size
     packed.store_le16(at, u16.wrap(range.low))
@@ -50,33 +48,32 @@ pub simd fn pack(tile: Tile, bits: PixelBits, edit packed: [u8]) {
 // A plain pixel stores nothing for the terms that vary with the light, so it can't widen their
 // ranges.
 inline fn is_stored(channel: Int, flags: Flags) -> Bool {
-  (flags != plain_flag) | (channel == 0) | (channel >= term_count)
+  unstored = if 0 < channel < term_count { u16(plain_flag) } else { 0 }
+  (flags & unstored) == 0
 }
 
-inline fn find_ranges(tile: Tile) -> Ranges {
-  var ranges = [Range { low: 0, high: 0 }; channel_count]
-  for k in 0..channel_count {
-    var lows: [Value; 32] = [max_value; 32], highs: [Value; 32] = [-max_value; 32]
-    for first in 0..tile_pixels by 32 {
-      for x in 0..32 {
-        (value, counts) = (tile.channels[k][first + x], is_stored(k, tile.flags[first + x]))
-        lows[x] = min(lows[x], if counts { value } else { max_value })
-        highs[x] = max(highs[x], if counts { value } else { -max_value })
-      }
-    }
+type Channel = Int where 0 <= it < channel_count
 
-    var low: Value = max_value, high: Value = -max_value
-    for x in 0..32 { (low, high) = (min(low, lows[x]), max(high, highs[x])) }
-    if low <= high { ranges[k] = Range { low, high } }
+simd fn find_range(tile: Tile, channel: Channel) -> Range {
+  var lows: [Value; 32] = [max_value; 32], highs: [Value; 32] = [-max_value; 32]
+  for first in 0..tile_pixels by 32 {
+    for x in 0..32 {
+      (value, counts) =
+        (tile.channels[channel][first + x], is_stored(channel, tile.flags[first + x]))
+      lows[x] = min(lows[x], if counts { value } else { max_value })
+      highs[x] = max(highs[x], if counts { value } else { -max_value })
+    }
   }
 
-  ranges
+  var low: Value = max_value, high: Value = -max_value
+  for x in 0..32 { (low, high) = (min(low, lows[x]), max(high, highs[x])) }
+  if low <= high { Range { low, high } } else { Range { low: 0, high: 0 } }
 }
 
 // The basis is orthonormal, so every coefficient has the same effect, on all three of red, green
 // and blue. A color's ratio moves that color and green, by as much as the pixel is bright, and the
 // mean square of that brightness over the lamps is the sum of the coefficients' squares.
-inline fn effects(tile: Tile) -> Effects {
+simd fn effects(tile: Tile) -> Effects {
   var squares = 0
   for k in 0..term_count {
     var sums = [i32(0); 16]
@@ -99,25 +96,14 @@ inline fn effects(tile: Tile) -> Effects {
   result
 }
 
-inline fn to_words(tile: Tile, ranges: Ranges) -> [u64; tile_pixels] {
-  var words = [u64(0); tile_pixels], shift = quality_bits
-  for i, flags in tile.flags { words[i] = u64(flags) }
-  for k, range in ranges {
-    if range.width > 0 { add_codes(tile, k, range, Shift(shift), edit words) }
-    shift += range.width
-  }
-
-  words
-}
-
 simd fn add_codes(
   tile: Tile,
-  channel: Int,
+  channel: Channel,
   range: Range,
   shift: Shift,
   edit words: [u64; tile_pixels],
 ) {
-  require 0 <= channel < channel_count, shift + range.width <= 56
+  require shift + range.width <= 56
 
   for first in 0..tile_pixels by 32 {
     var values: [Value; 32] = [0; 32], codes = [u64(0); 32]
@@ -130,6 +116,28 @@ simd fn add_codes(
 
     // A code is proved to fit its width, so this loses no bits. Vectors can't test that it doesn't.
     for x in 0..32 { words[first + x] |= codes[x] <<% shift }
+  }
+}
+
+simd fn store_words(
+  codes: [u64; tile_pixels],
+  flags: [Flags; tile_pixels],
+  bits: PixelBits,
+  edit packed: [u8],
+) {
+  require packed.size == packed_size(bits)
+
+  if bits == 32 {
+    for i in 0..tile_pixels { packed.store_le32(4 * i, u32.wrap(codes[i]) | u32(flags[i])) }
+    return
+  }
+
+  var pending = u64(0)
+  for i in 0..tile_pixels {
+    first_bit = i * bits
+    pending |= (codes[i] | u64(flags[i])) << (first_bit & 7)
+    packed.store_le64(first_bit >> 3, pending)
+    pending >>= ((first_bit & 7) + bits) & ~7
   }
 }
 
@@ -155,42 +163,83 @@ pub fn open(packed: [u8], bits: PixelBits) -> Reader? {
   Reader { packed, bits, ranges }
 }
 
-pub simd fn Reader.unpack(self, edit tile: Tile) {
+pub fn Reader.unpack(self, edit tile: Tile) {
   claim never panics
 
   if @bits == 32 {
-    words = @packed[..4 * tile_pixels]
-    @decode(edit tile, (i, shift) => words.load_le32(4 * i) >> (shift & 31))
+    @unpack_from(@packed[..4 * tile_pixels], edit tile)
   } else {
-    var words = [u64(0); tile_pixels]
-    for i in 0..tile_pixels {
-      first_bit = i * @bits
-      words[i] = @packed.load_le64(first_bit >> 3) >> (first_bit & 7)
-    }
-
-    @decode(edit tile, (i, shift) => u32.wrap(words[i] >> shift))
+    @unpack_from(@spread_words(), edit tile)
   }
 }
 
-type Place = Int where 0 <= it < tile_pixels
-type Shift = Int where 0 <= it <= 56
+// Gives each word 64 bits. If this is inlined, all its offsets are worked out before a caller's
+// loop, even for words of 32 bits.
+fn Reader.spread_words(self) -> [u8; 8 * tile_pixels] {
+  hint.no_inline()
 
-// `bits_from` gives a pixel's word without its lowest bits.
-inline fn Reader.decode(self, edit tile: Tile, bits_from: fn(Place, Shift) -> u32) {
-  // A pixel with both flags is plain.
-  for i in 0..tile_pixels { tile.flags[i] = Flags(min(bits_from(i, 0) & 3, plain_flag)) }
+  var words = [u8(0); 8 * tile_pixels]
+  for i in 0..tile_pixels {
+    first_bit = i * @bits
+    words.store_le64(8 * i, @packed.load_le64(first_bit >> 3) >> (first_bit & 7))
+  }
 
+  words
+}
+
+inline fn Reader.unpack_from(self, words: [u8], edit tile: Tile) {
+  require words.size == 4 * tile_pixels or words.size == 8 * tile_pixels
+
+  unpack_flags(words, edit tile.flags)
   var shift = quality_bits
   for k, range in @ranges {
     invariant shift == quality_bits + @ranges[..k].sum(earlier => earlier.width)
 
-    (mask, start) = ((u32(1) << range.width) - 1, Shift(shift))
-    for first in 0..tile_pixels by 16 {
-      var codes = [u32(0); 16]
-      for x in 0..16 { codes[x] = bits_from(first + x, start) & mask }
-      for x in 0..16 { tile.channels[k][first + x] = range.decode(Code(codes[x])) }
+    unpack_channel(words, Shift(shift), range, edit tile.channels[k])
+    shift += range.width
+  }
+}
+
+// A pixel with both flags is plain.
+simd fn unpack_flags(words: [u8], edit flags: [Flags; tile_pixels]) {
+  require words.size == 4 * tile_pixels or words.size == 8 * tile_pixels
+
+  for_each_field(words, 0, quality_bits, (i, field) => { flags[i] = min(field, plain_flag) })
+}
+
+simd fn unpack_channel(words: [u8], shift: Shift, range: Range, edit values: [Value; tile_pixels]) {
+  require words.size == 4 * tile_pixels or words.size == 8 * tile_pixels
+
+  for_each_field(words, shift, range.width, (i, field) => { values[i] = range.decode(Code(field)) })
+}
+
+type Place = Int where 0 <= it < tile_pixels
+type Shift = Int where 0 <= it <= 56
+type Field = u16 where it < 1 << quantize.max_width
+
+// Takes words of 32 or 64 bits.
+inline fn for_each_field(
+  words: [u8],
+  shift: Shift,
+  width: quantize.Width,
+  visit: fn(Place, Field),
+) {
+  require words.size == 4 * tile_pixels or words.size == 8 * tile_pixels
+
+  mask = (u16(1) << width) - 1
+  for first in 0..tile_pixels by 32 {
+    var fields = [u16(0); 32]
+    if words.size == 4 * tile_pixels {
+      // Only a field with no bits can start at the end of its word.
+      for x in 0..32 {
+        fields[x] = u16.wrap(words.load_le32(4 * (first + x)) >> min(shift, 31))
+      }
+    } else {
+      for x in 0..32 {
+        fields[x] = u16.wrap(words.load_le64(8 * (first + x)) >> shift)
+      }
     }
 
-    shift += range.width
+    for x in 0..32 { visit(first + x, Field(fields[x] & mask)) }
   }
 }
