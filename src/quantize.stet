@@ -20,7 +20,7 @@ pub inline fn Range.encode(self, value: Value) -> Code {
 
   // A code can't spill into the next channel's bits, and it comes back to within half a step.
   claim result < 1 << @width
-  claim 2 * (Int(@decode(result)) - value).abs() <= @step()
+  tested claim 2 * (Int(@decode(result)) - value).abs() <= @step()
 
   // Vectors can't divide, and a reciprocal with twice a code's bits gives the same quotient.
   reciprocal = u32((1 << (2 * max_width)) / @step() + 1)

@@ -13,6 +13,21 @@ test "a range, worked by hand" {
   expect Range { low: -10, high: 29 }.decode(0) == 10
 }
 
+// A code never falls as its value rises, so the ends of the steps settle all the rest.
+test "in a range of any size, both ends of each step get its number" {
+  for size in 0..=2 * Int(pixels.max_value) {
+    for width in [0, 1, 2, 3, 5, 8] {
+      range = Range { low: -pixels.max_value, high: Value(size - pixels.max_value), width }
+      step = range.step()
+      for code in 0..=size / step {
+        for offset in [code * step, min((code + 1) * step - 1, size)] {
+          expect range.encode(Value(range.low + offset)) == code
+        }
+      }
+    }
+  }
+}
+
 test "twice the range, or four times the effect, earns one more bit" {
   var ranges = between([(0, 1023), (0, 511), (0, 255), (0, 255), (0, 255), (0, 0), (0, 0), (0, 1)])
   share_bits(edit ranges, [1, 1, 1, 4, 16, 9, 9, 1], 21)

@@ -148,10 +148,11 @@ pub proof fn a_plain_pixel_ignores_the_light(
   tile: Tile,
   number: Int,
   x: Int,
-  one: Light,
-  other: Light,
+  one: Weights,
+  other: Weights,
 ) {
   require 0 <= number < patch_count, 0 <= x < patch_pixels
   require tile.flags[number * patch_pixels + x] == plain_flag
-  claim Patch.new(tile, number).brightness(one)[x] == Patch.new(tile, number).brightness(other)[x]
+  tested claim Patch.new(tile, number).brightness(Light.new(one))[x]
+    == Patch.new(tile, number).brightness(Light.new(other))[x]
 }
