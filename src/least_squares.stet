@@ -2,6 +2,7 @@
 //
 // Most of that work is to invert the normal matrix, which depends only on which lamps were chosen.
 // Neighboring pixels mostly choose alike, so the inverses are kept, and each is worked out once.
+import masks
 import ./basis { Weights, term_count }
 import ./pixels { lanes, tile_pixels }
 
@@ -65,7 +66,7 @@ type Inverse = [Solution; term_count]
 const max_gain: F32 = 32.0
 
 const capacity = 1024
-pub type Id = u16 where it < capacity
+pub type Id = u32 where it < capacity
 
 const slot_bits = 13
 
@@ -112,21 +113,46 @@ pub simd fn Inverses.find(edit self, chosen: [Words], count: Size, edit ids: [Id
 
   if @size + count > capacity { @size = 0 }
   known = @size
-  for at in 0..count {
-    slot = hashes[at] >> (32 - slot_bits)
-    var id = @slots[slot], differences = u32(id >= @size)
-    for w, words in chosen { differences |= words[at] ^ @choices[w][id] }
-    if differences != 0 {
-      id = Id(@size)
-      for w, words in chosen { @choices[w][id] = words[at] }
-      @slots[slot] = Id(id)
-      @size += 1
+  for first in 0..count by lanes {
+    // Most choices are known, and a whole row of those is found without a branch.
+    var found: [Id; lanes] = [0; lanes], differences = [u32(0); lanes]
+    for x in 0..lanes {
+      found[x] = @slots[hashes[first + x] >> (32 - slot_bits)]
+      differences[x] = u32(found[x] >= u32(@size))
     }
 
-    ids[at] = Id(id)
+    for w, words in chosen {
+      for x in 0..lanes { differences[x] |= words[first + x] ^ @choices[w][found[x]] }
+    }
+
+    ids[first..first + lanes].copy_from(found)
+    in_row = u32((1 << min(lanes, count - first)) - 1)
+    var missed = u32(masks.bitmask_x16(x => differences[x] != 0)) & in_row
+    while missed != 0 {
+      at = first + missed.trailing_zeros()
+      ids[at] = @find_or_add(chosen, at, hashes[at])
+      missed &= missed - 1
+    }
   }
 
   for first in known..@size by lanes { @invert(first) }
+}
+
+// The choice may have been added since its row was looked up.
+inline fn Inverses.find_or_add(edit self, chosen: [Words], at: Size, hash: u32) -> Id {
+  require at < tile_pixels, chosen.size == @choices.size
+
+  slot = hash >> (32 - slot_bits)
+  known = @slots[slot]
+  var differences = u32(known >= u32(@size))
+  for w, words in chosen { differences |= words[at] ^ @choices[w][known] }
+  if differences == 0 { return known }
+
+  id = Id(@size)
+  for w, words in chosen { @choices[w][id] = words[at] }
+  @slots[slot] = id
+  @size += 1
+  id
 }
 
 // Works on a row of choices, one in each lane, and returns their gains too.
