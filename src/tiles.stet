@@ -5,7 +5,6 @@
 //              channel's code, and is padded with zeros
 //   8 ranges   one for each channel: its low and high ends as little-endian i16s, and a byte for the
 //              width of its codes
-import hint
 import ./basis { term_count }
 import ./pixels { Flags, Tile, Value, channel_count, max_value, plain_flag, tile_pixels }
 import ./quantize { Code, Effects, Range, Ranges }
@@ -173,11 +172,9 @@ pub fn Reader.unpack(self, edit tile: Tile) {
   }
 }
 
-// Gives each word 64 bits. If this is inlined, all its offsets are worked out before a caller's
-// loop, even for words of 32 bits.
-fn Reader.spread_words(self) -> [u8; 8 * tile_pixels] {
-  hint.no_inline()
-
+// Gives each word 64 bits. As a `simd fn` this stays out of line. Inlined, it had all its offsets
+// worked out before the caller's loop, even for words of 32 bits.
+simd fn Reader.spread_words(self) -> [u8; 8 * tile_pixels] {
   var words = [u8(0); 8 * tile_pixels]
   for i in 0..tile_pixels {
     first_bit = i * @bits
