@@ -35,3 +35,4 @@
   open files is the limit on their number.
 - A photograph's name can't be absolute or lead out of the folder.
 - An existing `--out` is replaced, unless it's one of the inputs.
+- If `--out` is a pipe, a device or a link, the whole output is held in memory until it's complete.

@@ -71,6 +71,8 @@ pub inline fn Patch.is_gray(self) -> Bool {
 pub type Light { weights: Weights, pairs: Box<[[i16; patch_pixels]; pair_count]>? }
 
 pub fn Light.new(weights: Weights) -> Light {
+  claim never panics
+
   var pairs = [[i16(1 << basis.weight_bits); patch_pixels]; pair_count]
   for k in 1..term_count {
     weight = i16.of(weights[k]) else return Light { weights, pairs: none }
