@@ -112,6 +112,7 @@ inline fn compare(
 
     brightness = patches[number].brightness(light)
     for color in 0..color_count {
+      // With this, the sums need no guard against overflow.
       invariant every x in 0..patch_pixels / 2 {
         0 <= squares[x] <= (number * 3 + color) * most_for_a_pair
       }

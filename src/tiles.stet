@@ -77,6 +77,7 @@ simd fn effects(tile: Tile) -> Effects {
   for k in 0..term_count {
     var sums = [i32(0); 16]
     for row in 0..tile_pixels / 32 {
+      // With this, the sums need no guard against overflow.
       invariant every x in 0..16 { 0 <= sums[x] <= row * 2 * max_value * max_value }
 
       for x in 0..16 {
