@@ -108,6 +108,7 @@ inline fn compare(
 
   var squares = [i32(0); patch_pixels / 2], worst: [Gap; patch_pixels] = [0; patch_pixels]
   for number in 0..patch_count {
+    // The inner loop's bound starts from this one.
     invariant every x in 0..patch_pixels / 2 { 0 <= squares[x] <= number * 3 * most_for_a_pair }
 
     brightness = patches[number].brightness(light)
