@@ -67,9 +67,11 @@ fn open_draft(path: Path) -> (OpenFile, io.File)? {
   replaced = io.stat_no_follow(path) catch _ { return none }
   if replaced is some(stat) and stat.kind is not :file { return none }
 
-  (before, after) = spelling.cut_last('/')
+  // The spelling won't do for the name, which may not be UTF-8.
+  name = try path.name()
+  if spelling.ends_with("/") or spelling.ends_with("/.") { return none }
   :ok(folder) = FileInfo.open_parent(path, :manage) else return none
-  :ok(draft) = Disk.draft(folder, after else before, :writable, 0o666) else return none
+  :ok(draft) = Disk.draft(folder, name.bytes, :writable, 0o666) else return none
   (folder, io.File.of(draft, spelling))
 }
 

@@ -35,6 +35,13 @@ for command, out in [("fit coin --lamps coin/lamps.lp", "coin.rlt"), ("map coin.
     assert os.path.islink("link")
     os.remove("link")
 
+    # A name needn't be UTF-8, but one that can only be a folder's won't do.
+    odd_name = os.fsdecode(b"caf\xe9")
+    assert run(f"{command} --out {odd_name}", check=True).stderr == b""
+    assert read(odd_name) == expected
+    for name in ("new/", "new/."):
+        assert run(f"{command} --out {name}").returncode == 1 and not os.path.exists("new")
+
     assert run(f"{command} --out /dev/null", check=True).stderr == b""
     result = run(f"{command} --out missing/{out}")
     assert result.returncode == 1 and result.stdout == b""
