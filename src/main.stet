@@ -142,6 +142,7 @@ fn main() -> u8 {
     message = match failure {
       Refused(refused) => refused.message
       capture.Unusable(unusable) => "{unusable}"
+      io.Error(error) if error.reason is :canceled => return 1  // A signal ends the program.
       io.Error(error) => error.unquoted()
     }
 

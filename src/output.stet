@@ -4,7 +4,9 @@
 // std's saves take their bytes in order from one core, so this goes through the same steps itself.
 import cores
 import io
+import sockets
 import system { OpenFile }
+import tasks
 import unix { FileInfo }
 
 pub data Piece { at: Size = 0, bytes: List<u8> = [] }
@@ -35,13 +37,32 @@ pub fn save<E>(
   fill: fn(edit Sink) fails E | io.Error,
   save_whole: fn([u8]) fails io.Error,
 ) fails E | io.Error {
+  if until_signal(path, () => save_by_draft(path, size, fill)) { return }
+
+  var sink = Sink.memory([])
+  fill(edit sink)
+  :memory(pieces) = take sink else return
+  whole = join(pieces)
+
+  // A link's file gets a draft from std. A pipe has none, and its write may be stuck.
+  target = io.stat(path) catch _ { none }
+  if target is some(stat) and stat.kind is not :file { return save_whole(whole) }
+  until_signal(path, () => save_whole(whole))
+}
+
+// Has Ctrl-C make `work` fail, so that it removes its draft before the signal ends the program.
+fn until_signal<R, E>(path: Path, work: fn() -> R fails E | io.Error) -> R fails E | io.Error {
+  (outcome, received) = sockets.until_signal([:int, :term, :hup], 5s, work)
+  signal = received else return outcome
+  Signals.exit_with_signal(signal)
+  fail io.error(path, :canceled)
+}
+
+// Returns false if there can't be a draft.
+fn save_by_draft<E>(path: Path, size: Size, fill: fn(edit Sink) fails E | io.Error) -> Bool
+    fails E | io.Error {
   // The folder has to stay open for as long as the draft does.
-  (_folder, draft) = open_draft(path) else {
-    var sink = Sink.memory([])
-    fill(edit sink)
-    if take sink is :memory(pieces) { save_whole(join(pieces)) }
-    return
-  }
+  (_folder, draft) = open_draft(path) else return false
 
   // This only saves time. If there's no room, a write will say so.
   if size > sync_interval { _ = Disk.reserve(draft.handle, 0, size) }
@@ -56,6 +77,7 @@ pub fn save<E>(
   }
 
   io.sync_parent(path)
+  true
 }
 
 fn open_draft(path: Path) -> (OpenFile, io.File)? {
@@ -154,6 +176,7 @@ pub fn Sink.put_pieces<W: Copy + Owned, R: Copy + Owned, E: Copy>(
 }
 
 fn write_piece(draft: io.File, piece: Piece) {
+  if not tasks.yield_now() { fail draft.error(:canceled) }
   draft.write_at(piece.at, piece.bytes)
   if Work.note_write(piece.bytes.size) {
     draft.sync()
