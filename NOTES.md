@@ -3,6 +3,10 @@
 ## Open questions
 - **Which picture formats?** SPEC.md names none. Photographs are read as binary PPM or PGM, and
   pictures are written as PPM, so a camera's JPEG or TIFF files have to be converted first.
+- **How can `show` and `map` tell a photograph from an old picture?** A packed file doesn't name its
+  photographs, and both are PPM files. So every picture that's drawn has the comment `# drawn by
+  relight` as its second line, and no command replaces a PPM or PGM file that lacks it. That
+  includes pictures drawn before there was a mark, which have to be removed by hand.
 - **Does a photograph's error count the shadows and glints that were set aside?** It does here,
   since a curator who compares the two pictures would see them.
 
@@ -34,5 +38,8 @@
 - A side can have up to 2^24 pixels. All the photographs are open at once, so the system's limit on
   open files is the limit on their number.
 - A photograph's name can't be absolute or lead out of the folder.
-- An existing `--out` is replaced, unless it's one of the inputs.
+- An existing `--out` is replaced, unless it's one of the inputs, a PPM or PGM picture that the
+  program didn't draw, or a file that can't be read to find out.
+- Ctrl-C, SIGTERM and SIGHUP remove the unfinished output. After SIGKILL, a crash or a power cut it
+  stays in a hidden file beside `--out`, until the next run to that name.
 - If `--out` is a pipe, a device or a link, the whole output is held in memory until it's complete.

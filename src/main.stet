@@ -7,6 +7,7 @@ import ./capture { Capture }
 import ./encode
 import ./lamps { Lamp }
 import ./light
+import ./netpbm
 import ./output
 import ./packed
 import ./pictures
@@ -68,6 +69,18 @@ fn refuse_to_overwrite(input: Path, out: Path) {
   if io.is_same_file(input, out) { fail Refused { message: "--out is one of the inputs" } }
 }
 
+// A packed file doesn't name its photographs, so any picture that wasn't drawn here counts as one.
+fn refuse_to_replace_a_photograph(out: Path) {
+  stat = io.stat(out) else return
+  if stat.kind is not :file or stat.size == 0 { return }
+
+  var start = [u8(0); netpbm.mark.size]
+  size = io.open(out).read_at(0, edit start)
+  if netpbm.is_photograph(start[..size]) {
+    fail Refused { message: "--out is a picture that relight didn't draw, and may be a photograph" }
+  }
+}
+
 fn fit(folder: Path, options: Fit) {
   // Nothing is written until the lamps have been accepted.
   claim before pack_and_save(_, _, _, _) { basis.determine returned _ }
@@ -84,6 +97,7 @@ fn fit(folder: Path, options: Fit) {
     refuse_to_overwrite(capture.path_of(lamp, folder), options.out.path())
   }
 
+  refuse_to_replace_a_photograph(options.out.path())
   header = packed.Header { dimensions: photos.dimensions, bits: options.bits, basis: polynomials }
   io.write_stdout(pack_and_save(photos, rig, header, options))
 }
@@ -109,6 +123,7 @@ fn pack_and_save(photos: Capture, rig: [Lamp], header: packed.Header, options: F
 // The map is drawn if there's no light.
 fn save_picture(file: cli.File, out: Path, direction: light.Direction?) {
   refuse_to_overwrite(file.path(), out)
+  refuse_to_replace_a_photograph(out)
   {
     source = pictures.open(file.path())
     view = match direction {

@@ -117,9 +117,32 @@ test "whatever fails, the packed file is the old one or the new one" with scenar
   })
 }
 
+// Checks that a picture has the program's mark, and returns it as a camera would have written it.
+fn picture_in(path: Str) -> List<u8> {
+  picture = bytes_of(path)
+  concat(["P6\n", picture.strip_prefix("P6\n# drawn by relight\n") else panic("it has no mark")])
+}
+
 fn show(direction: Str) -> List<u8> {
   expect run_command("show coin.rlt --light {direction} --out lit.ppm") == CommandResult {}
-  bytes_of("lit.ppm")
+  picture_in("lit.ppm")
+}
+
+test "no command writes over a photograph, even one that it wasn't given" with scenarios {
+  command = each("show coin.rlt --light 0,90", "map coin.rlt", "fit coin --lamps coin/lamps.lp")
+  with_coin(rigs.six(), () => {
+    expect run_command(fit_coin).exit_code == 0
+    for contents in [bytes_of("coin/0.ppm"), "P5 1 1 255\na".bytes, "P6\n# drawn by hand".bytes] {
+      write_file("tablet/0.ppm", contents)
+      expect run_command("{command} --out tablet/0.ppm")
+        == refusal("--out is a picture that relight didn't draw, and may be a photograph")
+      expect bytes_of("tablet/0.ppm") == contents
+    }
+
+    // What the program wrote can be replaced.
+    _ = show("0,45")
+    for out in ["lit.ppm", "lit.ppm"] { expect run_command("{command} --out {out}").exit_code == 0 }
+  })
 }
 
 test "a light that no lamp had gives the picture that it would have" with scenarios {
@@ -136,7 +159,7 @@ test "the pit is flagged, and has its mean color under every light" with scenari
   with_coin(eight_lamps(), () => {
     expect run_command(fit_coin).exit_code == 0
     expect run_command("map coin.rlt --out map.ppm") == CommandResult {}
-    flagged = bytes_of("map.ppm")[13..].chunks(3).map(rgb => rgb[0] != rgb[2])
+    flagged = picture_in("map.ppm")[13..].chunks(3).map(rgb => rgb[0] != rgb[2])
     expect flagged == List.filled(19 * 18 - 1, false) + [true]
     expect bytes_of("map.ppm").ends_with([0, 90, 255])
 
@@ -285,7 +308,7 @@ fn compare_with_plain(shoot: Shoot, seed: u8) {
   raking = polynomials.weights(rigs.toward(100.0, 5.0)) else panic("a weight is too large")
   expect show("100,5") == header + unpacked.flat_map(pixel => plain.relight(pixel, raking))
   expect run_command("map coin.rlt --out map.ppm") == CommandResult {}
-  expect bytes_of("map.ppm") == header + unpacked.flat_map(pixel => plain.map(pixel))
+  expect picture_in("map.ppm") == header + unpacked.flat_map(pixel => plain.map(pixel))
 }
 
 test "the usual captures give the plain version's bytes" with scenarios {

@@ -108,7 +108,15 @@ inline fn level_of_full_range(sample: u16) -> u8 {
   u8((u16((u32(sample) * 65281) >> 16) + 128) >> 8)
 }
 
+// The pictures that this program draws begin with a comment, which tells them from photographs.
+pub const mark = "P6\n# drawn by relight\n"
+
+// Takes as much of a file's start as the mark would fill.
+pub fn is_photograph(start: [u8]) -> Bool {
+  (start.starts_with("P5") or start.starts_with("P6")) and not start.starts_with(mark)
+}
+
 // What comes before the red, green and blue bytes in a PPM file.
 pub fn rgb_header(dimensions: Dimensions) -> Text {
-  "P6\n{dimensions.width} {dimensions.height}\n255\n"
+  "{mark}{dimensions.width} {dimensions.height}\n255\n"
 }

@@ -39,7 +39,7 @@ fn show(
 
 test "each tile is drawn in its place, however the cores share the bands" {
   (file, piece_size) = (sample(21, 70), each(1, 1009, 3000, 1 << 20))
-  expected = (copy "P6\n21 70\n255\n".bytes)
+  expected = (copy "P6\n# drawn by relight\n21 70\n255\n".bytes)
     + List.filled_by(3 * 21 * 70, i => u8(i / (3 * 21 * 16) * 2 + i / 3 % 21 / 16))
   simulate(() => { expect show(file, piece_size: piece_size) == expected })
 }

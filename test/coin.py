@@ -18,7 +18,7 @@ def run(command):
 
 def pixels_of(path):
     with open(path, "rb") as file:
-        return file.read().split(b"\n", 3)[3]
+        return file.read().split(b"\n255\n", 1)[1]
 
 
 def show(toward):

@@ -25,7 +25,7 @@ def run(command):
 
 def tray_of(path):
     with open(path, "rb") as file:
-        pixels = file.read().split(b"\n", 3)[3]
+        pixels = file.read().split(b"\n255\n", 1)[1]
     side = make_coin.SIDE
     rows = b"".join(pixels[3 * side * y : 3 * side * (y + 1)] * across for y in range(side))
     return b"P6\n%d %d\n255\n" % (side * across, side * down) + rows * down
@@ -46,4 +46,4 @@ for command in ("show {0}.rlt --light 135,25 --out {0}.ppm", "map {0}.rlt --out 
     run(command.format("coin"))
     run(command.format("tray"))
     with open("tray.ppm", "rb") as file:
-        assert file.read() == tray_of("coin.ppm")
+        assert file.read() == b"P6\n# drawn by relight\n" + tray_of("coin.ppm")[3:]

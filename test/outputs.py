@@ -48,6 +48,22 @@ for command, out in [("fit coin --lamps coin/lamps.lp", "coin.rlt"), ("map coin.
     assert result.stderr == f"relight: missing/{out}: no such file or folder\n".encode()
 
 assert run("map coin.rlt --out /dev/stdout", check=True).stdout == read("map.ppm")
+
+# A photograph isn't replaced by any name.
+photograph = next(f"coin/{name}" for name in os.listdir("coin") if name.endswith(".ppm"))
+original = read(photograph)
+os.symlink(photograph, "soft")
+os.link(photograph, "hard")
+for name in (photograph, "soft", "hard"):
+    for command in ("show coin.rlt --light 0,45", "fit coin --lamps coin/lamps.lp"):
+        assert run(f"{command} --out {name}").returncode == 1 and read(name) == original
+
+# Standard output may be a file.
+with open("printed.ppm", "wb") as file:
+    command = [os.environ["PROGRAM"], "map", "coin.rlt", "--out", "/dev/stdout"]
+    subprocess.run(command, stdout=file, check=True)
+assert read("printed.ppm") == read("map.ppm")
+
 os.mkfifo("pipe")
 with subprocess.Popen(["cp", "coin.rlt", "pipe"]):
     assert run("map pipe --out /dev/stdout", check=True).stdout == read("map.ppm")
