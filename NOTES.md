@@ -9,6 +9,10 @@
   includes pictures drawn before there was a mark, which have to be removed by hand.
 - **Does a photograph's error count the shadows and glints that were set aside?** It does here,
   since a curator who compares the two pictures would see them.
+- **Should a capture with few lamps get a warning?** Rule 4 needs lamps to spare. On noisy matte
+  surfaces that slope by up to 40 degrees, three flaws among 32 or more samples move under 1% of the
+  pixels by more than the tolerance below, without a flag. With 12 lamps, one flaw does that to
+  about 7%. SPEC.md only refuses lamps that can't determine the polynomial, so those are accepted.
 
 ## Rules that must always hold
 1. The error that I'm told for a photograph is the one that I get by relighting the packed file

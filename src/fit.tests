@@ -37,12 +37,16 @@ fn fit_pixels(lamps: [Direction], scene: [List<Rgb>], black: u8 = 8) -> Tile {
 
 fn Tile.quality(self, at: Int) -> Quality { Quality.all[@flags[at]] }
 
+fn brightness_under(lamp: Weights, tile: Tile, at: Int) -> F64 {
+  var sum = 0
+  for k in 0..term_count { sum += Int(lamp[k]) * tile.channels[k][at] }
+  F64(sum) / 16384.0
+}
+
 // Compares the first pixel with the truth under every lamp, whatever its sample there was.
 fn is_true_to_life(tile: Tile, lamps: [Direction]) -> Bool {
   for i, weights in rigs.weights(lamps) {
-    var sum = 0
-    for k in 0..term_count { sum += Int(weights[k]) * tile.channels[k][0] }
-    if (F64(sum) / 16384.0 - true_brightness(lamps[i])).abs() > 1.0 { return false }
+    if (brightness_under(weights, tile, 0) - true_brightness(lamps[i])).abs() > 1.0 { return false }
   }
 
   (tile.channels[red_channel][0] - 2560).abs() < 8
@@ -73,6 +77,85 @@ test "any three shadows or glints leave no trace" (flaws: [(u8, Flaw); 3]) {
   for (place, flaw) in flaws { samples[place % 36] = flawed(lamps[place % 36], flaw) }
   tile = fit_pixels(lamps, [samples])
   expect tile.quality(0) == :good and is_true_to_life(tile, lamps)
+}
+
+fn other_rigs() -> List<List<Direction>> {
+  two_rings = rigs.ring(16, 25.0) + rigs.ring(16, 55.0)
+  [two_rings, rigs.rings(48), rigs.rings(100), rigs.spiral(50), rigs.handheld(40)]
+}
+
+test "nor do they under other lamps" (flaws: [(u8, Flaw); 3]) {
+  for lamps in other_rigs() {
+    var samples = clean(lamps)
+    for (place, flaw) in flaws {
+      i = Int(place) % lamps.size
+      samples[i] = flawed(lamps[i], flaw)
+    }
+
+    tile = fit_pixels(lamps, [samples])
+    expect tile.quality(0) == :good and is_true_to_life(tile, lamps)
+  }
+}
+
+// A matte surface follows the cosine law, which no quadratic does, and has some light in its shade.
+fn matte(lamp: Direction, normal: Direction, albedo: F64) -> F64 {
+  (u, v) = (F64(lamp.u) / 16384.0, F64(lamp.v) / 16384.0)
+  (x, y) = (F64(normal.u) / 16384.0, F64(normal.v) / 16384.0)
+  facing = u * x + v * y + ((1.0 - u * u - v * v) * (1.0 - x * x - y * y)).sqrt()
+  albedo * (0.05 + 0.95 * max(facing, 0.0))
+}
+
+data Damage { flagged: Int = 0, spoiled: Int = 0 }
+
+// Gives 1,024 noisy matte pixels three flaws each. One is spoiled if it isn't flagged, and under a
+// lamp that had no flaw it's a tolerance away from the fit that was never shown the flawed samples.
+fn damage_to_matte_pixels(lamps: [Direction], max_slope: Int) -> Damage {
+  weights = rigs.weights(lamps)
+  var rng = random.new(1), damage = Damage {}
+  for _ in 0..4 {
+    var with_flaws = List<List<Rgb>>(), without = List<List<Rgb>>()
+    for at in 0..tile_pixels {
+      normal = rigs.toward(F64(rng.below(360)), F64(90 - rng.below(max_slope)))
+      albedo = F64(60 + rng.below(130))
+      with_flaws.push(lamps.map(lamp => bronze(matte(lamp, normal, albedo) + 4.0 * rng.float())))
+      without.push(with_flaws[at])
+      for _ in 0..3 {
+        i = rng.below(lamps.size)
+        without[at][i] = [0, 0, 0]
+        with_flaws[at][i] = match Flaw.all[rng.below(5)] {
+          :half_shadow => bronze(0.5 * matte(lamps[i], normal, albedo))
+          flaw => flawed(lamps[i], flaw)
+        }
+      }
+    }
+
+    (tile, ideal) = (fit_pixels(lamps, with_flaws), fit_pixels(lamps, without))
+    for at, samples in without {
+      tolerance = 3.0 + 0.125 * F64(samples.map(rgb => rgb[1]).sorted()[lamps.size / 2])
+      is_spoiled = any i, lamp in weights {
+        samples[i] == with_flaws[at][i]
+          and (brightness_under(lamp, tile, at) - brightness_under(lamp, ideal, at)).abs()
+            > tolerance
+      }
+
+      if tile.quality(at) != :good {
+        damage.flagged += 1
+      } else if is_spoiled {
+        damage.spoiled += 1
+      }
+    }
+  }
+
+  damage
+}
+
+test "three flaws spoil no pixel of a gentle matte slope, and under 1% of a steep one" {
+  lamps = each(other_rigs() + [rigs.dome()])
+  (gentle, steep) = (damage_to_matte_pixels(lamps, 15), damage_to_matte_pixels(lamps, 40))
+  expect gentle.spoiled == 0 and steep.spoiled <= 10
+
+  // Flagging them all would be cheating.
+  expect gentle.flagged <= 30 and steep.flagged <= 30
 }
 
 test "a glint doesn't let two neighboring shadows back in" {

@@ -49,6 +49,19 @@ pub fn rings(count: Size) -> List<Direction> {
     + ring(1, 90.0)
 }
 
+// No two lamps are at one height.
+pub fn spiral(count: Size) -> List<Direction> {
+  List.filled_by(count, i => toward(137.5 * F64(i), 15.0 + 60.0 * F64(i) / F64(count)))
+}
+
+// A flash that's carried once around the object, at any height.
+pub fn handheld(count: Size) -> List<Direction> {
+  var rng = random.new(1)
+  List.filled_by(count, i => {
+    toward(360.0 * (F64(i) + rng.float()) / F64(count), 15.0 + 55.0 * rng.float())
+  })
+}
+
 // One pixel under each lamp. It may be bright or nearly black, and has anything from a little noise
 // to mostly shadows and glints.
 pub fn any_samples(lamps: [Direction], edit rng: random.Rng) -> List<[u8; 3]> {
