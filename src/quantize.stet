@@ -11,7 +11,12 @@ type Step = Int where 1 <= it <= 1 << max_width
 // stored as the number of its step.
 pub data Range { low: Value, high: Value, width: Width = 0 } where low <= high
 
-pub fn Range.step(self) -> Step { ((Int(@high) - @low) >> @width) + 1 }
+pub fn Range.step(self) -> Step {
+  // It's the smallest step with which the codes reach every value.
+  claim (result - 1) << @width < @high - @low + 1 <= result << @width
+
+  ((Int(@high) - @low) >> @width) + 1
+}
 
 pub inline fn Range.encode(self, value: Value) -> Code {
   require @low <= value <= @high
@@ -20,11 +25,27 @@ pub inline fn Range.encode(self, value: Value) -> Code {
 
   // A code can't spill into the next channel's bits, and it comes back to within half a step.
   claim result < 1 << @width
-  tested claim 2 * (Int(@decode(result)) - value).abs() <= @step()
+  claim result == (value - @low) / @step()
+  claim 2 * (Int(@decode(result)) - value).abs() <= @step()
 
   // Vectors can't divide, and a reciprocal with twice a code's bits gives the same quotient.
+  proof reciprocal_divides(value - @low, @step())
   reciprocal = u32((1 << (2 * max_width)) / @step() + 1)
   Code((u64(u32(i32(value) - @low)) * u64(reciprocal)) >> (2 * max_width))
+}
+
+proof fn reciprocal_divides(offset: Int, step: Step) {
+  require 0 <= offset < 1 << max_width
+  claim (offset * ((1 << 28) / step + 1)) >> 28 == offset / step
+
+  reciprocal = (1 << 28) / step + 1
+  quotient = offset / step
+  prove 1 << 28 < reciprocal * step <= (1 << 28) + step
+  prove offset * step < 1 << 28
+  prove offset * (1 << 28) <= offset * reciprocal * step < (offset + 1) * (1 << 28)
+  prove quotient * (1 << 28) * step <= offset * reciprocal * step
+  prove offset * reciprocal * step < (quotient + 1) * (1 << 28) * step
+  prove quotient * (1 << 28) <= offset * reciprocal < (quotient + 1) * (1 << 28)
 }
 
 // Returns the middle of the step. The last step may be cut short by the end of the range.
@@ -33,6 +54,7 @@ pub inline fn Range.decode(self, code: Code) -> Value {
 
   claim never panics
   claim @low <= result <= @high
+  claim result == min(@low + code * @step() + @step() / 2, @high)
 
   (step, span) = (u16(@step()), u16(@high - @low))
   Value(@low + i16(min(u16(code) * step + step / 2, span)))
