@@ -16,7 +16,7 @@ pub simd fn draw(band: Band, view: View, edit rgb: [u8]) {
     band.tile(column).unpack(edit tile)
     for number in 0..band.height.ceil_div(2) {
       [red, green, blue] = match view {
-        :lit(light) => relight(Patch.new(tile, number), light)
+        :lit(light) => relight(tile, number, light)
         :flaws => map(tile, number)
       }
 
@@ -43,7 +43,15 @@ pub simd fn draw(band: Band, view: View, edit rgb: [u8]) {
 
 type Planes = [[u8; patch_pixels]; 3]
 
-inline fn relight(patch: Patch, light: Light) -> Planes {
+inline fn relight(tile: Tile, number: Int, light: Light) -> Planes {
+  require 0 <= number < patch_count
+  claim every color in 0..3 {
+    every x in 0..patch_pixels {
+      result[color][x] == shading.level_at(tile, number * patch_pixels + x, light.weights, color)
+    }
+  }
+
+  patch = Patch.new(tile, number)
   brightness = patch.brightness(light)
   var planes: Planes = [[0; patch_pixels]; 3]
   for color in 0..3 {

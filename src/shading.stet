@@ -15,6 +15,41 @@ const pair_count = term_count / 2
 const ratios_total = 3 << pixels.ratio_bits
 type Ratio = u16 where it <= ratios_total + 2 * max_value
 
+// What a pixel looks like, in exact arithmetic. The rest of this module is proved to agree.
+pub spec fn level_at(tile: Tile, at: Int, light: Weights, color: Int) -> Int {
+  require 0 <= at < tile_pixels
+
+  scaled(brightness_at(tile, at, light), ratio_at(tile, at, color))
+}
+
+pub spec fn brightness_at(tile: Tile, at: Int, light: Weights) -> Int {
+  require 0 <= at < tile_pixels
+
+  [a, b, c, d, e, f, _, _] = tile.channels
+  varying =
+    b[at] * light[1] + c[at] * light[2] + d[at] * light[3] + e[at] * light[4] + f[at] * light[5]
+  sum = a[at] * 1024 + if tile.flags[at] == plain_flag { 0 } else { varying }
+  (sum >> 6).clamp(0, 255 * 256)
+}
+
+pub spec fn ratio_at(tile: Tile, at: Int, color: Int) -> Int {
+  require 0 <= at < tile_pixels
+
+  (red, blue) = (Int(tile.channels[red_channel][at]), Int(tile.channels[blue_channel][at]))
+  max(if color == 0 { red } else if color == 1 { 3 * 2048 - red - blue } else { blue }, 0)
+}
+
+pub spec fn scaled(brightness: Int, ratio: Int) -> Int {
+  min((brightness * ratio + (1 << 18)) >> 19, 255)
+}
+
+pub proof fn a_plain_pixel_ignores_the_light(tile: Tile, at: Int, one: Weights, other: Weights) {
+  require 0 <= at < tile_pixels, tile.flags[at] == plain_flag
+  claim every color in 0..3 {
+    level_at(tile, at, one, color) == level_at(tile, at, other, color)
+  }
+}
+
 // Each half of the patch has a row for each pair of coefficients. The ratios are those of red,
 // green and blue.
 pub type Patch {
@@ -24,8 +59,44 @@ pub type Patch {
 
 pub fn Patch.blank() -> Patch { Patch {} }
 
+pub spec fn Patch.term(self, k: Int, x: Int) -> Int {
+  require 0 <= k < term_count, 0 <= x < patch_pixels
+
+  @pairs[x / half][k / 2][2 * (x % half) + k % 2]
+}
+
+pub spec fn Patch.ratio(self, color: Int, x: Int) -> Int {
+  require 0 <= color < 3, 0 <= x < patch_pixels
+
+  @ratios[color][x]
+}
+
+pub spec fn Patch.brightness_at(self, x: Int, light: Weights) -> Int {
+  require 0 <= x < patch_pixels
+
+  varying = @term(1, x) * light[1]
+    + @term(2, x) * light[2]
+    + @term(3, x) * light[3]
+    + @term(4, x) * light[4]
+    + @term(5, x) * light[5]
+  ((@term(0, x) * 1024 + varying) >> 6).clamp(0, 255 * 256)
+}
+
+pub spec fn Patch.is_part_of(self, tile: Tile, number: Int) -> Bool {
+  require 0 <= number < patch_count
+
+  every x in 0..patch_pixels {
+    at = number * patch_pixels + x
+    (every color in 0..3 { @ratio(color, x) == ratio_at(tile, at, color) })
+      and every k in 0..term_count {
+        @term(k, x) == if k > 0 and tile.flags[at] == plain_flag { 0 } else { tile.channels[k][at] }
+      }
+  }
+}
+
 pub inline fn Patch.new(tile: Tile, number: Int) -> Patch {
   require 0 <= number < patch_count
+  claim result.is_part_of(tile, number)
 
   first = number * patch_pixels
   var patch = Patch {}, terms: [[Value; patch_pixels]; term_count] = [[0; patch_pixels]; term_count]
@@ -58,6 +129,12 @@ pub inline fn Patch.new(tile: Tile, number: Int) -> Patch {
 
 // Whether red, green and blue are the same under any light.
 pub inline fn Patch.is_gray(self) -> Bool {
+  claim if result {
+    every x in 0..patch_pixels {
+      @ratio(0, x) == @ratio(1, x) and @ratio(0, x) == @ratio(2, x)
+    }
+  }
+
   var differences = u16(0)
   for x in 0..patch_pixels {
     differences |= (@ratios[0][x] ^ @ratios[1][x]) | (@ratios[0][x] ^ @ratios[2][x])
@@ -68,10 +145,18 @@ pub inline fn Patch.is_gray(self) -> Bool {
 
 // A light's weights, and the same in pairs for each pixel. They only need more than 16 bits far
 // from the lamps of a capture that barely passed, and then there are no pairs.
-pub type Light { weights: Weights, pairs: Box<[[i16; patch_pixels]; pair_count]>? }
+pub type Light { pub readonly weights: Weights, pairs: Box<[[i16; patch_pixels]; pair_count]>? }
+  claim if @pairs is some(rows) {
+    every k in 0..term_count {
+      every x in 0..half {
+        rows[k / 2][2 * x + k % 2] == if k == 0 { 1024 } else { @weights[k] }
+      }
+    }
+  }
 
 pub fn Light.new(weights: Weights) -> Light {
   claim never panics
+  claim result.weights == weights
 
   var pairs = [[i16(1 << basis.weight_bits); patch_pixels]; pair_count]
   for k in 1..term_count {
@@ -89,6 +174,7 @@ pub type Brightness = [u16; patch_pixels]
 pub inline fn Patch.brightness(self, light: Light) -> Brightness {
   // No values and no light can overflow a 32-bit lane.
   claim never panics
+  claim every x in 0..patch_pixels { result[x] == @brightness_at(x, light.weights) }
 
   var brightness: Brightness = [0; patch_pixels]
   for h in 0..2 {
@@ -134,6 +220,7 @@ pub type Level = i16 where 0 <= it <= 255
 pub inline fn Patch.levels(self, brightness: Brightness, color: Int) -> [Level; patch_pixels] {
   require 0 <= color < 3
   claim never panics
+  claim every x in 0..patch_pixels { result[x] == scaled(brightness[x], @ratio(color, x)) }
 
   shift = brightness_bits + pixels.ratio_bits - 16
   var levels: [Level; patch_pixels] = [0; patch_pixels]
@@ -143,18 +230,4 @@ pub inline fn Patch.levels(self, brightness: Brightness, color: Int) -> [Level; 
   }
 
   levels
-}
-
-// A pixel's levels come from its brightness and its ratios, and the light has no part in those.
-pub proof fn a_plain_pixel_ignores_the_light(
-  tile: Tile,
-  number: Int,
-  x: Int,
-  one: Weights,
-  other: Weights,
-) {
-  require 0 <= number < patch_count, 0 <= x < patch_pixels
-  require tile.flags[number * patch_pixels + x] == plain_flag
-  tested claim Patch.new(tile, number).brightness(Light.new(one))[x]
-    == Patch.new(tile, number).brightness(Light.new(other))[x]
 }
