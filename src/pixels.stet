@@ -33,6 +33,16 @@ pub data Tile {
   flags: [Flags; tile_pixels] = [0; tile_pixels],
 }
 
+// One pixel, as claims speak of it.
+pub spec data Pixel { values: [Int; channel_count], flags: Int }
+
+pub spec fn Tile.pixel(self, at: Int) -> Pixel {
+  require 0 <= at < tile_pixels
+
+  [a, b, c, d, e, f, red, blue] = @channels
+  Pixel { values: [a[at], b[at], c[at], d[at], e[at], f[at], red[at], blue[at]], flags: @flags[at] }
+}
+
 // A tile of one photograph: the red of each pixel, then the green and then the blue.
 pub type Planes = [[u8; tile_pixels]; 3]
 

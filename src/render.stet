@@ -47,7 +47,8 @@ inline fn relight(tile: Tile, number: Int, light: Light) -> Planes {
   require 0 <= number < patch_count
   claim every color in 0..3 {
     every x in 0..patch_pixels {
-      result[color][x] == shading.level_at(tile, number * patch_pixels + x, light.weights, color)
+      result[color][x]
+        == shading.level_of(tile.pixel(number * patch_pixels + x), light.weights, color)
     }
   }
 

@@ -1,7 +1,9 @@
 // Relights pixels in integer arithmetic, a patch of 32 at a time. The pictures that `show` draws
 // and the errors that `fit` reports both come from here.
 import ./basis { Weights, term_count }
-import ./pixels { Tile, Value, blue_channel, max_value, plain_flag, red_channel, tile_pixels }
+import ./pixels {
+  Pixel, Tile, Value, blue_channel, max_value, plain_flag, red_channel, tile_pixels,
+}
 
 // A patch is two of a tile's rows, which fill a vector of 16-bit lanes.
 pub const patch_pixels = 32
@@ -16,26 +18,19 @@ const ratios_total = 3 << pixels.ratio_bits
 type Ratio = u16 where it <= ratios_total + 2 * max_value
 
 // What a pixel looks like, in exact arithmetic. The rest of this module is proved to agree.
-pub spec fn level_at(tile: Tile, at: Int, light: Weights, color: Int) -> Int {
-  require 0 <= at < tile_pixels
-
-  scaled(brightness_at(tile, at, light), ratio_at(tile, at, color))
+pub spec fn level_of(pixel: Pixel, light: Weights, color: Int) -> Int {
+  scaled(brightness_of(pixel, light), ratio_of(pixel, color))
 }
 
-pub spec fn brightness_at(tile: Tile, at: Int, light: Weights) -> Int {
-  require 0 <= at < tile_pixels
-
-  [a, b, c, d, e, f, _, _] = tile.channels
-  varying =
-    b[at] * light[1] + c[at] * light[2] + d[at] * light[3] + e[at] * light[4] + f[at] * light[5]
-  sum = a[at] * 1024 + if tile.flags[at] == plain_flag { 0 } else { varying }
+pub spec fn brightness_of(pixel: Pixel, light: Weights) -> Int {
+  [a, b, c, d, e, f, _, _] = pixel.values
+  varying = b * light[1] + c * light[2] + d * light[3] + e * light[4] + f * light[5]
+  sum = a * 1024 + if pixel.flags == plain_flag { 0 } else { varying }
   (sum >> 6).clamp(0, 255 * 256)
 }
 
-pub spec fn ratio_at(tile: Tile, at: Int, color: Int) -> Int {
-  require 0 <= at < tile_pixels
-
-  (red, blue) = (Int(tile.channels[red_channel][at]), Int(tile.channels[blue_channel][at]))
+pub spec fn ratio_of(pixel: Pixel, color: Int) -> Int {
+  [_, _, _, _, _, _, red, blue] = pixel.values
   max(if color == 0 { red } else if color == 1 { 3 * 2048 - red - blue } else { blue }, 0)
 }
 
@@ -43,11 +38,9 @@ pub spec fn scaled(brightness: Int, ratio: Int) -> Int {
   min((brightness * ratio + (1 << 18)) >> 19, 255)
 }
 
-pub proof fn a_plain_pixel_ignores_the_light(tile: Tile, at: Int, one: Weights, other: Weights) {
-  require 0 <= at < tile_pixels, tile.flags[at] == plain_flag
-  claim every color in 0..3 {
-    level_at(tile, at, one, color) == level_at(tile, at, other, color)
-  }
+pub proof fn a_plain_pixel_ignores_the_light(pixel: Pixel, one: Weights, other: Weights) {
+  require pixel.flags == plain_flag
+  claim every color in 0..3 { level_of(pixel, one, color) == level_of(pixel, other, color) }
 }
 
 // Each half of the patch has a row for each pair of coefficients. The ratios are those of red,
@@ -87,7 +80,7 @@ pub spec fn Patch.is_part_of(self, tile: Tile, number: Int) -> Bool {
 
   every x in 0..patch_pixels {
     at = number * patch_pixels + x
-    (every color in 0..3 { @ratio(color, x) == ratio_at(tile, at, color) })
+    (every color in 0..3 { @ratio(color, x) == ratio_of(tile.pixel(at), color) })
       and every k in 0..term_count {
         @term(k, x) == if k > 0 and tile.flags[at] == plain_flag { 0 } else { tile.channels[k][at] }
       }

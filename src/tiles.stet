@@ -5,9 +5,13 @@
 //              channel's code, and is padded with zeros
 //   8 ranges   one for each channel: its low and high ends as little-endian i16s, and a byte for the
 //              width of its codes
+part proofs/tiles
+
+import cursor/low_bits { word_matches }
 import ./basis { term_count }
 import ./pixels { Flags, Tile, Value, channel_count, max_value, plain_flag, tile_pixels }
 import ./quantize { Code, Effects, Range, Ranges }
+import ./tile_format as format
 
 // One 64-bit load or store reaches a word of up to 56 bits, wherever in a byte it starts. The
 // ranges come after the words, so that even the last one's stays inside the tile.
@@ -16,7 +20,11 @@ pub type PixelBits = Int where 8 <= it <= 56
 const quality_bits = 2
 const range_size = 5
 
-pub fn packed_size(bits: PixelBits) -> Size { words_size(bits) + channel_count * range_size }
+pub fn packed_size(bits: PixelBits) -> Size {
+  claim result == format.size(bits)
+
+  words_size(bits) + channel_count * range_size
+}
 
 fn words_size(bits: PixelBits) -> Size { tile_pixels / 8 * bits }
 
@@ -142,31 +150,54 @@ simd fn store_words(
 }
 
 // A packed tile whose ranges have been checked.
-pub type Reader { packed: [u8], bits: PixelBits, ranges: Ranges }
+pub type Reader { pub readonly packed: [u8], pub readonly bits: PixelBits, ranges: Ranges }
   where packed.size == packed_size(bits)
   claim quality_bits + @ranges.sum(range => range.width) <= @bits
+  claim every k in 0..channel_count { has_range(@packed, @bits, k, @ranges[k]) }
+
+spec fn has_range(packed: [u8], bits: Int, channel: Int, range: Range) -> Bool {
+  range.low == format.low(packed, bits, channel)
+    and range.high == format.high(packed, bits, channel)
+    and range.width == format.width(packed, bits, channel)
+}
 
 // Returns none if a range is impossible, or the codes wouldn't fit in a word.
 pub fn open(packed: [u8], bits: PixelBits) -> Reader? {
   require packed.size == packed_size(bits)
+  claim (result is not none) == format.is_valid(packed, bits)
+  claim if result is some(reader) { reader.packed == packed and reader.bits == bits }
 
   var ranges = [Range { low: 0, high: 0 }; channel_count]
   for k in 0..channel_count {
+    invariant every j in 0..k { has_range(packed, bits, j, ranges[j]) }
+
     at = words_size(bits) + k * range_size
+    prove i16.wrap(packed.load_le16(at)) == format.low(packed, bits, k)
+    prove i16.wrap(packed.load_le16(at + 2)) == format.high(packed, bits, k)
+    prove packed[at + 4] == format.width(packed, bits, k)
     low = try Value.of(i16.wrap(packed.load_le16(at)))
     high = try Value.of(i16.wrap(packed.load_le16(at + 2)))
     if low > high { return none }
     ranges[k] = Range { low, high, width: try quantize.Width.of(packed[at + 4]) }
   }
 
+  proof starts_add_up(packed, bits, ranges, channel_count)
   if quality_bits + ranges.sum(range => range.width) > bits { return none }
   Reader { packed, bits, ranges }
 }
 
 pub fn Reader.unpack(self, edit tile: Tile) {
   claim never panics
+  claim every at in 0..tile_pixels { tile.pixel(at) == format.pixel(@packed, @bits, at) }
 
   if @bits == 32 {
+    prove every at in 0..tile_pixels {
+      word_matches(word_in(@packed[..4 * tile_pixels], at), @packed, at * @bits, 0, @bits)
+    } by {
+      narrow_word_matches(@packed, at)
+      prove @packed[..4 * tile_pixels].load_le32(4 * at) == @packed.load_le32(4 * at)
+    }
+
     @unpack_from(@packed[..4 * tile_pixels], edit tile)
   } else {
     @unpack_from(@spread_words(), edit tile)
@@ -176,9 +207,26 @@ pub fn Reader.unpack(self, edit tile: Tile) {
 // Gives each word 64 bits. As a `simd fn` this stays out of line. Inlined, it had all its offsets
 // worked out before the caller's loop, even for words of 32 bits.
 simd fn Reader.spread_words(self) -> [u8; 8 * tile_pixels] {
+  claim every at in 0..tile_pixels {
+    word_matches(word_in(result, at), @packed, at * @bits, 0, @bits)
+  }
+
   var words = [u8(0); 8 * tile_pixels]
   for i in 0..tile_pixels {
+    invariant every at in 0..i {
+      word_matches(words.load_le64(8 * at), @packed, at * @bits, 0, @bits)
+    }
+
     first_bit = i * @bits
+    proof low_bits.shifted_load_matches(@packed, first_bit)
+    prove first_bit >> 3 == first_bit / 8 and (first_bit & 7) == first_bit % 8
+    prove word_matches(
+      @packed.load_le64(first_bit >> 3) >> (first_bit & 7),
+      @packed,
+      first_bit,
+      0,
+      @bits,
+    )
     words.store_le64(8 * i, @packed.load_le64(first_bit >> 3) >> (first_bit & 7))
   }
 
@@ -187,12 +235,37 @@ simd fn Reader.spread_words(self) -> [u8; 8 * tile_pixels] {
 
 inline fn Reader.unpack_from(self, words: [u8], edit tile: Tile) {
   require words.size == 4 * tile_pixels or words.size == 8 * tile_pixels
+  proved require every at in 0..tile_pixels {
+    word_matches(word_in(words, at), @packed, at * @bits, 0, @bits)
+  }
+
+  proved require words.size == 8 * tile_pixels or @bits == 32
+  claim every at in 0..tile_pixels { tile.flags[at] == format.flags(@packed, @bits, at) }
+  claim every k in 0..channel_count {
+    every at in 0..tile_pixels { tile.channels[k][at] == format.value(@packed, @bits, k, at) }
+  }
 
   unpack_flags(words, edit tile.flags)
+  prove every at in 0..tile_pixels { tile.flags[at] == format.flags(@packed, @bits, at) } by {
+    low_bits.field_is_number(word_in(words, at), @packed, at * @bits, 0, quality_bits)
+  }
+
   var shift = quality_bits
   for k, range in @ranges {
     invariant shift == quality_bits + @ranges[..k].sum(earlier => earlier.width)
+    invariant every j in 0..k {
+      every at in 0..tile_pixels { tile.channels[j][at] == format.value(@packed, @bits, j, at) }
+    }
 
+    proof starts_add_up(@packed, @bits, @ranges, k)
+    prove shift + range.width <= @bits
+    prove every at in 0..tile_pixels {
+      field_of(word_in(words, at), Shift(shift), range.width) == format.code(@packed, @bits, k, at)
+    } by {
+      low_bits.field_is_number(word_in(words, at), @packed, at * @bits, shift, range.width)
+    }
+
+    prove range.step() == format.step(@packed, @bits, k)
     unpack_channel(words, Shift(shift), range, edit tile.channels[k])
     shift += range.width
   }
@@ -201,14 +274,23 @@ inline fn Reader.unpack_from(self, words: [u8], edit tile: Tile) {
 // A pixel with both flags is plain.
 simd fn unpack_flags(words: [u8], edit flags: [Flags; tile_pixels]) {
   require words.size == 4 * tile_pixels or words.size == 8 * tile_pixels
+  claim every at in 0..tile_pixels { flags[at] == min(field_of(word_in(words, at), 0, 2), 2) }
 
   for_each_field(words, 0, quality_bits, (i, field) => { flags[i] = min(field, plain_flag) })
 }
 
 simd fn unpack_channel(words: [u8], shift: Shift, range: Range, edit values: [Value; tile_pixels]) {
   require words.size == 4 * tile_pixels or words.size == 8 * tile_pixels
+  proved require words.size == 8 * tile_pixels or shift + range.width <= 32
+  claim every at in 0..tile_pixels {
+    code = field_of(word_in(words, at), shift, range.width)
+    values[at] == min(range.low + code * range.step() + range.step() / 2, range.high)
+  }
 
-  for_each_field(words, shift, range.width, (i, field) => { values[i] = range.decode(Code(field)) })
+  for_each_field(words, shift, range.width, (i, field) => {
+    prove field == field_of(word_in(words, i), shift, range.width)
+    values[i] = range.decode(Code(field))
+  })
 }
 
 type Place = Int where 0 <= it < tile_pixels
