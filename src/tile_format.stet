@@ -1,7 +1,7 @@
 // What a packed tile's bytes mean, a bit at a time and in exact arithmetic. None of this is built.
-// tiles.stet describes the layout in words, and is proved to read it.
+// tiles.stet describes the layout in words, and is proved to write it and to read it.
 import cursor/low_bits { number_at }
-import ./pixels { Pixel }
+import ./pixels { Pixel, Tile }
 
 pub spec fn size(bits: Int) -> Int { 256 * bits / 8 + 40 }
 
@@ -77,4 +77,35 @@ pub spec fn pixel(packed: [u8], bits: Int, at: Int) -> Pixel {
     ],
     flags: flags(packed, bits, at),
   }
+}
+
+// A plain pixel has no use for the five terms that vary with the light.
+pub spec fn counts(tile: Tile, channel: Int, at: Int) -> Bool {
+  require 0 <= at < 256
+
+  tile.flags[at] != 2 or not (1 <= channel <= 5)
+}
+
+// The bytes give back every flag, and every value that counts to within half of its step.
+pub spec fn holds(packed: [u8], bits: Int, tile: Tile) -> Bool {
+  packed.size == size(bits) and is_valid(packed, bits) and every at in 0..256 {
+    flags(packed, bits, at) == tile.flags[at] and every k in 0..8 {
+      if counts(tile, k, at) {
+        2 * (value(packed, bits, k, at) - tile.channels[k][at]).abs() <= step(packed, bits, k)
+      }
+    }
+  }
+}
+
+// A range is no wider than the values that count need it to be.
+pub spec fn is_tight(tile: Tile, channel: Int, least: Int, most: Int) -> Bool {
+  require 0 <= channel < 8
+
+  least == most
+    or ((any at in 0..256 {
+      counts(tile, channel, at) and tile.channels[channel][at] == least
+    })
+      and any at in 0..256 {
+        counts(tile, channel, at) and tile.channels[channel][at] == most
+      })
 }

@@ -7,7 +7,7 @@
 //              width of its codes
 part proofs/tiles
 
-import cursor/low_bits { word_matches }
+import cursor/low_bits { bit_at, is_clean_word, word_matches }
 import ./basis { term_count }
 import ./pixels { Flags, Tile, Value, channel_count, max_value, plain_flag, tile_pixels }
 import ./quantize { Code, Effects, Range, Ranges }
@@ -32,29 +32,99 @@ fn words_size(bits: PixelBits) -> Size { tile_pixels / 8 * bits }
 // processor's cache of instructions. Nor is `unpack`.
 pub fn pack(tile: Tile, bits: PixelBits, edit packed: [u8]) {
   require packed.size == packed_size(bits)
+  claim never panics
+  claim format.holds(packed, bits, tile)
+
+  // The steps are no coarser than they have to be.
+  claim every k in 0..channel_count {
+    format.is_tight(tile, k, format.low(packed, bits, k), format.high(packed, bits, k))
+  }
+
+  claim format.start(packed, bits, channel_count) == bits
+    or every k in 0..channel_count { format.step(packed, bits, k) == 1 }
+
+  ranges = choose_ranges(tile, bits)
+  store_words(codes_of(tile, ranges), tile.flags, bits, edit packed)
+  spec (words, with_words) = (codes_of(tile, ranges), packed)
+  store_ranges(ranges, bits, edit packed)
+  proof starts_add_up(packed, bits, ranges, channel_count)
+  prove every k in 0..channel_count { ranges[k].step() == format.step(packed, bits, k) }
+  prove every at in 0..tile_pixels {
+    word_matches(words[at] | u64(tile.flags[at]), packed, at * bits, 0, bits)
+  } by {
+    word_is_kept(words[at] | u64(tile.flags[at]), with_words, packed, bits, at)
+  }
+
+  proof tile_is_held(tile, ranges, words, packed, bits)
+}
+
+inline fn choose_ranges(tile: Tile, bits: PixelBits) -> Ranges {
+  claim every k in 0..channel_count { covers(result[k], tile, k) }
+  claim every k in 0..channel_count { format.is_tight(tile, k, result[k].low, result[k].high) }
+  claim start_of(result, channel_count) <= bits
+  claim start_of(result, channel_count) == bits or result.all(range => range.step() == 1)
 
   var ranges = [Range { low: 0, high: 0 }; channel_count]
-  for k in 0..channel_count { ranges[k] = find_range(tile, k) }
+  for k in 0..channel_count {
+    invariant every j in 0..k {
+      covers(ranges[j], tile, j) and format.is_tight(tile, j, ranges[j].low, ranges[j].high)
+    }
+
+    invariant every j in 0..channel_count { ranges[j].width == 0 }
+
+    ranges[k] = find_range(tile, k)
+  }
+
   quantize.share_bits(edit ranges, effects(tile), bits - quality_bits)
+  ranges
+}
+
+// Returns each pixel's word, without its flags.
+inline fn codes_of(tile: Tile, ranges: Ranges) -> [u64; tile_pixels] {
+  proved require start_of(ranges, channel_count) <= 56
+  proved require every k in 0..channel_count { covers(ranges[k], tile, k) }
+  claim every at in 0..tile_pixels { has_codes(result[at], tile, ranges, at, channel_count) }
 
   var words = [u64(0); tile_pixels], shift = quality_bits
   for k, range in ranges {
+    invariant shift == start_of(ranges, k)
+    invariant every at in 0..tile_pixels { has_codes(words[at], tile, ranges, at, k) }
+
+    spec earlier = words
+    proof starts_rise(ranges, k, channel_count)
     if range.width > 0 { add_codes(tile, k, range, Shift(shift), edit words) }
+    prove every at in 0..tile_pixels { has_codes(words[at], tile, ranges, at, k + 1) } by {
+      code_is_added(earlier[at], words[at], tile, ranges, at, k)
+    }
+
     shift += range.width
   }
 
-  store_words(words, tile.flags, bits, edit packed)
+  words
+}
+
+inline fn store_ranges(ranges: Ranges, bits: PixelBits, edit packed: [u8]) {
+  require packed.size == packed_size(bits)
+  claim every k in 0..channel_count { has_range(packed, bits, k, ranges[k]) }
+  claim every i in 0..32 * bits { packed[i] == (old packed)[i] }
+
   for k, range in ranges {
+    invariant every j in 0..k { has_range(packed, bits, j, ranges[j]) }
+    invariant every i in 0..32 * bits { packed[i] == (old packed)[i] }
+
     at = words_size(bits) + k * range_size
     packed.store_le16(at, u16.wrap(range.low))
     packed.store_le16(at + 2, u16.wrap(range.high))
     packed[at + 4] = u8(range.width)
+    prove has_range(packed, bits, k, range)
   }
 }
 
 // A plain pixel stores nothing for the terms that vary with the light, so it can't widen their
 // ranges.
 inline fn is_stored(channel: Int, flags: Flags) -> Bool {
+  claim result == (flags != plain_flag or not (1 <= channel <= 5))
+
   unstored = if 0 < channel < term_count { u16(plain_flag) } else { 0 }
   (flags & unstored) == 0
 }
@@ -62,9 +132,21 @@ inline fn is_stored(channel: Int, flags: Flags) -> Bool {
 type Channel = Int where 0 <= it < channel_count
 
 simd fn find_range(tile: Tile, channel: Channel) -> Range {
+  claim result.width == 0 and covers(result, tile, channel)
+  claim format.is_tight(tile, channel, result.low, result.high)
+
   var lows: [Value; 32] = [max_value; 32], highs: [Value; 32] = [-max_value; 32]
   for first in 0..tile_pixels by 32 {
+    invariant every at in 0..first { is_between(tile, channel, at, lows[at % 32], highs[at % 32]) }
+    invariant every x in 0..32 { are_values(tile, channel, lows[x], highs[x]) }
+
     for x in 0..32 {
+      invariant every at in 0..first + x {
+        is_between(tile, channel, at, lows[at % 32], highs[at % 32])
+      }
+
+      invariant every y in 0..32 { are_values(tile, channel, lows[y], highs[y]) }
+
       (value, counts) =
         (tile.channels[channel][first + x], is_stored(channel, tile.flags[first + x]))
       lows[x] = min(lows[x], if counts { value } else { max_value })
@@ -73,7 +155,13 @@ simd fn find_range(tile: Tile, channel: Channel) -> Range {
   }
 
   var low: Value = max_value, high: Value = -max_value
-  for x in 0..32 { (low, high) = (min(low, lows[x]), max(high, highs[x])) }
+  for x in 0..32 {
+    invariant every y in 0..x { low <= lows[y] and highs[y] <= high }
+    invariant are_values(tile, channel, low, high)
+
+    (low, high) = (min(low, lows[x]), max(high, highs[x]))
+  }
+
   if low <= high { Range { low, high } } else { Range { low: 0, high: 0 } }
 }
 
@@ -112,8 +200,19 @@ simd fn add_codes(
   edit words: [u64; tile_pixels],
 ) {
   require shift + range.width <= 56
+  proved require covers(range, tile, channel)
+  claim never panics
+  claim every at in 0..tile_pixels {
+    words[at] == (old words)[at] | (code_of(tile, channel, range, at) <<% shift)
+  }
 
   for first in 0..tile_pixels by 32 {
+    invariant every at in 0..first {
+      words[at] == (old words)[at] | (code_of(tile, channel, range, at) <<% shift)
+    }
+
+    invariant every at in first..tile_pixels { words[at] == (old words)[at] }
+
     var values: [Value; 32] = [0; 32], codes = [u64(0); 32]
     for x in 0..32 {
       value = tile.channels[channel][first + x]
@@ -121,6 +220,8 @@ simd fn add_codes(
     }
 
     for x in 0..32 { codes[x] = u64(range.encode(values[x])) }
+
+    prove every x in 0..32 { codes[x] == code_of(tile, channel, range, first + x) }
 
     // A code is proved to fit its width, so this loses no bits. Vectors can't test that it doesn't.
     for x in 0..32 { words[first + x] |= codes[x] <<% shift }
@@ -134,19 +235,82 @@ simd fn store_words(
   edit packed: [u8],
 ) {
   require packed.size == packed_size(bits)
+  proved require every at in 0..tile_pixels { is_clean_word(codes[at], bits) }
+  claim never panics
+  claim every at in 0..tile_pixels {
+    word_matches(codes[at] | u64(flags[at]), packed, at * bits, 0, bits)
+  }
 
   if bits == 32 {
-    for i in 0..tile_pixels { packed.store_le32(4 * i, u32.wrap(codes[i]) | u32(flags[i])) }
+    for i in 0..tile_pixels {
+      invariant every at in 0..i {
+        packed.load_le32(4 * at) == u32.wrap(codes[at]) | u32(flags[at])
+      }
+
+      packed.store_le32(4 * i, u32.wrap(codes[i]) | u32(flags[i]))
+    }
+
+    prove every at in 0..tile_pixels {
+      word_matches(codes[at] | u64(flags[at]), packed, at * bits, 0, bits)
+    } by {
+      narrow_word_matches(packed, at)
+      prove u64(u32.wrap(codes[at]) | u32(flags[at])) == codes[at] | u64(flags[at])
+    }
+
     return
   }
 
   var pending = u64(0)
   for i in 0..tile_pixels {
-    first_bit = i * bits
-    pending |= (codes[i] | u64(flags[i])) << (first_bit & 7)
-    packed.store_le64(first_bit >> 3, pending)
-    pending >>= ((first_bit & 7) + bits) & ~7
+    invariant is_pending(pending, packed, i * bits)
+    invariant every at in 0..i {
+      word_matches(codes[at] | u64(flags[at]), packed, at * bits, 0, bits)
+    }
+
+    spec earlier = packed
+    store_word(codes[i] | u64(flags[i]), bits, i * bits, edit pending, edit packed)
+    prove every at in 0..i {
+      word_matches(codes[at] | u64(flags[at]), packed, at * bits, 0, bits)
+    } by {
+      prove at * bits + bits <= i * bits
+      prove word_matches(codes[at] | u64(flags[at]), earlier, at * bits, 0, bits)
+    }
   }
+}
+
+// `pending` has the bits that come before the word in its first byte.
+inline fn store_word(
+  word: u64,
+  bits: PixelBits,
+  first_bit: Size,
+  edit pending: u64,
+  edit packed: [u8],
+) {
+  proved require first_bit / 8 + 8 <= packed.size
+  proved require is_clean_word(word, bits) and is_pending(pending, packed, first_bit)
+  claim never panics
+  claim word_matches(word, packed, first_bit, 0, bits)
+  claim is_pending(pending, packed, first_bit + bits)
+  claim every i in 0..first_bit { bit_at(packed, i) == bit_at(old packed, i) }
+
+  prove first_bit >> 3 == first_bit / 8 and (first_bit & 7) == first_bit % 8
+  spec offset = first_bit % 8
+  proof bits_are_joined(pending, offset, word, bits)
+  pending |= word << (first_bit & 7)
+  packed.store_le64(first_bit >> 3, pending)
+  proof low_bits.stored_word_matches(pending, packed, first_bit / 8)
+  prove every i in 0..bits { has_bit(pending, offset + i) == has_bit(word, i) }
+  prove every i in 0..first_bit { bit_at(packed, i) == bit_at(old packed, i) } by {
+    prove if i >= first_bit - offset {
+      has_bit(pending, i - (first_bit - offset)) == has_bit(old pending, i - (first_bit - offset))
+    }
+  }
+
+  spec whole = 8 * ((offset + bits) / 8)
+  prove (((first_bit & 7) + bits) & ~7) == whole
+  proof low_bits.right_shift_matches(pending, packed, 8 * (first_bit / 8), 64, whole)
+  proof shift_keeps_clean(pending, offset + bits, whole)
+  pending >>= ((first_bit & 7) + bits) & ~7
 }
 
 // A packed tile whose ranges have been checked.
@@ -252,7 +416,7 @@ inline fn Reader.unpack_from(self, words: [u8], edit tile: Tile) {
 
   var shift = quality_bits
   for k, range in @ranges {
-    invariant shift == quality_bits + @ranges[..k].sum(earlier => earlier.width)
+    invariant shift == start_of(@ranges, k)
     invariant every j in 0..k {
       every at in 0..tile_pixels { tile.channels[j][at] == format.value(@packed, @bits, j, at) }
     }
