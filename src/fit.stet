@@ -22,6 +22,20 @@ import ./pixels {
 // A sample is usable if its brightest channel is above the capture's black level, and below this.
 const clipped = 255
 
+spec fn is_usable_sample(samples: Samples, lamp: Int, at: Int, black: Int) -> Bool {
+  require 0 <= lamp < samples.photographs.size, 0 <= at < tile_pixels
+
+  (red, green, blue) =
+    (samples.level(lamp, 0, at), samples.level(lamp, 1, at), samples.level(lamp, 2, at))
+  red != 255 and green != 255 and blue != 255 and (red > black or green > black or blue > black)
+}
+
+spec fn usable_count(samples: Samples, at: Int, black: Int) -> Int {
+  require 0 <= at < tile_pixels
+
+  range_list(0, samples.photographs.size).count(lamp => is_usable_sample(samples, lamp, at, black))
+}
+
 // A sample that's within this many levels of the polynomial, plus this share of the pixel's median,
 // is neither a shadow nor a glint. That leaves room for noise, and for a quadratic's misfit to a
 // matte surface.
@@ -74,6 +88,7 @@ pub type Fitter {
   inverses: Inverses,
   queue: Queue,
   fits: Fits,
+  usable_counts: [u32; tile_pixels] = [0; tile_pixels],
 
   // These are scratch space, with an item for each lamp or each word of them.
   rounded: List<[u8; block]>,
@@ -81,6 +96,7 @@ pub type Fitter {
   misses: List<Floats>,
   next: List<Bits>,
 }
+  claim @rounded.size == @lamps.size
 
 pub fn Fitter.new(weights: [Weights], black: u8) -> Fitter {
   lamps = weights.map(least_squares.terms_of)
@@ -105,7 +121,14 @@ pub fn Fitter.new(weights: [Weights], black: u8) -> Fitter {
 pub fn Fitter.fit(edit self, samples: Samples, edit tile: Tile) {
   require samples.photographs.size == @lamps.size
 
+  // A pixel with too few usable samples is flagged, whatever rounding does to its fit.
+  claim every at in 0..tile_pixels {
+    if usable_count(samples, at, old @black) < 6 { tile.flags[at] == pixels.plain_flag }
+  }
+
   for first in 0..tile_pixels by block {
+    invariant every at in 0..first { @usable_counts[at] == usable_count(samples, at, @black) }
+
     @load(samples, first)
     @choose_near(first)
     @choose_near(first + batch)
@@ -120,7 +143,13 @@ pub fn Fitter.fit(edit self, samples: Samples, edit tile: Tile) {
     if count == 0 { break }
   }
 
-  for first in 0..tile_pixels by lanes { @finish(samples, first, edit tile) }
+  for first in 0..tile_pixels by lanes {
+    invariant every at in 0..first {
+      if @usable_counts[at] < 6 { tile.flags[at] == pixels.plain_flag }
+    }
+
+    @finish(samples, first, edit tile)
+  }
 }
 
 // Takes the queue through a round, and returns how many of its pixels are left.
@@ -148,9 +177,17 @@ inline fn brightness_of(sum: i32) -> F32 { F32(sum) * (1.0 / 3.0) }
 // Puts a block of pixels in the queue, with their medians.
 simd fn Fitter.load(edit self, samples: Samples, first: BlockStart) {
   require samples.photographs.size == @lamps.size
+  claim every at in 0..first { @usable_counts[at] == (old @usable_counts)[at] }
+  claim every at in first..first + block { @usable_counts[at] == usable_count(samples, at, @black) }
 
   black = @black
   for i, planes in samples.photographs {
+    invariant every lamp in 0..i {
+      every x in 0..block {
+        (@rounded[lamp][x] > 0) == is_usable_sample(samples, lamp, first + x, black)
+      }
+    }
+
     var rounded = [u8(0); block], sums: [Sum; block] = [0; block]
     if samples.is_gray {
       for x in 0..block {
@@ -177,16 +214,49 @@ simd fn Fitter.load(edit self, samples: Samples, first: BlockStart) {
       for x in 0..block { rounded[x] = u8((sums[x] + 2) / 3) }
     }
 
+    prove every x in 0..block {
+      (rounded[x] > 0) == is_usable_sample(samples, i, first + x, black)
+    }
+
     @rounded[i] = rounded
     @queue.sums[i][first..first + block].copy_from(sums)
   }
 
-  levels = medians.levels_of(@rounded)
+  counts = medians.count_above(@rounded, [0; block])
+  prove every at in first..first + block {
+    counts[at - first] == usable_count(samples, at, black)
+  } by {
+    counts_agree(@rounded, at - first, samples, at, black, @rounded.size)
+  }
+
+  @usable_counts[first..first + block].copy_from(counts)
+  levels = medians.levels_of(@rounded, counts)
   for x in 0..block {
     @queue.levels[first + x] = u16(levels[x])
     @queue.places[first + x] = Place(first + x)
     @fits.is_poor[first + x] = 0
   }
+}
+
+proof fn counts_agree(
+  rounded: [[u8; block]],
+  x: Int,
+  samples: Samples,
+  at: Int,
+  black: Int,
+  count: Int,
+) {
+  require 0 <= x < block,
+    0 <= at < tile_pixels,
+    0 <= count <= min(rounded.size, samples.photographs.size)
+  require every lamp in 0..count {
+    (rounded[lamp][x] > 0) == is_usable_sample(samples, lamp, at, black)
+  }
+
+  claim medians.number_above(rounded, x, 0, count)
+    == range_list(0, count).count(lamp => is_usable_sample(samples, lamp, at, black))
+
+  if count > 0 { counts_agree(rounded, x, samples, at, black, count - 1) }
 }
 
 // Starts from the samples between half and twice the median.
@@ -430,11 +500,20 @@ inline fn move_lanes<T: Plain>(
 
 simd fn Fitter.finish(self, samples: Samples, first: StripStart, edit tile: Tile) {
   require samples.photographs.size == @lamps.size
+  claim every at in 0..first { tile.flags[at] == (old tile).flags[at] }
+  claim every at in first..first + lanes {
+    if @usable_counts[at] < 6 { tile.flags[at] == pixels.plain_flag }
+  }
 
   rows = to_rows(row_at(@fits.solutions, first))
 
-  // A polynomial that's too large to store is far beyond black or white where it had no samples.
+  // Too few samples should have left no solution, but only a count is safe from rounding.
   var plain = [u32(0); lanes]
+  for x in 0..lanes {
+    plain[x] = if @usable_counts[first + x] < term_count { u32.max_value() } else { 0 }
+  }
+
+  // A polynomial that's too large to store is far beyond black or white where it had no samples.
   for k in 0..term_count {
     for x in 0..lanes {
       is_storable = rows[k][x].abs() <= F32(max_value >> pixels.coefficient_bits)

@@ -50,6 +50,12 @@ pub type Planes = [[u8; tile_pixels]; 3]
 // first planes count.
 pub data Samples { photographs: List<Planes>, is_gray: Bool = false }
 
+pub spec fn Samples.level(self, lamp: Int, color: Int, at: Int) -> Int {
+  require 0 <= lamp < @photographs.size, 0 <= color < 3, 0 <= at < tile_pixels
+
+  @photographs[lamp][if @is_gray { 0 } else { color }][at]
+}
+
 pub fn Samples.new(count: Size) -> Samples {
   Samples { photographs: List.filled(count, [[0; tile_pixels]; 3]) }
 }
