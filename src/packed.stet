@@ -10,7 +10,8 @@ import ./basis { Basis, Weights, term_count }
 import ./checksum
 import ./light { Direction }
 import ./netpbm { Dimensions, Side }
-import ./pixels { lanes }
+import ./pixels { Pixel, lanes }
+import ./tile_format as format
 import ./tiles { PixelBits }
 
 const magic = "RLT\u{1}"
@@ -118,8 +119,32 @@ pub fn Header.band(self, number: Int, bytes: [u8]) -> Band {
 pub type Band { pub readonly width: Side, pub readonly height: Size, bits: PixelBits, bytes: [u8] }
   where height <= lanes, bytes.size == tiles_along(width) * tiles.packed_size(bits)
 
+spec fn Band.tile_bytes(self, column: Int) -> [u8] {
+  require 0 <= column < tiles_along(@width)
+
+  @bytes[column * format.size(@bits)..(column + 1) * format.size(@bits)]
+}
+
+pub spec fn Band.has_valid_tile(self, column: Int) -> Bool {
+  opaque
+
+  require 0 <= column < tiles_along(@width)
+
+  format.is_valid(@tile_bytes(column), @bits)
+}
+
+pub spec fn Band.pixel(self, x: Int, y: Int) -> Pixel {
+  require 0 <= x < @width
+
+  format.pixel(@tile_bytes(x / 16), @bits, 16 * y + x % 16)
+}
+
 pub fn Band.tile(self, column: Int) -> tiles.Reader fails Unreadable {
   require 0 <= column < tiles_along(@width)
+  claim succeeds == @has_valid_tile(column)
+  claim if succeeds {
+    result.packed == @tile_bytes(column) and result.bits == @bits
+  }
 
   size = tiles.packed_size(@bits)
   tiles.open(@bytes[column * size..(column + 1) * size], @bits) else fail :damaged
