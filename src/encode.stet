@@ -84,12 +84,15 @@ fn Worker.pack_band(
       edit tile_bytes = bytes.chunk(left / lanes + column, tiles.packed_size(header.bits))
       tiles.pack(@tile, header.bits, edit tile_bytes)
       reader = tiles.open(tile_bytes, header.bits) else panic("the tile was just packed")
-      @gauge.load(reader, extent, edit tally)
-      for lamp in 0..photos.photographs.size {
-        // A few rows at a time can come from memory without holding anything up.
-        @stretch.prefetch(column + 1, lamp)
-        @gauge.compare(@samples, lamp, edit tally)
-      }
+
+      // A few rows at a time can come from memory without holding anything up.
+      @gauge.measure(
+        reader,
+        extent,
+        @samples,
+        edit tally,
+        lamp => @stretch.prefetch(column + 1, lamp),
+      )
     }
   }
 

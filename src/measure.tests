@@ -4,8 +4,7 @@ fn tally_against_black(photograph: Planes, is_gray: Bool, extent: Extent) -> Tal
   packed = rigs.packed_tile(rigs.uniform_tile([0, 0, 0, 0, 0, 0, 2048, 2048], :poor), 8)
   reader = tiles.open(packed, 8) else panic("it was just packed")
   var gauge = Gauge.new([[1024; 6]]), tally = Tally.new(1)
-  gauge.load(reader, extent, edit tally)
-  gauge.compare(Samples { photographs: [photograph], is_gray }, 0, edit tally)
+  gauge.measure(reader, extent, Samples { photographs: [photograph], is_gray }, edit tally, _ => {})
   tally
 }
 
@@ -22,9 +21,8 @@ test "black against white, counting only the pixels in the picture" (
 ) {
   for part in [extent, Extent { width: lanes, height: lanes }] {
     size = part.width * part.height
-    expect tally_against_black([[255; tile_pixels]; 3], is_gray, part) == Tally {
-      differences: [Difference { squares: 3 * size * 255 * 255, worst: 255 }],
-      poor: size,
-    }
+    tally = tally_against_black([[255; tile_pixels]; 3], is_gray, part)
+    expect tally.differences == [Difference { squares: 3 * size * 255 * 255, worst: 255 }]
+    expect (tally.poor, tally.plain) == (size, 0)
   }
 }

@@ -34,6 +34,10 @@ pub spec fn ratio_of(pixel: Pixel, color: Int) -> Int {
   max(if color == 0 { red } else if color == 1 { 3 * 2048 - red - blue } else { blue }, 0)
 }
 
+pub spec fn is_gray(pixel: Pixel) -> Bool {
+  ratio_of(pixel, 0) == ratio_of(pixel, 1) and ratio_of(pixel, 0) == ratio_of(pixel, 2)
+}
+
 pub spec fn scaled(brightness: Int, ratio: Int) -> Int {
   min((brightness * ratio + (1 << 18)) >> 19, 255)
 }
@@ -134,6 +138,28 @@ pub inline fn Patch.is_gray(self) -> Bool {
   }
 
   differences == 0
+}
+
+pub proof fn gray_patch_has_gray_pixels(patch: Patch, tile: Tile, number: Int, x: Int) {
+  require 0 <= number < patch_count, 0 <= x < patch_pixels
+  require patch.is_part_of(tile, number), patch.is_gray()
+  claim is_gray(tile.pixel(number * patch_pixels + x))
+
+  prove patch.ratio(0, x) == patch.ratio(1, x) and patch.ratio(0, x) == patch.ratio(2, x)
+}
+
+pub proof fn patch_has_its_pixels(
+  patch: Patch,
+  tile: Tile,
+  number: Int,
+  x: Int,
+  light: Weights,
+  color: Int,
+) {
+  require 0 <= number < patch_count, 0 <= x < patch_pixels, 0 <= color < 3
+  require patch.is_part_of(tile, number)
+  claim scaled(patch.brightness_at(x, light), patch.ratio(color, x))
+    == level_of(tile.pixel(number * patch_pixels + x), light, color)
 }
 
 // A light's weights, and the same in pairs for each pixel. They only need more than 16 bits far
