@@ -25,15 +25,15 @@ pub fn pack(
     header.basis.weights(lamp.direction) else panic("the basis was made for these lamps")
   })
 
-  band_count = packed.tiles_along(header.dimensions.height)
+  start = header.encode()
+  sink.put(start)
   bands = sink.put_pieces(
-    band_count,
+    packed.tiles_along(header.dimensions.height) * header.band_size(),
+    header.band_size(),
     () => Worker.new(photos, weights, settings),
-    (edit worker, band, edit piece) => {
-      piece.at = header.band_offset(band)
-      piece.resize(header.band_size())
-      tally = worker.pack_band(photos, header, band, edit piece.bytes)
-      (tally, header.checksum_share(piece.at, piece.bytes))
+    (edit worker, band, edit bytes) => {
+      tally = worker.pack_band(photos, header, band, edit bytes)
+      (tally, header.checksum_share(header.band_offset(band), bytes))
     },
   ) catch capture.Unusable(unusable) {
     // Which one the cores came to first is a matter of chance.
@@ -41,15 +41,14 @@ pub fn pack(
     fail unusable
   }
 
-  start = header.encode()
   var tally = Tally.new(rig.size), checksum = header.checksum_share(0, start)
-  for (part, share) in bands {
+  for band in bands {
+    (part, share) = band.outcome
     tally.add(part)
     checksum ^= share
   }
 
-  sink.put(0, start)
-  sink.put(header.band_offset(band_count), checksum.le_bytes())
+  sink.put(checksum.le_bytes())
   names = rig.map(lamp => lamp.photograph)
   Report { dimensions: header.dimensions, file_size: header.file_size(), names, tally }
 }

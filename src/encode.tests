@@ -30,11 +30,10 @@ fn pack_in_stretches(stretch_size: Size) -> (List<u8>, Text) {
     basis: basis.determine(directions),
   }
 
-  var sink = Sink.memory([])
+  var sink = Sink.in_memory()
   report =
     pack(capture.open("coin", rig), rig, header, Settings { black: 8, stretch_size }, edit sink)
-  :memory(pieces) = sink else panic("it's in memory")
-  (output.join(pieces), report.text())
+  (sink.held, report.text())
 }
 
 test "the size of a stretch changes nothing" {

@@ -9,23 +9,22 @@ import system { OpenFile }
 import tasks
 import unix { FileInfo }
 
-pub data Piece { at: Size = 0, bytes: List<u8> = [] }
-
-pub fn Piece.resize(edit self, size: Size) {
-  @bytes.truncate(size)
-  @bytes.grow_to(size, 0)
+// A file that's being made, in a draft or else in memory. It only grows at its end, so it has no
+// gaps.
+pub type Sink {
+  draft: io.File?,
+  pub readonly held: List<u8> = [],
+  pub readonly size: Size = 0,
+  pub readonly contents: ProofOnly<List<u8>> = proof_only([]),
 }
+  claim @contents.size == @size
+  claim @draft is not none or @held == @contents
 
-// The pieces have to cover the file, and may be in any order.
-pub fn join(take pieces: List<Piece>) -> List<u8> {
-  pieces.sort_by(piece => piece.at)
-  var whole = List<u8>()
-  whole.reserve(pieces.sum(piece => piece.bytes.size))
-  for piece in take pieces { whole.extend(piece.bytes) }
-  whole
+pub fn Sink.in_memory() -> Sink {
+  claim result.size == 0
+
+  Sink { draft: none }
 }
-
-pub type Sink = draft(io.File) | memory(List<Piece>)
 
 // What `fill` puts in the sink goes to a draft, which takes the file's place once it's durable, and
 // only if `fill` succeeds. A pipe, a device or a link gets no draft, so its bytes are held back
@@ -39,10 +38,10 @@ pub fn save<E>(
 ) fails E | io.Error {
   if until_signal(path, () => save_by_draft(path, size, fill)) { return }
 
-  var sink = Sink.memory([])
+  var sink = Sink.in_memory()
+  sink.held.reserve(size)
   fill(edit sink)
-  :memory(pieces) = take sink else return
-  whole = join(pieces)
+  whole = sink.held
 
   // A link's file gets a draft from std. A pipe has none, and its write may be stuck.
   target = io.stat(path) catch _ { none }
@@ -67,12 +66,12 @@ fn save_by_draft<E>(path: Path, size: Size, fill: fn(edit Sink) fails E | io.Err
   // This only saves time. If there's no room, a write will say so.
   if size > sync_interval { _ = Disk.reserve(draft.handle, 0, size) }
 
-  var sink = Sink.draft(draft)
+  var sink = Sink { draft }
   {
     fill(edit sink)
-    if sink is :draft(file) { publish(file) }
+    publish(sink)
   } catch failure {
-    if sink is :draft(file) { _ = Disk.unlink(file.handle) }
+    if sink.draft is some(file) { _ = Disk.unlink(file.handle) }
     fail failure
   }
 
@@ -97,9 +96,10 @@ fn open_draft(path: Path) -> (OpenFile, io.File)? {
   (folder, io.File.of(draft, spelling))
 }
 
-fn publish(draft: io.File) {
+fn publish(sink: Sink) {
   claim before Disk.publish(_, _, _) { io.File.sync returned _ }
 
+  draft = sink.draft else return
   draft.sync()
   match Disk.publish(draft.handle, false, false) {
     :done => {}
@@ -108,11 +108,36 @@ fn publish(draft: io.File) {
   }
 }
 
-pub fn Sink.put(edit self, at: Size, bytes: [u8]) {
-  match edit self {
-    :draft(file) => file.write_at(at, bytes)
-    :memory(pieces) => pieces.push(Piece { at, bytes: copy bytes })
-  }
+pub fn Sink.put(edit self, bytes: [u8]) {
+  claim if succeeds { @contents == old @contents + bytes }
+
+  @append(@write(@size, bytes))
+}
+
+// Bytes that are in the draft, or are held here if there's none.
+type Piece { at: Size, size: Size, held: List<u8>, bytes: ProofOnly<List<u8>> }
+  claim @bytes.size == @size
+
+fn Sink.write(self, at: Size, bytes: [u8]) -> Piece {
+  claim if succeeds { result.at == at and result.bytes == bytes and @has(result) }
+  claim before io.File.write_at(_, offset, written) { offset == at and written == bytes }
+  claim if succeeds and @draft is not none { io.File.write_at returned _ }
+
+  var held = List<u8>()
+  if @draft is some(file) { file.write_at(at, bytes) } else { held.extend(bytes) }
+  Piece { at, size: bytes.size, held, bytes: proof_only(bytes) }
+}
+
+spec fn Sink.has(self, piece: Piece) -> Bool { @draft is not none or piece.held == piece.bytes }
+
+fn Sink.append(edit self, take piece: Piece) {
+  // The pieces cover the file, with no gap and no overlap.
+  proved require piece.at == @size and @has(piece)
+  claim @contents == old @contents + piece.bytes
+
+  @held.extend(piece.held)
+  @size += piece.size
+  @contents = proof_only(@contents + piece.bytes)
 }
 
 // One core at a time has the disk catch up once it's this many bytes behind, which leaves little
@@ -141,45 +166,93 @@ fn Progress.note_sync(edit self) { @is_syncing = false }
 
 locked port Work = Progress { next_piece, stop, note_write, note_sync }
 
-// Calls `make` for each number below `count`, and puts the piece that it leaves. Each core has its
-// own worker and its own piece, which are as its last call left them. The results are in no order.
-pub fn Sink.put_pieces<W: Copy + Owned, R: Copy + Owned, E: Copy>(
+// What making a piece returned, and for proofs, the bytes that it left.
+pub data Made<R> { outcome: R, bytes: ProofOnly<List<u8>> }
+
+// Adds `size` bytes, in pieces of `piece_size` and a last one that may be shorter. `make` fills the
+// piece with a given number. Each core has its own worker, which is as its last call left it.
+pub inline fn Sink.put_pieces<W: Copy + Owned, R: Copy + Owned, E: Copy>(
   edit self,
-  count: Size,
+  size: Size,
+  piece_size: Size,
   new_worker: concurrent fn() -> W,
-  make: concurrent fn(edit W, Size, edit Piece) -> R fails E | io.Error,
-) -> List<R> fails E | io.Error {
-  outcomes = with Work = Progress { count } {
+  make: concurrent fn(edit W, Size, edit [u8]) -> R fails E | io.Error,
+) -> List<Made<R>> fails E | io.Error {
+  require piece_size > 0
+  claim if succeeds {
+    @size == old @size + size and result.size == size.ceil_div(piece_size)
+  }
+
+  claim if succeeds {
+    @contents == old @contents + result.flat_map(made => made.bytes)
+  }
+
+  (start, count) = (@size, size.ceil_div(piece_size))
+  by_core = with Work = Progress { count } {
     cores.map(List.filled(min(cores.count(), count), ()), _ => {
-      var worker = new_worker(), piece = Piece {}, held = List<Piece>(), results = List<R>()
-      while Work.next_piece() is some(number) {
+      var worker = new_worker(), buffer = List<u8>(), done = List<Done<R>>()
+      while Work.next_piece() is some(number) and number < count {
+        invariant every job in done { @is_done(job, size, piece_size) }
+
+        length = min(piece_size, size - number * piece_size)
+        buffer.grow_to(length, 0)
         {
-          results.push(make(edit worker, number, edit piece))
-          if self is :draft(file) { write_piece(file, piece) } else { held.push(piece) }
+          outcome = make(edit worker, number, edit buffer[..length])
+          piece = @write_piece(start + number * piece_size, buffer[..length])
+          made = Made { outcome, bytes: piece.bytes }
+          done.push(Done { number, piece, made })
         } catch failure {
           Work.stop()
           fail failure
         }
       }
 
-      (results, held)
+      done
     })
   }
 
-  var all = List<R>()
-  for (results, held) in take outcomes {
-    all.append(results)
-    if edit self is :memory(pieces) { pieces.append(held) }
+  var done = by_core.flatten()
+  prove every job in done { @is_done(job, size, piece_size) }
+  put_in_order(edit done, count)
+  var all = List<Made<R>>()
+  for number, job in take done {
+    invariant @size == start + min(number * piece_size, size) and all.size == number
+    invariant @contents == old @contents + all.flat_map(made => made.bytes)
+
+    @append(job.piece)
+    all.push(job.made)
   }
 
   all
 }
 
-fn write_piece(draft: io.File, piece: Piece) {
+data Done<R> { number: Size, piece: Piece, made: Made<R> }
+
+spec fn Sink.is_done<R>(self, done: Done<R>, size: Int, piece_size: Int) -> Bool {
+  @has(done.piece)
+    and done.made.bytes == done.piece.bytes
+    and done.piece.at == @size + done.number * piece_size
+    and done.piece.size == min(piece_size, size - done.number * piece_size)
+}
+
+// No proof follows the numbers from core to core, so this checks that each was taken once.
+fn put_in_order<R: Copy + Owned>(edit done: List<Done<R>>, count: Size) {
+  claim done.size == count and every i, job in done { job.number == i }
+
+  done.sort_by_int(job => job.number)
+  if done.size != count or any i, job in done { job.number != i } {
+    panic("the cores take each piece once")
+  }
+}
+
+fn Sink.write_piece(self, at: Size, bytes: [u8]) -> Piece {
+  draft = @draft else return @write(at, bytes)
   if not tasks.yield_now() { fail draft.error(:canceled) }
-  draft.write_at(piece.at, piece.bytes)
-  if Work.note_write(piece.bytes.size) {
+  piece = @write(at, bytes)
+  if Work.note_write(bytes.size) {
     draft.sync()
     Work.note_sync()
   }
+
+  piece
 }

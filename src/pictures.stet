@@ -48,21 +48,20 @@ pub fn Source.draw(self, view: View, edit sink: Sink, piece_size: Size = 1 << 18
   (band_count, row_size) = (packed.tiles_along(dimensions.height), 3 * dimensions.width)
   run = piece_size.ceil_div(lanes * row_size)
   start = netpbm.rgb_header(dimensions)
-  sink.put(0, start)
+  sink.put(start)
 
   shares = sink.put_pieces(
-    band_count.ceil_div(run),
+    dimensions.height * row_size,
+    run * lanes * row_size,
     () => List<u8>(),
-    (edit buffer, number, edit piece) => {
+    (edit buffer, number, edit rgb) => {
       (first, end) = (number * run, min((number + 1) * run, band_count))
-      piece.at = start.size + first * lanes * row_size
-      piece.resize((min(end * lanes, dimensions.height) - first * lanes) * row_size)
       buffer.grow_to((end - first) * header.band_size(), 0)
       edit tiles = buffer[..(end - first) * header.band_size()]
       @contents.read(header.band_offset(first), edit tiles)
       for i in 0..end - first {
         band = header.band(first + i, tiles.chunk(i, header.band_size()))
-        render.draw(band, view, edit piece.bytes.chunk_up_to(i, lanes * row_size))
+        render.draw(band, view, edit rgb.chunk_up_to(i, lanes * row_size))
       }
 
       header.checksum_share(header.band_offset(first), tiles)
@@ -71,6 +70,6 @@ pub fn Source.draw(self, view: View, edit sink: Sink, piece_size: Size = 1 << 18
 
   var stored = [u8(0); packed.checksum_size], checksum = @header_share
   @contents.read(header.band_offset(band_count), edit stored)
-  for share in shares { checksum ^= share }
+  for share in shares { checksum ^= share.outcome }
   if stored != checksum.le_bytes() { fail Unreadable.damaged }
 }

@@ -29,10 +29,9 @@ fn show(
   piece_size: Size = 1,
 ) -> List<u8> {
   source = Source.new(:piped(copy file), file.size)
-  var sink = Sink.memory([])
+  var sink = Sink.in_memory()
   source.draw(:lit(Light.new(source.header.weights(direction))), edit sink, piece_size)
-  :memory(pieces) = sink else panic("it's in memory")
-  picture = output.join(pieces)
+  picture = sink.held
   expect picture.size == source.picture_size()
   picture
 }
