@@ -122,6 +122,7 @@ pub type Stretch {
   levels: List<u8>,
   raw: List<u8> = [],
 }
+  claim @max_width % lanes == 0
 
 // Where a photograph's rows start among the levels, and how many of those each pixel has.
 data Layout { start: Size, channels: Channels }

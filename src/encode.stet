@@ -2,12 +2,15 @@
 // time, and finishes with each tile while its samples are still in the cache.
 import ./basis { Weights }
 import ./capture { Capture, Stretch }
+import ./checksum { share_of }
+import ./error_model { Comparison }
 import ./fit { Fitter }
 import ./lamps { Lamp }
 import ./measure { Gauge, Report, Tally }
-import ./output { Sink }
+import ./output { Made, Sink }
 import ./packed { Header }
 import ./pixels { Samples, Tile, lanes }
+import ./shading { Light }
 import ./tiles
 
 // A sample whose channels are all at or below `black` is a shadow. A band is read in stretches of
@@ -21,10 +24,26 @@ pub fn pack(
   settings: Settings,
   edit sink: Sink,
 ) -> Report {
+  proved require sink.size == 0
+
+  // The file has the very bytes that were measured, under the lights that `show` gets from its
+  // header.
+  claim if succeeds {
+    sink.contents == packed.with_checksum(header.encode() + bytes_of(result.tally.compared))
+  }
+
+  claim if succeeds { sink.size == header.file_size() }
+  claim if succeeds {
+    every tile in result.tally.compared {
+      tile.bits == header.bits and are_lights_of(tile.lights, rig, header)
+    }
+  }
+
   weights = rig.map(lamp => {
     header.basis.weights(lamp.direction) else panic("the basis was made for these lamps")
   })
 
+  lights = weights.map(Light.new)
   start = header.encode()
   sink.put(start)
   bands = sink.put_pieces(
@@ -32,25 +51,64 @@ pub fn pack(
     header.band_size(),
     () => Worker.new(photos, weights, settings),
     (edit worker, band, edit bytes) => {
-      tally = worker.pack_band(photos, header, band, edit bytes)
+      tally = worker.pack_band(photos, header, lights, band, edit bytes)
       (tally, header.checksum_share(header.band_offset(band), bytes))
     },
+    (band, made) => is_band(made, band, header, lights),
   ) catch capture.Unusable(unusable) {
     // Which one the cores came to first is a matter of chance.
     photos.check_samples()
     fail unusable
   }
 
-  var tally = Tally.new(rig.size), checksum = header.checksum_share(0, start)
-  for band in bands {
+  var tally = Tally.new(rig.size), sum = header.checksum_share(0, start)
+  for number, band in bands {
+    invariant bytes_of(tally.compared) == bands[..number].flat_map(made => made.bytes)
+    invariant are_under(tally.compared, header, lights)
+    invariant sum
+      == share_of(start + bytes_of(tally.compared), (bands.size - number) * header.band_size())
+
+    prove is_band(band, number, header, lights)
+    proof checksum.shares_join(
+      start + bytes_of(tally.compared),
+      band.bytes,
+      (bands.size - number - 1) * header.band_size(),
+    )
     (part, share) = band.outcome
     tally.add(part)
-    checksum ^= share
+    sum ^= share
   }
 
-  sink.put(checksum.le_bytes())
+  sink.put(sum.le_bytes())
   names = rig.map(lamp => lamp.photograph)
   Report { dimensions: header.dimensions, file_size: header.file_size(), names, tally }
+}
+
+pub spec fn bytes_of(compared: [Comparison]) -> [u8] { compared.flat_map(tile => tile.packed) }
+
+spec fn are_lights_of(lights: [Light], rig: [Lamp], header: Header) -> Bool {
+  lights.size == rig.size
+    and every i, lamp in rig { header.basis.weights(lamp.direction) == lights[i].weights }
+}
+
+spec fn are_under(compared: [Comparison], header: Header, lights: [Light]) -> Bool {
+  every tile in compared { tile.bits == header.bits and tile.lights == lights }
+}
+
+fn is_band(
+  made: Made<(Tally, u32)>,
+  band: Size,
+  header: Header,
+  lights: [Light],
+) -> ProofOnly<Bool> {
+  spec (tally, share) = made.outcome
+  spec following = (packed.tiles_along(header.dimensions.height) - band - 1) * header.band_size()
+  proof_only(
+    made.bytes.size == header.band_size()
+      and made.bytes == bytes_of(tally.compared)
+      and are_under(tally.compared, header, lights)
+      and share == share_of(made.bytes, following)
+  )
 }
 
 // What a core keeps from one band to the next.
@@ -62,7 +120,7 @@ fn Worker.new(photos: Capture, weights: [Weights], settings: Settings) -> Worker
     samples: Samples.new(weights.size),
     fitter: Fitter.new(weights, settings.black),
     tile: Tile {},
-    gauge: Gauge.new(weights),
+    gauge: Gauge.new(),
   }
 }
 
@@ -70,17 +128,32 @@ fn Worker.pack_band(
   edit self,
   photos: Capture,
   header: Header,
+  lights: [Light],
   band: Int,
   edit bytes: [u8],
 ) -> Tally {
+  require bytes.size == header.band_size(), photos.dimensions == header.dimensions
+  claim if succeeds {
+    bytes == bytes_of(result.compared) and are_under(result.compared, header, lights)
+  }
+
+  size = tiles.packed_size(header.bits)
   var tally = Tally.new(photos.photographs.size)
   for left in 0..header.dimensions.width by @stretch.max_width {
+    invariant left % lanes == 0
+    invariant bytes[..min(left / lanes, packed.tiles_along(header.dimensions.width)) * size]
+      == bytes_of(tally.compared)
+    invariant are_under(tally.compared, header, lights)
+
     @stretch.read(photos, band, left)
     for column in 0..@stretch.tile_count() {
+      invariant bytes[..(left / lanes + column) * size] == bytes_of(tally.compared)
+      invariant are_under(tally.compared, header, lights)
+
       extent = @stretch.gather(column, edit @samples)
       @fitter.fit(@samples, edit @tile)
 
-      edit tile_bytes = bytes.chunk(left / lanes + column, tiles.packed_size(header.bits))
+      edit tile_bytes = bytes.chunk(left / lanes + column, size)
       tiles.pack(@tile, header.bits, edit tile_bytes)
       reader = tiles.open(tile_bytes, header.bits) else panic("the tile was just packed")
 
@@ -89,6 +162,7 @@ fn Worker.pack_band(
         reader,
         extent,
         @samples,
+        lights,
         edit tally,
         lamp => @stretch.prefetch(column + 1, lamp),
       )

@@ -1,8 +1,7 @@
 // What the report's numbers mean, a pixel at a time and in exact arithmetic. None of this is built.
 // measure.stet is proved to work them out.
-import ./basis { Weights }
 import ./pixels { Extent, Samples }
-import ./shading
+import ./shading { Light }
 import ./tile_format as format
 
 // A tile's bytes, and the photographs that they're compared with, each under its lamp's light.
@@ -11,7 +10,7 @@ pub spec data Comparison {
   bits: Int,
   extent: Extent,
   samples: Samples,
-  lights: List<Weights>,
+  lights: List<Light>,
 }
 
 pub spec fn Comparison.is_inside(self, at: Int) -> Bool {
@@ -28,7 +27,7 @@ pub spec fn Comparison.gap(self, lamp: Int, color: Int, at: Int) -> Int {
 
   has_lamp = 0 <= lamp < min(@lights.size, @samples.photographs.size)
   if not (has_lamp and 0 <= color < 3 and @is_inside(at)) { return 0 }
-  drawn = shading.level_of(format.pixel(@packed, @bits, at), @lights[lamp], color)
+  drawn = shading.level_of(format.pixel(@packed, @bits, at), @lights[lamp].weights, color)
   (drawn - @samples.level(lamp, color, at)).abs()
 }
 

@@ -2,7 +2,6 @@
 // by the same code as `show`, so nothing that the fit knew and the file lost can flatter the
 // result.
 import printf
-import ./basis { Weights }
 import ./error_model { Comparison, is_worst }
 import ./netpbm { Dimensions }
 import ./pixels { Extent, Planes, Samples, Tile, lanes, plain_flag, poor_flag, tile_pixels }
@@ -57,57 +56,8 @@ pub fn Tally.add(edit self, other: Tally) {
   @compared = proof_only(all)
 }
 
-// The lamps' lights, and the tile that's being measured.
-pub type Gauge { pub readonly lamps: ProofOnly<List<Weights>>, lights: List<Light>, loaded: Loaded }
-  claim @lights.size == @lamps.size
-  claim every i in 0..@lights.size { @lights[i].weights == @lamps[i] }
-
-pub fn Gauge.new(lamps: [Weights]) -> Gauge {
-  claim result.lamps == lamps
-
-  loaded = Loaded { patches: Box.of([Patch.blank(); patch_count]) }
-  Gauge { lamps: proof_only(lamps), lights: lamps.map(Light.new), loaded }
-}
-
-// Compares a tile with each of its photographs, and calls `before_each` with that one's number.
-pub inline fn Gauge.measure(
-  edit self,
-  tile: tiles.Reader,
-  extent: Extent,
-  samples: Samples,
-  edit tally: Tally,
-  before_each: fn(Size),
-) {
-  require samples.photographs.size == @lights.size, tally.differences.size == @lights.size
-  claim tally.compared
-    == old tally.compared
-      + [Comparison { packed: tile.packed, bits: tile.bits, extent, samples, lights: @lamps }]
-
-  spec subject = Comparison {
-    packed: tile.packed,
-    bits: tile.bits,
-    extent,
-    samples,
-    lights: @lamps,
-  }
-
-  spec all = tally.compared + [subject]
-  (poor, plain) = @loaded.load(tile, extent, proof_only(subject))
-  for lamp, light in @lights {
-    invariant every i in 0..lamp { tally.differences[i].is_true_of(all, i) }
-    invariant every i in lamp..@lights.size { tally.differences[i].is_true_of(tally.compared, i) }
-
-    before_each(lamp)
-    tally.differences[lamp].add(@loaded.compare(light, samples, lamp, proof_only(subject)))
-    prove tally.differences[lamp].is_true_of(all, lamp)
-  }
-
-  tally.poor += poor
-  tally.plain += plain
-  tally.compared = proof_only(all)
-}
-
-type Loaded {
+// The tile that's being measured.
+pub type Gauge {
   tile: Tile = Tile {},
   patches: Box<[Patch; patch_count]>,
   inside: [Mask; tile_pixels] = [0; tile_pixels],
@@ -118,7 +68,42 @@ type Loaded {
 // All ones for a pixel that's in the picture, and zero for one that only fills out its tile.
 type Mask = i16 where -1 <= it <= 0
 
-spec fn Loaded.holds(self, subject: Comparison) -> Bool {
+pub fn Gauge.new() -> Gauge { Gauge { patches: Box.of([Patch.blank(); patch_count]) } }
+
+// Compares a tile with each of its photographs, and calls `before_each` with that one's number.
+pub inline fn Gauge.measure(
+  edit self,
+  tile: tiles.Reader,
+  extent: Extent,
+  samples: Samples,
+  lights: [Light],
+  edit tally: Tally,
+  before_each: fn(Size),
+) {
+  require samples.photographs.size == lights.size, tally.differences.size == lights.size
+  claim tally.compared
+    == old tally.compared
+      + [Comparison { packed: tile.packed, bits: tile.bits, extent, samples, lights }]
+
+  spec subject = Comparison { packed: tile.packed, bits: tile.bits, extent, samples, lights }
+
+  spec all = tally.compared + [subject]
+  (poor, plain) = @load(tile, extent, proof_only(subject))
+  for lamp, light in lights {
+    invariant every i in 0..lamp { tally.differences[i].is_true_of(all, i) }
+    invariant every i in lamp..lights.size { tally.differences[i].is_true_of(tally.compared, i) }
+
+    before_each(lamp)
+    tally.differences[lamp].add(@compare(light, samples, lamp, proof_only(subject)))
+    prove tally.differences[lamp].is_true_of(all, lamp)
+  }
+
+  tally.poor += poor
+  tally.plain += plain
+  tally.compared = proof_only(all)
+}
+
+spec fn Gauge.holds(self, subject: Comparison) -> Bool {
   (every number in 0..patch_count { @patches[number].is_part_of(@tile, number) })
     and (every at in 0..tile_pixels {
       @tile.pixel(at) == format.pixel(subject.packed, subject.bits, at)
@@ -129,7 +114,7 @@ spec fn Loaded.holds(self, subject: Comparison) -> Bool {
 }
 
 // Gets a tile ready to be compared, and counts its poor and its plain pixels.
-simd fn Loaded.load(
+simd fn Gauge.load(
   edit self,
   packed: tiles.Reader,
   extent: Extent,
@@ -192,7 +177,7 @@ simd fn Loaded.load(
 }
 
 // Compares the tile with one of its photographs.
-simd fn Loaded.compare(
+simd fn Gauge.compare(
   self,
   light: Light,
   samples: Samples,
@@ -200,7 +185,7 @@ simd fn Loaded.compare(
   subject: ProofOnly<Comparison>,
 ) -> Difference {
   proved require @holds(subject) and subject.samples == samples
-  proved require lamp < subject.lights.size and subject.lights[lamp] == light.weights
+  proved require lamp < subject.lights.size and subject.lights[lamp].weights == light.weights
   claim result.squares == subject.squares(lamp)
   claim subject.is_within(lamp, result.worst)
   claim result.worst == 0 or subject.has_gap(lamp, result.worst)
@@ -255,7 +240,7 @@ spec fn squares_so_far(
   total
 }
 
-inline fn Loaded.compare_colors(
+inline fn Gauge.compare_colors(
   self,
   light: Light,
   color_count: Int,
@@ -266,7 +251,7 @@ inline fn Loaded.compare_colors(
 ) -> Difference {
   require 0 <= color_count <= 3
   proved require @holds(subject) and lamp < subject.samples.photographs.size
-  proved require lamp < subject.lights.size and subject.lights[lamp] == light.weights
+  proved require lamp < subject.lights.size and subject.lights[lamp].weights == light.weights
   proved require every color in 0..color_count {
     every at in 0..tile_pixels { sample(color, at) == subject.samples.level(lamp, color, at) }
   }

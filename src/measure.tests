@@ -3,8 +3,15 @@ import ./rigs
 fn tally_against_black(photograph: Planes, is_gray: Bool, extent: Extent) -> Tally {
   packed = rigs.packed_tile(rigs.uniform_tile([0, 0, 0, 0, 0, 0, 2048, 2048], :poor), 8)
   reader = tiles.open(packed, 8) else panic("it was just packed")
-  var gauge = Gauge.new([[1024; 6]]), tally = Tally.new(1)
-  gauge.measure(reader, extent, Samples { photographs: [photograph], is_gray }, edit tally, _ => {})
+  var gauge = Gauge.new(), tally = Tally.new(1)
+  gauge.measure(
+    reader,
+    extent,
+    Samples { photographs: [photograph], is_gray },
+    [Light.new([1024; 6])],
+    edit tally,
+    _ => {},
+  )
   tally
 }
 

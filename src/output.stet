@@ -171,12 +171,14 @@ pub data Made<R> { outcome: R, bytes: ProofOnly<List<u8>> }
 
 // Adds `size` bytes, in pieces of `piece_size` and a last one that may be shorter. `make` fills the
 // piece with a given number. Each core has its own worker, which is as its last call left it.
+// `is_right` is whatever a proof needs to know of every piece.
 pub inline fn Sink.put_pieces<W: Copy + Owned, R: Copy + Owned, E: Copy>(
   edit self,
   size: Size,
   piece_size: Size,
   new_worker: concurrent fn() -> W,
   make: concurrent fn(edit W, Size, edit [u8]) -> R fails E | io.Error,
+  is_right: concurrent fn(Size, Made<R>) -> ProofOnly<Bool>,
 ) -> List<Made<R>> fails E | io.Error {
   require piece_size > 0
   claim if succeeds {
@@ -187,38 +189,97 @@ pub inline fn Sink.put_pieces<W: Copy + Owned, R: Copy + Owned, E: Copy>(
     @contents == old @contents + result.flat_map(made => made.bytes)
   }
 
-  (start, count) = (@size, size.ceil_div(piece_size))
+  claim if succeeds {
+    every number, made in result { is_right(number, made) }
+  }
+
+  count = size.ceil_div(piece_size)
   by_core = with Work = Progress { count } {
     cores.map(List.filled(min(cores.count(), count), ()), _ => {
-      var worker = new_worker(), buffer = List<u8>(), done = List<Done<R>>()
-      while Work.next_piece() is some(number) and number < count {
-        invariant every job in done { @is_done(job, size, piece_size) }
-
-        length = min(piece_size, size - number * piece_size)
-        buffer.grow_to(length, 0)
-        {
-          outcome = make(edit worker, number, edit buffer[..length])
-          piece = @write_piece(start + number * piece_size, buffer[..length])
-          made = Made { outcome, bytes: piece.bytes }
-          done.push(Done { number, piece, made })
-        } catch failure {
-          Work.stop()
-          fail failure
-        }
+      @make_pieces(size, piece_size, new_worker(), make, is_right) catch failure {
+        Work.stop()
+        fail failure
       }
-
-      done
     })
   }
 
-  var done = by_core.flatten()
-  prove every job in done { @is_done(job, size, piece_size) }
+  prove every jobs in by_core {
+    every job in jobs {
+      @is_done(job, size, piece_size) and is_right(job.number, job.made)
+    }
+  }
+
+  var done = List<Done<R>>()
+  for jobs in take by_core {
+    invariant every job in done {
+      @is_done(job, size, piece_size) and is_right(job.number, job.made)
+    }
+
+    done.append(jobs)
+  }
+
   put_in_order(edit done, count)
+  prove every job in done {
+    @is_done(job, size, piece_size) and is_right(job.number, job.made)
+  }
+
+  @append_all(done, size, piece_size)
+}
+
+// One core's part of `put_pieces`.
+inline fn Sink.make_pieces<W: Copy + Owned, R: Copy + Owned, E: Copy>(
+  self,
+  size: Size,
+  piece_size: Size,
+  take worker: W,
+  make: fn(edit W, Size, edit [u8]) -> R fails E | io.Error,
+  is_right: fn(Size, Made<R>) -> ProofOnly<Bool>,
+) -> List<Done<R>> fails E | io.Error {
+  require piece_size > 0
+  claim if succeeds {
+    every job in result {
+      @is_done(job, size, piece_size) and is_right(job.number, job.made)
+    }
+  }
+
+  var buffer = List<u8>(), done = List<Done<R>>()
+  while Work.next_piece() is some(number) and number < size.ceil_div(piece_size) {
+    invariant every job in done {
+      @is_done(job, size, piece_size) and is_right(job.number, job.made)
+    }
+
+    length = min(piece_size, size - number * piece_size)
+    buffer.grow_to(length, 0)
+    outcome = make(edit worker, number, edit buffer[..length])
+    piece = @write_piece(@size + number * piece_size, buffer[..length])
+    made = Made { outcome, bytes: piece.bytes }
+    prove is_right(number, made)
+    done.push(Done { number, piece, made })
+  }
+
+  done
+}
+
+fn Sink.append_all<R: Copy + Owned>(
+  edit self,
+  take done: List<Done<R>>,
+  size: Size,
+  piece_size: Size,
+) -> List<Made<R>> {
+  proved require piece_size > 0 and done.size == size.ceil_div(piece_size)
+  proved require every i, job in done { job.number == i and @is_done(job, size, piece_size) }
+  claim @size == old @size + size
+  claim @contents == old @contents + result.flat_map(made => made.bytes)
+  claim result.size == done.size and every i, made in result { identical(made, done[i].made) }
+
+  spec jobs = done
   var all = List<Made<R>>()
   for number, job in take done {
-    invariant @size == start + min(number * piece_size, size) and all.size == number
+    invariant @size == old @size + min(number * piece_size, size)
     invariant @contents == old @contents + all.flat_map(made => made.bytes)
+    invariant all.size == number and every i, made in all { identical(made, jobs[i].made) }
 
+    prove job.number == number and (old self).is_done(job, size, piece_size)
     @append(job.piece)
     all.push(job.made)
   }
@@ -238,6 +299,9 @@ spec fn Sink.is_done<R>(self, done: Done<R>, size: Int, piece_size: Int) -> Bool
 // No proof follows the numbers from core to core, so this checks that each was taken once.
 fn put_in_order<R: Copy + Owned>(edit done: List<Done<R>>, count: Size) {
   claim done.size == count and every i, job in done { job.number == i }
+  claim every job in done {
+    any earlier in old done { identical(job, earlier) }
+  }
 
   done.sort_by_int(job => job.number)
   if done.size != count or any i, job in done { job.number != i } {

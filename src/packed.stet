@@ -6,6 +6,7 @@
 //   120 bytes  the basis, as five rows of six i32s (basis.stet)
 //   the tiles  by rows, from the top left (tiles.stet). Those at the right and bottom edges are whole
 //   4 bytes    the CRC-32 of everything before it
+import crc
 import ./basis { Basis, Weights, term_count }
 import ./checksum
 import ./light { Direction }
@@ -51,11 +52,16 @@ pub fn Header.file_size(self) -> Size {
 // The checksum is the exclusive or of the shares of all that comes before it.
 pub fn Header.checksum_share(self, at: Size, part: [u8]) -> u32 {
   require at + part.size + checksum_size <= @file_size()
+  claim result == checksum.share_of(part, @file_size() - checksum_size - at - part.size)
 
   checksum.share(part, @file_size() - checksum_size - at - part.size)
 }
 
+pub spec fn with_checksum(body: [u8]) -> [u8] { body + crc.crc32_of(0, body).le_bytes() }
+
 pub fn Header.encode(self) -> List<u8> {
+  claim result.size == header_size
+
   var bytes = copy magic.bytes
   bytes.put_le32(u32(@dimensions.width))
   bytes.put_le32(u32(@dimensions.height))

@@ -66,6 +66,7 @@ pub fn Source.draw(self, view: View, edit sink: Sink, piece_size: Size = 1 << 18
 
       header.checksum_share(header.band_offset(first), tiles)
     },
+    (_, _) => any_piece(),
   )
 
   var stored = [u8(0); packed.checksum_size], checksum = @header_share
@@ -73,3 +74,5 @@ pub fn Source.draw(self, view: View, edit sink: Sink, piece_size: Size = 1 << 18
   for share in shares { checksum ^= share.outcome }
   if stored != checksum.le_bytes() { fail Unreadable.damaged }
 }
+
+fn any_piece() -> ProofOnly<Bool> { proof_only(true) }
