@@ -54,6 +54,7 @@ pub fn pack(
       tally = worker.pack_band(photos, header, lights, band, edit bytes)
       (tally, header.checksum_share(header.band_offset(band), bytes))
     },
+    (_, _) => output.anything(),
     (band, made) => is_band(made, band, header, lights),
   ) catch capture.Unusable(unusable) {
     // Which one the cores came to first is a matter of chance.
@@ -61,6 +62,7 @@ pub fn pack(
     fail unusable
   }
 
+  prove bands.size == packed.tiles_along(header.dimensions.height)
   var tally = Tally.new(rig.size), sum = header.checksum_share(0, start)
   for number, band in bands {
     invariant bytes_of(tally.compared) == bands[..number].flat_map(made => made.bytes)
@@ -69,14 +71,15 @@ pub fn pack(
       == share_of(start + bytes_of(tally.compared), (bands.size - number) * header.band_size())
 
     prove is_band(band, number, header, lights)
-    proof checksum.shares_join(
-      start + bytes_of(tally.compared),
-      band.bytes,
-      (bands.size - number - 1) * header.band_size(),
-    )
+    spec body = start + bytes_of(tally.compared)
+    spec following = (bands.size - number - 1) * header.band_size()
+    prove sum == share_of(body, band.bytes.size + following)
+    prove band.outcome.1 == share_of(band.bytes, following)
+    proof checksum.shares_join(body, band.bytes, following)
     (part, share) = band.outcome
     tally.add(part)
     sum ^= share
+    prove start + bytes_of(tally.compared) == body + band.bytes
   }
 
   sink.put(sum.le_bytes())

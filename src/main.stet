@@ -134,7 +134,7 @@ fn save_picture(file: cli.File, out: Path, direction: light.Direction?) {
     output.save(
       out,
       source.picture_size(),
-      (edit sink) => source.draw(view, edit sink),
+      (edit sink) => { _ = source.draw(view, edit sink) },
       picture => io.save_or_print(out, add => add(picture)),
     )
   } catch packed.Unreadable(reason) {

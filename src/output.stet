@@ -20,6 +20,8 @@ pub type Sink {
   claim @contents.size == @size
   claim @draft is not none or @held == @contents
 
+const max_size = 1 << 56
+
 pub fn Sink.in_memory() -> Sink {
   claim result.size == 0
 
@@ -109,6 +111,7 @@ fn publish(sink: Sink) {
 }
 
 pub fn Sink.put(edit self, bytes: [u8]) {
+  proved require @size + bytes.size <= max_size
   claim if succeeds { @contents == old @contents + bytes }
 
   @append(@write(@size, bytes))
@@ -133,6 +136,8 @@ spec fn Sink.has(self, piece: Piece) -> Bool { @draft is not none or piece.held 
 fn Sink.append(edit self, take piece: Piece) {
   // The pieces cover the file, with no gap and no overlap.
   proved require piece.at == @size and @has(piece)
+  proved require @size + piece.size <= max_size
+  claim never panics
   claim @contents == old @contents + piece.bytes
 
   @held.extend(piece.held)
@@ -156,7 +161,7 @@ fn Progress.stop(edit self) { @next = @count }
 
 // Returns whether the caller should sync.
 fn Progress.note_write(edit self, size: Size) -> Bool {
-  @unsynced += size
+  @unsynced = min(@unsynced + size, sync_interval)
   if @is_syncing or @unsynced < sync_interval { return false }
   (@unsynced, @is_syncing) = (0, true)
   true
@@ -171,16 +176,24 @@ pub data Made<R> { outcome: R, bytes: ProofOnly<List<u8>> }
 
 // Adds `size` bytes, in pieces of `piece_size` and a last one that may be shorter. `make` fills the
 // piece with a given number. Each core has its own worker, which is as its last call left it.
-// `is_right` is whatever a proof needs to know of every piece.
+//
+// The last two are for proofs, which can't otherwise carry a fact to another core or back. They say
+// what `make` expects of a piece's size, and what's then true of the piece.
 pub inline fn Sink.put_pieces<W: Copy + Owned, R: Copy + Owned, E: Copy>(
   edit self,
   size: Size,
   piece_size: Size,
   new_worker: concurrent fn() -> W,
   make: concurrent fn(edit W, Size, edit [u8]) -> R fails E | io.Error,
+  is_expected: concurrent fn(Size, Int) -> ProofOnly<Bool>,
   is_right: concurrent fn(Size, Made<R>) -> ProofOnly<Bool>,
 ) -> List<Made<R>> fails E | io.Error {
   require piece_size > 0
+  proved require @size + size <= max_size
+  proved require every number in 0..size.ceil_div(piece_size) {
+    is_expected(number, min(piece_size, size - number * piece_size))
+  }
+
   claim if succeeds {
     @size == old @size + size and result.size == size.ceil_div(piece_size)
   }
@@ -196,7 +209,7 @@ pub inline fn Sink.put_pieces<W: Copy + Owned, R: Copy + Owned, E: Copy>(
   count = size.ceil_div(piece_size)
   by_core = with Work = Progress { count } {
     cores.map(List.filled(min(cores.count(), count), ()), _ => {
-      @make_pieces(size, piece_size, new_worker(), make, is_right) catch failure {
+      @make_pieces(size, piece_size, new_worker(), make, is_expected, is_right) catch failure {
         Work.stop()
         fail failure
       }
@@ -226,6 +239,8 @@ pub inline fn Sink.put_pieces<W: Copy + Owned, R: Copy + Owned, E: Copy>(
   @append_all(done, size, piece_size)
 }
 
+pub fn anything() -> ProofOnly<Bool> { proof_only(true) }
+
 // One core's part of `put_pieces`.
 inline fn Sink.make_pieces<W: Copy + Owned, R: Copy + Owned, E: Copy>(
   self,
@@ -233,9 +248,15 @@ inline fn Sink.make_pieces<W: Copy + Owned, R: Copy + Owned, E: Copy>(
   piece_size: Size,
   take worker: W,
   make: fn(edit W, Size, edit [u8]) -> R fails E | io.Error,
+  is_expected: fn(Size, Int) -> ProofOnly<Bool>,
   is_right: fn(Size, Made<R>) -> ProofOnly<Bool>,
 ) -> List<Done<R>> fails E | io.Error {
   require piece_size > 0
+  proved require @size + size <= max_size
+  proved require every number in 0..size.ceil_div(piece_size) {
+    is_expected(number, min(piece_size, size - number * piece_size))
+  }
+
   claim if succeeds {
     every job in result {
       @is_done(job, size, piece_size) and is_right(job.number, job.made)
@@ -266,6 +287,7 @@ fn Sink.append_all<R: Copy + Owned>(
   size: Size,
   piece_size: Size,
 ) -> List<Made<R>> {
+  proved require @size + size <= max_size
   proved require piece_size > 0 and done.size == size.ceil_div(piece_size)
   proved require every i, job in done { job.number == i and @is_done(job, size, piece_size) }
   claim @size == old @size + size

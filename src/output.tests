@@ -4,8 +4,6 @@ with Fs, Disk, FileInfo, FileControl = FakeDisk.new()
 
 type Spoiled {}
 
-fn any_piece() -> ProofOnly<Bool> { proof_only(true) }
-
 // Fills each piece with its number, between a first byte and a last.
 fn put_numbered(edit sink: Sink, size: Size, piece_size: Size, spoiled: Size? = none) {
   sink.put("<")
@@ -18,7 +16,8 @@ fn put_numbered(edit sink: Sink, size: Size, piece_size: Size, spoiled: Size? = 
       bytes.fill(u8(number))
       number
     },
-    (_, _) => any_piece(),
+    (_, _) => anything(),
+    (_, _) => anything(),
   )
 
   expect pieces.map(made => made.outcome) == List.filled_by(size.ceil_div(piece_size), i => i)

@@ -26,11 +26,11 @@ fn sample(width: netpbm.Side, height: netpbm.Side) -> List<u8> {
 fn show(
   file: [u8],
   direction: Direction = Direction { u: 0, v: 0 },
-  piece_size: Size = 1,
+  piece_size: PieceSize = 1,
 ) -> List<u8> {
   source = Source.new(:piped(copy file), file.size)
   var sink = Sink.in_memory()
-  source.draw(:lit(Light.new(source.header.weights(direction))), edit sink, piece_size)
+  _ = source.draw(:lit(Light.new(source.header.weights(direction))), edit sink, piece_size)
   picture = sink.held
   expect picture.size == source.picture_size()
   picture

@@ -73,3 +73,12 @@ with open("coin.rlt", "r+b") as file:
     file.write(read("coin.rlt")[:200] + b"damage")
 before = sorted(os.listdir())
 assert run("map coin.rlt --out new.ppm").returncode == 1 and sorted(os.listdir()) == before
+
+# A sparse file can be far larger than any disk.
+if hasattr(os, "memfd_create"):
+    with open(os.memfd_create("huge"), "w+b", buffering=0) as file:
+        file.write(read("coin.rlt"))
+        file.truncate(1 << 60)
+        file.seek(0)
+        result = run("map /dev/stdin --out new.ppm", stdin=file)
+    assert result.stderr == b"relight: /dev/stdin: the file is damaged or cut short\n", result
