@@ -45,6 +45,22 @@ Fit is cli.Cli
 Show is cli.Cli { light as "--light DIRECTION" }
 Flaws is cli.Cli
 
+// No command saves without first looking for a photograph at that name.
+claim before output.save(path, _, _, _) { refuse_to_replace_a_photograph(path) returned _ }
+
+claim never uses files except [
+  files.read,
+  output.save,
+  output.Sink.put,
+  output.Sink.put_pieces,
+  io.save,
+  save_or_print,
+]
+
+claim never uses io.save except [pack_and_save]
+claim never uses save_or_print except [save_picture]
+claim never uses Disk.publish except [output.publish, io.save, save_or_print]
+
 // An input that can't be used, with the message for the user.
 type Refused { message: Text }
 
@@ -86,14 +102,33 @@ fn fit(folder: Path, options: Fit) {
   claim before pack_and_save(_, _, _, _) { basis.determine returned _ }
   claim never uses files except [files.read, pack_and_save]
 
-  // No errors are reported for a file that wasn't saved.
-  claim before io.write_stdout(_) { pack_and_save returned _ }
+  // Those are the lamps whose photographs are opened, packed and measured.
+  claim before pack_and_save(_, used, header, _) {
+    last read_lamps returned used
+      and last capture.open(folder, used) returned _
+      and any basis.determine(directions) returned polynomials {
+        directions == used.map(lamp => lamp.direction) and polynomials == header.basis
+      }
+  }
+
+  // --out is neither the lamp file nor any of the photographs.
+  claim before pack_and_save(_, used, _, given) {
+    io.is_same_file(options.lamps.path(), given.out.path()) returned false
+      and every lamp in used { is_spared(lamp, folder, given.out.path()) }
+  }
+
+  // No errors are reported but those of a file that was saved.
+  claim before io.write_stdout(printed) {
+    any pack_and_save returned report { printed == report.bytes }
+  }
 
   rig = read_lamps(options.lamps)
   polynomials = basis_for(rig)
   photos = capture.open(folder, rig)
   refuse_to_overwrite(options.lamps.path(), options.out.path())
-  for lamp in rig {
+  for i, lamp in rig {
+    invariant every j in 0..i { is_spared(rig[j], folder, options.out.path()) }
+
     refuse_to_overwrite(capture.path_of(lamp, folder), options.out.path())
   }
 
@@ -102,9 +137,33 @@ fn fit(folder: Path, options: Fit) {
   io.write_stdout(pack_and_save(photos, rig, header, options))
 }
 
+spec fn is_spared(lamp: Lamp, folder: Path, out: Path) -> Bool {
+  any capture.path_of(named, inside) returned path {
+    named == lamp and inside == folder and io.is_same_file(path, out) returned false
+  }
+}
+
 // Returns the report.
 fn pack_and_save(photos: Capture, rig: [Lamp], header: packed.Header, options: Fit) -> Text {
   claim if succeeds { output.save returned _ }
+  claim before output.save(path, _, _, _) { path == options.out.path() }
+  claim before encode.pack(_, used, written, _, _) { used == rig and written == header }
+
+  // What's saved, by a draft or from memory, is all that was packed and measured.
+  claim before output.publish(saved) {
+    any encode.pack(_, _, _, _, made) returned _ { saved.contents == made.contents }
+  }
+
+  claim before io.save(path, saved) {
+    path == options.out.path()
+      and any encode.pack(_, _, _, _, made) returned _ { saved == made.contents }
+  }
+
+  claim if succeeds {
+    any encode.pack returned measured { result == measured.text() }
+  }
+
+  claim if succeeds { encode.pack.calls.size == 1 }
 
   (out, settings) = (options.out.path(), encode.Settings { black: options.black })
   var report = ""
@@ -122,6 +181,21 @@ fn pack_and_save(photos: Capture, rig: [Lamp], header: packed.Header, options: F
 
 // The map is drawn if there's no light.
 fn save_picture(file: cli.File, out: Path, direction: light.Direction?) {
+  claim before output.save(path, _, _, _) {
+    path == out and io.is_same_file(file.path(), out) returned false
+  }
+
+  // Nothing is published or printed but a whole picture, once its checksum has passed.
+  claim before output.publish(saved) {
+    any pictures.Source.draw(_, _, drawn, _) returned _ { saved.contents == drawn.contents }
+  }
+
+  claim before save_or_print(path, saved) {
+    path == out and any pictures.Source.draw(_, _, drawn, _) returned _ { saved == drawn.contents }
+  }
+
+  claim never uses Stdout except [save_or_print]
+
   refuse_to_overwrite(file.path(), out)
   refuse_to_replace_a_photograph(out)
   {
@@ -135,12 +209,14 @@ fn save_picture(file: cli.File, out: Path, direction: light.Direction?) {
       out,
       source.picture_size(),
       (edit sink) => { _ = source.draw(view, edit sink) },
-      picture => io.save_or_print(out, add => add(picture)),
+      picture => save_or_print(out, picture),
     )
   } catch packed.Unreadable(reason) {
     fail Refused { message: "{file.text()}: {reason}" }
   }
 }
+
+fn save_or_print(out: Path, picture: [u8]) { io.save_or_print(out, add => add(picture)) }
 
 fn run(command: Command) {
   match command {

@@ -59,8 +59,28 @@ pub fn Header.checksum_share(self, at: Size, part: [u8]) -> u32 {
 
 pub spec fn with_checksum(body: [u8]) -> [u8] { body + crc.crc32_of(0, body).le_bytes() }
 
+spec fn is_spelled_by(header: Header, start: [u8]) -> Bool {
+  start.size >= header_size
+    and start.starts_with(magic)
+    and start.load_le32(4) == header.dimensions.width
+    and start.load_le32(8) == header.dimensions.height
+    and start[12] == header.bits
+    and has_factors(start, header.basis, 30)
+}
+
+spec fn has_factors(start: [u8], polynomials: Basis, count: Int) -> Bool {
+  count <= 30 and start.size >= 13 + 4 * count and every i in 0..count {
+    i32.wrap(start.load_le32(13 + 4 * i)) == polynomials.rows[i / 6][i % 6]
+  }
+}
+
+pub proof fn a_header_reads_back(header: Header) {
+  claim decode_header(header.encode(), header.file_size()) == header
+}
+
 pub fn Header.encode(self) -> List<u8> {
   claim result.size == header_size
+  claim is_spelled_by(self, result)
 
   var bytes = copy magic.bytes
   bytes.put_le32(u32(@dimensions.width))
@@ -95,6 +115,12 @@ pub fn decode_header(start: [u8], file_size: Int) -> Header fails Unreadable {
 }
 
 fn decode_fields(bytes: [u8]) -> Header? {
+  claim every header: Header {
+    if is_spelled_by(header, bytes) { result is not none }
+  }
+
+  claim if result is some(header) and bytes.starts_with(magic) { is_spelled_by(header, bytes) }
+
   if bytes.size < header_size { return none }
   width = try Side.of(bytes.load_le32(4))
   height = try Side.of(bytes.load_le32(8))
