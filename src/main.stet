@@ -185,6 +185,14 @@ fn save_picture(file: cli.File, out: Path, direction: light.Direction?) {
     path == out and io.is_same_file(file.path(), out) returned false
   }
 
+  // The light comes from the header, as it did when the errors were measured.
+  claim before pictures.Source.draw(source, view, _, _) {
+    match direction {
+      some(toward) => view is :lit(shone) and source.header.basis.weights(toward) == shone.weights
+      none => view is :flaws
+    }
+  }
+
   // Nothing is published or printed but a whole picture, once its checksum has passed.
   claim before output.publish(saved) {
     any pictures.Source.draw(_, _, drawn, _) returned _ { saved.contents == drawn.contents }
