@@ -6,7 +6,8 @@
 - **How can `show` and `map` tell a photograph from an old picture?** A packed file doesn't name its
   photographs, and both are PPM files. So every picture that's drawn has the comment `# drawn by
   relight` as its second line, and no command replaces a PPM or PGM file that lacks it. That
-  includes pictures drawn before there was a mark, which have to be removed by hand.
+  includes pictures drawn before there was a mark, which have to be removed by hand. JPEG, PNG and
+  TIFF files aren't replaced either, but a photograph in any other format isn't recognized.
 - **Does a photograph's error count the shadows and glints that were set aside?** It does here,
   since a curator who compares the two pictures would see them.
 - **Should a capture with few lamps get a warning?** Rule 4 needs lamps to spare. On noisy matte
@@ -42,8 +43,8 @@
 - A side can have up to 2^24 pixels. All the photographs are open at once, so the system's limit on
   open files is the limit on their number.
 - A photograph's name can't be absolute or lead out of the folder.
-- An existing `--out` is replaced, unless it's one of the inputs, a PPM or PGM picture that the
-  program didn't draw, or a file that can't be read to find out.
+- An existing `--out` is replaced, unless it's one of the inputs, a PPM, PGM, JPEG, PNG or TIFF
+  picture that the program didn't draw, or a file that can't be read to find out.
 - Ctrl-C, SIGTERM and SIGHUP remove the unfinished output. After SIGKILL, a crash or a power cut it
   stays in a hidden file beside `--out`, until the next run to that name.
 - If `--out` is a pipe, a device or a link, the whole output is held in memory until it's complete.

@@ -2,6 +2,7 @@
 import server/scenarios {
   CommandResult, check_all_or_nothing, read_file_bytes, run_command, write_file,
 }
+import codec
 import random
 import ./light { Direction }
 import ./plain { Quality, Rgb }
@@ -142,6 +143,19 @@ test "no command writes over a photograph, even one that it wasn't given" with s
     // What the program wrote can be replaced.
     _ = show("0,45")
     for out in ["lit.ppm", "lit.ppm"] { expect run_command("{command} --out {out}").exit_code == 0 }
+  })
+}
+
+test "nor over a camera's JPEG, PNG or TIFF" with scenarios {
+  with_coin(rigs.six(), () => {
+    expect run_command(fit_coin).exit_code == 0
+    for hex in ["ffd8ffe1", "89504e470d0a1a0a", "49492a0008", "4d4d002a00"] {
+      original = codec.from_hex(hex) else panic("it's hex")
+      write_file("original", original)
+      expect run_command("map coin.rlt --out original")
+        == refusal("--out is a picture that relight didn't draw, and may be a photograph")
+      expect bytes_of("original") == original
+    }
   })
 }
 
