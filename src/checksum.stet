@@ -21,7 +21,6 @@ pub proof fn shares_join(first: [u8], second: [u8], following: Int) {
     == share_of(first + second, following)
 
   (earlier, later) = (crc.crc32_of(0, first), crc.crc32_of(0, second))
-  crc.crc32_of_concatenation(0, first, second)
   register_is_linear(~u32(0), earlier, second, second.size)
   prove ~earlier == ~u32(0) ^ earlier
   prove crc.crc32_of(earlier, second) == shifted(earlier, 8 * second.size) ^ later

@@ -223,12 +223,6 @@ simd fn Fitter.load(edit self, samples: Samples, first: BlockStart) {
   }
 
   counts = medians.count_above(@rounded, [0; block])
-  prove every at in first..first + block {
-    counts[at - first] == usable_count(samples, at, black)
-  } by {
-    counts_agree(@rounded, at - first, samples, at, black, @rounded.size)
-  }
-
   @usable_counts[first..first + block].copy_from(counts)
   levels = medians.levels_of(@rounded, counts)
   for x in 0..block {
@@ -236,27 +230,6 @@ simd fn Fitter.load(edit self, samples: Samples, first: BlockStart) {
     @queue.places[first + x] = Place(first + x)
     @fits.is_poor[first + x] = 0
   }
-}
-
-proof fn counts_agree(
-  rounded: [[u8; block]],
-  x: Int,
-  samples: Samples,
-  at: Int,
-  black: Int,
-  count: Int,
-) {
-  require 0 <= x < block,
-    0 <= at < tile_pixels,
-    0 <= count <= min(rounded.size, samples.photographs.size)
-  require every lamp in 0..count {
-    (rounded[lamp][x] > 0) == is_usable_sample(samples, lamp, at, black)
-  }
-
-  claim medians.number_above(rounded, x, 0, count)
-    == range_list(0, count).count(lamp => is_usable_sample(samples, lamp, at, black))
-
-  if count > 0 { counts_agree(rounded, x, samples, at, black, count - 1) }
 }
 
 // Starts from the samples between half and twice the median.

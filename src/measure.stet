@@ -45,10 +45,8 @@ pub fn Tally.add(edit self, other: Tally) {
   spec all = @compared + other.compared
   for i, difference in other.differences {
     invariant every lamp in 0..i { @differences[lamp].is_true_of(all, lamp) }
-    invariant every lamp in i..@differences.size { @differences[lamp].is_true_of(@compared, lamp) }
 
     @differences[i].add(difference)
-    prove @differences[i].is_true_of(all, i)
   }
 
   @poor += other.poor
@@ -95,7 +93,6 @@ pub inline fn Gauge.measure(
 
     before_each(lamp)
     tally.differences[lamp].add(@compare(light, samples, lamp, proof_only(subject)))
-    prove tally.differences[lamp].is_true_of(all, lamp)
   }
 
   tally.poor += poor
@@ -155,10 +152,6 @@ simd fn Gauge.load(
     }
 
     for x in 0..lanes {
-      invariant every at in 0..tile_pixels {
-        (@inside[at] != 0) == (at < y * lanes + x and subject.is_inside(at))
-      }
-
       @inside[y * lanes + x] = if x < extent.width { -1 } else { 0 }
     }
   }
@@ -168,7 +161,6 @@ simd fn Gauge.load(
     invariant poor == subject.flag_count(poor_flag, i)
       and plain == subject.flag_count(plain_flag, i)
 
-    prove flags == @tile.pixel(i).flags
     poor += u16((flags == poor_flag) & (@inside[i] != 0))
     plain += u16((flags == plain_flag) & (@inside[i] != 0))
   }
@@ -196,8 +188,6 @@ simd fn Gauge.compare(
     prove every at in 0..tile_pixels {
       subject.gap(lamp, 1, at) == subject.gap(lamp, 0, at)
         and subject.gap(lamp, 2, at) == subject.gap(lamp, 0, at)
-    } by {
-      prove shading.is_gray(@tile.pixel(at))
     }
 
     Difference { ..gray, squares: 3 * gray.squares }

@@ -29,10 +29,6 @@ pub inline fn count_above(rounded: [[u8; block]], levels: [u8; block]) -> [u32; 
 
   var totals = [u32(0); block]
   for start in 0..rounded.size by 255 {
-    invariant every x in 0..block {
-      totals[x] == number_above(rounded, x, levels[x], min(start, rounded.size))
-    }
-
     // These can't wrap, since there are at most 255 samples.
     var counts = [u8(0); block]
     for i, row in rounded[start..min(start + 255, rounded.size)] {

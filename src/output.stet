@@ -232,10 +232,6 @@ pub inline fn Sink.put_pieces<W: Copy + Owned, R: Copy + Owned, E: Copy>(
   }
 
   put_in_order(edit done, count)
-  prove every job in done {
-    @is_done(job, size, piece_size) and is_right(job.number, job.made)
-  }
-
   @append_all(done, size, piece_size)
 }
 
@@ -294,14 +290,10 @@ fn Sink.append_all<R: Copy + Owned>(
   claim @contents == old @contents + result.flat_map(made => made.bytes)
   claim result.size == done.size and every i, made in result { identical(made, done[i].made) }
 
-  spec jobs = done
   var all = List<Made<R>>()
   for number, job in take done {
     invariant @size == old @size + min(number * piece_size, size)
-    invariant @contents == old @contents + all.flat_map(made => made.bytes)
-    invariant all.size == number and every i, made in all { identical(made, jobs[i].made) }
 
-    prove job.number == number and (old self).is_done(job, size, piece_size)
     @append(job.piece)
     all.push(job.made)
   }

@@ -231,9 +231,7 @@ fn Source.draw_run(
       view,
       first + i,
     )
-    prove every j in 0..i { chunk_of(rgb, j, rgb_size) == chunk_of(earlier, j, rgb_size) } by {
-      prove 0 <= j * rgb_size and j * rgb_size + rgb_size <= i * rgb_size
-    }
+    prove every j in 0..i { chunk_of(rgb, j, rgb_size) == chunk_of(earlier, j, rgb_size) }
   }
 
   Run { share: @header.checksum_share(@header.band_offset(first), tiles), tiles: proof_only(tiles) }

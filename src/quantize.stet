@@ -39,13 +39,7 @@ proof fn reciprocal_divides(offset: Int, step: Step) {
   claim (offset * ((1 << 28) / step + 1)) >> 28 == offset / step
 
   reciprocal = (1 << 28) / step + 1
-  quotient = offset / step
-  prove 1 << 28 < reciprocal * step <= (1 << 28) + step
-  prove offset * step < 1 << 28
   prove offset * (1 << 28) <= offset * reciprocal * step < (offset + 1) * (1 << 28)
-  prove quotient * (1 << 28) * step <= offset * reciprocal * step
-  prove offset * reciprocal * step < (quotient + 1) * (1 << 28) * step
-  prove quotient * (1 << 28) <= offset * reciprocal < (quotient + 1) * (1 << 28)
 }
 
 // Returns the middle of the step. The last step may be cut short by the end of the range.

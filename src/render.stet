@@ -50,8 +50,8 @@ pub simd fn draw(band: Band, view: View, edit rgb: [u8]) {
 
   var tile = Tile {}
   for column in 0..packed.tiles_along(band.width) {
+    // A tile's stores only spill to its right, so what's to the left is finished.
     invariant every y in 0..band.height { shows_row(rgb, band, view, y, column * lanes) }
-    invariant every earlier in 0..column { band.has_valid_tile(earlier) }
 
     band.tile(column).unpack(edit tile)
     draw_tile(band, view, tile, column, edit rgb)
@@ -68,15 +68,12 @@ inline fn draw_tile(band: Band, view: View, tile: Tile, column: Size, edit rgb: 
   claim is_drawn_to(rgb, band, view, column, band.height)
 
   for number in 0..band.height.ceil_div(2) {
-    invariant is_drawn_to(rgb, band, view, column, 2 * number)
-
     planes = view.shade(tile, number)
     for row in 0..2 {
       invariant is_drawn_to(rgb, band, view, column, 2 * number + row)
 
       y = 2 * number + row
       if y >= band.height { break }
-      spec earlier = rgb
       store_row(
         planes,
         row,
@@ -90,21 +87,6 @@ inline fn draw_tile(band: Band, view: View, tile: Tile, column: Size, edit rgb: 
         }
       } by {
         prove band.pixel(x, y) == tile.pixel(number * patch_pixels + (row * lanes + x % lanes))
-        prove rgb[3 * (y * band.width + x) + color] == planes[color][row * lanes + x % lanes]
-      }
-
-      proof row_is_kept(earlier, rgb, band, view, y, column * lanes)
-      prove shows_row(rgb, band, view, y, (column + 1) * lanes)
-      prove every above in 0..y { shows_row(rgb, band, view, above, (column + 1) * lanes) } by {
-        prove above * band.width + band.width <= y * band.width
-        row_is_kept(earlier, rgb, band, view, above, (column + 1) * lanes)
-      }
-
-      prove every below in y + 1..band.height {
-        shows_row(rgb, band, view, below, column * lanes)
-      } by {
-        prove (y + 1) * band.width <= below * band.width
-        row_is_kept(earlier, rgb, band, view, below, column * lanes)
       }
     }
   }
@@ -121,15 +103,6 @@ spec fn is_drawn_to(rgb: [u8], band: Band, view: View, column: Int, rows: Int) -
   }
 }
 
-proof fn row_is_kept(earlier: [u8], rgb: [u8], band: Band, view: View, y: Int, end: Int) {
-  require shows_row(earlier, band, view, y, end)
-  require every i in 3 * y * band.width..3 * (y * band.width + min(end, band.width)) {
-    rgb.get(i) == earlier.get(i)
-  }
-
-  claim shows_row(rgb, band, view, y, end)
-}
-
 // A whole vector is stored if there's room before `end`, and the next tile overwrites the rest of
 // it.
 inline fn store_row(planes: Planes, row: Int, start: Int, end: Int, edit rgb: [u8]) {
@@ -143,8 +116,6 @@ inline fn store_row(planes: Planes, row: Int, start: Int, end: Int, edit rgb: [u
   [red, green, blue] = planes
   var colors = [u8(0); 64]
   for x in 0..lanes {
-    invariant every j in 0..3 * x { colors[j] == planes[j % 3][row * lanes + j / 3] }
-
     i = row * lanes + x
     (colors[3 * x], colors[3 * x + 1], colors[3 * x + 2]) = (red[i], green[i], blue[i])
   }

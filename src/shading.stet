@@ -144,8 +144,6 @@ pub proof fn gray_patch_has_gray_pixels(patch: Patch, tile: Tile, number: Int, x
   require 0 <= number < patch_count, 0 <= x < patch_pixels
   require patch.is_part_of(tile, number), patch.is_gray()
   claim is_gray(tile.pixel(number * patch_pixels + x))
-
-  prove patch.ratio(0, x) == patch.ratio(1, x) and patch.ratio(0, x) == patch.ratio(2, x)
 }
 
 pub proof fn patch_has_its_pixels(

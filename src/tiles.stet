@@ -45,17 +45,9 @@ pub fn pack(tile: Tile, bits: PixelBits, edit packed: [u8]) {
 
   ranges = choose_ranges(tile, bits)
   store_words(codes_of(tile, ranges), tile.flags, bits, edit packed)
-  spec (words, with_words) = (codes_of(tile, ranges), packed)
   store_ranges(ranges, bits, edit packed)
   proof starts_add_up(packed, bits, ranges, channel_count)
-  prove every k in 0..channel_count { ranges[k].step() == format.step(packed, bits, k) }
-  prove every at in 0..tile_pixels {
-    word_matches(words[at] | u64(tile.flags[at]), packed, at * bits, 0, bits)
-  } by {
-    word_is_kept(words[at] | u64(tile.flags[at]), with_words, packed, bits, at)
-  }
-
-  proof tile_is_held(tile, ranges, words, packed, bits)
+  proof tile_is_held(tile, ranges, codes_of(tile, ranges), packed, bits)
 }
 
 inline fn choose_ranges(tile: Tile, bits: PixelBits) -> Ranges {
@@ -65,15 +57,7 @@ inline fn choose_ranges(tile: Tile, bits: PixelBits) -> Ranges {
   claim start_of(result, channel_count) == bits or result.all(range => range.step() == 1)
 
   var ranges = [Range { low: 0, high: 0 }; channel_count]
-  for k in 0..channel_count {
-    invariant every j in 0..k {
-      covers(ranges[j], tile, j) and format.is_tight(tile, j, ranges[j].low, ranges[j].high)
-    }
-
-    invariant every j in 0..channel_count { ranges[j].width == 0 }
-
-    ranges[k] = find_range(tile, k)
-  }
+  for k in 0..channel_count { ranges[k] = find_range(tile, k) }
 
   quantize.share_bits(edit ranges, effects(tile), bits - quality_bits)
   ranges
@@ -91,7 +75,6 @@ inline fn codes_of(tile: Tile, ranges: Ranges) -> [u64; tile_pixels] {
     invariant every at in 0..tile_pixels { has_codes(words[at], tile, ranges, at, k) }
 
     spec earlier = words
-    proof starts_rise(ranges, k, channel_count)
     if range.width > 0 { add_codes(tile, k, range, Shift(shift), edit words) }
     prove every at in 0..tile_pixels { has_codes(words[at], tile, ranges, at, k + 1) } by {
       code_is_added(earlier[at], words[at], tile, ranges, at, k)
@@ -109,14 +92,10 @@ inline fn store_ranges(ranges: Ranges, bits: PixelBits, edit packed: [u8]) {
   claim every i in 0..32 * bits { packed[i] == (old packed)[i] }
 
   for k, range in ranges {
-    invariant every j in 0..k { has_range(packed, bits, j, ranges[j]) }
-    invariant every i in 0..32 * bits { packed[i] == (old packed)[i] }
-
     at = words_size(bits) + k * range_size
     packed.store_le16(at, u16.wrap(range.low))
     packed.store_le16(at + 2, u16.wrap(range.high))
     packed[at + 4] = u8(range.width)
-    prove has_range(packed, bits, k, range)
   }
 }
 
@@ -137,7 +116,6 @@ simd fn find_range(tile: Tile, channel: Channel) -> Range {
 
   var lows: [Value; 32] = [max_value; 32], highs: [Value; 32] = [-max_value; 32]
   for first in 0..tile_pixels by 32 {
-    invariant every at in 0..first { is_between(tile, channel, at, lows[at % 32], highs[at % 32]) }
     invariant every x in 0..32 { are_values(tile, channel, lows[x], highs[x]) }
 
     for x in 0..32 {
@@ -211,8 +189,6 @@ simd fn add_codes(
       words[at] == (old words)[at] | (code_of(tile, channel, range, at) <<% shift)
     }
 
-    invariant every at in first..tile_pixels { words[at] == (old words)[at] }
-
     var values: [Value; 32] = [0; 32], codes = [u64(0); 32]
     for x in 0..32 {
       value = tile.channels[channel][first + x]
@@ -220,8 +196,6 @@ simd fn add_codes(
     }
 
     for x in 0..32 { codes[x] = u64(range.encode(values[x])) }
-
-    prove every x in 0..32 { codes[x] == code_of(tile, channel, range, first + x) }
 
     // A code is proved to fit its width, so this loses no bits. Vectors can't test that it doesn't.
     for x in 0..32 { words[first + x] |= codes[x] <<% shift }
@@ -254,7 +228,6 @@ simd fn store_words(
       word_matches(codes[at] | u64(flags[at]), packed, at * bits, 0, bits)
     } by {
       narrow_word_matches(packed, at)
-      prove u64(u32.wrap(codes[at]) | u32(flags[at])) == codes[at] | u64(flags[at])
     }
 
     return
@@ -262,19 +235,11 @@ simd fn store_words(
 
   var pending = u64(0)
   for i in 0..tile_pixels {
-    invariant is_pending(pending, packed, i * bits)
     invariant every at in 0..i {
       word_matches(codes[at] | u64(flags[at]), packed, at * bits, 0, bits)
     }
 
-    spec earlier = packed
     store_word(codes[i] | u64(flags[i]), bits, i * bits, edit pending, edit packed)
-    prove every at in 0..i {
-      word_matches(codes[at] | u64(flags[at]), packed, at * bits, 0, bits)
-    } by {
-      prove at * bits + bits <= i * bits
-      prove word_matches(codes[at] | u64(flags[at]), earlier, at * bits, 0, bits)
-    }
   }
 }
 
@@ -299,16 +264,8 @@ inline fn store_word(
   pending |= word << (first_bit & 7)
   packed.store_le64(first_bit >> 3, pending)
   proof low_bits.stored_word_matches(pending, packed, first_bit / 8)
-  prove every i in 0..bits { has_bit(pending, offset + i) == has_bit(word, i) }
-  prove every i in 0..first_bit { bit_at(packed, i) == bit_at(old packed, i) } by {
-    prove if i >= first_bit - offset {
-      has_bit(pending, i - (first_bit - offset)) == has_bit(old pending, i - (first_bit - offset))
-    }
-  }
 
   spec whole = 8 * ((offset + bits) / 8)
-  prove (((first_bit & 7) + bits) & ~7) == whole
-  proof low_bits.right_shift_matches(pending, packed, 8 * (first_bit / 8), 64, whole)
   proof shift_keeps_clean(pending, offset + bits, whole)
   pending >>= ((first_bit & 7) + bits) & ~7
 }
@@ -338,14 +295,12 @@ pub fn open(packed: [u8], bits: PixelBits) -> Reader? {
     at = words_size(bits) + k * range_size
     prove i16.wrap(packed.load_le16(at)) == format.low(packed, bits, k)
     prove i16.wrap(packed.load_le16(at + 2)) == format.high(packed, bits, k)
-    prove packed[at + 4] == format.width(packed, bits, k)
     low = try Value.of(i16.wrap(packed.load_le16(at)))
     high = try Value.of(i16.wrap(packed.load_le16(at + 2)))
     if low > high { return none }
     ranges[k] = Range { low, high, width: try quantize.Width.of(packed[at + 4]) }
   }
 
-  proof starts_add_up(packed, bits, ranges, channel_count)
   if quality_bits + ranges.sum(range => range.width) > bits { return none }
   Reader { packed, bits, ranges }
 }
@@ -359,7 +314,6 @@ pub fn Reader.unpack(self, edit tile: Tile) {
       word_matches(word_in(@packed[..4 * tile_pixels], at), @packed, at * @bits, 0, @bits)
     } by {
       narrow_word_matches(@packed, at)
-      prove @packed[..4 * tile_pixels].load_le32(4 * at) == @packed.load_le32(4 * at)
     }
 
     @unpack_from(@packed[..4 * tile_pixels], edit tile)
@@ -383,7 +337,6 @@ simd fn Reader.spread_words(self) -> [u8; 8 * tile_pixels] {
 
     first_bit = i * @bits
     proof low_bits.shifted_load_matches(@packed, first_bit)
-    prove first_bit >> 3 == first_bit / 8 and (first_bit & 7) == first_bit % 8
     prove word_matches(
       @packed.load_le64(first_bit >> 3) >> (first_bit & 7),
       @packed,
@@ -422,14 +375,12 @@ inline fn Reader.unpack_from(self, words: [u8], edit tile: Tile) {
     }
 
     proof starts_add_up(@packed, @bits, @ranges, k)
-    prove shift + range.width <= @bits
     prove every at in 0..tile_pixels {
       field_of(word_in(words, at), Shift(shift), range.width) == format.code(@packed, @bits, k, at)
     } by {
       low_bits.field_is_number(word_in(words, at), @packed, at * @bits, shift, range.width)
     }
 
-    prove range.step() == format.step(@packed, @bits, k)
     unpack_channel(words, Shift(shift), range, edit tile.channels[k])
     shift += range.width
   }

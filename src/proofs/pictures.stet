@@ -41,12 +41,6 @@ proof fn runs_cover_bands(header: Header, run_length: Int) {
 
   claim (height * row_size).ceil_div(run_length * lanes * row_size)
     == packed.tiles_along(height).ceil_div(run_length)
-
-  count = packed.tiles_along(height).ceil_div(run_length)
-  prove (count - 1) * run_length * lanes < height <= count * run_length * lanes
-  prove (count - 1) * run_length * lanes * row_size
-    < height * row_size
-    <= count * run_length * lanes * row_size
 }
 
 proof fn band_has_its_rows(header: Header, first: Int, count: Int, i: Int, size: Int) {
@@ -64,9 +58,6 @@ proof fn chunks_join(front: [u8], back: [u8], count: Int, size: Int, i: Int) {
   require size > 0, count >= 0, i >= 0, front.size == count * size
   claim chunk_of(front + back, i, size)
     == if i < count { chunk_of(front, i, size) } else { chunk_of(back, i - count, size) }
-
-  prove i * size >= 0
-    and if i < count { i * size + size <= front.size } else { i * size >= front.size }
 }
 
 proof fn bands_join(

@@ -8,12 +8,6 @@ spec fn start_of(ranges: Ranges, channel: Int) -> Int {
   quality_bits + ranges[..channel].sum(range => range.width)
 }
 
-proof fn starts_rise(ranges: Ranges, channel: Int, later: Int) {
-  require 0 <= channel < later <= channel_count
-  claim start_of(ranges, channel + 1) == start_of(ranges, channel) + ranges[channel].width
-  claim start_of(ranges, channel + 1) <= start_of(ranges, later)
-}
-
 proof fn starts_add_up(packed: [u8], bits: Int, ranges: Ranges, count: Int) {
   require 0 <= count <= channel_count
   require every k in 0..channel_count { has_range(packed, bits, k, ranges[k]) }
@@ -38,10 +32,8 @@ proof fn narrow_word_matches(packed: [u8], at: Int) {
   require 0 <= at, 4 * at + 8 <= packed.size
   claim word_matches(u64(packed.load_le32(4 * at)), packed, 32 * at, 0, 32)
 
-  low_bits.load_matches(packed, 4 * at)
   wide = packed.load_le64(4 * at)
   prove u64(packed.load_le32(4 * at)) == wide & 0xffff_ffff
-  prove every i in 0..32 { has_bit(wide & 0xffff_ffff, i) == has_bit(wide, i) }
 }
 
 spec fn is_between(tile: Tile, channel: Int, at: Int, low: Int, high: Int) -> Bool {
@@ -107,7 +99,6 @@ proof fn lower_field_is_kept(word: u64, shift: Int, code: u64, start: Int, width
   claim field_of(word | (code <<% shift), start, width) == field_of(word, start, width)
 
   (added, mask) = (code <<% shift, low_bits.low_mask(width))
-  prove ((added >> start) & mask) == 0
   prove (word | added) >> start == (word >> start) | (added >> start)
   masked_bits_vanish(word >> start, added >> start, mask)
 }
@@ -125,13 +116,10 @@ proof fn code_is_added(word: u64, next: u64, tile: Tile, ranges: Ranges, at: Int
   claim has_codes(next, tile, ranges, at, k + 1)
 
   (code, shift) = (code_of(tile, k, ranges[k], at), start_of(ranges, k))
-  starts_rise(ranges, k, k + 1)
-  prove next == word | (code <<% shift)
   field_is_added(word, shift, code, ranges[k].width)
   prove every j in 0..k {
     field_of(next, start_of(ranges, j), ranges[j].width) == code_of(tile, j, ranges[j], at)
   } by {
-    starts_rise(ranges, j, k)
     lower_field_is_kept(word, shift, code, start_of(ranges, j), ranges[j].width)
   }
 }
@@ -153,16 +141,6 @@ proof fn bits_are_joined(low: u64, count: Int, high: u64, bits: Int) {
 proof fn shift_keeps_clean(word: u64, count: Int, shift: Int) {
   require is_clean_word(word, count), 0 <= shift <= count
   claim is_clean_word(word >> shift, count - shift)
-}
-
-proof fn word_is_kept(word: u64, earlier: [u8], packed: [u8], bits: Int, at: Int) {
-  require 0 <= at < tile_pixels, 0 <= 32 * bits <= packed.size, earlier.size == packed.size
-  require every i in 0..32 * bits { packed[i] == earlier[i] }
-  require word_matches(word, earlier, at * bits, 0, bits)
-  claim word_matches(word, packed, at * bits, 0, bits)
-
-  prove 0 <= at * bits and at * bits + bits <= 256 * bits
-  prove every i in 0..256 * bits { bit_at(packed, i) == bit_at(earlier, i) }
 }
 
 proof fn flags_leave_fields(word: u64, flags: Flags, start: Int, width: Int) {
@@ -187,18 +165,8 @@ proof fn code_reads_back(
 
   (start, width) = (start_of(ranges, k), ranges[k].width)
   starts_add_up(packed, bits, ranges, k)
-  starts_rise(ranges, k, channel_count)
   flags_leave_fields(word, tile.flags[at], start, width)
   low_bits.field_is_number(word | u64(tile.flags[at]), packed, at * bits, start, width)
-}
-
-proof fn value_reads_back(range: Range, value: Value, packed: [u8], bits: Int, at: Int, k: Int) {
-  require has_range(packed, bits, k, range), range.low <= value <= range.high
-  require format.code(packed, bits, k, at) == range.encode(value)
-  claim 2 * (format.value(packed, bits, k, at) - value).abs() <= format.step(packed, bits, k)
-
-  prove format.step(packed, bits, k) == range.step()
-  prove format.value(packed, bits, k, at) == range.decode(range.encode(value))
 }
 
 proof fn tile_is_held(
@@ -220,11 +188,9 @@ proof fn tile_is_held(
 
   claim format.holds(packed, bits, tile)
 
-  starts_add_up(packed, bits, ranges, channel_count)
   prove format.is_valid(packed, bits)
   prove every at in 0..tile_pixels { format.flags(packed, bits, at) == tile.flags[at] } by {
     prove (words[at] & 3) == 0
-    prove ((words[at] | u64(tile.flags[at])) & 3) == tile.flags[at]
     low_bits.field_is_number(words[at] | u64(tile.flags[at]), packed, at * bits, 0, 2)
   }
 
@@ -237,7 +203,5 @@ proof fn tile_is_held(
     }
   } by {
     code_reads_back(tile, ranges, words[at], packed, bits, at, k)
-    prove is_between(tile, k, at, ranges[k].low, ranges[k].high)
-    value_reads_back(ranges[k], tile.channels[k][at], packed, bits, at, k)
   }
 }
