@@ -105,6 +105,18 @@ fn matte(lamp: Direction, normal: Direction, albedo: F64) -> F64 {
   albedo * (0.05 + 0.95 * max(facing, 0.0))
 }
 
+test "the high lamps aren't taken for glints on a flat matte surface" {
+  lamps = rigs.ring(16, 15.0) + rigs.ring(12, 25.0) + rigs.ring(8, 65.0)
+  levels = lamps.map(lamp => matte(lamp, Direction { u: 0, v: 0 }, 200.0))
+  tile = fit_pixels(lamps, [levels.map(bronze)])
+  expect tile.quality(0) == :good
+
+  // Plain least squares comes this close.
+  for i, weights in rigs.weights(lamps) {
+    expect (brightness_under(weights, tile, 0) - levels[i]).abs() < 10.0
+  }
+}
+
 data Damage { flagged: Int = 0, spoiled: Int = 0 }
 
 // Gives 1,024 noisy matte pixels three flaws each. One is spoiled if it isn't flagged, and under a
