@@ -117,6 +117,50 @@ test "the high lamps aren't taken for glints on a flat matte surface" {
   }
 }
 
+// The brightness under each lamp, fitted with nothing set aside. The weights are orthonormal, so
+// each coefficient is a mean.
+fn fit_to_all(weights: [Weights], levels: [F64]) -> List<F64> {
+  var fitted = List.filled(levels.size, 0.0)
+  for k in 0..term_count {
+    terms = weights.map(lamp => F64(lamp[k]) / 1024.0)
+    coefficient = List.filled_by(levels.size, i => terms[i] * levels[i]).sum() / F64(levels.size)
+    for i, term in terms { fitted[i] += coefficient * term }
+  }
+
+  fitted
+}
+
+fn worst_gap(one: [F64], other: [F64]) -> F64 {
+  var worst = 0.0
+  for i in 0..one.size { worst = max(worst, (one[i] - other[i]).abs()) }
+  worst
+}
+
+test "a clean matte surface that a quadratic can follow is followed, at any three heights" {
+  (low, middle, high) = (each(15.0, 20.0), each(25.0, 35.0, 45.0), each(55.0, 65.0, 75.0))
+  more_low = each(0, 4)
+  lamps = rigs.ring(12 + more_low, low) + rigs.ring(12, middle) + rigs.ring(12 - more_low, high)
+  var rng = random.new(1), judged = 0
+  scene = List.filled_by(tile_pixels, _ => {
+    normal = rigs.toward(F64(rng.below(360)), F64(90 - rng.below(10)))
+    albedo = F64(90 + rng.below(110))
+    lamps.map(lamp => matte(lamp, normal, albedo) + 2.0 * rng.float())
+  })
+
+  (weights, tile) = (rigs.weights(lamps), fit_pixels(lamps, scene.map(pixel => pixel.map(bronze))))
+  for at, levels in scene {
+    tolerance = 3.0 + 0.125 * levels.sorted_by(exact => exact)[lamps.size / 2]
+    ideal = fit_to_all(weights, levels)
+    if worst_gap(ideal, levels) > tolerance - 1.0 { continue }  // Rounding takes the last level.
+
+    judged += 1
+    expect worst_gap(weights.map(lamp => brightness_under(lamp, tile, at)), ideal) <= tolerance
+    expect tile.quality(at) == :good
+  }
+
+  expect judged >= 200
+}
+
 data Damage { flagged: Int = 0, spoiled: Int = 0 }
 
 // Gives 1,024 noisy matte pixels three flaws each. One is spoiled if it isn't flagged, and under a
