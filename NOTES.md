@@ -14,6 +14,11 @@
   surfaces that slope by up to 40 degrees, three flaws among 32 or more samples move under 1% of the
   pixels by more than the tolerance below, without a flag. With 12 lamps, one flaw does that to
   about 7%. SPEC.md only refuses lamps that can't determine the polynomial, so those are accepted.
+- **Should a smooth surface that no quadratic follows be flagged?** Clean samples that are missed by
+  more than the tolerance are set aside like shadows, with no flag. With linear samples and rings at
+  10, 20, 40 and 65 degrees, a flat matte surface is then 71 levels off in some photographs, where
+  plain least squares is 16 off. Lamps that only graze a slope fare alike. The report shows it, but
+  the map doesn't. A wider tolerance would let more real shadows in.
 
 ## Rules that must always hold
 1. The error that I'm told for a photograph is the one that I get by relighting the packed file

@@ -47,6 +47,12 @@ const misfit_share: F32 = 0.125
 const worst_share: F32 = 0.6
 const max_rounds = 8
 
+// The start can leave out all the lamps at one height, and a quadratic through the rest overshoots
+// a matte surface there. So when a pixel first settles, the samples that are overshot by less than
+// this factor get a second chance. They're too dark for glints, and a shadow that takes half the
+// light stays out.
+const max_overshoot: F32 = 1.8
+
 // The queue is taken two vectors of floats at a time, so that neither waits for its own last sum.
 const batch = 2 * lanes
 type Floats = [F32; batch]
@@ -69,6 +75,7 @@ type Place = u16 where it < tile_pixels
 type Queue {
   places: [Place; queue_size] = [0; queue_size],
   levels: [Level; queue_size] = [0; queue_size],
+  never_settled: Words = [0; queue_size],  // all ones, or zero
   ids: [Id; tile_pixels] = [0; tile_pixels],
   sums: List<[Sum; queue_size]>,
   usable: List<Words>,
@@ -228,6 +235,7 @@ simd fn Fitter.load(edit self, samples: Samples, first: BlockStart) {
   for x in 0..block {
     @queue.levels[first + x] = u16(levels[x])
     @queue.places[first + x] = Place(first + x)
+    @queue.never_settled[first + x] = u32.max_value()
     @fits.is_poor[first + x] = 0
   }
 }
@@ -350,14 +358,9 @@ inline fn Fitter.choose_again(
     var chosen: Bits = [0; batch], agreeing: Bits = [0; batch]
     for x in 0..batch { chosen[x] = words[first + x] }
     for_each_lamp(w, @lamps.size, (i, bit) => {
-      [_, a, b, c, d, e] = @lamps[i]
+      terms = @lamps[i]
       for x in 0..batch {
-        var predicted = coefficients[1][x].mul_add(a, coefficients[0][x])
-        predicted = coefficients[2][x].mul_add(b, predicted)
-        predicted = coefficients[3][x].mul_add(c, predicted)
-        predicted = coefficients[4][x].mul_add(d, predicted)
-        predicted = coefficients[5][x].mul_add(e, predicted)
-        miss = (@brightness[i][x] - predicted).abs()
+        miss = (@brightness[i][x] - predict(coefficients, terms, x)).abs()
         @misses[i][x] = miss
         counted = if (chosen[x] & bit) != 0 { miss } else { 0.0 }
         worst[x] = if counted > worst[x] { counted } else { worst[x] }
@@ -391,6 +394,8 @@ inline fn Fitter.choose_again(
     }
   }
 
+  @give_second_chances(first, size, coefficients, edit changes)
+
   // A pixel that can't be fitted has settled too.
   changed = lanes_where(size, x => (changes[x] != 0) & (not coefficients[0][x].is_nan()))
 
@@ -401,6 +406,48 @@ inline fn Fitter.choose_again(
   suspects = lanes_where(size, x => 1.25 * squares[x] > limits[x]) & ~changed
   if suspects != 0 { @flag_outvoted(first, suspects, limits) }
   changed
+}
+
+inline fn predict(coefficients: [Floats; term_count], terms: Terms, x: masks.Lane32) -> F32 {
+  var sum = coefficients[0][x]
+  for k in 1..term_count { sum = coefficients[k][x].mul_add(terms[k], sum) }
+  sum
+}
+
+// Adds the overshot samples to `next` and to `changes`, for the pixels that have just settled.
+inline fn Fitter.give_second_chances(
+  edit self,
+  first: Start,
+  size: Size,
+  coefficients: [Floats; term_count],
+  edit changes: Bits,
+) {
+  require size <= batch, @brightness.size == @lamps.size
+
+  var due: Bits = [0; batch]
+  for x in 0..batch {
+    due[x] = if changes[x] == 0 { @queue.never_settled[first + x] } else { 0 }
+    @queue.never_settled[first + x] ^= due[x]
+  }
+
+  for w, usable in @queue.usable {
+    var left_out: Bits = [0; batch], overshot: Bits = [0; batch]
+    for x in 0..batch { left_out[x] = due[x] & usable[first + x] & ~@next[w][x] }
+    if lanes_where(size, x => left_out[x] != 0) == 0 { continue }
+    for_each_lamp(w, @lamps.size, (i, bit) => {
+      terms = @lamps[i]
+      for x in 0..batch {
+        (seen, predicted) = (@brightness[i][x], predict(coefficients, terms, x))
+        is_overshot = (seen < predicted) & (predicted < max_overshoot * seen)
+        overshot[x] = if is_overshot { overshot[x] | bit } else { overshot[x] }
+      }
+    })
+
+    for x in 0..batch {
+      @next[w][x] |= overshot[x] & left_out[x]
+      changes[x] |= overshot[x] & left_out[x]
+    }
+  }
 }
 
 inline fn lanes_where(size: Size, test: fn(masks.Lane32) -> Bool) -> u32 {
@@ -456,6 +503,7 @@ simd fn Fitter.requeue(edit self, first: Start, changed: u32, to: Start) {
   order = sources
   move_lanes(edit @queue.places, first, order, to)
   move_lanes(edit @queue.levels, first, order, to)
+  move_lanes(edit @queue.never_settled, first, order, to)
   for edit sums in @queue.sums { move_lanes(edit sums, first, order, to) }
 }
 

@@ -66,10 +66,10 @@ fn median_of(brightness: [F32], usable: [Bool]) -> F32 {
   median
 }
 
-fn miss_at(lamp: Terms, brightness: F32, solution: Solution) -> F32 {
+fn predict(lamp: Terms, solution: Solution) -> F32 {
   var sum = solution.coefficients[0]
   for k in 1..6 { sum = solution.coefficients[k].mul_add(lamp[k], sum) }
-  (brightness - sum).abs()
+  sum
 }
 
 fn fixed(number: F32, scale: F32) -> Int { (number * scale).round().to_int_clamped() }
@@ -89,19 +89,27 @@ pub fn fit(weights: [Weights], samples: [Rgb], black: u8) -> Pixel {
 
   var chosen = List.filled_by(n, i => usable[i] and 0.5 * median <= brightness[i] <= 2.0 * median)
   if not solve(lamps, brightness, chosen).is_determined { chosen = copy usable }
-  var solution = solve(lamps, brightness, chosen), is_poor = true
+  var solution = solve(lamps, brightness, chosen), is_poor = true, has_settled = false
   for _ in 0..8 {
     if not solution.is_determined { break }
-    misses = List.filled_by(n, i => miss_at(lamps[i], brightness[i], solution))
+    predicted = lamps.map(lamp => predict(lamp, solution))
+    misses = List.filled_by(n, i => (brightness[i] - predicted[i]).abs())
     var cutoff = tolerance, squares = F32(0)
     for i, miss in misses {
       if chosen[i] { cutoff = max(cutoff, 0.6 * miss) }
       if usable[i] { squares += miss * miss }
     }
 
-    next = List.filled_by(n, i => {
+    var next = List.filled_by(n, i => {
       usable[i] and misses[i] <= (if chosen[i] { cutoff } else { tolerance })
     })
+
+    if next == chosen and not has_settled {
+      has_settled = true
+      for i, seen in brightness {
+        if usable[i] and seen < predicted[i] < 1.8 * seen { next[i] = true }
+      }
+    }
 
     if next == chosen {
       is_poor =
