@@ -159,6 +159,18 @@ test "nor over a camera's JPEG, PNG or TIFF" with scenarios {
   })
 }
 
+test "nor over a camera's raw file, or the lamp file" with scenarios {
+  with_coin(rigs.six(), () => {
+    expect run_command(fit_coin).exit_code == 0
+    write_file("coin/0.raf", "FUJIFILMCCD-RAW 0201")
+    for out in ["coin/0.raf", "coin/lamps.lp"] {
+      original = bytes_of(out)
+      expect run_command("map coin.rlt --out {out}").exit_code == 1
+      expect bytes_of(out) == original
+    }
+  })
+}
+
 test "a light that no lamp had gives the picture that it would have" with scenarios {
   with_coin(eight_lamps(), () => {
     expect run_command(fit_coin).exit_code == 0
