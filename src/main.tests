@@ -171,6 +171,24 @@ test "nor over a camera's raw file, or the lamp file" with scenarios {
   })
 }
 
+test "nor over any other file that the program didn't write" (first: u8, rest: List<u8>)
+    with scenarios {
+  contents = concat([[first], rest])
+  if contents.starts_with("RLT\u{1}") or contents.starts_with("P6\n# drawn by relight\n") { return }
+  with_coin(rigs.six(), () => {
+    expect run_command(fit_coin).exit_code == 0
+    write_file("theirs", contents)
+    for command in [
+      "show coin.rlt --light 0,90",
+      "map coin.rlt",
+      "fit coin --lamps coin/lamps.lp",
+    ] {
+      expect run_command("{command} --out theirs").exit_code == 1
+      expect bytes_of("theirs") == contents
+    }
+  })
+}
+
 test "a light that no lamp had gives the picture that it would have" with scenarios {
   with_coin(eight_lamps(), () => {
     expect run_command(fit_coin).exit_code == 0
