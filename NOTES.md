@@ -3,11 +3,10 @@
 ## Open questions
 - **Which picture formats?** SPEC.md names none. Photographs are read as binary PPM or PGM, and
   pictures are written as PPM, so a camera's JPEG or TIFF files have to be converted first.
-- **How can `show` and `map` tell a photograph from an old picture?** A packed file doesn't name its
-  photographs, and both are PPM files. So every picture that's drawn has the comment `# drawn by
-  relight` as its second line, and no command replaces a PPM or PGM file that lacks it. That
-  includes pictures drawn before there was a mark, which have to be removed by hand. JPEG, PNG and
-  TIFF files aren't replaced either, but a photograph in any other format isn't recognized.
+- **Should `--out` replace files that the program didn't write?** It doesn't, since a photograph may
+  be in any format. Its own files begin with `RLT` and a byte of 1, or have `# drawn by relight` as
+  their second line. Pictures drawn before there was that mark have to be removed by hand. Any
+  command may replace either kind, so `show` can replace a packed file other than its input.
 - **Does a photograph's error count the shadows and glints that were set aside?** It does here,
   since a curator who compares the two pictures would see them.
 - **Should a capture with few lamps get a warning?** Rule 4 needs lamps to spare. On noisy matte
@@ -48,8 +47,7 @@
 - A side can have up to 2^24 pixels. All the photographs are open at once, so the system's limit on
   open files is the limit on their number.
 - A photograph's name can't be absolute or lead out of the folder.
-- An existing `--out` is replaced, unless it's one of the inputs, a PPM, PGM, JPEG, PNG or TIFF
-  picture that the program didn't draw, or a file that can't be read to find out.
+- An existing `--out` that's empty is replaced, and one that can't be read is refused.
 - Ctrl-C, SIGTERM and SIGHUP remove the unfinished output. After SIGKILL, a crash or a power cut it
   stays in a hidden file beside `--out`, until the next run to that name.
 - If `--out` is a pipe, a device or a link, the whole output is held in memory until it's complete.

@@ -45,8 +45,8 @@ Fit is cli.Cli
 Show is cli.Cli { light as "--light DIRECTION" }
 Flaws is cli.Cli
 
-// No command saves without first looking for a photograph at that name.
-claim before output.save(path, _, _, _) { refuse_to_replace_a_photograph(path) returned _ }
+// No command saves without first looking at what it would replace.
+claim before output.save(path, _, _, _) { refuse_a_foreign_file(path) returned _ }
 
 claim never uses files except [
   files.read,
@@ -85,15 +85,29 @@ fn refuse_to_overwrite(input: Path, out: Path) {
   if io.is_same_file(input, out) { fail Refused { message: "--out is one of the inputs" } }
 }
 
-// A packed file doesn't name its photographs, so any picture that wasn't drawn here counts as one.
-fn refuse_to_replace_a_photograph(out: Path) {
+// A photograph may be in any format, so only what this program wrote is safe to replace.
+fn refuse_a_foreign_file(out: Path) {
+  claim if succeeds {
+    last io.stat(out) returned found
+      and if found is some(stat) and stat.kind is :file and stat.size > 0 { has_our_start() }
+  }
+
+  claim before io.open(path) { path == out }
+
   stat = io.stat(out) else return
   if stat.kind is not :file or stat.size == 0 { return }
 
   var start = [u8(0); netpbm.mark.size]
   size = io.open(out).read_at(0, edit start)
-  if netpbm.is_photograph(start[..size]) {
-    fail Refused { message: "--out is a picture that relight didn't draw, and may be a photograph" }
+  if not (start[..size].starts_with(packed.magic) or start[..size].starts_with(netpbm.mark)) {
+    fail Refused { message: "--out is a file that relight didn't write, so it won't be replaced" }
+  }
+}
+
+spec fn has_our_start() -> Bool {
+  any io.File.read_at(_, at, bytes) returned size {
+    start = bytes.first_items(size)
+    at == 0 and (start.starts_with("RLT\u{1}") or start.starts_with("P6\n# drawn by relight\n"))
   }
 }
 
@@ -132,7 +146,7 @@ fn fit(folder: Path, options: Fit) {
     refuse_to_overwrite(capture.path_of(lamp, folder), options.out.path())
   }
 
-  refuse_to_replace_a_photograph(options.out.path())
+  refuse_a_foreign_file(options.out.path())
   header = packed.Header { dimensions: photos.dimensions, bits: options.bits, basis: polynomials }
   io.write_stdout(pack_and_save(photos, rig, header, options))
 }
@@ -205,7 +219,7 @@ fn save_picture(file: cli.File, out: Path, direction: light.Direction?) {
   claim never uses Stdout except [save_or_print]
 
   refuse_to_overwrite(file.path(), out)
-  refuse_to_replace_a_photograph(out)
+  refuse_a_foreign_file(out)
   {
     source = pictures.open(file.path())
     view = match direction {

@@ -113,7 +113,7 @@ test "fit won't write over an input" with scenarios {
 
 test "whatever fails, the packed file is the old one or the new one" with scenarios {
   with_coin(rigs.six(), () => {
-    write_file("coin.rlt", "old")
+    write_file("coin.rlt", "{packed.magic}old")
     check_all_or_nothing(fit_coin)
   })
 }
@@ -136,7 +136,7 @@ test "no command writes over a photograph, even one that it wasn't given" with s
     for contents in [bytes_of("coin/0.ppm"), "P5 1 1 255\na".bytes, "P6\n# drawn by hand".bytes] {
       write_file("tablet/0.ppm", contents)
       expect run_command("{command} --out tablet/0.ppm")
-        == refusal("--out is a picture that relight didn't draw, and may be a photograph")
+        == refusal("--out is a file that relight didn't write, so it won't be replaced")
       expect bytes_of("tablet/0.ppm") == contents
     }
 
@@ -153,7 +153,7 @@ test "nor over a camera's JPEG, PNG or TIFF" with scenarios {
       original = codec.from_hex(hex) else panic("it's hex")
       write_file("original", original)
       expect run_command("map coin.rlt --out original")
-        == refusal("--out is a picture that relight didn't draw, and may be a photograph")
+        == refusal("--out is a file that relight didn't write, so it won't be replaced")
       expect bytes_of("original") == original
     }
   })
@@ -232,20 +232,20 @@ test "damage that's found after drawing leaves the old picture, and prints none"
     var damaged = bytes_of("coin.rlt")
     damaged[200] ^= 1
     write_file("coin.rlt", damaged)
-    write_file("map.ppm", "old")
+    write_file("map.ppm", "{netpbm.mark}old")
     for out in ["map.ppm", "/dev/stdout", "missing/map.ppm"] {
       expect run_command("map coin.rlt --out {out}")
         == refusal("coin.rlt: the file is damaged or cut short")
     }
 
-    expect bytes_of("map.ppm") == "old".bytes
+    expect bytes_of("map.ppm") == "{netpbm.mark}old".bytes
   })
 }
 
 test "whatever fails, the picture is the old one or the new one" with scenarios {
   with_coin(rigs.six(), () => {
     expect run_command(fit_coin).exit_code == 0
-    write_file("map.ppm", "old")
+    write_file("map.ppm", "{netpbm.mark}old")
     check_all_or_nothing("map coin.rlt --out map.ppm")
   })
 }

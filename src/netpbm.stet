@@ -111,22 +111,6 @@ inline fn level_of_full_range(sample: u16) -> u8 {
 // The pictures that this program draws begin with a comment, which tells them from photographs.
 pub const mark = "P6\n# drawn by relight\n"
 
-// PGM and PPM, and the formats that they're converted from: JPEG, PNG, and TIFF in either byte
-// order.
-const picture_starts: List<List<u8>> = [
-  ['P', '5'],
-  ['P', '6'],
-  [0xff, 0xd8, 0xff],
-  [0x89, 'P', 'N', 'G'],
-  ['I', 'I', 42, 0],
-  ['M', 'M', 0, 42],
-]
-
-// Takes as much of a file's start as the mark would fill.
-pub fn is_photograph(start: [u8]) -> Bool {
-  picture_starts.any(magic => start.starts_with(magic)) and not start.starts_with(mark)
-}
-
 // What comes before the red, green and blue bytes in a PPM file.
 pub fn rgb_header(dimensions: Dimensions) -> Text {
   "{mark}{dimensions.width} {dimensions.height}\n255\n"

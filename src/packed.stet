@@ -15,7 +15,7 @@ import ./pixels { Pixel, lanes }
 import ./tile_format as format
 import ./tiles { PixelBits }
 
-const magic = "RLT\u{1}"
+pub const magic = "RLT\u{1}"
 const basis_offset = 13
 pub const header_size = basis_offset + 4 * term_count * (term_count - 1)
 pub const checksum_size = 4

@@ -28,7 +28,7 @@ for command, out in [("fit coin --lamps coin/lamps.lp", "coin.rlt"), ("map coin.
     # A file that's replaced keeps its permissions, and a link stays a link.
     os.symlink(out, "link")
     for name in (out, "link"):
-        os.truncate(out, 1)
+        os.truncate(out, 30)
         os.chmod(out, 0o640)
         run(f"{command} --out {name}", check=True)
         assert read(out) == expected and os.stat(out).st_mode & 0o777 == 0o640

@@ -11,6 +11,7 @@ sys.path.insert(0, os.path.join(os.path.dirname(os.path.abspath(__file__)), ".."
 import make_coin
 
 SIDE = 4000
+OLD = "RLT\1old"
 FIT = "fit . --lamps lamps.lp"
 
 
@@ -31,14 +32,14 @@ def start(command, **options):
 def interrupt(command, number):
     """Returns whether the signal came soon enough to keep the old file."""
     with open("out/old", "w") as file:
-        file.write("old")
+        file.write(OLD)
     with start(command) as process:
         while process.poll() is None and os.listdir("out") == ["old"]:
             time.sleep(0.001)
         process.send_signal(number)
         printed = process.communicate()
     assert os.listdir("out") == ["old"], os.listdir("out")
-    if os.path.getsize("out/old") == 3:
+    if os.path.getsize("out/old") == len(OLD):
         assert process.returncode == -number and printed == (b"", b""), printed
         return True
     assert os.path.getsize("out/old") == sizes[command.split()[0]]
