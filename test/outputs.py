@@ -64,6 +64,12 @@ with open("printed.ppm", "wb") as file:
     subprocess.run(command, stdout=file, check=True)
 assert read("printed.ppm") == read("map.ppm")
 
+# The report is printed, so the packed file can't be.
+FIT = "fit coin --lamps coin/lamps.lp"
+result = run(f"{FIT} --out /dev/stdout")
+assert (result.returncode, len(result.stdout)) == (1, 0)
+assert result.stderr == b"relight: --out is standard output, where the report goes\n"
+
 os.mkfifo("pipe")
 with subprocess.Popen(["cp", "coin.rlt", "pipe"]):
     assert run("map pipe --out /dev/stdout", check=True).stdout == read("map.ppm")
