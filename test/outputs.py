@@ -70,6 +70,19 @@ result = run(f"{FIT} --out /dev/stdout")
 assert (result.returncode, len(result.stdout)) == (1, 0)
 assert result.stderr == b"relight: --out is standard output, where the report goes\n"
 
+# However --out names standard output, a run that succeeds leaves just the output there.
+os.symlink("/dev/stdout", "alias")
+for name in ("/dev/stdout", "/dev/fd/1", "alias", "printed"):
+    for command, expected in [(FIT, (1, b"")), ("map coin.rlt", (0, read("map.ppm")))]:
+        with open("printed", "wb") as file:
+            words = [os.environ["PROGRAM"], *command.split(), "--out", name]
+            code = subprocess.run(words, stdout=file, stderr=subprocess.DEVNULL).returncode
+        assert (code, read("printed")) == expected, (command, name, code)
+
+# Both can be thrown away.
+words = [os.environ["PROGRAM"], *FIT.split(), "--out", "/dev/null"]
+subprocess.run(words, stdout=subprocess.DEVNULL, check=True)
+
 os.mkfifo("pipe")
 with subprocess.Popen(["cp", "coin.rlt", "pipe"]):
     assert run("map pipe --out /dev/stdout", check=True).stdout == read("map.ppm")
