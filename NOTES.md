@@ -48,6 +48,7 @@
   open files is the limit on their number.
 - A photograph's name can't be absolute or lead out of the folder.
 - An existing `--out` that's empty is replaced, and one that can't be read is refused.
+- `fit` refuses an `--out` that's its standard output, unless that's a device such as /dev/null.
 - Ctrl-C, SIGTERM and SIGHUP remove the unfinished output. After SIGKILL, a crash or a power cut it
   stays in a hidden file beside `--out`, until the next run to that name.
 - If `--out` is a pipe, a device or a link, the whole output is held in memory until it's complete.

@@ -111,6 +111,14 @@ spec fn has_our_start() -> Bool {
   }
 }
 
+// A device such as /dev/null can take both the packed file and the report.
+fn refuse_standard_output(out: Path) {
+  stat = io.stat(out) else return
+  if stat.kind is not :char_device and io.is_same_file("/dev/stdout", out) {
+    fail Refused { message: "--out is standard output, where the report goes" }
+  }
+}
+
 fn fit(folder: Path, options: Fit) {
   // Nothing is written until the lamps have been accepted.
   claim before pack_and_save(_, _, _, _) { basis.determine returned _ }
@@ -146,6 +154,7 @@ fn fit(folder: Path, options: Fit) {
     refuse_to_overwrite(capture.path_of(lamp, folder), options.out.path())
   }
 
+  refuse_standard_output(options.out.path())
   refuse_a_foreign_file(options.out.path())
   header = packed.Header { dimensions: photos.dimensions, bits: options.bits, basis: polynomials }
   io.write_stdout(pack_and_save(photos, rig, header, options))
