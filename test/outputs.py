@@ -87,6 +87,14 @@ os.mkfifo("pipe")
 with subprocess.Popen(["cp", "coin.rlt", "pipe"]):
     assert run("map pipe --out /dev/stdout", check=True).stdout == read("map.ppm")
 
+# Each kind of output can go to a pipe.
+for command, out in [(FIT, "coin.rlt"), ("map coin.rlt", "map.ppm")]:
+    with subprocess.Popen(["timeout", "60", "cp", "pipe", "piped"]) as reader:
+        result = run(f"{command} --out pipe")
+        if result.returncode != 0:
+            reader.terminate()
+    assert result.returncode == 0 and read("piped") == read(out), result.stderr
+
 # A run that fails leaves no draft behind.
 with open("coin.rlt", "r+b") as file:
     file.write(read("coin.rlt")[:200] + b"damage")
