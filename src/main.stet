@@ -53,13 +53,11 @@ claim never uses files except [
   output.save,
   output.Sink.put,
   output.Sink.put_pieces,
-  io.save,
   save_or_print,
 ]
 
-claim never uses io.save except [pack_and_save]
-claim never uses save_or_print except [save_picture]
-claim never uses Disk.publish except [output.publish, io.save, save_or_print]
+claim never uses save_or_print except [pack_and_save, save_picture]
+claim never uses Disk.publish except [output.publish, save_or_print]
 
 // An input that can't be used, with the message for the user.
 type Refused { message: Text }
@@ -177,7 +175,7 @@ fn pack_and_save(photos: Capture, rig: [Lamp], header: packed.Header, options: F
     any encode.pack(_, _, _, _, made) returned _ { saved.contents == made.contents }
   }
 
-  claim before io.save(path, saved) {
+  claim before save_or_print(path, saved) {
     path == options.out.path()
       and any encode.pack(_, _, _, _, made) returned _ { saved == made.contents }
   }
@@ -196,7 +194,7 @@ fn pack_and_save(photos: Capture, rig: [Lamp], header: packed.Header, options: F
     (edit sink) => {
       report = encode.pack(photos, rig, header, settings, edit sink).text()
     },
-    bytes => io.save(out, bytes),
+    bytes => save_or_print(out, bytes),
   )
 
   report
@@ -247,7 +245,7 @@ fn save_picture(file: cli.File, out: Path, direction: light.Direction?) {
   }
 }
 
-fn save_or_print(out: Path, picture: [u8]) { io.save_or_print(out, add => add(picture)) }
+fn save_or_print(out: Path, bytes: [u8]) { io.save_or_print(out, add => add(bytes)) }
 
 fn run(command: Command) {
   match command {
