@@ -95,6 +95,22 @@ for command, out in [(FIT, "coin.rlt"), ("map coin.rlt", "map.ppm")]:
             reader.terminate()
     assert result.returncode == 0 and read("piped") == read(out), result.stderr
 
+
+def refusal_of_endless(start):
+    """Pipes in `start` and then zeros, and returns what the program says when it stops reading."""
+    command = [os.environ["PROGRAM"], "map", "/dev/stdin", "--out", "new.ppm"]
+    with subprocess.Popen(command, bufsize=0, stdin=subprocess.PIPE, stderr=subprocess.PIPE) as child:
+        try:
+            for piece in [start] + [bytes(1 << 20)] * 64:
+                child.stdin.write(piece)
+        except BrokenPipeError:
+            assert child.wait() == 1
+            return child.stderr.read().decode().removeprefix("relight: /dev/stdin: ").strip()
+    return "it was still reading after 64 MB"
+
+
+assert refusal_of_endless(b"") == "it isn't a file that `relight fit` wrote"
+
 # A run that fails leaves no draft behind.
 with open("coin.rlt", "r+b") as file:
     file.write(read("coin.rlt")[:200] + b"damage")
