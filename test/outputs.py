@@ -111,6 +111,11 @@ def refusal_of_endless(start):
 
 assert refusal_of_endless(b"") == "it isn't a file that `relight fit` wrote"
 
+# Wherever a stream goes wrong, no more of it is read than its header promises.
+for size in [*range(4, 140), len(read("coin.rlt"))]:
+    message = refusal_of_endless(read("coin.rlt")[:size])
+    assert message == "the file is damaged or cut short", (size, message)
+
 # A run that fails leaves no draft behind.
 with open("coin.rlt", "r+b") as file:
     file.write(read("coin.rlt")[:200] + b"damage")
