@@ -52,3 +52,5 @@
 - Ctrl-C, SIGTERM and SIGHUP remove the unfinished output. After SIGKILL, a crash or a power cut it
   stays in a hidden file beside `--out`, until the next run to that name.
 - If `--out` is a pipe, a device or a link, the whole output is held in memory until it's complete.
+- A packed file from a pipe is held in memory, up to the size that its header gives. A lamp file
+  gives no size, and is read to its end.

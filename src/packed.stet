@@ -114,6 +114,11 @@ pub fn decode_header(start: [u8], file_size: Int) -> Header fails Unreadable {
   header
 }
 
+// Returns none unless `start` has a whole header.
+pub fn promised_size(start: [u8]) -> Size? {
+  if start.starts_with(magic) { decode_fields(start)?.file_size() } else { none }
+}
+
 fn decode_fields(bytes: [u8]) -> Header? {
   claim every header: Header {
     if is_spelled_by(header, bytes) { result is not none }

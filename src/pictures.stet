@@ -26,9 +26,19 @@ pub fn open(path: Path) -> Source {
   stat = file.stat()
   if stat.kind is :file and stat.size > 0 { return Source.new(:on_disk(file), stat.size) }
 
-  bytes = file.read_all()
+  bytes = read_stream(file)
   size = bytes.size
   Source.new(:piped(bytes), size)
+}
+
+// A stream may never end, so this stops once it's longer than its header allows.
+fn read_stream(file: io.File) -> List<u8> {
+  var bytes = List<u8>()
+  while bytes.size <= (packed.promised_size(bytes) else packed.header_size) {
+    if not file.read_more(bytes.size, edit bytes) { break }
+  }
+
+  bytes
 }
 
 fn Source.new(take contents: Contents, size: Int) -> Source {
