@@ -103,6 +103,18 @@ test "a lamp file can't name a photograph outside the folder" with scenarios {
   })
 }
 
+test "a photograph's name may have ./ or a doubled slash in it" with scenarios {
+  name = each("./3.ppm", "more//3.ppm", "./more/./3.ppm")
+  with_coin(eight_lamps(), () => {
+    expect run_command(fit_coin).exit_code == 0
+    expected = bytes_of("coin.rlt")
+    write_file("coin/more/3.ppm", bytes_of("coin/3.ppm"))
+    write_file("coin/lamps.lp", rigs.lamp_file(eight_lamps()).replace("3.ppm", name))
+    expect run_command("fit coin --lamps coin/lamps.lp --out again.rlt").stderr == ""
+    expect bytes_of("again.rlt") == expected
+  })
+}
+
 test "fit won't write over an input" with scenarios {
   input = each("coin/lamps.lp", "coin/7.ppm", "./coin/0.ppm")
   with_coin(eight_lamps(), () => {
