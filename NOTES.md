@@ -46,7 +46,8 @@
   They're fitted as they're stored, with no change of gamma.
 - A side can have up to 2^24 pixels. All the photographs are open at once, so the system's limit on
   open files is the limit on their number.
-- A photograph's name can't be absolute or lead out of the folder.
+- A photograph's name can't lead out of the folder, even by a link. It may be absolute if it begins
+  with the folder's path.
 - An existing `--out` that's empty is replaced, and one that can't be read is refused.
 - `fit` refuses an `--out` that's its standard output, unless that's a device such as /dev/null.
 - Ctrl-C, SIGTERM and SIGHUP remove the unfinished output. After SIGKILL, a crash or a power cut it

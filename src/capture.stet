@@ -18,8 +18,9 @@ pub type Photograph { name: Text, file: io.File, header: netpbm.Header }
 pub type Capture { pub readonly dimensions: Dimensions, pub readonly photographs: List<Photograph> }
 
 pub fn path_of(lamp: Lamp, folder: Path) -> Path {
-  folder.inside(lamp.photograph)
-    else fail Unusable { name: lamp.photograph, problem: "it isn't a name inside the folder" }
+  folder.resolve_inside(lamp.photograph) catch _ {
+    fail Unusable { name: lamp.photograph, problem: "it isn't a name inside the folder" }
+  }
 }
 
 pub fn open(folder: Path, rig: [Lamp]) -> Capture {
