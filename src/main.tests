@@ -95,6 +95,14 @@ test "a photograph that can't be used is named, and nothing is written" with sce
   })
 }
 
+test "a header that ends with CR LF doesn't swap the colors" with scenarios {
+  with_coin(eight_lamps(), () => {
+    write_file("coin/3.ppm", concat(["P6\r\n19 18\r\n255\r\n", bytes_of("coin/3.ppm")[13..]]))
+    expect run_command(fit_coin)
+      == refusal("3.ppm: its header ends with more than one blank, such as CR LF")
+  })
+}
+
 test "a lamp file can't name a photograph outside the folder" with scenarios {
   name = each("../coin/3.ppm", "/3.ppm")
   with_coin(eight_lamps(), () => {
