@@ -44,6 +44,8 @@
   and a partial tile at an edge takes as much as a whole one.
 - Samples of any depth are rounded to 8 bits as they're read, and errors are measured against those.
   They're fitted as they're stored, with no change of gamma.
+- Bytes after a photograph's samples are ignored. But if its header ends with a second blank, as in
+  CR LF, they show that the samples are out of place, and it's refused.
 - A side can have up to 2^24 pixels. All the photographs are open at once, so the system's limit on
   open files is the limit on their number.
 - A photograph's name can't lead out of the folder, even by a link. It may be absolute if it begins

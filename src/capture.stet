@@ -58,12 +58,17 @@ fn read_header(file: io.File) -> netpbm.Header {
       continue
     }
 
-    if file_size - header.size < header.dimensions.height * header.row_size() {
-      fail netpbm.Invalid.truncated
-    }
-
+    spare = file_size - header.size - header.dimensions.height * header.row_size()
+    if spare < 0 { fail netpbm.Invalid.truncated }
+    if spare > 0 and has_second_blank(file, header) { fail netpbm.Invalid.extra_blank }
     return header
   }
+}
+
+// Whether the header's last line seems to go on where the samples should begin. The first sample
+// may look like a blank too, so this only counts if the file has bytes to spare.
+fn has_second_blank(file: io.File, header: netpbm.Header) -> Bool {
+  file.read_exact(header.size - 1, 2) is some([last, next]) and last != '\n' and next.is_space()
 }
 
 // Reads levels from a place that's counted in pixels. `raw` is scratch space.

@@ -17,6 +17,7 @@ pub data Header { dimensions: Dimensions, is_gray: Bool, white: White, size: Siz
 pub table Invalid | message: Str {
   wrong_format    | "it isn't a binary PPM or PGM picture"
   bad_header      | "its width, height or maximum value is impossible"
+  extra_blank     | "its header ends with more than one blank, such as CR LF"
   truncated       | "the picture is cut short"
   too_bright      | "it has a sample above its maximum value"
 }
