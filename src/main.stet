@@ -164,9 +164,11 @@ spec fn is_spared(lamp: Lamp, folder: Path, out: Path) -> Bool {
   }
 }
 
+spec fn is_saved() -> Bool { Disk.publish returned :done or io.save_or_print returned _ }
+
 // Returns the report.
 fn pack_and_save(photos: Capture, rig: [Lamp], header: packed.Header, options: Fit) -> Text {
-  claim if succeeds { output.save returned _ }
+  claim if succeeds { is_saved() }
   claim before output.save(path, _, _, _) { path == options.out.path() }
   claim before encode.pack(_, used, written, _, _) { used == rig and written == header }
 
@@ -205,6 +207,8 @@ fn save_picture(file: cli.File, out: Path, direction: light.Direction?) {
   claim before output.save(path, _, _, _) {
     path == out and io.is_same_file(file.path(), out) returned false
   }
+
+  claim if succeeds { is_saved() }
 
   // The light comes from the header, as it did when the errors were measured.
   claim before pictures.Source.draw(source, view, _, _) {

@@ -100,8 +100,9 @@ fn open_draft(path: Path) -> (OpenFile, io.File)? {
 
 fn publish(sink: Sink) {
   claim before Disk.publish(_, _, _) { io.File.sync returned _ }
+  claim if succeeds { Disk.publish returned :done }
 
-  draft = sink.draft else return
+  draft = sink.draft else panic("only a draft is published")
   draft.sync()
   match Disk.publish(draft.handle, false, false) {
     :done => {}
