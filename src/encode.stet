@@ -11,6 +11,7 @@ import ./output { Made, Sink }
 import ./packed { Header }
 import ./pixels { Samples, Tile, lanes }
 import ./shading { Light }
+import ./tile_format as format
 import ./tiles
 
 // A sample whose channels are all at or below `black` is a shadow. A band is read in stretches of
@@ -39,6 +40,10 @@ pub fn pack(
     }
   }
 
+  claim if succeeds {
+    every tile in result.tally.compared { flags_plain_pixels(tile, settings.black) }
+  }
+
   weights = rig.map(lamp => {
     header.basis.weights(lamp.direction) else panic("the basis was made for these lamps")
   })
@@ -51,11 +56,11 @@ pub fn pack(
     header.band_size(),
     () => Worker.new(photos, weights, settings),
     (edit worker, band, edit bytes) => {
-      tally = worker.pack_band(photos, header, lights, band, edit bytes)
+      tally = worker.pack_band(photos, header, lights, settings, band, edit bytes)
       (tally, header.checksum_share(header.band_offset(band), bytes))
     },
     (_, _) => output.anything(),
-    (band, made) => is_band(made, band, header, lights),
+    (band, made) => is_band(made, band, header, lights, settings),
   ) catch capture.Unusable(unusable) {
     // Which one the cores came to first is a matter of chance.
     photos.check_samples()
@@ -66,11 +71,11 @@ pub fn pack(
   var tally = Tally.new(rig.size), sum = header.checksum_share(0, start)
   for number, band in bands {
     invariant bytes_of(tally.compared) == bands[..number].flat_map(made => made.bytes)
-    invariant are_under(tally.compared, header, lights)
+    invariant are_under(tally.compared, header, lights, settings)
     invariant sum
       == share_of(start + bytes_of(tally.compared), (bands.size - number) * header.band_size())
 
-    prove is_band(band, number, header, lights)
+    prove is_band(band, number, header, lights, settings)
     spec body = start + bytes_of(tally.compared)
     spec following = (bands.size - number - 1) * header.band_size()
     prove sum == share_of(body, band.bytes.size + following)
@@ -94,8 +99,24 @@ spec fn are_lights_of(lights: [Light], rig: [Lamp], header: Header) -> Bool {
     and every i, lamp in rig { header.basis.weights(lamp.direction) == lights[i].weights }
 }
 
-spec fn are_under(compared: [Comparison], header: Header, lights: [Light]) -> Bool {
-  every tile in compared { tile.bits == header.bits and tile.lights == lights }
+// A pixel with under six usable samples is plain in the tile's bytes.
+spec fn flags_plain_pixels(tile: Comparison, black: Int) -> Bool {
+  every at in 0..256 {
+    if fit.usable_count(tile.samples, at, black) < 6 {
+      format.flags(tile.packed, tile.bits, at) == pixels.plain_flag
+    }
+  }
+}
+
+spec fn are_under(
+  compared: [Comparison],
+  header: Header,
+  lights: [Light],
+  settings: Settings,
+) -> Bool {
+  every tile in compared {
+    tile.bits == header.bits and tile.lights == lights and flags_plain_pixels(tile, settings.black)
+  }
 }
 
 fn is_band(
@@ -103,13 +124,14 @@ fn is_band(
   band: Size,
   header: Header,
   lights: [Light],
+  settings: Settings,
 ) -> ProofOnly<Bool> {
   spec (tally, share) = made.outcome
   spec following = (packed.tiles_along(header.dimensions.height) - band - 1) * header.band_size()
   proof_only(
     made.bytes.size == header.band_size()
       and made.bytes == bytes_of(tally.compared)
-      and are_under(tally.compared, header, lights)
+      and are_under(tally.compared, header, lights, settings)
       and share == share_of(made.bytes, following)
   )
 }
@@ -132,12 +154,14 @@ fn Worker.pack_band(
   photos: Capture,
   header: Header,
   lights: [Light],
+  settings: Settings,
   band: Int,
   edit bytes: [u8],
 ) -> Tally {
   require bytes.size == header.band_size(), photos.dimensions == header.dimensions
+  require @fitter.black == settings.black
   claim if succeeds {
-    bytes == bytes_of(result.compared) and are_under(result.compared, header, lights)
+    bytes == bytes_of(result.compared) and are_under(result.compared, header, lights, settings)
   }
 
   size = tiles.packed_size(header.bits)
@@ -146,12 +170,12 @@ fn Worker.pack_band(
     invariant left % lanes == 0
     invariant bytes[..min(left / lanes, packed.tiles_along(header.dimensions.width)) * size]
       == bytes_of(tally.compared)
-    invariant are_under(tally.compared, header, lights)
+    invariant are_under(tally.compared, header, lights, settings)
 
     @stretch.read(photos, band, left)
     for column in 0..@stretch.tile_count() {
       invariant bytes[..(left / lanes + column) * size] == bytes_of(tally.compared)
-      invariant are_under(tally.compared, header, lights)
+      invariant are_under(tally.compared, header, lights, settings)
 
       extent = @stretch.gather(column, edit @samples)
       @fitter.fit(@samples, edit @tile)

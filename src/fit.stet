@@ -30,7 +30,7 @@ spec fn is_usable_sample(samples: Samples, lamp: Int, at: Int, black: Int) -> Bo
   red != 255 and green != 255 and blue != 255 and (red > black or green > black or blue > black)
 }
 
-spec fn usable_count(samples: Samples, at: Int, black: Int) -> Int {
+pub spec fn usable_count(samples: Samples, at: Int, black: Int) -> Int {
   require 0 <= at < tile_pixels
 
   range_list(0, samples.photographs.size).count(lamp => is_usable_sample(samples, lamp, at, black))
@@ -91,7 +91,7 @@ type Fits {
 
 pub type Fitter {
   lamps: List<Terms>,
-  black: u8,
+  pub readonly black: u8,
   inverses: Inverses,
   queue: Queue,
   fits: Fits,

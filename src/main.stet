@@ -131,6 +131,11 @@ fn fit(folder: Path, options: Fit) {
       }
   }
 
+  // The options are the ones that were given.
+  claim before encode.pack(_, _, header, settings, _) {
+    header.bits == options.bits and settings.black == options.black
+  }
+
   // --out is neither the lamp file nor any of the photographs.
   claim before pack_and_save(_, used, _, given) {
     io.is_same_file(options.lamps.path(), given.out.path()) returned false
