@@ -306,6 +306,47 @@ test "each reported error is the one that show gives" with scenarios {
   })
 }
 
+// Gives each of a dome's 36 lamps the level of its ring.
+fn by_ring(levels: [u8; 4]) -> List<u8> {
+  List.filled_by(36, i => levels[Int(i >= 12) + Int(i >= 24) + Int(i >= 32)])
+}
+
+// Fits a single gray pixel, and checks how it's relit from each lamp, and that it has no flag.
+fn expect_relit(rig: [Direction], seen: [u8], right: [u8]) {
+  with_tool(() => {
+    write_file("coin/lamps.lp", rigs.lamp_file(rig))
+    for i, level in seen {
+      write_file("coin/{i}.ppm", concat(["P5\n1 1\n255\n", [level]]))
+    }
+
+    var report = "   rms  worst  photograph\n"
+    for i, level in seen { report.add("{error_line([right[i]], [level], i)}\n") }
+    report.add("\n1 x 1 pixels in 1,201 bytes, 1201.00 for each\n")
+    report.add("poor fits: 0 (0.0%)\nplain pixels: 0 (0.0%)\n")
+    expect run_command(fit_coin) == CommandResult { stdout: report }
+    for i, lamp in rig {
+      expect show(rigs.vector(lamp).join(",")).ends_with([right[i]; 3])
+    }
+  })
+}
+
+test "a flat matte surface under very low lamps gets the plain fit" with scenarios {
+  (rig, seen, right) = each(
+    (rigs.low_dome(), by_ring([35, 68, 129, 181]), by_ring([45, 61, 117, 194])),
+    (rigs.low_dome(), by_ring([26, 49, 90, 125]), by_ring([33, 44, 82, 134])),
+    (rigs.lower_dome(), by_ring([73, 119, 161, 206]), by_ring([96, 106, 138, 224])),
+    (rigs.lower_dome(), by_ring([36, 57, 75, 96]), by_ring([46, 51, 65, 104])),
+  )
+
+  expect_relit(rig, seen, right)
+}
+
+test "and so it does with three black shadows" with scenarios {
+  var seen = by_ring([24, 46, 87, 123])
+  for i in [12, 16, 20] { seen[i] = 2 }
+  expect_relit(rigs.low_dome(), seen, by_ring([30, 41, 79, 132]))
+}
+
 test "with the black level above every sample, every pixel is plain" with scenarios {
   with_coin(eight_lamps(), () => {
     expect run_command("{fit_coin} --black 255").stdout.ends_with("plain pixels: 342 (100.0%)\n")

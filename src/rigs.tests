@@ -21,6 +21,15 @@ pub fn dome() -> List<Direction> {
   ring(12, 20.0) + ring(12, 35.0) + ring(8, 50.0) + ring(4, 70.0)
 }
 
+// Domes with the very low lamps that bring out lettering.
+pub fn low_dome() -> List<Direction> {
+  ring(12, 10.0) + ring(12, 20.0) + ring(8, 40.0) + ring(4, 65.0)
+}
+
+pub fn lower_dome() -> List<Direction> {
+  ring(12, 5.0) + ring(12, 15.0) + ring(8, 30.0) + ring(4, 60.0)
+}
+
 // The fewest lamps that will do.
 pub fn six() -> List<Direction> { ring(5, 30.0) + ring(1, 90.0) }
 
