@@ -107,7 +107,7 @@ fn matte(lamp: Direction, normal: Direction, albedo: F64) -> F64 {
 
 test "the high lamps aren't taken for glints on a flat matte surface" {
   lamps = rigs.ring(16, 15.0) + rigs.ring(12, 25.0) + rigs.ring(8, 65.0)
-  levels = lamps.map(lamp => matte(lamp, Direction { u: 0, v: 0 }, 200.0))
+  levels = lamps.map(lamp => matte(lamp, Direction { u: 0, v: 0, w: 16384 }, 200.0))
   tile = fit_pixels(lamps, [levels.map(bronze)])
   expect tile.quality(0) == :good
 

@@ -1,7 +1,7 @@
 test "a file from Windows, with tabs, blank lines and a space in a name" {
   expect parse("\u{feff}2\r\ncoin 1.ppm\t0 0 2\r\n\r\n  b.ppm -3 0 4e0 \r\n") == [
-    Lamp { photograph: "coin 1.ppm", direction: Direction { u: 0, v: 0 } },
-    Lamp { photograph: "b.ppm", direction: Direction { u: -9830, v: 0 } },
+    Lamp { photograph: "coin 1.ppm", direction: Direction { u: 0, v: 0, w: 16384 } },
+    Lamp { photograph: "b.ppm", direction: Direction { u: -9830, v: 0, w: 13107 } },
   ]
 }
 

@@ -6,9 +6,9 @@ pub const unit = 1 << component_bits
 
 pub type Component = Int where -unit <= it <= unit
 
-// The part of a unit vector toward the light that lies in the picture's plane, with u to the right
-// and v to the top. The rest points at the camera.
-pub data Direction { u: Component, v: Component }
+// A unit vector toward the light, with u to the right, v to the top and w toward the camera. For a
+// very low lamp, u and v are too coarse to tell w.
+pub data Direction { u: Component, v: Component, w: Component }
 
 // Takes a vector of any length. Returns none if it has no direction, or points behind the object.
 pub fn from_vector(x: F64, y: F64, z: F64) -> Direction? {
@@ -19,7 +19,11 @@ pub fn from_vector(x: F64, y: F64, z: F64) -> Direction? {
   // Dividing by the longest part first keeps the squares from overflowing or vanishing.
   (right, up, out) = (x / longest, y / longest, z / longest)
   length = (right * right + up * up + out * out).sqrt()
-  Direction { u: to_component(right / length), v: to_component(up / length) }
+  Direction {
+    u: to_component(right / length),
+    v: to_component(up / length),
+    w: to_component(out / length),
+  }
 }
 
 // Takes degrees: the azimuth counterclockwise from the right, and the elevation above the table.
@@ -56,7 +60,7 @@ fn to_component(part: F64) -> Component {
 
 test "a vector's length doesn't matter" (exponent: i8) {
   scale = F64(10).powi(2 * Int(exponent))
-  expect from_vector(3.0 * scale, 0.0, 4.0 * scale) == Direction { u: 9830, v: 0 }
+  expect from_vector(3.0 * scale, 0.0, 4.0 * scale) == Direction { u: 9830, v: 0, w: 13107 }
 }
 
 test "any three numbers give a direction on the unit disc, or none" (x: F64, y: F64, z: F64) {
@@ -66,6 +70,6 @@ test "any three numbers give a direction on the unit disc, or none" (x: F64, y: 
 expect from_vector(0.0, 0.0, 0.0) is none
 expect from_vector(1.0, 0.0, -0.1) is none
 expect from_vector(F64.infinity(), 0.0, 1.0) is none
-expect from_angles(90.0, 60.0) == Direction { u: 0, v: unit / 2 }
-expect from_angles(180.0, 0.0) == Direction { u: -unit, v: 0 }
+expect from_angles(90.0, 60.0) == Direction { u: 0, v: unit / 2, w: 14189 }
+expect from_angles(180.0, 0.0) == Direction { u: -unit, v: 0, w: 0 }
 expect from_angles(0.0, 91.0) is none

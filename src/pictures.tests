@@ -25,7 +25,7 @@ fn sample(width: netpbm.Side, height: netpbm.Side) -> List<u8> {
 
 fn show(
   file: [u8],
-  direction: Direction = Direction { u: 0, v: 0 },
+  direction: Direction = Direction { u: 0, v: 0, w: 16384 },
   piece_size: PieceSize = 1,
 ) -> List<u8> {
   source = Source.new(:piped(copy file), file.size)
