@@ -1,3 +1,4 @@
+import arrays
 import random
 import ./light { Direction }
 import ./plain { Quality, Rgb }
@@ -159,6 +160,120 @@ test "a clean matte surface that a quadratic can follow is followed, at any thre
   }
 
   expect judged >= 200
+}
+
+// The fitted level under every lamp, and the gain as least_squares.stet means it.
+data Fitted { levels: List<F64>, gain: F64 }
+
+// Least squares through the counted levels, by the Gram-Schmidt process. Takes each lamp's terms.
+fn fit_terms<size>(terms: [[F64; size]], levels: [F64], counted: [Bool]) -> Fitted {
+  var done = List<List<F64>>(), fitted = List.filled(levels.size, 0.0), squares = 0.0
+  for k in 0..size {
+    var next = terms.map(lamp => lamp[k])
+    for earlier in done {
+      overlap = product_over(counted, next, earlier)
+      for i, term in earlier { next[i] -= overlap * term }
+    }
+
+    length = product_over(counted, next, next).sqrt()
+    unit = next.map(term => term / length)
+    share = product_over(counted, unit, levels)
+    for i, term in unit {
+      fitted[i] += share * term
+      squares += term * term
+    }
+
+    done.push(unit)
+  }
+
+  Fitted { levels: fitted, gain: squares.sqrt() }
+}
+
+fn product_over(counted: [Bool], one: [F64], other: [F64]) -> F64 {
+  var sum = 0.0
+  for i, counts in counted {
+    if counts { sum += one[i] * other[i] }
+  }
+
+  sum
+}
+
+fn plain_quadratic(weights: [Weights], levels: [F64], counted: [Bool]) -> Fitted {
+  fit_terms(weights.map(lamp => arrays.map(lamp, weight => F64(weight) / 1024.0)), levels, counted)
+}
+
+fn is_usable(rgb: Rgb) -> Bool { rgb.any(part => part > 8) and not rgb.has(255) }
+
+fn mean_of(rgb: Rgb) -> F64 { F64(rgb.sum(part => Int(part))) / 3.0 }
+
+fn tolerance_of(samples: [Rgb]) -> F64 {
+  usable = samples.filter(is_usable).map(mean_of).sorted_by(exact => exact)
+  3.0 + 0.125 * usable[usable.size / 2]
+}
+
+// In the words of NOTES.md.
+fn is_matte(lamps: [Direction], samples: [Rgb]) -> Bool {
+  (levels, usable) = (samples.map(mean_of), samples.map(is_usable))
+  terms = lamps.map(lamp => [1.0, F64(lamp.u), F64(lamp.v), F64(lamp.w)])
+  (fitted, tolerance) = (fit_terms(terms, levels, usable).levels, tolerance_of(samples))
+  every i, level in levels { not usable[i] or (level - fitted[i]).abs() <= tolerance }
+}
+
+// A clean surface of any brightness, as a camera with any gamma records it.
+fn any_surface(lamps: [Direction], max_slope: F64, noise: F64, edit rng: random.Rng) -> List<F64> {
+  normal = rigs.toward(360.0 * rng.float(), 90.0 - max_slope * rng.float())
+  (albedo, ambient) = (40.0 + 160.0 * rng.float(), [0.0, 0.05][rng.below(2)])
+  gamma = [1.0, 1.0 + 1.2 * rng.float(), 2.2][rng.below(3)]
+  lamps.map(lamp => {
+    facing = F64(lamp.u * normal.u + lamp.v * normal.v + lamp.w * normal.w) / (16384.0 * 16384.0)
+    lit = ambient + (1.0 - ambient) * max(facing, 0.0)
+    albedo * lit.pow(1.0 / gamma) + noise * (rng.float() - 0.5)
+  })
+}
+
+// Returns how many of a tile's pixels were matte.
+fn check_matte_pixels(lamps: [Direction], edit rng: random.Rng) -> Int {
+  scene = List.filled_by(tile_pixels, _ => {
+    levels = any_surface(lamps, 30.0, [0.0, 4.0, 20.0][rng.below(3)], edit rng)
+    var samples = levels.map(bronze)
+    for _ in 0..[0, 0, 2, lamps.size / 2][rng.below(4)] {
+      samples[rng.below(lamps.size)] = [[u8(0); 3], [255; 3]][rng.below(2)]
+    }
+
+    samples
+  })
+
+  (weights, tile) = (rigs.weights(lamps), fit_pixels(lamps, scene))
+  var judged = 0
+  for at, samples in scene {
+    count = samples.count(is_usable)
+    if count < 6 or not is_matte(lamps, samples) { continue }
+
+    // These may be plain, for samples that are too bunched or a coefficient that's too large.
+    ideal = plain_quadratic(weights, samples.map(mean_of), samples.map(is_usable))
+    if not (ideal.gain < 31.0 and ideal.levels.all(level => level.abs() < 500.0)) { continue }
+
+    judged += 1
+    expect tile.quality(at) == if 3 * count < 2 * lamps.size { :poor } else { :good }
+    expect worst_gap(weights.map(lamp => brightness_under(lamp, tile, at)), ideal.levels) < 0.5
+  }
+
+  judged
+}
+
+test "every matte pixel gets the plain fit to all its usable samples, under any lamps" (seed: u16) {
+  var rng = random.new(u64(seed)), lamps = List<Direction>()
+  for (lowest, span) in [(0.0, 12.0), (12.0, 15.0), (27.0, 25.0), (55.0, 30.0)] {
+    lamps += rigs.ring(3 + rng.below(12), lowest + span * rng.float())
+  }
+
+  expect check_matte_pixels(lamps, edit rng) > 0
+}
+
+test "and under the usual ones" {
+  lamps = each(other_rigs() + [rigs.dome(), rigs.low_dome(), rigs.lower_dome(), rigs.six()])
+  var rng = random.new(1)
+  expect check_matte_pixels(lamps, edit rng) >= 80
 }
 
 data Damage { flagged: Int = 0, spoiled: Int = 0 }
