@@ -1,11 +1,7 @@
 # Notes
 
 ## Open questions
-- **Should a smooth surface that no quadratic follows be flagged?** Clean samples that are missed by
-  more than the tolerance are set aside like shadows, with no flag. With linear samples and rings at
-  10, 20, 40 and 65 degrees, a flat matte surface is then 71 levels off in some photographs, where
-  plain least squares is 16 off. Lamps that only graze a slope fare alike. The report shows it, but
-  the map doesn't. A wider tolerance would let more real shadows in.
+None.
 
 ## Rules that must always hold
 1. The error that I'm told for a photograph is the one that I get by relighting the packed file
@@ -26,8 +22,11 @@
   if that error could grow to over 12. A warning changes nothing in the exit code, standard output
   or the file. Mostly low lamps get no warning of their own.
 - A sample is unusable if any channel is 255, or if all are at or below `--black`.
-- A usable sample is set aside if the polynomial misses it by more than 3 levels plus an eighth of
-  the pixel's median brightness.
+- The tolerance is 3 levels plus an eighth of the pixel's median brightness.
+- A pixel is matte if the least-squares fit of a + bX + cY + dZ to its usable samples misses none by
+  more than the tolerance, where X, Y, Z is the unit vector toward the lamp. It gets the plain
+  least-squares quadratic through them all. Up to an eighth of a level more is allowed for rounding.
+- In other pixels, a usable sample is set aside if the quadratic misses it by more than the tolerance.
 - A pixel is plain if the samples that are left can't determine its polynomial: they're fewer than
   six, or too bunched, or give a coefficient beyond 511 levels. Its color is its mean over all the
   photographs, stored as coarsely as the rest of its tile.

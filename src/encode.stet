@@ -54,7 +54,7 @@ pub fn pack(
   bands = sink.put_pieces(
     packed.tiles_along(header.dimensions.height) * header.band_size(),
     header.band_size(),
-    () => Worker.new(photos, weights, settings),
+    () => Worker.new(photos, rig, weights, settings),
     (edit worker, band, edit bytes) => {
       tally = worker.pack_band(photos, header, lights, settings, band, edit bytes)
       (tally, header.checksum_share(header.band_offset(band), bytes))
@@ -139,11 +139,11 @@ fn is_band(
 // What a core keeps from one band to the next.
 type Worker { stretch: Stretch, samples: Samples, fitter: Fitter, tile: Tile, gauge: Gauge }
 
-fn Worker.new(photos: Capture, weights: [Weights], settings: Settings) -> Worker {
+fn Worker.new(photos: Capture, rig: [Lamp], weights: [Weights], settings: Settings) -> Worker {
   Worker {
     stretch: Stretch.new(photos, settings.stretch_size),
     samples: Samples.new(weights.size),
-    fitter: Fitter.new(weights, settings.black),
+    fitter: Fitter.new(rig.map(lamp => lamp.direction), weights, settings.black),
     tile: Tile {},
     gauge: Gauge.new(),
   }

@@ -3,17 +3,20 @@
 // A sample that's black or clipped is never used. The fit starts from those that are near the
 // pixel's median, which a few shadows and glints can't move far. Each round then sets aside the
 // samples that the polynomial misses worst, takes back any that it has come to agree with, and fits
-// again. No pixel's result depends on the others in its tile. plain.tests does the same for one
-// pixel.
+// again. Last, matte.stet gives a matte pixel its clean samples back. No pixel's result depends on
+// the others in its tile. plain.tests does the same for one pixel.
 //
 // Most pixels settle in a round or two, and a few take many. So after each round, those that
 // haven't are moved to the front of a queue, where they fill whole vectors again.
+part matte
+
 import masks
 import ./basis { Weights, term_count }
 import ./least_squares {
-  Id, Inverses, Row, Solution, Terms, Words, for_each_lamp, queue_size, row_at, sum_lane, to_rows,
-  word_bits,
+  Id, Inverses, Row, Solution, Terms, Words, for_each_lamp, pair, queue_size, row_at, sum_lane,
+  to_rows, word_bits,
 }
+import ./light { Direction }
 import ./medians { block }
 import ./pixels {
   Planes, Samples, Tile, Value, blue_channel, lanes, max_value, red_channel, tile_pixels,
@@ -37,10 +40,11 @@ pub spec fn usable_count(samples: Samples, at: Int, black: Int) -> Int {
 }
 
 // A sample that's within this many levels of the polynomial, plus this share of the pixel's median,
-// is neither a shadow nor a glint. That leaves room for noise, and for a quadratic's misfit to a
-// matte surface.
+// is neither a shadow nor a glint. That leaves room for noise, and for some misfit.
 const noise_levels: F32 = 3.0
 const misfit_share: F32 = 0.125
+
+inline fn tolerance_of(median: F32) -> F32 { noise_levels + misfit_share * median }
 
 // An outlier drags the polynomial away from good samples too, so a round only sets aside those that
 // miss by more than this share of the worst miss.
@@ -67,9 +71,11 @@ type BlockStart = Int where 0 <= it <= tile_pixels - block
 // Red, green and blue added up, or zero for a sample that's unusable.
 type Sum = u16 where it <= 3 * 255
 
-// A pixel's median is half a level above its `level`.
 type Level = u16 where it <= 255
 type Place = u16 where it < tile_pixels
+
+// A pixel's median is half a level above its `level`.
+inline fn median_of(level: Level) -> F32 { F32(i32(level)) + 0.5 }
 
 // The pixels that haven't settled. There's a row of sums for each lamp.
 type Queue {
@@ -91,6 +97,7 @@ type Fits {
 
 pub type Fitter {
   lamps: List<Terms>,
+  products: List<Products>,
   pub readonly black: u8,
   inverses: Inverses,
   queue: Queue,
@@ -105,11 +112,12 @@ pub type Fitter {
 }
   claim @rounded.size == @lamps.size
 
-pub fn Fitter.new(weights: [Weights], black: u8) -> Fitter {
+pub fn Fitter.new(directions: [Direction], weights: [Weights], black: u8) -> Fitter {
   lamps = weights.map(least_squares.terms_of)
   words = List<Words>.filled(least_squares.word_count(lamps.size), [0; queue_size])
   Fitter {
     lamps,
+    products: directions.map(products_of),
     black,
     inverses: Inverses.new(lamps),
     queue: Queue { sums: List.filled(lamps.size, [0; queue_size]), usable: words, chosen: words },
@@ -143,12 +151,18 @@ pub fn Fitter.fit(edit self, samples: Samples, edit tile: Tile) {
 
   @widen_choices()
 
+  loaded = copy @queue
   var count = tile_pixels
   for round in 0..=max_rounds {
     if round > 0 { @inverses.find(@queue.chosen, count, edit @queue.ids) }
     count = @refit(count, is_last: round == max_rounds)
     if count == 0 { break }
   }
+
+  @queue = loaded
+  count = @choose_for_matte_pixels()
+  @inverses.find(@queue.chosen, count, edit @queue.ids)
+  @fit_as_chosen(count)
 
   for first in 0..tile_pixels by lanes {
     invariant every at in 0..first {
@@ -348,10 +362,9 @@ inline fn Fitter.choose_again(
   require size <= batch
   require @brightness.size == @lamps.size, @misses.size == @lamps.size
 
-  var median = zeros, tolerance = zeros, worst = zeros, squares = zeros
+  var tolerance = zeros, worst = zeros, squares = zeros
   for x in 0..batch {
-    median[x] = F32(i32(@queue.levels[first + x])) + 0.5
-    tolerance[x] = noise_levels + misfit_share * median[x]
+    tolerance[x] = tolerance_of(median_of(@queue.levels[first + x]))
   }
 
   for w, words in @queue.chosen {
@@ -401,8 +414,7 @@ inline fn Fitter.choose_again(
 
   // These squares include the unusable samples, and are rounded differently, so they only tell
   // which pixels are worth a closer look.
-  var limits = zeros
-  for x in 0..batch { limits[x] = F32(@lamps.size) * median[x] * median[x] }
+  limits = @outvoted_limits(first)
   suspects = lanes_where(size, x => 1.25 * squares[x] > limits[x]) & ~changed
   if suspects != 0 { @flag_outvoted(first, suspects, limits) }
   changed
@@ -454,6 +466,16 @@ inline fn lanes_where(size: Size, test: fn(masks.Lane32) -> Bool) -> u32 {
   require size <= batch
 
   masks.bitmask_x32(test) & u32((1 << size) - 1)
+}
+
+inline fn Fitter.outvoted_limits(self, first: Start) -> Floats {
+  var limits = zeros
+  for x in 0..batch {
+    median = median_of(@queue.levels[first + x])
+    limits[x] = F32(@lamps.size) * median * median
+  }
+
+  limits
 }
 
 // A fit is poor if it misses the usable samples by more than the pixel is bright. That's a pit

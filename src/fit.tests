@@ -31,7 +31,7 @@ fn samples_of(scene: [List<Rgb>]) -> Samples {
 }
 
 fn fit_pixels(lamps: [Direction], scene: [List<Rgb>], black: u8 = 8) -> Tile {
-  var fitter = Fitter.new(rigs.weights(lamps), black), tile = Tile {}
+  var fitter = Fitter.new(lamps, rigs.weights(lamps), black), tile = Tile {}
   fitter.fit(samples_of(scene), edit tile)
   tile
 }
@@ -206,7 +206,7 @@ fn is_usable(rgb: Rgb) -> Bool { rgb.any(part => part > 8) and not rgb.has(255) 
 
 fn mean_of(rgb: Rgb) -> F64 { F64(rgb.sum(part => Int(part))) / 3.0 }
 
-fn tolerance_of(samples: [Rgb]) -> F64 {
+fn tolerance_for(samples: [Rgb]) -> F64 {
   usable = samples.filter(is_usable).map(mean_of).sorted_by(exact => exact)
   3.0 + 0.125 * usable[usable.size / 2]
 }
@@ -215,7 +215,7 @@ fn tolerance_of(samples: [Rgb]) -> F64 {
 fn is_matte(lamps: [Direction], samples: [Rgb]) -> Bool {
   (levels, usable) = (samples.map(mean_of), samples.map(is_usable))
   terms = lamps.map(lamp => [1.0, F64(lamp.u), F64(lamp.v), F64(lamp.w)])
-  (fitted, tolerance) = (fit_terms(terms, levels, usable).levels, tolerance_of(samples))
+  (fitted, tolerance) = (fit_terms(terms, levels, usable).levels, tolerance_for(samples))
   every i, level in levels { not usable[i] or (level - fitted[i]).abs() <= tolerance }
 }
 
@@ -400,7 +400,7 @@ test "a pixel of noise is flagged, and doesn't affect the others in its tile" (s
 fn compare_with_plain(lamp_count: Size, tile_count: Size, is_gray: Bool, black: u8, seed: u8) {
   lamps = rigs.rings(lamp_count)
   weights = rigs.weights(lamps)
-  var fitter = Fitter.new(weights, black), tile = Tile {}, rng = random.new(u64(seed))
+  var fitter = Fitter.new(lamps, weights, black), tile = Tile {}, rng = random.new(u64(seed))
   for _ in 0..tile_count {
     var scene = List.filled_by(tile_pixels, _ => rigs.any_samples(lamps, edit rng))
     if is_gray { scene = scene.map(pixel => pixel.map(rgb => [rgb[0]; 3])) }
@@ -410,7 +410,8 @@ fn compare_with_plain(lamp_count: Size, tile_count: Size, is_gray: Bool, black: 
     for at, pixel in scene {
       var values = [0; 8]
       for k in 0..8 { values[k] = tile.channels[k][at] }
-      expect plain.Pixel { values, quality: tile.quality(at) } == plain.fit(weights, pixel, black)
+      expect plain.Pixel { values, quality: tile.quality(at) }
+        == plain.fit(lamps, weights, pixel, black)
     }
   }
 }

@@ -51,7 +51,7 @@ pub fn terms_of(weights: Weights) -> Terms {
 
 const pair_count = term_count * (term_count + 1) / 2
 
-inline fn pair(j: Int, k: Int) -> Int { max(j, k) * (max(j, k) + 1) / 2 + min(j, k) }
+pub inline fn pair(j: Int, k: Int) -> Int { max(j, k) * (max(j, k) + 1) / 2 + min(j, k) }
 
 // The coefficients, the sum of the chosen samples, and a lane to spare. They're all NaN if the
 // chosen lamps don't determine the polynomial.

@@ -311,6 +311,19 @@ fn by_ring(levels: [u8; 4]) -> List<u8> {
   List.filled_by(36, i => levels[Int(i >= 12) + Int(i >= 24) + Int(i >= 32)])
 }
 
+// Each ring starts at the right. It matters to a fit such as 194.49, which integer relighting takes
+// to 195 from some other sides.
+fn aligned_dome(heights: [F64; 4]) -> List<Direction> {
+  var rig = List<Direction>()
+  for ring, count in [12, 12, 8, 4] {
+    for i in 0..count {
+      rig.push(rigs.toward(360.0 * F64(i) / F64(count), heights[ring]))
+    }
+  }
+
+  rig
+}
+
 // Fits a single gray pixel, and checks how it's relit from each lamp, and that it has no flag.
 fn expect_relit(rig: [Direction], seen: [u8], right: [u8]) {
   with_tool(() => {
@@ -332,9 +345,17 @@ fn expect_relit(rig: [Direction], seen: [u8], right: [u8]) {
 
 test "a flat matte surface under very low lamps gets the plain fit" with scenarios {
   (rig, seen, right) = each(
-    (rigs.low_dome(), by_ring([35, 68, 129, 181]), by_ring([45, 61, 117, 194])),
+    (
+      aligned_dome([10.0, 20.0, 40.0, 65.0]),
+      by_ring([35, 68, 129, 181]),
+      by_ring([45, 61, 117, 194]),
+    ),
     (rigs.low_dome(), by_ring([26, 49, 90, 125]), by_ring([33, 44, 82, 134])),
-    (rigs.lower_dome(), by_ring([73, 119, 161, 206]), by_ring([96, 106, 138, 224])),
+    (
+      aligned_dome([5.0, 15.0, 30.0, 60.0]),
+      by_ring([73, 119, 161, 206]),
+      by_ring([96, 106, 138, 224]),
+    ),
     (rigs.lower_dome(), by_ring([36, 57, 75, 96]), by_ring([46, 51, 65, 104])),
   )
 
@@ -394,7 +415,11 @@ fn compare_with_plain(shoot: Shoot, seed: u8) {
     .map(line => "{line}")
 
   (polynomials, weights) = (basis.determine(rig), rigs.weights(rig))
-  fitted = List.filled_by(size, at => plain.fit(weights, photographs.map(p => p[at]), shoot.black))
+  as_read = lamps.parse(rigs.lamp_file(rig)).map(lamp => lamp.direction)  // w may differ by a step.
+  fitted = List.filled_by(size, at => {
+    plain.fit(as_read, weights, photographs.map(p => p[at]), shoot.black)
+  })
+
   (file, unpacked) = plain.pack_file(fitted, width, shoot.bits, polynomials)
   expect bytes_of("coin.rlt") == file
 

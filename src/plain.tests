@@ -2,6 +2,7 @@
 // the same bytes, so floats are added in the same order here, and fused in the same places.
 import crc
 import ./basis { Basis, Weights }
+import ./light { Direction }
 
 pub type Rgb = [u8; 3]
 
@@ -74,7 +75,45 @@ fn predict(lamp: Terms, solution: Solution) -> F32 {
 
 fn fixed(number: F32, scale: F32) -> Int { (number * scale).round().to_int_clamped() }
 
-pub fn fit(weights: [Weights], samples: [Rgb], black: u8) -> Pixel {
+// The brightness under each lamp, by a fit of a + bX + cY + dZ to the counted samples.
+fn fit_matte(directions: [Direction], brightness: [F32], counted: [Bool]) -> List<F32> {
+  lamps = directions.map(lamp => [16384, lamp.u, lamp.v, lamp.w].map(part => F32(part) / 16384.0))
+  var normal = [[F32(0); 4]; 4], factors = [F32(0); 4], reciprocals = [F32(0); 4]
+  for i, lamp in lamps {
+    if not counted[i] { continue }
+    for k in 0..4 {
+      for j in 0..=k { normal[j][k] += lamp[j] * lamp[k] }
+      factors[k] = brightness[i].mul_add(lamp[k], factors[k])
+    }
+  }
+
+  for pivot in 0..4 {
+    if normal[pivot][pivot] > 1e-6 * normal[0][0] {
+      reciprocals[pivot] = 1.0 / normal[pivot][pivot]
+    }
+
+    for k in pivot + 1..4 {
+      scaled = normal[pivot][k] * reciprocals[pivot]
+      factors[k] -= scaled * factors[pivot]
+      for j in pivot + 1..=k { normal[j][k] -= scaled * normal[pivot][j] }
+    }
+  }
+
+  for pivot in reverse 0..4 {
+    for k in pivot + 1..4 { factors[pivot] -= normal[pivot][k] * factors[k] }
+    factors[pivot] *= reciprocals[pivot]
+  }
+
+  [a, b, c, d] = factors
+  lamps.map(lamp => d.mul_add(lamp[3], c.mul_add(lamp[2], b.mul_add(lamp[1], a))))
+}
+
+fn is_matte(directions: [Direction], brightness: [F32], usable: [Bool], tolerance: F32) -> Bool {
+  fitted = fit_matte(directions, brightness, usable)
+  every i, seen in brightness { not usable[i] or (seen - fitted[i]).abs() <= tolerance }
+}
+
+pub fn fit(directions: [Direction], weights: [Weights], samples: [Rgb], black: u8) -> Pixel {
   n = samples.size
   lamps = weights.map(lamp => {
     var terms = [F32(0); 6]
@@ -89,15 +128,14 @@ pub fn fit(weights: [Weights], samples: [Rgb], black: u8) -> Pixel {
 
   var chosen = List.filled_by(n, i => usable[i] and 0.5 * median <= brightness[i] <= 2.0 * median)
   if not solve(lamps, brightness, chosen).is_determined { chosen = copy usable }
-  var solution = solve(lamps, brightness, chosen), is_poor = true, has_settled = false
+  var solution = solve(lamps, brightness, chosen), is_final = false, has_settled = false
   for _ in 0..8 {
     if not solution.is_determined { break }
     predicted = lamps.map(lamp => predict(lamp, solution))
     misses = List.filled_by(n, i => (brightness[i] - predicted[i]).abs())
-    var cutoff = tolerance, squares = F32(0)
+    var cutoff = tolerance
     for i, miss in misses {
       if chosen[i] { cutoff = max(cutoff, 0.6 * miss) }
-      if usable[i] { squares += miss * miss }
     }
 
     var next = List.filled_by(n, i => {
@@ -112,8 +150,7 @@ pub fn fit(weights: [Weights], samples: [Rgb], black: u8) -> Pixel {
     }
 
     if next == chosen {
-      is_poor =
-        3 * chosen.count(is_chosen => is_chosen) < 2 * n or squares > F32(n) * median * median
+      is_final = true
       break
     }
 
@@ -121,6 +158,20 @@ pub fn fit(weights: [Weights], samples: [Rgb], black: u8) -> Pixel {
     solution = solve(lamps, brightness, chosen)
   }
 
+  if is_matte(directions, brightness, usable, tolerance + 0.125) {
+    (chosen, is_final) = (usable, true)
+    solution = solve(lamps, brightness, chosen)
+  }
+
+  var squares = F32(0)
+  for i, lamp in lamps {
+    miss = brightness[i] - predict(lamp, solution)
+    if usable[i] { squares += miss * miss }
+  }
+
+  is_poor = not is_final
+    or 3 * chosen.count(is_chosen => is_chosen) < 2 * n
+    or squares > F32(n) * median * median
   is_plain = not (solution.is_determined and solution.coefficients.all(c => c.abs() <= 511.0))
   var red = F32(0), blue = F32(0), total = F32(0), values = [0; 8]
   for i, rgb in samples {
