@@ -276,6 +276,22 @@ test "and under the usual ones" {
   expect check_matte_pixels(lamps, edit rng) >= 80
 }
 
+// Whether a pixel is, under every lamp, within the tolerance of the plain fit to its clean samples.
+// Those are the usable ones of `clean`.
+fn is_near_plain_fit(weights: [Weights], tile: Tile, at: Int, clean: [Rgb]) -> Bool {
+  ideal = plain_quadratic(weights, clean.map(mean_of), clean.map(is_usable)).levels
+  worst_gap(weights.map(lamp => brightness_under(lamp, tile, at)), ideal) <= tolerance_for(clean)
+}
+
+test "a glint doesn't cost a flat matte surface its high lamps" {
+  lamps = rigs.low_dome()
+  var samples = lamps.map(lamp => [level(200.0 * F64(lamp.w) / 16384.0); 3])
+  samples[3] = flawed(lamps[3], :soft_glint)
+  tile = fit_pixels(lamps, [samples])
+  samples[3] = [0, 0, 0]
+  expect is_near_plain_fit(rigs.weights(lamps), tile, 0, samples)
+}
+
 data Damage { flagged: Int = 0, spoiled: Int = 0 }
 
 // Gives 1,024 noisy matte pixels three flaws each. One is spoiled if it isn't flagged, and under a
