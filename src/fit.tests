@@ -292,6 +292,78 @@ test "a glint doesn't cost a flat matte surface its high lamps" {
   expect is_near_plain_fit(rigs.weights(lamps), tile, 0, samples)
 }
 
+// Gives 1,024 matte pixels some flaws each, and counts those that end up far from their plain fit.
+fn strays_among_matte_pixels(lamps: [Direction], flaw_count: Size, only: Flaw?) -> Int {
+  weights = rigs.weights(lamps)
+  var rng = random.new(1), strays = 0
+  for _ in 0..4 {
+    var with_flaws = List<List<Rgb>>(), without = List<List<Rgb>>()
+    while with_flaws.size < tile_pixels {
+      levels = any_surface(lamps, 10.0, 2.0, edit rng)
+      var samples = levels.map(bronze), clean = levels.map(bronze)
+      if not is_matte(lamps, clean) { continue }
+      for _ in 0..flaw_count {
+        i = rng.below(lamps.size)
+        clean[i] = [0, 0, 0]
+        samples[i] = match (only else Flaw.all[rng.below(5)]) {
+          :half_shadow => bronze(0.5 * levels[i])
+          flaw => flawed(lamps[i], flaw)
+        }
+      }
+
+      with_flaws.push(samples)
+      without.push(clean)
+    }
+
+    tile = fit_pixels(lamps, with_flaws)
+    for at, clean in without {
+      strays += Int(not is_near_plain_fit(weights, tile, at, clean))
+    }
+  }
+
+  strays
+}
+
+test "under very low lamps, 99 in 100 matte pixels with up to three flaws stay near the plain fit" {
+  lamps = each(rigs.low_dome(), rigs.lower_dome())
+  (flaw_count, only) = each(
+    (1, none),
+    (2, none),
+    (3, none),
+    (3, some(Flaw.half_shadow)),
+    (3, some(Flaw.dim_shadow)),
+    (3, some(Flaw.soft_glint)),
+  )
+
+  expect strays_among_matte_pixels(lamps, flaw_count, only) <= 10
+}
+
+// With three of its samples set aside, the rest of a wall's shadow can look like a matte slope.
+test "a wall's soft shadow stays out, unless the pixel is matte with it" {
+  lamps = each(rigs.dome(), rigs.rings(48), rigs.ring(16, 25.0) + rigs.ring(16, 55.0))
+  weights = rigs.weights(lamps)
+  var rng = random.new(1), with_wall = List<List<Rgb>>(), without = List<List<Rgb>>()
+  while with_wall.size < tile_pixels {
+    normal = rigs.toward(360.0 * rng.float(), 90.0 - 10.0 * rng.float())
+    (wall, share) = (rigs.toward(360.0 * rng.float(), 0.0), 0.25 + 0.25 * rng.float())
+    levels = lamps.map(lamp => matte(lamp, normal, 160.0))
+    var samples = levels.map(bronze), clean = levels.map(bronze)
+    for i, lamp in lamps {
+      if lamp.w < 8192 and lamp.u * wall.u + lamp.v * wall.v > 16384 * 11_000 {
+        (samples[i], clean[i]) = (bronze(share * levels[i]), [0, 0, 0])
+      }
+    }
+
+    if is_matte(lamps, samples) { continue }
+    with_wall.push(samples)
+    without.push(clean)
+  }
+
+  tile = fit_pixels(lamps, with_wall)
+  strays = List.filled_by(tile_pixels, at => not is_near_plain_fit(weights, tile, at, without[at]))
+  expect strays.count(is_stray => is_stray) <= 2
+}
+
 data Damage { flagged: Int = 0, spoiled: Int = 0 }
 
 // Gives 1,024 noisy matte pixels three flaws each. One is spoiled if it isn't flagged, and under a
