@@ -27,6 +27,9 @@ None.
   more than the tolerance, where X, Y, Z is the unit vector toward the lamp. It gets the plain
   least-squares quadratic through them all. Up to an eighth of a level more is allowed for rounding.
 - In other pixels, a usable sample is set aside if the quadratic misses it by more than the tolerance.
+  But a pixel that's matte, or nearly, without its three worst samples loses only those. It's two with
+  under 24 lamps, and one with under 16. That doesn't apply if the quadratic's fit has no flag, and
+  all the samples that would come back are clear shadows or glints.
 - A pixel is plain if the samples that are left can't determine its polynomial: they're fewer than
   six, or too bunched, or give a coefficient beyond 511 levels. Its color is its mean over all the
   photographs, stored as coarsely as the rest of its tile.

@@ -109,6 +109,8 @@ pub type Fitter {
   brightness: List<Floats>,
   misses: List<Floats>,
   next: List<Bits>,
+  trial: List<Bits>,
+  doubted: List<Bits>,
 }
   claim @rounded.size == @lamps.size
 
@@ -130,6 +132,8 @@ pub fn Fitter.new(directions: [Direction], weights: [Weights], black: u8) -> Fit
     brightness: List.filled(lamps.size, zeros),
     misses: List.filled(lamps.size, zeros),
     next: List.filled(words.size, [0; batch]),
+    trial: List.filled(words.size, [0; batch]),
+    doubted: List.filled(words.size, [0; batch]),
   }
 }
 
@@ -605,11 +609,10 @@ simd fn Fitter.finish(self, samples: Samples, first: StripStart, edit tile: Tile
     for x in 0..lanes { kept[x] += u32(words[first + x].count_ones()) }
   }
 
-  // A fit is also poor if it left out more than a third of the samples.
   for x in 0..lanes {
     tile.channels[red_channel][first + x] = ratio(red[x], total[x])
     tile.channels[blue_channel][first + x] = ratio(blue[x], total[x])
-    is_poor = (@fits.is_poor[first + x] != 0) | (3.0 * F32(kept[x]) < 2.0 * count)
+    is_poor = (@fits.is_poor[first + x] != 0) | keeps_too_few(kept[x], @lamps.size)
     tile.flags[first + x] = if plain[x] != 0 {
       pixels.plain_flag
     } else if is_poor {
@@ -618,6 +621,11 @@ simd fn Fitter.finish(self, samples: Samples, first: StripStart, edit tile: Tile
       0
     }
   }
+}
+
+// A fit is also poor if it left out more than a third of the samples.
+inline fn keeps_too_few(kept: u32, lamp_count: Size) -> Bool {
+  3.0 * F32(kept) < 2.0 * F32(lamp_count)
 }
 
 inline fn total_brightness(samples: Samples, first: StripStart) -> Row {

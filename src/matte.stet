@@ -4,6 +4,10 @@
 // toward the lamp. Z falls so steeply at the low lamps that a quadratic in X and Y can miss it by
 // more than the tolerance. So a pixel that has lost samples is judged again, by a fit of those four
 // terms.
+//
+// A pixel that they follow is matte, and keeps all its usable samples. One that they follow without
+// its few worst samples keeps the rest. But so would many a pixel in a wall's shadow, which the
+// rounds have got right, so their choice stands unless it's flagged or in doubt.
 part of fit
 
 const matte_terms = 4
@@ -18,6 +22,28 @@ type MatteFit = [Floats; matte_terms]
 // The median may be half a level low, and the lamps' directions and the floats are rounded. None of
 // that should cost a matte pixel a sample.
 const rounding_levels: F32 = 0.125
+
+// At most this many samples are taken for flaws here, and one for so many lamps.
+const max_flaws = 3
+const lamps_per_flaw = 8
+
+// A camera's gamma leaves the brightest samples below the fit, the more so once a flaw has taken
+// one of them away. So a sample may also be darker than the fit by this share of it.
+const gamma_share: F32 = 1.0 / 6.0
+
+// A pixel that was only just matte may not be once its flaws are left out. If no choice is within
+// what's allowed, the fullest one that's within this many times as much will do. That would also
+// let in the shaded side of a steep slope, which is brighter than the fit, so for brighter samples
+// it only counts where the rounds' fit is flagged.
+const near_factor: F32 = 1.3
+
+// A sample that's darker than the fit by less than this factor isn't clearly a shadow.
+const shadow_factor: F32 = 1.5
+
+inline fn allowed_miss(seen: F32, predicted: F32, tolerance: F32) -> F32 {
+  if_darker = noise_levels + gamma_share * predicted
+  if (seen < predicted) & (if_darker > tolerance) { if_darker } else { tolerance }
+}
 
 fn products_of(lamp: Direction) -> Products {
   terms = [light.unit, lamp.u, lamp.v, lamp.w].map(part => F32(part) / F32(light.unit))
@@ -55,13 +81,15 @@ simd fn Fitter.choose_for_matte_pixels(edit self) -> Size {
   matte_count
 }
 
-// Returns a bit for each matte pixel of a batch, and leaves their choices in `next`.
+// Returns a bit for each pixel of a batch that's matte, or would be but for a few flaws, and leaves
+// their choices in `next`.
 inline fn Fitter.find_matte(edit self, first: Start, size: Size) -> u32 {
   require size <= batch
 
-  var tolerance = zeros
+  var median = zeros, tolerance = zeros
   for x in 0..batch {
-    tolerance[x] = tolerance_of(median_of(@queue.levels[first + x])) + rounding_levels
+    median[x] = median_of(@queue.levels[first + x])
+    tolerance[x] = tolerance_of(median[x]) + rounding_levels
   }
 
   for i, sums in @queue.sums {
@@ -69,8 +97,144 @@ inline fn Fitter.find_matte(edit self, first: Start, size: Size) -> u32 {
   }
 
   for w, usable in @queue.usable { @next[w] = row_at(usable, first) }
-  worst = @worst_miss(@next, @fit_matte(@next))
-  lanes_where(size, x => worst[x] <= tolerance[x])
+  fitted = @fit_matte(@next)
+  worst = @worst_miss(@next, fitted)
+  others = lanes_where(size, x => worst[x] > tolerance[x])
+  matte = lanes_where(size, _ => true) & ~others
+  if others == 0 { return matte }
+
+  flagged = @flagged_by_rounds(first, size)
+  @find_doubts(first, median, tolerance)
+  wanted = others & (flagged | @lanes_in_doubt(size))
+  if wanted == 0 { return matte }
+
+  found = @leave_out_flaws(wanted, flagged, fitted, tolerance)
+  matte | (found & (flagged | @lanes_in_doubt(size)))
+}
+
+inline fn Fitter.flagged_by_rounds(self, first: Start, size: Size) -> u32 {
+  require size <= batch
+
+  var kept: Bits = [0; batch]
+  for chosen in @queue.chosen {
+    for x in 0..batch { kept[x] += u32(chosen[first + x].count_ones()) }
+  }
+
+  lanes_where(size, x => {
+    place = @queue.places[first + x]
+    (@fits.is_poor[place] != 0)
+      | @fits.solutions[place][0].is_nan()
+      | keeps_too_few(kept[x], @lamps.size)
+  })
+}
+
+// Sets `doubted` to the samples that the rounds set aside, but that a matte fit to the ones they
+// kept doesn't show to be shadows or glints. The shaded side of a slope is brighter than that fit,
+// but too dark for a glint.
+inline fn Fitter.find_doubts(edit self, first: Start, median: Floats, tolerance: Floats) {
+  require @brightness.size == @products.size
+
+  for w, chosen in @queue.chosen { @trial[w] = row_at(chosen, first) }
+  fitted = @fit_matte(@trial)
+  for w, chosen in @trial {
+    var doubted: Bits = [0; batch]
+    for_each_lamp(w, @products.size, (i, bit) => {
+      products = @products[i]
+      for x in 0..batch {
+        (seen, predicted) = (@brightness[i][x], predict_matte(fitted, products, x))
+        is_missed = (seen - predicted).abs() > allowed_miss(seen, predicted, tolerance[x])
+        is_shadow = predicted > shadow_factor * seen
+        is_glint = (seen > predicted) & (seen > median[x])
+        doubted[x] = if is_missed & (is_shadow | is_glint) { doubted[x] } else { doubted[x] | bit }
+      }
+    })
+
+    for x in 0..batch { doubted[x] &= ~chosen[x] }
+    @doubted[w] = doubted
+  }
+}
+
+// The pixels whose choices in `next` would bring back a doubted sample.
+inline fn Fitter.lanes_in_doubt(self, size: Size) -> u32 {
+  require size <= batch
+
+  var brought_back: Bits = [0; batch]
+  for w, doubted in @doubted {
+    for x in 0..batch { brought_back[x] |= doubted[x] & @next[w][x] }
+  }
+
+  lanes_where(size, x => brought_back[x] != 0)
+}
+
+// Takes the wanted pixels' worst samples out of `next` one at a time, starting from the fit to them
+// all. Returns a bit for each pixel whose other samples are then matte.
+inline fn Fitter.leave_out_flaws(
+  edit self,
+  wanted: u32,
+  flagged: u32,
+  take fitted: MatteFit,
+  tolerance: Floats,
+) -> u32 {
+  for w, next in @next { @trial[w] = next }
+  var open = wanted, found = u32(0)
+  for left_out in 0..=min(max_flaws, @lamps.size / lamps_per_flaw) {
+    if left_out > 0 { fitted = @fit_matte(@trial) }
+    Verdict { within, near, worst_lamps } = @judge_trial(flagged, fitted, tolerance)
+    better = open & (within | (near & ~found))
+    for w, edit trial in @trial {
+      edit next = @next[w]
+      for x in 0..batch {
+        next[x] = if ((better >> x) & 1) != 0 { trial[x] } else { next[x] }
+      }
+
+      for x in 0..batch {
+        is_here = worst_lamps[x] / word_bits == u32(w)
+        trial[x] &= ~(u32(is_here) << (worst_lamps[x] % word_bits))
+      }
+    }
+
+    found |= better
+    open &= ~within
+    if open == 0 { break }
+  }
+
+  found
+}
+
+// A bit for each pixel whose samples are all within what's allowed, and one for each whose samples
+// are near it. For the others, the lamp of the largest miss that isn't allowed.
+data Verdict { within: u32, near: u32, worst_lamps: Bits }
+
+inline fn Fitter.judge_trial(self, flagged: u32, fitted: MatteFit, tolerance: Floats) -> Verdict {
+  require @brightness.size == @products.size
+
+  var if_brighter = zeros
+  for x in 0..batch {
+    if_brighter[x] = if ((flagged >> x) & 1) != 0 { near_factor } else { 1.0 }
+  }
+
+  var worst = zeros, worst_lamps: Bits = [0; batch], far: Bits = [0; batch]
+  for w, words in @trial {
+    for_each_lamp(w, @products.size, (i, bit) => {
+      (products, lamp) = (@products[i], u32(i))
+      for x in 0..batch {
+        (seen, predicted) = (@brightness[i][x], predict_matte(fitted, products, x))
+        miss = if (words[x] & bit) != 0 { (seen - predicted).abs() } else { 0.0 }
+        allowed = allowed_miss(seen, predicted, tolerance[x])
+        is_worst = (miss > allowed) & (miss > worst[x])
+        worst[x] = if is_worst { miss } else { worst[x] }
+        worst_lamps[x] = if is_worst { lamp } else { worst_lamps[x] }
+        factor = if seen < predicted { near_factor } else { if_brighter[x] }
+        far[x] = if miss > factor * allowed { bit } else { far[x] }
+      }
+    })
+  }
+
+  Verdict {
+    within: lanes_where(batch, x => worst[x] == 0.0),
+    near: lanes_where(batch, x => far[x] == 0),
+    worst_lamps,
+  }
 }
 
 inline fn Fitter.worst_miss(self, counted: [Bits], fitted: MatteFit) -> Floats {

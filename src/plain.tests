@@ -108,9 +108,81 @@ fn fit_matte(directions: [Direction], brightness: [F32], counted: [Bool]) -> Lis
   lamps.map(lamp => d.mul_add(lamp[3], c.mul_add(lamp[2], b.mul_add(lamp[1], a))))
 }
 
-fn is_matte(directions: [Direction], brightness: [F32], usable: [Bool], tolerance: F32) -> Bool {
-  fitted = fit_matte(directions, brightness, usable)
-  every i, seen in brightness { not usable[i] or (seen - fitted[i]).abs() <= tolerance }
+fn allowed_miss(seen: F32, predicted: F32, tolerance: F32) -> F32 {
+  if seen < predicted { max(tolerance, 3.0 + (1.0 / 6.0) * predicted) } else { tolerance }
+}
+
+// The usable samples without the few worst, if those are matte or nearly so.
+fn without_flaws(
+  lamps: [Direction],
+  seen: [F32],
+  usable: [Bool],
+  is_flagged: Bool,
+  tolerance: F32,
+) -> List<Bool>? {
+  var trial = copy usable, nearly: List<Bool>? = none
+  for _ in 0..=min(3, lamps.size / 8) {
+    var worst = F32(0), worst_lamp: Int? = none, is_near = true
+    for i, predicted in fit_matte(lamps, seen, trial) {
+      if not trial[i] { continue }
+      (miss, allowed) = ((seen[i] - predicted).abs(), allowed_miss(seen[i], predicted, tolerance))
+      if miss > allowed and miss > worst { (worst, worst_lamp) = (miss, i) }
+      factor: F32 = if is_flagged or seen[i] < predicted { 1.3 } else { 1.0 }
+      if miss > factor * allowed { is_near = false }
+    }
+
+    flaw = worst_lamp else return trial
+    if is_near and nearly is none { nearly = trial }
+    trial[flaw] = false
+  }
+
+  nearly
+}
+
+// Returns the choice that takes the place of the rounds', if one does.
+fn choose_as_matte(
+  lamps: [Direction],
+  seen: [F32],
+  usable: [Bool],
+  chosen: [Bool],
+  is_flagged: Bool,
+  median: F32,
+) -> List<Bool>? {
+  tolerance = 3.0 + 0.125 * median + 0.125
+  if every i, predicted in fit_matte(lamps, seen, usable) {
+    not usable[i] or (seen[i] - predicted).abs() <= tolerance
+  } {
+    return copy usable
+  }
+
+  clean = try without_flaws(lamps, seen, usable, is_flagged, tolerance)
+  is_in_doubt = any i, predicted in fit_matte(lamps, seen, chosen) {
+    is_flaw = (seen[i] - predicted).abs() > allowed_miss(seen[i], predicted, tolerance)
+      and (predicted > 1.5 * seen[i] or seen[i] > max(predicted, median))
+    clean[i] and not chosen[i] and not is_flaw
+  }
+
+  if is_flagged or is_in_doubt { clean } else { none }
+}
+
+fn is_outvoted(
+  lamps: [Terms],
+  seen: [F32],
+  usable: [Bool],
+  solution: Solution,
+  median: F32,
+) -> Bool {
+  var squares = F32(0)
+  for i, lamp in lamps {
+    miss = seen[i] - predict(lamp, solution)
+    if usable[i] { squares += miss * miss }
+  }
+
+  squares > F32(lamps.size) * median * median
+}
+
+fn keeps_too_few(chosen: [Bool]) -> Bool {
+  3 * chosen.count(is_chosen => is_chosen) < 2 * chosen.size
 }
 
 pub fn fit(directions: [Direction], weights: [Weights], samples: [Rgb], black: u8) -> Pixel {
@@ -158,20 +230,15 @@ pub fn fit(directions: [Direction], weights: [Weights], samples: [Rgb], black: u
     solution = solve(lamps, brightness, chosen)
   }
 
-  if is_matte(directions, brightness, usable, tolerance + 0.125) {
-    (chosen, is_final) = (usable, true)
+  var is_poor = not is_final or is_outvoted(lamps, brightness, usable, solution, median)
+  is_flagged = is_poor or keeps_too_few(chosen)
+  as_matte = choose_as_matte(directions, brightness, usable, chosen, is_flagged, median)
+  if (is_poor or chosen != usable) and as_matte is some(clean) {
+    chosen = clean
     solution = solve(lamps, brightness, chosen)
+    is_poor = is_outvoted(lamps, brightness, usable, solution, median)
   }
 
-  var squares = F32(0)
-  for i, lamp in lamps {
-    miss = brightness[i] - predict(lamp, solution)
-    if usable[i] { squares += miss * miss }
-  }
-
-  is_poor = not is_final
-    or 3 * chosen.count(is_chosen => is_chosen) < 2 * n
-    or squares > F32(n) * median * median
   is_plain = not (solution.is_determined and solution.coefficients.all(c => c.abs() <= 511.0))
   var red = F32(0), blue = F32(0), total = F32(0), values = [0; 8]
   for i, rgb in samples {
@@ -191,7 +258,7 @@ pub fn fit(directions: [Direction], weights: [Weights], samples: [Rgb], black: u
   }
 
   for k in 0..6 { values[k] = fixed(solution.coefficients[k], 16.0) }
-  Pixel { values, quality: if is_poor { :poor } else { :good } }
+  Pixel { values, quality: if is_poor or keeps_too_few(chosen) { :poor } else { :good } }
 }
 
 fn is_stored(pixel: Pixel, k: Int) -> Bool { pixel.quality != :plain or k == 0 or k >= 6 }
