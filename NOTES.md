@@ -20,7 +20,8 @@ None.
   The lights that are tried are 10 degrees apart.
 - When the lamps pass, `lamps` and `fit` warn on standard error if there are fewer than 16, and then
   if that error could grow to over 12. A warning changes nothing in the exit code, standard output
-  or the file. Mostly low lamps get no warning of their own.
+  or the file. So `fit` leaves it out if `--out` is its standard error, unless that's a device.
+  Mostly low lamps get no warning of their own.
 - A sample is unusable if any channel is 255, or if all are at or below `--black`.
 - The tolerance is 3 levels plus an eighth of the pixel's median brightness.
 - A pixel is matte if the least-squares fit of a + bX + cY + dZ to its usable samples misses none by

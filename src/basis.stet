@@ -37,6 +37,26 @@ Undetermined is Shown {
   }
 }
 
+// Lamps that pass can still be too few to tell a flaw from the surface, or have a large gain.
+const min_ample_lamps = 16
+const max_quiet_gain = 12.0
+
+pub table Weakness | advice: Str {
+  few_lamps        | "with so few lamps, a shadow or a glint can spoil a pixel: use 16 or more"
+  noisy            | "these lamps magnify noise: spread them around the object, from low to high"
+}
+
+// Takes lamps that `determine` has accepted.
+pub fn weaknesses(lamps: [Direction]) -> List<Weakness> {
+  claim result.has(:few_lamps) == (lamps.size < 16)
+
+  polynomials = orthonormalize(lamps) else panic("these lamps determine the polynomial")
+  var found = List<Weakness>()
+  if lamps.size < min_ample_lamps { found.push(:few_lamps) }
+  if worst_gain(polynomials) > max_quiet_gain { found.push(:noisy) }
+  found
+}
+
 type Matrix = [[F64; term_count]; term_count]
 
 pub fn determine(lamps: [Direction]) -> Basis fails Undetermined {

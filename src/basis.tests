@@ -40,3 +40,27 @@ test "lamps that are accepted give weights for every light" (places: [(u8, u8); 
     }
   }
 }
+
+// From the weights that the pictures are drawn with.
+fn gain_of(lamps: [Direction]) -> F64 {
+  basis = determine(lamps)
+  var worst = 0
+  for elevation in 0..=90 by 10 {
+    for azimuth in 0..360 by 10 {
+      weights = basis.weights(toward(F64(azimuth), F64(elevation))) else panic("it's too large")
+      worst = max(worst, weights.sum(weight => Int(weight) * weight))
+    }
+  }
+
+  F64(worst).sqrt() / 1024.0
+}
+
+test "a rig is weak with under 16 lamps, and then with a gain over 12" {
+  (count, high) = (each(14..18), F64(each(44..56)))
+  lamps = ring(8, 40.0) + ring(count - 8, high)
+  var expected = List<Weakness>()
+  if count < 16 { expected.push(:few_lamps) }
+  if gain_of(lamps) > 12.0 { expected.push(:noisy) }
+  expect weaknesses(lamps) == expected
+  if high == 44.0 or high == 55.0 { expect expected.has(:noisy) == (high == 44.0) }
+}

@@ -73,9 +73,16 @@ fn basis_for(rig: [Lamp]) -> Basis {
   }
 }
 
+fn warn_of_weaknesses(rig: [Lamp]) {
+  for weakness in basis.weaknesses(rig.map(lamp => lamp.direction)) {
+    io.print_error("relight: warning: {weakness.advice}")
+  }
+}
+
 fn check_lamps(file: cli.File) {
   rig = read_lamps(file)
   _ = basis_for(rig)
+  warn_of_weaknesses(rig)
   Console.print("These {rig.size} lamps determine the polynomial.")
 }
 
@@ -109,10 +116,14 @@ spec fn has_our_start() -> Bool {
   }
 }
 
-// A device such as /dev/null can take both the packed file and the report.
+// A device such as /dev/null can take both the packed file and what's printed.
+fn would_mix(stream: Path, out: Path) -> Bool {
+  stat = io.stat(out) else return false
+  stat.kind is not :char_device and io.is_same_file(stream, out)
+}
+
 fn refuse_standard_output(out: Path) {
-  stat = io.stat(out) else return
-  if stat.kind is not :char_device and io.is_same_file("/dev/stdout", out) {
+  if would_mix("/dev/stdout", out) {
     fail Refused { message: "--out is standard output, where the report goes" }
   }
 }
@@ -149,6 +160,7 @@ fn fit(folder: Path, options: Fit) {
 
   rig = read_lamps(options.lamps)
   polynomials = basis_for(rig)
+  if not would_mix("/dev/stderr", options.out.path()) { warn_of_weaknesses(rig) }
   photos = capture.open(folder, rig)
   refuse_to_overwrite(options.lamps.path(), options.out.path())
   for i, lamp in rig {

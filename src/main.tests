@@ -14,6 +14,17 @@ fn refusal(message: Str) -> CommandResult {
   CommandResult { exit_code: 1, stderr: "relight: {message}\n" }
 }
 
+const few_lamps = "relight: warning: with so few lamps, a shadow or a glint can spoil a pixel: "
+  + "use 16 or more\n"
+
+const noisy_lamps = "relight: warning: these lamps magnify noise: "
+  + "spread them around the object, from low to high\n"
+
+// A weak rig's warning comes before whatever else `fit` has to say.
+fn warned_refusal(message: Str) -> CommandResult {
+  CommandResult { exit_code: 1, stderr: "{few_lamps}relight: {message}\n" }
+}
+
 test "lamps says whether the positions will do" with scenarios {
   with_tool(() => {
     write_file("one.lp", "1\na.ppm 0 0 1\n")
@@ -79,6 +90,30 @@ test "a ring of lamps is refused, and nothing is written" with scenarios {
   })
 }
 
+// One ring, whose lamps are at 43 and 47 degrees in turn.
+fn rough_ring(count: Size) -> List<Direction> {
+  List.filled_by(count, i => rigs.toward(360.0 * F64(i) / F64(count), F64(43 + 4 * (i % 2))))
+}
+
+test "a weak rig gets its warnings in order, and is accepted as before" with scenarios {
+  (rig, warnings) = each(
+    (rigs.ring(8, 20.0) + rigs.ring(8, 55.0), ""),
+    (rigs.ring(8, 20.0) + rigs.ring(7, 55.0), "{few_lamps}"),
+    (rough_ring(24), "{noisy_lamps}"),
+    (rough_ring(12), "{few_lamps}{noisy_lamps}"),
+    (rigs.lower_dome(), ""),
+  )
+
+  with_coin(rig, () => {
+    verdict = "These {rig.size} lamps determine the polynomial.\n"
+    expect run_command("lamps coin/lamps.lp") == CommandResult { stdout: verdict, stderr: warnings }
+    result = run_command(fit_coin)
+    expect result.exit_code == 0 and result.stderr == warnings
+    expect result.stdout.starts_with("   rms") and not result.stdout.contains("warning")
+    _ = show("0,45")
+  })
+}
+
 test "a photograph that can't be used is named, and nothing is written" with scenarios {
   (contents, problem) = each(
     ("GIF89a", "it isn't a binary PPM or PGM picture"),
@@ -90,7 +125,7 @@ test "a photograph that can't be used is named, and nothing is written" with sce
 
   with_coin(eight_lamps(), () => {
     write_file("coin/3.ppm", contents)
-    expect run_command(fit_coin) == refusal("3.ppm: {problem}")
+    expect run_command(fit_coin) == warned_refusal("3.ppm: {problem}")
     expect read_file_bytes("coin.rlt") is none
   })
 }
@@ -99,7 +134,7 @@ test "a header that ends with CR LF doesn't swap the colors" with scenarios {
   with_coin(eight_lamps(), () => {
     write_file("coin/3.ppm", concat(["P6\r\n19 18\r\n255\r\n", bytes_of("coin/3.ppm")[13..]]))
     expect run_command(fit_coin)
-      == refusal("3.ppm: its header ends with more than one blank, such as CR LF")
+      == warned_refusal("3.ppm: its header ends with more than one blank, such as CR LF")
   })
 }
 
@@ -107,7 +142,7 @@ test "a lamp file can't name a photograph outside the folder" with scenarios {
   name = each("../coin/3.ppm", "/3.ppm")
   with_coin(eight_lamps(), () => {
     write_file("coin/lamps.lp", rigs.lamp_file(eight_lamps()).replace("3.ppm", name))
-    expect run_command(fit_coin) == refusal("{name}: it isn't a name inside the folder")
+    expect run_command(fit_coin) == warned_refusal("{name}: it isn't a name inside the folder")
   })
 }
 
@@ -118,7 +153,7 @@ test "a photograph's name may have ./ or a doubled slash in it" with scenarios {
     expected = bytes_of("coin.rlt")
     write_file("coin/more/3.ppm", bytes_of("coin/3.ppm"))
     write_file("coin/lamps.lp", rigs.lamp_file(eight_lamps()).replace("3.ppm", name))
-    expect run_command("fit coin --lamps coin/lamps.lp --out again.rlt").stderr == ""
+    expect run_command("fit coin --lamps coin/lamps.lp --out again.rlt").stderr == few_lamps
     expect bytes_of("again.rlt") == expected
   })
 }
@@ -127,7 +162,7 @@ test "fit won't write over an input" with scenarios {
   input = each("coin/lamps.lp", "coin/7.ppm", "./coin/0.ppm")
   with_coin(eight_lamps(), () => {
     expect run_command("fit coin --lamps coin/lamps.lp --out {input}")
-      == refusal("--out is one of the inputs")
+      == warned_refusal("--out is one of the inputs")
   })
 }
 
@@ -149,6 +184,10 @@ fn show(direction: Str) -> List<u8> {
   picture_in("lit.ppm")
 }
 
+fn refusal_by(command: Str, message: Str) -> CommandResult {
+  if command.starts_with("fit") { warned_refusal(message) } else { refusal(message) }
+}
+
 test "no command writes over a photograph, even one that it wasn't given" with scenarios {
   command = each("show coin.rlt --light 0,90", "map coin.rlt", "fit coin --lamps coin/lamps.lp")
   with_coin(rigs.six(), () => {
@@ -156,7 +195,7 @@ test "no command writes over a photograph, even one that it wasn't given" with s
     for contents in [bytes_of("coin/0.ppm"), "P5 1 1 255\na".bytes, "P6\n# drawn by hand".bytes] {
       write_file("tablet/0.ppm", contents)
       expect run_command("{command} --out tablet/0.ppm")
-        == refusal("--out is a file that relight didn't write, so it won't be replaced")
+        == refusal_by(command, "--out is a file that relight didn't write, so it won't be replaced")
       expect bytes_of("tablet/0.ppm") == contents
     }
 
@@ -302,7 +341,7 @@ test "each reported error is the one that show gives" with scenarios {
       "poor fits: 0 (0.0%)",
       "plain pixels: 1 (0.3%)",
     ]
-    expect report == CommandResult { stdout: "{lines.join("\n")}\n" }
+    expect report == CommandResult { stdout: "{lines.join("\n")}\n", stderr: few_lamps }
   })
 }
 

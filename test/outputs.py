@@ -83,6 +83,21 @@ for name in ("/dev/stdout", "/dev/fd/1", "alias", "printed"):
 words = [os.environ["PROGRAM"], *FIT.split(), "--out", "/dev/null"]
 subprocess.run(words, stdout=subprocess.DEVNULL, check=True)
 
+# A warning changes nothing, even if it can't be printed, or would be printed into the packed file.
+with open("coin/lamps.lp") as every, open("few.lp", "w") as few:
+    few.write("12\n" + "".join(every.readlines()[1::3]))
+WEAK = "fit coin --lamps few.lp"
+warned = run(f"{WEAK} --out few.rlt", check=True)
+assert b"few lamps" in warned.stderr
+assert run(f"{WEAK} --out /dev/stderr", check=True).stderr == read("few.rlt")
+unread, broken = os.pipe()
+os.close(unread)
+with open("/dev/full", "wb") as full, open("errors", "wb") as errors:
+    for stream, out in [(broken, "a.rlt"), (full, "b.rlt"), (errors, "errors")]:
+        words = [os.environ["PROGRAM"], *WEAK.split(), "--out", out]
+        assert subprocess.check_output(words, stderr=stream) == warned.stdout
+        assert read(out) == read("few.rlt")
+
 os.mkfifo("pipe")
 with subprocess.Popen(["cp", "coin.rlt", "pipe"]):
     assert run("map pipe --out /dev/stdout", check=True).stdout == read("map.ppm")

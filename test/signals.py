@@ -46,11 +46,11 @@ def interrupt(command, number):
     return False
 
 
-# The photographs are black, so their files take no room.
+# The photographs are black, so their files take no room. There are enough for no warning.
 with open("lamps.lp", "w") as lamps:
-    print(12, file=lamps)
-    for i in range(12):
-        print(f"{i}.pgm", *make_coin.lamp(30 * i, 20 + 25 * (i % 3)), file=lamps)
+    print(18, file=lamps)
+    for i in range(18):
+        print(f"{i}.pgm", *make_coin.lamp(20 * i, 20 + 25 * (i % 3)), file=lamps)
         with open(f"{i}.pgm", "wb") as file:
             file.truncate(file.write(b"P5 %d %d 255\n" % (SIDE, SIDE)) + SIDE * SIDE)
 
