@@ -27,6 +27,7 @@ pub fn open(folder: Path, rig: [Lamp]) -> Capture {
   require rig.size > 0
 
   photographs = rig.map(lamp => open_photograph(lamp.photograph, path_of(lamp, folder)))
+  refuse_repeats(photographs)
   dimensions = photographs[0].header.dimensions
   if photographs.first_where(other => other.header.dimensions != dimensions) is some(odd) {
     problem = "it's {odd.header.dimensions}, but {photographs[0].name} is {dimensions}"
@@ -34,6 +35,23 @@ pub fn open(folder: Path, rig: [Lamp]) -> Capture {
   }
 
   Capture { dimensions, photographs }
+}
+
+// One photograph can't have had two lamps. A file is the same one whatever name or link leads to
+// it.
+fn refuse_repeats(photographs: [Photograph]) {
+  var names = Map<(Int, Int), Text>()
+  for photograph in photographs {
+    stat = photograph.file.stat()
+    if names.get((stat.device, stat.inode)) is some(first) {
+      fail Unusable {
+        name: photograph.name,
+        problem: "it's listed twice, the first time as {first}",
+      }
+    }
+
+    names[(stat.device, stat.inode)] = photograph.name
+  }
 }
 
 fn open_photograph(name: Str, path: Path) -> Photograph {

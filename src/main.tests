@@ -158,6 +158,21 @@ test "a photograph's name may have ./ or a doubled slash in it" with scenarios {
   })
 }
 
+test "a photograph that's listed twice is refused, and nothing is written" with scenarios {
+  (name, place) = (each("3.ppm", "./3.ppm", ".//3.ppm"), each(4, 20, 35))
+  with_coin(rigs.dome(), () => {
+    write_file("coin/lamps.lp", rigs.lamp_file(rigs.dome()).replace("\n{place}.ppm", "\n{name}"))
+    expect run_command(fit_coin) == refusal("{name}: it's listed twice, the first time as 3.ppm")
+    expect read_file_bytes("coin.rlt") is none
+    expect run_command("lamps coin/lamps.lp")
+      == CommandResult { stdout: "These 36 lamps determine the polynomial.\n" }
+  })
+}
+
+test "separate files with equal contents are separate photographs" with scenarios {
+  expect_relit(rigs.dome(), [100; 36], [100; 36])
+}
+
 test "fit won't write over an input" with scenarios {
   input = each("coin/lamps.lp", "coin/7.ppm", "./coin/0.ppm")
   with_coin(eight_lamps(), () => {

@@ -58,6 +58,20 @@ for name in (photograph, "soft", "hard"):
     for command in ("show coin.rlt --light 0,45", "fit coin --lamps coin/lamps.lp"):
         assert run(f"{command} --out {name}").returncode == 1 and read(name) == original
 
+# Nor can it be listed twice, by any name.
+lines = read("coin/lamps.lp").decode().splitlines()
+first = lines[1].split()[0]
+os.symlink(first, "coin/soft")
+os.link(f"coin/{first}", "coin/hard")
+for name in (os.path.abspath(f"coin/{first}"), "soft", "hard"):
+    with open("twice.lp", "w") as file:
+        print(*lines[:-1], " ".join([name, *lines[-1].split()[1:]]), sep="\n", file=file)
+    for folder in ("coin", os.path.abspath("coin")):
+        result = run(f"fit {folder} --lamps twice.lp --out twice.rlt")
+        message = f"relight: {name}: it's listed twice, the first time as {first}\n"
+        assert (result.returncode, result.stderr.decode()) == (1, message), result
+        assert not os.path.exists("twice.rlt")
+
 # Standard output may be a file.
 with open("printed.ppm", "wb") as file:
     command = [os.environ["PROGRAM"], "map", "coin.rlt", "--out", "/dev/stdout"]
