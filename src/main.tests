@@ -263,6 +263,31 @@ test "nor over any other file that the program didn't write" (first: u8, rest: L
   })
 }
 
+test "a picture doesn't replace a packed file, nor a packed file a picture" with scenarios {
+  (command, out, message) = each(
+    (
+      "show coin.rlt --light 0,30",
+      "b.rlt",
+      "--out is a packed file, so it won't be replaced by a picture",
+    ),
+    ("map coin.rlt", "b.rlt", "--out is a packed file, so it won't be replaced by a picture"),
+    (
+      "fit coin --lamps coin/lamps.lp",
+      "lit.ppm",
+      "--out is a picture, so it won't be replaced by a packed file",
+    ),
+  )
+
+  with_coin(rigs.six(), () => {
+    expect run_command(fit_coin).exit_code == 0
+    write_file("b.rlt", bytes_of("coin.rlt"))
+    _ = show("0,45")
+    original = bytes_of(out)
+    expect run_command("{command} --out {out}") == refusal_by(command, message)
+    expect bytes_of(out) == original
+  })
+}
+
 test "a light that no lamp had gives the picture that it would have" with scenarios {
   with_coin(eight_lamps(), () => {
     expect run_command(fit_coin).exit_code == 0
