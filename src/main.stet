@@ -116,6 +116,15 @@ spec fn has_our_start() -> Bool {
   }
 }
 
+spec fn was_empty_or_began(out: Path, mark: Str) -> Bool {
+  last io.stat(out) returned found
+    and if found is some(stat) and stat.kind is :file and stat.size > 0 {
+      any io.File.read_at(_, at, bytes) returned size {
+        at == 0 and bytes.first_items(size).starts_with(mark)
+      }
+    }
+}
+
 // A device such as /dev/null can take both the packed file and what's printed.
 fn would_mix(stream: Path, out: Path) -> Bool {
   stat = io.stat(out) else return false
@@ -152,6 +161,9 @@ fn fit(folder: Path, options: Fit) {
     io.is_same_file(options.lamps.path(), given.out.path()) returned false
       and every lamp in used { is_spared(lamp, folder, given.out.path()) }
   }
+
+  // Only a packed file is replaced.
+  claim before pack_and_save(_, _, _, given) { was_empty_or_began(given.out.path(), "RLT\u{1}") }
 
   // No errors are reported but those of a file that was saved.
   claim before io.write_stdout(printed) {
@@ -226,6 +238,9 @@ fn save_picture(file: cli.File, out: Path, direction: light.Direction?) {
   }
 
   claim if succeeds { is_saved() }
+
+  // Only a picture is replaced, and so never a packed file.
+  claim before output.save(path, _, _, _) { was_empty_or_began(path, "P6\n# drawn by relight\n") }
 
   // The light comes from the header, as it did when the errors were measured.
   claim before pictures.Source.draw(source, view, _, _) {
