@@ -46,7 +46,7 @@ Show is cli.Cli { light as "--light DIRECTION" }
 Flaws is cli.Cli
 
 // No command saves without first looking at what it would replace.
-claim before output.save(path, _, _, _) { refuse_a_foreign_file(path) returned _ }
+claim before output.save(path, _, _, _) { refuse_a_foreign_file(path, _) returned _ }
 
 claim never uses files except [
   files.read,
@@ -90,13 +90,17 @@ fn refuse_to_overwrite(input: Path, out: Path) {
   if io.is_same_file(input, out) { fail Refused { message: "--out is one of the inputs" } }
 }
 
-// A photograph may be in any format, so only what this program wrote is safe to replace.
-fn refuse_a_foreign_file(out: Path) {
-  claim if succeeds {
-    last io.stat(out) returned found
-      and if found is some(stat) and stat.kind is :file and stat.size > 0 { has_our_start() }
-  }
+// What the commands write, and how each kind begins.
+table Kind    | mark: Str    | noun: Str {
+  packed_file | packed.magic | "a packed file"
+  picture     | netpbm.mark  | "a picture"
+}
 
+// A photograph may be in any format, so only what this program wrote is safe to replace, and only
+// by another of its kind.
+fn refuse_a_foreign_file(out: Path, kind: Kind) {
+  claim if succeeds and kind is :packed_file { was_empty_or_began(out, "RLT\u{1}") }
+  claim if succeeds and kind is :picture { was_empty_or_began(out, "P6\n# drawn by relight\n") }
   claim before io.open(path) { path == out }
 
   stat = io.stat(out) else return
@@ -104,16 +108,14 @@ fn refuse_a_foreign_file(out: Path) {
 
   var start = [u8(0); netpbm.mark.size]
   size = io.open(out).read_at(0, edit start)
-  if not (start[..size].starts_with(packed.magic) or start[..size].starts_with(netpbm.mark)) {
-    fail Refused { message: "--out is a file that relight didn't write, so it won't be replaced" }
+  if start[..size].starts_with(kind.mark) { return }
+  for other in Kind.all {
+    if start[..size].starts_with(other.mark) {
+      fail Refused { message: "--out is {other.noun}, so it won't be replaced by {kind.noun}" }
+    }
   }
-}
 
-spec fn has_our_start() -> Bool {
-  any io.File.read_at(_, at, bytes) returned size {
-    start = bytes.first_items(size)
-    at == 0 and (start.starts_with("RLT\u{1}") or start.starts_with("P6\n# drawn by relight\n"))
-  }
+  fail Refused { message: "--out is a file that relight didn't write, so it won't be replaced" }
 }
 
 spec fn was_empty_or_began(out: Path, mark: Str) -> Bool {
@@ -163,7 +165,9 @@ fn fit(folder: Path, options: Fit) {
   }
 
   // Only a packed file is replaced.
-  claim before pack_and_save(_, _, _, given) { was_empty_or_began(given.out.path(), "RLT\u{1}") }
+  claim before pack_and_save(_, _, _, given) {
+    refuse_a_foreign_file(given.out.path(), :packed_file) returned _
+  }
 
   // No errors are reported but those of a file that was saved.
   claim before io.write_stdout(printed) {
@@ -182,7 +186,7 @@ fn fit(folder: Path, options: Fit) {
   }
 
   refuse_standard_output(options.out.path())
-  refuse_a_foreign_file(options.out.path())
+  refuse_a_foreign_file(options.out.path(), :packed_file)
   header = packed.Header { dimensions: photos.dimensions, bits: options.bits, basis: polynomials }
   io.write_stdout(pack_and_save(photos, rig, header, options))
 }
@@ -240,7 +244,7 @@ fn save_picture(file: cli.File, out: Path, direction: light.Direction?) {
   claim if succeeds { is_saved() }
 
   // Only a picture is replaced, and so never a packed file.
-  claim before output.save(path, _, _, _) { was_empty_or_began(path, "P6\n# drawn by relight\n") }
+  claim before output.save(path, _, _, _) { refuse_a_foreign_file(path, :picture) returned _ }
 
   // The light comes from the header, as it did when the errors were measured.
   claim before pictures.Source.draw(source, view, _, _) {
@@ -262,7 +266,7 @@ fn save_picture(file: cli.File, out: Path, direction: light.Direction?) {
   claim never uses Stdout except [save_or_print]
 
   refuse_to_overwrite(file.path(), out)
-  refuse_a_foreign_file(out)
+  refuse_a_foreign_file(out, :picture)
   {
     source = pictures.open(file.path())
     view = match direction {

@@ -214,9 +214,9 @@ test "no command writes over a photograph, even one that it wasn't given" with s
       expect bytes_of("tablet/0.ppm") == contents
     }
 
-    // What the program wrote can be replaced.
-    _ = show("0,45")
-    for out in ["lit.ppm", "lit.ppm"] { expect run_command("{command} --out {out}").exit_code == 0 }
+    // An empty file can be replaced, and so can what the command wrote.
+    write_file("mine", "")
+    for _ in 0..2 { expect run_command("{command} --out mine").exit_code == 0 }
   })
 }
 

@@ -39,6 +39,7 @@ for command, out in [("fit coin --lamps coin/lamps.lp", "coin.rlt"), ("map coin.
     odd_name = os.fsdecode(b"caf\xe9")
     assert run(f"{command} --out {odd_name}", check=True).stderr == b""
     assert read(odd_name) == expected
+    os.remove(odd_name)
     for name in ("new/", "new/."):
         assert run(f"{command} --out {name}").returncode == 1 and not os.path.exists("new")
 
@@ -58,7 +59,19 @@ for name in (photograph, "soft", "hard"):
     for command in ("show coin.rlt --light 0,45", "fit coin --lamps coin/lamps.lp"):
         assert run(f"{command} --out {name}").returncode == 1 and read(name) == original
 
-# Nor can it be listed twice, by any name.
+# Nor is a packed file, by a picture.
+with open("other.rlt", "wb") as file:
+    file.write(read("coin.rlt"))
+os.symlink("other.rlt", "soft.ppm")
+os.link("other.rlt", "hard.ppm")
+for name in ("other.rlt", "soft.ppm", "hard.ppm", "/dev/stdout", "/dev/fd/1"):
+    with open("other.rlt", "r+b") as file:
+        words = [os.environ["PROGRAM"], "map", "coin.rlt", "--out", name]
+        result = subprocess.run(words, stdout=file, stderr=subprocess.PIPE)
+    assert result.returncode == 1 and b"replaced" in result.stderr, (name, result)
+    assert read("other.rlt") == read("coin.rlt")
+
+# A photograph can't be listed twice, by any name.
 lines = read("coin/lamps.lp").decode().splitlines()
 first = lines[1].split()[0]
 os.symlink(first, "coin/soft")

@@ -11,7 +11,7 @@ sys.path.insert(0, os.path.join(os.path.dirname(os.path.abspath(__file__)), ".."
 import make_coin
 
 SIDE = 4000
-OLD = "RLT\1old"
+OLD = {"fit": "RLT\1old", "map": "P6\n# drawn by relight\nold"}
 FIT = "fit . --lamps lamps.lp"
 
 
@@ -31,18 +31,19 @@ def start(command, **options):
 
 def interrupt(command, number):
     """Returns whether the signal came soon enough to keep the old file."""
+    kind = command.split()[0]
     with open("out/old", "w") as file:
-        file.write(OLD)
+        file.write(OLD[kind])
     with start(command) as process:
         while process.poll() is None and os.listdir("out") == ["old"]:
             time.sleep(0.001)
         process.send_signal(number)
         printed = process.communicate()
     assert os.listdir("out") == ["old"], os.listdir("out")
-    if os.path.getsize("out/old") == len(OLD):
+    if os.path.getsize("out/old") == len(OLD[kind]):
         assert process.returncode == -number and printed == (b"", b""), printed
         return True
-    assert os.path.getsize("out/old") == sizes[command.split()[0]]
+    assert os.path.getsize("out/old") == sizes[kind]
     return False
 
 
