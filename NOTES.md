@@ -1,7 +1,15 @@
 # Notes
 
 ## Open questions
-None.
+- **Should a soft shadow stay in where the pixel is matte with it?** It does, by rule 8, since it looks
+  like a slope. Under 48 lamps, a wall's shadow that leaves a third to a half of the light spoils about
+  13% of the gently sloping pixels in it, with no flag. It would be 2% without the rules for matte pixels.
+- **Does "99 in 100" cover flaws that are side by side?** It holds for flaws at random lamps. Three half
+  shadows at neighboring lamps spoil about 2% of matte pixels under rings at 10, 20, 40 and 65 degrees,
+  and 4% under rings at 5, 15, 30 and 60. Most of those are matte with the shadows in.
+- **Should a pixel that's matte but for three samples be flagged?** It isn't. But under those two rigs,
+  a soft wall's shadow can pass for that. It spoils about as many pixels as it would otherwise, but more
+  have no flag: 31% of those in it instead of 27%, and 16% instead of 7%.
 
 ## Rules that must always hold
 1. The error that I'm told for a photograph is the one that I get by relighting the packed file
