@@ -1,4 +1,3 @@
-import arrays
 import random
 import ./light { Direction }
 import ./plain { Quality, Rgb }
@@ -198,8 +197,14 @@ fn product_over(counted: [Bool], one: [F64], other: [F64]) -> F64 {
   sum
 }
 
+fn as_floats(lamp: Weights) -> [F64; term_count] {
+  var terms = [0.0; term_count]
+  for k, weight in lamp { terms[k] = F64(weight) / 1024.0 }
+  terms
+}
+
 fn plain_quadratic(weights: [Weights], levels: [F64], counted: [Bool]) -> Fitted {
-  fit_terms(weights.map(lamp => arrays.map(lamp, weight => F64(weight) / 1024.0)), levels, counted)
+  fit_terms(weights.map(as_floats), levels, counted)
 }
 
 fn is_usable(rgb: Rgb) -> Bool { rgb.any(part => part > 8) and not rgb.has(255) }

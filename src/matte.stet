@@ -60,15 +60,15 @@ fn products_of(lamp: Direction) -> Products {
 simd fn Fitter.choose_for_matte_pixels(edit self) -> Size {
   var count = 0
   for first in 0..tile_pixels by batch {
-    var doubts: Bits = row_at(@fits.is_poor, first)
+    var losses: Bits = row_at(@fits.is_poor, first)
     for w, chosen in @fits.chosen {
       @next[w] = row_at(chosen, first)
-      for x in 0..batch { doubts[x] |= chosen[first + x] ^ @queue.usable[w][first + x] }
+      for x in 0..batch { losses[x] |= chosen[first + x] ^ @queue.usable[w][first + x] }
     }
 
-    doubtful = lanes_where(batch, x => doubts[x] != 0)
-    if doubtful != 0 { @requeue(first, doubtful, count) }
-    count += doubtful.count_ones()
+    candidates = lanes_where(batch, x => losses[x] != 0)
+    if candidates != 0 { @requeue(first, candidates, count) }
+    count += candidates.count_ones()
   }
 
   var matte_count = 0
