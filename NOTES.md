@@ -1,15 +1,8 @@
 # Notes
 
 ## Open questions
-- **Should a soft shadow stay in where the pixel is matte with it?** It does, by rule 8, since it looks
-  like a slope. Under 48 lamps, a wall's shadow that leaves a third to a half of the light spoils about
-  13% of the gently sloping pixels in it, with no flag. It would be 2% without the rules for matte pixels.
-- **Does "99 in 100" cover flaws that are side by side?** It holds for flaws at random lamps. Three half
-  shadows at neighboring lamps spoil about 2% of matte pixels under rings at 10, 20, 40 and 65 degrees,
-  and 4% under rings at 5, 15, 30 and 60. Most of those are matte with the shadows in.
-- **Should a pixel that's matte but for three samples be flagged?** It isn't. But under those two rigs,
-  a soft wall's shadow can pass for that. It spoils about as many pixels as it would otherwise, but more
-  have no flag: 31% of those in it instead of 27%, and 16% instead of 7%.
+- **Should `relief` hold a packed file from a pipe in memory?** It does, as `show` and `map` do, since a
+  pipe's header can't be trusted until its size is known. So there, memory grows with the picture's height.
 
 ## Rules that must always hold
 1. The error that I'm told for a photograph is the one that I get by relighting the packed file
@@ -22,6 +15,9 @@
 7. My photographs are never overwritten, and a run that fails never leaves half a file.
 8. A matte pixel's clean samples are never thrown away as shadows or glints.
 9. Drawing a picture never destroys a packed file.
+10. A pixel whose shape wasn't measured never passes for relief: it's black, no other pixel is, and it
+    never changes another's level.
+11. A crop is, byte for byte, that part of the whole picture.
 
 ## Other rules
 - Lamps are refused if an error of one level under them could grow to over 32 under another light.
@@ -39,6 +35,14 @@
   But a pixel that's matte, or nearly, without its three worst samples loses only those. It's two with
   under 24 lamps, and one with under 16. That doesn't apply if the quadratic's fit has no flag, and
   all the samples that would come back are clear shadows or glints.
+- Limit: a soft shadow stays in where the pixel is matte with it, since it looks like a slope. Under 48
+  lamps, a wall's shadow that leaves a third to a half of the light spoils about 13% of the gently
+  sloping pixels in it, with no flag.
+- Limit: 99 in 100 matte pixels survive three flaws at random lamps, but not three side by side. Half
+  shadows at neighboring lamps spoil about 2% under rings at 10, 20, 40 and 65 degrees, and 4% under
+  rings at 5, 15, 30 and 60.
+- Limit: a pixel that's matte but for three samples isn't flagged. Under those two rigs a soft wall's
+  shadow can pass for that, and spoils 31% and 16% of the pixels in it with no flag.
 - A pixel is plain if the samples that are left can't determine its polynomial: they're fewer than
   six, or too bunched, or give a coefficient beyond 511 levels. Its color is its mean over all the
   photographs, stored as coarsely as the rest of its tile.
@@ -60,9 +64,22 @@
   with the folder's path. A path from another machine, such as `C:\shoot\1.ppm`, is refused.
 - `fit` refuses a lamp file that lists one photograph twice, by any names or links. Separate files
   with equal contents are separate photographs. `lamps` judges only the positions.
-- `fit` replaces only a packed file, which begins with `RLT` and a byte of 1. `show` and `map` replace
-  only a picture whose second line is `# drawn by relight`. Any of them replaces an empty file, and
-  refuses one that can't be read.
+- A pixel's tilt is (A − B) / (A + B). A is its brightness as `show` works it out, before color and
+  rounding, and B is the same with the light's X and Y negated. A plain pixel has no tilt, nor has one
+  with A + B under 32. A poor fit counts like any other pixel.
+- `--flatten R` subtracts the mean of the tilts in the square that reaches R pixels each way, leaving out
+  places outside the picture and pixels with no tilt. With 0, nothing is subtracted.
+- With `--light`, a flattened tilt t has the level 128 + 127 × N × t, where N is `--boost`. Without it,
+  the level is 255 − 254 × N × √(s² + t²), for the lights 0,30 and 90,30, and a pixel that lacks either
+  tilt has neither. Levels may be off by a quarter, and are then rounded and kept within 1 to 255.
+- `relief` takes a second or two at most for 24 megapixels, whatever R is. Its memory doesn't grow with
+  the picture's height, beyond the rows that a square covers, when `--out` is an ordinary file.
+- A crop is four numbers in plain digits, with W and H at least 1, or the exit code is 2. If it isn't
+  wholly inside the picture, however large its numbers are, the exit code is 1 and nothing is written.
+- A crop is refused if the packed file is damaged anywhere, even outside the crop.
+- `fit` replaces only a packed file, which begins with `RLT` and a byte of 1. `show`, `map` and `relief`
+  replace only a picture whose second line is `# drawn by relight`, whichever of them drew it. Any of
+  them replaces an empty file, and refuses one that can't be read.
 - `fit` refuses an `--out` that's its standard output, unless that's a device such as /dev/null.
 - If the report can't be printed, `fit` exits with 1, but the packed file has been saved.
 - Ctrl-C, SIGTERM and SIGHUP remove the unfinished output. After another signal, a crash or a power
