@@ -4,10 +4,11 @@ import io
 import system
 import ./basis { Basis }
 import ./capture { Capture }
+import ./crops { Crop }
 import ./encode
 import ./lamps { Lamp }
 import ./light
-import ./netpbm
+import ./netpbm { Dimensions }
 import ./output
 import ./packed
 import ./pictures
@@ -34,16 +35,18 @@ data Fit {
 data Show {
   light: light.Typed,  // AZIMUTH,ELEVATION in degrees, or X,Y,Z as in the lamp file
   out: cli.File,       // the PPM picture to write
+  crop: crops.Typed?,  // draw only the W by H pixels that are X from the left and Y from the top
 }
 
 data Flaws {
-  out: cli.File,  // the PPM picture to write
+  out: cli.File,       // the PPM picture to write
+  crop: crops.Typed?,  // draw only the W by H pixels that are X from the left and Y from the top
 }
 
 Options is cli.Cli { command as "COMMAND" }
 Fit is cli.Cli
-Show is cli.Cli { light as "--light DIRECTION" }
-Flaws is cli.Cli
+Show is cli.Cli { light as "--light DIRECTION", crop as "--crop X,Y,W,H" }
+Flaws is cli.Cli { crop as "--crop X,Y,W,H" }
 
 // No command saves without first looking at what it would replace.
 claim before output.save(path, _, _, _) { refuse_a_foreign_file(path, _) returned _ }
@@ -235,8 +238,14 @@ fn pack_and_save(photos: Capture, rig: [Lamp], header: packed.Header, options: F
   report
 }
 
+fn crop_of(picture: Dimensions, typed: crops.Typed?) -> Crop {
+  given = typed else return crops.whole(picture)
+  if given.crop is some(crop) and crop.is_inside(picture) { return crop }
+  fail Refused { message: "--crop reaches outside the picture, which is {picture}" }
+}
+
 // The map is drawn if there's no light.
-fn save_picture(file: cli.File, out: Path, direction: light.Direction?) {
+fn save_picture(file: cli.File, out: Path, direction: light.Direction?, typed_crop: crops.Typed?) {
   claim before output.save(path, _, _, _) {
     path == out and io.is_same_file(file.path(), out) returned false
   }
@@ -269,6 +278,7 @@ fn save_picture(file: cli.File, out: Path, direction: light.Direction?) {
   refuse_a_foreign_file(out, :picture)
   {
     source = pictures.open(file.path())
+    crop = crop_of(source.header.dimensions, typed_crop)
     view = match direction {
       some(toward) => View.lit(shading.Light.new(source.header.weights(toward)))
       none => View.flaws
@@ -276,8 +286,14 @@ fn save_picture(file: cli.File, out: Path, direction: light.Direction?) {
 
     output.save(
       out,
-      source.picture_size(),
-      (edit sink) => { _ = source.draw(view, edit sink) },
+      netpbm.rgb_file_size(crop.dimensions),
+      (edit sink) => {
+        if typed_crop is none {
+          _ = source.draw(view, edit sink)
+        } else {
+          _ = source.draw_in_order(view, crop, edit sink)
+        }
+      },
       picture => save_or_print(out, picture),
     )
   } catch packed.Unreadable(reason) {
@@ -291,8 +307,10 @@ fn run(command: Command) {
   match command {
     :lamps(file) => check_lamps(file)
     :fit(folder, options) => fit(folder.path(), options)
-    :show(file, options) => save_picture(file, options.out.path(), options.light.direction)
-    :map(file, options) => save_picture(file, options.out.path(), none)
+    :show(file, options) => {
+      save_picture(file, options.out.path(), options.light.direction, options.crop)
+    }
+    :map(file, options) => save_picture(file, options.out.path(), none, options.crop)
   }
 }
 

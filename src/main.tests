@@ -342,10 +342,68 @@ test "damage that's found after drawing leaves the old picture, and prints none"
 }
 
 test "whatever fails, the picture is the old one or the new one" with scenarios {
+  command = each("map coin.rlt", "map coin.rlt --crop 3,2,9,16")
   with_coin(rigs.six(), () => {
     expect run_command(fit_coin).exit_code == 0
     write_file("map.ppm", "{netpbm.mark}old")
-    check_all_or_nothing("map coin.rlt --out map.ppm")
+    check_all_or_nothing("{command} --out map.ppm")
+  })
+}
+
+// Cuts a part out of a picture of the coin.
+fn cut(whole: [u8], left: Int, top: Int, width: Int, height: Int) -> List<u8> {
+  var part = "P6\n{width} {height}\n255\n".into_bytes()
+  for y in top..top + height { part.extend(whole[13 + 3 * (19 * y + left)..][..3 * width]) }
+
+  part
+}
+
+const drawing_commands = ["show coin.rlt --light 135,20", "map coin.rlt"]
+
+test "a crop is that part of the whole picture" (x: u8, y: u8, w: u8, h: u8) with scenarios {
+  (left, top) = (Int(x) % 19, Int(y) % 18)
+  (width, height) = (19 - left - Int(w) % (19 - left), 18 - top - Int(h) % (18 - top))
+  with_coin(eight_lamps(), () => {
+    expect run_command(fit_coin).exit_code == 0
+    for command in drawing_commands {
+      expect run_command("{command} --out whole.ppm") == CommandResult {}
+      expect run_command("{command} --crop {left},{top},{width},{height} --out part.ppm")
+        == CommandResult {}
+      expect picture_in("part.ppm") == cut(picture_in("whole.ppm"), left, top, width, height)
+    }
+  })
+}
+
+test "a crop that isn't wholly inside the picture is refused, and nothing is written"
+    with scenarios {
+  (command, huge) = (each(drawing_commands), "9".repeat(30))
+  with_coin(rigs.six(), () => {
+    expect run_command(fit_coin).exit_code == 0
+    for crop in [
+      "0,0,20,18",
+      "0,0,19,19",
+      "19,0,1,1",
+      "0,18,1,1",
+      "18,17,2,1",
+      "16777216,0,1,1",
+      "1,1,9223372036854775807,1",
+      "0,{huge},1,1",
+      "0,0,1,{huge}",
+    ] {
+      expect run_command("{command} --crop {crop} --out part.ppm")
+        == refusal("--crop reaches outside the picture, which is 19 x 18")
+      expect read_file_bytes("part.ppm") is none
+    }
+  })
+}
+
+test "a crop has to be four whole numbers, with an area" with scenarios {
+  command = each(drawing_commands)
+  with_tool(() => {
+    for crop in ["1,1,1", "1,1,1,1,", "1,,1,1", "0,0,0,1", "0,0,1,00", "-1,0,1,1", "0,0,1.0,1"] {
+      result = run_command("{command} --crop {crop} --out part.ppm")
+      expect result.exit_code == 2 and result.stderr.contains("must be X,Y,W,H")
+    }
   })
 }
 

@@ -116,3 +116,7 @@ pub const mark = "P6\n# drawn by relight\n"
 pub fn rgb_header(dimensions: Dimensions) -> Text {
   "{mark}{dimensions.width} {dimensions.height}\n255\n"
 }
+
+pub fn rgb_file_size(dimensions: Dimensions) -> Size {
+  rgb_header(dimensions).size + 3 * dimensions.width * dimensions.height
+}

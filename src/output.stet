@@ -324,9 +324,14 @@ fn put_in_order<R: Copy + Owned>(edit done: List<Done<R>>, count: Size) {
   }
 }
 
+// Long work calls this between its steps, since only then can a signal have the draft removed.
+pub fn Sink.stop_if_canceled(self) {
+  if @draft is some(draft) and not tasks.yield_now() { fail draft.error(:canceled) }
+}
+
 fn Sink.write_piece(self, at: Size, bytes: [u8]) -> Piece {
   draft = @draft else return @write(at, bytes)
-  if not tasks.yield_now() { fail draft.error(:canceled) }
+  @stop_if_canceled()
   piece = @write(at, bytes)
   if Work.note_write(bytes.size) {
     draft.sync()

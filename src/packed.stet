@@ -186,3 +186,8 @@ pub fn Band.tile(self, column: Int) -> tiles.Reader fails Unreadable {
   size = tiles.packed_size(@bits)
   tiles.open(@bytes[column * size..(column + 1) * size], @bits) else fail :damaged
 }
+
+// Fails as drawing the band would.
+pub fn Band.check(self) fails Unreadable {
+  for column in 0..tiles_along(@width) { _ = @tile(column) }
+}

@@ -1,12 +1,14 @@
 // Turns a packed file into a PPM file, a few bands at a time. The checksum comes last, so what has
 // been put in the sink can't be trusted unless the whole call succeeds.
-part proofs/pictures
+part in_order, proofs/pictures
 
+import crc
 import io
 import ./checksum { share_of }
+import ./crops { Crop }
 import ./netpbm
 import ./output { Made, Sink }
-import ./packed { Header, Unreadable }
+import ./packed { Band, Header, Unreadable }
 import ./pixels { lanes }
 import ./render { View }
 
@@ -58,11 +60,6 @@ fn Contents.read(self, at: Int, edit into: [u8]) {
     :on_disk(file) => if file.read_at(at, edit into) < into.size { fail Unreadable.damaged }
     :piped(bytes) => into.copy_from(bytes[at..at + into.size])
   }
-}
-
-pub fn Source.picture_size(self) -> Size {
-  dimensions = @header.dimensions
-  netpbm.rgb_header(dimensions).size + 3 * dimensions.width * dimensions.height
 }
 
 // A piece is a run of bands that takes at least `piece_size` bytes of the picture. For proofs, it

@@ -32,7 +32,7 @@ fn show(
   var sink = Sink.in_memory()
   _ = source.draw(:lit(Light.new(source.header.weights(direction))), edit sink, piece_size)
   picture = sink.held
-  expect picture.size == source.picture_size()
+  expect picture.size == netpbm.rgb_file_size(source.header.dimensions)
   picture
 }
 
@@ -65,4 +65,30 @@ test "a forged file gives a whole picture or is refused" (at: u16, byte: u8, dir
   bytes[Int(at) % end] = byte
   bytes.store_le32(end, crc.crc32(0, bytes[..end]))
   _ = show(bytes, direction) catch Unreadable(_) { return }
+}
+
+fn map_first_pixel(file: [u8]) -> List<u8> {
+  var sink = Sink.in_memory()
+  crop = crops.whole(Dimensions { width: 1, height: 1 })
+  _ = Source.new(:piped(copy file), file.size).draw_in_order(:flaws, crop, edit sink)
+  sink.held
+}
+
+test "a crop is refused if any byte is changed, even outside it" {
+  bytes = sample(17, 33)
+  expect map_first_pixel(bytes).ends_with("\n1 1\n255\n\0\0\0")
+  for at in 4..bytes.size {
+    var changed = copy bytes
+    changed[at] ^= u8(1) << (at % 8)
+    expect map_first_pixel(changed) fails Unreadable.damaged
+  }
+}
+
+test "and so it is if a tile outside it is impossible, whatever the checksum says" {
+  var bytes = sample(17, 33)
+  end = bytes.size - 4
+  bytes[end - 1] = 99
+  bytes.store_le32(end, crc.crc32(0, bytes[..end]))
+  expect show(bytes) fails Unreadable.damaged
+  expect map_first_pixel(bytes) fails Unreadable.damaged
 }

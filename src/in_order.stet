@@ -1,0 +1,46 @@
+// Draws from a packed file on one core, a band after another. It reads all of the file, and each
+// byte once, so that a crop is refused whenever the whole picture would be.
+part of pictures
+
+// For proofs, it returns all that was read of the file.
+pub fn Source.draw_in_order(self, view: View, crop: Crop, edit sink: Sink) -> ProofOnly<List<u8>> {
+  require sink.size == 0, crop.is_inside(@header.dimensions)
+
+  (header, band_count) = (@header, packed.tiles_along(@header.dimensions.height))
+  sink.put(netpbm.rgb_header(crop.dimensions))
+
+  var tiles = List.filled(header.band_size(), u8(0)), rgb = List<u8>()
+  var sum = crc.crc32(0, @start)
+  spec var body = List<u8>()
+  for number in 0..band_count {
+    sink.stop_if_canceled()
+    @contents.read(header.band_offset(number), edit tiles)
+    sum = crc.crc32(sum, tiles)
+    spec body += tiles
+    band = header.band(number, tiles)
+    band.check()
+
+    rgb.clear()
+    draw_part(band, number * lanes, view, crop, edit rgb)
+    if not rgb.is_empty() { sink.put(rgb) }
+  }
+
+  var stored = [u8(0); packed.checksum_size]
+  @contents.read(header.band_offset(band_count), edit stored)
+  if stored != sum.le_bytes() { fail Unreadable.damaged }
+  proof_only(@start + body + stored)
+}
+
+// Adds what the crop has of a band, whose first row is the picture's row `top`.
+fn draw_part(band: Band, top: Size, view: View, crop: Crop, edit rgb: List<u8>) {
+  require crop.right() <= band.width
+
+  (first, end) = (max(crop.top - top, 0), min(crop.bottom() - top, band.height))
+  if first >= end { return }
+
+  var whole = List.filled(3 * band.width * band.height, u8(0))
+  render.draw(band, view, edit whole)
+  for y in first..end {
+    rgb.extend(whole[3 * (y * band.width + crop.left)..3 * (y * band.width + crop.right())])
+  }
+}
