@@ -333,16 +333,21 @@ pub fn pack_file(picture: [Pixel], width: Int, bits: Int, basis: Basis) -> (List
   (file, unpacked)
 }
 
-pub fn relight(pixel: Pixel, weights: Weights) -> Rgb {
+// In steps of 2^-8 of a level.
+pub fn brightness_under(pixel: Pixel, weights: Weights) -> Int {
   var sum = pixel.values[0] * 1024
   for k in 1..6 {
     if pixel.quality != :plain { sum += pixel.values[k] * weights[k] }
   }
 
-  brightness = (sum >> 6).clamp(0, 255 * 256)
+  (sum >> 6).clamp(0, 255 * 256)
+}
+
+pub fn relight(pixel: Pixel, weights: Weights) -> Rgb {
+  lit = brightness_under(pixel, weights)
   var rgb = [u8(0); 3]
   for c, ratio in [pixel.values[6], 3 * 2048 - pixel.values[6] - pixel.values[7], pixel.values[7]] {
-    rgb[c] = u8(((brightness * ratio + (1 << 18)) >> 19).clamp(0, 255))
+    rgb[c] = u8(((lit * ratio + (1 << 18)) >> 19).clamp(0, 255))
   }
 
   rgb
