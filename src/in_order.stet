@@ -2,13 +2,21 @@
 // byte once, so that a crop is refused whenever the whole picture would be.
 part of pictures
 
+pub type Subject = view(View) | relief(Style)
+
 // For proofs, it returns all that was read of the file.
-pub fn Source.draw_in_order(self, view: View, crop: Crop, edit sink: Sink) -> ProofOnly<List<u8>> {
+pub fn Source.draw_in_order(
+  self,
+  subject: Subject,
+  crop: Crop,
+  edit sink: Sink,
+) -> ProofOnly<List<u8>> {
   require sink.size == 0, crop.is_inside(@header.dimensions)
 
   (header, band_count) = (@header, packed.tiles_along(@header.dimensions.height))
   sink.put(netpbm.rgb_header(crop.dimensions))
 
+  var painter = Painter.new(header, subject, crop)
   var tiles = List.filled(header.band_size(), u8(0)), rgb = List<u8>()
   var sum = crc.crc32(0, @start)
   spec var body = List<u8>()
@@ -21,7 +29,11 @@ pub fn Source.draw_in_order(self, view: View, crop: Crop, edit sink: Sink) -> Pr
     band.check()
 
     rgb.clear()
-    draw_part(band, number * lanes, view, crop, edit rgb)
+    match edit painter {
+      :view(view) => draw_part(band, number * lanes, view, crop, edit rgb)
+      :relief(drawing) => drawing.add_band(band, edit rgb)
+    }
+
     if not rgb.is_empty() { sink.put(rgb) }
   }
 
@@ -29,6 +41,17 @@ pub fn Source.draw_in_order(self, view: View, crop: Crop, edit sink: Sink) -> Pr
   @contents.read(header.band_offset(band_count), edit stored)
   if stored != sum.le_bytes() { fail Unreadable.damaged }
   proof_only(@start + body + stored)
+}
+
+type Painter = view(View) | relief(Drawing)
+
+fn Painter.new(header: Header, subject: Subject, crop: Crop) -> Painter {
+  require crop.is_inside(header.dimensions)
+
+  match subject {
+    :view(view) => :view(view)
+    :relief(style) => :relief(Drawing.new(header, style, crop))
+  }
 }
 
 // Adds what the crop has of a band, whose first row is the picture's row `top`.

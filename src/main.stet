@@ -11,8 +11,8 @@ import ./light
 import ./netpbm { Dimensions }
 import ./output
 import ./packed
-import ./pictures
-import ./render { View }
+import ./pictures { Subject }
+import ./relief
 import ./shading
 import ./tiles
 
@@ -20,10 +20,11 @@ import ./tiles
 data Options { command: Command }
 
 type Command =
-  | lamps(file: cli.File)       // check that lamp positions can determine the polynomial
-  | fit(folder: cli.File, Fit)  // pack the photographs in a folder, and report their errors
-  | show(file: cli.File, Show)  // relight the object
-  | map(file: cli.File, Flaws)  // draw the poor fits in yellow, and the plain pixels in blue
+  | lamps(file: cli.File)           // check that lamp positions can determine the polynomial
+  | fit(folder: cli.File, Fit)      // pack the photographs in a folder, and report their errors
+  | show(file: cli.File, Show)      // relight the object
+  | map(file: cli.File, Flaws)      // draw the poor fits in yellow, and the plain pixels in blue
+  | relief(file: cli.File, Relief)  // draw the shape alone, in gray
 
 data Fit {
   lamps: cli.File,             // the .lp file, which names each photograph and its lamp's position
@@ -43,10 +44,22 @@ data Flaws {
   crop: crops.Typed?,  // draw only the W by H pixels that are X from the left and Y from the top
 }
 
+data Relief {
+  out: cli.File,  // the PPM picture to write
+  light: light.Typed?,  // as for show. Without it, strokes of every direction are dark on white
+  boost: relief.Boost = 8,  // how many times to magnify the tilts
+  flatten: relief.Reach = 32,  // subtract the mean tilt within R pixels, or nothing if R is 0
+  crop: crops.Typed?,  // draw only the W by H pixels that are X from the left and Y from the top
+}
+
 Options is cli.Cli { command as "COMMAND" }
 Fit is cli.Cli
 Show is cli.Cli { light as "--light DIRECTION", crop as "--crop X,Y,W,H" }
 Flaws is cli.Cli { crop as "--crop X,Y,W,H" }
+
+Relief is cli.Cli {
+  light as "--light DIRECTION", flatten as "--flatten R", crop as "--crop X,Y,W,H"
+}
 
 // No command saves without first looking at what it would replace.
 claim before output.save(path, _, _, _) { refuse_a_foreign_file(path, _) returned _ }
@@ -244,8 +257,10 @@ fn crop_of(picture: Dimensions, typed: crops.Typed?) -> Crop {
   fail Refused { message: "--crop reaches outside the picture, which is {picture}" }
 }
 
-// The map is drawn if there's no light.
-fn save_picture(file: cli.File, out: Path, direction: light.Direction?, typed_crop: crops.Typed?) {
+// What a command draws.
+type Picture = lit(light.Direction) | flaws | relief(relief.Style)
+
+fn save_picture(file: cli.File, out: Path, wanted: Picture, typed_crop: crops.Typed?) {
   claim before output.save(path, _, _, _) {
     path == out and io.is_same_file(file.path(), out) returned false
   }
@@ -257,9 +272,10 @@ fn save_picture(file: cli.File, out: Path, direction: light.Direction?, typed_cr
 
   // The light comes from the header, as it did when the errors were measured.
   claim before pictures.Source.draw(source, view, _, _) {
-    match direction {
-      some(toward) => view is :lit(shone) and source.header.basis.weights(toward) == shone.weights
-      none => view is :flaws
+    match wanted {
+      :lit(toward) => view is :lit(shone) and source.header.basis.weights(toward) == shone.weights
+      :flaws => view is :flaws
+      :relief(_) => false
     }
   }
 
@@ -279,19 +295,20 @@ fn save_picture(file: cli.File, out: Path, direction: light.Direction?, typed_cr
   {
     source = pictures.open(file.path())
     crop = crop_of(source.header.dimensions, typed_crop)
-    view = match direction {
-      some(toward) => View.lit(shading.Light.new(source.header.weights(toward)))
-      none => View.flaws
+    subject: Subject = match wanted {
+      :lit(toward) => :view(:lit(shading.Light.new(source.header.weights(toward))))
+      :flaws => :view(:flaws)
+      :relief(style) => :relief(style)
     }
 
     output.save(
       out,
       netpbm.rgb_file_size(crop.dimensions),
       (edit sink) => {
-        if typed_crop is none {
+        if subject is :view(view) and typed_crop is none {
           _ = source.draw(view, edit sink)
         } else {
-          _ = source.draw_in_order(view, crop, edit sink)
+          _ = source.draw_in_order(subject, crop, edit sink)
         }
       },
       picture => save_or_print(out, picture),
@@ -308,9 +325,18 @@ fn run(command: Command) {
     :lamps(file) => check_lamps(file)
     :fit(folder, options) => fit(folder.path(), options)
     :show(file, options) => {
-      save_picture(file, options.out.path(), options.light.direction, options.crop)
+      save_picture(file, options.out.path(), :lit(options.light.direction), options.crop)
     }
-    :map(file, options) => save_picture(file, options.out.path(), none, options.crop)
+    :map(file, options) => save_picture(file, options.out.path(), :flaws, options.crop)
+    :relief(file, options) => {
+      style = relief.Style {
+        light: options.light?.direction,
+        boost: options.boost,
+        reach: options.flatten,
+      }
+
+      save_picture(file, options.out.path(), :relief(style), options.crop)
+    }
   }
 }
 

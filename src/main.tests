@@ -43,6 +43,12 @@ test "lamps says whether the positions will do" with scenarios {
 
 const fit_coin = "fit coin --lamps coin/lamps.lp --out coin.rlt"
 
+const drawing_commands = [
+  "show coin.rlt --light 135,20",
+  "map coin.rlt",
+  "relief coin.rlt --flatten 2",
+]
+
 // A bronze dome of 19 x 18 pixels, so that it has four tiles and three of them are partial. The
 // pixel at the bottom right is a pit that only the first lamp reaches.
 fn photograph(lamp: Direction, number: Int) -> List<u8> {
@@ -204,7 +210,12 @@ fn refusal_by(command: Str, message: Str) -> CommandResult {
 }
 
 test "no command writes over a photograph, even one that it wasn't given" with scenarios {
-  command = each("show coin.rlt --light 0,90", "map coin.rlt", "fit coin --lamps coin/lamps.lp")
+  command = each(
+    "show coin.rlt --light 0,90",
+    "map coin.rlt",
+    "relief coin.rlt",
+    "fit coin --lamps coin/lamps.lp",
+  )
   with_coin(rigs.six(), () => {
     expect run_command(fit_coin).exit_code == 0
     for contents in [bytes_of("coin/0.ppm"), "P5 1 1 255\na".bytes, "P6\n# drawn by hand".bytes] {
@@ -271,6 +282,7 @@ test "a picture doesn't replace a packed file, nor a packed file a picture" with
       "--out is a packed file, so it won't be replaced by a picture",
     ),
     ("map coin.rlt", "b.rlt", "--out is a packed file, so it won't be replaced by a picture"),
+    ("relief coin.rlt", "b.rlt", "--out is a packed file, so it won't be replaced by a picture"),
     (
       "fit coin --lamps coin/lamps.lp",
       "lit.ppm",
@@ -313,8 +325,8 @@ test "the pit is flagged, and has its mean color under every light" with scenari
   })
 }
 
-test "show and map refuse a damaged file, and won't write over a good one" with scenarios {
-  command = each("show coin.rlt --light 0,90", "map coin.rlt")
+test "show, map and relief refuse a damaged file, and won't write over a good one" with scenarios {
+  command = each("show coin.rlt --light 0,90", "map coin.rlt", "relief coin.rlt")
   with_coin(rigs.six(), () => {
     expect run_command(fit_coin).exit_code == 0
     expect run_command("{command} --out coin.rlt") == refusal("--out is one of the inputs")
@@ -326,6 +338,7 @@ test "show and map refuse a damaged file, and won't write over a good one" with 
 }
 
 test "damage that's found after drawing leaves the old picture, and prints none" with scenarios {
+  command = each("map coin.rlt", "map coin.rlt --crop 18,17,1,1", "relief coin.rlt")
   with_coin(rigs.six(), () => {
     expect run_command(fit_coin).exit_code == 0
     var damaged = bytes_of("coin.rlt")
@@ -333,7 +346,7 @@ test "damage that's found after drawing leaves the old picture, and prints none"
     write_file("coin.rlt", damaged)
     write_file("map.ppm", "{netpbm.mark}old")
     for out in ["map.ppm", "/dev/stdout", "missing/map.ppm"] {
-      expect run_command("map coin.rlt --out {out}")
+      expect run_command("{command} --out {out}")
         == refusal("coin.rlt: the file is damaged or cut short")
     }
 
@@ -342,7 +355,7 @@ test "damage that's found after drawing leaves the old picture, and prints none"
 }
 
 test "whatever fails, the picture is the old one or the new one" with scenarios {
-  command = each("map coin.rlt", "map coin.rlt --crop 3,2,9,16")
+  command = each("map coin.rlt", "map coin.rlt --crop 3,2,9,16", "relief coin.rlt")
   with_coin(rigs.six(), () => {
     expect run_command(fit_coin).exit_code == 0
     write_file("map.ppm", "{netpbm.mark}old")
@@ -357,8 +370,6 @@ fn cut(whole: [u8], left: Int, top: Int, width: Int, height: Int) -> List<u8> {
 
   part
 }
-
-const drawing_commands = ["show coin.rlt --light 135,20", "map coin.rlt"]
 
 test "a crop is that part of the whole picture" (x: u8, y: u8, w: u8, h: u8) with scenarios {
   (left, top) = (Int(x) % 19, Int(y) % 18)
@@ -403,6 +414,77 @@ test "a crop has to be four whole numbers, with an area" with scenarios {
     for crop in ["1,1,1", "1,1,1,1,", "1,,1,1", "0,0,0,1", "0,0,1,00", "-1,0,1,1", "0,0,1.0,1"] {
       result = run_command("{command} --crop {crop} --out part.ppm")
       expect result.exit_code == 2 and result.stderr.contains("must be X,Y,W,H")
+    }
+  })
+}
+
+// Each lamp's position, and its photograph of 4 x 2 pixels. The top row has one slope in two
+// shades, a black pixel and a dark one.
+const small_capture: List<(Text, [u8; 8])> = [
+  ("0.8214 0.3830 0.4226", [78, 39, 0, 12, 101, 91, 74, 105]),
+  ("0.3100 0.8517 0.4226", [88, 44, 0, 12, 93, 108, 61, 91]),
+  ("-0.3830 0.8214 0.4226", [104, 52, 0, 12, 77, 114, 54, 74]),
+  ("-0.8517 0.3100 0.4226", [114, 57, 0, 12, 63, 106, 56, 63]),
+  ("-0.8214 -0.3830 0.4226", [114, 57, 0, 12, 59, 89, 66, 65]),
+  ("-0.3100 -0.8517 0.4226", [104, 52, 0, 12, 67, 72, 79, 79]),
+  ("0.3830 -0.8214 0.4226", [88, 44, 0, 12, 83, 66, 86, 96]),
+  ("0.8517 -0.3100 0.4226", [78, 39, 0, 12, 97, 74, 84, 107]),
+  ("0.5000 0.5000 0.7071", [84, 42, 0, 12, 95, 97, 68, 96]),
+  ("0.0000 0.7071 0.7071", [96, 48, 0, 12, 85, 107, 60, 84]),
+  ("-0.5000 0.5000 0.7071", [106, 53, 0, 12, 73, 107, 57, 71]),
+  ("-0.7071 0.0000 0.7071", [112, 56, 0, 12, 64, 97, 62, 67]),
+  ("-0.5000 -0.5000 0.7071", [108, 54, 0, 12, 65, 83, 72, 74]),
+  ("-0.0000 -0.7071 0.7071", [96, 48, 0, 12, 75, 73, 80, 86]),
+  ("0.5000 -0.5000 0.7071", [86, 43, 0, 12, 87, 73, 83, 99]),
+  ("0.7071 -0.0000 0.7071", [80, 40, 0, 12, 96, 83, 78, 103]),
+  ("0.1786 0.3830 0.9063", [92, 46, 0, 12, 87, 98, 66, 89]),
+  ("-0.3830 0.1786 0.9063", [104, 52, 0, 12, 73, 98, 63, 75]),
+  ("-0.1786 -0.3830 0.9063", [100, 50, 0, 12, 73, 82, 74, 81]),
+  ("0.3830 -0.1786 0.9063", [88, 44, 0, 12, 87, 82, 77, 95]),
+]
+
+test "the relief and the crops of a small capture" with scenarios {
+  with_tool(() => {
+    var positions = "{small_capture.size}\n"
+    for i, (lamp, levels) in small_capture {
+      positions.add("{i}.pgm {lamp}\n")
+      write_file("coin/{i}.pgm", concat(["P5\n4 2\n255\n", levels]))
+    }
+
+    write_file("coin/lamps.lp", positions)
+    expect run_command("{fit_coin} --bits 56").stdout.ends_with("plain pixels: 1 (12.5%)\n")
+    cases: List<(Text, Text, List<u8>)> = [
+      ("relief --light 0,30 --flatten 0 --boost 2 --crop 0,0,4,1", "4 1", [78, 78, 0, 0]),
+      ("relief --light 0,30 --flatten 1 --boost 3 --crop 1,0,1,2", "1 2", [61, 100]),
+      ("relief --flatten 0 --boost 4", "4 2", [54, 54, 0, 0, 1, 1, 25, 1]),
+      ("relief --light 90,30 --crop 0,0,2,1", "2 1", [103, 103]),
+      ("show --light 0,30 --crop 1,1,3,1", "3 1", [81, 80, 107]),
+    ]
+
+    // Each replaces the picture that the last one drew.
+    for (command, size, levels) in cases {
+      expect run_command("{command} coin.rlt --out gray.ppm") == CommandResult {}
+      expect picture_in("gray.ppm")
+        == concat(["P6\n{size}\n255\n", levels.flat_map(level => [level; 3])])
+    }
+
+    expect run_command("map coin.rlt --crop 1,1,4,1 --out m.ppm")
+      == refusal("--crop reaches outside the picture, which is 4 x 2")
+    expect run_command("relief coin.rlt --out coin/0.pgm")
+      == refusal("--out is a file that relight didn't write, so it won't be replaced")
+  })
+}
+
+test "relief takes its options within their ranges" with scenarios {
+  with_coin(rigs.six(), () => {
+    expect run_command(fit_coin).exit_code == 0
+    for option in ["boost 0", "boost 33", "boost 1.5", "flatten -1", "flatten 257", "light 0,91"] {
+      expect run_command("relief coin.rlt --{option} --out gray.ppm").exit_code == 2
+      expect read_file_bytes("gray.ppm") is none
+    }
+
+    for option in ["boost 1", "boost 32", "flatten 0", "flatten 256", "light -1,0,1"] {
+      expect run_command("relief coin.rlt --{option} --out gray.ppm") == CommandResult {}
     }
   })
 }

@@ -10,6 +10,7 @@ import ./netpbm
 import ./output { Made, Sink }
 import ./packed { Band, Header, Unreadable }
 import ./pixels { lanes }
+import ./relief { Drawing, Style }
 import ./render { View }
 
 // A pipe has no size to check and can't be read in place, so it's read whole.

@@ -67,10 +67,22 @@ test "a forged file gives a whole picture or is refused" (at: u16, byte: u8, dir
   _ = show(bytes, direction) catch Unreadable(_) { return }
 }
 
+test "and so does its relief" (at: u16, byte: u8, style: Style) {
+  var bytes = sample(3, 2), sink = Sink.in_memory()
+  end = bytes.size - 4
+  bytes[Int(at) % end] = byte
+  bytes.store_le32(end, crc.crc32(0, bytes[..end]))
+  {
+    source = Source.new(:piped(bytes), end + 4)
+    _ = source.draw_in_order(:relief(style), crops.whole(source.header.dimensions), edit sink)
+    expect sink.size == netpbm.rgb_file_size(source.header.dimensions)
+  } catch Unreadable(_) {}
+}
+
 fn map_first_pixel(file: [u8]) -> List<u8> {
   var sink = Sink.in_memory()
   crop = crops.whole(Dimensions { width: 1, height: 1 })
-  _ = Source.new(:piped(copy file), file.size).draw_in_order(:flaws, crop, edit sink)
+  _ = Source.new(:piped(copy file), file.size).draw_in_order(:view(:flaws), crop, edit sink)
   sink.held
 }
 
