@@ -49,16 +49,23 @@ inline fn of_patch(tile: Tile, number: Int, lights: Lights) -> [Tilt; patch_pixe
   patch = Patch.new(tile, number)
   (a, b) = (patch.brightness(lights.first.near), patch.brightness(lights.first.far))
   (c, d) = (patch.brightness(lights.second.near), patch.brightness(lights.second.far))
-  var found = [Tilt {}; patch_pixels]
+  var first: [Amount; patch_pixels] = [0; patch_pixels]
+  var second: [Amount; patch_pixels] = [0; patch_pixels]
+  var counts: [Count; patch_pixels] = [0; patch_pixels]
+  for x in 0..patch_pixels { first[x] = amount(a[x], b[x]) }
+  for x in 0..patch_pixels { second[x] = amount(c[x], d[x]) }
   for x in 0..patch_pixels {
     has_tilt = (tile.flags[number * patch_pixels + x] != plain_flag)
       & (i32(a[x]) + i32(b[x]) >= min_total)
       & (i32(c[x]) + i32(d[x]) >= min_total)
-    found[x] = if has_tilt {
-      Tilt { first: amount(a[x], b[x]), second: amount(c[x], d[x]), count: 1 }
-    } else {
-      Tilt {}
-    }
+    first[x] = if has_tilt { first[x] } else { 0 }
+    second[x] = if has_tilt { second[x] } else { 0 }
+    counts[x] = if has_tilt { 1 } else { 0 }
+  }
+
+  var found = [Tilt {}; patch_pixels]
+  for x in 0..patch_pixels {
+    found[x] = Tilt { first: first[x], second: second[x], count: counts[x] }
   }
 
   found
