@@ -15,6 +15,7 @@ import ./pictures { Subject }
 import ./relief
 import ./shading
 import ./tiles
+import ./window
 
 // Folds photographs lit from many directions into a small file, and relights the object from it.
 data Options { command: Command }
@@ -48,7 +49,7 @@ data Relief {
   out: cli.File,  // the PPM picture to write
   light: light.Typed?,  // as for show. Without it, strokes of every direction are dark on white
   boost: relief.Boost = 8,  // how many times to magnify the tilts
-  flatten: relief.Reach = 32,  // subtract the mean tilt within R pixels, or nothing if R is 0
+  flatten: window.Reach = 32,  // subtract the mean tilt within R pixels, or nothing if R is 0
   crop: crops.Typed?,  // draw only the W by H pixels that are X from the left and Y from the top
 }
 

@@ -3,14 +3,11 @@ import ./crops { Crop }
 import ./light { Direction }
 import ./packed { Band, Header }
 import ./tilts { Lights, Opposites, Row, Tilt }
-import ./window { Total, Window }
+import ./window { Reach, Total, Window }
 
 pub type Boost = Int where 1 <= it <= 32
 
-// How far, each way, the square reaches whose mean tilt is taken for the object's curve.
-pub type Reach = Int where 0 <= it <= 256
-
-// With no light, it's a line drawing.
+// With no light, it's a line drawing. The mean tilt within `reach` is taken for the object's curve.
 pub data Style { light: Direction?, boost: Boost, reach: Reach }
 
 const from_right = light.from_angles(0.0, 30.0) else panic("it's above the table")
@@ -99,7 +96,7 @@ fn Drawing.add_row(edit self, take row: Row, edit rgb: List<u8>) {
 fn draw_row(window: Window, own: Size, style: Style, crop: Crop, edit rgb: List<u8>) {
   (row, start) = (window.rows[own], rgb.size)
   rgb.grow_by(3 * crop.dimensions.width, 0)
-  window.sweep(crop.left, crop.right(), style.reach, (x, square) => {
-    rgb[start + 3 * (x - crop.left)..][..3].fill(style.level(row[x], square))
-  })
+  for i, square in window.squares(crop.left, crop.right(), style.reach) {
+    rgb[start + 3 * i..][..3].fill(style.level(row[crop.left + i], square))
+  }
 }

@@ -1,6 +1,6 @@
 import random
 
-test "a sweep gives the totals of the rows that are left" (seed: u8) {
+test "the squares have the totals of the rows that are left" (seed: u8) {
   var rng = random.new(u64(seed))
   (width, height, reach) = (1 + rng.below(12), 1 + rng.below(6), rng.below(14))
   (left, dropped) = (rng.below(width), rng.below(height + 1))
@@ -11,16 +11,16 @@ test "a sweep gives the totals of the rows that are left" (seed: u8) {
     })
   })
 
-  var window = Window.new(width), visited = List<Int>()
+  var window = Window.new(width)
   for row in rows { window.add_bottom_row(row) }
   for _ in 0..dropped { window.drop_top_row() }
-  window.sweep(left, width, reach, (x, total) => {
+  squares = window.squares(left, width, reach)
+  expect squares.size == width - left
+  for x in left..width {
+    total = squares[x - left]
     near = rows[dropped..].flat_map(row => copy row[max(x - reach, 0)..min(x + reach + 1, width)])
     expect total.first == near.sum(tilt => Int(tilt.first))
     expect total.second == near.sum(tilt => Int(tilt.second))
     expect total.count == near.sum(tilt => Int(tilt.count))
-    visited.push(x)
-  })
-
-  expect visited == List.filled_by(width - left, i => left + i)
+  }
 }
