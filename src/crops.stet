@@ -5,6 +5,9 @@ pub type Offset = Int where 0 <= it < netpbm.max_side
 
 pub data Crop { left: Offset, top: Offset, dimensions: Dimensions }
 
+// The red, green and blue of each pixel that a crop has of one row.
+pub type Line = List<u8>
+
 // These two are just past the crop.
 pub fn Crop.right(self) -> Size { @left + @dimensions.width }
 pub fn Crop.bottom(self) -> Size { @top + @dimensions.height }

@@ -2,7 +2,7 @@
 // byte once, so that a crop is refused whenever the whole picture would be.
 part of pictures
 
-pub type Subject = view(View) | relief(Style)
+pub type Subject = view(View) | relief(Style, Lights)
 
 // For proofs, it returns all that was read of the file.
 pub fn Source.draw_in_order(
@@ -17,7 +17,7 @@ pub fn Source.draw_in_order(
   sink.put(netpbm.rgb_header(crop.dimensions))
 
   var painter = Painter.new(header, subject, crop)
-  var tiles = List.filled(header.band_size(), u8(0)), rgb = List<u8>()
+  var tiles = List.filled(header.band_size(), u8(0))
   var sum = crc.crc32(0, @start)
   spec var body = List<u8>()
   for number in 0..band_count {
@@ -28,13 +28,12 @@ pub fn Source.draw_in_order(
     band = header.band(number, tiles)
     band.check()
 
-    rgb.clear()
-    match edit painter {
-      :view(view) => draw_part(band, number * lanes, view, crop, edit rgb)
-      :relief(drawing) => drawing.add_band(band, edit rgb)
+    lines = match edit painter {
+      :view(view) => draw_part(band, number * lanes, view, crop)
+      :relief(drawing) => drawing.add_band(band)
     }
 
-    if not rgb.is_empty() { sink.put(rgb) }
+    if not lines.is_empty() { sink.put(lines.flatten()) }
   }
 
   var stored = [u8(0); packed.checksum_size]
@@ -50,20 +49,20 @@ fn Painter.new(header: Header, subject: Subject, crop: Crop) -> Painter {
 
   match subject {
     :view(view) => :view(view)
-    :relief(style) => :relief(Drawing.new(header, style, crop))
+    :relief(style, lights) => :relief(Drawing.new(header.dimensions, style, lights, crop))
   }
 }
 
-// Adds what the crop has of a band, whose first row is the picture's row `top`.
-fn draw_part(band: Band, top: Size, view: View, crop: Crop, edit rgb: List<u8>) {
+// Returns what the crop has of a band, whose first row is the picture's row `top`.
+fn draw_part(band: Band, top: Size, view: View, crop: Crop) -> List<Line> {
   require crop.right() <= band.width
 
   (first, end) = (max(crop.top - top, 0), min(crop.bottom() - top, band.height))
-  if first >= end { return }
+  if first >= end { return [] }
 
   var whole = List.filled(3 * band.width * band.height, u8(0))
   render.draw(band, view, edit whole)
-  for y in first..end {
-    rgb.extend(whole[3 * (y * band.width + crop.left)..3 * (y * band.width + crop.right())])
-  }
+  List.filled_by(end - first, i => {
+    copy whole[3 * ((first + i) * band.width + crop.left)..][..3 * crop.dimensions.width]
+  })
 }

@@ -299,7 +299,7 @@ fn save_picture(file: cli.File, out: Path, wanted: Picture, typed_crop: crops.Ty
     subject: Subject = match wanted {
       :lit(toward) => :view(:lit(shading.Light.new(source.header.weights(toward))))
       :flaws => :view(:flaws)
-      :relief(style) => :relief(style)
+      :relief(style) => :relief(style, style.lights(source.header))
     }
 
     output.save(

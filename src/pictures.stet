@@ -5,13 +5,14 @@ part in_order, proofs/pictures
 import crc
 import io
 import ./checksum { share_of }
-import ./crops { Crop }
+import ./crops { Crop, Line }
 import ./netpbm
 import ./output { Made, Sink }
 import ./packed { Band, Header, Unreadable }
 import ./pixels { lanes }
 import ./relief { Drawing, Style }
 import ./render { View }
+import ./tilts { Lights, Row }
 
 // A pipe has no size to check and can't be read in place, so it's read whole.
 type Contents = on_disk(io.File) | piped(List<u8>)

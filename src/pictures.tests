@@ -74,7 +74,8 @@ test "and so does its relief" (at: u16, byte: u8, style: Style) {
   bytes.store_le32(end, crc.crc32(0, bytes[..end]))
   {
     source = Source.new(:piped(bytes), end + 4)
-    _ = source.draw_in_order(:relief(style), crops.whole(source.header.dimensions), edit sink)
+    subject = Subject.relief(style, style.lights(source.header))
+    _ = source.draw_in_order(subject, crops.whole(source.header.dimensions), edit sink)
     expect sink.size == netpbm.rgb_file_size(source.header.dimensions)
   } catch Unreadable(_) {}
 }

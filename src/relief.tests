@@ -1,6 +1,5 @@
 import random
 import ./basis { Basis }
-import ./netpbm { Dimensions }
 import ./plain { Pixel, Quality }
 import ./rigs
 
@@ -13,10 +12,11 @@ fn Sample.new(pixels: [Pixel], width: Int) -> Sample {
 }
 
 fn Sample.draw(self, style: Style, crop: Crop) -> List<u8> {
-  var drawing = Drawing.new(@header, style, crop), rgb = List<u8>()
+  var drawing = Drawing.new(@header.dimensions, style, style.lights(@header), crop)
+  var rgb = List<u8>()
   for number in packed.band_numbers(@header.dimensions) {
     tiles = @file[@header.band_offset(number)..@header.band_offset(number + 1)]
-    drawing.add_band(@header.band(number, tiles), edit rgb)
+    rgb.extend(drawing.add_band(@header.band(number, tiles)).flatten())
   }
 
   expect rgb.chunks(3).all(gray => gray == [gray[0]; 3])

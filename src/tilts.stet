@@ -59,6 +59,13 @@ spec fn Opposites.amount_of(self, pixel: Pixel) -> Amount {
   amount(u16(brightness_of(pixel, @near.weights)), u16(brightness_of(pixel, @far.weights)))
 }
 
+pub spec fn rows_of(band: Band, lights: Lights) -> List<Row> {
+  claim are_tilts_of(result, band, lights, band.width)
+
+  range_list(0, band.height)
+    .map(y => range_list(0, band.width).map(x => tilt_of(band.pixel(x, y), lights)))
+}
+
 // The rows are the band's, and have its tilts left of `end`.
 pub spec fn are_tilts_of(rows: [Row], band: Band, lights: Lights, end: Int) -> Bool {
   rows.size == band.height
@@ -72,7 +79,7 @@ spec fn is_row_of(row: Row, band: Band, lights: Lights, y: Int, end: Int) -> Boo
 
 pub simd fn of_band(band: Band, lights: Lights) -> List<Row> {
   claim never panics
-  claim if succeeds { are_tilts_of(result, band, lights, band.width) }
+  claim if succeeds { result == rows_of(band, lights) }
 
   var rows = List.filled_by(band.height, _ => List.filled(band.width, Tilt {})), tile = Tile {}
   for column in 0..packed.tiles_along(band.width) {
