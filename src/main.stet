@@ -13,6 +13,7 @@ import ./output
 import ./packed
 import ./pictures { Subject }
 import ./relief
+import ./render { View }
 import ./shading
 import ./tiles
 import ./window
@@ -261,6 +262,26 @@ fn crop_of(picture: Dimensions, typed: crops.Typed?) -> Crop {
 // What a command draws.
 type Picture = lit(light.Direction) | flaws | relief(relief.Style)
 
+spec fn Picture.is_view(self, view: View, header: packed.Header) -> Bool {
+  match self {
+    :lit(toward) => view is :lit(shone) and header.basis.weights(toward) == shone.weights
+    :flaws => view is :flaws
+    :relief(_) => false
+  }
+}
+
+spec fn Picture.is_subject(self, subject: Subject, header: packed.Header) -> Bool {
+  match subject {
+    :view(view) => @is_view(view, header)
+    :relief(style, lights) => self == :relief(style) and style.has_lights(lights, header)
+  }
+}
+
+spec fn was_drawn(picture: [u8]) -> Bool {
+  (any pictures.Source.draw(_, _, drawn, _) returned _ { picture == drawn.contents })
+    or any pictures.Source.draw_in_order(_, _, _, drawn) returned _ { picture == drawn.contents }
+}
+
 fn save_picture(file: cli.File, out: Path, wanted: Picture, typed_crop: crops.Typed?) {
   claim before output.save(path, _, _, _) {
     path == out and io.is_same_file(file.path(), out) returned false
@@ -271,23 +292,22 @@ fn save_picture(file: cli.File, out: Path, wanted: Picture, typed_crop: crops.Ty
   // Only a picture is replaced, and so never a packed file.
   claim before output.save(path, _, _, _) { refuse_a_foreign_file(path, :picture) returned _ }
 
-  // The light comes from the header, as it did when the errors were measured.
+  // What's drawn is what was asked for. The light comes from the header, as it did when the errors
+  // were measured.
   claim before pictures.Source.draw(source, view, _, _) {
-    match wanted {
-      :lit(toward) => view is :lit(shone) and source.header.basis.weights(toward) == shone.weights
-      :flaws => view is :flaws
-      :relief(_) => false
+    typed_crop is none and wanted.is_view(view, source.header)
+  }
+
+  claim before pictures.Source.draw_in_order(source, subject, crop, _) {
+    wanted.is_subject(subject, source.header) and match typed_crop {
+      some(typed) => typed.crop == crop
+      none => wanted is :relief(_) and crop == crops.whole(source.header.dimensions)
     }
   }
 
-  // Nothing is published or printed but a whole picture, once its checksum has passed.
-  claim before output.publish(saved) {
-    any pictures.Source.draw(_, _, drawn, _) returned _ { saved.contents == drawn.contents }
-  }
-
-  claim before save_or_print(path, saved) {
-    path == out and any pictures.Source.draw(_, _, drawn, _) returned _ { saved == drawn.contents }
-  }
+  // Nothing is published or printed but a finished picture, once its checksum has passed.
+  claim before output.publish(saved) { was_drawn(saved.contents) }
+  claim before save_or_print(path, saved) { path == out and was_drawn(saved) }
 
   claim never uses Stdout except [save_or_print]
 

@@ -1,15 +1,15 @@
 // Turns a packed file into a PPM file, a few bands at a time. The checksum comes last, so what has
 // been put in the sink can't be trusted unless the whole call succeeds.
-part in_order, proofs/pictures
+part in_order, proofs/in_order, proofs/pictures
 
 import crc
 import io
 import ./checksum { share_of }
 import ./crops { Crop, Line }
-import ./netpbm
+import ./netpbm { Dimensions }
 import ./output { Made, Sink }
 import ./packed { Band, Header, Unreadable }
-import ./pixels { lanes }
+import ./pixels { Pixel, lanes }
 import ./relief { Drawing, Style }
 import ./render { View }
 import ./tilts { Lights, Row }

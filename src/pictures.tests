@@ -1,7 +1,6 @@
 import crc
 import ./basis
 import ./light { Direction }
-import ./netpbm { Dimensions }
 import ./pixels { Value }
 import ./rigs
 import ./shading { Light }

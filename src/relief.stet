@@ -14,12 +14,14 @@ pub data Style { light: Direction?, boost: Boost, reach: Reach }
 const from_right = light.from_angles(0.0, 30.0) else panic("it's above the table")
 const from_top = light.from_angles(90.0, 30.0) else panic("it's above the table")
 
+pub spec fn Style.has_lights(self, lights: Lights, header: Header) -> Bool {
+  lights.first.are_for(header, @light else from_right)
+    and lights.second.are_for(header, @light else from_top)
+}
+
 pub fn Style.lights(self, header: Header) -> Lights {
   claim never panics
-  claim if succeeds {
-    result.first.are_for(header, @light else from_right)
-      and result.second.are_for(header, @light else from_top)
-  }
+  claim if succeeds { @has_lights(result, header) }
 
   Lights {
     first: Opposites.new(header, @light else from_right),
