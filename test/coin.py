@@ -2,6 +2,7 @@
 """Packs the demo's coin with the built program, and checks it with a second reader of the format."""
 import math
 import os
+import statistics
 import struct
 import subprocess
 import sys
@@ -30,7 +31,7 @@ def rms(one, other):
     return math.sqrt(sum((a - b) ** 2 for a, b in zip(one, other, strict=True)) / len(one))
 
 
-def relight_in_floats(packed, u, v):
+def unpack_in_floats(packed, u, v):
     """Follows the descriptions at the top of src/packed.stet, tiles.stet and pixels.stet."""
     magic, width, height, bits, *factors = struct.unpack_from("<4sIIB30i", packed)
     assert magic == b"RLT\1" and packed[-4:] == struct.pack("<I", zlib.crc32(packed[:-4]))
@@ -48,8 +49,12 @@ def relight_in_floats(packed, u, v):
                 values.append(min(low + code * step + step // 2, high))
             varying = 0 if is_plain else sum(w * c for w, c in zip(weights, values[1:]))
             brightness = min(255, max(0, (values[0] + varying) / 16))
-            red, blue = values[6] / 2048, values[7] / 2048
-            yield from (min(255, max(0, brightness * part)) for part in (red, 3 - red - blue, blue))
+            yield brightness, values[6] / 2048, values[7] / 2048, is_plain
+
+
+def relight_in_floats(packed, u, v):
+    for brightness, red, blue, _ in unpack_in_floats(packed, u, v):
+        yield from (min(255, max(0, brightness * part)) for part in (red, 3 - red - blue, blue))
 
 
 heights, points = make_coin.make_surface()
@@ -77,3 +82,21 @@ for toward in [make_coin.lamp(125, 25), make_coin.lamp(310, 42), make_coin.lamp(
     ideal = make_coin.photograph(heights, points, toward, is_ideal=True)
     real = make_coin.photograph(heights, points, toward)
     assert rms(lit, ideal) < 0.8 * rms(real, ideal)
+
+# The relief is black just where the second reader finds no tilt, which is in the hole.
+run("relief coin.rlt --light 0,30 --out relief.ppm")
+u = make_coin.lamp(0, 30)[0]
+pairs = zip(unpack_in_floats(packed, u, 0), unpack_in_floats(packed, -u, 0))
+lacks_tilt = [bool(near[3]) or near[0] + far[0] < 32 for near, far in pairs]
+assert any(lacks_tilt) and lacks_tilt == [level == 0 for level in pixels_of("relief.ppm")[::3]]
+
+# In README.md's line drawing, the letters' edges are dark and the field around them is white.
+run("relief coin.rlt --flatten 8 --boost 16 --crop 45,86,150,54 --out legend.ppm")
+edges, field = [], []
+for at, level in enumerate(pixels_of("legend.ppm")[::3]):
+    right, up, _ = points[(86 + at // 150) * make_coin.SIDE + 45 + at % 150][2]
+    if math.hypot(right, up) > 0.06:
+        edges.append(level)
+    elif math.hypot(right, up) < 0.01:
+        field.append(level)
+assert statistics.median(edges) < 128 and statistics.median(field) > 200

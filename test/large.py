@@ -47,3 +47,17 @@ for command in ("show {0}.rlt --light 135,25 --out {0}.ppm", "map {0}.rlt --out 
     run(command.format("tray"))
     with open("tray.ppm", "rb") as file:
         assert file.read() == b"P6\n# drawn by relight\n" + tray_of("coin.ppm")[3:]
+
+
+def pixels_of(command):
+    run(f"{command} --out picture.ppm")
+    with open("picture.ppm", "rb") as file:
+        return file.read().split(b"\n255\n", 1)[1]
+
+
+# A crop is that part of the whole, even where its squares reach far outside it.
+width, left, top = make_coin.SIDE * across, 500, 700
+for command in ("show tray.rlt --light 135,25", "map tray.rlt", "relief tray.rlt --flatten 256"):
+    whole = pixels_of(command)
+    rows = (whole[3 * (y * width + left) :][: 3 * 333] for y in range(top, top + 555))
+    assert pixels_of(f"{command} --crop {left},{top},333,555") == b"".join(rows)

@@ -20,7 +20,12 @@ def read(path):
 
 os.umask(0o022)
 make_coin.write_capture("coin", *make_coin.make_surface())
-for command, out in [("fit coin --lamps coin/lamps.lp", "coin.rlt"), ("map coin.rlt", "map.ppm")]:
+PICTURES = [
+    ("map coin.rlt", "map.ppm"),
+    ("map coin.rlt --crop 100,40,50,30", "hole.ppm"),
+    ("relief coin.rlt", "relief.ppm"),
+]
+for command, out in [("fit coin --lamps coin/lamps.lp", "coin.rlt"), *PICTURES]:
     run(f"{command} --out {out}", check=True)
     expected = read(out)
     assert os.stat(out).st_mode & 0o777 == 0o644
@@ -48,7 +53,8 @@ for command, out in [("fit coin --lamps coin/lamps.lp", "coin.rlt"), ("map coin.
     assert result.returncode == 1 and result.stdout == b""
     assert result.stderr == f"relight: missing/{out}: no such file or folder\n".encode()
 
-assert run("map coin.rlt --out /dev/stdout", check=True).stdout == read("map.ppm")
+for command, out in PICTURES:
+    assert run(f"{command} --out /dev/stdout", check=True).stdout == read(out)
 
 # A photograph isn't replaced by any name.
 photograph = next(f"coin/{name}" for name in os.listdir("coin") if name.endswith(".ppm"))
@@ -126,11 +132,13 @@ with open("/dev/full", "wb") as full, open("errors", "wb") as errors:
         assert read(out) == read("few.rlt")
 
 os.mkfifo("pipe")
-with subprocess.Popen(["cp", "coin.rlt", "pipe"]):
-    assert run("map pipe --out /dev/stdout", check=True).stdout == read("map.ppm")
+for command, out in PICTURES:
+    with subprocess.Popen(["cp", "coin.rlt", "pipe"]):
+        piped = run(command.replace("coin.rlt", "pipe") + " --out /dev/stdout", check=True)
+    assert piped.stdout == read(out)
 
 # Each kind of output can go to a pipe.
-for command, out in [(FIT, "coin.rlt"), ("map coin.rlt", "map.ppm")]:
+for command, out in [(FIT, "coin.rlt"), *PICTURES]:
     with subprocess.Popen(["timeout", "60", "cp", "pipe", "piped"]) as reader:
         result = run(f"{command} --out pipe")
         if result.returncode != 0:
@@ -162,7 +170,8 @@ for size in [*range(4, 140), len(read("coin.rlt"))]:
 with open("coin.rlt", "r+b") as file:
     file.write(read("coin.rlt")[:200] + b"damage")
 before = sorted(os.listdir())
-assert run("map coin.rlt --out new.ppm").returncode == 1 and sorted(os.listdir()) == before
+for command, _ in PICTURES:
+    assert run(f"{command} --out new.ppm").returncode == 1 and sorted(os.listdir()) == before
 
 # A sparse file can be far larger than any disk.
 if hasattr(os, "memfd_create"):

@@ -12,6 +12,7 @@ import make_coin
 
 SIDE = 4000
 OLD = {"fit": "RLT\1old", "map": "P6\n# drawn by relight\nold"}
+OLD["show"] = OLD["relief"] = OLD["map"]
 FIT = "fit . --lamps lamps.lp"
 
 
@@ -60,10 +61,18 @@ for command in (f"{FIT} --out black.rlt", "map black.rlt --out map.ppm"):
         process.communicate()
     assert process.returncode == 0
 sizes = {"fit": os.path.getsize("black.rlt"), "map": os.path.getsize("map.ppm")}
+sizes["relief"] = sizes["map"]
+sizes["show"] = len("P6\n# drawn by relight\n1 1\n255\nrgb")
 
 os.mkdir("out")
 os.symlink("out/old", "link")
-for command in (f"{FIT} --out out/old", f"{FIT} --out link", "map black.rlt --out out/old"):
+for command in (
+    f"{FIT} --out out/old",
+    f"{FIT} --out link",
+    "map black.rlt --out out/old",
+    "relief black.rlt --out out/old",
+    "show black.rlt --light 0,30 --crop 0,0,1,1 --out out/old",
+):
     for number in (signal.SIGINT, signal.SIGTERM, signal.SIGHUP):
         assert any(interrupt(command, number) for _ in range(20)), (command, number)
 
