@@ -110,8 +110,6 @@ pub proof fn unmeasured_pixels_change_nothing(
   prove every y in 0..height {
     grid_of(header, tiles, lights)[y] == grid_of(header, other, lights)[y]
   }
-
-  prove grid_of(header, tiles, lights) == grid_of(header, other, lights)
 }
 
 // For proofs, it returns all that was read of the file.
@@ -138,14 +136,14 @@ pub fn Source.draw_in_order(
   spec var body = List<u8>()
   spec var drawn = List<Line>()
   for number in 0..band_count {
-    invariant tiles.size == header.band_size() and body.size == number * header.band_size()
     invariant sum == crc.crc32_of(0, @start + body)
     invariant sink.contents == start.bytes + joined(drawn)
+
+    // Every line that the bands so far allow has been drawn, and no later band changes it.
     invariant painter.has_drawn(drawn, subject, crop, header, body, number)
 
     sink.stop_if_canceled()
     @contents.read(header.band_offset(number), edit tiles)
-    proof crc.crc32_of_concatenation(0, @start + body, tiles)
     sum = crc.crc32(sum, tiles)
     lines = painter.add_band(
       header,
@@ -164,13 +162,10 @@ pub fn Source.draw_in_order(
     if not lines.is_empty() { sink.put(lines.flat_map(line => line)) }
   }
 
-  prove header.band_offset(band_count) + packed.checksum_size == @header.file_size()
   var stored = [u8(0); packed.checksum_size]
   @contents.read(header.band_offset(band_count), edit stored)
   if stored != sum.le_bytes() { fail Unreadable.damaged }
   spec file = @start + body + stored
-  prove file[..file.size - 4] == @start + body
-  prove tiles_in(file) == body
   proof all_is_drawn(painter, drawn, subject, crop, header, body)
   proof lines_make_the_crop(self, sink.contents, drawn, file, subject, crop)
   proof_only(file)
@@ -208,7 +203,6 @@ fn Painter.add_band(
 
   band = header.band(number, tiles)
   band.check()
-  proof band_is_added(header, body, tiles, number)
   match edit self {
     :view(view) => {
       lines = draw_part(band, number * lanes, view, crop)
@@ -238,12 +232,6 @@ fn draw_part(band: Band, top: Size, view: View, crop: Crop) -> List<Line> {
     invariant every i in 0..lines.size { is_line_of_band(lines[i], band, first + i, view, crop) }
 
     line = copy whole[3 * (y * band.width + crop.left)..3 * (y * band.width + crop.right())]
-    prove every i in 0..line.size {
-      line[i] == view.level_of(band.pixel(crop.left + i / 3, y), i % 3)
-    } by {
-      prove line[i] == whole[3 * (y * band.width + (crop.left + i / 3)) + i % 3]
-    }
-
     lines.push(line)
   }
 

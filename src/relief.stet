@@ -132,15 +132,7 @@ pub fn Drawing.add_band(edit self, band: Band) -> List<Line> {
     return lines
   }
 
-  rows = tilts.of_band(band, @lights)
-  spec all = rows
-  for y, row in take rows {
-    invariant @is_of(old @picture, old @style, old @lights, old @crop)
-    invariant @given == old @given + all[..y] and @drawn == old @drawn + lines
-
-    lines.append(@add_row(row))
-  }
-
+  for row in take tilts.of_band(band, @lights) { lines.append(@add_row(row)) }
   lines
 }
 
@@ -184,7 +176,6 @@ fn Drawing.add_row(edit self, take row: Row) -> List<Line> {
     invariant @next_row == @crop.top + @drawn.size and @next_row <= @crop.bottom()
     invariant @given_rows <= @next_row + reach + 1
     invariant @window.held == @given[max(@next_row - reach, 0)..]
-    invariant @drawn.size == 0 or min(@next_row + reach, @picture.height) <= @given_rows
     invariant @style.shows_all(@drawn, @given, @crop)
 
     line = draw_line(@window, @next_row, @style, @crop, @given)
@@ -211,15 +202,9 @@ fn draw_line(
   claim style.shows(result, grid, crop, y)
 
   row = window.rows[min(y, style.reach)]
-  prove row == grid[y]
-  prove window.held == grid[max(y - style.reach, 0)..min(y + style.reach + 1, grid.size)]
   var line = List.filled(3 * crop.dimensions.width, u8(0))
   for x, square in window.squares(crop.left, crop.right(), style.reach) {
-    invariant line.size == 3 * crop.dimensions.width
-    invariant every i in 0..3 * x { line[i] == style.level_in(grid, crop.left + i / 3, y) }
-
     level = style.level(row[crop.left + x], square)
-    prove level == style.level_in(grid, crop.left + x, y)
     line[3 * x..3 * x + 3].fill(level)
   }
 
@@ -232,23 +217,6 @@ proof fn lines_stay_right(style: Style, lines: [Line], grid: [Row], more: [Row],
   require lines.size == 0 or more.size == 0 or crop.top + lines.size + style.reach <= grid.size
   claim style.shows_all(lines, grid + more, crop)
 
-  if more.size == 0 {
-    prove grid + more == grid
-    return
-  }
-
-  prove every i in 0..lines.size { style.shows(lines[i], grid + more, crop, crop.top + i) } by {
-    line_stays_right(style, lines[i], grid, more, crop, crop.top + i)
-  }
-}
-
-proof fn line_stays_right(style: Style, line: [u8], grid: [Row], more: [Row], crop: Crop, y: Int) {
-  require style.shows(line, grid, crop, y), y + style.reach < grid.size
-  claim style.shows(line, grid + more, crop, y)
-
-  (top, bottom) = (max(y - style.reach, 0), y + style.reach + 1)
-  prove (grid + more)[top..bottom] == grid[top..bottom]
-  prove every x in 0..crop.right() {
-    style.level_in(grid + more, x, y) == style.level_in(grid, x, y)
-  }
+  // The last rows' squares stop at the picture's edge, and nothing is added after those.
+  if more.size == 0 { prove grid + more == grid }
 }

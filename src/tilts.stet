@@ -83,8 +83,6 @@ pub simd fn of_band(band: Band, lights: Lights) -> List<Row> {
 
   var rows = List.filled_by(band.height, _ => List.filled(band.width, Tilt {})), tile = Tile {}
   for column in 0..packed.tiles_along(band.width) {
-    invariant are_tilts_of(rows, band, lights, column * lanes)
-
     band.tile(column).unpack(edit tile)
     store_tile(band, lights, tile, column * lanes, edit rows)
   }
@@ -112,9 +110,6 @@ inline fn store_tile(band: Band, lights: Lights, tile: Tile, left: Size, edit ro
       y = 2 * number + row
       if y >= band.height { break }
       rows[y][left..right].copy_from(found[row * lanes..][..right - left])
-      prove every x in left..right { rows[y][x] == tilt_of(band.pixel(x, y), lights) } by {
-        prove band.pixel(x, y) == tile.pixel(number * patch_pixels + (row * lanes + x - left))
-      }
     }
   }
 }

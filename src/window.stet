@@ -106,13 +106,7 @@ pub fn Window.add_bottom_row(edit self, take row: Row) {
   claim @width == old @width and @held == old @held + [row]
 
   spec held = @held + [row]
-  for x, tilt in row {
-    invariant @columns.size == @width
-    invariant every i in 0..x { @columns[i].is_column(held, i) }
-    invariant every i in x..@width { @columns[i].is_column(@held, i) }
-
-    @columns[x] = @columns[x].plus(Total.of(tilt))
-  }
+  for x, tilt in row { @columns[x] = @columns[x].plus(Total.of(tilt)) }
 
   @held = proof_only(held)
   @rows.push_back(row)

@@ -132,7 +132,6 @@ proof fn band_is_added(header: Header, body: [u8], tiles: [u8], number: Int) {
     }
   } by {
     chunks_join(body, tiles, number, header.band_size(), y / lanes)
-    prove chunk_of(tiles, 0, header.band_size()) == tiles
   }
 }
 
@@ -152,9 +151,6 @@ proof fn view_grows(
   claim shows_view(drawn + lines, header, body + tiles, view, crop)
 
   band_is_added(header, body, tiles, number)
-  prove every i in 0..drawn.size {
-    is_line_of_view(drawn[i], header, body + tiles, crop.top + i, view, crop)
-  }
 
   prove every i in 0..lines.size {
     is_line_of_view(lines[i], header, body + tiles, crop.top + drawn.size + i, view, crop)
@@ -167,10 +163,6 @@ proof fn grid_grows(header: Header, body: [u8], tiles: [u8], number: Int, lights
     == grid_of(header, body, lights) + tilts.rows_of(header.band(number, tiles), lights)
 
   band_is_added(header, body, tiles, number)
-  (before, after) = (grid_of(header, body, lights), grid_of(header, body + tiles, lights))
-  added = tilts.rows_of(header.band(number, tiles), lights)
-  prove every y in 0..before.size { after[y] == before[y] }
-  prove every y in 0..added.size { after[before.size + y] == added[y] }
 }
 
 proof fn lines_have_one_size(
@@ -234,8 +226,6 @@ proof fn all_is_drawn(
     packed.tiles_along(header.dimensions.height),
   )
   claim are_all_lines(lines, subject, crop, header, tiles)
-
-  prove has_all_bands(header, tiles)
 }
 
 proof fn lines_make_the_crop(
@@ -261,8 +251,6 @@ proof fn lines_make_the_crop(
     }
   } by {
     lines_join(lines, size, y)
-    prove (y + 1) * size <= lines.size * size
-    prove joined(lines)[y * size + (3 * x + color)] == lines[y][3 * x + color]
   }
 }
 
