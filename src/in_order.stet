@@ -4,114 +4,6 @@ part of pictures
 
 pub type Subject = view(View) | relief(Style, Lights)
 
-// A pixel's red, green or blue in the whole picture. No crop comes into it.
-pub spec fn Subject.level_at(self, header: Header, tiles: [u8], x: Int, y: Int, color: Int) -> Int {
-  require has_pixel(header, tiles, x, y), has_all_bands(header, tiles), 0 <= color < 3
-
-  match self {
-    :view(view) => view.level_of(pixel_at(header, tiles, x, y), color)
-    :relief(style, lights) => style.level_in(grid_of(header, tiles, lights), x, y)
-  }
-}
-
-pub spec fn Source.is_crop_of(
-  self,
-  picture: [u8],
-  file: [u8],
-  subject: Subject,
-  crop: Crop,
-) -> Bool {
-  start = netpbm.rgb_header(crop.dimensions).bytes
-  file.size == @header.file_size()
-    and crop.is_inside(@header.dimensions)
-    and start.is_prefix_of(picture)
-    and picture.size == netpbm.rgb_file_size(crop.dimensions)
-    and every y in 0..crop.dimensions.height {
-      every x in 0..crop.dimensions.width {
-        every color in 0..3 {
-          level_in(picture, crop.dimensions, x, y, color)
-            == subject.level_at(@header, tiles_in(file), crop.left + x, crop.top + y, color)
-        }
-      }
-    }
-}
-
-// The whole picture may have been drawn either way.
-pub proof fn a_crop_is_part_of_the_whole(
-  source: Source,
-  file: [u8],
-  subject: Subject,
-  crop: Crop,
-  part: [u8],
-  whole: [u8],
-) {
-  spec dimensions = source.header.dimensions
-
-  require source.is_crop_of(part, file, subject, crop)
-  require source.is_crop_of(whole, file, subject, crops.whole(dimensions))
-    or (subject is :view(view) and source.is_picture_of(whole, file, view))
-
-  claim every y in 0..crop.dimensions.height {
-    every x in 0..crop.dimensions.width {
-      every color in 0..3 {
-        level_in(part, crop.dimensions, x, y, color)
-          == level_in(whole, dimensions, crop.left + x, crop.top + y, color)
-      }
-    }
-  } by {
-    if subject is :view(view) and source.is_picture_of(whole, file, view) {
-      picture_has_its_pixels(source, whole, file, view, crop.left + x, crop.top + y, color)
-    }
-  }
-}
-
-pub proof fn only_unmeasured_pixels_are_black(
-  header: Header,
-  tiles: [u8],
-  style: Style,
-  lights: Lights,
-  x: Int,
-  y: Int,
-) {
-  require has_pixel(header, tiles, x, y), has_all_bands(header, tiles)
-  claim every color in 0..3 {
-    (Subject.relief(style, lights).level_at(header, tiles, x, y, color) > 0)
-      == tilts.has_tilt(pixel_at(header, tiles, x, y), lights)
-  }
-}
-
-// If two files differ only in pixels that have no tilt, they have the same relief.
-pub proof fn unmeasured_pixels_change_nothing(
-  header: Header,
-  tiles: [u8],
-  other: [u8],
-  style: Style,
-  lights: Lights,
-) {
-  spec (width, height) = (header.dimensions.width, header.dimensions.height)
-  spec subject = Subject.relief(style, lights)
-
-  require has_all_bands(header, tiles), has_all_bands(header, other)
-  require every y in 0..height {
-    every x in 0..width {
-      (a, b) = (pixel_at(header, tiles, x, y), pixel_at(header, other, x, y))
-      a == b or not (tilts.has_tilt(a, lights) or tilts.has_tilt(b, lights))
-    }
-  }
-
-  claim every y in 0..height {
-    every x in 0..width {
-      every color in 0..3 {
-        subject.level_at(header, tiles, x, y, color) == subject.level_at(header, other, x, y, color)
-      }
-    }
-  }
-
-  prove every y in 0..height {
-    grid_of(header, tiles, lights)[y] == grid_of(header, other, lights)[y]
-  }
-}
-
 // For proofs, it returns all that was read of the file.
 pub fn Source.draw_in_order(
   self,

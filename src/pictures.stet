@@ -1,6 +1,6 @@
 // Turns a packed file into a PPM file, a few bands at a time. The checksum comes last, so what has
 // been put in the sink can't be trusted unless the whole call succeeds.
-part in_order, proofs/in_order, proofs/pictures
+part in_order, picture_rules, proofs/in_order, proofs/pictures
 
 import crc
 import io

@@ -1,56 +1,7 @@
 // How the lines that are drawn from each band add up to a crop.
 part of pictures
 
-spec fn tiles_in(file: [u8]) -> [u8] {
-  require file.size >= packed.header_size + 4
-
-  file[packed.header_size..file.size - 4]
-}
-
 spec fn joined(lines: [Line]) -> [u8] { lines.flat_map(line => line) }
-
-// What a PPM file has for a pixel.
-spec fn level_in(picture: [u8], dimensions: Dimensions, x: Int, y: Int, color: Int) -> Int {
-  picture.get(netpbm.rgb_header(dimensions).size + 3 * (y * dimensions.width + x) + color) else -1
-}
-
-// `tiles` are a file's first bands, or all of them. This is how many of the picture's rows they
-// have.
-spec fn row_count(header: Header, tiles: [u8]) -> Int {
-  min(tiles.size / header.band_size() * lanes, header.dimensions.height)
-}
-
-spec fn has_all_bands(header: Header, tiles: [u8]) -> Bool {
-  row_count(header, tiles) == header.dimensions.height
-}
-
-spec fn has_pixel(header: Header, tiles: [u8], x: Int, y: Int) -> Bool {
-  0 <= x < header.dimensions.width and 0 <= y < row_count(header, tiles)
-}
-
-spec fn pixel_at(header: Header, tiles: [u8], x: Int, y: Int) -> Pixel {
-  opaque
-
-  require has_pixel(header, tiles, x, y)
-
-  header.band(y / lanes, chunk_of(tiles, y / lanes, header.band_size())).pixel(x, y % lanes)
-}
-
-spec fn grid_of(header: Header, tiles: [u8], lights: Lights) -> List<Row> {
-  opaque
-
-  claim result.size == row_count(header, tiles)
-  claim every y in 0..result.size {
-    result[y].size == header.dimensions.width and every x in 0..header.dimensions.width {
-      result[y][x] == tilts.tilt_of(pixel_at(header, tiles, x, y), lights)
-    }
-  }
-
-  range_list(0, row_count(header, tiles)).map(y => {
-    range_list(0, header.dimensions.width)
-      .map(x => tilts.tilt_of(pixel_at(header, tiles, x, y), lights))
-  })
-}
 
 spec fn is_line_of_band(line: [u8], band: Band, y: Int, view: View, crop: Crop) -> Bool {
   crop.right() <= band.width
@@ -246,7 +197,7 @@ proof fn lines_make_the_crop(
   prove every y in 0..crop.dimensions.height {
     every x in 0..crop.dimensions.width {
       every color in 0..3 {
-        level_in(picture, crop.dimensions, x, y, color) == lines[y][3 * x + color]
+        written_level(picture, crop.dimensions, x, y, color) == lines[y][3 * x + color]
       }
     }
   } by {
@@ -269,7 +220,7 @@ proof fn picture_has_its_pixels(
   require 0 <= x < header.dimensions.width, 0 <= y < header.dimensions.height
 
   claim has_all_bands(header, tiles_in(file))
-  claim level_in(picture, header.dimensions, x, y, color)
+  claim written_level(picture, header.dimensions, x, y, color)
     == view.level_of(pixel_at(header, tiles_in(file), x, y), color)
 
   (width, number) = (header.dimensions.width, y / lanes)
