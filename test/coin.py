@@ -90,6 +90,9 @@ pairs = zip(unpack_in_floats(packed, u, 0), unpack_in_floats(packed, -u, 0))
 lacks_tilt = [bool(near[3]) or near[0] + far[0] < 32 for near, far in pairs]
 assert any(lacks_tilt) and lacks_tilt == [level == 0 for level in pixels_of("relief.ppm")[::3]]
 
+run("relief coin.rlt --light 0,30 --boost 8 --flatten 32 --out spelled_out.ppm")
+assert pixels_of("spelled_out.ppm") == pixels_of("relief.ppm")
+
 # In README.md's line drawing, the letters' edges are dark and the field around them is white.
 run("relief coin.rlt --flatten 8 --boost 16 --crop 45,86,150,54 --out legend.ppm")
 edges, field = [], []
