@@ -72,8 +72,9 @@
 - With `--light`, a flattened tilt t has the level 128 + 127 × N × t, where N is `--boost`. Without it,
   the level is 255 − 254 × N × √(s² + t²), for the lights 0,30 and 90,30, and a pixel that lacks either
   tilt has neither. Levels may be off by a quarter, and are then rounded and kept within 1 to 255.
-- `relief` takes a second or two at most for 24 megapixels, whatever R is. Its memory doesn't grow with
-  the picture's height, beyond the rows that a square covers, when `--out` is an ordinary file.
+- `relief` takes a second or two at most for 24 megapixels, whatever R is, unless they're a strip only a
+  pixel or two across. Its memory doesn't grow with the picture's height, beyond the rows that a square
+  covers, when `--out` is an ordinary file.
 - A crop is four numbers in plain digits, with W and H at least 1, or the exit code is 2. If it isn't
   wholly inside the picture, however large its numbers are, the exit code is 1 and nothing is written.
 - A crop is refused if the packed file is damaged anywhere, even outside the crop.
