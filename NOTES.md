@@ -1,8 +1,7 @@
 # Notes
 
 ## Open questions
-- **Should `relief` hold a packed file from a pipe in memory?** It does, as `show` and `map` do, since a
-  pipe's header can't be trusted until its size is known. So there, memory grows with the picture's height.
+None.
 
 ## Rules that must always hold
 1. The error that I'm told for a photograph is the one that I get by relighting the packed file
@@ -18,6 +17,8 @@
 10. A pixel whose shape wasn't measured never passes for relief: it's black, no other pixel is, and it
     never changes another's level.
 11. A crop is, byte for byte, that part of the whole picture.
+12. A PNG has exactly the size and the pixels of the PPM that the same command would draw.
+13. It's a valid PNG, with every checksum right, at any size that the program can draw.
 
 ## Other rules
 - Lamps are refused if an error of one level under them could grow to over 32 under another light.
@@ -53,7 +54,12 @@
 - One odd pixel sets its tile's ranges, so that every value comes back to within half a step.
 - Two of a pixel's bits hold its flags. Beyond `--bits`, each tile takes 40 bytes and the file 137,
   and a partial tile at an edge takes as much as a whole one.
-- Photographs are binary PPM or PGM, and pictures are PPM. Other formats have to be converted.
+- Photographs are binary PPM or PGM. Other formats have to be converted, PNG among them.
+- A picture is a PNG if `--out`, as it's typed, ends in `.png` in any mix of capitals and small letters.
+  Otherwise it's a PPM. Where a link leads doesn't matter, and `fit` ignores the name.
+- A PNG has 8 bits each of red, green and blue, with no transparency, interlacing or compression. One of
+  24 megapixels takes a second or two at most, unless it's a strip only a pixel or two across. Memory
+  doesn't grow with its height when `--out` is an ordinary file.
 - Samples of any depth are rounded to 8 bits as they're read, and errors are measured against those.
   They're fitted as they're stored, with no change of gamma.
 - Bytes after a photograph's samples are ignored. But if its header ends with a second blank, as in
@@ -79,12 +85,14 @@
   wholly inside the picture, however large its numbers are, the exit code is 1 and nothing is written.
 - A crop is refused if the packed file is damaged anywhere, even outside the crop.
 - `fit` replaces only a packed file, which begins with `RLT` and a byte of 1. `show`, `map` and `relief`
-  replace only a picture whose second line is `# drawn by relight`, whichever of them drew it. Any of
-  them replaces an empty file, and refuses one that can't be read.
+  replace only a picture that one of them drew, in either format and under any name. Such a PPM's second
+  line is `# drawn by relight`. Such a PNG begins exactly as theirs do, with `Software: relight` after
+  its header, so one that another program has converted or saved again is refused. Any command
+  replaces an empty file, and refuses one that can't be read.
 - `fit` refuses an `--out` that's its standard output, unless that's a device such as /dev/null.
 - If the report can't be printed, `fit` exits with 1, but the packed file has been saved.
 - Ctrl-C, SIGTERM and SIGHUP remove the unfinished output. After another signal, a crash or a power
   cut it stays in a hidden file beside `--out`, until the next run to that name.
 - If `--out` is a pipe, a device or a link, the whole output is held in memory until it's complete.
-- A packed file from a pipe is held in memory, up to the size that its header gives. A lamp file
-  gives no size, and is read to its end.
+- A packed file from a pipe is held in memory, up to the size that its header gives, so there memory
+  grows with the picture's height. A lamp file gives no size, and is read to its end.
