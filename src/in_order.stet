@@ -9,6 +9,7 @@ pub fn Source.draw_in_order(
   self,
   subject: Subject,
   crop: Crop,
+  format: Format,
   edit sink: Sink,
 ) -> ProofOnly<List<u8>> {
   require sink.size == 0, crop.is_inside(@header.dimensions)
@@ -16,20 +17,20 @@ pub fn Source.draw_in_order(
 
   // A picture is only ever of bytes that have passed their checksum.
   claim if succeeds { @is_whole_file(result) }
-  claim if succeeds { @is_crop_of(sink.contents, result, subject, crop) }
+  claim if succeeds and format is :ppm { @is_crop_of(sink.contents, result, subject, crop) }
 
   (header, band_count) = (@header, packed.tiles_along(@header.dimensions.height))
-  start = netpbm.rgb_header(crop.dimensions)
+  start = format.start(crop.dimensions)
   sink.put(start)
 
-  var painter = Painter.new(header, subject, crop)
+  var painter = Painter.new(header, subject, crop), writer = format.writer()
   var tiles = List.filled(header.band_size(), u8(0))
   var sum = crc.crc32(0, @start)
   spec var body = List<u8>()
   spec var drawn = List<Line>()
   for number in 0..band_count {
     invariant sum == crc.crc32_of(0, @start + body)
-    invariant sink.contents == start.bytes + joined(drawn)
+    invariant format is :png or sink.contents == start + joined(drawn)
 
     // Every line that the bands so far allow has been drawn, and no later band changes it.
     invariant painter.has_drawn(drawn, subject, crop, header, body, number)
@@ -51,12 +52,13 @@ pub fn Source.draw_in_order(
     spec drawn += lines
     proof lines_have_one_size(painter, drawn, subject, crop, header, body, number + 1)
     proof lines_join(drawn, 3 * crop.dimensions.width, 0)
-    if not lines.is_empty() { sink.put(lines.flat_map(line => line)) }
+    sink.put(writer.add(lines))
   }
 
   var stored = [u8(0); packed.checksum_size]
   @contents.read(header.band_offset(band_count), edit stored)
   if stored != sum.le_bytes() { fail Unreadable.damaged }
+  sink.put(writer.finish())
   spec file = @start + body + stored
   proof all_is_drawn(painter, drawn, subject, crop, header, body)
   proof lines_make_the_crop(self, sink.contents, drawn, file, subject, crop)

@@ -6,6 +6,7 @@ import ./basis { Basis }
 import ./capture { Capture }
 import ./crops { Crop }
 import ./encode
+import ./formats
 import ./lamps { Lamp }
 import ./light
 import ./netpbm { Dimensions }
@@ -19,6 +20,7 @@ import ./tiles
 import ./window
 
 // Folds photographs lit from many directions into a small file, and relights the object from it.
+// A picture is a PNG if its name ends in .png, and otherwise a PPM.
 data Options { command: Command }
 
 type Command =
@@ -37,17 +39,17 @@ data Fit {
 
 data Show {
   light: light.Typed,  // AZIMUTH,ELEVATION in degrees, or X,Y,Z as in the lamp file
-  out: cli.File,       // the PPM picture to write
+  out: cli.File,       // the picture to write: a PNG if its name ends in .png, or else a PPM
   crop: crops.Typed?,  // draw only the W by H pixels that are X from the left and Y from the top
 }
 
 data Flaws {
-  out: cli.File,       // the PPM picture to write
+  out: cli.File,       // the picture to write: a PNG if its name ends in .png, or else a PPM
   crop: crops.Typed?,  // draw only the W by H pixels that are X from the left and Y from the top
 }
 
 data Relief {
-  out: cli.File,  // the PPM picture to write
+  out: cli.File,  // the picture to write: a PNG if its name ends in .png, or else a PPM
   light: light.Typed?,  // as for show. Without it, strokes of every direction are dark on white
   boost: relief.Boost = 8,  // how many times to magnify the tilts
   flatten: window.Reach = 32,  // subtract the mean tilt within R pixels, or nothing if R is 0
@@ -279,7 +281,7 @@ spec fn Picture.is_subject(self, subject: Subject, header: packed.Header) -> Boo
 
 spec fn was_drawn(picture: [u8]) -> Bool {
   (any pictures.Source.draw(_, _, drawn, _) returned _ { picture == drawn.contents })
-    or any pictures.Source.draw_in_order(_, _, _, drawn) returned _ { picture == drawn.contents }
+    or any pictures.Source.draw_in_order(_, _, _, _, drawn) returned _ { picture == drawn.contents }
 }
 
 fn save_picture(file: cli.File, out: Path, wanted: Picture, typed_crop: crops.Typed?) {
@@ -298,11 +300,18 @@ fn save_picture(file: cli.File, out: Path, wanted: Picture, typed_crop: crops.Ty
     typed_crop is none and wanted.is_view(view, source.header)
   }
 
-  claim before pictures.Source.draw_in_order(source, subject, crop, _) {
+  claim before pictures.Source.draw_in_order(source, subject, crop, format, _) {
     wanted.is_subject(subject, source.header) and match typed_crop {
       some(typed) => typed.crop == crop
-      none => wanted is :relief(_) and crop == crops.whole(source.header.dimensions)
+      none =>
+        (wanted is :relief(_) or format is :png) and crop == crops.whole(source.header.dimensions)
     }
+  }
+
+  // Only the name as it was typed decides the format.
+  claim before pictures.Source.draw(_, _, _, _) { formats.for_name(out.display()) is :ppm }
+  claim before pictures.Source.draw_in_order(_, _, _, format, _) {
+    format == formats.for_name(out.display())
   }
 
   // Nothing is published or printed but a finished picture, once its checksum has passed.
@@ -316,6 +325,7 @@ fn save_picture(file: cli.File, out: Path, wanted: Picture, typed_crop: crops.Ty
   {
     source = pictures.open(file.path())
     crop = crop_of(source.header.dimensions, typed_crop)
+    format = formats.for_name(out.display())
     subject: Subject = match wanted {
       :lit(toward) => :view(:lit(shading.Light.new(source.header.weights(toward))))
       :flaws => :view(:flaws)
@@ -324,12 +334,12 @@ fn save_picture(file: cli.File, out: Path, wanted: Picture, typed_crop: crops.Ty
 
     output.save(
       out,
-      netpbm.rgb_file_size(crop.dimensions),
+      format.file_size(crop.dimensions),
       (edit sink) => {
-        if subject is :view(view) and typed_crop is none {
+        if subject is :view(view) and typed_crop is none and format is :ppm {
           _ = source.draw(view, edit sink)
         } else {
-          _ = source.draw_in_order(subject, crop, edit sink)
+          _ = source.draw_in_order(subject, crop, format, edit sink)
         }
       },
       picture => save_or_print(out, picture),

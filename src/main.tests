@@ -6,6 +6,7 @@ import codec
 import random
 import ./light { Direction }
 import ./plain { Quality, Rgb }
+import ./png_reader
 import ./rigs
 
 fn with_tool(scene: fn()) { scenarios.run(main, autostart: false, scene) }
@@ -345,21 +346,23 @@ test "damage that's found after drawing leaves the old picture, and prints none"
     damaged[200] ^= 1
     write_file("coin.rlt", damaged)
     write_file("map.ppm", "{netpbm.mark}old")
-    for out in ["map.ppm", "/dev/stdout", "missing/map.ppm"] {
+    for out in ["map.ppm", "/dev/stdout", "missing/map.ppm", "map.png"] {
       expect run_command("{command} --out {out}")
         == refusal("coin.rlt: the file is damaged or cut short")
     }
 
     expect bytes_of("map.ppm") == "{netpbm.mark}old".bytes
+    expect read_file_bytes("map.png") is none
   })
 }
 
 test "whatever fails, the picture is the old one or the new one" with scenarios {
   command = each("map coin.rlt", "map coin.rlt --crop 3,2,9,16", "relief coin.rlt")
+  out = each("map.ppm", "map.png")
   with_coin(rigs.six(), () => {
     expect run_command(fit_coin).exit_code == 0
-    write_file("map.ppm", "{netpbm.mark}old")
-    check_all_or_nothing("{command} --out map.ppm")
+    write_file(out, "{netpbm.mark}old")
+    check_all_or_nothing("{command} --out {out}")
   })
 }
 
@@ -415,6 +418,36 @@ test "a crop has to be four whole numbers, with an area" with scenarios {
       result = run_command("{command} --crop {crop} --out part.ppm")
       expect result.exit_code == 2 and result.stderr.contains("must be X,Y,W,H")
     }
+  })
+}
+
+test "a PNG has the size and the pixels of the PPM" with scenarios {
+  (command, crop) = (each(drawing_commands), each("", " --crop 3,2,9,16", " --crop 18,17,1,1"))
+  with_coin(eight_lamps(), () => {
+    expect run_command(fit_coin).exit_code == 0
+    for out in ["a.png.ppm", "a.png", "B.PnG"] {
+      expect run_command("{command}{crop} --out {out}") == CommandResult {}
+    }
+
+    expect png_reader.to_ppm(bytes_of("a.png")) == bytes_of("a.png.ppm")
+    expect bytes_of("B.PnG") == bytes_of("a.png")
+  })
+}
+
+test "fit writes a packed file whatever its name, and no picture replaces it" with scenarios {
+  with_coin(rigs.six(), () => {
+    expect run_command(fit_coin).exit_code == 0
+    expect run_command("fit coin --lamps coin/lamps.lp --out coin.png").exit_code == 0
+    expect run_command("map coin.rlt --out coin.png")
+      == refusal("--out is a packed file, so it won't be replaced by a picture")
+    expect bytes_of("coin.png") == bytes_of("coin.rlt")
+  })
+}
+
+test "the help says how to get a PNG" with scenarios {
+  command = each("--help", "show --help", "map --help", "relief --help")
+  with_tool(() => {
+    expect run_command(command).stdout.contains("a PNG if its name")
   })
 }
 

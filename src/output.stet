@@ -115,7 +115,7 @@ pub fn Sink.put(edit self, bytes: [u8]) {
   proved require @size + bytes.size <= max_size
   claim if succeeds { @contents == old @contents + bytes }
 
-  @append(@write(@size, bytes))
+  if not bytes.is_empty() { @append(@write(@size, bytes)) }
 }
 
 // Bytes that are in the draft, or are held here if there's none.

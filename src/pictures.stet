@@ -1,4 +1,4 @@
-// Turns a packed file into a PPM file, a few bands at a time. The checksum comes last, so what has
+// Turns a packed file into a picture, a few bands at a time. The checksum comes last, so what has
 // been put in the sink can't be trusted unless the whole call succeeds.
 part in_order, picture_rules, proofs/in_order, proofs/pictures
 
@@ -6,6 +6,7 @@ import crc
 import io
 import ./checksum { share_of }
 import ./crops { Crop, Line }
+import ./formats { Format }
 import ./netpbm { Dimensions }
 import ./output { Made, Sink }
 import ./packed { Band, Header, Unreadable }
@@ -64,8 +65,8 @@ fn Contents.read(self, at: Int, edit into: [u8]) {
   }
 }
 
-// A piece is a run of bands that takes at least `piece_size` bytes of the picture. For proofs, it
-// returns all that was read of the file.
+// Draws a whole PPM on all the cores. A piece is a run of bands that takes at least `piece_size`
+// bytes of the picture. For proofs, it returns all that was read of the file.
 pub fn Source.draw(
   self,
   view: View,

@@ -74,7 +74,7 @@ test "and so does its relief" (at: u16, byte: u8, style: Style) {
   {
     source = Source.new(:piped(bytes), end + 4)
     subject = Subject.relief(style, style.lights(source.header))
-    _ = source.draw_in_order(subject, crops.whole(source.header.dimensions), edit sink)
+    _ = source.draw_in_order(subject, crops.whole(source.header.dimensions), :ppm, edit sink)
     expect sink.size == netpbm.rgb_file_size(source.header.dimensions)
   } catch Unreadable(_) {}
 }
@@ -82,7 +82,7 @@ test "and so does its relief" (at: u16, byte: u8, style: Style) {
 fn map_first_pixel(file: [u8]) -> List<u8> {
   var sink = Sink.in_memory()
   crop = crops.whole(Dimensions { width: 1, height: 1 })
-  _ = Source.new(:piped(copy file), file.size).draw_in_order(:view(:flaws), crop, edit sink)
+  _ = Source.new(:piped(copy file), file.size).draw_in_order(:view(:flaws), crop, :ppm, edit sink)
   sink.held
 }
 
