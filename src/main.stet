@@ -13,6 +13,7 @@ import ./netpbm { Dimensions }
 import ./output
 import ./packed
 import ./pictures { Subject }
+import ./png
 import ./relief
 import ./render { View }
 import ./shading
@@ -110,39 +111,51 @@ fn refuse_to_overwrite(input: Path, out: Path) {
   if io.is_same_file(input, out) { fail Refused { message: "--out is one of the inputs" } }
 }
 
-// What the commands write, and how each kind begins.
-table Kind    | mark: Str    | noun: Str {
-  packed_file | packed.magic | "a packed file"
-  picture     | netpbm.mark  | "a picture"
+// What the commands write.
+table Kind    | noun: Str {
+  packed_file | "a packed file"
+  picture     | "a picture"
+}
+
+fn kind_of(start: [u8]) -> Kind? {
+  claim if result is some(kind) { kind.is_marked_in(start) }
+
+  if start.starts_with(packed.magic) { return :packed_file }
+  if start.starts_with(netpbm.mark) or png.is_own(start) { :picture } else { none }
+}
+
+spec fn Kind.is_marked_in(self, start: [u8]) -> Bool {
+  match self {
+    :packed_file => start.starts_with("RLT\u{1}")
+    :picture => start.starts_with("P6\n# drawn by relight\n") or png.has_mark(start)
+  }
 }
 
 // A photograph may be in any format, so only what this program wrote is safe to replace, and only
 // by another of its kind.
 fn refuse_a_foreign_file(out: Path, kind: Kind) {
-  claim if succeeds and kind is :packed_file { was_empty_or_began(out, "RLT\u{1}") }
-  claim if succeeds and kind is :picture { was_empty_or_began(out, "P6\n# drawn by relight\n") }
+  claim if succeeds { was_empty_or_began_as(out, kind) }
   claim before io.open(path) { path == out }
 
   stat = io.stat(out) else return
   if stat.kind is not :file or stat.size == 0 { return }
 
-  var start = [u8(0); netpbm.mark.size]
+  var start = [u8(0); png.start_size]  // No other mark is as long.
   size = io.open(out).read_at(0, edit start)
-  if start[..size].starts_with(kind.mark) { return }
-  for other in Kind.all {
-    if start[..size].starts_with(other.mark) {
-      fail Refused { message: "--out is {other.noun}, so it won't be replaced by {kind.noun}" }
-    }
+  found = kind_of(start[..size]) else fail Refused {
+    message: "--out is a file that relight didn't write, so it won't be replaced",
   }
 
-  fail Refused { message: "--out is a file that relight didn't write, so it won't be replaced" }
+  if found != kind {
+    fail Refused { message: "--out is {found.noun}, so it won't be replaced by {kind.noun}" }
+  }
 }
 
-spec fn was_empty_or_began(out: Path, mark: Str) -> Bool {
+spec fn was_empty_or_began_as(out: Path, kind: Kind) -> Bool {
   last io.stat(out) returned found
     and if found is some(stat) and stat.kind is :file and stat.size > 0 {
       any io.File.read_at(_, at, bytes) returned size {
-        at == 0 and bytes.first_items(size).starts_with(mark)
+        at == 0 and kind.is_marked_in(bytes.first_items(size))
       }
     }
 }

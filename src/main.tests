@@ -434,6 +434,53 @@ test "a PNG has the size and the pixels of the PPM" with scenarios {
   })
 }
 
+test "each command replaces the PNG that any of them drew" with scenarios {
+  (first, second) = (each(drawing_commands), each(drawing_commands))
+  with_coin(rigs.six(), () => {
+    expect run_command(fit_coin).exit_code == 0
+    expect run_command("{first} --out lit.png") == CommandResult {}
+    for out in ["lit.png", "lit.ppm"] {
+      expect run_command("{second} --crop 1,2,3,4 --out {out}") == CommandResult {}
+    }
+
+    expect png_reader.to_ppm(bytes_of("lit.png")) == bytes_of("lit.ppm")
+  })
+}
+
+test "a picture in one format is replaced by the other, but not by a packed file" with scenarios {
+  (one, other) = each(("a.ppm", "a.png"), ("a.png", "a.ppm"))
+  with_coin(rigs.six(), () => {
+    expect run_command(fit_coin).exit_code == 0
+    for out in [one, other] {
+      expect run_command("map coin.rlt --out {out}") == CommandResult {}
+    }
+
+    expected = bytes_of(one)
+    write_file(one, bytes_of(other))
+    expect run_command("fit coin --lamps coin/lamps.lp --out {one}")
+      == warned_refusal("--out is a picture, so it won't be replaced by a packed file")
+    expect bytes_of(one) == bytes_of(other)
+    expect run_command("map coin.rlt --out {one}") == CommandResult {}
+    expect bytes_of(one) == expected
+  })
+}
+
+test "a PNG that another program saved is kept, even if it has this one's name in it"
+    with scenarios {
+  command = each(drawing_commands)
+  head = "89504e470d0a1a0a0000000d4948445200000001000000010802000000907753de"
+  name = each("", "0000001074455874536f6674776172650072656c696768743bf84d1f")
+  tail = "0000000c49444154789c63484c4a0600024e0127c0619e190000000049454e44ae426082"
+  original = codec.from_hex("{head}{name}{tail}") else panic("it's hex")
+  with_coin(rigs.six(), () => {
+    expect run_command(fit_coin).exit_code == 0
+    write_file("theirs.png", original)
+    expect run_command("{command} --out theirs.png")
+      == refusal("--out is a file that relight didn't write, so it won't be replaced")
+    expect bytes_of("theirs.png") == original
+  })
+}
+
 test "fit writes a packed file whatever its name, and no picture replaces it" with scenarios {
   with_coin(rigs.six(), () => {
     expect run_command(fit_coin).exit_code == 0
@@ -476,7 +523,7 @@ const small_capture: List<(Text, [u8; 8])> = [
   ("0.3830 -0.1786 0.9063", [88, 44, 0, 12, 87, 82, 77, 95]),
 ]
 
-test "the relief and the crops of a small capture" with scenarios {
+fn with_small_capture(scene: fn()) {
   with_tool(() => {
     var positions = "{small_capture.size}\n"
     for i, (lamp, levels) in small_capture {
@@ -486,6 +533,12 @@ test "the relief and the crops of a small capture" with scenarios {
 
     write_file("coin/lamps.lp", positions)
     expect run_command("{fit_coin} --bits 56").stdout.ends_with("plain pixels: 1 (12.5%)\n")
+    scene()
+  })
+}
+
+test "the relief and the crops of a small capture" with scenarios {
+  with_small_capture(() => {
     cases: List<(Text, Text, List<u8>)> = [
       ("relief --light 0,30 --flatten 0 --boost 2 --crop 0,0,4,1", "4 1", [78, 78, 0, 0]),
       ("relief --light 0,30 --flatten 1 --boost 3 --crop 1,0,1,2", "1 2", [61, 100]),
@@ -505,6 +558,31 @@ test "the relief and the crops of a small capture" with scenarios {
       == refusal("--crop reaches outside the picture, which is 4 x 2")
     expect run_command("relief coin.rlt --out coin/0.pgm")
       == refusal("--out is a file that relight didn't write, so it won't be replaced")
+  })
+}
+
+test "the PNGs of a small capture" with scenarios {
+  with_small_capture(() => {
+    write_file("old.png", "P6\n# drawn by relight\n1 1\n255\nAAA")
+    for (command, out) in [
+      ("show coin.rlt --light 0,30", "coin/lit.png"),
+      ("relief coin.rlt --flatten 0 --boost 4", "coin/lit.png"),
+      ("map coin.rlt --crop 1,0,2,2", "Map.PNG"),
+      ("show coin.rlt --light 135,20", "old.png"),
+    ] {
+      expect run_command("{command} --out {out}") == CommandResult {}
+      expect run_command("{command} --out same.ppm") == CommandResult {}
+      expect png_reader.to_ppm(bytes_of(out)) == bytes_of("same.ppm")
+    }
+
+    write_file("coin/other.lp", bytes_of("coin/lamps.lp").replace("\n0.pgm", "\nlit.png"))
+    expect run_command("fit coin --lamps coin/other.lp --out b.rlt")
+      == refusal("lit.png: it isn't a binary PPM or PGM picture")
+    expect run_command("relief coin.rlt --crop 3,1,2,1 --out detail.png")
+      == refusal("--crop reaches outside the picture, which is 4 x 2")
+    expect read_file_bytes("detail.png") is none
+    expect run_command("show coin.rlt --light 0,30 --crop 2,1,2,1 --out /dev/stdout")
+      == CommandResult { stdout: "P6\n# drawn by relight\n2 1\n255\nPPPkkk" }
   })
 }
 

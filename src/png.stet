@@ -10,7 +10,7 @@
 import crc
 import ./adler
 import ./crops { Line }
-import ./netpbm { Dimensions }
+import ./netpbm { Dimensions, Side }
 
 const signature: [u8; 8] = [0x89, 'P', 'N', 'G', '\r', '\n', 0x1a, '\n']
 const zlib_header: [u8; 2] = [0x78, 0x01]
@@ -37,6 +37,23 @@ pub fn start(dimensions: Dimensions) -> List<u8> {
   put_chunk("tEXt", "Software\0relight", edit out)
   put_chunk("IDAT", zlib_header, edit out)
   out
+}
+
+// Takes a file's first bytes. Another program may keep the name when it saves a picture again, but
+// it won't keep all of `start`.
+pub fn is_own(bytes: [u8]) -> Bool {
+  claim if result { has_mark(bytes) }
+
+  dimensions = dimensions_in(bytes) else return false
+  bytes.starts_with(start(dimensions))
+}
+
+pub spec fn has_mark(bytes: [u8]) -> Bool {
+  bytes.size >= 57 and bytes[1..4] == "PNG".bytes and bytes[37..57] == "tEXtSoftware\0relight".bytes
+}
+
+fn dimensions_in(bytes: [u8]) -> Dimensions? {
+  Dimensions { width: try Side.of(try bytes.be32(16)), height: try Side.of(try bytes.be32(20)) }
 }
 
 // Makes what comes after `start`. It holds only the bytes that don't yet fill a block.

@@ -1,6 +1,5 @@
 import codec
 import random
-import ./netpbm { Side }
 import ./png_reader
 
 // Gives the encoder `step` lines at a time.
@@ -45,4 +44,14 @@ test "and so does one that ends at a block's edge, or has lines longer than a bl
   )
 
   expect_round_trip(width, height, each(1, 16))
+}
+
+test "a PNG is known by the whole of its start" (dimensions: Dimensions) {
+  bytes = start(dimensions)
+  expect bytes.size == start_size and is_own(bytes)
+  for at in 0..bytes.size {
+    var changed = copy bytes
+    changed[at] ^= u8(1) << (at % 8)
+    expect not is_own(changed) and not is_own(bytes[..at])
+  }
 }
