@@ -30,21 +30,21 @@ def start(command, **options):
     )
 
 
-def interrupt(command, number):
+def interrupt(command, number, name="old"):
     """Returns whether the signal came soon enough to keep the old file."""
     kind = command.split()[0]
-    with open("out/old", "w") as file:
+    with open(f"out/{name}", "w") as file:
         file.write(OLD[kind])
     with start(command) as process:
-        while process.poll() is None and os.listdir("out") == ["old"]:
+        while process.poll() is None and os.listdir("out") == [name]:
             time.sleep(0.001)
         process.send_signal(number)
         printed = process.communicate()
-    assert os.listdir("out") == ["old"], os.listdir("out")
-    if os.path.getsize("out/old") == len(OLD[kind]):
+    assert os.listdir("out") == [name], os.listdir("out")
+    if os.path.getsize(f"out/{name}") == len(OLD[kind]):
         assert process.returncode == -number and printed == (b"", b""), printed
         return True
-    assert os.path.getsize("out/old") == sizes[kind]
+    assert os.path.getsize(f"out/{name}") == sizes["png" if name.endswith(".png") else kind]
     return False
 
 
@@ -56,12 +56,16 @@ with open("lamps.lp", "w") as lamps:
         with open(f"{i}.pgm", "wb") as file:
             file.truncate(file.write(b"P5 %d %d 255\n" % (SIDE, SIDE)) + SIDE * SIDE)
 
-for command in (f"{FIT} --out black.rlt", "map black.rlt --out map.ppm"):
+for command in (
+    f"{FIT} --out black.rlt",
+    "map black.rlt --out map.ppm",
+    "map black.rlt --out map.png",
+):
     with start(command) as process:
         process.communicate()
     assert process.returncode == 0
 sizes = {"fit": os.path.getsize("black.rlt"), "map": os.path.getsize("map.ppm")}
-sizes["relief"] = sizes["map"]
+sizes["relief"], sizes["png"] = sizes["map"], os.path.getsize("map.png")
 sizes["show"] = len("P6\n# drawn by relight\n1 1\n255\nrgb")
 
 os.mkdir("out")
@@ -75,6 +79,10 @@ for command in (
 ):
     for number in (signal.SIGINT, signal.SIGTERM, signal.SIGHUP):
         assert any(interrupt(command, number) for _ in range(20)), (command, number)
+
+os.remove("out/old")
+for number in (signal.SIGINT, signal.SIGTERM, signal.SIGHUP):
+    assert any(interrupt("map black.rlt --out out/a.png", number, "a.png") for _ in range(20))
 
 # A pipe that nobody reads doesn't hold up Ctrl-C.
 with start("map black.rlt --out /dev/stdout") as process:
