@@ -1,6 +1,6 @@
 fn of_parts(parts: [List<u8>]) -> u32 {
   var sum = Sum {}
-  for part in parts { sum.add(part) }
+  for i, part in parts { sum.add(part, proof_only(parts[..i].flatten())) }
   sum.value()
 }
 

@@ -7,6 +7,8 @@
 //   IEND
 //
 // The blocks hold the lines one after another, each behind a 0 that says it isn't filtered.
+part proofs/png
+
 import crc
 import ./adler
 import ./crops { Line }
@@ -28,6 +30,9 @@ pub fn file_size(dimensions: Dimensions) -> Size {
 
 // What comes before the blocks.
 pub fn start(dimensions: Dimensions) -> List<u8> {
+  claim never panics
+  claim result == start_of(dimensions)
+
   var header = List<u8>(), out = copy signature[..]
   header.put_be32(u32(dimensions.width))
   header.put_be32(u32(dimensions.height))
@@ -56,38 +61,77 @@ fn dimensions_in(bytes: [u8]) -> Dimensions? {
   Dimensions { width: try Side.of(try bytes.be32(16)), height: try Side.of(try bytes.be32(20)) }
 }
 
-// Makes what comes after `start`. It holds only the bytes that don't yet fill a block.
-pub type Encoder { waiting: List<u8> = [], sum: adler.Sum = adler.Sum {} }
+// Makes what comes after `start`. It holds only the bytes that don't yet fill a block. Those that
+// did are `stored`, for proofs.
+pub type Encoder {
+  waiting: List<u8> = [],
+  sum: adler.Sum = adler.Sum {},
+  stored: ProofOnly<List<u8>> = proof_only([]),
+}
+  claim @waiting.size < block_size and @stored.size % block_size == 0
+  claim @sum == adler.sum_of(@stored)
 
-pub fn Encoder.new() -> Encoder { Encoder {} }
+pub spec fn Encoder.given(self) -> [u8] { @stored + @waiting }
+
+pub spec fn Encoder.made(self) -> [u8] {
+  claim result.size <= 2 * @given().size
+
+  full_chunks(@stored)
+}
+
+pub fn Encoder.new() -> Encoder {
+  claim result.given() == [] and result.made() == []
+
+  Encoder {}
+}
 
 // Returns the blocks that the lines complete.
 pub fn Encoder.add(edit self, lines: [Line]) -> List<u8> {
+  claim never panics
+  claim @given() == (old self).given() + data_of(lines) and @made() == (old self).made() + result
+
   var out = List<u8>()
-  for line in lines {
-    @waiting.push(0)
-    @waiting.extend(line)
-    @put_full_blocks(edit out)
+  for i, line in lines {
+    invariant @given() == (old self).given() + data_of(lines[..i])
+    invariant @made() == (old self).made() + out
+
+    out.append(@add_line(line))
   }
 
   out
 }
 
-fn Encoder.put_full_blocks(edit self, edit out: List<u8>) {
+fn Encoder.add_line(edit self, line: [u8]) -> List<u8> {
+  claim never panics
+  claim @given() == (old self).given() + [0] + line and @made() == (old self).made() + result
+
+  @waiting.push(0)
+  @waiting.extend(line)
   count = @waiting.size / block_size
+  var out = List<u8>()
   for i in 0..count {
+    invariant @stored == old @stored + @waiting[..i * block_size]
+    invariant @sum == adler.sum_of(@stored) and full_chunks(@stored) == (old self).made() + out
+
     data = @waiting.chunk(i, block_size)
-    @sum.add(data)
+    @sum.add(data, @stored)
     put_chunk("IDAT", stored_block(data, false), edit out)
+    prove (@stored + data)[..@stored.size] == @stored and (@stored + data)[@stored.size..] == data
+    @stored = proof_only(@stored + data)
   }
 
   @waiting.remove_range(0, count * block_size)
+  out
 }
 
 // Returns the rest of the file.
 pub fn Encoder.finish(self) -> List<u8> {
+  claim never panics
+  claim @made() + result == rest_of(@given())
+
+  prove @given()[..@stored.size] == @stored and @given()[@stored.size..] == @waiting
   var sum = @sum, body = stored_block(@waiting, true), out = List<u8>()
-  sum.add(@waiting)
+  sum.add(@waiting, @stored)
   body.put_be32(sum.value())
   put_chunk("IDAT", body, edit out)
   put_chunk("IEND", [], edit out)
@@ -96,6 +140,7 @@ pub fn Encoder.finish(self) -> List<u8> {
 
 fn stored_block(data: [u8], is_last: Bool) -> List<u8> {
   require data.size <= block_size
+  claim result == block_of(data, is_last)
 
   var block: List<u8> = [if is_last { 1 } else { 0 }]
   block.put_le16(u16(data.size))
@@ -106,7 +151,9 @@ fn stored_block(data: [u8], is_last: Bool) -> List<u8> {
 
 fn put_chunk(kind: [u8], body: [u8], edit out: List<u8>) {
   require kind.size == 4, body.size < 1 << 31
+  claim out == old out + chunk_of(kind, body)
 
+  proof crc.crc32_of_concatenation(0, kind, body)
   out.put_be32(u32(body.size))
   out.extend(kind)
   out.extend(body)
