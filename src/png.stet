@@ -7,12 +7,13 @@
 //   IEND
 //
 // The blocks hold the lines one after another, each behind a 0 that says it isn't filtered.
-part proofs/png
+part proofs/png, proofs/png_reading
 
 import crc
 import ./adler
 import ./crops { Line }
 import ./netpbm { Dimensions, Side }
+import ./png_format
 
 const signature: [u8; 8] = [0x89, 'P', 'N', 'G', '\r', '\n', 0x1a, '\n']
 const zlib_header: [u8; 2] = [0x78, 0x01]
