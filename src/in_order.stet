@@ -18,6 +18,8 @@ pub fn Source.draw_in_order(
   // A picture is only ever of bytes that have passed their checksum.
   claim if succeeds { @is_whole_file(result) }
   claim if succeeds and format is :ppm { @is_crop_of(sink.contents, result, subject, crop) }
+  claim if succeeds and format is :png { @is_png_of(sink.contents, result, subject, crop) }
+  claim if succeeds { sink.size == format.file_size(crop.dimensions) }
 
   (header, band_count) = (@header, packed.tiles_along(@header.dimensions.height))
   start = format.start(crop.dimensions)
@@ -28,9 +30,10 @@ pub fn Source.draw_in_order(
   var sum = crc.crc32(0, @start)
   spec var body = List<u8>()
   spec var drawn = List<Line>()
+  spec var made = List<u8>()
   for number in 0..band_count {
     invariant sum == crc.crc32_of(0, @start + body)
-    invariant format is :png or sink.contents == start + joined(drawn)
+    invariant sink.contents == start + made and writer.has_made(made, format, drawn)
 
     // Every line that the bands so far allow has been drawn, and no later band changes it.
     invariant painter.has_drawn(drawn, subject, crop, header, body, number)
@@ -47,21 +50,32 @@ pub fn Source.draw_in_order(
       proof_only(body),
       proof_only(drawn),
     )
-    prove joined(drawn + lines) == joined(drawn) + joined(lines)
+    bytes = writer.add(lines, proof_only(format), proof_only(made), proof_only(drawn))
     spec body += tiles
     spec drawn += lines
+    spec made += bytes
     proof lines_have_one_size(painter, drawn, subject, crop, header, body, number + 1)
-    proof lines_join(drawn, 3 * crop.dimensions.width, 0)
-    sink.put(writer.add(lines))
+    proof writer.makes_little(made, format, drawn, 3 * crop.dimensions.width)
+    sink.put(bytes)
   }
 
   var stored = [u8(0); packed.checksum_size]
   @contents.read(header.band_offset(band_count), edit stored)
   if stored != sum.le_bytes() { fail Unreadable.damaged }
-  sink.put(writer.finish())
   spec file = @start + body + stored
   proof all_is_drawn(painter, drawn, subject, crop, header, body)
-  proof lines_make_the_crop(self, sink.contents, drawn, file, subject, crop)
+  proof writer.finishes_the_file(made, format, crop.dimensions, drawn)
+  proof formats.the_size_is_exact(format, crop.dimensions, drawn)
+  sink.put(writer.finish())
+  proof lines_make_the_crop(
+    self,
+    Format.ppm.file_of(crop.dimensions, drawn),
+    drawn,
+    file,
+    subject,
+    crop,
+  )
+  proof lines_make_the_png(self, drawn, file, subject, crop)
   proof_only(file)
 }
 

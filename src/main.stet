@@ -327,6 +327,13 @@ fn save_picture(file: cli.File, out: Path, wanted: Picture, typed_crop: crops.Ty
     format == formats.for_name(out.display())
   }
 
+  // The draft is given its size first, so a wrong one would leave zeros after a PNG's end.
+  claim before pictures.Source.draw_in_order(_, _, crop, _, _) { last crop_of returned crop }
+  claim before output.save(_, size, _, _) {
+    last crop_of returned crop
+      and size == formats.for_name(out.display()).file_size(crop.dimensions)
+  }
+
   // Nothing is published or printed but a finished picture, once its checksum has passed.
   claim before output.publish(saved) { was_drawn(saved.contents) }
   claim before save_or_print(path, saved) { path == out and was_drawn(saved) }

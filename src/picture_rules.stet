@@ -1,4 +1,4 @@
-// What a crop or a relief has to show, and the rules that follow from that. None of this is built.
+// What a crop, a relief or a PNG has to show, and the rules that follow. None of this is built.
 part of pictures
 
 // A pixel's red, green or blue in the whole picture. No crop comes into it.
@@ -31,6 +31,65 @@ pub spec fn Source.is_crop_of(
         }
       }
     }
+}
+
+// A reader only accepts a PNG that's valid, with every checksum right.
+pub spec fn Source.is_png_of(
+  self,
+  picture: [u8],
+  file: [u8],
+  subject: Subject,
+  crop: Crop,
+) -> Bool {
+  file.size == @header.file_size()
+    and crop.is_inside(@header.dimensions)
+    and png_format.read(picture) is some(image)
+    and image.width == crop.dimensions.width
+    and image.height == crop.dimensions.height
+    and every y in 0..image.height {
+      every x in 0..image.width {
+        every color in 0..3 {
+          image.level(x, y, color)
+            == subject.level_at(@header, tiles_in(file), crop.left + x, crop.top + y, color)
+        }
+      }
+    }
+}
+
+// The PPM may have been drawn either way.
+pub proof fn a_png_has_the_pixels_of_the_ppm(
+  source: Source,
+  file: [u8],
+  subject: Subject,
+  crop: Crop,
+  picture: [u8],
+  ppm: [u8],
+) {
+  spec dimensions = crop.dimensions
+
+  require source.is_png_of(picture, file, subject, crop)
+  require source.is_crop_of(ppm, file, subject, crop)
+    or (crop == crops.whole(source.header.dimensions)
+      and subject is :view(view)
+      and source.is_picture_of(ppm, file, view))
+
+  claim netpbm.rgb_header(dimensions).bytes.is_prefix_of(ppm)
+  claim png_format.read(picture) is some(image)
+    and image.width == dimensions.width
+    and image.height == dimensions.height
+
+  claim every y in 0..dimensions.height {
+    every x in 0..dimensions.width {
+      every color in 0..3 {
+        png_format.read(picture) is some(image)
+          and image.level(x, y, color) == written_level(ppm, dimensions, x, y, color)
+      }
+    }
+  } by {
+    if subject is :view(view) and source.is_picture_of(ppm, file, view) {
+      picture_has_its_pixels(source, ppm, file, view, x, y, color)
+    }
+  }
 }
 
 // The whole picture may have been drawn either way.

@@ -11,6 +11,8 @@ import ./netpbm { Dimensions }
 import ./output { Made, Sink }
 import ./packed { Band, Header, Unreadable }
 import ./pixels { Pixel, lanes }
+import ./png
+import ./png_format
 import ./relief { Drawing, Style }
 import ./render { View }
 import ./tilts { Lights, Row }

@@ -205,6 +205,20 @@ proof fn lines_make_the_crop(
   }
 }
 
+proof fn lines_make_the_png(
+  source: Source,
+  lines: [Line],
+  file: [u8],
+  subject: Subject,
+  crop: Crop,
+) {
+  require file.size == source.header.file_size()
+  require are_all_lines(lines, subject, crop, source.header, tiles_in(file))
+  claim source.is_png_of(png.file_of(crop.dimensions, lines), file, subject, crop)
+
+  png.a_png_reads_back(crop.dimensions, lines)
+}
+
 proof fn picture_has_its_pixels(
   source: Source,
   picture: [u8],

@@ -56,7 +56,7 @@ spec fn chunk_of(kind: [u8], body: [u8]) -> [u8] {
   big_endian_bytes(body.size, 4) + kind + body + big_endian_bytes(crc.crc32_of(0, kind + body), 4)
 }
 
-proof fn data_has_its_size(lines: [Line], size: Int) {
+pub proof fn data_has_its_size(lines: [Line], size: Int) {
   require every line in lines { line.size == size }
   claim data_of(lines).size == lines.size * (1 + size)
 }
