@@ -17,7 +17,7 @@ pub spec fn sum_of(bytes: [u8]) -> Sum {
 
 // `earlier` is for proofs.
 pub fn Sum.add(edit self, bytes: [u8], earlier: ProofOnly<List<u8>>) {
-  require bytes.size < 1 << 16  // So few can't overflow, and need just one division.
+  require bytes.size < 1 << 16  // Sums of so few bytes can't overflow.
   proved require self == sum_of(earlier)
   claim never panics
   claim self == sum_of(earlier + bytes)
@@ -25,10 +25,11 @@ pub fn Sum.add(edit self, bytes: [u8], earlier: ProofOnly<List<u8>>) {
   var low: Int = @low, high: Int = @high
   for i, byte in bytes {
     invariant 0 <= low <= 65521 + 255 * i and 0 <= high <= (1 + i) << 25
+
+    // Dividing once at the end gives the same sums as dividing after each byte.
     invariant low % modulus == sum_of(earlier + bytes[..i]).low
     invariant high % modulus == sum_of(earlier + bytes[..i]).high
 
-    prove (earlier + bytes[..i + 1])[..earlier.size + i] == earlier + bytes[..i]
     low += byte
     high += low
   }

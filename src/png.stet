@@ -92,12 +92,7 @@ pub fn Encoder.add(edit self, lines: [Line]) -> List<u8> {
   claim @given() == (old self).given() + data_of(lines) and @made() == (old self).made() + result
 
   var out = List<u8>()
-  for i, line in lines {
-    invariant @given() == (old self).given() + data_of(lines[..i])
-    invariant @made() == (old self).made() + out
-
-    out.append(@add_line(line))
-  }
+  for line in lines { out.append(@add_line(line)) }
 
   out
 }
@@ -112,12 +107,10 @@ fn Encoder.add_line(edit self, line: [u8]) -> List<u8> {
   var out = List<u8>()
   for i in 0..count {
     invariant @stored == old @stored + @waiting[..i * block_size]
-    invariant @sum == adler.sum_of(@stored) and full_chunks(@stored) == (old self).made() + out
 
     data = @waiting.chunk(i, block_size)
     @sum.add(data, @stored)
     put_chunk("IDAT", stored_block(data, false), edit out)
-    prove (@stored + data)[..@stored.size] == @stored and (@stored + data)[@stored.size..] == data
     @stored = proof_only(@stored + data)
   }
 
@@ -130,7 +123,6 @@ pub fn Encoder.finish(self) -> List<u8> {
   claim never panics
   claim @made() + result == rest_of(@given())
 
-  prove @given()[..@stored.size] == @stored and @given()[@stored.size..] == @waiting
   var sum = @sum, body = stored_block(@waiting, true), out = List<u8>()
   sum.add(@waiting, @stored)
   body.put_be32(sum.value())
@@ -154,7 +146,6 @@ fn put_chunk(kind: [u8], body: [u8], edit out: List<u8>) {
   require kind.size == 4, body.size < 1 << 31
   claim out == old out + chunk_of(kind, body)
 
-  proof crc.crc32_of_concatenation(0, kind, body)
   out.put_be32(u32(body.size))
   out.extend(kind)
   out.extend(body)

@@ -41,7 +41,6 @@ proof fn line_is_in_place(lines: [Line], size: Int, y: Int, i: Int) {
 
   earlier = lines[..lines.size - 1]
   data_has_its_size(earlier, size)
-  prove data_of(lines) == data_of(earlier) + [0] + lines[lines.size - 1]
   if y < earlier.size { line_is_in_place(earlier, size, y, i) }
 }
 
@@ -72,16 +71,12 @@ proof fn data_reads_back(data: [u8]) {
   (stored, last) = (data[..cut], block_of(data[cut..], true))
   sum = big_endian_bytes(adler.sum_of(data).value(), 4)
 
-  chunk_reads_back("IEND", [], [])
-  prove chunk_of("IEND", []) + [] == chunk_of("IEND", [])
   chunk_joins_stream(last + sum, chunk_of("IEND", []), [])
   chunks_join_stream(stored, ending_of(data[cut..], adler.sum_of(data)), last + sum)
   chunk_joins_stream(zlib_header, rest_of(data), full_blocks(stored) + (last + sum))
 
-  last_block_reads_back(data[cut..])
   blocks_read_back(stored, last, data[cut..])
   stream = zlib_header[..] + (full_blocks(stored) + (last + sum))
-  prove stream[2..stream.size - 4] == full_blocks(stored) + last
   prove stream[stream.size - 4..] == sum
   prove stored + data[cut..] == data
 }
@@ -89,18 +84,11 @@ proof fn data_reads_back(data: [u8]) {
 proof fn chunk_reads_back(kind: [u8], body: [u8], rest: [u8]) {
   require kind.size == 4, body.size < 1 << 31
   claim png_format.first_chunk(chunk_of(kind, body) + rest) == png_format.Chunk { kind, body, rest }
-
-  (bytes, size) = (chunk_of(kind, body) + rest, body.size)
-  prove bytes[..4] == big_endian_bytes(size, 4)
-  prove bytes[4..8 + size] == kind + body
-  prove bytes[8 + size..12 + size] == big_endian_bytes(crc.crc32_of(0, kind + body), 4)
 }
 
 proof fn chunk_joins_stream(body: [u8], rest: [u8], stream: [u8]) {
   require body.size < 1 << 31, png_format.stream_in(rest) == stream
   claim png_format.stream_in(chunk_of("IDAT", body) + rest) == body + stream
-
-  chunk_reads_back("IDAT", body, rest)
 }
 
 // The bodies of `full_chunks`.
@@ -120,21 +108,7 @@ proof fn chunks_join_stream(data: [u8], rest: [u8], stream: [u8]) {
   if data.size < block_size { return }
   cut = data.size - block_size
   block = block_of(data[cut..], false)
-  chunk_joins_stream(block, rest, stream)
   chunks_join_stream(data[..cut], chunk_of("IDAT", block) + rest, block + stream)
-  prove full_chunks(data) + rest == full_chunks(data[..cut]) + (chunk_of("IDAT", block) + rest)
-}
-
-proof fn last_block_reads_back(data: [u8]) {
-  require data.size <= block_size
-  claim png_format.inflated(block_of(data, true)) == data
-}
-
-proof fn block_reads_back(data: [u8], rest: [u8], later: [u8]) {
-  require data.size <= block_size, png_format.inflated(rest) == later
-  claim png_format.inflated(block_of(data, false) + rest) == data + later
-
-  prove (block_of(data, false) + rest)[5 + data.size..] == rest
 }
 
 proof fn blocks_read_back(data: [u8], rest: [u8], later: [u8]) {
@@ -145,9 +119,7 @@ proof fn blocks_read_back(data: [u8], rest: [u8], later: [u8]) {
   if data.size < block_size { return }
   cut = data.size - block_size
   block = block_of(data[cut..], false)
-  block_reads_back(data[cut..], rest, later)
   blocks_read_back(data[..cut], block + rest, data[cut..] + later)
-  prove full_blocks(data) + rest == full_blocks(data[..cut]) + (block + rest)
 }
 
 // So the next run can replace it.
