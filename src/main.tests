@@ -357,6 +357,7 @@ test "damage that's found after drawing leaves the old picture, and prints none"
 }
 
 test "whatever fails, the picture is the old one or the new one" with scenarios {
+  set_time_limit(120s)
   command = each("map coin.rlt", "map coin.rlt --crop 3,2,9,16", "relief coin.rlt")
   out = each("map.ppm", "map.png")
   with_coin(rigs.six(), () => {
