@@ -81,3 +81,106 @@ README.md, NOTES.md or a claim allows each of these. Each was tried, and could h
   and a photograph cut short while in use.
 - 36 photographs of 24 megapixels of noise (`fit` 4.7 s, PNGs 0.2 to 0.7 s), 3,000 lamps, and a side of
   2^24 each way (`fit` up to 24 s, PNGs up to 3 s).
+
+## 2027-01-08, a second look, at 11d42a5
+Two more bugs were found, both in `fit`. The two above weren't tried again. All the photographs were
+synthetic, and rings are as above. From the project's top, this shows both, each after its clean case:
+
+    python3 - <<'END'
+    import os
+    from math import cos, radians, sin
+
+    def toward(azimuth, elevation):
+        a, e = radians(azimuth), radians(elevation)
+        return cos(a) * cos(e), sin(a) * cos(e), sin(e)
+
+    def matte(lamp, slope):
+        return max(0, round(160 * sum(p * q for p, q in zip(toward(*lamp), toward(0, 90 - slope)))))
+
+    def try_row(rings, row, command):
+        lamps = [(360 * i // count, high) for count, high in rings for i in range(count)]
+        os.makedirs("tmp/row", exist_ok=True)
+        with open("tmp/row/lamps.lp", "w") as file:
+            print(len(lamps), file=file)
+            for i, lamp in enumerate(lamps):
+                print(f"{i}.ppm", *toward(*lamp), file=file)
+                with open(f"tmp/row/{i}.ppm", "wb") as photo:
+                    photo.write(b"P6 %d 1 255\n" % len(row(lamp)) + bytes(sum(row(lamp), [])))
+        os.system("tmp/main fit tmp/row --lamps tmp/row/lamps.lp --out tmp/row.rlt | tail -2")
+        os.system(f"tmp/main {command} tmp/row.rlt --out tmp/row.ppm")
+        print(*open("tmp/row.ppm", "rb").read().split(b"\n", 4)[4][::3], flush=True)
+
+    def edge(lamp):
+        cloth = [[noise * (lamp == (0, 20) and c == x) for c in range(3)] for x in range(4)]
+        return cloth + [[matte(lamp, slope)] * 3 for slope in (40, 0, 0, 1, 0, 0)]
+
+    def glinting(lamp):
+        return [[matte(lamp, 0) + glint * (lamp in [(0, 40), (60, 40)])] * 3]
+
+    for noise in 0, 1:
+        try_row([(12, 20), (12, 35), (8, 50), (4, 70)], edge, "relief --flatten 0")
+    for glint in 0, 60:
+        try_row([(6, 15), (6, 40), (6, 65)], glinting, "show --light 0,15")
+    END
+
+### Bug 3: unseen noise in a black background erases faint strokes beside it, and tints the object
+**Input.** `edge` above, under 36 lamps, with the default `--bits`. Four pixels of black cloth are next to
+a gray coin's rim and its flat field, where a faint stroke slopes by 1 degree. In one photograph, three of
+the cloth's pixels are (1, 0, 0), (0, 1, 0) and (0, 0, 1), in place of (0, 0, 0).
+
+**Right answer.** The same relief as without that noise. The cloth is plain either way, and rule 10 in
+NOTES.md says that a pixel whose shape wasn't measured never changes another's level. Rule 5 has the bits
+go where they change the pictures most. NOTES.md does let one odd pixel set its tile's ranges, but it
+makes no exception to either rule. README.md calls rule 10 proved, which holds only from the packed file on.
+
+**What it did.** The stroke is gone, with no warning, and none of the coin's pixels is flagged.
+
+| `relief --flatten 0` | cloth | rim | field | stroke | The tile's bits for color |
+|----------------------|-------|-----|-------|--------|---------------------------|
+| without the noise    | 0     | 1   | 252   | 185    | 0 of 30                   |
+| with it              | 0     | 1   | 219   | 219    | 14 of 30                  |
+
+It shows on a whole coin too. I made the demo coin gray, on a background of 0, and then set 2% of the
+background's bytes to 1. That moved 1,543 of the coin's pixels by over 10 levels in the default relief, and
+by up to 83, with gray blocks beside the hole. `show` drew pink and green patches on the rim. A background
+of 6 with a deviation of 2 moved 1,337. With `--bits 56`, a case like `edge` was within 3 levels.
+
+### Bug 4: under three rings of six lamps, two neighboring glints can spoil a flat matte pixel
+**Input.** `glinting` above. The rings are at 15, 40 and 65 degrees, where the pixel is 41, 103 and 145.
+Under two neighboring lamps of the middle ring it glints at 163.
+
+**Right answer.** About 46 for `--light 0,15`, as without the glints, or else a flag. That's rule 4. These
+lamps get no warning, and NOTES.md says that with 16 to 23 lamps a pixel that's matte without its two worst
+samples loses only those. Its limits cover three flaws side by side, and soft shadows, but not two glints.
+Unlike in bug 1, there are six high lamps, and the glints aren't at those.
+
+**What it did.** It draws 148, where that lamp's own clean photograph has 41. The pixel has no flag.
+
+It takes a glint of a certain strength. Of one or two neighboring glints of 40, 60 or 80 levels, on slopes of
+0, 5 and 10 degrees, with and without gamma, 22 in 1,080 put the pixel over 20 levels off under a clean lamp,
+unflagged. So did 32 in 2,250 under five rings of five at 15 to 75 degrees, by up to 69 levels. None did
+under four or six rings of six.
+
+### More gaps for the owner to decide
+- **A slope that faces away from a low lamp is drawn lit.** Its own shade is left out like a cast shadow. A
+  matte slope of 17 degrees, with a gamma of 2.2, is 0 in the photograph from 15 degrees behind it. Under
+  that light `show` draws 78, with no flag, so raking light has less contrast than the photographs do.
+- **Three glints side by side,** a limit in NOTES.md, do much harm on small rigs that get no warning. Glints
+  of 80 levels put half of the gently sloping pixels over 30 levels off, unflagged, under two rings of eight
+  or three of six. They did that to none under the demo's 36 lamps, or under 48.
+- **Even glints that leave `show` nearly right mark the relief.** Under 36 lamps, two that move `show` by 2
+  levels take a flat pixel from 255 to 226 in `relief --flatten 0`, which could pass for a faint stroke.
+- **`relief --light 0,90` draws every measured pixel the same gray,** with no word on why.
+
+### Tried, with nothing found
+- Rule 8, against least squares in Python, under five rigs of 24 to 65 lamps. Of 18,000 steep, clipped, dark,
+  shiny and shadowed pixels, the matte ones that weren't plain were all within one level.
+- One to three neighboring black shadows under 15 rigs, among them spirals and domes with a side missing.
+- A photograph that's all black, all white, half as bright or a copy of another. Its error stands out in the
+  report. Also two pictures in one file, a comment of 400 KB, a drawn picture as input, and reversed lamps.
+- Lamp files with CR alone, decimal commas, Latin-1 or a fifth column, which were all refused. Absolute
+  names, a linked folder, and azimuths below 0 and above 360.
+- Reaching a packed file or a photograph by `>>`, /dev/fd/3, `missing/../name` or a final slash. None was
+  harmed, and a replaced picture keeps its permissions.
+- Closed standard streams, low limits on open files and on a file's size, and one core against four.
+- Memory at 2,000 x 2,000 and 2,000 x 32,000, for `fit`, PNGs and `--flatten 256`. It stayed under 20 MB.
