@@ -847,3 +847,67 @@ test "any capture gives the plain version's bytes" (seed: u8, bits: tiles.PixelB
 
   with_tool(() => compare_with_plain(shoot, seed))
 }
+
+// `scene` has a list of samples for each pixel, by rows. Returns the packed file.
+fn pack_scene(shoot: Shoot, scene: [List<Rgb>]) -> List<u8> {
+  write_file("coin/lamps.lp", rigs.lamp_file(rigs.rings(shoot.lamp_count)))
+  for i in 0..shoot.lamp_count {
+    (is_gray, white) = shoot.formats[i % shoot.formats.size]
+    shown = scene.map(samples => samples[i])
+    _ = write_photograph("coin/{i}.ppm", shoot.width, shown, is_gray, white)
+  }
+
+  expect run_command("{fit_coin} --bits {shoot.bits} --black {shoot.black}").exit_code == 0
+  bytes_of("coin.rlt")
+}
+
+fn any_shoot(longest_side: Size, bits: Int, edit rng: random.Rng) -> Shoot {
+  Shoot {
+    width: 1 + rng.below(longest_side),
+    height: 1 + rng.below(longest_side),
+    lamp_count: 9 + rng.below(28),
+    formats: List.filled_by(1 + rng.below(2), _ => (rng.below(3) == 0, 255)),
+    bits,
+    black: u8(rng.below(40)),
+  }
+}
+
+// Every picture is drawn from the packed file alone.
+test "the background's samples change nothing in the packed file" (seed: u8, bits: tiles.PixelBits)
+    with scenarios {
+  var rng = random.new(u64(seed))
+  shoot = any_shoot(20, bits, edit rng)
+  rig = rigs.rings(shoot.lamp_count)
+  var clean = List<List<Rgb>>(), noisy = List<List<Rgb>>()
+  for _ in 0..shoot.width * shoot.height {
+    if rng.below(2) == 0 {
+      object = rigs.any_samples(rig, edit rng)
+      clean.push(object)
+      noisy.push(object)
+    } else {
+      clean.push(List.filled(rig.size, [0, 0, 0]))
+      noisy.push(rigs.any_background(rig.size, shoot.black, edit rng))
+    }
+  }
+
+  with_tool(() => { expect pack_scene(shoot, noisy) == pack_scene(shoot, clean) })
+}
+
+test "an object of one color spends no bits on color, whatever the background" (
+  seed: u8,
+  bits: tiles.PixelBits,
+) with scenarios {
+  var rng = random.new(u64(seed))
+  shoot = Shoot { ..any_shoot(16, bits, edit rng), formats: [(false, 255)] }
+  color: Rgb = [u8(40 + rng.below(216)), u8(rng.below(256)), u8(rng.below(256))]
+  scene = List.filled_by(shoot.width * shoot.height, _ => {
+    if rng.below(2) == 0 { return List.filled(shoot.lamp_count, color) }
+    rigs.any_background(shoot.lamp_count, shoot.black, edit rng)
+  })
+
+  with_tool(() => {
+    // The file ends with the ranges of red and blue, each with its width last, and the checksum.
+    file = pack_scene(shoot, scene)
+    expect (file[file.size - 10], file[file.size - 5]) == (0, 0)
+  })
+}

@@ -97,6 +97,23 @@ pub fn any_samples(lamps: [Direction], edit rng: random.Rng) -> List<[u8; 3]> {
   samples
 }
 
+// A background pixel under each lamp. Up to five samples are above `black`, as far as the mean
+// allows, so some are clipped and some bring the mean exactly to `black`.
+pub fn any_background(lamp_count: Size, black: u8, edit rng: random.Rng) -> List<[u8; 3]> {
+  var samples = List.filled(lamp_count, [u8(0); 3])
+  sparks = List.filled_by(rng.below(6), _ => rng.below(lamp_count))
+  for c in 0..3 {
+    noise = rng.below(Int(black) + 1)
+    for edit rgb in samples { rgb[c] = u8(rng.below(noise + 1)) }
+    for lamp in sparks {
+      room = lamp_count * black - samples.sum(rgb => Int(rgb[c]))
+      samples[lamp][c] = u8(min(samples[lamp][c] + room / (1 + rng.below(3)), 255))
+    }
+  }
+
+  samples
+}
+
 pub fn uniform_tile(values: [Value; 8], quality: Quality = :good) -> Tile {
   var tile = Tile { flags: [Flags(Int(quality)); 256] }
   for k, value in values { tile.channels[k].fill(value) }
