@@ -1,7 +1,9 @@
 # Notes
 
 ## Open questions
-None.
+- Should rule 10 hold from the photographs on for every unmeasured pixel? It does for the background.
+  Any other, such as a pit or a clipped highlight, still counts toward its tile's ranges, and so can make
+  its neighbors' steps coarser. That stands because captures with no background have to pack as before.
 
 ## Rules that must always hold
 1. The error that I'm told for a photograph is the one that I get by relighting the packed file
@@ -19,6 +21,7 @@ None.
 11. A crop is, byte for byte, that part of the whole picture.
 12. A PNG has exactly the size and the pixels of the PPM that the same command would draw.
 13. It's a valid PNG, with every checksum right, at any size that the program can draw.
+14. Noise in the background never changes the object in any picture.
 
 ## Other rules
 - Lamps are refused if an error of one level under them could grow to over 32 under another light.
@@ -46,7 +49,11 @@ None.
   shadow can pass for that, and spoils 31% and 16% of the pixels in it with no flag.
 - A pixel is plain if the samples that are left can't determine its polynomial: they're fewer than
   six, or too bunched, or give a coefficient beyond 511 levels. Its color is its mean over all the
-  photographs, stored as coarsely as the rest of its tile.
+  photographs, stored as coarsely as the rest of its tile, unless it's background.
+- A plain pixel is background if that mean is at or below `--black` in every channel. It's stored as
+  black, and comes back within half of its tile's step of that. Its color is the nearest to gray within
+  the ranges of the tile's other pixels, so it costs no bits. It's still flagged, and its errors are
+  still measured against the photographs.
 - A fit is poor if over a third of the samples are left out, if the choice hasn't settled in eight
   rounds, or if it misses the usable samples by more than the pixel's median, as a root mean square.
   The map is about the fit, so `--bits` doesn't change which pixels it flags.

@@ -1,5 +1,6 @@
 // Turns a capture's photographs into a packed file, and measures it. Each core takes a band at a
 // time, and finishes with each tile while its samples are still in the cache.
+import ./background
 import ./basis { Weights }
 import ./capture { Capture, Stretch }
 import ./checksum { share_of }
@@ -179,6 +180,7 @@ fn Worker.pack_band(
 
       extent = @stretch.gather(column, edit @samples)
       @fitter.fit(@samples, edit @tile)
+      background.blacken(@samples, settings.black, edit @tile)
 
       edit tile_bytes = bytes.chunk(left / lanes + column, size)
       tiles.pack(@tile, header.bits, edit tile_bytes)

@@ -643,7 +643,7 @@ inline fn total_brightness(samples: Samples, first: StripStart) -> Row {
   total
 }
 
-// Black counts as gray, so that it doesn't widen the range of its tile's colors.
+// Black counts as gray.
 inline fn ratio(part: F32, brightness: F32) -> Value {
   to_value(if brightness > 0.0 { part / brightness } else { 1.0 }, pixels.ratio_bits)
 }

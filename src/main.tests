@@ -759,6 +759,20 @@ test "nor does pure black cloth fade a bronze coin's" with scenarios {
   })
 }
 
+test "a plain pixel is black unless its mean is above the black level in some channel"
+    with scenarios {
+  (channel, excess) = (each(0..3), each(0, 1))
+  var samples = List<Rgb>.filled(12, [0, 0, 0]), expected: Rgb = [0, 0, 0]
+  samples[5][channel] = u8(12 * 8 + excess)
+  expected[channel] = u8(8 * excess)
+  with_tool(() => {
+    _ = pack_scene(Shoot { width: 1, height: 1, lamp_count: 12, formats: [(false, 255)] }, [
+      samples,
+    ])
+    expect show("0,45").ends_with(expected)
+  })
+}
+
 // Writes a photograph at any depth, and returns its pixels as the program should read them.
 fn write_photograph(path: Str, width: Int, shown: [Rgb], is_gray: Bool, white: Int) -> List<Rgb> {
   var file = "P{if is_gray { 5 } else { 6 }} {width} {shown.size / width} {white}\n".into_bytes()
@@ -804,7 +818,12 @@ fn compare_with_plain(shoot: Shoot, seed: u8) {
     plain.fit(as_read, weights, photographs.map(p => p[at]), shoot.black)
   })
 
-  (file, unpacked) = plain.pack_file(fitted, width, shoot.bits, polynomials)
+  object: List<plain.Pixel?> = List.filled_by(size, at => {
+    is_dark = plain.is_dark(photographs.map(p => p[at]), shoot.black)
+    if fitted[at].quality == :plain and is_dark { none } else { some(fitted[at]) }
+  })
+
+  (file, unpacked) = plain.pack_file(object, width, shoot.bits, polynomials)
   expect bytes_of("coin.rlt") == file
 
   for i, seen in photographs {
@@ -880,13 +899,19 @@ test "the background's samples change nothing in the packed file" (seed: u8, bit
   rig = rigs.rings(shoot.lamp_count)
   var clean = List<List<Rgb>>(), noisy = List<List<Rgb>>()
   for _ in 0..shoot.width * shoot.height {
-    if rng.below(2) == 0 {
+    // A gray photograph has its red in every channel, which can lift another's mean above black.
+    var cloth = rigs.any_background(rig.size, shoot.black, edit rng)
+    for i, edit rgb in cloth {
+      if shoot.formats[i % shoot.formats.size].0 { rgb = [rgb[0]; 3] }
+    }
+
+    if rng.below(2) == 0 and plain.is_dark(cloth, shoot.black) {
+      clean.push(List.filled(rig.size, [0, 0, 0]))
+      noisy.push(cloth)
+    } else {
       object = rigs.any_samples(rig, edit rng)
       clean.push(object)
       noisy.push(object)
-    } else {
-      clean.push(List.filled(rig.size, [0, 0, 0]))
-      noisy.push(rigs.any_background(rig.size, shoot.black, edit rng))
     }
   }
 

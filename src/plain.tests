@@ -307,10 +307,32 @@ pub fn pack(tile: [Pixel], bits: Int) -> (List<u8>, List<Pixel>) {
   (bytes, unpacked)
 }
 
-// Takes a picture's pixels by rows. Returns the packed file, and the pixels that a reader gets.
-pub fn pack_file(picture: [Pixel], width: Int, bits: Int, basis: Basis) -> (List<u8>, List<Pixel>) {
+// A plain pixel that's this dark is background.
+pub fn is_dark(samples: [Rgb], black: u8) -> Bool {
+  every c in 0..3 { samples.sum(rgb => Int(rgb[c])) <= samples.size * black }
+}
+
+// The background is black, and as near to gray as the colors of its tile's other pixels reach.
+fn background_beside(object: [Pixel]) -> Pixel {
+  var values = [0; 8]
+  for k in 6..8 {
+    ratios = object.map(pixel => pixel.values[k])
+    values[k] = Int(2048).clamp(ratios.min() else 2048, ratios.max() else 2048)
+  }
+
+  Pixel { values, quality: :plain }
+}
+
+// Takes a picture's pixels by rows, with none for the background. Returns the packed file, and the
+// pixels that a reader gets.
+pub fn pack_file(
+  picture: [Pixel?],
+  width: Int,
+  bits: Int,
+  basis: Basis,
+) -> (List<u8>, List<Pixel>) {
   height = picture.size / width
-  var file = copy "RLT\u{1}".bytes, unpacked = copy picture
+  var file = copy "RLT\u{1}".bytes, unpacked = List.filled(picture.size, background_beside([]))
   for side in [width, height] { file.put_le32(u32(side)) }
   file.push(u8(bits))
   for row in basis.rows {
@@ -323,7 +345,8 @@ pub fn pack_file(picture: [Pixel], width: Int, bits: Int, basis: Basis) -> (List
         min(top + i / 16, height - 1) * width + min(left + i % 16, width - 1)
       })
 
-      (bytes, tile) = pack(places.map(at => picture[at]), bits)
+      background = background_beside(places.filter_map(at => picture[at]))
+      (bytes, tile) = pack(places.map(at => picture[at] else background), bits)
       file.extend(bytes)
       for i, at in places { unpacked[at] = tile[i] }
     }

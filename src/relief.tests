@@ -7,7 +7,8 @@ import ./rigs
 data Sample { header: Header, file: List<u8>, pixels: List<Pixel> }
 
 fn Sample.new(pixels: [Pixel], width: Int) -> Sample {
-  (file, unpacked) = plain.pack_file(pixels, width, 56, basis.determine(rigs.dome()))
+  (file, unpacked) =
+    plain.pack_file(pixels.map(pixel => some(pixel)), width, 56, basis.determine(rigs.dome()))
   Sample { header: packed.decode_header(file, file.size), file, pixels: unpacked }
 }
 
