@@ -1,9 +1,11 @@
 // These tests run the real main on a simulated machine.
 import server/scenarios {
-  CommandResult, check_all_or_nothing, read_file_bytes, run_command, write_file,
+  CommandResult, check_all_or_nothing, main_host, read_file_bytes, run_command, write_file,
 }
 import codec
+import file_details
 import random
+import sim
 import ./light { Direction }
 import ./plain { Quality, Rgb }
 import ./png_reader
@@ -298,6 +300,79 @@ test "a picture doesn't replace a packed file, nor a packed file a picture" with
     original = bytes_of(out)
     expect run_command("{command} --out {out}") == refusal_by(command, message)
     expect bytes_of(out) == original
+  })
+}
+
+// Files that a command refuses to replace.
+type Arrival = photograph | other_kind | input | unreadable | read_only | folder
+
+fn Arrival.put_at_out(self, command: Str) {
+  is_fit = command.starts_with("fit")
+  (own, other) = if is_fit { (packed.magic, netpbm.mark) } else { (netpbm.mark, packed.magic) }
+  input: Path = if is_fit { "coin/5.ppm" } else { "coin.rlt" }
+  main_host().run_function(() => {
+    io.remove("out/new")
+    match self {
+      :photograph => io.save("out/new", "P5 1 1 255\na")
+      :other_kind => io.save("out/new", other)
+      :input => file_details.make_hard_link(input, "out/new")
+      :unreadable | :read_only => {
+        io.save("out/new", own)
+        file_details.chmod("out/new", if self is :read_only { 0o444 } else { 0o200 })
+      }
+      :folder => io.make_folders("out/new")
+    }
+  })
+}
+
+// The name and the inode of each file in out/, drafts included.
+fn files_at_out() -> List<(Text, Int)> {
+  main_host().run_function(() => io.list("out").map(entry => (copy entry.name, entry.stat.inode)))
+}
+
+type Fate = refused | lost | later
+
+test "a file that would be refused at the start is refused and kept whenever it arrives"
+    with scenarios {
+  (arrival, out) = (each(Arrival.all), each("out/new", "link.png"))
+  command = each("fit coin --lamps coin/lamps.lp", each(drawing_commands)[..]) + " --out {out}"
+  with_coin(rigs.six(), () => {
+    expect run_command(fit_coin).exit_code == 0
+    main_host().run_function(() => {
+      io.make_folders("out")
+      file_details.make_symlink("out/new", "link.png")
+    })
+
+    arrival.put_at_out(command)
+    at_the_start = run_command(command)
+    expect at_the_start.exit_code == 1
+
+    // It arrives before each of the run's file operations in turn.
+    var fates = List<Fate>()
+    loop {
+      main_host().run_function(() => io.remove("out/new"))
+      (result, paused) = sim.pause_at_file_operation(
+        fates.size + 1,
+        1m,
+        () => run_command(command),
+        _ => {
+          arrival.put_at_out(command)
+          files_at_out().filter(((name, _)) => name == "new")
+        },
+      )
+
+      arrived = paused else break
+      is_kept = files_at_out() == arrived
+      fates.push(
+        if not is_kept { :lost } else if result == at_the_start { :refused } else { :later }
+      )
+      if fates.last() == :later { expect result.exit_code == 0 }
+    }
+
+    // Only a look at the permissions and the rename are left unguarded, and for a link, std's sync
+    // of a draft that's already durable.
+    expect fates.map(fate => Int(fate)).is_sorted()
+    expect fates.count(fate => fate is :lost) <= if out == "link.png" { 3 } else { 2 }
   })
 }
 
