@@ -5,6 +5,7 @@ import system
 import ./basis { Basis }
 import ./capture { Capture }
 import ./crops { Crop }
+import ./destination { Destination }
 import ./encode
 import ./formats
 import ./lamps { Lamp }
@@ -13,7 +14,6 @@ import ./netpbm { Dimensions }
 import ./output
 import ./packed
 import ./pictures { Subject }
-import ./png
 import ./relief
 import ./render { View }
 import ./shading
@@ -67,7 +67,7 @@ Relief is cli.Cli {
 }
 
 // No command saves without first looking at what it would replace.
-claim before output.save(path, _, _, _) { refuse_a_foreign_file(path, _) returned _ }
+claim before output.save(out, _, _, _) { Destination.check(out) returned _ }
 
 claim never uses files except [
   files.read,
@@ -107,78 +107,13 @@ fn check_lamps(file: cli.File) {
   Console.print("These {rig.size} lamps determine the polynomial.")
 }
 
-fn refuse_to_overwrite(input: Path, out: Path) {
-  if io.is_same_file(input, out) { fail Refused { message: "--out is one of the inputs" } }
-}
-
-// What the commands write.
-table Kind    | noun: Str {
-  packed_file | "a packed file"
-  picture     | "a picture"
-}
-
-fn kind_of(start: [u8]) -> Kind? {
-  claim if result is some(kind) { kind.is_marked_in(start) }
-
-  if start.starts_with(packed.magic) { return :packed_file }
-  if start.starts_with(netpbm.mark) or png.is_own(start) { :picture } else { none }
-}
-
-spec fn Kind.is_marked_in(self, start: [u8]) -> Bool {
-  match self {
-    :packed_file => start.starts_with("RLT\u{1}")
-    :picture => start.starts_with("P6\n# drawn by relight\n") or png.has_mark(start)
-  }
-}
-
-// A photograph may be in any format, so only what this program wrote is safe to replace, and only
-// by another of its kind.
-fn refuse_a_foreign_file(out: Path, kind: Kind) {
-  claim if succeeds { was_empty_or_began_as(out, kind) }
-  claim before io.open(path) { path == out }
-
-  stat = io.stat(out) else return
-  if stat.kind is not :file or stat.size == 0 { return }
-
-  var start = [u8(0); png.start_size]  // No other mark is as long.
-  size = io.open(out).read_at(0, edit start)
-  found = kind_of(start[..size]) else fail Refused {
-    message: "--out is a file that relight didn't write, so it won't be replaced",
-  }
-
-  if found != kind {
-    fail Refused { message: "--out is {found.noun}, so it won't be replaced by {kind.noun}" }
-  }
-}
-
-spec fn was_empty_or_began_as(out: Path, kind: Kind) -> Bool {
-  last io.stat(out) returned found
-    and if found is some(stat) and stat.kind is :file and stat.size > 0 {
-      any io.File.read_at(_, at, bytes) returned size {
-        at == 0 and kind.is_marked_in(bytes.first_items(size))
-      }
-    }
-}
-
-// A device such as /dev/null can take both the packed file and what's printed.
-fn would_mix(stream: Path, out: Path) -> Bool {
-  stat = io.stat(out) else return false
-  stat.kind is not :char_device and io.is_same_file(stream, out)
-}
-
-fn refuse_standard_output(out: Path) {
-  if would_mix("/dev/stdout", out) {
-    fail Refused { message: "--out is standard output, where the report goes" }
-  }
-}
-
 fn fit(folder: Path, options: Fit) {
   // Nothing is written until the lamps have been accepted.
-  claim before pack_and_save(_, _, _, _) { basis.determine returned _ }
+  claim before pack_and_save(_, _, _, _, _) { basis.determine returned _ }
   claim never uses files except [files.read, pack_and_save]
 
   // Those are the lamps whose photographs are opened, packed and measured.
-  claim before pack_and_save(_, used, header, _) {
+  claim before pack_and_save(_, used, header, _, _) {
     last read_lamps returned used
       and last capture.open(folder, used) returned _
       and any basis.determine(directions) returned polynomials {
@@ -191,15 +126,12 @@ fn fit(folder: Path, options: Fit) {
     header.bits == options.bits and settings.black == options.black
   }
 
-  // --out is neither the lamp file nor any of the photographs.
-  claim before pack_and_save(_, used, _, given) {
-    io.is_same_file(options.lamps.path(), given.out.path()) returned false
-      and every lamp in used { is_spared(lamp, folder, given.out.path()) }
-  }
-
-  // Only a packed file is replaced.
-  claim before pack_and_save(_, _, _, given) {
-    refuse_a_foreign_file(given.out.path(), :packed_file) returned _
+  // Only a packed file is replaced, and never the lamp file or any of the photographs.
+  claim before pack_and_save(_, used, _, _, out) {
+    out.path == options.out.path()
+      and out.kind is :packed_file
+      and out.inputs.has(options.lamps.path())
+      and every lamp in used { is_spared(lamp, folder, out.inputs) }
   }
 
   // No errors are reported but those of a file that was saved.
@@ -209,33 +141,40 @@ fn fit(folder: Path, options: Fit) {
 
   rig = read_lamps(options.lamps)
   polynomials = basis_for(rig)
-  if not would_mix("/dev/stderr", options.out.path()) { warn_of_weaknesses(rig) }
+  if not destination.would_mix("/dev/stderr", options.out.path()) { warn_of_weaknesses(rig) }
   photos = capture.open(folder, rig)
-  refuse_to_overwrite(options.lamps.path(), options.out.path())
+  var inputs: List<Path> = [options.lamps.path()]
   for i, lamp in rig {
-    invariant every j in 0..i { is_spared(rig[j], folder, options.out.path()) }
+    invariant inputs.has(options.lamps.path())
+    invariant every j in 0..i { is_spared(rig[j], folder, inputs) }
 
-    refuse_to_overwrite(capture.path_of(lamp, folder), options.out.path())
+    inputs.push(capture.path_of(lamp, folder))
   }
 
-  refuse_standard_output(options.out.path())
-  refuse_a_foreign_file(options.out.path(), :packed_file)
+  out = Destination { path: options.out.path(), kind: :packed_file, inputs }
+  out.check()
   header = packed.Header { dimensions: photos.dimensions, bits: options.bits, basis: polynomials }
-  io.write_stdout(pack_and_save(photos, rig, header, options))
+  io.write_stdout(pack_and_save(photos, rig, header, encode.Settings { black: options.black }, out))
 }
 
-spec fn is_spared(lamp: Lamp, folder: Path, out: Path) -> Bool {
+spec fn is_spared(lamp: Lamp, folder: Path, inputs: [Path]) -> Bool {
   any capture.path_of(named, inside) returned path {
-    named == lamp and inside == folder and io.is_same_file(path, out) returned false
+    named == lamp and inside == folder and inputs.has(path)
   }
 }
 
 spec fn is_saved() -> Bool { Disk.publish returned :done or io.save_or_print returned _ }
 
 // Returns the report.
-fn pack_and_save(photos: Capture, rig: [Lamp], header: packed.Header, options: Fit) -> Text {
+fn pack_and_save(
+  photos: Capture,
+  rig: [Lamp],
+  header: packed.Header,
+  settings: encode.Settings,
+  out: Destination,
+) -> Text {
   claim if succeeds { is_saved() }
-  claim before output.save(path, _, _, _) { path == options.out.path() }
+  claim before output.save(given, _, _, _) { given == out }
   claim before encode.pack(_, used, written, _, _) { used == rig and written == header }
 
   // What's saved, by a draft or from memory, is all that was packed and measured.
@@ -244,8 +183,7 @@ fn pack_and_save(photos: Capture, rig: [Lamp], header: packed.Header, options: F
   }
 
   claim before save_or_print(path, saved) {
-    path == options.out.path()
-      and any encode.pack(_, _, _, _, made) returned _ { saved == made.contents }
+    path == out.path and any encode.pack(_, _, _, _, made) returned _ { saved == made.contents }
   }
 
   claim if succeeds {
@@ -254,7 +192,6 @@ fn pack_and_save(photos: Capture, rig: [Lamp], header: packed.Header, options: F
 
   claim if succeeds { encode.pack.calls.size == 1 }
 
-  (out, settings) = (options.out.path(), encode.Settings { black: options.black })
   var report = ""
   output.save(
     out,
@@ -262,7 +199,7 @@ fn pack_and_save(photos: Capture, rig: [Lamp], header: packed.Header, options: F
     (edit sink) => {
       report = encode.pack(photos, rig, header, settings, edit sink).text()
     },
-    bytes => save_or_print(out, bytes),
+    bytes => save_or_print(out.path, bytes),
   )
 
   report
@@ -298,14 +235,12 @@ spec fn was_drawn(picture: [u8]) -> Bool {
 }
 
 fn save_picture(file: cli.File, out: Path, wanted: Picture, typed_crop: crops.Typed?) {
-  claim before output.save(path, _, _, _) {
-    path == out and io.is_same_file(file.path(), out) returned false
-  }
-
   claim if succeeds { is_saved() }
 
   // Only a picture is replaced, and so never a packed file.
-  claim before output.save(path, _, _, _) { refuse_a_foreign_file(path, :picture) returned _ }
+  claim before output.save(given, _, _, _) {
+    given.path == out and given.kind is :picture and given.inputs.has(file.path())
+  }
 
   // What's drawn is what was asked for. The light comes from the header, as it did when the errors
   // were measured.
@@ -340,8 +275,8 @@ fn save_picture(file: cli.File, out: Path, wanted: Picture, typed_crop: crops.Ty
 
   claim never uses Stdout except [save_or_print]
 
-  refuse_to_overwrite(file.path(), out)
-  refuse_a_foreign_file(out, :picture)
+  target = Destination { path: out, kind: :picture, inputs: [file.path()] }
+  target.check()
   {
     source = pictures.open(file.path())
     crop = crop_of(source.header.dimensions, typed_crop)
@@ -353,7 +288,7 @@ fn save_picture(file: cli.File, out: Path, wanted: Picture, typed_crop: crops.Ty
     }
 
     output.save(
-      out,
+      target,
       format.file_size(crop.dimensions),
       (edit sink) => {
         if subject is :view(view) and typed_crop is none and format is :ppm {
@@ -396,6 +331,7 @@ fn main() -> u8 {
   run(options.command) catch failure {
     message = match failure {
       Refused(refused) => refused.message
+      destination.Protected(protected) => protected.message
       capture.Unusable(unusable) => "{unusable}"
       io.Error(error) if error.reason is :canceled => return 1  // A signal ends the program.
       io.Error(error) => error.unquoted()

@@ -8,6 +8,7 @@ import sockets
 import system { OpenFile }
 import tasks
 import unix { FileInfo }
+import ./destination { Destination }
 
 // A file that's being made, in a draft or else in memory. It only grows at its end, so it has no
 // gaps.
@@ -33,11 +34,12 @@ pub fn Sink.in_memory() -> Sink {
 // until then, and passed to `save_whole`. So are those of a file that can't be written, to learn
 // why.
 pub fn save<E>(
-  path: Path,
+  out: Destination,
   size: Size,
   fill: fn(edit Sink) fails E | io.Error,
   save_whole: fn([u8]) fails io.Error,
 ) fails E | io.Error {
+  path = out.path
   if until_signal(path, () => save_by_draft(path, size, fill)) { return }
 
   var sink = Sink.in_memory()
