@@ -22,6 +22,7 @@
 12. A PNG has exactly the size and the pixels of the PPM that the same command would draw.
 13. It's a valid PNG, with every checksum right, at any size that the program can draw.
 14. Noise in the background never changes the object in any picture.
+15. A file that `--out` may not replace is kept, even if it arrives mid-run.
 
 ## Other rules
 - Lamps are refused if an error of one level under them could grow to over 32 under another light.
@@ -97,6 +98,9 @@
   its header, so one that another program has converted or saved again is refused. Any command
   replaces an empty file, and refuses one that can't be read.
 - `fit` refuses an `--out` that's its standard output, unless that's a device such as /dev/null.
+- `--out` is checked before the work, and again just before it's replaced, with the same messages. A link,
+  a pipe or a device that has come in place of an ordinary file, or of none, is kept too, with exit code 1.
+  README.md names the instant that stays unguarded.
 - If the report can't be printed, `fit` exits with 1, but the packed file has been saved.
 - Ctrl-C, SIGTERM and SIGHUP remove the unfinished output. After another signal, a crash or a power
   cut it stays in a hidden file beside `--out`, until the next run to that name.

@@ -67,18 +67,12 @@ Relief is cli.Cli {
 }
 
 // No command saves without first looking at what it would replace.
-claim before output.save(out, _, _, _) { Destination.check(out) returned _ }
+claim before output.save(out, _, _) { Destination.check(out) returned _ }
 
-claim never uses files except [
-  files.read,
-  output.save,
-  output.Sink.put,
-  output.Sink.put_pieces,
-  save_or_print,
-]
+claim never uses files except [files.read, output.save, output.Sink.put, output.Sink.put_pieces]
 
-claim never uses save_or_print except [pack_and_save, save_picture]
-claim never uses Disk.publish except [output.publish, save_or_print]
+claim never uses output.save except [pack_and_save, save_picture]
+claim never uses Disk.publish except [output.publish, output.save_whole]
 
 // An input that can't be used, with the message for the user.
 type Refused { message: Text }
@@ -163,7 +157,7 @@ spec fn is_spared(lamp: Lamp, folder: Path, inputs: [Path]) -> Bool {
   }
 }
 
-spec fn is_saved() -> Bool { Disk.publish returned :done or io.save_or_print returned _ }
+spec fn is_saved() -> Bool { Disk.publish returned :done or output.save_whole returned _ }
 
 // Returns the report.
 fn pack_and_save(
@@ -174,16 +168,17 @@ fn pack_and_save(
   out: Destination,
 ) -> Text {
   claim if succeeds { is_saved() }
-  claim before output.save(given, _, _, _) { given == out }
+  claim before output.save(given, _, _) { given == out }
   claim before encode.pack(_, used, written, _, _) { used == rig and written == header }
 
   // What's saved, by a draft or from memory, is all that was packed and measured.
-  claim before output.publish(saved) {
-    any encode.pack(_, _, _, _, made) returned _ { saved.contents == made.contents }
+  claim before output.publish(saved, given) {
+    given == out
+      and any encode.pack(_, _, _, _, made) returned _ { saved.contents == made.contents }
   }
 
-  claim before save_or_print(path, saved) {
-    path == out.path and any encode.pack(_, _, _, _, made) returned _ { saved == made.contents }
+  claim before output.save_whole(given, saved) {
+    given == out and any encode.pack(_, _, _, _, made) returned _ { saved == made.contents }
   }
 
   claim if succeeds {
@@ -193,14 +188,9 @@ fn pack_and_save(
   claim if succeeds { encode.pack.calls.size == 1 }
 
   var report = ""
-  output.save(
-    out,
-    header.file_size(),
-    (edit sink) => {
-      report = encode.pack(photos, rig, header, settings, edit sink).text()
-    },
-    bytes => save_or_print(out.path, bytes),
-  )
+  output.save(out, header.file_size(), (edit sink) => {
+    report = encode.pack(photos, rig, header, settings, edit sink).text()
+  })
 
   report
 }
@@ -238,7 +228,7 @@ fn save_picture(file: cli.File, out: Path, wanted: Picture, typed_crop: crops.Ty
   claim if succeeds { is_saved() }
 
   // Only a picture is replaced, and so never a packed file.
-  claim before output.save(given, _, _, _) {
+  claim before output.save(given, _, _) {
     given.path == out and given.kind is :picture and given.inputs.has(file.path())
   }
 
@@ -264,16 +254,16 @@ fn save_picture(file: cli.File, out: Path, wanted: Picture, typed_crop: crops.Ty
 
   // The draft is given its size first, so a wrong one would leave zeros after a PNG's end.
   claim before pictures.Source.draw_in_order(_, _, crop, _, _) { last crop_of returned crop }
-  claim before output.save(_, size, _, _) {
+  claim before output.save(_, size, _) {
     last crop_of returned crop
       and size == formats.for_name(out.display()).file_size(crop.dimensions)
   }
 
   // Nothing is published or printed but a finished picture, once its checksum has passed.
-  claim before output.publish(saved) { was_drawn(saved.contents) }
-  claim before save_or_print(path, saved) { path == out and was_drawn(saved) }
+  claim before output.publish(saved, given) { given.path == out and was_drawn(saved.contents) }
+  claim before output.save_whole(given, saved) { given.path == out and was_drawn(saved) }
 
-  claim never uses Stdout except [save_or_print]
+  claim never uses Stdout except [output.save_whole]
 
   target = Destination { path: out, kind: :picture, inputs: [file.path()] }
   target.check()
@@ -287,24 +277,17 @@ fn save_picture(file: cli.File, out: Path, wanted: Picture, typed_crop: crops.Ty
       :relief(style) => :relief(style, style.lights(source.header))
     }
 
-    output.save(
-      target,
-      format.file_size(crop.dimensions),
-      (edit sink) => {
-        if subject is :view(view) and typed_crop is none and format is :ppm {
-          _ = source.draw(view, edit sink)
-        } else {
-          _ = source.draw_in_order(subject, crop, format, edit sink)
-        }
-      },
-      picture => save_or_print(out, picture),
-    )
+    output.save(target, format.file_size(crop.dimensions), (edit sink) => {
+      if subject is :view(view) and typed_crop is none and format is :ppm {
+        _ = source.draw(view, edit sink)
+      } else {
+        _ = source.draw_in_order(subject, crop, format, edit sink)
+      }
+    })
   } catch packed.Unreadable(reason) {
     fail Refused { message: "{file.text()}: {reason}" }
   }
 }
-
-fn save_or_print(out: Path, bytes: [u8]) { io.save_or_print(out, add => add(bytes)) }
 
 fn run(command: Command) {
   match command {

@@ -344,8 +344,15 @@ test "a file that would be refused at the start is refused and kept whenever it 
     })
 
     arrival.put_at_out(command)
-    at_the_start = run_command(command)
-    expect at_the_start.exit_code == 1
+    var refusals: List<CommandResult> = [run_command(command)]
+
+    // An input that arrives in the middle of a check is refused for its contents, as a copy is.
+    if arrival is :input {
+      main_host().run_function(() => io.save("out/new", io.read("out/new")))
+      refusals.push(run_command(command))
+    }
+
+    expect refusals.all(result => result.exit_code == 1)
 
     // It arrives before each of the run's file operations in turn.
     var fates = List<Fate>()
@@ -363,9 +370,7 @@ test "a file that would be refused at the start is refused and kept whenever it 
 
       arrived = paused else break
       is_kept = files_at_out() == arrived
-      fates.push(
-        if not is_kept { :lost } else if result == at_the_start { :refused } else { :later }
-      )
+      fates.push(if not is_kept { :lost } else if refusals.has(result) { :refused } else { :later })
       if fates.last() == :later { expect result.exit_code == 0 }
     }
 

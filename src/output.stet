@@ -3,12 +3,13 @@
 //
 // std's saves take their bytes in order from one core, so this goes through the same steps itself.
 import cores
+import file_changes
 import io
 import sockets
-import system { OpenFile }
+import system { FsError, OpenFile, Stat }
 import tasks
 import unix { FileInfo }
-import ./destination { Destination }
+import ./destination { Destination, Protected }
 
 // A file that's being made, in a draft or else in memory. It only grows at its end, so it has no
 // gaps.
@@ -30,27 +31,66 @@ pub fn Sink.in_memory() -> Sink {
 }
 
 // What `fill` puts in the sink goes to a draft, which takes the file's place once it's durable, and
-// only if `fill` succeeds. A pipe, a device or a link gets no draft, so its bytes are held back
-// until then, and passed to `save_whole`. So are those of a file that can't be written, to learn
-// why.
-pub fn save<E>(
-  out: Destination,
-  size: Size,
-  fill: fn(edit Sink) fails E | io.Error,
-  save_whole: fn([u8]) fails io.Error,
-) fails E | io.Error {
-  path = out.path
-  if until_signal(path, () => save_by_draft(path, size, fill)) { return }
+// only if `fill` succeeds and `out` still passes its check. A pipe, a device or a link gets no
+// draft here, so its bytes are held back until `fill` is done. So are those of a file that can't be
+// written, to learn why.
+pub fn save<E>(out: Destination, size: Size, fill: fn(edit Sink) fails E | io.Error)
+    fails E | io.Error | Protected {
+  if until_signal(out.path, () => save_by_draft(out, size, fill)) { return }
 
   var sink = Sink.in_memory()
   sink.held.reserve(size)
   fill(edit sink)
-  whole = sink.held
+  save_whole(out, sink.held)
+}
 
-  // A link's file gets a draft from std. A pipe has none, and its write may be stuck.
+fn save_whole(out: Destination, bytes: [u8]) {
+  claim if succeeds {
+    io.save_or_print returned _ or file_changes.save_by_writer returned _
+  }
+
+  claim before io.save_or_print(_, _) { Destination.check(out) returned _ }
+
+  out.check()
+
+  // A pipe has no draft to remove, and its write may be stuck.
+  if is_stream(out.path) { return io.save_or_print(out.path, add => add(bytes)) }
+
+  // A link's file gets a draft from std, whose own sync then has nothing left to wait for.
+  until_signal(out.path, () => file_changes.save_by_writer(out.path, (edit draft) => {
+    draft.add(bytes)
+    draft.sync()
+    out.check()
+    if why_unwritable(out.path, io.stat(out.path)) is some(reason) {
+      fail io.Error { path: draft.name, reason }
+    }
+  }))
+}
+
+// Standard output is a stream even if it's redirected to a file, and std follows no link to it.
+fn is_stream(path: Path) -> Bool {
+  if is_special(path) { return true }
   target = io.stat(path) catch _ { none }
-  if target is some(stat) and stat.kind is not :file { return save_whole(whole) }
-  until_signal(path, () => save_whole(whole))
+  if target is some(stat) and stat.kind is not :file { return true }
+  named = io.stat_no_follow(path) catch _ { none }
+  named is some(stat) and stat.kind is not :file and Disk.save_target(path) is :same
+}
+
+// std knows these by their names, since one such as /dev/fd/1 may look like a file.
+fn is_special(path: Path) -> Bool {
+  spelling = path.display()
+  ["/dev/", "/proc/", "/sys/"].any(folder => spelling.starts_with(folder))
+    and not spelling.starts_with("/dev/shm/")
+}
+
+// A draft is only opened for a file that may be written, but its rename would replace any other.
+fn why_unwritable(path: Path, found: Stat?) -> FsError? {
+  match (try found).kind {
+    :file => if FileInfo.check_access(path, :write) is :failed(:denied) { :denied } else { none }
+    :folder => :is_folder
+    :link => :changed
+    else => :not_file
+  }
 }
 
 // Has Ctrl-C make `work` fail, so that it removes its draft before the signal ends the program.
@@ -62,10 +102,10 @@ fn until_signal<R, E>(path: Path, work: fn() -> R fails E | io.Error) -> R fails
 }
 
 // Returns false if there can't be a draft.
-fn save_by_draft<E>(path: Path, size: Size, fill: fn(edit Sink) fails E | io.Error) -> Bool
-    fails E | io.Error {
+fn save_by_draft<E>(out: Destination, size: Size, fill: fn(edit Sink) fails E | io.Error) -> Bool
+    fails E | io.Error | Protected {
   // The folder has to stay open for as long as the draft does.
-  (_folder, draft) = open_draft(path) else return false
+  (_folder, draft) = open_draft(out.path) else return false
 
   // This only saves time. If there's no room, a write will say so.
   if size > sync_interval { _ = Disk.reserve(draft.handle, 0, size) }
@@ -73,39 +113,46 @@ fn save_by_draft<E>(path: Path, size: Size, fill: fn(edit Sink) fails E | io.Err
   var sink = Sink { draft }
   {
     fill(edit sink)
-    publish(sink)
+    publish(sink, out)
   } catch failure {
     if sink.draft is some(file) { _ = Disk.unlink(file.handle) }
     fail failure
   }
 
-  io.sync_parent(path)
+  io.sync_parent(out.path)
   true
 }
 
 fn open_draft(path: Path) -> (OpenFile, io.File)? {
-  // std knows these by their names, since one such as /dev/fd/1 may look like a file.
-  spelling = path.display()
-  is_special = ["/dev/", "/proc/", "/sys/"].any(folder => spelling.starts_with(folder))
-  if is_special and not spelling.starts_with("/dev/shm/") { return none }
+  if is_special(path) { return none }
 
   replaced = io.stat_no_follow(path) catch _ { return none }
   if replaced is some(stat) and stat.kind is not :file { return none }
 
   // The spelling won't do for the name, which may not be UTF-8.
-  name = try path.name()
+  (name, spelling) = (try path.name(), path.display())
   if spelling.ends_with("/") or spelling.ends_with("/.") { return none }
   :ok(folder) = FileInfo.open_parent(path, :manage) else return none
   :ok(draft) = Disk.draft(folder, name.bytes, :writable, 0o666) else return none
   (folder, io.File.of(draft, spelling))
 }
 
-fn publish(sink: Sink) {
+fn publish(sink: Sink, out: Destination) {
   claim before Disk.publish(_, _, _) { io.File.sync returned _ }
   claim if succeeds { Disk.publish returned :done }
 
+  // A sync can take seconds, so the last check comes after it.
+  claim before Disk.publish(_, _, _) {
+    after io.File.sync returned _ { Destination.check(out) returned _ }
+  }
+
   draft = sink.draft else panic("only a draft is published")
   draft.sync()
+  out.check()
+  if why_unwritable(out.path, io.stat_no_follow(out.path)) is some(reason) {
+    fail draft.error(reason)
+  }
+
   match Disk.publish(draft.handle, false, false) {
     :done => {}
     :failed(reason) => fail draft.error(reason)

@@ -49,13 +49,15 @@ def is_unfinished(draft):
     return read(draft) != read("finished")
 
 
-# The photographs are black, so their files take no room. There are enough for no warning.
+# There are enough photographs for no warning. They're black, so that they take no room, but for a
+# last pixel that tells a finished relief from a draft that's all zeros.
 with open("lamps.lp", "w") as lamps:
     print(30, file=lamps)
     for i in range(30):
         print(f"{i}.pgm", *make_coin.lamp(12 * i, 20 + 25 * (i % 3)), file=lamps)
         with open(f"{i}.pgm", "wb") as file:
-            file.truncate(file.write(b"P5 %d %d 255\n" % (SIDE, SIDE)) + SIDE * SIDE)
+            file.seek(file.write(b"P5 %d %d 255\n" % (SIDE, SIDE)) + SIDE * SIDE - 1)
+            file.write(b"a")
 
 os.symlink("out/new", "link")
 for command in (FIT, "relief black.rlt"):
