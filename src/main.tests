@@ -147,6 +147,18 @@ test "a header that ends with CR LF doesn't swap the colors" with scenarios {
   })
 }
 
+test "nor does one that ends with a blank line or a comment" with scenarios {
+  ending = each("\n\n", " # note\n", "\n# note\n")
+  with_coin(rigs.dome(), () => {
+    write_file("coin/2.ppm", concat([bytes_of("coin/2.ppm"), "\n"]))
+    write_file("coin/5.ppm", concat(["P6\n19 18\n255", ending, bytes_of("coin/5.ppm")[13..]]))
+    expect run_command(fit_coin) == refusal(
+      "5.ppm: its header seems to end with a comment or more than one blank, such as CR LF"
+    )
+    expect read_file_bytes("coin.rlt") is none
+  })
+}
+
 test "a lamp file can't name a photograph outside the folder" with scenarios {
   name = each("../coin/3.ppm", "/3.ppm")
   with_coin(eight_lamps(), () => {
