@@ -16,6 +16,38 @@ test "however the header's last line ends, a pixel is read right or refused" (rg
   if first_pixel(concat(["P6 1 1 255", ending, rgb])) is some(levels) { expect levels == rgb }
 }
 
+type Stray = space | tab | line_feed | carriage_return | form_feed | comment(List<u8>)
+
+fn Stray.bytes(self) -> List<u8> {
+  match self {
+    :space => [32]
+    :tab => [9]
+    :line_feed => [10]
+    :carriage_return => [13]
+    :form_feed => [12]
+    :comment(words) => concat(["#", words, "\n"])
+  }
+}
+
+test "no blanks or comments after a header shift the colors, at any depth" (
+  first: Stray,
+  more: List<Stray>,
+  rgb: [u8; 3],
+  is_deep: Bool,
+  spare: List<u8>,
+) {
+  (white, samples) = if is_deep {
+    (65535, rgb.flat_map(level => [level; 2]))
+  } else {
+    (255, copy rgb[..])
+  }
+
+  ending = first.bytes() + more.flat_map(stray => stray.bytes())
+  if first_pixel(concat(["P6 1 1 {white}", ending, samples, spare])) is some(levels) {
+    expect levels == rgb
+  }
+}
+
 test "after one blank, the first sample may look like another" {
   rgb = [u8(each(9, 10, 13, 32)), 2, 3]
   expect first_pixel(concat(["P6 1 1 255", each(" ", "\t", "\r", "\n"), rgb])) == rgb[..]
