@@ -23,6 +23,7 @@
 13. It's a valid PNG, with every checksum right, at any size that the program can draw.
 14. Noise in the background never changes the object in any picture.
 15. A file that `--out` may not replace is kept, even if it arrives mid-run.
+16. A header's stray blank or comment never shifts the colors.
 
 ## Other rules
 - Lamps are refused if an error of one level under them could grow to over 32 under another light.
@@ -70,8 +71,11 @@
   doesn't grow with its height when `--out` is an ordinary file.
 - Samples of any depth are rounded to 8 bits as they're read, and errors are measured against those.
   They're fitted as they're stored, with no change of gamma.
-- Bytes after a photograph's samples are ignored. But if its header ends with a second blank, as in
-  CR LF, they show that the samples are out of place, and it's refused.
+- Bytes after a photograph's samples are ignored. But if it has any, and the first byte of its samples
+  would be a blank or `#`, it's refused, even though it may be a sound picture with a final line end. A
+  blank is a space, a tab, a CR, an LF or a form feed.
+- Limit: a photograph that's cut short by exactly as many bytes as stray after its header can't be told
+  from a sound one.
 - A side can have up to 2^24 pixels. All the photographs are open at once, so the system's limit on
   open files is the limit on their number.
 - A photograph's name can't lead out of the folder, even by a link. It may be absolute if it begins

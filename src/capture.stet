@@ -78,15 +78,15 @@ fn read_header(file: io.File) -> netpbm.Header {
 
     spare = file_size - header.size - header.dimensions.height * header.row_size()
     if spare < 0 { fail netpbm.Invalid.truncated }
-    if spare > 0 and has_second_blank(file, header) { fail netpbm.Invalid.extra_blank }
+    if spare > 0 and seems_to_go_on(file, header) { fail netpbm.Invalid.stray_ending }
     return header
   }
 }
 
-// Whether the header's last line seems to go on where the samples should begin. The first sample
-// may look like a blank too, so this only counts if the file has bytes to spare.
-fn has_second_blank(file: io.File, header: netpbm.Header) -> Bool {
-  file.read_exact(header.size - 1, 2) is some([last, next]) and last != '\n' and next.is_space()
+// Whether the header seems to go on where the samples should begin. The first sample may look like
+// a blank or a comment too, so this only counts if the file has bytes to spare.
+fn seems_to_go_on(file: io.File, header: netpbm.Header) -> Bool {
+  file.read_exact(header.size, 1) is some([next]) and (next.is_space() or next == '#')
 }
 
 // Reads levels from a place that's counted in pixels. `raw` is scratch space.

@@ -49,9 +49,17 @@ test "no blanks or comments after a header shift the colors, at any depth" (
 }
 
 test "after one blank, the first sample may look like another" {
-  rgb = [u8(each(9, 10, 13, 32)), 2, 3]
+  rgb = [u8(each(9, 10, 13, 32, 35)), 2, 3]
   expect first_pixel(concat(["P6 1 1 255", each(" ", "\t", "\r", "\n"), rgb])) == rgb[..]
+}
 
-  // Some programs add a line end after the samples.
-  expect first_pixel(concat(["P6 1 1 255\n", rgb, "\n"])) == rgb[..]
+// Some programs add a line end after the samples.
+test "bytes to spare are ignored, unless the first sample looks like a blank or a comment" {
+  rgb = [u8(each(0..256)), 2, 3]
+  levels = first_pixel(concat(["P6 1 1 255\n", rgb, "\n"]))
+  if rgb[0] is 9 | 10 | 12 | 13 | 32 | 35 {
+    expect levels is none
+  } else {
+    expect levels == rgb[..]
+  }
 }

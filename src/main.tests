@@ -142,13 +142,14 @@ test "a photograph that can't be used is named, and nothing is written" with sce
 test "a header that ends with CR LF doesn't swap the colors" with scenarios {
   with_coin(eight_lamps(), () => {
     write_file("coin/3.ppm", concat(["P6\r\n19 18\r\n255\r\n", bytes_of("coin/3.ppm")[13..]]))
-    expect run_command(fit_coin)
-      == warned_refusal("3.ppm: its header ends with more than one blank, such as CR LF")
+    expect run_command(fit_coin) == warned_refusal(
+      "3.ppm: its header seems to end with a comment or more than one blank, such as CR LF"
+    )
   })
 }
 
 test "nor does one that ends with a blank line or a comment" with scenarios {
-  ending = each("\n\n", " # note\n", "\n# note\n")
+  ending = each("\n\n", " # note\n", "\n# note\n", "# note\n")
   with_coin(rigs.dome(), () => {
     write_file("coin/2.ppm", concat([bytes_of("coin/2.ppm"), "\n"]))
     write_file("coin/5.ppm", concat(["P6\n19 18\n255", ending, bytes_of("coin/5.ppm")[13..]]))

@@ -17,7 +17,7 @@ pub data Header { dimensions: Dimensions, is_gray: Bool, white: White, size: Siz
 pub table Invalid | message: Str {
   wrong_format    | "it isn't a binary PPM or PGM picture"
   bad_header      | "its width, height or maximum value is impossible"
-  extra_blank     | "its header ends with more than one blank, such as CR LF"
+  stray_ending    | "its header seems to end with a comment or more than one blank, such as CR LF"
   truncated       | "the picture is cut short"
   too_bright      | "it has a sample above its maximum value"
 }
@@ -37,6 +37,7 @@ pub fn parse_header(start: [u8]) -> Header fails Invalid {
   white = White.of(next_number(start, edit at)) else fail :bad_header
 
   // Exactly one blank comes before the samples, the first of which may look like another.
+  if start[at] == '#' { fail :stray_ending }
   if not start[at].is_space() { fail :bad_header }
   Header { dimensions: Dimensions { width, height }, is_gray, white, size: at + 1 }
 }
