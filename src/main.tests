@@ -123,6 +123,26 @@ test "a weak rig gets its warnings in order, and is accepted as before" with sce
   })
 }
 
+fn leaning_on(lamp: Int) -> Text {
+  "relight: warning: the fit leans on {lamp}.ppm, so a shadow or a glint can spoil a pixel: "
+    + "add lamps near that one\n"
+}
+
+test "a lone high lamp gets a warning, and so do three rings of six" with scenarios {
+  (rig, first) = each(
+    (rigs.ring(24, 30.0) + rigs.ring(1, 90.0), 24),
+    (rigs.ring(6, 15.0) + rigs.ring(6, 40.0) + rigs.ring(6, 65.0), 0),
+  )
+
+  with_coin(rig, () => {
+    verdict = "These {rig.size} lamps determine the polynomial.\n"
+    expect run_command("lamps coin/lamps.lp")
+      == CommandResult { stdout: verdict, stderr: leaning_on(first) }
+    result = run_command(fit_coin)
+    expect result.exit_code == 0 and result.stderr == leaning_on(first)
+  })
+}
+
 test "a photograph that can't be used is named, and nothing is written" with scenarios {
   (contents, problem) = each(
     ("GIF89a", "it isn't a binary PPM or PGM picture"),
