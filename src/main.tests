@@ -143,6 +143,22 @@ test "a lone high lamp gets a warning, and so do three rings of six" with scenar
   })
 }
 
+test "with 16 lamps or more, the last warning names the first whose share is over 0.45" (seed: u16)
+    with scenarios {
+  var rng = random.new(u64(seed))
+  (count, spread) = (12 + rng.below(40), 10.0 + 60.0 * rng.float())
+  rig = List.filled_by(count, _ => rigs.toward(360.0 * rng.float(), 15.0 + spread * rng.float()))
+  _ = basis.determine(rig) catch _ { return }
+  first = List.filled_by(count, i => rigs.share_of(rig, i)).find_where(share => share > 0.45)
+  expected = if count >= 16 and first is some(lamp) { leaning_on(lamp) } else { "" }
+  with_tool(() => {
+    write_file("rig.lp", rigs.lamp_file(rig))
+    result = run_command("lamps rig.lp")
+    expect result.exit_code == 0
+    expect result.stderr.trim_prefix(few_lamps).trim_prefix(noisy_lamps) == expected
+  })
+}
+
 test "a photograph that can't be used is named, and nothing is written" with scenarios {
   (contents, problem) = each(
     ("GIF89a", "it isn't a binary PPM or PGM picture"),

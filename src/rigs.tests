@@ -71,6 +71,35 @@ pub fn handheld(count: Size) -> List<Direction> {
   })
 }
 
+// The least-squares quadratic's value under a lamp whose sample is 1, when the others are 0.
+pub fn share_of(lamps: [Direction], lamp: Size) -> F64 {
+  terms = lamps.map(direction => {
+    (u, v) = (F64(direction.u) / F64(light.unit), F64(direction.v) / F64(light.unit))
+    [1.0, u, v, u * u, u * v, v * v]
+  })
+
+  // These are the normal equations, with their right side last.
+  var rows = [[0.0; 7]; 6]
+  for k in 0..6 {
+    for j in 0..6 {
+      for term in terms { rows[k][j] += term[k] * term[j] }
+    }
+
+    rows[k][6] = terms[lamp][k]
+  }
+
+  for pivot in 0..6 {
+    for k in 0..6 {
+      factor = if k == pivot { 0.0 } else { rows[k][pivot] / rows[pivot][pivot] }
+      for j in 0..7 { rows[k][j] -= factor * rows[pivot][j] }
+    }
+  }
+
+  var value = 0.0
+  for k, row in rows { value += terms[lamp][k] * row[6] / row[k] }
+  value
+}
+
 // One pixel under each lamp. It may be bright or nearly black, and has anything from a little noise
 // to mostly shadows and glints.
 pub fn any_samples(lamps: [Direction], edit rng: random.Rng) -> List<[u8; 3]> {
