@@ -29,9 +29,16 @@
 - Lamps are refused if an error of one level under them could grow to over 32 under another light.
   The lights that are tried are 10 degrees apart.
 - When the lamps pass, `lamps` and `fit` warn on standard error if there are fewer than 16, and then
-  if that error could grow to over 12. A warning changes nothing in the exit code, standard output
-  or the file. So `fit` leaves it out if `--out` is its standard error, unless that's a device.
-  Mostly low lamps get no warning of their own.
+  if that error could grow to over 12. Last, with 16 or more, they warn that the fit leans on the first
+  lamp in the file whose share is over 0.45. A share is how far the least-squares quadratic over all the
+  lamps rises under that lamp, when its sample alone rises by one level.
+- A warning changes nothing in the exit code, standard output or the file. So `fit` leaves it out if
+  `--out` is its standard error, unless that's a device. Mostly low lamps get no warning of their own,
+  and having no warning is no guarantee.
+- Limit: one glint or shadow at a lone high lamp spoils a pixel, with no flag. Under 24 lamps at 30 degrees
+  and one overhead, a pixel of 100 that glints at 250 overhead is drawn as 200 under `--light 0,60`.
+- Limit: so can two neighboring glints on a small rig. Under rings of six at 15, 40 and 65 degrees, two in
+  the middle ring can take a pixel from 46 to 148 under `--light 0,15`. Both rigs get the warning.
 - A sample is unusable if any channel is 255, or if all are at or below `--black`.
 - The tolerance is 3 levels plus an eighth of the pixel's median brightness.
 - A pixel is matte if the least-squares fit of a + bX + cY + dZ to its usable samples misses none by

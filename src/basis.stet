@@ -37,13 +37,24 @@ Undetermined is Shown {
   }
 }
 
-// Lamps that pass can still be too few to tell a flaw from the surface, or have a large gain.
+// Lamps that pass can still be too few to tell a flaw from the surface, have a large gain, or leave
+// too much to one of them.
 const min_ample_lamps = 16
 const max_quiet_gain = 12.0
 
-pub table Weakness | advice: Str {
-  few_lamps        | "with so few lamps, a shadow or a glint can spoil a pixel: use 16 or more"
-  noisy            | "these lamps magnify noise: spread them around the object, from low to high"
+// A lamp's share is how far the least-squares quadratic rises under it, when its sample alone rises
+// by one level. That's the square of the gain there, divided by the number of lamps.
+const max_quiet_share = 0.45
+
+pub type Weakness = few_lamps | noisy | leans_on(lamp: Size)
+
+pub fn Weakness.advice(self, photographs: [Text]) -> Text {
+  match self {
+    :few_lamps => "with so few lamps, a shadow or a glint can spoil a pixel: use 16 or more"
+    :noisy => "these lamps magnify noise: spread them around the object, from low to high"
+    :leans_on(lamp) => "the fit leans on {photographs[lamp]}, "
+      + "so a shadow or a glint can spoil a pixel: add lamps near that one"
+  }
 }
 
 // Takes lamps that `determine` has accepted.
@@ -54,6 +65,12 @@ pub fn weaknesses(lamps: [Direction]) -> List<Weakness> {
   var found = List<Weakness>()
   if lamps.size < min_ample_lamps { found.push(:few_lamps) }
   if worst_gain(polynomials) > max_quiet_gain { found.push(:noisy) }
+  shares = lamps.map(lamp => squared_gain(polynomials, lamp) / F64(lamps.size))
+  if lamps.size >= min_ample_lamps
+      and shares.find_where(share => share > max_quiet_share) is some(lamp) {
+    found.push(:leans_on(lamp))
+  }
+
   found
 }
 
@@ -134,11 +151,15 @@ fn worst_gain(polynomials: Matrix) -> F64 {
   for elevation in 0..=90 by 10 {
     for azimuth in 0..360 by 10 {
       direction = light.from_angles(F64(azimuth), F64(elevation)) else panic("it's above the table")
-      var sum = 0.0
-      for polynomial in polynomials { sum += evaluate(polynomial, direction).powi(2) }
-      worst = max(worst, sum)
+      worst = max(worst, squared_gain(polynomials, direction))
     }
   }
 
   worst.sqrt()
+}
+
+fn squared_gain(polynomials: Matrix, direction: Direction) -> F64 {
+  var sum = 0.0
+  for polynomial in polynomials { sum += evaluate(polynomial, direction).powi(2) }
+  sum
 }

@@ -55,12 +55,17 @@ fn gain_of(lamps: [Direction]) -> F64 {
   F64(worst).sqrt() / 1024.0
 }
 
-test "a rig is weak with under 16 lamps, and then with a gain over 12" {
+test "a rig is weak with under 16 lamps, then with a gain over 12, and then with a share over 0.45" {
   (count, high) = (each(14..18), F64(each(44..56)))
   lamps = ring(8, 40.0) + ring(count - 8, high)
   var expected = List<Weakness>()
   if count < 16 { expected.push(:few_lamps) }
   if gain_of(lamps) > 12.0 { expected.push(:noisy) }
+  shares = List.filled_by(count, i => rigs.share_of(lamps, i))
+  if count >= 16 and shares.find_where(share => share > 0.45) is some(lamp) {
+    expected.push(:leans_on(lamp))
+  }
+
   expect weaknesses(lamps) == expected
   if high == 44.0 or high == 55.0 { expect expected.has(:noisy) == (high == 44.0) }
 }

@@ -90,7 +90,8 @@ fn basis_for(rig: [Lamp]) -> Basis {
 
 fn warn_of_weaknesses(rig: [Lamp]) {
   for weakness in basis.weaknesses(rig.map(lamp => lamp.direction)) {
-    io.print_error("relight: warning: {weakness.advice}")
+    advice = weakness.advice(rig.map(lamp => lamp.photograph))
+    io.print_error("relight: warning: {system.unquoted_line(advice)}")
   }
 }
 

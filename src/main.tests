@@ -106,7 +106,9 @@ fn rough_ring(count: Size) -> List<Direction> {
 
 test "a weak rig gets its warnings in order, and is accepted as before" with scenarios {
   (rig, warnings) = each(
-    (rigs.ring(8, 20.0) + rigs.ring(8, 55.0), ""),
+    (rigs.ring(12, 20.0) + rigs.ring(4, 55.0), ""),
+    (rigs.ring(8, 20.0) + rigs.ring(8, 55.0), leaning_on(0)),
+    (rigs.ring(15, 40.0) + rigs.ring(1, 50.0), "{noisy_lamps}{leaning_on(15)}"),
     (rigs.ring(8, 20.0) + rigs.ring(7, 55.0), "{few_lamps}"),
     (rough_ring(24), "{noisy_lamps}"),
     (rough_ring(12), "{few_lamps}{noisy_lamps}"),

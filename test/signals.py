@@ -50,9 +50,9 @@ def interrupt(command, number, name="old"):
 
 # The photographs are black, so their files take no room. There are enough for no warning.
 with open("lamps.lp", "w") as lamps:
-    print(18, file=lamps)
-    for i in range(18):
-        print(f"{i}.pgm", *make_coin.lamp(20 * i, 20 + 25 * (i % 3)), file=lamps)
+    print(30, file=lamps)
+    for i in range(30):
+        print(f"{i}.pgm", *make_coin.lamp(12 * i, 20 + 25 * (i % 3)), file=lamps)
         with open(f"{i}.pgm", "wb") as file:
             file.truncate(file.write(b"P5 %d %d 255\n" % (SIDE, SIDE)) + SIDE * SIDE)
 
