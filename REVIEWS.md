@@ -1,4 +1,6 @@
 # Reviews
+Bugs 2 and 3 below have since been fixed, and so has the loss of a photograph that's put at `--out` during
+a run. The rigs of bugs 1 and 4 now get a warning. README.md gives those two and the other gaps as limits.
 
 ## 2027-01-08, at 4a9c2f9
 Two bugs were found, both in `fit`. All the photographs were synthetic. A ring's lamps are evenly
