@@ -1,10 +1,5 @@
 # Notes
 
-## Open questions
-- Should rule 10 hold from the photographs on for every unmeasured pixel? It does for the background.
-  Any other, such as a pit or a clipped highlight, still counts toward its tile's ranges, and so can make
-  its neighbors' steps coarser. That stands because captures with no background have to pack as before.
-
 ## Rules that must always hold
 1. The error that I'm told for a photograph is the one that I get by relighting the packed file
    from that photograph's lamp.
@@ -13,17 +8,16 @@
 4. A shadow or a glint in a few photographs doesn't spoil the pixel under the other lights.
 5. A pixel never takes more bits than I allowed, and the bits go where they change the pictures most.
 6. A damaged file is refused. It doesn't crash the program or give me a wrong picture.
-7. My photographs are never overwritten, and a run that fails never leaves half a file.
+7. My photographs are never overwritten, and a picture never destroys a packed file. Whatever `--out`
+   may not replace is kept even if it arrives mid-run, and a run that fails never leaves half a file.
 8. A matte pixel's clean samples are never thrown away as shadows or glints.
-9. Drawing a picture never destroys a packed file.
+9. A header's stray blank or comment never shifts the colors.
 10. A pixel whose shape wasn't measured never passes for relief: it's black, no other pixel is, and it
-    never changes another's level.
+    never changes another's level. For the background that holds from the photographs on, so its noise
+    never changes the object in any picture. For any other pixel it holds from the packed file on.
 11. A crop is, byte for byte, that part of the whole picture.
-12. A PNG has exactly the size and the pixels of the PPM that the same command would draw.
-13. It's a valid PNG, with every checksum right, at any size that the program can draw.
-14. Noise in the background never changes the object in any picture.
-15. A file that `--out` may not replace is kept, even if it arrives mid-run.
-16. A header's stray blank or comment never shifts the colors.
+12. A PNG is valid, with every checksum right, at any size that the program can draw. It has exactly the
+    size and the pixels of the PPM that the same command would draw.
 
 ## Other rules
 - Lamps are refused if an error of one level under them could grow to over 32 under another light.
