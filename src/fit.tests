@@ -2,6 +2,7 @@ import random
 import ./light { Direction }
 import ./plain { Quality, Rgb }
 import ./rigs
+import ./scenes
 
 // A quadratic that stays between 50 and 170.
 fn true_brightness(lamp: Direction) -> F64 {
@@ -495,7 +496,7 @@ fn compare_with_plain(lamp_count: Size, tile_count: Size, is_gray: Bool, black: 
   weights = rigs.weights(lamps)
   var fitter = Fitter.new(lamps, weights, black), tile = Tile {}, rng = random.new(u64(seed))
   for _ in 0..tile_count {
-    var scene = List.filled_by(tile_pixels, _ => rigs.any_samples(lamps, edit rng))
+    var scene = List.filled_by(tile_pixels, _ => scenes.any_samples(lamps, edit rng))
     if is_gray { scene = scene.map(pixel => pixel.map(rgb => [rgb[0]; 3])) }
     var samples = samples_of(scene)
     samples.is_gray = is_gray

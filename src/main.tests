@@ -10,6 +10,7 @@ import ./light { Direction }
 import ./plain { Quality, Rgb }
 import ./png_reader
 import ./rigs
+import ./scenes
 
 fn with_tool(scene: fn()) { scenarios.run(main, autostart: false, scene) }
 
@@ -932,7 +933,7 @@ data Shoot {
 fn compare_with_plain(shoot: Shoot, seed: u8) {
   (rig, width, size) = (rigs.rings(shoot.lamp_count), shoot.width, shoot.width * shoot.height)
   var rng = random.new(u64(seed))
-  scene = List.filled_by(size, _ => rigs.any_samples(rig, edit rng))
+  scene = List.filled_by(size, _ => scenes.any_samples(rig, edit rng))
   photographs = List.filled_by(rig.size, i => {
     (is_gray, white) = shoot.formats[i % shoot.formats.size]
     write_photograph("coin/{i}.ppm", width, scene.map(samples => samples[i]), is_gray, white)
@@ -1031,7 +1032,7 @@ test "the background's samples change nothing in the packed file" (seed: u8, bit
   var clean = List<List<Rgb>>(), noisy = List<List<Rgb>>()
   for _ in 0..shoot.width * shoot.height {
     // A gray photograph has its red in every channel, which can lift another's mean above black.
-    var cloth = rigs.any_background(rig.size, shoot.black, edit rng)
+    var cloth = scenes.any_background(rig.size, shoot.black, edit rng)
     for i, edit rgb in cloth {
       if shoot.formats[i % shoot.formats.size].0 { rgb = [rgb[0]; 3] }
     }
@@ -1040,7 +1041,7 @@ test "the background's samples change nothing in the packed file" (seed: u8, bit
       clean.push(List.filled(rig.size, [0, 0, 0]))
       noisy.push(cloth)
     } else {
-      object = rigs.any_samples(rig, edit rng)
+      object = scenes.any_samples(rig, edit rng)
       clean.push(object)
       noisy.push(object)
     }
@@ -1058,7 +1059,7 @@ test "an object of one color spends no bits on color, whatever the background" (
   color: Rgb = [u8(40 + rng.below(216)), u8(rng.below(256)), u8(rng.below(256))]
   scene = List.filled_by(shoot.width * shoot.height, _ => {
     if rng.below(2) == 0 { return List.filled(shoot.lamp_count, color) }
-    rigs.any_background(shoot.lamp_count, shoot.black, edit rng)
+    scenes.any_background(shoot.lamp_count, shoot.black, edit rng)
   })
 
   with_tool(() => {

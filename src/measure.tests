@@ -1,7 +1,7 @@
-import ./rigs
+import ./fixtures
 
 fn tally_against_black(photograph: Planes, is_gray: Bool, extent: Extent) -> Tally {
-  packed = rigs.packed_tile(rigs.uniform_tile([0, 0, 0, 0, 0, 0, 2048, 2048], :poor), 8)
+  packed = fixtures.packed_tile(fixtures.uniform_tile([0, 0, 0, 0, 0, 0, 2048, 2048], :poor), 8)
   reader = tiles.open(packed, 8) else panic("it was just packed")
   var gauge = Gauge.new(), tally = Tally.new(1)
   gauge.measure(

@@ -1,3 +1,4 @@
+import ./fixtures
 import ./pixels { Tile, Value }
 import ./rigs
 
@@ -6,10 +7,10 @@ fn sample(bits: PixelBits) -> (Header, List<u8>) {
   dimensions = Dimensions { width: 33, height: 32 }
   header = Header { dimensions, bits, basis: basis.determine(rigs.dome()) }
   bands = List.filled_by(2, band => [0, 1, 2].flat_map(column => {
-    rigs.packed_tile(rigs.uniform_tile([Value(3 * band + column); 8]), bits)
+    fixtures.packed_tile(fixtures.uniform_tile([Value(3 * band + column); 8]), bits)
   }))
 
-  (header, rigs.packed_file(header, bands))
+  (header, fixtures.packed_file(header, bands))
 }
 
 test "a file reads back, with each tile in its place" {

@@ -1,5 +1,6 @@
 import crc
 import ./basis
+import ./fixtures
 import ./light { Direction }
 import ./pixels { Value }
 import ./rigs
@@ -14,12 +15,12 @@ fn sample(width: netpbm.Side, height: netpbm.Side) -> List<u8> {
     List
       .filled_by(columns, column => {
         values: [Value; 8] = [Value(16 * (band * columns + column)), 0, 0, 0, 0, 0, 2048, 2048]
-        rigs.packed_tile(rigs.uniform_tile(values), 8)
+        fixtures.packed_tile(fixtures.uniform_tile(values), 8)
       })
       .flatten()
   })
 
-  rigs.packed_file(header, bands)
+  fixtures.packed_file(header, bands)
 }
 
 fn show(

@@ -1,8 +1,9 @@
 import ./basis { Weights }
+import ./fixtures { packed_tile, uniform_tile }
 import ./netpbm { Dimensions, Side }
 import ./pixels { Value }
 import ./plain { Quality }
-import ./rigs { packed_tile, uniform_tile }
+import ./rigs
 
 fn picture(width: Side, height: Side, band: [Tile], view: View) -> List<u8> {
   dimensions = Dimensions { width, height }

@@ -1,6 +1,6 @@
 import random
+import ./fixtures { packed_tile }
 import ./plain
-import ./rigs { packed_tile }
 
 fn random_tile(seed: u8, spread: Value) -> Tile {
   var rng = random.new(u64(seed)), tile = Tile {}
@@ -58,7 +58,7 @@ test "the format, worked by hand" {
 }
 
 test "a plain pixel doesn't widen the ranges that it has no use for" {
-  var tile = rigs.uniform_tile([1000; channel_count])
+  var tile = fixtures.uniform_tile([1000; channel_count])
   tile.channels[2][53] = 0
   tile.flags[53] = plain_flag
   expect widths(tile, 32) == [0; channel_count]

@@ -1,8 +1,9 @@
 import ./basis
+import ./fixtures { packed_tile, uniform_tile }
 import ./netpbm { Dimensions }
 import ./pixels { Value }
 import ./plain { Quality }
-import ./rigs { packed_tile, uniform_tile }
+import ./rigs
 
 fn header_of(width: netpbm.Side, height: netpbm.Side) -> Header {
   Header { dimensions: Dimensions { width, height }, bits: 56, basis: basis.determine(rigs.six()) }
