@@ -6,6 +6,7 @@ import codec
 import file_details
 import random
 import sim
+import ./end_to_end/captures { Format, coin_under, grays, write_capture }
 import ./light { Direction }
 import ./plain { Quality, Rgb }
 import ./png_reader
@@ -53,27 +54,11 @@ const drawing_commands = [
   "relief coin.rlt --flatten 2",
 ]
 
-// A bronze dome of 19 x 18 pixels, so that it has four tiles and three of them are partial. The
-// pixel at the bottom right is a pit that only the first lamp reaches.
-fn photograph(lamp: Direction, number: Int) -> List<u8> {
-  var file = copy "P6\n19 18\n255\n".bytes
-  for y in 0..18 {
-    for x in 0..19 {
-      facing = 120 + 6 * ((x - 9) * lamp.u - (y - 9) * lamp.v) / light.unit
-      level = if (x, y) == (18, 17) and number > 0 { 0 } else { facing }
-      file.extend([u8(level * 5 / 4), u8(level), u8(level * 3 / 4)])
-    }
-  }
-
-  file
-}
-
 fn eight_lamps() -> List<Direction> { rigs.ring(5, 30.0) + rigs.ring(3, 65.0) }
 
 fn with_coin(rig: [Direction], scene: fn()) {
   with_tool(() => {
-    write_file("coin/lamps.lp", rigs.lamp_file(rig))
-    for i, lamp in rig { write_file("coin/{i}.ppm", photograph(lamp, i)) }
+    captures.write_coin(rig)
     scene()
   })
 }
@@ -436,7 +421,9 @@ test "a file that would be refused at the start is refused and kept whenever it 
 test "a light that no lamp had gives the picture that it would have" with scenarios {
   with_coin(eight_lamps(), () => {
     expect run_command(fit_coin).exit_code == 0
-    (lit, expected) = (show("180,45"), photograph(rigs.toward(180.0, 45.0), 0))
+    lit = show("180,45")
+    expected =
+      concat(["P6\n19 18\n255\n", coin_under(rigs.toward(180.0, 45.0), 0).flat_map(rgb => rgb)])
     expect lit.size == expected.size and lit.starts_with("P6\n19 18\n255\n")
     for i in 0..lit.size - 3 { expect (Int(lit[i]) - expected[i]).abs() <= 3 }
     expect show("-1,0,1") == lit
@@ -658,13 +645,10 @@ const small_capture: List<(Text, [u8; 8])> = [
 
 fn with_small_capture(scene: fn()) {
   with_tool(() => {
-    var positions = "{small_capture.size}\n"
-    for i, (lamp, levels) in small_capture {
-      positions.add("{i}.pgm {lamp}\n")
-      write_file("coin/{i}.pgm", concat(["P5\n4 2\n255\n", levels]))
-    }
-
-    write_file("coin/lamps.lp", positions)
+    var lamp_file = "{small_capture.size}\n"
+    for i, (position, _) in small_capture { lamp_file.add("{i}.pgm {position}\n") }
+    photographs = small_capture.map(((_, levels)) => grays(levels))
+    _ = write_capture(lamp_file, 4, photographs, [Format { is_gray: true }])
     expect run_command("{fit_coin} --bits 56").stdout.ends_with("plain pixels: 1 (12.5%)\n")
     scene()
   })
@@ -756,7 +740,7 @@ test "each reported error is the one that show gives" with scenarios {
     var lines: List<Text> = ["   rms  worst  photograph"]
     for i, lamp in eight_lamps() {
       lit = show(rigs.vector(lamp).join(","))
-      lines.push(error_line(lit[13..], photograph(lamp, i)[13..], i))
+      lines.push(error_line(lit[13..], coin_under(lamp, i).flat_map(rgb => rgb), i))
     }
 
     lines += [
@@ -790,10 +774,8 @@ fn aligned_dome(heights: [F64; 4]) -> List<Direction> {
 // Fits a single gray pixel, and checks how it's relit from each lamp, and that it has no flag.
 fn expect_relit(rig: [Direction], seen: [u8], right: [u8]) {
   with_tool(() => {
-    write_file("coin/lamps.lp", rigs.lamp_file(rig))
-    for i, level in seen {
-      write_file("coin/{i}.ppm", concat(["P5\n1 1\n255\n", [level]]))
-    }
+    photographs = seen.map(level => grays([level]))
+    _ = write_capture(rigs.lamp_file(rig), 1, photographs, [Format { is_gray: true }])
 
     var report = "   rms  worst  photograph\n"
     for i, level in seen { report.add("{error_line([right[i]], [level], i)}\n") }
@@ -849,13 +831,16 @@ fn matte(lamp: Direction, brightest: F64, slope: F64) -> u8 {
 // Returns the report.
 fn fit_edge(noise: u8, slopes: [F64], coin: fn(Direction, F64) -> Rgb) -> Text {
   rig = aligned_dome([20.0, 35.0, 50.0, 70.0])
-  write_file("coin/lamps.lp", rigs.lamp_file(rig))
-  for i, lamp in rig {
-    cloth = List.filled_by(9, at => if i == 0 and at % 4 == 0 { noise } else { 0 })
-    row = cloth + slopes.flat_map(slope => coin(lamp, slope))
-    write_file("coin/{i}.ppm", concat(["P6 7 1 255\n", row]))
-  }
+  photographs = List.filled_by(rig.size, i => {
+    var row = List<Rgb>.filled(3, [0, 0, 0])
+    if i == 0 {
+      for x in 0..3 { row[x][x] = noise }
+    }
 
+    row + slopes.map(slope => coin(rig[i], slope))
+  })
+
+  _ = write_capture(rigs.lamp_file(rig), 7, photographs)
   run_command(fit_coin).stdout
 }
 
@@ -898,51 +883,33 @@ test "a plain pixel is black unless its mean is above the black level in some ch
   samples[5][channel] = u8(12 * 8 + excess)
   expected[channel] = u8(8 * excess)
   with_tool(() => {
-    _ = pack_scene(Shoot { width: 1, height: 1, lamp_count: 12, formats: [(false, 255)] }, [
-      samples,
-    ])
+    _ = pack_scene(Shoot { width: 1, height: 1, lamp_count: 12 }, [samples])
     expect show("0,45").ends_with(expected)
   })
-}
-
-// Writes a photograph at any depth, and returns its pixels as the program should read them.
-fn write_photograph(path: Str, width: Int, shown: [Rgb], is_gray: Bool, white: Int) -> List<Rgb> {
-  var file = "P{if is_gray { 5 } else { 6 }} {width} {shown.size / width} {white}\n".into_bytes()
-  var seen = copy shown
-  for at, rgb in shown {
-    for c in 0..(if is_gray { 1 } else { 3 }) {
-      sample = min((Int(rgb[c]) * 256 + at * 37 % 256) * white / (255 * 256), white)
-      if white > 255 { file.put_be16(u16(sample)) } else { file.push(u8(sample)) }
-      seen[at][c..].fill(u8((sample * 255 + white / 2) / white))
-    }
-  }
-
-  write_file(path, file)
-  seen
 }
 
 data Shoot {
   width: Int,
   height: Int,
   lamp_count: Size,
-  formats: List<(Bool, Int)>,  // whether it's gray, and its white, for each photograph in turn
+  formats: List<Format> = [Format {}],
   bits: Int = 32,
   black: u8 = 8,
 }
 
+// `scene` has a list of samples for each pixel, by rows. Returns what `write_capture` does.
+fn Shoot.write(self, scene: [List<Rgb>]) -> List<List<Rgb>> {
+  photographs = List.filled_by(@lamp_count, i => scene.map(samples => samples[i]))
+  write_capture(rigs.lamp_file(rigs.rings(@lamp_count)), @width, photographs, @formats)
+}
+
+fn Shoot.fit(self) -> CommandResult { run_command("{fit_coin} --bits {@bits} --black {@black}") }
+
 fn compare_with_plain(shoot: Shoot, seed: u8) {
   (rig, width, size) = (rigs.rings(shoot.lamp_count), shoot.width, shoot.width * shoot.height)
   var rng = random.new(u64(seed))
-  scene = List.filled_by(size, _ => scenes.any_samples(rig, edit rng))
-  photographs = List.filled_by(rig.size, i => {
-    (is_gray, white) = shoot.formats[i % shoot.formats.size]
-    write_photograph("coin/{i}.ppm", width, scene.map(samples => samples[i]), is_gray, white)
-  })
-
-  write_file("coin/lamps.lp", rigs.lamp_file(rig))
-  report = run_command("{fit_coin} --bits {shoot.bits} --black {shoot.black}").stdout
-    .lines()
-    .map(line => "{line}")
+  photographs = shoot.write(List.filled_by(size, _ => scenes.any_samples(rig, edit rng)))
+  report = shoot.fit().stdout.lines().map(line => "{line}")
 
   (polynomials, weights) = (basis.determine(rig), rigs.weights(rig))
   as_read = lamps.parse(rigs.lamp_file(rig)).map(lamp => lamp.direction)  // w may differ by a step.
@@ -977,7 +944,7 @@ fn compare_with_plain(shoot: Shoot, seed: u8) {
 }
 
 test "the usual captures give the plain version's bytes" with scenarios {
-  format = each((false, 255), (false, 65535), (true, 255))
+  format = each(Format {}, Format { white: 65535 }, Format { is_gray: true })
   with_tool(
     () => compare_with_plain(Shoot { width: 21, height: 17, lamp_count: 48, formats: [format] }, 1)
   )
@@ -991,7 +958,9 @@ test "any capture gives the plain version's bytes" (seed: u8, bits: tiles.PixelB
     width: 1 + rng.below(36),
     height: 1 + rng.below(18),
     lamp_count: 9 + rng.below(28),
-    formats: List.filled_by(1 + rng.below(3), _ => (rng.below(2) == 0, whites[rng.below(8)])),
+    formats: List.filled_by(1 + rng.below(3), _ => {
+      Format { is_gray: rng.below(2) == 0, white: whites[rng.below(8)] }
+    }),
     bits,
     black: u8(rng.below(20)),
   }
@@ -999,16 +968,10 @@ test "any capture gives the plain version's bytes" (seed: u8, bits: tiles.PixelB
   with_tool(() => compare_with_plain(shoot, seed))
 }
 
-// `scene` has a list of samples for each pixel, by rows. Returns the packed file.
+// Returns the packed file.
 fn pack_scene(shoot: Shoot, scene: [List<Rgb>]) -> List<u8> {
-  write_file("coin/lamps.lp", rigs.lamp_file(rigs.rings(shoot.lamp_count)))
-  for i in 0..shoot.lamp_count {
-    (is_gray, white) = shoot.formats[i % shoot.formats.size]
-    shown = scene.map(samples => samples[i])
-    _ = write_photograph("coin/{i}.ppm", shoot.width, shown, is_gray, white)
-  }
-
-  expect run_command("{fit_coin} --bits {shoot.bits} --black {shoot.black}").exit_code == 0
+  _ = shoot.write(scene)
+  expect shoot.fit().exit_code == 0
   bytes_of("coin.rlt")
 }
 
@@ -1017,7 +980,7 @@ fn any_shoot(longest_side: Size, bits: Int, edit rng: random.Rng) -> Shoot {
     width: 1 + rng.below(longest_side),
     height: 1 + rng.below(longest_side),
     lamp_count: 9 + rng.below(28),
-    formats: List.filled_by(1 + rng.below(2), _ => (rng.below(3) == 0, 255)),
+    formats: List.filled_by(1 + rng.below(2), _ => Format { is_gray: rng.below(3) == 0 }),
     bits,
     black: u8(rng.below(40)),
   }
@@ -1034,7 +997,7 @@ test "the background's samples change nothing in the packed file" (seed: u8, bit
     // A gray photograph has its red in every channel, which can lift another's mean above black.
     var cloth = scenes.any_background(rig.size, shoot.black, edit rng)
     for i, edit rgb in cloth {
-      if shoot.formats[i % shoot.formats.size].0 { rgb = [rgb[0]; 3] }
+      if shoot.formats[i % shoot.formats.size].is_gray { rgb = [rgb[0]; 3] }
     }
 
     if rng.below(2) == 0 and plain.is_dark(cloth, shoot.black) {
@@ -1055,7 +1018,7 @@ test "an object of one color spends no bits on color, whatever the background" (
   bits: tiles.PixelBits,
 ) with scenarios {
   var rng = random.new(u64(seed))
-  shoot = Shoot { ..any_shoot(16, bits, edit rng), formats: [(false, 255)] }
+  shoot = Shoot { ..any_shoot(16, bits, edit rng), formats: [Format {}] }
   color: Rgb = [u8(40 + rng.below(216)), u8(rng.below(256)), u8(rng.below(256))]
   scene = List.filled_by(shoot.width * shoot.height, _ => {
     if rng.below(2) == 0 { return List.filled(shoot.lamp_count, color) }
