@@ -7,28 +7,20 @@ import file_details
 import random
 import sim
 import ./end_to_end/captures { Format, coin_under, grays, write_capture }
+import ./end_to_end/harness {
+  bytes_of, drawing_commands, error_line, few_lamps, fit_coin, fit_command, picture_in, refusal,
+  show, with_coin, with_packed_coin,
+}
 import ./light { Direction }
 import ./plain { Quality, Rgb }
 import ./png_reader
 import ./rigs
 import ./scenes
 
-fn with_tool(scene: fn()) { scenarios.run(main, autostart: false, scene) }
-
-fn refusal(message: Str) -> CommandResult {
-  CommandResult { exit_code: 1, stderr: "relight: {message}\n" }
-}
-
-const few_lamps = "relight: warning: with so few lamps, a shadow or a glint can spoil a pixel: "
-  + "use 16 or more\n"
+pub fn with_tool(scene: fn()) { scenarios.run(main, autostart: false, scene) }
 
 const noisy_lamps = "relight: warning: these lamps magnify noise: "
   + "spread them around the object, from low to high\n"
-
-// A weak rig's warning comes before whatever else `fit` has to say.
-fn warned_refusal(message: Str) -> CommandResult {
-  CommandResult { exit_code: 1, stderr: "{few_lamps}relight: {message}\n" }
-}
 
 test "lamps says whether the positions will do" with scenarios {
   with_tool(() => {
@@ -46,27 +38,8 @@ test "lamps says whether the positions will do" with scenarios {
   })
 }
 
-const fit_coin = "fit coin --lamps coin/lamps.lp --out coin.rlt"
-
-const drawing_commands = [
-  "show coin.rlt --light 135,20",
-  "map coin.rlt",
-  "relief coin.rlt --flatten 2",
-]
-
-fn eight_lamps() -> List<Direction> { rigs.ring(5, 30.0) + rigs.ring(3, 65.0) }
-
-fn with_coin(rig: [Direction], scene: fn()) {
-  with_tool(() => {
-    captures.write_coin(rig)
-    scene()
-  })
-}
-
-fn bytes_of(path: Str) -> List<u8> { read_file_bytes(path) else panic("{path} wasn't written") }
-
 test "the file's size follows from the budget" with scenarios {
-  with_coin(eight_lamps(), () => {
+  with_coin(rigs.eight(), () => {
     for (option, bits) in [("", 32), (" --bits 8", 8), (" --bits 56", 56)] {
       expect run_command("{fit_coin}{option}").exit_code == 0
       expect bytes_of("coin.rlt").size == 137 + 4 * (256 * bits / 8 + 40)
@@ -156,18 +129,19 @@ test "a photograph that can't be used is named, and nothing is written" with sce
     ("P5 19 18 9\n{"a".repeat(19 * 18)}", "it has a sample above its maximum value"),
   )
 
-  with_coin(eight_lamps(), () => {
+  with_coin(rigs.eight(), () => {
     write_file("coin/3.ppm", contents)
-    expect run_command(fit_coin) == warned_refusal("3.ppm: {problem}")
+    expect run_command(fit_coin) == refusal("3.ppm: {problem}", few_lamps)
     expect read_file_bytes("coin.rlt") is none
   })
 }
 
 test "a header that ends with CR LF doesn't swap the colors" with scenarios {
-  with_coin(eight_lamps(), () => {
+  with_coin(rigs.eight(), () => {
     write_file("coin/3.ppm", concat(["P6\r\n19 18\r\n255\r\n", bytes_of("coin/3.ppm")[13..]]))
-    expect run_command(fit_coin) == warned_refusal(
-      "3.ppm: its header seems to end with a comment or more than one blank, such as CR LF"
+    expect run_command(fit_coin) == refusal(
+      "3.ppm: its header seems to end with a comment or more than one blank, such as CR LF",
+      few_lamps,
     )
   })
 }
@@ -186,20 +160,19 @@ test "nor does one that ends with a blank line or a comment" with scenarios {
 
 test "a lamp file can't name a photograph outside the folder" with scenarios {
   name = each("../coin/3.ppm", "/3.ppm")
-  with_coin(eight_lamps(), () => {
-    write_file("coin/lamps.lp", rigs.lamp_file(eight_lamps()).replace("3.ppm", name))
-    expect run_command(fit_coin) == warned_refusal("{name}: it isn't a name inside the folder")
+  with_coin(rigs.eight(), () => {
+    write_file("coin/lamps.lp", rigs.lamp_file(rigs.eight()).replace("3.ppm", name))
+    expect run_command(fit_coin) == refusal("{name}: it isn't a name inside the folder", few_lamps)
   })
 }
 
 test "a photograph's name may have ./ or a doubled slash in it" with scenarios {
   name = each("./3.ppm", "more//3.ppm", "./more/./3.ppm")
-  with_coin(eight_lamps(), () => {
-    expect run_command(fit_coin).exit_code == 0
+  with_packed_coin(rigs.eight(), () => {
     expected = bytes_of("coin.rlt")
     write_file("coin/more/3.ppm", bytes_of("coin/3.ppm"))
-    write_file("coin/lamps.lp", rigs.lamp_file(eight_lamps()).replace("3.ppm", name))
-    expect run_command("fit coin --lamps coin/lamps.lp --out again.rlt").stderr == few_lamps
+    write_file("coin/lamps.lp", rigs.lamp_file(rigs.eight()).replace("3.ppm", name))
+    expect run_command("{fit_command} --out again.rlt").stderr == few_lamps
     expect bytes_of("again.rlt") == expected
   })
 }
@@ -221,9 +194,9 @@ test "separate files with equal contents are separate photographs" with scenario
 
 test "fit won't write over an input" with scenarios {
   input = each("coin/lamps.lp", "coin/7.ppm", "./coin/0.ppm")
-  with_coin(eight_lamps(), () => {
-    expect run_command("fit coin --lamps coin/lamps.lp --out {input}")
-      == warned_refusal("--out is one of the inputs")
+  with_coin(rigs.eight(), () => {
+    expect run_command("{fit_command} --out {input}")
+      == refusal("--out is one of the inputs", few_lamps)
   })
 }
 
@@ -234,34 +207,23 @@ test "whatever fails, the packed file is the old one or the new one" with scenar
   })
 }
 
-// Checks that a picture has the program's mark, and returns it as a camera would have written it.
-fn picture_in(path: Str) -> List<u8> {
-  picture = bytes_of(path)
-  concat(["P6\n", picture.strip_prefix("P6\n# drawn by relight\n") else panic("it has no mark")])
-}
-
-fn show(direction: Str) -> List<u8> {
-  expect run_command("show coin.rlt --light {direction} --out lit.ppm") == CommandResult {}
-  picture_in("lit.ppm")
-}
-
-fn refusal_by(command: Str, message: Str) -> CommandResult {
-  if command.starts_with("fit") { warned_refusal(message) } else { refusal(message) }
+// Each command but for its --out, and the warnings that it gives under six lamps.
+fn each_command() -> (Text, Text) {
+  each<(Text, Text)>(
+    ("show coin.rlt --light 0,90", ""),
+    ("map coin.rlt", ""),
+    ("relief coin.rlt", ""),
+    (fit_command, few_lamps),
+  )
 }
 
 test "no command writes over a photograph, even one that it wasn't given" with scenarios {
-  command = each(
-    "show coin.rlt --light 0,90",
-    "map coin.rlt",
-    "relief coin.rlt",
-    "fit coin --lamps coin/lamps.lp",
-  )
-  with_coin(rigs.six(), () => {
-    expect run_command(fit_coin).exit_code == 0
+  (command, warnings) = each_command()
+  with_packed_coin(rigs.six(), () => {
     for contents in [bytes_of("coin/0.ppm"), "P5 1 1 255\na".bytes, "P6\n# drawn by hand".bytes] {
       write_file("tablet/0.ppm", contents)
       expect run_command("{command} --out tablet/0.ppm")
-        == refusal_by(command, "--out is a file that relight didn't write, so it won't be replaced")
+        == refusal("--out is a file that relight didn't write, so it won't be replaced", warnings)
       expect bytes_of("tablet/0.ppm") == contents
     }
 
@@ -272,8 +234,7 @@ test "no command writes over a photograph, even one that it wasn't given" with s
 }
 
 test "nor over a camera's JPEG, PNG or TIFF" with scenarios {
-  with_coin(rigs.six(), () => {
-    expect run_command(fit_coin).exit_code == 0
+  with_packed_coin(rigs.six(), () => {
     for hex in ["ffd8ffe1", "89504e470d0a1a0a", "49492a0008", "4d4d002a00"] {
       original = codec.from_hex(hex) else panic("it's hex")
       write_file("original", original)
@@ -285,8 +246,7 @@ test "nor over a camera's JPEG, PNG or TIFF" with scenarios {
 }
 
 test "nor over a camera's raw file, or the lamp file" with scenarios {
-  with_coin(rigs.six(), () => {
-    expect run_command(fit_coin).exit_code == 0
+  with_packed_coin(rigs.six(), () => {
     write_file("coin/0.raf", "FUJIFILMCCD-RAW 0201")
     for out in ["coin/0.raf", "coin/lamps.lp"] {
       original = bytes_of(out)
@@ -300,8 +260,7 @@ test "nor over any other file that the program didn't write" (first: u8, rest: L
     with scenarios {
   contents = concat([[first], rest])
   if contents.starts_with("RLT\u{1}") or contents.starts_with("P6\n# drawn by relight\n") { return }
-  with_coin(rigs.six(), () => {
-    expect run_command(fit_coin).exit_code == 0
+  with_packed_coin(rigs.six(), () => {
     write_file("theirs", contents)
     for command in [
       "show coin.rlt --light 0,90",
@@ -315,27 +274,18 @@ test "nor over any other file that the program didn't write" (first: u8, rest: L
 }
 
 test "a picture doesn't replace a packed file, nor a packed file a picture" with scenarios {
-  (command, out, message) = each(
-    (
-      "show coin.rlt --light 0,30",
-      "b.rlt",
-      "--out is a packed file, so it won't be replaced by a picture",
-    ),
-    ("map coin.rlt", "b.rlt", "--out is a packed file, so it won't be replaced by a picture"),
-    ("relief coin.rlt", "b.rlt", "--out is a packed file, so it won't be replaced by a picture"),
-    (
-      "fit coin --lamps coin/lamps.lp",
-      "lit.ppm",
-      "--out is a picture, so it won't be replaced by a packed file",
-    ),
-  )
+  (command, warnings) = each_command()
+  (out, message) = if command == fit_command {
+    ("lit.ppm", "--out is a picture, so it won't be replaced by a packed file")
+  } else {
+    ("b.rlt", "--out is a packed file, so it won't be replaced by a picture")
+  }
 
-  with_coin(rigs.six(), () => {
-    expect run_command(fit_coin).exit_code == 0
+  with_packed_coin(rigs.six(), () => {
     write_file("b.rlt", bytes_of("coin.rlt"))
     _ = show("0,45")
     original = bytes_of(out)
-    expect run_command("{command} --out {out}") == refusal_by(command, message)
+    expect run_command("{command} --out {out}") == refusal(message, warnings)
     expect bytes_of(out) == original
   })
 }
@@ -372,9 +322,8 @@ type Fate = refused | lost | later
 test "a file that would be refused at the start is refused and kept whenever it arrives"
     with scenarios {
   (arrival, out) = (each(Arrival.all), each("out/new", "link.png"))
-  command = each("fit coin --lamps coin/lamps.lp", each(drawing_commands)[..]) + " --out {out}"
-  with_coin(rigs.six(), () => {
-    expect run_command(fit_coin).exit_code == 0
+  command = each(fit_command, each(drawing_commands)[..]) + " --out {out}"
+  with_packed_coin(rigs.six(), () => {
     main_host().run_function(() => {
       io.make_folders("out")
       file_details.make_symlink("out/new", "link.png")
@@ -419,8 +368,7 @@ test "a file that would be refused at the start is refused and kept whenever it 
 }
 
 test "a light that no lamp had gives the picture that it would have" with scenarios {
-  with_coin(eight_lamps(), () => {
-    expect run_command(fit_coin).exit_code == 0
+  with_packed_coin(rigs.eight(), () => {
     lit = show("180,45")
     expected =
       concat(["P6\n19 18\n255\n", coin_under(rigs.toward(180.0, 45.0), 0).flat_map(rgb => rgb)])
@@ -431,8 +379,7 @@ test "a light that no lamp had gives the picture that it would have" with scenar
 }
 
 test "the pit is flagged, and has its mean color under every light" with scenarios {
-  with_coin(eight_lamps(), () => {
-    expect run_command(fit_coin).exit_code == 0
+  with_packed_coin(rigs.eight(), () => {
     expect run_command("map coin.rlt --out map.ppm") == CommandResult {}
     flagged = picture_in("map.ppm")[13..].chunks(3).map(rgb => rgb[0] != rgb[2])
     expect flagged == List.filled(19 * 18 - 1, false) + [true]
@@ -447,8 +394,7 @@ test "the pit is flagged, and has its mean color under every light" with scenari
 
 test "show, map and relief refuse a damaged file, and won't write over a good one" with scenarios {
   command = each("show coin.rlt --light 0,90", "map coin.rlt", "relief coin.rlt")
-  with_coin(rigs.six(), () => {
-    expect run_command(fit_coin).exit_code == 0
+  with_packed_coin(rigs.six(), () => {
     expect run_command("{command} --out coin.rlt") == refusal("--out is one of the inputs")
     write_file("coin.rlt", bytes_of("coin.rlt")[..1000])
     expect run_command("{command} --out lit.ppm")
@@ -459,8 +405,7 @@ test "show, map and relief refuse a damaged file, and won't write over a good on
 
 test "damage that's found after drawing leaves the old picture, and prints none" with scenarios {
   command = each("map coin.rlt", "map coin.rlt --crop 18,17,1,1", "relief coin.rlt")
-  with_coin(rigs.six(), () => {
-    expect run_command(fit_coin).exit_code == 0
+  with_packed_coin(rigs.six(), () => {
     var damaged = bytes_of("coin.rlt")
     damaged[200] ^= 1
     write_file("coin.rlt", damaged)
@@ -479,8 +424,7 @@ test "whatever fails, the picture is the old one or the new one" with scenarios 
   set_time_limit(120s)
   command = each("map coin.rlt", "map coin.rlt --crop 3,2,9,16", "relief coin.rlt")
   out = each("map.ppm", "map.png")
-  with_coin(rigs.six(), () => {
-    expect run_command(fit_coin).exit_code == 0
+  with_packed_coin(rigs.six(), () => {
     write_file(out, "{netpbm.mark}old")
     check_all_or_nothing("{command} --out {out}")
   })
@@ -497,8 +441,7 @@ fn cut(whole: [u8], left: Int, top: Int, width: Int, height: Int) -> List<u8> {
 test "a crop is that part of the whole picture" (x: u8, y: u8, w: u8, h: u8) with scenarios {
   (left, top) = (Int(x) % 19, Int(y) % 18)
   (width, height) = (19 - left - Int(w) % (19 - left), 18 - top - Int(h) % (18 - top))
-  with_coin(eight_lamps(), () => {
-    expect run_command(fit_coin).exit_code == 0
+  with_packed_coin(rigs.eight(), () => {
     for command in drawing_commands {
       expect run_command("{command} --out whole.ppm") == CommandResult {}
       expect run_command("{command} --crop {left},{top},{width},{height} --out part.ppm")
@@ -511,8 +454,7 @@ test "a crop is that part of the whole picture" (x: u8, y: u8, w: u8, h: u8) wit
 test "a crop that isn't wholly inside the picture is refused, and nothing is written"
     with scenarios {
   (command, huge) = (each(drawing_commands), "9".repeat(30))
-  with_coin(rigs.six(), () => {
-    expect run_command(fit_coin).exit_code == 0
+  with_packed_coin(rigs.six(), () => {
     for crop in [
       "0,0,20,18",
       "0,0,19,19",
@@ -543,8 +485,7 @@ test "a crop has to be four whole numbers, with an area" with scenarios {
 
 test "a PNG has the size and the pixels of the PPM" with scenarios {
   (command, crop) = (each(drawing_commands), each("", " --crop 3,2,9,16", " --crop 18,17,1,1"))
-  with_coin(eight_lamps(), () => {
-    expect run_command(fit_coin).exit_code == 0
+  with_packed_coin(rigs.eight(), () => {
     for out in ["a.png.ppm", "a.png", "B.PnG"] {
       expect run_command("{command}{crop} --out {out}") == CommandResult {}
     }
@@ -556,8 +497,7 @@ test "a PNG has the size and the pixels of the PPM" with scenarios {
 
 test "each command replaces the PNG that any of them drew" with scenarios {
   (first, second) = (each(drawing_commands), each(drawing_commands))
-  with_coin(rigs.six(), () => {
-    expect run_command(fit_coin).exit_code == 0
+  with_packed_coin(rigs.six(), () => {
     expect run_command("{first} --out lit.png") == CommandResult {}
     for out in ["lit.png", "lit.ppm"] {
       expect run_command("{second} --crop 1,2,3,4 --out {out}") == CommandResult {}
@@ -569,16 +509,15 @@ test "each command replaces the PNG that any of them drew" with scenarios {
 
 test "a picture in one format is replaced by the other, but not by a packed file" with scenarios {
   (one, other) = each(("a.ppm", "a.png"), ("a.png", "a.ppm"))
-  with_coin(rigs.six(), () => {
-    expect run_command(fit_coin).exit_code == 0
+  with_packed_coin(rigs.six(), () => {
     for out in [one, other] {
       expect run_command("map coin.rlt --out {out}") == CommandResult {}
     }
 
     expected = bytes_of(one)
     write_file(one, bytes_of(other))
-    expect run_command("fit coin --lamps coin/lamps.lp --out {one}")
-      == warned_refusal("--out is a picture, so it won't be replaced by a packed file")
+    expect run_command("{fit_command} --out {one}")
+      == refusal("--out is a picture, so it won't be replaced by a packed file", few_lamps)
     expect bytes_of(one) == bytes_of(other)
     expect run_command("map coin.rlt --out {one}") == CommandResult {}
     expect bytes_of(one) == expected
@@ -592,8 +531,7 @@ test "a PNG that another program saved is kept, even if it has this one's name i
   name = each("", "0000001074455874536f6674776172650072656c696768743bf84d1f")
   tail = "0000000c49444154789c63484c4a0600024e0127c0619e190000000049454e44ae426082"
   original = codec.from_hex("{head}{name}{tail}") else panic("it's hex")
-  with_coin(rigs.six(), () => {
-    expect run_command(fit_coin).exit_code == 0
+  with_packed_coin(rigs.six(), () => {
     write_file("theirs.png", original)
     expect run_command("{command} --out theirs.png")
       == refusal("--out is a file that relight didn't write, so it won't be replaced")
@@ -602,9 +540,8 @@ test "a PNG that another program saved is kept, even if it has this one's name i
 }
 
 test "fit writes a packed file whatever its name, and no picture replaces it" with scenarios {
-  with_coin(rigs.six(), () => {
-    expect run_command(fit_coin).exit_code == 0
-    expect run_command("fit coin --lamps coin/lamps.lp --out coin.png").exit_code == 0
+  with_packed_coin(rigs.six(), () => {
+    expect run_command("{fit_command} --out coin.png").exit_code == 0
     expect run_command("map coin.rlt --out coin.png")
       == refusal("--out is a packed file, so it won't be replaced by a picture")
     expect bytes_of("coin.png") == bytes_of("coin.rlt")
@@ -704,8 +641,7 @@ test "the PNGs of a small capture" with scenarios {
 }
 
 test "relief takes its options within their ranges" with scenarios {
-  with_coin(rigs.six(), () => {
-    expect run_command(fit_coin).exit_code == 0
+  with_packed_coin(rigs.six(), () => {
     for option in ["boost 0", "boost 33", "boost 1.5", "flatten -1", "flatten 257", "light 0,91"] {
       expect run_command("relief coin.rlt --{option} --out gray.ppm").exit_code == 2
       expect read_file_bytes("gray.ppm") is none
@@ -726,19 +662,12 @@ test "a light has to be above the table" with scenarios {
   })
 }
 
-// The report's line for a photograph, worked out from its pixels and a picture's.
-fn error_line(lit: [u8], original: [u8], number: Int) -> Text {
-  gaps = List.filled_by(lit.size, i => (Int(lit[i]) - original[i]).abs())
-  rms = (F64(gaps.sum(gap => gap * gap)) / F64(lit.size)).sqrt()
-  "{rms.to_fixed(2).pad_start(6)} {"{gaps.max() else 0}".pad_start(6)}  {number}.ppm"
-}
-
 test "each reported error is the one that show gives" with scenarios {
   (bits, size) = each((8, "1,321 bytes, 3.86"), (32, "4,393 bytes, 12.85"))
-  with_coin(eight_lamps(), () => {
+  with_coin(rigs.eight(), () => {
     report = run_command("{fit_coin} --bits {bits}")
     var lines: List<Text> = ["   rms  worst  photograph"]
-    for i, lamp in eight_lamps() {
+    for i, lamp in rigs.eight() {
       lit = show(rigs.vector(lamp).join(","))
       lines.push(error_line(lit[13..], coin_under(lamp, i).flat_map(rgb => rgb), i))
     }
@@ -814,7 +743,7 @@ test "and so it does with three black shadows" with scenarios {
 }
 
 test "with the black level above every sample, every pixel is plain" with scenarios {
-  with_coin(eight_lamps(), () => {
+  with_coin(rigs.eight(), () => {
     expect run_command("{fit_coin} --black 255").stdout.ends_with("plain pixels: 342 (100.0%)\n")
     expect show("0,10") == show("180,10")
   })

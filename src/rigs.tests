@@ -28,6 +28,9 @@ pub fn lower_dome() -> List<Direction> {
 // The fewest lamps that will do.
 pub fn six() -> List<Direction> { ring(5, 30.0) + ring(1, 90.0) }
 
+// Two to spare, which is still few enough for a warning.
+pub fn eight() -> List<Direction> { ring(5, 30.0) + ring(3, 65.0) }
+
 // Names the photographs 0.ppm, 1.ppm and so on.
 pub fn lamp_file(lamps: [Direction]) -> Text {
   var text = "{lamps.size}\n"
