@@ -85,7 +85,7 @@ fn other_rigs() -> List<List<Direction>> {
   [two_rings, rigs.rings(48), rigs.rings(100), rigs.spiral(50), rigs.handheld(40)]
 }
 
-test "nor do they under other lamps" (flaws: [(u8, Flaw); 3]) {
+test "three shadows or glints leave no trace under five other rigs" (flaws: [(u8, Flaw); 3]) {
   for lamps in other_rigs() {
     var samples = clean(lamps)
     for (place, flaw) in flaws {
@@ -276,7 +276,7 @@ test "every matte pixel gets the plain fit to all its usable samples, under any 
   expect check_matte_pixels(lamps, edit rng) > 0
 }
 
-test "and under the usual ones" {
+test "every matte pixel gets the plain fit to all its usable samples, under the usual rigs" {
   lamps = each(other_rigs() + [rigs.dome(), rigs.low_dome(), rigs.lower_dome(), rigs.six()])
   var rng = random.new(1)
   expect check_matte_pixels(lamps, edit rng) >= 80
@@ -518,7 +518,7 @@ test "every pixel is fitted as the plain version fits it" (
   compare_with_plain(9 + Int(more_lamps) % 64, 2, is_gray, seed % 16, seed)
 }
 
-test "and with more choices than are kept, or more lamps than a byte can count" {
+test "the fit is the plain version's with more choices than are kept, or over 255 lamps" {
   (lamp_count, tile_count) = each((48, 12), (300, 1))
   compare_with_plain(lamp_count, tile_count, false, 8, 1)
 }

@@ -38,7 +38,7 @@ test "lamps says whether the positions will do" with scenarios {
   })
 }
 
-test "the file's size follows from the budget" with scenarios {
+test "a packed file's size follows from --bits" with scenarios {
   with_coin(rigs.eight(), () => {
     for (option, bits) in [("", 32), (" --bits 8", 8), (" --bits 56", 56)] {
       expect run_command("{fit_coin}{option}").exit_code == 0
@@ -63,7 +63,7 @@ fn rough_ring(count: Size) -> List<Direction> {
   List.filled_by(count, i => rigs.toward(360.0 * F64(i) / F64(count), F64(43 + 4 * (i % 2))))
 }
 
-test "a weak rig gets its warnings in order, and is accepted as before" with scenarios {
+test "a weak rig gets its warnings in order, and is still accepted" with scenarios {
   (rig, warnings) = each(
     (rigs.ring(12, 20.0) + rigs.ring(4, 55.0), ""),
     (rigs.ring(8, 20.0) + rigs.ring(8, 55.0), leaning_on(0)),
@@ -72,6 +72,8 @@ test "a weak rig gets its warnings in order, and is accepted as before" with sce
     (rough_ring(24), "{noisy_lamps}"),
     (rough_ring(12), "{few_lamps}{noisy_lamps}"),
     (rigs.lower_dome(), ""),
+    (rigs.ring(24, 30.0) + rigs.ring(1, 90.0), leaning_on(24)),
+    (rigs.ring(6, 15.0) + rigs.ring(6, 40.0) + rigs.ring(6, 65.0), leaning_on(0)),
   )
 
   with_coin(rig, () => {
@@ -87,21 +89,6 @@ test "a weak rig gets its warnings in order, and is accepted as before" with sce
 fn leaning_on(lamp: Int) -> Text {
   "relight: warning: the fit leans on {lamp}.ppm, so a shadow or a glint can spoil a pixel: "
     + "add lamps near that one\n"
-}
-
-test "a lone high lamp gets a warning, and so do three rings of six" with scenarios {
-  (rig, first) = each(
-    (rigs.ring(24, 30.0) + rigs.ring(1, 90.0), 24),
-    (rigs.ring(6, 15.0) + rigs.ring(6, 40.0) + rigs.ring(6, 65.0), 0),
-  )
-
-  with_coin(rig, () => {
-    verdict = "These {rig.size} lamps determine the polynomial.\n"
-    expect run_command("lamps coin/lamps.lp")
-      == CommandResult { stdout: verdict, stderr: leaning_on(first) }
-    result = run_command(fit_coin)
-    expect result.exit_code == 0 and result.stderr == leaning_on(first)
-  })
 }
 
 test "with 16 lamps or more, the last warning names the first whose share is over 0.45" (seed: u16)
@@ -136,7 +123,7 @@ test "a photograph that can't be used is named, and nothing is written" with sce
   })
 }
 
-test "a header that ends with CR LF doesn't swap the colors" with scenarios {
+test "a photograph whose header ends with CR LF is refused" with scenarios {
   with_coin(rigs.eight(), () => {
     write_file("coin/3.ppm", concat(["P6\r\n19 18\r\n255\r\n", bytes_of("coin/3.ppm")[13..]]))
     expect run_command(fit_coin) == refusal(
@@ -146,7 +133,7 @@ test "a header that ends with CR LF doesn't swap the colors" with scenarios {
   })
 }
 
-test "nor does one that ends with a blank line or a comment" with scenarios {
+test "a photograph whose header ends with a blank line or a comment is refused" with scenarios {
   ending = each("\n\n", " # note\n", "\n# note\n", "# note\n")
   with_coin(rigs.dome(), () => {
     write_file("coin/2.ppm", concat([bytes_of("coin/2.ppm"), "\n"]))
@@ -208,73 +195,65 @@ test "whatever fails, the packed file is the old one or the new one" with scenar
 }
 
 // Each command but for its --out, and the warnings that it gives under six lamps.
-fn each_command() -> (Text, Text) {
-  each<(Text, Text)>(
-    ("show coin.rlt --light 0,90", ""),
-    ("map coin.rlt", ""),
-    ("relief coin.rlt", ""),
-    (fit_command, few_lamps),
-  )
+const commands: List<(Text, Text)> = [
+  ("show coin.rlt --light 0,90", ""),
+  ("map coin.rlt", ""),
+  ("relief coin.rlt", ""),
+  (fit_command, few_lamps),
+]
+
+fn expect_foreign_file_kept(command: Str, warnings: Str, out: Str, contents: [u8]) {
+  write_file(out, contents)
+  expect run_command("{command} --out {out}")
+    == refusal("--out is a file that relight didn't write, so it won't be replaced", warnings)
+  expect bytes_of(out) == contents
 }
 
-test "no command writes over a photograph, even one that it wasn't given" with scenarios {
-  (command, warnings) = each_command()
-  with_packed_coin(rigs.six(), () => {
-    for contents in [bytes_of("coin/0.ppm"), "P5 1 1 255\na".bytes, "P6\n# drawn by hand".bytes] {
-      write_file("tablet/0.ppm", contents)
-      expect run_command("{command} --out tablet/0.ppm")
-        == refusal("--out is a file that relight didn't write, so it won't be replaced", warnings)
-      expect bytes_of("tablet/0.ppm") == contents
-    }
+fn from_hex(hex: Str) -> List<u8> { codec.from_hex(hex) else panic("it's hex") }
 
-    // An empty file can be replaced, and so can what the command wrote.
+test "no command writes over a photograph in any format, or a lamp file, that it wasn't given"
+    with scenarios {
+  (command, warnings) = each(commands)
+  with_packed_coin(rigs.six(), () => {
+    files: List<(Text, List<u8>)> = [
+      ("0.ppm", bytes_of("coin/0.ppm")),
+      ("0.pgm", copy "P5 1 1 255\na".bytes),
+      ("sketch.ppm", copy "P6\n# drawn by hand".bytes),
+      ("0.jpg", from_hex("ffd8ffe1")),
+      ("0.png", from_hex("89504e470d0a1a0a")),
+      ("little_endian.tif", from_hex("49492a0008")),
+      ("big_endian.tif", from_hex("4d4d002a00")),
+      ("0.raf", copy "FUJIFILMCCD-RAW 0201".bytes),
+      ("lamps.lp", bytes_of("coin/lamps.lp")),
+    ]
+
+    for (name, contents) in files {
+      expect_foreign_file_kept(command, warnings, "tablet/{name}", contents)
+    }
+  })
+}
+
+test "no command writes over any file that the program didn't write" (first: u8, rest: List<u8>)
+    with scenarios {
+  contents = concat([[first], rest])
+  if contents.starts_with("RLT\u{1}") or contents.starts_with("P6\n# drawn by relight\n") { return }
+  with_packed_coin(rigs.six(), () => {
+    for (command, warnings) in commands {
+      expect_foreign_file_kept(command, warnings, "theirs", contents)
+    }
+  })
+}
+
+test "each command replaces an empty file, and then what it wrote there" with scenarios {
+  (command, _) = each(commands)
+  with_packed_coin(rigs.six(), () => {
     write_file("mine", "")
     for _ in 0..2 { expect run_command("{command} --out mine").exit_code == 0 }
   })
 }
 
-test "nor over a camera's JPEG, PNG or TIFF" with scenarios {
-  with_packed_coin(rigs.six(), () => {
-    for hex in ["ffd8ffe1", "89504e470d0a1a0a", "49492a0008", "4d4d002a00"] {
-      original = codec.from_hex(hex) else panic("it's hex")
-      write_file("original", original)
-      expect run_command("map coin.rlt --out original")
-        == refusal("--out is a file that relight didn't write, so it won't be replaced")
-      expect bytes_of("original") == original
-    }
-  })
-}
-
-test "nor over a camera's raw file, or the lamp file" with scenarios {
-  with_packed_coin(rigs.six(), () => {
-    write_file("coin/0.raf", "FUJIFILMCCD-RAW 0201")
-    for out in ["coin/0.raf", "coin/lamps.lp"] {
-      original = bytes_of(out)
-      expect run_command("map coin.rlt --out {out}").exit_code == 1
-      expect bytes_of(out) == original
-    }
-  })
-}
-
-test "nor over any other file that the program didn't write" (first: u8, rest: List<u8>)
-    with scenarios {
-  contents = concat([[first], rest])
-  if contents.starts_with("RLT\u{1}") or contents.starts_with("P6\n# drawn by relight\n") { return }
-  with_packed_coin(rigs.six(), () => {
-    write_file("theirs", contents)
-    for command in [
-      "show coin.rlt --light 0,90",
-      "map coin.rlt",
-      "fit coin --lamps coin/lamps.lp",
-    ] {
-      expect run_command("{command} --out theirs").exit_code == 1
-      expect bytes_of("theirs") == contents
-    }
-  })
-}
-
 test "a picture doesn't replace a packed file, nor a packed file a picture" with scenarios {
-  (command, warnings) = each_command()
+  (command, warnings) = each(commands)
   (out, message) = if command == fit_command {
     ("lit.ppm", "--out is a picture, so it won't be replaced by a packed file")
   } else {
@@ -378,7 +357,7 @@ test "a light that no lamp had gives the picture that it would have" with scenar
   })
 }
 
-test "the pit is flagged, and has its mean color under every light" with scenarios {
+test "a pit is flagged, and has its mean color under every light" with scenarios {
   with_packed_coin(rigs.eight(), () => {
     expect run_command("map coin.rlt --out map.ppm") == CommandResult {}
     flagged = picture_in("map.ppm")[13..].chunks(3).map(rgb => rgb[0] != rgb[2])
@@ -530,12 +509,8 @@ test "a PNG that another program saved is kept, even if it has this one's name i
   head = "89504e470d0a1a0a0000000d4948445200000001000000010802000000907753de"
   name = each("", "0000001074455874536f6674776172650072656c696768743bf84d1f")
   tail = "0000000c49444154789c63484c4a0600024e0127c0619e190000000049454e44ae426082"
-  original = codec.from_hex("{head}{name}{tail}") else panic("it's hex")
   with_packed_coin(rigs.six(), () => {
-    write_file("theirs.png", original)
-    expect run_command("{command} --out theirs.png")
-      == refusal("--out is a file that relight didn't write, so it won't be replaced")
-    expect bytes_of("theirs.png") == original
+    expect_foreign_file_kept(command, "", "theirs.png", from_hex("{head}{name}{tail}"))
   })
 }
 
@@ -591,7 +566,7 @@ fn with_small_capture(scene: fn()) {
   })
 }
 
-test "the relief and the crops of a small capture" with scenarios {
+test "a small capture's reliefs and crops have the levels that are listed for them" with scenarios {
   with_small_capture(() => {
     cases: List<(Text, Text, List<u8>)> = [
       ("relief --light 0,30 --flatten 0 --boost 2 --crop 0,0,4,1", "4 1", [78, 78, 0, 0]),
@@ -615,7 +590,7 @@ test "the relief and the crops of a small capture" with scenarios {
   })
 }
 
-test "the PNGs of a small capture" with scenarios {
+test "a small capture's PNGs match its PPMs, and aren't taken for photographs" with scenarios {
   with_small_capture(() => {
     write_file("old.png", "P6\n# drawn by relight\n1 1\n255\nAAA")
     for (command, out) in [
@@ -736,7 +711,8 @@ test "a flat matte surface under very low lamps gets the plain fit" with scenari
   expect_relit(rig, seen, right)
 }
 
-test "and so it does with three black shadows" with scenarios {
+test "a flat matte surface with three black shadows gets the plain fit to its other samples"
+    with scenarios {
   var seen = by_ring([24, 46, 87, 123])
   for i in [12, 16, 20] { seen[i] = 2 }
   expect_relit(rigs.low_dome(), seen, by_ring([30, 41, 79, 132]))
@@ -792,7 +768,7 @@ test "noise in black cloth doesn't erase a silver coin's faint stroke" with scen
   })
 }
 
-test "nor does pure black cloth fade a bronze coin's" with scenarios {
+test "pure black cloth doesn't fade a bronze coin's faint stroke" with scenarios {
   with_tool(() => {
     report = fit_edge(0, [22.0, 2.0, 3.0, 2.0], (lamp, slope) => {
       blue = matte(lamp, 42.0, slope)

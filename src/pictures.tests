@@ -67,7 +67,7 @@ test "a forged file gives a whole picture or is refused" (at: u16, byte: u8, dir
   _ = show(bytes, direction) catch Unreadable(_) { return }
 }
 
-test "and so does its relief" (at: u16, byte: u8, style: Style) {
+test "a forged file gives a whole relief or is refused" (at: u16, byte: u8, style: Style) {
   var bytes = sample(3, 2), sink = Sink.in_memory()
   end = bytes.size - 4
   bytes[Int(at) % end] = byte
@@ -97,7 +97,7 @@ test "a crop is refused if any byte is changed, even outside it" {
   }
 }
 
-test "and so it is if a tile outside it is impossible, whatever the checksum says" {
+test "a crop is refused if a tile outside it is impossible, whatever the checksum says" {
   var bytes = sample(17, 33)
   end = bytes.size - 4
   bytes[end - 1] = 99

@@ -33,7 +33,7 @@ test "any small picture reads back" (width: u8, height: u8, step: u8) {
   expect_round_trip(1 + Int(width) % 40, 1 + Int(height) % 40, 1 + Int(step) % 20)
 }
 
-test "and so does one that ends at a block's edge, or has lines longer than a block" {
+test "a picture that ends at a block's edge, or has lines longer than a block, reads back" {
   (width, height) = each(
     (10922, 2),  // This is a byte short of a block,
     (28, 771),   // this is just one,

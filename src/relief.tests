@@ -109,7 +109,7 @@ test "the relief is the plain version's, to a twentieth of a level before roundi
   any_sample(1 + rng.below(19), 1 + rng.below(36), edit rng).check(any_style(edit rng))
 }
 
-test "and so it is where the largest square slides" {
+test "the relief is the plain version's where the largest square slides" {
   (width, height) = each((1, 530), (530, 1))
   var rng = random.new(1)
   any_sample(width, height, edit rng).check(Style { light: none, boost: 2, reach: 256 })
