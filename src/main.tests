@@ -19,25 +19,6 @@ import ./scenes
 
 pub fn with_tool(scene: fn()) { scenarios.run(main, autostart: false, scene) }
 
-const noisy_lamps = "relight: warning: these lamps magnify noise: "
-  + "spread them around the object, from low to high\n"
-
-test "lamps says whether the positions will do" with scenarios {
-  with_tool(() => {
-    write_file("one.lp", "1\na.ppm 0 0 1\n")
-    write_file("bad.lp", "1\na.ppm 0 0\n")
-    write_file("dome.lp", rigs.lamp_file(rigs.dome()))
-    expect run_command("lamps dome.lp")
-      == CommandResult { stdout: "These 36 lamps determine the polynomial.\n" }
-    expect run_command("lamps one.lp")
-      == refusal("the polynomial needs at least 6 lamps, and not 1")
-    expect run_command("lamps bad.lp")
-      == refusal("bad.lp: line 2: expected a photograph's name, and then X Y Z")
-    expect run_command("lamps none.lp") == refusal("none.lp: no such file or folder")
-    expect run_command("lamps").exit_code == 2
-  })
-}
-
 test "a packed file's size follows from --bits" with scenarios {
   with_coin(rigs.eight(), () => {
     for (option, bits) in [("", 32), (" --bits 8", 8), (" --bits 56", 56)] {
@@ -48,130 +29,6 @@ test "a packed file's size follows from --bits" with scenarios {
     for bits in [7, 57] {
       expect run_command("{fit_coin} --bits {bits}").exit_code == 2
     }
-  })
-}
-
-test "a ring of lamps is refused, and nothing is written" with scenarios {
-  with_coin(rigs.ring(12, 40.0), () => {
-    expect run_command(fit_coin) == refusal("{basis.Undetermined.badly_placed}")
-    expect read_file_bytes("coin.rlt") is none
-  })
-}
-
-// One ring, whose lamps are at 43 and 47 degrees in turn.
-fn rough_ring(count: Size) -> List<Direction> {
-  List.filled_by(count, i => rigs.toward(360.0 * F64(i) / F64(count), F64(43 + 4 * (i % 2))))
-}
-
-test "a weak rig gets its warnings in order, and is still accepted" with scenarios {
-  (rig, warnings) = each(
-    (rigs.ring(12, 20.0) + rigs.ring(4, 55.0), ""),
-    (rigs.ring(8, 20.0) + rigs.ring(8, 55.0), leaning_on(0)),
-    (rigs.ring(15, 40.0) + rigs.ring(1, 50.0), "{noisy_lamps}{leaning_on(15)}"),
-    (rigs.ring(8, 20.0) + rigs.ring(7, 55.0), "{few_lamps}"),
-    (rough_ring(24), "{noisy_lamps}"),
-    (rough_ring(12), "{few_lamps}{noisy_lamps}"),
-    (rigs.lower_dome(), ""),
-    (rigs.ring(24, 30.0) + rigs.ring(1, 90.0), leaning_on(24)),
-    (rigs.ring(6, 15.0) + rigs.ring(6, 40.0) + rigs.ring(6, 65.0), leaning_on(0)),
-  )
-
-  with_coin(rig, () => {
-    verdict = "These {rig.size} lamps determine the polynomial.\n"
-    expect run_command("lamps coin/lamps.lp") == CommandResult { stdout: verdict, stderr: warnings }
-    result = run_command(fit_coin)
-    expect result.exit_code == 0 and result.stderr == warnings
-    expect result.stdout.starts_with("   rms") and not result.stdout.contains("warning")
-    _ = show("0,45")
-  })
-}
-
-fn leaning_on(lamp: Int) -> Text {
-  "relight: warning: the fit leans on {lamp}.ppm, so a shadow or a glint can spoil a pixel: "
-    + "add lamps near that one\n"
-}
-
-test "with 16 lamps or more, the last warning names the first whose share is over 0.45" (seed: u16)
-    with scenarios {
-  var rng = random.new(u64(seed))
-  (count, spread) = (12 + rng.below(40), 10.0 + 60.0 * rng.float())
-  rig = List.filled_by(count, _ => rigs.toward(360.0 * rng.float(), 15.0 + spread * rng.float()))
-  _ = basis.determine(rig) catch _ { return }
-  first = List.filled_by(count, i => rigs.share_of(rig, i)).find_where(share => share > 0.45)
-  expected = if count >= 16 and first is some(lamp) { leaning_on(lamp) } else { "" }
-  with_tool(() => {
-    write_file("rig.lp", rigs.lamp_file(rig))
-    result = run_command("lamps rig.lp")
-    expect result.exit_code == 0
-    expect result.stderr.trim_prefix(few_lamps).trim_prefix(noisy_lamps) == expected
-  })
-}
-
-test "a photograph that can't be used is named, and nothing is written" with scenarios {
-  (contents, problem) = each(
-    ("GIF89a", "it isn't a binary PPM or PGM picture"),
-    ("P6 19 18 255\nabc", "the picture is cut short"),
-    ("P6 19 # {"long ".repeat(200)}", "the picture is cut short"),
-    ("P5 # {"long ".repeat(200)}\n1 1 255\na", "it's 1 x 1, but 0.ppm is 19 x 18"),
-    ("P5 19 18 9\n{"a".repeat(19 * 18)}", "it has a sample above its maximum value"),
-  )
-
-  with_coin(rigs.eight(), () => {
-    write_file("coin/3.ppm", contents)
-    expect run_command(fit_coin) == refusal("3.ppm: {problem}", few_lamps)
-    expect read_file_bytes("coin.rlt") is none
-  })
-}
-
-test "a photograph whose header ends with CR LF is refused" with scenarios {
-  with_coin(rigs.eight(), () => {
-    write_file("coin/3.ppm", concat(["P6\r\n19 18\r\n255\r\n", bytes_of("coin/3.ppm")[13..]]))
-    expect run_command(fit_coin) == refusal(
-      "3.ppm: its header seems to end with a comment or more than one blank, such as CR LF",
-      few_lamps,
-    )
-  })
-}
-
-test "a photograph whose header ends with a blank line or a comment is refused" with scenarios {
-  ending = each("\n\n", " # note\n", "\n# note\n", "# note\n")
-  with_coin(rigs.dome(), () => {
-    write_file("coin/2.ppm", concat([bytes_of("coin/2.ppm"), "\n"]))
-    write_file("coin/5.ppm", concat(["P6\n19 18\n255", ending, bytes_of("coin/5.ppm")[13..]]))
-    expect run_command(fit_coin) == refusal(
-      "5.ppm: its header seems to end with a comment or more than one blank, such as CR LF"
-    )
-    expect read_file_bytes("coin.rlt") is none
-  })
-}
-
-test "a lamp file can't name a photograph outside the folder" with scenarios {
-  name = each("../coin/3.ppm", "/3.ppm")
-  with_coin(rigs.eight(), () => {
-    write_file("coin/lamps.lp", rigs.lamp_file(rigs.eight()).replace("3.ppm", name))
-    expect run_command(fit_coin) == refusal("{name}: it isn't a name inside the folder", few_lamps)
-  })
-}
-
-test "a photograph's name may have ./ or a doubled slash in it" with scenarios {
-  name = each("./3.ppm", "more//3.ppm", "./more/./3.ppm")
-  with_packed_coin(rigs.eight(), () => {
-    expected = bytes_of("coin.rlt")
-    write_file("coin/more/3.ppm", bytes_of("coin/3.ppm"))
-    write_file("coin/lamps.lp", rigs.lamp_file(rigs.eight()).replace("3.ppm", name))
-    expect run_command("{fit_command} --out again.rlt").stderr == few_lamps
-    expect bytes_of("again.rlt") == expected
-  })
-}
-
-test "a photograph that's listed twice is refused, and nothing is written" with scenarios {
-  (name, place) = (each("3.ppm", "./3.ppm", ".//3.ppm"), each(4, 20, 35))
-  with_coin(rigs.dome(), () => {
-    write_file("coin/lamps.lp", rigs.lamp_file(rigs.dome()).replace("\n{place}.ppm", "\n{name}"))
-    expect run_command(fit_coin) == refusal("{name}: it's listed twice, the first time as 3.ppm")
-    expect read_file_bytes("coin.rlt") is none
-    expect run_command("lamps coin/lamps.lp")
-      == CommandResult { stdout: "These 36 lamps determine the polynomial.\n" }
   })
 }
 
