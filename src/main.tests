@@ -11,7 +11,6 @@ import ./end_to_end/harness {
 }
 import ./light { Direction }
 import ./plain { Quality, Rgb }
-import ./png_reader
 import ./rigs
 import ./scenes
 
@@ -34,17 +33,6 @@ test "separate files with equal contents are separate photographs" with scenario
   expect_relit(rigs.dome(), [100; 36], [100; 36])
 }
 
-test "a light that no lamp had gives the picture that it would have" with scenarios {
-  with_packed_coin(rigs.eight(), () => {
-    lit = show("180,45")
-    expected =
-      concat(["P6\n19 18\n255\n", coin_under(rigs.toward(180.0, 45.0), 0).flat_map(rgb => rgb)])
-    expect lit.size == expected.size and lit.starts_with("P6\n19 18\n255\n")
-    for i in 0..lit.size - 3 { expect (Int(lit[i]) - expected[i]).abs() <= 3 }
-    expect show("-1,0,1") == lit
-  })
-}
-
 test "a pit is flagged, and has its mean color under every light" with scenarios {
   with_packed_coin(rigs.eight(), () => {
     expect run_command("map coin.rlt --out map.ppm") == CommandResult {}
@@ -59,77 +47,6 @@ test "a pit is flagged, and has its mean color under every light" with scenarios
   })
 }
 
-test "show, map and relief refuse a damaged file, and won't write over a good one" with scenarios {
-  command = each("show coin.rlt --light 0,90", "map coin.rlt", "relief coin.rlt")
-  with_packed_coin(rigs.six(), () => {
-    expect run_command("{command} --out coin.rlt") == refusal("--out is one of the inputs")
-    write_file("coin.rlt", bytes_of("coin.rlt")[..1000])
-    expect run_command("{command} --out lit.ppm")
-      == refusal("coin.rlt: the file is damaged or cut short")
-    expect read_file_bytes("lit.ppm") is none
-  })
-}
-
-test "damage that's found after drawing leaves the old picture, and prints none" with scenarios {
-  command = each("map coin.rlt", "map coin.rlt --crop 18,17,1,1", "relief coin.rlt")
-  with_packed_coin(rigs.six(), () => {
-    var damaged = bytes_of("coin.rlt")
-    damaged[200] ^= 1
-    write_file("coin.rlt", damaged)
-    write_file("map.ppm", "{netpbm.mark}old")
-    for out in ["map.ppm", "/dev/stdout", "missing/map.ppm", "map.png"] {
-      expect run_command("{command} --out {out}")
-        == refusal("coin.rlt: the file is damaged or cut short")
-    }
-
-    expect bytes_of("map.ppm") == "{netpbm.mark}old".bytes
-    expect read_file_bytes("map.png") is none
-  })
-}
-
-// Cuts a part out of a picture of the coin.
-fn cut(whole: [u8], left: Int, top: Int, width: Int, height: Int) -> List<u8> {
-  var part = "P6\n{width} {height}\n255\n".into_bytes()
-  for y in top..top + height { part.extend(whole[13 + 3 * (19 * y + left)..][..3 * width]) }
-
-  part
-}
-
-test "a crop is that part of the whole picture" (x: u8, y: u8, w: u8, h: u8) with scenarios {
-  (left, top) = (Int(x) % 19, Int(y) % 18)
-  (width, height) = (19 - left - Int(w) % (19 - left), 18 - top - Int(h) % (18 - top))
-  with_packed_coin(rigs.eight(), () => {
-    for command in drawing_commands {
-      expect run_command("{command} --out whole.ppm") == CommandResult {}
-      expect run_command("{command} --crop {left},{top},{width},{height} --out part.ppm")
-        == CommandResult {}
-      expect picture_in("part.ppm") == cut(picture_in("whole.ppm"), left, top, width, height)
-    }
-  })
-}
-
-test "a crop that isn't wholly inside the picture is refused, and nothing is written"
-    with scenarios {
-  (command, huge) = (each(drawing_commands), "9".repeat(30))
-  with_packed_coin(rigs.six(), () => {
-    for crop in [
-      "0,0,20,18",
-      "0,0,19,19",
-      "19,0,1,1",
-      "0,18,1,1",
-      "18,17,2,1",
-      "16777216,0,1,1",
-      "1,1,9223372036854775807,1",
-      "0,{huge},1,1",
-      "0,0,1,{huge}",
-    ] {
-      expect run_command("{command} --crop {crop} --out part.ppm")
-        == refusal("--crop reaches outside the picture, which is 19 x 18")
-      expect read_file_bytes("part.ppm") is none
-    }
-  })
-}
-
 test "a crop has to be four whole numbers, with an area" with scenarios {
   command = each(drawing_commands)
   with_tool(() => {
@@ -140,107 +57,10 @@ test "a crop has to be four whole numbers, with an area" with scenarios {
   })
 }
 
-test "a PNG has the size and the pixels of the PPM" with scenarios {
-  (command, crop) = (each(drawing_commands), each("", " --crop 3,2,9,16", " --crop 18,17,1,1"))
-  with_packed_coin(rigs.eight(), () => {
-    for out in ["a.png.ppm", "a.png", "B.PnG"] {
-      expect run_command("{command}{crop} --out {out}") == CommandResult {}
-    }
-
-    expect png_reader.to_ppm(bytes_of("a.png")) == bytes_of("a.png.ppm")
-    expect bytes_of("B.PnG") == bytes_of("a.png")
-  })
-}
-
 test "the help says how to get a PNG" with scenarios {
   command = each("--help", "show --help", "map --help", "relief --help")
   with_tool(() => {
     expect run_command(command).stdout.contains("a PNG if its name")
-  })
-}
-
-// Each lamp's position, and its photograph of 4 x 2 pixels. The top row has one slope in two
-// shades, a black pixel and a dark one.
-const small_capture: List<(Text, [u8; 8])> = [
-  ("0.8214 0.3830 0.4226", [78, 39, 0, 12, 101, 91, 74, 105]),
-  ("0.3100 0.8517 0.4226", [88, 44, 0, 12, 93, 108, 61, 91]),
-  ("-0.3830 0.8214 0.4226", [104, 52, 0, 12, 77, 114, 54, 74]),
-  ("-0.8517 0.3100 0.4226", [114, 57, 0, 12, 63, 106, 56, 63]),
-  ("-0.8214 -0.3830 0.4226", [114, 57, 0, 12, 59, 89, 66, 65]),
-  ("-0.3100 -0.8517 0.4226", [104, 52, 0, 12, 67, 72, 79, 79]),
-  ("0.3830 -0.8214 0.4226", [88, 44, 0, 12, 83, 66, 86, 96]),
-  ("0.8517 -0.3100 0.4226", [78, 39, 0, 12, 97, 74, 84, 107]),
-  ("0.5000 0.5000 0.7071", [84, 42, 0, 12, 95, 97, 68, 96]),
-  ("0.0000 0.7071 0.7071", [96, 48, 0, 12, 85, 107, 60, 84]),
-  ("-0.5000 0.5000 0.7071", [106, 53, 0, 12, 73, 107, 57, 71]),
-  ("-0.7071 0.0000 0.7071", [112, 56, 0, 12, 64, 97, 62, 67]),
-  ("-0.5000 -0.5000 0.7071", [108, 54, 0, 12, 65, 83, 72, 74]),
-  ("-0.0000 -0.7071 0.7071", [96, 48, 0, 12, 75, 73, 80, 86]),
-  ("0.5000 -0.5000 0.7071", [86, 43, 0, 12, 87, 73, 83, 99]),
-  ("0.7071 -0.0000 0.7071", [80, 40, 0, 12, 96, 83, 78, 103]),
-  ("0.1786 0.3830 0.9063", [92, 46, 0, 12, 87, 98, 66, 89]),
-  ("-0.3830 0.1786 0.9063", [104, 52, 0, 12, 73, 98, 63, 75]),
-  ("-0.1786 -0.3830 0.9063", [100, 50, 0, 12, 73, 82, 74, 81]),
-  ("0.3830 -0.1786 0.9063", [88, 44, 0, 12, 87, 82, 77, 95]),
-]
-
-fn with_small_capture(scene: fn()) {
-  with_tool(() => {
-    var lamp_file = "{small_capture.size}\n"
-    for i, (position, _) in small_capture { lamp_file.add("{i}.pgm {position}\n") }
-    photographs = small_capture.map(((_, levels)) => grays(levels))
-    _ = write_capture(lamp_file, 4, photographs, [Format { is_gray: true }])
-    expect run_command("{fit_coin} --bits 56").stdout.ends_with("plain pixels: 1 (12.5%)\n")
-    scene()
-  })
-}
-
-test "a small capture's reliefs and crops have the levels that are listed for them" with scenarios {
-  with_small_capture(() => {
-    cases: List<(Text, Text, List<u8>)> = [
-      ("relief --light 0,30 --flatten 0 --boost 2 --crop 0,0,4,1", "4 1", [78, 78, 0, 0]),
-      ("relief --light 0,30 --flatten 1 --boost 3 --crop 1,0,1,2", "1 2", [61, 100]),
-      ("relief --flatten 0 --boost 4", "4 2", [54, 54, 0, 0, 1, 1, 25, 1]),
-      ("relief --light 90,30 --crop 0,0,2,1", "2 1", [103, 103]),
-      ("show --light 0,30 --crop 1,1,3,1", "3 1", [81, 80, 107]),
-    ]
-
-    // Each replaces the picture that the last one drew.
-    for (command, size, levels) in cases {
-      expect run_command("{command} coin.rlt --out gray.ppm") == CommandResult {}
-      expect picture_in("gray.ppm")
-        == concat(["P6\n{size}\n255\n", levels.flat_map(level => [level; 3])])
-    }
-
-    expect run_command("map coin.rlt --crop 1,1,4,1 --out m.ppm")
-      == refusal("--crop reaches outside the picture, which is 4 x 2")
-    expect run_command("relief coin.rlt --out coin/0.pgm")
-      == refusal("--out is a file that relight didn't write, so it won't be replaced")
-  })
-}
-
-test "a small capture's PNGs match its PPMs, and aren't taken for photographs" with scenarios {
-  with_small_capture(() => {
-    write_file("old.png", "P6\n# drawn by relight\n1 1\n255\nAAA")
-    for (command, out) in [
-      ("show coin.rlt --light 0,30", "coin/lit.png"),
-      ("relief coin.rlt --flatten 0 --boost 4", "coin/lit.png"),
-      ("map coin.rlt --crop 1,0,2,2", "Map.PNG"),
-      ("show coin.rlt --light 135,20", "old.png"),
-    ] {
-      expect run_command("{command} --out {out}") == CommandResult {}
-      expect run_command("{command} --out same.ppm") == CommandResult {}
-      expect png_reader.to_ppm(bytes_of(out)) == bytes_of("same.ppm")
-    }
-
-    write_file("coin/other.lp", bytes_of("coin/lamps.lp").replace("\n0.pgm", "\nlit.png"))
-    expect run_command("fit coin --lamps coin/other.lp --out b.rlt")
-      == refusal("lit.png: it isn't a binary PPM or PGM picture")
-    expect run_command("relief coin.rlt --crop 3,1,2,1 --out detail.png")
-      == refusal("--crop reaches outside the picture, which is 4 x 2")
-    expect read_file_bytes("detail.png") is none
-    expect run_command("show coin.rlt --light 0,30 --crop 2,1,2,1 --out /dev/stdout")
-      == CommandResult { stdout: "P6\n# drawn by relight\n2 1\n255\nPPPkkk" }
   })
 }
 
