@@ -25,6 +25,17 @@ pub fn lower_dome() -> List<Direction> {
   ring(12, 5.0) + ring(12, 15.0) + ring(8, 30.0) + ring(4, 60.0)
 }
 
+// Each ring starts at the right. It matters to a fit such as 194.49, which integer relighting takes
+// to 195 from some other sides.
+pub fn aligned_dome(heights: [F64; 4]) -> List<Direction> {
+  var rig = List<Direction>()
+  for ring, count in [12, 12, 8, 4] {
+    for i in 0..count { rig.push(toward(360.0 * F64(i) / F64(count), heights[ring])) }
+  }
+
+  rig
+}
+
 // The fewest lamps that will do.
 pub fn six() -> List<Direction> { ring(5, 30.0) + ring(1, 90.0) }
 
