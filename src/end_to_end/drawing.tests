@@ -1,5 +1,6 @@
 // The pictures that `show`, `map` and `relief` draw, whole or cropped, as a PPM or a PNG.
 import server/scenarios { CommandResult, read_file_bytes, run_command, write_file }
+import /src/main { with_tool }
 import /src/netpbm
 import /src/png_reader
 import /src/rigs
@@ -25,6 +26,14 @@ test "show, map and relief refuse a damaged file, and won't write over a good on
     expect run_command("{command} --out lit.ppm")
       == refusal("coin.rlt: the file is damaged or cut short")
     expect read_file_bytes("lit.ppm") is none
+  })
+}
+
+test "a packed file that ends inside its header is refused, and nothing is printed" with scenarios {
+  with_tool(() => {
+    write_file("cut.rlt", "RLT\u{1}\u{3}\0\0\0\u{1}\0\0\0 ")
+    expect run_command("relief cut.rlt --out /dev/stdout")
+      == refusal("cut.rlt: the file is damaged or cut short")
   })
 }
 
