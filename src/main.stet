@@ -4,6 +4,7 @@ import io
 import system
 import ./basis { Basis }
 import ./capture { Capture }
+import ./command_line { Command, FitOptions, Options }
 import ./crops { Crop }
 import ./destination { Destination }
 import ./encode
@@ -14,57 +15,11 @@ import ./netpbm { Dimensions }
 import ./output
 import ./packed
 import ./pictures { Subject }
+import ./refusal { Refused }
 import ./relief
 import ./render { View }
 import ./shading
-import ./tiles
 import ./window
-
-// Folds photographs lit from many directions into a small file, and relights the object from it.
-// A picture is a PNG if its name ends in .png, and otherwise a PPM.
-data Options { command: Command }
-
-type Command =
-  | lamps(file: cli.File)           // check that lamp positions can determine the polynomial
-  | fit(folder: cli.File, Fit)      // pack the photographs in a folder, and report their errors
-  | show(file: cli.File, Show)      // relight the object
-  | map(file: cli.File, Flaws)      // draw the poor fits in yellow, and the plain pixels in blue
-  | relief(file: cli.File, Relief)  // draw the shape alone, in gray
-
-data Fit {
-  lamps: cli.File,             // the .lp file, which names each photograph and its lamp's position
-  out: cli.File,               // the packed file to write
-  bits: tiles.PixelBits = 32,  // bits for each pixel
-  black: u8 = 8,               // the level at or below which a sample is a shadow
-}
-
-data Show {
-  light: light.Typed,  // AZIMUTH,ELEVATION in degrees, or X,Y,Z as in the lamp file
-  out: cli.File,       // the picture to write: a PNG if its name ends in .png, or else a PPM
-  crop: crops.Typed?,  // draw only the W by H pixels that are X from the left and Y from the top
-}
-
-data Flaws {
-  out: cli.File,       // the picture to write: a PNG if its name ends in .png, or else a PPM
-  crop: crops.Typed?,  // draw only the W by H pixels that are X from the left and Y from the top
-}
-
-data Relief {
-  out: cli.File,  // the picture to write: a PNG if its name ends in .png, or else a PPM
-  light: light.Typed?,  // as for show. Without it, strokes of every direction are dark on white
-  boost: relief.Boost = 8,  // how many times to magnify the tilts
-  flatten: window.Reach = 32,  // subtract the mean tilt within R pixels, or nothing if R is 0
-  crop: crops.Typed?,  // draw only the W by H pixels that are X from the left and Y from the top
-}
-
-Options is cli.Cli { command as "COMMAND" }
-Fit is cli.Cli
-Show is cli.Cli { light as "--light DIRECTION", crop as "--crop X,Y,W,H" }
-Flaws is cli.Cli { crop as "--crop X,Y,W,H" }
-
-Relief is cli.Cli {
-  light as "--light DIRECTION", flatten as "--flatten R", crop as "--crop X,Y,W,H"
-}
 
 // No command saves without first looking at what it would replace.
 claim before output.save(out, _, _) { Destination.check(out) returned _ }
@@ -73,9 +28,6 @@ claim never uses files except [files.read, output.save, output.Sink.put, output.
 
 claim never uses output.save except [pack_and_save, save_picture]
 claim never uses Disk.publish except [output.publish, output.save_whole]
-
-// An input that can't be used, with the message for the user.
-type Refused { message: Text }
 
 fn read_lamps(file: cli.File) -> List<Lamp> {
   text = io.read_text(file.path())
@@ -102,7 +54,7 @@ fn check_lamps(file: cli.File) {
   Console.print("These {rig.size} lamps determine the polynomial.")
 }
 
-fn fit(folder: Path, options: Fit) {
+fn fit(folder: Path, options: FitOptions) {
   // Nothing is written until the lamps have been accepted.
   claim before pack_and_save(_, _, _, _, _) { basis.determine returned _ }
   claim never uses files except [files.read, pack_and_save]
