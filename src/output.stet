@@ -44,6 +44,8 @@ pub fn save<E>(out: Destination, size: Size, fill: fn(edit Sink) fails E | io.Er
   save_whole(out, sink.held)
 }
 
+pub spec fn is_saved() -> Bool { Disk.publish returned :done or save_whole returned _ }
+
 fn save_whole(out: Destination, bytes: [u8]) {
   claim if succeeds {
     io.save_or_print returned _ or file_changes.save_by_writer returned _
