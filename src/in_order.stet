@@ -2,8 +2,6 @@
 // byte once, so that a crop is refused whenever the whole picture would be.
 part of pictures
 
-pub type Subject = view(View) | relief(Style, Lights)
-
 // For proofs, it returns all that was read of the file.
 pub fn Source.draw_in_order(
   self,
@@ -79,6 +77,7 @@ pub fn Source.draw_in_order(
   proof_only(file)
 }
 
+// What a subject keeps from one band to the next. A view needs nothing but itself.
 type Painter = view(View) | relief(Drawing)
 
 fn Painter.new(header: Header, subject: Subject, crop: Crop) -> Painter {

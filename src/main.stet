@@ -9,7 +9,6 @@ import ./commands/packing
 import ./commands/refusal { Refused }
 import ./destination { Destination }
 import ./output
-import ./relief
 
 // No command saves without first looking at what it would replace.
 claim before output.save(out, _, _) { Destination.check(out) returned _ }
@@ -23,19 +22,9 @@ fn run(command: Command) {
   match command {
     :lamps(file) => packing.check_lamps(file)
     :fit(folder, options) => packing.fit(folder.path(), options)
-    :show(file, options) => {
-      drawing.save_picture(file, options.out.path(), :lit(options.light.direction), options.crop)
-    }
-    :map(file, options) => drawing.save_picture(file, options.out.path(), :flaws, options.crop)
-    :relief(file, options) => {
-      style = relief.Style {
-        light: options.light?.direction,
-        boost: options.boost,
-        reach: options.flatten,
-      }
-
-      drawing.save_picture(file, options.out.path(), :relief(style), options.crop)
-    }
+    :show(file, options) => drawing.draw_lit(file, options)
+    :map(file, options) => drawing.draw_map(file, options)
+    :relief(file, options) => drawing.draw_relief(file, options)
   }
 }
 

@@ -17,6 +17,10 @@ import ./relief { Drawing, Style }
 import ./render { View }
 import ./tilts { Lights, Row }
 
+// What a picture shows. A view colors each pixel by itself, and a relief compares it with those
+// around it.
+pub type Subject = view(View) | relief(Style, Lights)
+
 // A pipe has no size to check and can't be read in place, so it's read whole.
 type Contents = on_disk(io.File) | piped(List<u8>)
 
@@ -69,7 +73,7 @@ fn Contents.read(self, at: Int, edit into: [u8]) {
 
 // Draws a whole PPM on all the cores. A piece is a run of bands that takes at least `piece_size`
 // bytes of the picture. For proofs, it returns all that was read of the file.
-pub fn Source.draw(
+pub fn Source.draw_on_all_cores(
   self,
   view: View,
   edit sink: Sink,

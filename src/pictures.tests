@@ -30,7 +30,11 @@ fn show(
 ) -> List<u8> {
   source = Source.new(:piped(copy file), file.size)
   var sink = Sink.in_memory()
-  _ = source.draw(:lit(Light.new(source.header.weights(direction))), edit sink, piece_size)
+  _ = source.draw_on_all_cores(
+    :lit(Light.new(source.header.weights(direction))),
+    edit sink,
+    piece_size,
+  )
   picture = sink.held
   expect picture.size == netpbm.rgb_file_size(source.header.dimensions)
   picture
@@ -83,7 +87,7 @@ test "a forged file gives a whole relief or is refused" (at: u16, byte: u8, styl
 fn map_first_pixel(file: [u8]) -> List<u8> {
   var sink = Sink.in_memory()
   crop = crops.whole(Dimensions { width: 1, height: 1 })
-  _ = Source.new(:piped(copy file), file.size).draw_in_order(:view(:flaws), crop, :ppm, edit sink)
+  _ = Source.new(:piped(copy file), file.size).draw_in_order(:view(:map), crop, :ppm, edit sink)
   sink.held
 }
 

@@ -4,7 +4,7 @@ import ./pixels { Pixel, Tile, lanes, plain_flag, poor_flag }
 import ./shading { Light, Patch, patch_count, patch_pixels }
 
 // The object under a light, or the map of its poor fits.
-pub type View = lit(Light) | flaws
+pub type View = lit(Light) | map
 
 // A pixel's red, green or blue.
 pub spec fn View.level_of(self, pixel: Pixel, color: Int) -> Int {
@@ -14,7 +14,7 @@ pub spec fn View.level_of(self, pixel: Pixel, color: Int) -> Int {
 
   match self {
     :lit(light) => shading.level_of(pixel, light.weights, color)
-    :flaws => map_level_of(pixel, color)
+    :map => map_level_of(pixel, color)
   }
 }
 
@@ -138,7 +138,7 @@ inline fn View.shade(self, tile: Tile, number: Int) -> Planes {
 
   match self {
     :lit(light) => relight(tile, number, light)
-    :flaws => map(tile, number)
+    :map => map(tile, number)
   }
 }
 

@@ -46,7 +46,7 @@ test "any pixel is drawn as the plain version draws it" (
   for edit weight in light { weight >>= fewer_bits % 8 }
   for k, value in values { model.values[k] = value }
   expect pixel(values, quality, lit(light)) == plain.relight(model, light)
-  expect pixel(values, quality, :flaws) == plain.map(model)
+  expect pixel(values, quality, :map) == plain.map(model)
 }
 
 test "a pixel, worked by hand" {
@@ -55,7 +55,7 @@ test "a pixel, worked by hand" {
   // The brightness is 100 + 2 * 10 - 0.5 * -20, and the ratios are 1.5, 1 and 0.5.
   expect Quality.all.flat_map(quality => pixel(values, quality, lit([1024, 2048, 9, 9, 9, -512])))
     == [195, 130, 65, 195, 130, 65, 150, 100, 50]
-  expect Quality.all.flat_map(quality => pixel(values, quality, :flaws))
+  expect Quality.all.flat_map(quality => pixel(values, quality, :map))
     == [100, 100, 100, 255, 200, 0, 0, 90, 255]
 }
 
@@ -66,5 +66,5 @@ test "a band stops at the picture's edges" {
   row = List.filled(48, u8(10)) + List.filled(3, u8(20))
   expect picture(17, 3, [left, right], lit([1024; 6])) == row + row + row
   map_row = row[..48] + [255, 200, 0]
-  expect picture(17, 2, [left, right], :flaws) == map_row + map_row
+  expect picture(17, 2, [left, right], :map) == map_row + map_row
 }

@@ -1,48 +1,60 @@
 // The commands that draw a picture from a packed file: `show`, `map` and `relief`.
 import cli
+import ../command_line { MapOptions, ReliefOptions, ShowOptions }
 import ../crops { Crop }
 import ../destination { Destination }
-import ../formats
-import ../light
+import ../formats { Format }
 import ../netpbm { Dimensions }
-import ../output
-import ../packed
-import ../pictures { Subject }
-import ../relief
-import ../render { View }
-import ../shading
+import ../output { Sink }
+import ../packed { Header, Unreadable }
+import ../pictures { Source, Subject }
+import ../relief { Style }
+import ../shading { Light }
 import ./refusal { Refused }
 
-fn crop_of(picture: Dimensions, typed: crops.Typed?) -> Crop {
-  given = typed else return crops.whole(picture)
-  if given.crop is some(crop) and crop.is_inside(picture) { return crop }
-  fail Refused { message: "--crop reaches outside the picture, which is {picture}" }
-}
-
-// What a command draws.
-pub type Picture = lit(light.Direction) | flaws | relief(relief.Style)
-
-spec fn Picture.is_view(self, view: View, header: packed.Header) -> Bool {
-  match self {
-    :lit(toward) => view is :lit(shone) and header.basis.weights(toward) == shone.weights
-    :flaws => view is :flaws
-    :relief(_) => false
+pub fn draw_lit(file: cli.File, options: ShowOptions) {
+  // The light comes from the header, as it did when the errors were measured.
+  claim before draw(source, subject, _, _, _, _) {
+    subject is :view(:lit(shone))
+      and source.header.basis.weights(options.light.direction) == shone.weights
   }
+
+  save_picture(file, options.out.path(), options.crop, header => {
+    :view(:lit(Light.new(header.weights(options.light.direction))))
+  })
 }
 
-spec fn Picture.is_subject(self, subject: Subject, header: packed.Header) -> Bool {
-  match subject {
-    :view(view) => @is_view(view, header)
-    :relief(style, lights) => self == :relief(style) and style.has_lights(lights, header)
+pub fn draw_map(file: cli.File, options: MapOptions) {
+  claim before draw(_, subject, _, _, _, _) { subject is :view(:map) }
+
+  save_picture(file, options.out.path(), options.crop, _ => :view(:map))
+}
+
+pub fn draw_relief(file: cli.File, options: ReliefOptions) {
+  claim before draw(source, subject, _, _, _, _) {
+    subject is :relief(drawn, lights)
+      and drawn
+        == Style { light: options.light?.direction, boost: options.boost, reach: options.flatten }
+      and drawn.has_lights(lights, source.header)
   }
+
+  style = Style { light: options.light?.direction, boost: options.boost, reach: options.flatten }
+  save_picture(
+    file,
+    options.out.path(),
+    options.crop,
+    header => :relief(style, style.lights(header)),
+  )
 }
 
-spec fn was_drawn(picture: [u8]) -> Bool {
-  (any pictures.Source.draw(_, _, drawn, _) returned _ { picture == drawn.contents })
-    or any pictures.Source.draw_in_order(_, _, _, _, drawn) returned _ { picture == drawn.contents }
-}
-
-pub fn save_picture(file: cli.File, out: Path, wanted: Picture, typed_crop: crops.Typed?) {
+// A light's weights depend on the capture, so the subject isn't known until the header has been
+// read.
+fn save_picture(
+  file: cli.File,
+  out: Path,
+  typed_crop: crops.Typed?,
+  subject_for: fn(Header) -> Subject fails Unreadable,
+) {
   claim if succeeds { output.is_saved() }
 
   // Only a picture is replaced, and so never a packed file.
@@ -50,28 +62,19 @@ pub fn save_picture(file: cli.File, out: Path, wanted: Picture, typed_crop: crop
     given.path == out and given.kind is :picture and given.inputs.has(file.path())
   }
 
-  // What's drawn is what was asked for. The light comes from the header, as it did when the errors
-  // were measured.
-  claim before pictures.Source.draw(source, view, _, _) {
-    typed_crop is none and wanted.is_view(view, source.header)
-  }
-
-  claim before pictures.Source.draw_in_order(source, subject, crop, format, _) {
-    wanted.is_subject(subject, source.header) and match typed_crop {
-      some(typed) => typed.crop == crop
-      none =>
-        (wanted is :relief(_) or format is :png) and crop == crops.whole(source.header.dimensions)
+  // The part that's drawn is the one that was asked for.
+  claim before draw(source, _, crop, is_cropped, _, _) {
+    match typed_crop {
+      some(typed) => is_cropped and typed.crop == crop
+      none => not is_cropped and crop == crops.whole(source.header.dimensions)
     }
   }
 
   // Only the name as it was typed decides the format.
-  claim before pictures.Source.draw(_, _, _, _) { formats.for_name(out.display()) is :ppm }
-  claim before pictures.Source.draw_in_order(_, _, _, format, _) {
-    format == formats.for_name(out.display())
-  }
+  claim before draw(_, _, _, _, format, _) { format == formats.for_name(out.display()) }
 
   // The draft is given its size first, so a wrong one would leave zeros after a PNG's end.
-  claim before pictures.Source.draw_in_order(_, _, crop, _, _) { last crop_of returned crop }
+  claim before draw(_, _, crop, _, _, _) { last crop_of returned crop }
   claim before output.save(_, size, _) {
     last crop_of returned crop
       and size == formats.for_name(out.display()).file_size(crop.dimensions)
@@ -82,6 +85,8 @@ pub fn save_picture(file: cli.File, out: Path, wanted: Picture, typed_crop: crop
   claim before output.save_whole(given, saved) { given.path == out and was_drawn(saved) }
 
   claim never uses Stdout except [output.save_whole]
+  claim never uses Source.draw_on_all_cores except [draw]
+  claim never uses Source.draw_in_order except [draw]
 
   target = Destination { path: out, kind: :picture, inputs: [file.path()] }
   target.check()
@@ -89,20 +94,57 @@ pub fn save_picture(file: cli.File, out: Path, wanted: Picture, typed_crop: crop
     source = pictures.open(file.path())
     crop = crop_of(source.header.dimensions, typed_crop)
     format = formats.for_name(out.display())
-    subject: Subject = match wanted {
-      :lit(toward) => :view(:lit(shading.Light.new(source.header.weights(toward))))
-      :flaws => :view(:flaws)
-      :relief(style) => :relief(style, style.lights(source.header))
-    }
-
+    subject = subject_for(source.header)
     output.save(target, format.file_size(crop.dimensions), (edit sink) => {
-      if subject is :view(view) and typed_crop is none and format is :ppm {
-        _ = source.draw(view, edit sink)
-      } else {
-        _ = source.draw_in_order(subject, crop, format, edit sink)
-      }
+      draw(source, subject, crop, typed_crop is not none, format, edit sink)
     })
-  } catch packed.Unreadable(reason) {
+  } catch Unreadable(reason) {
     fail Refused { message: "{file.text()}: {reason}" }
+  }
+}
+
+spec fn was_drawn(picture: [u8]) -> Bool {
+  (any Source.draw_on_all_cores(_, _, drawn, _) returned _ { picture == drawn.contents })
+    or any Source.draw_in_order(_, _, _, _, drawn) returned _ { picture == drawn.contents }
+}
+
+fn crop_of(picture: Dimensions, typed: crops.Typed?) -> Crop {
+  given = typed else return crops.whole(picture)
+  if given.crop is some(crop) and crop.is_inside(picture) { return crop }
+  fail Refused { message: "--crop reaches outside the picture, which is {picture}" }
+}
+
+// There are two ways to draw, which give the same pixels. In a whole PPM of a view, each band has a
+// known place and needs no other, so the cores can share them, which is several times as fast. The
+// rest is drawn in order: a relief needs the rows above and below, a PNG's blocks and checksums run
+// across the bands, and a crop takes only part of each.
+fn draw(
+  source: Source,
+  subject: Subject,
+  crop: Crop,
+  is_cropped: Bool,
+  format: Format,
+  edit sink: Sink,
+) {
+  claim if succeeds { was_drawn(sink.contents) }
+  claim before Source.draw_on_all_cores(from, view, _, _) {
+    from.header == source.header
+      and identical(subject, Subject.view(view))
+      and not is_cropped
+      and format is :ppm
+  }
+
+  claim before Source.draw_in_order(from, drawn, part, written, _) {
+    from.header == source.header
+      and identical(drawn, subject)
+      and part == crop
+      and written == format
+      and (is_cropped or subject is :relief(_, _) or format is :png)
+  }
+
+  if subject is :view(view) and not is_cropped and format is :ppm {
+    _ = source.draw_on_all_cores(view, edit sink)
+  } else {
+    _ = source.draw_in_order(subject, crop, format, edit sink)
   }
 }
