@@ -6,7 +6,7 @@ import server/scenarios { CommandResult, main_host, run_command }
 import /src/netpbm
 import /src/packed
 import /src/rigs
-import ./harness { drawing_commands, fit_command, with_packed_coin }
+import ./harness { drawing_commands, few_lamps, fit_command, refusal, with_packed_coin }
 
 // Files that a command refuses to replace.
 type Arrival = photograph | other_kind | input | unreadable | read_only | folder
@@ -82,5 +82,44 @@ test "a file that would be refused at the start is refused and kept whenever it 
     // of a draft that's already durable.
     expect fates.map(fate => Int(fate)).is_sorted()
     expect fates.count(fate => fate is :lost) <= if out == "link.png" { 3 } else { 2 }
+  })
+}
+
+test "a link that arrives once the draft is open is kept, and the run is refused" with scenarios {
+  (command, warnings) = each((fit_command, few_lamps), ("map coin.rlt", ""))
+  refused = refusal("out/new: it has changed since it was read", warnings)
+  with_packed_coin(rigs.six(), () => {
+    main_host().run_function(() => io.make_folders("out"))
+
+    // It arrives before each of the run's file operations in turn.
+    var fates = List<Fate>(), step = 0
+    loop {
+      step += 1
+      main_host().run_function(() => io.remove("out/new"))
+      (result, paused) = sim.pause_at_file_operation(
+        step,
+        1m,
+        () => run_command("{command} --out out/new"),
+        _ => {
+          if files_at_out().is_empty() { return none }  // There's no draft yet.
+          main_host().run_function(() => {
+            io.remove("out/new")
+            file_details.make_symlink("elsewhere", "out/new")
+          })
+
+          some(files_at_out().filter(((name, _)) => name == "new"))
+        },
+      )
+
+      link = paused else break
+      arrived = link else continue
+      is_kept = files_at_out() == arrived
+      fates.push(if not is_kept { :lost } else if result == refused { :refused } else { :later })
+      if fates.last() == :later { expect result.exit_code == 0 }
+    }
+
+    // Only the rename is left unguarded.
+    expect fates.first() == :refused and fates.map(fate => Int(fate)).is_sorted()
+    expect fates.count(fate => fate is :lost) <= 1
   })
 }
