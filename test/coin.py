@@ -1,29 +1,15 @@
 #!/usr/bin/env python3
 """Packs the demo's coin with the built program, and checks it with a second reader of the format."""
 import math
-import os
 import statistics
 import struct
-import subprocess
-import sys
 import zlib
 
-sys.dont_write_bytecode = True
-sys.path.insert(0, os.path.join(os.path.dirname(os.path.abspath(__file__)), "..", "demo"))
-import make_coin
-
-
-def run(command):
-    return subprocess.check_output([os.environ["PROGRAM"], *command.split()], text=True)
-
-
-def pixels_of(path):
-    with open(path, "rb") as file:
-        return file.read().split(b"\n255\n", 1)[1]
+from harness import FIT, make_coin, pixels_of, read, succeed, write_coin
 
 
 def show(toward):
-    run("show coin.rlt --light {},{},{} --out lit.ppm".format(*toward))
+    succeed("show coin.rlt --light {},{},{} --out lit.ppm".format(*toward))
     return pixels_of("lit.ppm")
 
 
@@ -57,9 +43,8 @@ def relight_in_floats(packed, u, v):
         yield from (min(255, max(0, brightness * part)) for part in (red, 3 - red - blue, blue))
 
 
-heights, points = make_coin.make_surface()
-make_coin.write_capture("coin", heights, points)
-report = run("fit coin --lamps coin/lamps.lp --out coin.rlt").splitlines()
+heights, points = write_coin()
+report = succeed(f"{FIT} --out coin.rlt").stdout.decode().splitlines()
 
 # Each reported error is the one that `show` gives from that photograph's lamp.
 with open("coin/lamps.lp") as positions:
@@ -69,8 +54,7 @@ for (name, *toward), line in zip(lamps, report[1:37], strict=True):
     worst = max(abs(a - b) for a, b in zip(lit, original))
     assert line.split() == [f"{rms(lit, original):.2f}", str(worst), name], line
 
-with open("coin.rlt", "rb") as file:
-    packed = memoryview(file.read())
+packed = memoryview(read("coin.rlt"))
 
 # These are lights that no lamp had.
 for toward in [make_coin.lamp(125, 25), make_coin.lamp(310, 42), make_coin.lamp(25, 62)]:
@@ -84,17 +68,17 @@ for toward in [make_coin.lamp(125, 25), make_coin.lamp(310, 42), make_coin.lamp(
     assert rms(lit, ideal) < 0.8 * rms(real, ideal)
 
 # The relief is black just where the second reader finds no tilt, which is in the hole.
-run("relief coin.rlt --light 0,30 --out relief.ppm")
+succeed("relief coin.rlt --light 0,30 --out relief.ppm")
 u = make_coin.lamp(0, 30)[0]
 pairs = zip(unpack_in_floats(packed, u, 0), unpack_in_floats(packed, -u, 0))
 lacks_tilt = [bool(near[3]) or near[0] + far[0] < 32 for near, far in pairs]
 assert any(lacks_tilt) and lacks_tilt == [level == 0 for level in pixels_of("relief.ppm")[::3]]
 
-run("relief coin.rlt --light 0,30 --boost 8 --flatten 32 --out spelled_out.ppm")
+succeed("relief coin.rlt --light 0,30 --boost 8 --flatten 32 --out spelled_out.ppm")
 assert pixels_of("spelled_out.ppm") == pixels_of("relief.ppm")
 
 # In README.md's line drawing, the letters' edges are dark and the field around them is white.
-run("relief coin.rlt --flatten 8 --boost 16 --crop 45,86,150,54 --out legend.ppm")
+succeed("relief coin.rlt --flatten 8 --boost 16 --crop 45,86,150,54 --out legend.ppm")
 edges, field = [], []
 for at, level in enumerate(pixels_of("legend.ppm")[::3]):
     right, up, _ = points[(86 + at // 150) * make_coin.SIDE + 45 + at % 150][2]

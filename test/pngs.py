@@ -5,22 +5,10 @@ The arguments, such as `6000x4000`, are the sizes to try. slow/pngs.sh gives the
 """
 import os
 import struct
-import subprocess
 import sys
 import zlib
 
-sys.dont_write_bytecode = True
-sys.path.insert(0, os.path.join(os.path.dirname(os.path.abspath(__file__)), "..", "demo"))
-import make_coin
-
-
-def run(command):
-    return subprocess.run([os.environ["PROGRAM"], *command.split()], capture_output=True)
-
-
-def read(path):
-    with open(path, "rb") as file:
-        return file.read()
+from harness import FIT, make_coin, read, run, succeed, write, write_coin
 
 
 def draw(command, out):
@@ -55,8 +43,8 @@ def compare(command):
     assert to_ppm(draw(command, "a.png")) == draw(command, "a.ppm"), command
 
 
-make_coin.write_capture("coin", *make_coin.make_surface())
-assert run("fit coin --lamps coin/lamps.lp --bits 8 --out coin.rlt").returncode == 0
+write_coin()
+succeed(f"{FIT} --bits 8 --out coin.rlt")
 for command in ("show coin.rlt --light 135,20", "relief coin.rlt", "map coin.rlt"):
     compare(f"{command} --crop 45,86,150,54")
     compare(command)
@@ -82,8 +70,7 @@ def write_tiled(width, height):
     tile = coin[133 + 296 * (across // 2 * across + across // 2) :][:296]
     body = coin[:4] + struct.pack("<II", width, height) + coin[12:133]
     body += tile * (-(-width // 16) * -(-height // 16))
-    with open("tiled.rlt", "wb") as file:
-        file.writelines([body, struct.pack("<I", zlib.crc32(body))])
+    write("tiled.rlt", body + struct.pack("<I", zlib.crc32(body)))
 
 
 # A file of over 8 MB has its space reserved first.
