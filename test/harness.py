@@ -2,6 +2,7 @@
 the built program in PROGRAM.
 """
 import os
+import shutil
 import subprocess
 import sys
 
@@ -12,6 +13,14 @@ import make_coin
 PIPES = {"stdout": subprocess.PIPE, "stderr": subprocess.PIPE}
 FIT = "fit coin --lamps coin/lamps.lp"
 FIT_BLACK = "fit black --lamps black/lamps.lp"
+
+# Commands without their --out, and the files in which `run_checks` leaves their outputs.
+PICTURES = [
+    ("map coin.rlt", "map.ppm"),
+    ("map coin.rlt --crop 100,40,50,30", "hole.ppm"),
+    ("relief coin.rlt", "relief.ppm"),
+]
+OUTPUTS = [(FIT, "coin.rlt"), *PICTURES]
 
 
 def start(command, **options):
@@ -67,3 +76,21 @@ def write_black_capture():
             with open(f"black/{i}.pgm", "wb") as file:
                 file.seek(file.write(b"P5 %d %d 255\n" % (side, side)) + side * side - 1)
                 file.write(b"a")
+
+
+def run_checks(names):
+    """Calls each of a script's check_ functions, given its globals.
+
+    Each starts in a folder of its own, which has only the demo's capture and the files of OUTPUTS.
+    """
+    top = os.getcwd()
+    os.umask(0o022)
+    os.mkdir("start")
+    os.chdir("start")
+    write_coin()
+    for command, out in OUTPUTS:
+        succeed(f"{command} --out {out}")
+    for name, check in names.items():
+        if name.startswith("check_"):
+            os.chdir(shutil.copytree(f"{top}/start", f"{top}/{name}"))
+            check()
