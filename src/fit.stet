@@ -3,12 +3,13 @@
 // A sample that's black or clipped is never used. The fit starts from those that are near the
 // pixel's median, which a few shadows and glints can't move far. Each round then sets aside the
 // samples that the polynomial misses worst, takes back any that it has come to agree with, and fits
-// again. Last, matte.stet gives a matte pixel its clean samples back. No pixel's result depends on
-// the others in its tile. plain.tests does the same for one pixel.
+// again. Then matte.stet gives a matte pixel its clean samples back, and finish.stet stores the
+// results. No pixel's result depends on the others in its tile. plain.tests does the same for one
+// pixel.
 //
 // Most pixels settle in a round or two, and a few take many. So after each round, those that
 // haven't are moved to the front of a queue, where they fill whole vectors again.
-part matte
+part matte, finish
 
 import masks
 import ./basis { Weights, term_count }
@@ -92,7 +93,7 @@ type Queue {
 type Fits {
   solutions: Box<[Solution; tile_pixels]>,
   chosen: List<Words>,
-  is_poor: [u32; tile_pixels],
+  is_unsettled_or_outvoted: [u32; tile_pixels],  // one or zero
 }
 
 pub type Fitter {
@@ -126,7 +127,7 @@ pub fn Fitter.new(directions: [Direction], weights: [Weights], black: u8) -> Fit
     fits: Fits {
       solutions: Box.of([[0.0; 8]; tile_pixels]),
       chosen: words,
-      is_poor: [0; tile_pixels],
+      is_unsettled_or_outvoted: [0; tile_pixels],
     },
     rounded: List.filled(lamps.size, [0; block]),
     brightness: List.filled(lamps.size, zeros),
@@ -155,18 +156,12 @@ pub fn Fitter.fit(edit self, samples: Samples, edit tile: Tile) {
 
   @widen_choices()
 
+  // The rounds overwrite the pixels that settle with those that haven't, but the matte step needs
+  // them all. So it gets the queue as it was loaded. What the rounds decided is in `fits`.
   loaded = copy @queue
-  var count = tile_pixels
-  for round in 0..=max_rounds {
-    if round > 0 { @inverses.find(@queue.chosen, count, edit @queue.ids) }
-    count = @refit(count, is_last: round == max_rounds)
-    if count == 0 { break }
-  }
-
+  @run_rounds()
   @queue = loaded
-  count = @choose_for_matte_pixels()
-  @inverses.find(@queue.chosen, count, edit @queue.ids)
-  @fit_as_chosen(count)
+  @refit_matte_pixels()
 
   for first in 0..tile_pixels by lanes {
     invariant every at in 0..first {
@@ -174,6 +169,16 @@ pub fn Fitter.fit(edit self, samples: Samples, edit tile: Tile) {
     }
 
     @finish(samples, first, edit tile)
+  }
+}
+
+// Leaves each pixel's choice and fit in `fits`, and uses up the queue.
+inline fn Fitter.run_rounds(edit self) {
+  var count = tile_pixels
+  for round in 0..=max_rounds {
+    if round > 0 { @inverses.find(@queue.chosen, count, edit @queue.ids) }
+    count = @refit(count, is_last: round == max_rounds)
+    if count == 0 { break }
   }
 }
 
@@ -186,7 +191,7 @@ simd fn Fitter.refit(edit self, count: Size, is_last: Bool) -> Size {
     size = min(batch, count - first)
     coefficients = @solve(first, size)
     if is_last {
-      for place in @queue.places[first..first + size] { @fits.is_poor[place] = 1 }
+      for place in @queue.places[first..first + size] { @fits.is_unsettled_or_outvoted[place] = 1 }
     } else {
       changed = @choose_again(first, size, coefficients)
       if changed != 0 { @requeue(first, changed, unsettled) }
@@ -254,7 +259,7 @@ simd fn Fitter.load(edit self, samples: Samples, first: BlockStart) {
     @queue.levels[first + x] = u16(levels[x])
     @queue.places[first + x] = Place(first + x)
     @queue.never_settled[first + x] = u32.max_value()
-    @fits.is_poor[first + x] = 0
+    @fits.is_unsettled_or_outvoted[first + x] = 0
   }
 }
 
@@ -472,6 +477,14 @@ inline fn lanes_where(size: Size, test: fn(masks.Lane32) -> Bool) -> u32 {
   masks.bitmask_x32(test) & u32((1 << size) - 1)
 }
 
+// A fit is poor if its choice never settled, if it was outvoted, or if it left out more than a
+// third of the samples. `kept` is how many it chose.
+inline fn Fitter.is_poor(self, place: Size, kept: u32) -> Bool {
+  require place < tile_pixels
+
+  (@fits.is_unsettled_or_outvoted[place] != 0) | (3.0 * F32(kept) < 2.0 * F32(@lamps.size))
+}
+
 inline fn Fitter.outvoted_limits(self, first: Start) -> Floats {
   var limits = zeros
   for x in 0..batch {
@@ -482,7 +495,7 @@ inline fn Fitter.outvoted_limits(self, first: Start) -> Floats {
   limits
 }
 
-// A fit is poor if it misses the usable samples by more than the pixel is bright. That's a pit
+// A fit is outvoted if it misses the usable samples by more than the pixel is bright. That's a pit
 // where dim shadows have outvoted the few lamps that reach it, or a dark mirror, which looks the
 // same.
 simd fn Fitter.flag_outvoted(edit self, first: Start, suspects: u32, limits: Floats) {
@@ -498,7 +511,7 @@ simd fn Fitter.flag_outvoted(edit self, first: Start, suspects: u32, limits: Flo
 
   var outvoted = suspects & lanes_where(batch, x => squares[x] > limits[x])
   while outvoted != 0 {
-    @fits.is_poor[@queue.places[first + outvoted.trailing_zeros()]] = 1
+    @fits.is_unsettled_or_outvoted[@queue.places[first + outvoted.trailing_zeros()]] = 1
     outvoted &= outvoted - 1
   }
 }
@@ -543,112 +556,4 @@ inline fn move_lanes<T: Plain>(
   var moved = copy row
   for x in 0..batch { moved[x] = row[order[x] % batch] }
   items[to..to + batch].copy_from(moved)
-}
-
-simd fn Fitter.finish(self, samples: Samples, first: StripStart, edit tile: Tile) {
-  require samples.photographs.size == @lamps.size
-  claim every at in 0..first { tile.flags[at] == (old tile).flags[at] }
-  claim every at in first..first + lanes {
-    if @usable_counts[at] < 6 { tile.flags[at] == pixels.plain_flag }
-  }
-
-  rows = to_rows(row_at(@fits.solutions, first))
-
-  // Too few samples should have left no solution, but only a count is safe from rounding.
-  var plain = [u32(0); lanes]
-  for x in 0..lanes {
-    plain[x] = if @usable_counts[first + x] < term_count { u32.max_value() } else { 0 }
-  }
-
-  // A polynomial that's too large to store is far beyond black or white where it had no samples.
-  for k in 0..term_count {
-    for x in 0..lanes {
-      is_storable = rows[k][x].abs() <= F32(max_value >> pixels.coefficient_bits)
-      plain[x] = if is_storable { plain[x] } else { u32.max_value() }
-    }
-  }
-
-  // A fitted pixel takes its color from the chosen samples, and a plain one from all of them.
-  var total = copy rows[sum_lane]
-  if masks.bitmask_x16(x => plain[x] != 0) != 0 {
-    all = total_brightness(samples, first)
-    for x in 0..lanes {
-      total[x] = if plain[x] != 0 { all[x] } else { total[x] }
-    }
-  }
-
-  var red = copy total, blue = copy total, kept = [u32(0); lanes]
-  if not samples.is_gray {
-    (red, blue) = ([0.0; lanes], [0.0; lanes])
-    for w, words in @fits.chosen {
-      var counted: [u32; lanes] = row_at(words, first)
-      for x in 0..lanes { counted[x] |= plain[x] }
-      for_each_lamp(w, @lamps.size, (i, bit) => {
-        planes = samples.photographs[i]
-        for x in 0..lanes {
-          (more_red, more_blue) =
-            (red[x] + F32(planes[0][first + x]), blue[x] + F32(planes[2][first + x]))
-          counts = (counted[x] & bit) != 0
-          (red[x], blue[x]) =
-            (if counts { more_red } else { red[x] }, if counts { more_blue } else { blue[x] })
-        }
-      })
-    }
-  }
-
-  count = F32(@lamps.size)
-  for k in 0..term_count {
-    for x in 0..lanes {
-      flat = if k == 0 { total[x] / count } else { 0.0 }
-      coefficient = if plain[x] != 0 { flat } else { rows[k][x] }
-      tile.channels[k][first + x] = to_value(coefficient, pixels.coefficient_bits)
-    }
-  }
-
-  for words in @fits.chosen {
-    for x in 0..lanes { kept[x] += u32(words[first + x].count_ones()) }
-  }
-
-  for x in 0..lanes {
-    tile.channels[red_channel][first + x] = ratio(red[x], total[x])
-    tile.channels[blue_channel][first + x] = ratio(blue[x], total[x])
-    is_poor = (@fits.is_poor[first + x] != 0) | keeps_too_few(kept[x], @lamps.size)
-    tile.flags[first + x] = if plain[x] != 0 {
-      pixels.plain_flag
-    } else if is_poor {
-      pixels.poor_flag
-    } else {
-      0
-    }
-  }
-}
-
-// A fit is also poor if it left out more than a third of the samples.
-inline fn keeps_too_few(kept: u32, lamp_count: Size) -> Bool {
-  3.0 * F32(kept) < 2.0 * F32(lamp_count)
-}
-
-inline fn total_brightness(samples: Samples, first: StripStart) -> Row {
-  step = Int(not samples.is_gray)
-  var total: Row = [0.0; lanes]
-  for planes in samples.photographs {
-    for x in 0..lanes {
-      at = first + x
-      total[x] += brightness_of(
-        i32(planes[0][at]) + i32(planes[step][at]) + i32(planes[2 * step][at])
-      )
-    }
-  }
-
-  total
-}
-
-// Black counts as gray.
-inline fn ratio(part: F32, brightness: F32) -> Value {
-  to_value(if brightness > 0.0 { part / brightness } else { 1.0 }, pixels.ratio_bits)
-}
-
-// The clamp never acts: a coefficient's size has been tested, and a ratio is at most 3.
-inline fn to_value(number: F32, fraction_bits: Int) -> Value {
-  Value((number * F32(1 << fraction_bits)).round().to_int_clamped(-max_value, max_value))
 }

@@ -55,12 +55,18 @@ fn products_of(lamp: Direction) -> Products {
   products
 }
 
-// Takes the queue as it was before the rounds, and returns how many pixels are left in it. Those
-// have new choices.
+// Takes the queue as it was before the rounds, and brings `fits` up to date.
+inline fn Fitter.refit_matte_pixels(edit self) {
+  count = @choose_for_matte_pixels()
+  @inverses.find(@queue.chosen, count, edit @queue.ids)
+  @fit_as_chosen(count)
+}
+
+// Leaves in the queue only the pixels that have new choices, and returns how many they are.
 simd fn Fitter.choose_for_matte_pixels(edit self) -> Size {
   var count = 0
   for first in 0..tile_pixels by batch {
-    var losses: Bits = row_at(@fits.is_poor, first)
+    var losses: Bits = row_at(@fits.is_unsettled_or_outvoted, first)
     for w, chosen in @fits.chosen {
       @next[w] = row_at(chosen, first)
       for x in 0..batch { losses[x] |= chosen[first + x] ^ @queue.usable[w][first + x] }
@@ -122,9 +128,7 @@ inline fn Fitter.flagged_by_rounds(self, first: Start, size: Size) -> u32 {
 
   lanes_where(size, x => {
     place = @queue.places[first + x]
-    (@fits.is_poor[place] != 0)
-      | @fits.solutions[place][0].is_nan()
-      | keeps_too_few(kept[x], @lamps.size)
+    @is_poor(Int(place), kept[x]) | @fits.solutions[place][0].is_nan()
   })
 }
 
@@ -347,7 +351,7 @@ simd fn Fitter.fit_as_chosen(edit self, count: Size) {
       @misses[i] = misses
     }
 
-    for place in @queue.places[first..first + size] { @fits.is_poor[place] = 0 }
+    for place in @queue.places[first..first + size] { @fits.is_unsettled_or_outvoted[place] = 0 }
     @flag_outvoted(first, lanes_where(size, _ => true), @outvoted_limits(first))
   }
 }
