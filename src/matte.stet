@@ -109,13 +109,16 @@ inline fn Fitter.find_matte(edit self, first: Start, size: Size) -> u32 {
   matte = lanes_where(size, _ => true) & ~others
   if others == 0 { return matte }
 
+  // For the others, the rounds' choice only gives way if it's flagged, or if the new one brings
+  // back a doubted sample. So there's no need to look for flaws in a pixel with no flag and no
+  // doubts.
   flagged = @flagged_by_rounds(first, size)
-  @find_doubts(first, median, tolerance)
-  wanted = others & (flagged | @lanes_in_doubt(size))
+  has_doubts = @find_doubts(first, size, median, tolerance)
+  wanted = others & (flagged | has_doubts)
   if wanted == 0 { return matte }
 
   found = @leave_out_flaws(wanted, flagged, fitted, tolerance)
-  matte | (found & (flagged | @lanes_in_doubt(size)))
+  matte | (found & (flagged | @lanes_choosing_doubted(@next, size)))
 }
 
 inline fn Fitter.flagged_by_rounds(self, first: Start, size: Size) -> u32 {
@@ -132,14 +135,22 @@ inline fn Fitter.flagged_by_rounds(self, first: Start, size: Size) -> u32 {
   })
 }
 
-// Sets `doubted` to the samples that the rounds set aside, but that a matte fit to the ones they
-// kept doesn't show to be shadows or glints. The shaded side of a slope is brighter than that fit,
-// but too dark for a glint.
-inline fn Fitter.find_doubts(edit self, first: Start, median: Floats, tolerance: Floats) {
+// Sets `doubted` to the usable samples that the rounds set aside, but that a matte fit to the ones
+// they kept doesn't show to be shadows or glints. The shaded side of a slope is brighter than that
+// fit, but too dark for a glint. Returns a bit for each pixel that has any.
+inline fn Fitter.find_doubts(
+  edit self,
+  first: Start,
+  size: Size,
+  median: Floats,
+  tolerance: Floats,
+) -> u32 {
+  require size <= batch
   require @brightness.size == @products.size
 
   for w, chosen in @queue.chosen { @trial[w] = row_at(chosen, first) }
   fitted = @fit_matte(@trial)
+  var any_doubted: Bits = [0; batch]
   for w, chosen in @trial {
     var doubted: Bits = [0; batch]
     for_each_lamp(w, @products.size, (i, bit) => {
@@ -153,18 +164,24 @@ inline fn Fitter.find_doubts(edit self, first: Start, median: Floats, tolerance:
       }
     })
 
-    for x in 0..batch { doubted[x] &= ~chosen[x] }
+    for x in 0..batch {
+      doubted[x] &= @queue.usable[w][first + x] & ~chosen[x]
+      any_doubted[x] |= doubted[x]
+    }
+
     @doubted[w] = doubted
   }
+
+  lanes_where(size, x => any_doubted[x] != 0)
 }
 
-// The pixels whose choices in `next` would bring back a doubted sample.
-inline fn Fitter.lanes_in_doubt(self, size: Size) -> u32 {
+// The pixels whose `choices` would bring back a doubted sample.
+inline fn Fitter.lanes_choosing_doubted(self, choices: [Bits], size: Size) -> u32 {
   require size <= batch
 
   var brought_back: Bits = [0; batch]
   for w, doubted in @doubted {
-    for x in 0..batch { brought_back[x] |= doubted[x] & @next[w][x] }
+    for x in 0..batch { brought_back[x] |= doubted[x] & choices[w][x] }
   }
 
   lanes_where(size, x => brought_back[x] != 0)
