@@ -4,8 +4,8 @@
 // pixel's median, which a few shadows and glints can't move far. Each round then sets aside the
 // samples that the polynomial misses worst, takes back any that it has come to agree with, and fits
 // again. Then matte.stet gives a matte pixel its clean samples back, and finish.stet stores the
-// results. No pixel's result depends on the others in its tile. plain.tests does the same for one
-// pixel.
+// results. No pixel's result depends on the others in its tile. slow_model.tests does the same for
+// one pixel.
 //
 // Most pixels settle in a round or two, and a few take many. So after each round, those that
 // haven't are moved to the front of a queue, where they fill whole vectors again.

@@ -1,8 +1,8 @@
 import random
 import ./light { Direction }
-import ./plain { Quality, Rgb }
 import ./rigs
 import ./scenes
+import ./slow_model { Quality, Rgb }
 
 // A quadratic that stays between 50 and 170.
 fn true_brightness(lamp: Direction) -> F64 {
@@ -112,7 +112,7 @@ test "the high lamps aren't taken for glints on a flat matte surface" {
   tile = fit_pixels(lamps, [levels.map(bronze)])
   expect tile.quality(0) == :good
 
-  // Plain least squares comes this close.
+  // Least squares through them all comes this close.
   for i, weights in rigs.weights(lamps) {
     expect (brightness_under(weights, tile, 0) - levels[i]).abs() < 10.0
   }
@@ -204,7 +204,8 @@ fn as_floats(lamp: Weights) -> [F64; term_count] {
   terms
 }
 
-fn plain_quadratic(weights: [Weights], levels: [F64], counted: [Bool]) -> Fitted {
+// The ideal fit is the least-squares quadratic through the counted samples.
+fn ideal_quadratic(weights: [Weights], levels: [F64], counted: [Bool]) -> Fitted {
   fit_terms(weights.map(as_floats), levels, counted)
 }
 
@@ -256,7 +257,7 @@ fn check_matte_pixels(lamps: [Direction], edit rng: random.Rng) -> Int {
     if count < 6 or not is_matte(lamps, samples) { continue }
 
     // These may be plain, for samples that are too bunched or a coefficient that's too large.
-    ideal = plain_quadratic(weights, samples.map(mean_of), samples.map(is_usable))
+    ideal = ideal_quadratic(weights, samples.map(mean_of), samples.map(is_usable))
     if not (ideal.gain < 31.0 and ideal.levels.all(level => level.abs() < 500.0)) { continue }
 
     judged += 1
@@ -267,7 +268,7 @@ fn check_matte_pixels(lamps: [Direction], edit rng: random.Rng) -> Int {
   judged
 }
 
-test "every matte pixel gets the plain fit to all its usable samples, under any lamps" (seed: u16) {
+test "every matte pixel gets the ideal fit to all its usable samples, under any lamps" (seed: u16) {
   var rng = random.new(u64(seed)), lamps = List<Direction>()
   for (lowest, span) in [(0.0, 12.0), (12.0, 15.0), (27.0, 25.0), (55.0, 30.0)] {
     lamps += rigs.ring(3 + rng.below(12), lowest + span * rng.float())
@@ -276,16 +277,16 @@ test "every matte pixel gets the plain fit to all its usable samples, under any 
   expect check_matte_pixels(lamps, edit rng) > 0
 }
 
-test "every matte pixel gets the plain fit to all its usable samples, under the usual rigs" {
+test "every matte pixel gets the ideal fit to all its usable samples, under the usual rigs" {
   lamps = each(other_rigs() + [rigs.dome(), rigs.low_dome(), rigs.lower_dome(), rigs.six()])
   var rng = random.new(1)
   expect check_matte_pixels(lamps, edit rng) >= 80
 }
 
-// Whether a pixel is, under every lamp, within the tolerance of the plain fit to its clean samples.
+// Whether a pixel is, under every lamp, within the tolerance of the ideal fit to its clean samples.
 // Those are the usable ones of `clean`.
-fn is_near_plain_fit(weights: [Weights], tile: Tile, at: Int, clean: [Rgb]) -> Bool {
-  ideal = plain_quadratic(weights, clean.map(mean_of), clean.map(is_usable)).levels
+fn is_near_ideal_fit(weights: [Weights], tile: Tile, at: Int, clean: [Rgb]) -> Bool {
+  ideal = ideal_quadratic(weights, clean.map(mean_of), clean.map(is_usable)).levels
   worst_gap(weights.map(lamp => brightness_under(lamp, tile, at)), ideal) <= tolerance_for(clean)
 }
 
@@ -295,10 +296,10 @@ test "a glint doesn't cost a flat matte surface its high lamps" {
   samples[3] = flawed(lamps[3], :soft_glint)
   tile = fit_pixels(lamps, [samples])
   samples[3] = [0, 0, 0]
-  expect is_near_plain_fit(rigs.weights(lamps), tile, 0, samples)
+  expect is_near_ideal_fit(rigs.weights(lamps), tile, 0, samples)
 }
 
-// Gives 1,024 matte pixels some flaws each, and counts those that end up far from their plain fit.
+// Gives 1,024 matte pixels some flaws each, and counts those that end up far from their ideal fit.
 fn strays_among_matte_pixels(lamps: [Direction], flaw_count: Size, only: Flaw?) -> Int {
   weights = rigs.weights(lamps)
   var rng = random.new(1), strays = 0
@@ -323,14 +324,14 @@ fn strays_among_matte_pixels(lamps: [Direction], flaw_count: Size, only: Flaw?) 
 
     tile = fit_pixels(lamps, with_flaws)
     for at, clean in without {
-      strays += Int(not is_near_plain_fit(weights, tile, at, clean))
+      strays += Int(not is_near_ideal_fit(weights, tile, at, clean))
     }
   }
 
   strays
 }
 
-test "under very low lamps, 99 in 100 matte pixels with up to three flaws stay near the plain fit" {
+test "under very low lamps, 99 in 100 matte pixels with up to three flaws stay near the ideal fit" {
   lamps = each(rigs.low_dome(), rigs.lower_dome())
   (flaw_count, only) = each(
     (1, none),
@@ -366,7 +367,7 @@ test "a wall's soft shadow stays out, unless the pixel is matte with it" {
   }
 
   tile = fit_pixels(lamps, with_wall)
-  strays = List.filled_by(tile_pixels, at => not is_near_plain_fit(weights, tile, at, without[at]))
+  strays = List.filled_by(tile_pixels, at => not is_near_ideal_fit(weights, tile, at, without[at]))
   expect strays.count(is_stray => is_stray) <= 2
 }
 
@@ -491,7 +492,7 @@ test "a pixel of noise is flagged, and doesn't affect the others in its tile" (s
 }
 
 // Fits tiles one after another, so that later ones meet the inverses that earlier ones left.
-fn compare_with_plain(lamp_count: Size, tile_count: Size, is_gray: Bool, black: u8, seed: u8) {
+fn compare_with_slow_model(lamp_count: Size, tile_count: Size, is_gray: Bool, black: u8, seed: u8) {
   lamps = rigs.rings(lamp_count)
   weights = rigs.weights(lamps)
   var fitter = Fitter.new(lamps, weights, black), tile = Tile {}, rng = random.new(u64(seed))
@@ -504,21 +505,17 @@ fn compare_with_plain(lamp_count: Size, tile_count: Size, is_gray: Bool, black: 
     for at, pixel in scene {
       var values = [0; 8]
       for k in 0..8 { values[k] = tile.channels[k][at] }
-      expect plain.Pixel { values, quality: tile.quality(at) }
-        == plain.fit(lamps, weights, pixel, black)
+      expect slow_model.Pixel { values, quality: tile.quality(at) }
+        == slow_model.fit(lamps, weights, pixel, black)
     }
   }
 }
 
-test "every pixel is fitted as the plain version fits it" (
-  seed: u8,
-  more_lamps: u8,
-  is_gray: Bool,
-) {
-  compare_with_plain(9 + Int(more_lamps) % 64, 2, is_gray, seed % 16, seed)
+test "every pixel is fitted as the slow model fits it" (seed: u8, more_lamps: u8, is_gray: Bool) {
+  compare_with_slow_model(9 + Int(more_lamps) % 64, 2, is_gray, seed % 16, seed)
 }
 
-test "the fit is the plain version's with more choices than are kept, or over 255 lamps" {
+test "the fit is the slow model's with more choices than are kept, or over 255 lamps" {
   (lamp_count, tile_count) = each((48, 12), (300, 1))
-  compare_with_plain(lamp_count, tile_count, false, 8, 1)
+  compare_with_slow_model(lamp_count, tile_count, false, 8, 1)
 }

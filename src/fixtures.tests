@@ -2,7 +2,7 @@
 import crc
 import ./packed
 import ./pixels { Flags, Tile, Value }
-import ./plain { Quality }
+import ./slow_model { Quality }
 import ./tiles
 
 pub fn uniform_tile(values: [Value; 8], quality: Quality = :good) -> Tile {

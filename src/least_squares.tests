@@ -26,7 +26,7 @@ fn monomials(lamp: Direction) -> [F64; 6] {
 }
 
 // The textbook way, for one pixel: the normal equations of the monomials, in 64-bit floats.
-fn plain_fit(samples: [(Direction, F64)]) -> [F64; 6] {
+fn fit_in_f64(samples: [(Direction, F64)]) -> [F64; 6] {
   var rows = [[0.0; 7]; 6]
   for (lamp, level) in samples {
     terms = monomials(lamp)
@@ -48,7 +48,7 @@ fn plain_fit(samples: [(Direction, F64)]) -> [F64; 6] {
   factors
 }
 
-test "each lane agrees with a plain fit of its chosen samples" (seed: u8) {
+test "each lane agrees with a 64-bit fit of its chosen samples" (seed: u8) {
   lamps = rigs.dome()
   var rng = random.new(u64(seed))
   strip = List.filled_by(lanes, x => {
@@ -65,7 +65,7 @@ test "each lane agrees with a plain fit of its chosen samples" (seed: u8) {
       if strip[x][i] is some(level) { samples.push((lamp, F64(level))) }
     }
 
-    factors = plain_fit(samples)
+    factors = fit_in_f64(samples)
     for i, weights in rigs.weights(lamps) {
       var expected = 0.0, predicted = 0.0
       for k, term in monomials(lamps[i]) {

@@ -1,4 +1,4 @@
-// A plain reader of PNG files that aren't compressed or filtered. It checks all that it reads.
+// A simple reader of PNG files that aren't compressed or filtered. It checks all that it reads.
 import crc
 
 // Returns the PPM file that has the same picture.

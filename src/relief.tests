@@ -1,14 +1,14 @@
 import random
 import ./basis { Basis }
-import ./plain { Pixel, Quality }
 import ./rigs
+import ./slow_model { Pixel, Quality }
 
 // A packed picture, and the pixels that a reader gets from it.
 data Sample { header: Header, file: List<u8>, pixels: List<Pixel> }
 
 fn Sample.new(pixels: [Pixel], width: Int) -> Sample {
   (file, unpacked) =
-    plain.pack_file(pixels.map(pixel => some(pixel)), width, 56, basis.determine(rigs.dome()))
+    slow_model.pack_file(pixels.map(pixel => some(pixel)), width, 56, basis.determine(rigs.dome()))
   Sample { header: packed.decode_header(file, file.size), file, pixels: unpacked }
 }
 
@@ -28,18 +28,19 @@ fn Sample.draw_whole(self, style: Style) -> List<u8> {
   @draw(style, crops.whole(@header.dimensions))
 }
 
-// The ticket's words, in 64-bit floats.
-fn plain_tilt(pixel: Pixel, polynomials: Basis, toward: Direction) -> F64? {
+// A pixel's tilt is (A − B) / (A + B), where A and B are its brightnesses under opposite lights.
+fn tilt_in_f64(pixel: Pixel, polynomials: Basis, toward: Direction) -> F64? {
   [a, b] = [toward, Direction { ..toward, u: -toward.u, v: -toward.v }].map(direction => {
-    F64(plain.brightness_under(pixel, polynomials.weights(direction) else panic("it's a dome")))
-      / 256.0
+    F64(
+      slow_model.brightness_under(pixel, polynomials.weights(direction) else panic("it's a dome"))
+    ) / 256.0
   }) else panic("there are two")
 
   if pixel.quality == :plain or a + b < 32.0 { none } else { (a - b) / (a + b) }
 }
 
 // Returns the levels before rounding.
-fn Sample.plain_levels(self, style: Style) -> List<F64?> {
+fn Sample.levels_in_f64(self, style: Style) -> List<F64?> {
   (width, height, reach) = (@header.dimensions.width, @header.dimensions.height, style.reach)
   lights: List<Direction> = match style.light {
     some(toward) => [toward]
@@ -47,7 +48,7 @@ fn Sample.plain_levels(self, style: Style) -> List<F64?> {
   }
 
   found =
-    @pixels.map(pixel => lights.filter_map(toward => plain_tilt(pixel, @header.basis, toward)))
+    @pixels.map(pixel => lights.filter_map(toward => tilt_in_f64(pixel, @header.basis, toward)))
   List.filled_by(found.size, at => {
     if found[at].size < lights.size { return none }
     flattened = List.filled_by(lights.size, k => {
@@ -68,7 +69,7 @@ fn Sample.plain_levels(self, style: Style) -> List<F64?> {
 }
 
 fn Sample.check(self, style: Style) {
-  (drawn, expected) = (@draw_whole(style), @plain_levels(style))
+  (drawn, expected) = (@draw_whole(style), @levels_in_f64(style))
   expect drawn.size == expected.size
   for at, level in expected {
     match level {
@@ -104,12 +105,12 @@ fn any_style(edit rng: random.Rng) -> Style {
   }
 }
 
-test "the relief is the plain version's, to a twentieth of a level before rounding" (seed: u16) {
+test "the relief is the slow model's, to a twentieth of a level before rounding" (seed: u16) {
   var rng = random.new(u64(seed))
   any_sample(1 + rng.below(19), 1 + rng.below(36), edit rng).check(any_style(edit rng))
 }
 
-test "the relief is the plain version's where the largest square slides" {
+test "the relief is the slow model's where the largest square slides" {
   (width, height) = each((1, 530), (530, 1))
   var rng = random.new(1)
   any_sample(width, height, edit rng).check(Style { light: none, boost: 2, reach: 256 })

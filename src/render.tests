@@ -2,8 +2,8 @@ import ./basis { Weights }
 import ./fixtures { packed_tile, uniform_tile }
 import ./netpbm { Dimensions, Side }
 import ./pixels { Value }
-import ./plain { Quality }
 import ./rigs
+import ./slow_model { Quality }
 
 fn picture(width: Side, height: Side, band: [Tile], view: View) -> List<u8> {
   dimensions = Dimensions { width, height }
@@ -19,7 +19,7 @@ fn pixel(values: [Value; 8], quality: Quality, view: View) -> List<u8> {
 
 fn lit(weights: Weights) -> View { :lit(Light.new(weights)) }
 
-fn plain_shade(values: [Value; 8], weights: Weights) -> List<F64> {
+fn shade_in_f64(values: [Value; 8], weights: Weights) -> List<F64> {
   var brightness = F64(values[0]) / 16.0
   for k in 1..6 {
     brightness += F64(values[k]) / 16.0 * F64(weights[k]) / 1024.0
@@ -33,20 +33,20 @@ fn plain_shade(values: [Value; 8], weights: Weights) -> List<F64> {
 
 test "integers give what floats would, rounded" (values: [Value; 8], weights: Weights) {
   rgb = pixel(values, :good, lit(weights))
-  for c, expected in plain_shade(values, weights) { expect (F64(rgb[c]) - expected).abs() < 0.55 }
+  for c, expected in shade_in_f64(values, weights) { expect (F64(rgb[c]) - expected).abs() < 0.55 }
 }
 
-test "any pixel is drawn as the plain version draws it" (
+test "any pixel is drawn as the slow model draws it" (
   values: [Value; 8],
   quality: Quality,
   weights: Weights,
   fewer_bits: u8,
 ) {
-  var light = weights, model = plain.Pixel { values: [0; 8], quality }
+  var light = weights, model = slow_model.Pixel { values: [0; 8], quality }
   for edit weight in light { weight >>= fewer_bits % 8 }
   for k, value in values { model.values[k] = value }
-  expect pixel(values, quality, lit(light)) == plain.relight(model, light)
-  expect pixel(values, quality, :map) == plain.map(model)
+  expect pixel(values, quality, lit(light)) == slow_model.relight(model, light)
+  expect pixel(values, quality, :map) == slow_model.map(model)
 }
 
 test "a pixel, worked by hand" {

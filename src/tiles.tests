@@ -1,6 +1,6 @@
 import random
 import ./fixtures { packed_tile }
-import ./plain
+import ./slow_model
 
 fn random_tile(seed: u8, spread: Value) -> Tile {
   var rng = random.new(u64(seed)), tile = Tile {}
@@ -14,11 +14,11 @@ fn random_tile(seed: u8, spread: Value) -> Tile {
   tile
 }
 
-fn pixels_of(tile: Tile) -> List<plain.Pixel> {
+fn pixels_of(tile: Tile) -> List<slow_model.Pixel> {
   List.filled_by(tile_pixels, i => {
     var values = [0; channel_count]
     for k in 0..channel_count { values[k] = tile.channels[k][i] }
-    plain.Pixel { values, quality: plain.Quality.all[tile.flags[i]] }
+    slow_model.Pixel { values, quality: slow_model.Quality.all[tile.flags[i]] }
   })
 }
 
@@ -43,7 +43,7 @@ test "a tile comes back to within half a step" (seed: u8, spread: Value, bits: P
     }
   }
 
-  expect (packed, pixels_of(unpacked)) == plain.pack(pixels_of(tile), bits)
+  expect (packed, pixels_of(unpacked)) == slow_model.pack(pixels_of(tile), bits)
 }
 
 test "the format, worked by hand" {

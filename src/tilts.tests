@@ -2,8 +2,8 @@ import ./basis
 import ./fixtures { packed_tile, uniform_tile }
 import ./netpbm { Dimensions }
 import ./pixels { Value }
-import ./plain { Quality }
 import ./rigs
+import ./slow_model { Quality }
 
 fn header_of(width: netpbm.Side, height: netpbm.Side) -> Header {
   Header { dimensions: Dimensions { width, height }, bits: 56, basis: basis.determine(rigs.six()) }

@@ -1,8 +1,8 @@
 // Writes captures into coin/ on the simulated machine.
 import server/scenarios { write_file }
 import /src/light { Direction }
-import /src/plain { Rgb }
 import /src/rigs
+import /src/slow_model { Rgb }
 
 // How a photograph is stored. A gray one has its pixels' red.
 pub data Format { is_gray: Bool = false, white: Int = 255 }

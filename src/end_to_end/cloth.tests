@@ -2,8 +2,8 @@
 import server/scenarios { CommandResult, run_command }
 import /src/light { Direction }
 import /src/main { with_tool }
-import /src/plain { Rgb }
 import /src/rigs
+import /src/slow_model { Rgb }
 import ./captures { write_capture }
 import ./harness { bytes_of, fit_coin }
 

@@ -88,7 +88,7 @@ test "separate files with equal contents are separate photographs" with scenario
   expect_relit(rigs.dome(), [100; 36], [100; 36])
 }
 
-test "a flat matte surface under very low lamps gets the plain fit" with scenarios {
+test "a flat matte surface under very low lamps gets the least-squares fit" with scenarios {
   (rig, seen, right) = each(
     (
       rigs.aligned_dome([10.0, 20.0, 40.0, 65.0]),
@@ -107,7 +107,7 @@ test "a flat matte surface under very low lamps gets the plain fit" with scenari
   expect_relit(rig, seen, right)
 }
 
-test "a flat matte surface with three black shadows gets the plain fit to its other samples"
+test "a flat matte surface with three black shadows gets the least-squares fit to its other samples"
     with scenarios {
   var seen = by_ring([24, 46, 87, 123])
   for i in [12, 16, 20] { seen[i] = 2 }

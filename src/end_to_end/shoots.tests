@@ -1,12 +1,12 @@
-// Captures of any size, depth and budget: against the plain version, and with any background.
+// Captures of any size, depth and budget: against the slow model, and with any background.
 import random
 import server/scenarios { CommandResult, run_command }
 import /src/basis
 import /src/lamps
 import /src/main { with_tool }
-import /src/plain { Quality, Rgb }
 import /src/rigs
 import /src/scenes
+import /src/slow_model { Quality, Rgb }
 import /src/tiles
 import ./captures { Format, write_capture }
 import ./harness { bytes_of, error_line, fit_coin, picture_in, show }
@@ -46,7 +46,7 @@ fn pack_scene(shoot: Shoot, scene: [List<Rgb>]) -> List<u8> {
   bytes_of("coin.rlt")
 }
 
-fn compare_with_plain(shoot: Shoot, seed: u8) {
+fn compare_with_slow_model(shoot: Shoot, seed: u8) {
   (rig, width, size) = (rigs.rings(shoot.lamp_count), shoot.width, shoot.width * shoot.height)
   var rng = random.new(u64(seed))
   photographs = shoot.write(List.filled_by(size, _ => scenes.any_samples(rig, edit rng)))
@@ -55,19 +55,19 @@ fn compare_with_plain(shoot: Shoot, seed: u8) {
   (polynomials, weights) = (basis.determine(rig), rigs.weights(rig))
   as_read = lamps.parse(rigs.lamp_file(rig)).map(lamp => lamp.direction)  // w may differ by a step.
   fitted = List.filled_by(size, at => {
-    plain.fit(as_read, weights, photographs.map(p => p[at]), shoot.black)
+    slow_model.fit(as_read, weights, photographs.map(p => p[at]), shoot.black)
   })
 
-  object: List<plain.Pixel?> = List.filled_by(size, at => {
-    is_dark = plain.is_dark(photographs.map(p => p[at]), shoot.black)
+  object: List<slow_model.Pixel?> = List.filled_by(size, at => {
+    is_dark = slow_model.is_dark(photographs.map(p => p[at]), shoot.black)
     if fitted[at].quality == :plain and is_dark { none } else { some(fitted[at]) }
   })
 
-  (file, unpacked) = plain.pack_file(object, width, shoot.bits, polynomials)
+  (file, unpacked) = slow_model.pack_file(object, width, shoot.bits, polynomials)
   expect bytes_of("coin.rlt") == file
 
   for i, seen in photographs {
-    lit = unpacked.flat_map(pixel => plain.relight(pixel, weights[i]))
+    lit = unpacked.flat_map(pixel => slow_model.relight(pixel, weights[i]))
     expect report[1 + i] == error_line(lit, seen.flat_map(rgb => rgb), i)
   }
 
@@ -79,20 +79,22 @@ fn compare_with_plain(shoot: Shoot, seed: u8) {
 
   header = "P6\n{width} {shoot.height}\n255\n".into_bytes()
   raking = polynomials.weights(rigs.toward(100.0, 5.0)) else panic("a weight is too large")
-  expect show("100,5") == header + unpacked.flat_map(pixel => plain.relight(pixel, raking))
+  expect show("100,5") == header + unpacked.flat_map(pixel => slow_model.relight(pixel, raking))
   expect run_command("map coin.rlt --out map.ppm") == CommandResult {}
-  expect picture_in("map.ppm") == header + unpacked.flat_map(pixel => plain.map(pixel))
+  expect picture_in("map.ppm") == header + unpacked.flat_map(pixel => slow_model.map(pixel))
 }
 
-test "the usual captures give the plain version's bytes" with scenarios {
+test "the usual captures give the slow model's bytes" with scenarios {
   format = each(Format {}, Format { white: 65535 }, Format { is_gray: true })
   with_tool(
-    () => compare_with_plain(Shoot { width: 21, height: 17, lamp_count: 48, formats: [format] }, 1)
+    () => compare_with_slow_model(
+      Shoot { width: 21, height: 17, lamp_count: 48, formats: [format] },
+      1,
+    )
   )
 }
 
-test "any capture gives the plain version's bytes" (seed: u8, bits: tiles.PixelBits)
-    with scenarios {
+test "any capture gives the slow model's bytes" (seed: u8, bits: tiles.PixelBits) with scenarios {
   var rng = random.new(u64(seed))
   whites = [1, 100, 255, 255, 256, 4095, 65534, 65535]
   shoot = Shoot {
@@ -106,7 +108,7 @@ test "any capture gives the plain version's bytes" (seed: u8, bits: tiles.PixelB
     black: u8(rng.below(20)),
   }
 
-  with_tool(() => compare_with_plain(shoot, seed))
+  with_tool(() => compare_with_slow_model(shoot, seed))
 }
 
 test "a plain pixel is black unless its mean is above the black level in some channel"
@@ -135,7 +137,7 @@ test "the background's samples change nothing in the packed file" (seed: u8, bit
       if shoot.formats[i % shoot.formats.size].is_gray { rgb = [rgb[0]; 3] }
     }
 
-    if rng.below(2) == 0 and plain.is_dark(cloth, shoot.black) {
+    if rng.below(2) == 0 and slow_model.is_dark(cloth, shoot.black) {
       clean.push(List.filled(rig.size, [0, 0, 0]))
       noisy.push(cloth)
     } else {

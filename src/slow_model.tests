@@ -1,4 +1,4 @@
-// A plain version of packing and drawing, which takes one pixel at a time. The real one has to give
+// A slow model of packing and drawing, which takes one pixel at a time. The real one has to give
 // the same bytes, so floats are added in the same order here, and fused in the same places.
 import crc
 import ./basis { Basis, Weights }
