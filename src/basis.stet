@@ -23,7 +23,7 @@ pub data Basis { rows: [[i32; term_count]; term_count - 1] }
 // How many times larger an error may be under some other light than it is under the lamps. A dome
 // has a gain of about 6, and a single ring of lamps has an infinite one. This is well below
 // max_weight, which leaves room for the directions between those that are tried.
-const max_gain = 32.0
+const max_rig_gain = 32.0
 
 pub type Undetermined = too_few(lamp_count: Int) | badly_placed
 
@@ -81,7 +81,7 @@ pub fn determine(lamps: [Direction]) -> Basis fails Undetermined {
 
   if lamps.size < term_count { fail :too_few(lamps.size) }
   polynomials = orthonormalize(lamps) else fail :badly_placed
-  if worst_gain(polynomials) > max_gain { fail :badly_placed }
+  if worst_gain(polynomials) > max_rig_gain { fail :badly_placed }
 
   var rows = [[i32(0); term_count]; term_count - 1]
   for k in 1..term_count {

@@ -61,7 +61,7 @@ test "a rig is weak with under 16 lamps, then with a gain over 12, and then with
   var expected = List<Weakness>()
   if count < 16 { expected.push(:few_lamps) }
   if gain_of(lamps) > 12.0 { expected.push(:noisy) }
-  shares = List.filled_by(count, i => rigs.share_of(lamps, i))
+  shares = List.filled_by(count, i => rigs.lamp_share(lamps, i))
   if count >= 16 and shares.find_where(share => share > 0.45) is some(lamp) {
     expected.push(:leans_on(lamp))
   }

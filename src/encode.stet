@@ -3,7 +3,7 @@
 import ./background
 import ./basis { Weights }
 import ./capture { Capture, Stretch }
-import ./checksum { share_of }
+import ./checksum
 import ./error_model { Comparison }
 import ./fit { Fitter }
 import ./lamps { Lamp }
@@ -73,14 +73,16 @@ pub fn pack(
   for number, band in bands {
     invariant bytes_of(tally.compared) == bands[..number].flat_map(made => made.bytes)
     invariant are_under(tally.compared, header, lights, settings)
-    invariant sum
-      == share_of(start + bytes_of(tally.compared), (bands.size - number) * header.band_size())
+    invariant sum == checksum.share_of(
+      start + bytes_of(tally.compared),
+      (bands.size - number) * header.band_size(),
+    )
 
     prove is_band(band, number, header, lights, settings)
     spec body = start + bytes_of(tally.compared)
     spec following = (bands.size - number - 1) * header.band_size()
-    prove sum == share_of(body, band.bytes.size + following)
-    prove band.outcome.1 == share_of(band.bytes, following)
+    prove sum == checksum.share_of(body, band.bytes.size + following)
+    prove band.outcome.1 == checksum.share_of(band.bytes, following)
     proof checksum.shares_join(body, band.bytes, following)
     (part, share) = band.outcome
     tally.add(part)
@@ -133,7 +135,7 @@ fn is_band(
     made.bytes.size == header.band_size()
       and made.bytes == bytes_of(tally.compared)
       and are_under(tally.compared, header, lights, settings)
-      and share == share_of(made.bytes, following)
+      and share == checksum.share_of(made.bytes, following)
   )
 }
 

@@ -63,7 +63,7 @@ type Inverse = [Solution; term_count]
 
 // The gain is how many times larger an error may be at all the lamps than at the chosen ones. Above
 // this, the samples are too few or too bunched to determine the polynomial.
-const max_gain: F32 = 32.0
+const max_choice_gain: F32 = 32.0
 
 const capacity = 1024
 pub type Id = u32 where it < capacity
@@ -194,7 +194,7 @@ simd fn Inverses.invert(edit self, first: Size) {
   (entries, gain) = @negated_inverses(first)
   for x in 0..min(lanes, @size - first) {
     edit inverse = @inverses[first + x]
-    if not (gain[x] <= max_gain) {
+    if not (gain[x] <= max_choice_gain) {
       inverse = [[F32.nan(); 8]; term_count]
       continue
     }

@@ -4,7 +4,7 @@ part in_order, picture_rules, proofs/in_order, proofs/pictures
 
 import crc
 import io
-import ./checksum { share_of }
+import ./checksum
 import ./crops { Crop, Line }
 import ./formats { Format }
 import ./netpbm { Dimensions }
@@ -115,7 +115,7 @@ pub fn Source.draw_on_all_cores(
     spec tiles = tiles_of(runs[..number])
     spec rgb = runs[..number].flat_map(made => made.bytes)
 
-    invariant sum == share_of(@start + tiles, (band_count - done) * header.band_size())
+    invariant sum == checksum.share_of(@start + tiles, (band_count - done) * header.band_size())
     invariant shows_bands(rgb, tiles, header, view, 0, done)
 
     spec end = min((number + 1) * run_length, band_count)

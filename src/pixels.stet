@@ -16,8 +16,9 @@ pub const ratio_bits = 11
 pub const max_value = 8191
 pub type Value = i16 where -max_value <= it <= max_value
 
-// A plain pixel had too few usable samples. Only its first coefficient and its color count. A good
-// pixel has neither flag.
+// A plain pixel has one color under every light, so only its first coefficient and its color count.
+// That's because its samples were too few, or too bunched to determine the polynomial, or gave a
+// coefficient that's too large to store. A good pixel has neither flag.
 pub const poor_flag = 1
 pub const plain_flag = 2
 pub type Flags = u16 where it <= plain_flag

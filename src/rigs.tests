@@ -81,7 +81,7 @@ pub fn handheld(count: Size) -> List<Direction> {
 }
 
 // The least-squares quadratic's value under a lamp whose sample is 1, when the others are 0.
-pub fn share_of(lamps: [Direction], lamp: Size) -> F64 {
+pub fn lamp_share(lamps: [Direction], lamp: Size) -> F64 {
   terms = lamps.map(direction => {
     (u, v) = (F64(direction.u) / F64(light.unit), F64(direction.v) / F64(light.unit))
     [1.0, u, v, u * u, u * v, v * v]

@@ -72,7 +72,7 @@ test "with 16 lamps or more, the last warning names the first whose share is ove
   (count, spread) = (12 + rng.below(40), 10.0 + 60.0 * rng.float())
   rig = List.filled_by(count, _ => rigs.toward(360.0 * rng.float(), 15.0 + spread * rng.float()))
   _ = basis.determine(rig) catch _ { return }
-  first = List.filled_by(count, i => rigs.share_of(rig, i)).find_where(share => share > 0.45)
+  first = List.filled_by(count, i => rigs.lamp_share(rig, i)).find_where(share => share > 0.45)
   expected = if count >= 16 and first is some(lamp) { leaning_on(lamp) } else { "" }
   with_tool(() => {
     write_file("rig.lp", rigs.lamp_file(rig))

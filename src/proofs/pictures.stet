@@ -16,7 +16,7 @@ spec fn is_run_of(
   band_count = packed.tiles_along(header.dimensions.height)
   end = min((number + 1) * run_length, band_count)
   shows_bands(rgb, run.tiles, header, view, number * run_length, end)
-    and run.share == share_of(run.tiles, (band_count - end) * header.band_size())
+    and run.share == checksum.share_of(run.tiles, (band_count - end) * header.band_size())
 }
 
 fn Source.is_run(
